@@ -1,0 +1,123 @@
+// Splits a text into words, numbers and marks, each of which remembers where it was written.
+import unicode
+import ./span { Span }
+
+pub type Shape = letters | number | mark
+
+pub data Token {
+  text: Text,
+  shape: Shape,
+  span: Span,
+  is_spaced: Bool,  // whether anything separates it from the token before
+  starts_line: Bool,
+}
+
+pub fn Token.is_capitalized(self) -> Bool { @text.first_chars(1).chars.any(unicode.is_upper) }
+
+type CharKind = letter | digit | line_break | space | invisible | quote | mark
+
+const soft_hyphen = '\u{ad}'
+
+fn kind_of(c: Char) -> CharKind {
+  match c {
+    'a'..='z' | 'A'..='Z' => :letter
+    '0'..='9' => :digit
+    '\n' | '\r' | '\u{c}' | '\u{85}' | '\u{2028}' | '\u{2029}' => :line_break
+    ' ' | '\t' => :space
+    '"' | '\'' | '`' | '‘' | '’' | '“' | '”' => :quote
+    else => match unicode.category(c) {
+      :space_separator | :control => :space
+      :format => if c == soft_hyphen { :mark } else { :invisible }
+      :decimal_number | :other_number => :digit
+      :nonspacing_mark => :letter
+      else => if unicode.is_letter(c) { :letter } else { :mark }
+    }
+  }
+}
+
+// Printers differ in which character they use for the same mark.
+fn plain_form(c: Char) -> Char {
+  match c {
+    '\u{ad}' | '\u{2010}'..='\u{2013}' | '\u{2212}' => '-'
+    '\u{2015}' => '—'
+    '‘' | '’' => '\''
+    '“' | '”' => '"'
+    else => c
+  }
+}
+
+// Returns whether `c` is part of a word or a number, given what's on either side of it, as the
+// marks are in "can't", "1,000.50" and "$.25".
+fn is_inside_word(before: Char, c: Char, after: Char) -> Bool {
+  match plain_form(c) {
+    '\'' => kind_of(before) is :letter and kind_of(after) is :letter
+    ',' => before.is_digit() and after.is_digit()
+    '.' => after.is_digit() and kind_of(before) is not :letter and before is not '.' | ')'
+    else => kind_of(c) is :letter | :digit
+  }
+}
+
+// Quotation marks are left out, since a bill that amends a law puts them before each paragraph that
+// it inserts. One that follows a digit stays, as it may mean feet or inches.
+pub fn scan(text: Str) -> List<Token> {
+  var tokens = List<Token>(), before = ' ', is_spaced = true, starts_line = true
+  for (start, c) in unicode.char_indices(text) {
+    kind = kind_of(c)
+    if kind is :invisible { continue }
+
+    end = start + c.utf8_size()
+    after = text.bytes.decode_char(end).map(found => found.0) else ' '
+    is_in_word = is_inside_word(before, c, after)
+    is_mark = kind is :mark or (kind is :quote and before.is_digit())
+    before = c
+    if not is_in_word and not is_mark {
+      is_spaced = true
+      if kind is :line_break { starts_line = true }
+      continue
+    }
+
+    if not is_spaced and edit tokens.last() is some(last) {
+      if is_in_word and last.shape is not :mark {
+        last.text.push_char(plain_form(c))
+        last.span.end = end
+        continue
+      }
+
+      if c == '-' and last.text == "-" {
+        last.text = "—"
+        last.span.end = end
+        continue
+      }
+    }
+
+    shape: Shape = if not is_in_word { :mark } else if kind is :letter { :letters } else { :number }
+    span = Span { start, end }
+    tokens.push(Token { text: "{plain_form(c)}", shape, span, is_spaced, starts_line })
+    (is_spaced, starts_line) = (false, false)
+  }
+
+  tokens
+}
+
+// Makes one token of the parts of a hyphenated word. Nothing tells "appro-priated" at the end of a
+// line from "low-income", so both lose their hyphens, wherever the lines break.
+pub fn join_hyphenated(take tokens: List<Token>) -> List<Token> {
+  var joined = List<Token>()
+  for token in take tokens {
+    if token.shape is :letters and ends_in_open_hyphen(joined) {
+      _ = joined.pop()
+      edit word = joined[joined.size - 1]
+      word.text.add(token.text)
+      word.span.end = token.span.end
+    } else {
+      joined.push(token)
+    }
+  }
+
+  joined
+}
+
+fn ends_in_open_hyphen(tokens: [Token]) -> Bool {
+  [word, hyphen] = tokens.last_items(2) else return false
+  word.shape is :letters and hyphen.text == "-" and not hyphen.is_spaced
+}

@@ -1,0 +1,32 @@
+fn split(text: Str) -> Text {
+  join_hyphenated(scan(text)).map(token => token.text).join("|")
+}
+
+expect split("The fee,  if any,\nis due.") == "The|fee|,|if|any|,|is|due|."
+expect split("") == ""
+
+test "a number keeps its commas and its point" {
+  expect split("$1,000.50, or $.25 or .5%.") == "$|1,000.50|,|or|$|.25|or|.5|%|."
+  expect split("Sec.5 Trucks....500") == "Sec|.|5|Trucks|.|.|.|.|500"
+}
+
+test "quotation marks are left out, but not apostrophes, feet or inches" {
+  expect split("``(a) “Fee” can’t''") == "(|a|)|Fee|can't"
+  expect split(`5' 6"`) == `5|'|6|"`
+}
+
+test "a hyphenated word is the same wherever its line breaks" {
+  expect split(each("lowincome", "low-income", "low-\r\n  income", "low\u{ad}\nin\u{200b}come"))
+    == "lowincome"
+  expect split("10-\nyear") == "10|-|year"
+  expect split(each("may--pay", "may—\npay", "may — pay")) == "may|—|pay"
+}
+
+test "tokens are in order, and each is a stretch of the text" (text: Text) {
+  var reached = 0
+  for token in join_hyphenated(scan(text)) {
+    expect reached <= token.span.start < token.span.end
+    expect text.slice(token.span.start, token.span.end) is not none
+    reached = token.span.end
+  }
+}
