@@ -14,6 +14,10 @@ pub data Token {
 
 pub fn Token.is_capitalized(self) -> Bool { @text.first_chars(1).chars.any(unicode.is_upper) }
 
+pub fn Token.is_in(self, words: Set<Text>) -> Bool { words.has(@text.lower_ascii()) }
+
+pub fn Token.is_upper_case(self) -> Bool { @shape is :letters and @text == @text.upper_ascii() }
+
 type CharKind = letter | digit | line_break | space | invisible | quote | mark
 
 const soft_hyphen = '\u{ad}'

@@ -1,0 +1,200 @@
+// Removes a bill's numbering, such as "SEC. 4.", "(b)" and "2.", and leaves the amounts and
+// cross-references that look like it. Where a token could be either, it stays.
+//
+// Nothing here may look at where lines break, or rewrapping a passage could change its wording.
+import ./tokens { Token }
+import ./vocabulary
+
+// Returns whether the last of these tokens ends a sentence or an item of a list.
+pub fn ends_sentence(tokens: [Token]) -> Bool {
+  match tokens.last_items(3) {
+    [.., last] if last.text == ";" => true
+    [.., last] if last.text != "." => false
+    [dot, letter, _] if dot.text == "." and letter.text.size == 1 and not letter.is_spaced => false
+    [.., word, _] => word.text != "." and not word.is_in(vocabulary.abbreviations)
+    else => true
+  }
+}
+
+type Style = digits | lower_case | upper_case
+
+const roman_digits = ascii_set("ivxl")
+
+// Returns none unless the text could name an item, as "12", "3A", "b", "bb" and "iv" could.
+fn label_style(name: Str) -> Style? {
+  first = try name.get(0)
+  if first.is_digit() {
+    digits = name.bytes.count(byte => byte.is_digit())
+    is_plain = name.bytes.all(byte => byte.is_digit() or byte.is_letter())
+    return if is_plain and digits <= 3 and name.size <= digits + 1 { :digits } else { none }
+  }
+
+  lower = name.lower_ascii()
+  is_repeated = first.is_letter() and name.size <= 3 and name.bytes.all(byte => byte == first)
+  is_roman = lower.bytes.all(byte => roman_digits.has(byte)) and lower != "ill"
+  if not is_repeated and not is_roman { return none }
+  if name == lower { :lower_case } else { :upper_case }
+}
+
+// Returns the number of tokens in a leading "(b)" or "(b-1)".
+fn bracket_size(rest: [Token]) -> Size? {
+  [open, name, close, ..] = rest else return none
+  if open.text != "(" or label_style(name.text) is none { return none }
+  if close.text == ")" { return 3 }
+  [_, _, _, number, last, ..] = rest else return none
+  if close.text == "-" and number.shape is :number and last.text == ")" { 5 } else { none }
+}
+
+type Label = heading | bracketed | bare
+
+// `wording` is the tokens that have been kept, and `follows` is a label that came after them. The
+// numbers are those that would go on with each kind of label's sequence.
+type Reader {
+  wording: List<Token> = [],
+  follows: Label? = none,
+  next_heading: Int = 1,
+  next_bracketed: Int = 1,
+  next_bare: Int = 1,
+}
+
+fn Reader.is_at_sentence_start(self) -> Bool { @wording.is_empty() or ends_sentence(@wording) }
+
+// Whether an item of a list could begin here.
+fn Reader.is_at_break(self) -> Bool {
+  if @follows is not none { return true }
+  match @wording.last_items(2) {
+    [.., last] if last.text is ":" | "—" | "-" => true
+    [mark, last] if last.text is "and" | "or" => mark.text is ";" | ","
+    else => @is_at_sentence_start()
+  }
+}
+
+// Whether a bracket here would be part of "section 5(a)" or "paragraphs (1), (2), and (3)".
+fn Reader.is_in_reference(self, open: Token, style: Style?) -> Bool {
+  if @follows is not none { return false }
+  last = @wording.last() else return false
+  if last.is_in(vocabulary.part_names) or (last.shape is not :mark and not open.is_spaced) {
+    return true
+  }
+
+  if @wording.last_items(2) is [part, number] and number.shape is :number {
+    return part.is_in(vocabulary.part_names)
+  }
+
+  var end = @wording.size
+  if last.text is "and" | "or" | "through" | "to" | "-" { end -= 1 }
+  if end > 0 and @wording[end - 1].text == "," { end -= 1 }
+  earlier = @wording[..end].last_items(3)
+  bracket_size(earlier) is not none
+    and (end == @wording.size or label_style(earlier[1].text) == style)
+}
+
+// Returns the size of a leading "(b)" or "(2)", unless it's wording, as in "thirty (30) days".
+fn Reader.bracketed_size(self, rest: [Token]) -> Size? {
+  size = try bracket_size(rest)
+  style = label_style(rest[1].text)
+  next = try rest.get(size)
+  if next.text is "." | "," | ";" | ")" or @is_in_reference(rest[0], style) { return none }
+  if style != some(:digits) { return size }
+
+  number = rest[1].text.to_int()
+  is_in_sequence = number == 1 or number == @next_bracketed
+  if is_in_sequence and @is_at_break() { return size }
+
+  previous = @wording.last() else return size
+  is_amount = vocabulary.units.has(next.text)
+    or previous.is_in(vocabulary.number_words)
+    or previous.is_in(vocabulary.currency_signs)
+
+  is_label = is_in_sequence or @is_at_break() or next.is_capitalized()
+  if is_label and not is_amount { size } else { none }
+}
+
+// Returns the size of a leading "2.", "b)" or "3.1", unless it's wording, as in "Limit: 25."
+fn Reader.bare_size(self, rest: [Token]) -> Size? {
+  if not @is_at_break() { return none }
+  [name, next, ..] = rest else return none
+  opens_sentence = @follows is none | some(:heading) and @is_at_sentence_start()
+  is_outline = name.shape is :number and name.text.has('.') and opens_sentence
+  if is_outline and next.is_capitalized() and next.is_in(vocabulary.sentence_openers) { return 1 }
+
+  is_closed = next.text is "." | ")" and not next.is_spaced
+  if not is_closed or not (try rest.get(2)).is_spaced { return none }
+  if is_outline { return 2 }
+
+  is_label = match try label_style(name.text) {
+    :digits => opens_sentence or name.text == "1" or name.text.to_int() == @next_bare
+    :lower_case => true
+    :upper_case => name.text is "A" | "I" or @wording.last()?.text != ":"
+  }
+
+  if is_label { 2 } else { none }
+}
+
+// Returns the size and the number of a leading "SEC. 4." or "TITLE II—", unless it's wording, as in
+// "Section 4 of the Act is repealed."
+fn Reader.heading(self, rest: [Token]) -> (Size, Int?)? {
+  [part, _, _, ..] = rest else return none
+  if not part.is_capitalized() and part.text != "§" { return none }
+  if not part.is_in(vocabulary.divisions) or @follows is some(:bracketed | :bare) { return none }
+
+  var size = if rest[1].text == "." { 3 } else { 2 }
+  name = rest[size - 1]
+  if name.shape is not :number and label_style(name.text) != some(:upper_case) { return none }
+  while rest[size..] is [hyphen, more, ..] and hyphen.text == "-" and more.shape is :number {
+    size += 2
+  }
+
+  number = name.text.to_int()
+  if not @could_precede_heading(is_in_sequence: number == @next_heading) { return none }
+  next = try rest.get(size)
+  if next.text is "." | ":" | "—" | "-" { return (size + 1, number) }
+
+  // With no mark after it, "Part B Premiums" is more likely a name than a heading.
+  needs_no_mark = part.is_upper_case() or part.text is "Section" | "Sec" | "Article" | "§"
+  first_word = try rest.get(size + (bracket_size(rest[size..]) else 0))
+  if needs_no_mark and first_word.is_capitalized() { (size, number) } else { none }
+}
+
+// A title often has no period, so a heading needn't follow one.
+fn Reader.could_precede_heading(self, is_in_sequence: Bool) -> Bool {
+  if @is_at_break() { return @wording.last()?.text is not some("and" | "or") }
+  last = @wording[@wording.size - 1]
+  if last.is_in(vocabulary.referring_words) or last.text == "." { return false }
+  is_in_sequence or last.shape is not :letters or last.is_capitalized()
+}
+
+// Returns the number of tokens in the label that `rest` begins with, and notes that it was there.
+fn Reader.read_label(edit self, rest: [Token]) -> Size? {
+  if @heading(rest) is some((size, number)) {
+    @follows = :heading
+    if number is some(n) and n < Int.max_value() { @next_heading = n + 1 }
+    return size
+  }
+
+  if @bracketed_size(rest) is some(size) {
+    @follows = :bracketed
+    if rest[1].text.to_int() is some(n) { @next_bracketed = n + 1 }
+    return size
+  }
+
+  size = try if rest[0].text == "•" { some(1) } else { @bare_size(rest) }
+  @follows = :bare
+  if rest[0].text.to_int() is some(n) { @next_bare = n + 1 }
+  size
+}
+
+pub fn without_numbering(tokens: [Token]) -> List<Token> {
+  var reader = Reader {}, at = 0
+  while at < tokens.size {
+    if reader.read_label(tokens[at..]) is some(size) {
+      at += size
+    } else {
+      reader.wording.push(tokens[at])
+      reader.follows = none
+      at += 1
+    }
+  }
+
+  reader.wording
+}

@@ -1,0 +1,79 @@
+fn texts(found: [Token]) -> Text { found.map(token => token.text).join(" ") }
+
+fn reads_as(text: Str, wording: Str) {
+  expect texts(without_numbering(tokens.scan(text))) == texts(tokens.scan(wording))
+}
+
+test "a label at the start of a provision is left out" {
+  before = each("", "It is due. ", "It is due; and ", "is amended to read: ")
+  label = each("(a)", "(12)", "(iv)", "(AA)", "(b-1)", "(3A)", "(c)(2)(A)", "b)", "1.", "•")
+  reads_as("{before}{label} the fee", "{before}the fee")
+}
+
+test "a heading's number is left out" {
+  before = each("", "It is due. ", "is amended to read: ", "A BILL ", "HB 12 ")
+  heading = each("SEC. 4.", "Section 12A.", "§ 3-101.", "TITLE II—", "Sec. 2.01. (a)", "Section 7")
+  reads_as("{before}{heading} The fee", "{before}The fee")
+}
+
+test "a provision may start at any number" {
+  reads_as("It is due. {each("7.", "C.", "iv.", "2.3", "2.3.1.")} The fee", "It is due. The fee")
+}
+
+test "the items of a list lose their labels" {
+  reads_as("shall: 1. file; 2. pay; and 3. wait", "shall: file; pay; and wait")
+  reads_as("shall (1) file, (2) pay, or (3) wait", "shall file, pay, or wait")
+  reads_as("(1) under subsection (b), and (2) days off", "under subsection (b), and days off")
+  reads_as("relating to fees Section 1. The fee", "relating to fees The fee")
+}
+
+test "an amount that looks like a label stays" {
+  text = each(
+    "within thirty (30) Business Days",
+    "one (1) permit",
+    "within (45) days",
+    "a loss of (500) each",
+    "Fee: (500).",
+    "shall not exceed 25. The board",
+    "Permits: 25. The board",
+    "Trucks ...... 25. The board",
+    "Form No. 25. The board",
+    "It is due. 2.5 Megawatts are",
+    "It is due. 30 days later",
+    "Grade: B. The board",
+    "shall (not) pay",
+  )
+
+  reads_as(text, text)
+}
+
+test "an item that is just an amount or a section stays" {
+  reads_as("(1) 10; or (2) 25. The board", "10; or 25. The board")
+  reads_as("Repealed: (1) Section 12. (2) Section 14. The", "Repealed: Section 12. Section 14. The")
+}
+
+test "a cross-reference stays" {
+  text = each(
+    "under subsection (b) The",
+    "section 501(c)(3) of",
+    "section 5 (a) of",
+    "paragraphs (1), (2), and (3) of",
+    "clauses (i) through (iv) of",
+    "Section 4 of the Act is repealed.",
+    "as in Section 4. The",
+    "Penal Code Section 4. The",
+    "42 U.S.C. § 1983. The",
+    "Part B Premiums are",
+  )
+
+  reads_as(text, text)
+}
+
+const pieces: List<Text> = [
+  "(", ")", ".", "-", ",", ";", "1", "2", "a", "SEC", "§", "and", "The", " ", " ", "section",
+]
+
+test "any run of label parts is read without a panic" (choices: List<u8>) {
+  all = tokens.scan(choices.map(choice => pieces[Int(choice) % pieces.size]).join(""))
+  expect without_numbering(all).all(token => all.has(token))
+}

@@ -1,0 +1,78 @@
+// The English words that matter to how a bill is read. All are in lower case, with no hyphens.
+
+fn list_of(words: Str) -> List<Text> { words.words().map(word => "{word}") }
+
+fn set_of(words: Str) -> Set<Text> { Set.of(list_of(words)) }
+
+const ones = "one two three four five six seven eight nine"
+const tens = "twenty thirty forty fifty sixty seventy eighty ninety"
+const ordinals = "first second third fourth fifth sixth seventh eighth ninth tenth"
+
+fn spell_numbers() -> Set<Text> {
+  var all = set_of("""
+    {ones} {tens} {ordinals} zero ten eleven twelve thirteen fourteen fifteen sixteen seventeen
+    eighteen nineteen hundred thousand million billion trillion dozen half twice double triple
+    """)
+
+  for ten in tens.words() {
+    for unit in "{ones} {ordinals}".words() { all.add("{ten}{unit}") }
+  }
+
+  for count in ones.words() {
+    for part in "half quarter hundred thousand {ordinals}".words() {
+      all.extend(["{count}{part}", "{count}{part}s"])
+    }
+  }
+
+  all
+}
+
+pub const number_words = spell_numbers()
+
+pub const currency_signs = set_of("$ € £ ¥ ¢")
+
+pub const units = set_of("""
+  % percent per centum dollar dollars cent cents euros pounds hour hours minute minutes day days
+  week weeks month months year years calendar business working foot feet inch inches mile miles
+  meters acre acres ton tons gallon gallons
+  """)
+
+// Words that can turn a rule into its opposite.
+pub const negations = set_of("""
+  no not never none nor neither nothing nobody nowhere non cannot can't won't shan't don't doesn't
+  isn't aren't mustn't without unless except prohibited unlawful
+  """)
+
+// Words that are in nearly every provision, and so say little about which one this is.
+pub const common_words = set_of("""
+  a an the this that these those such any each all of to in on at by for from with under as and or
+  if is are be been has have shall may must which who its than section subsection paragraph act
+  """)
+
+// The parts of a law that a heading can name.
+pub const divisions = set_of("""
+  § section sec article art title subtitle chapter subchapter part subpart division subdivision subd
+  rule clause schedule
+  """)
+
+fn name_parts() -> Set<Text> {
+  var names = divisions.union(set_of("subsection paragraph subparagraph subclause item"))
+  for name in names.keys() { names.add("{name}s") }
+  names
+}
+
+// A label that follows one of these is a cross-reference.
+pub const part_names = name_parts()
+
+// A heading never follows one of these, but a cross-reference does.
+pub const referring_words = set_of("""
+  , ( to of under in by see with and or from through code act law statutes amending repealing
+  """)
+
+// The period after one of these doesn't end a sentence.
+pub const abbreviations = set_of("""
+  no nos sec secs art ch subd stat ann rev reg pub p pp seq approx max min jan feb aug sept oct nov
+  dec mr mrs ms dr v
+  """)
+
+pub const sentence_openers = set_of("The A An No Any Each Every All If In This For".lower_ascii())
