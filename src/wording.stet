@@ -1,0 +1,82 @@
+// A text's wording is what's left of it without its layout and its numbering.
+import fnv
+import unicode
+import ./margins
+import ./numbering
+import ./span { Span }
+import ./tokens { Token }
+import ./vocabulary
+
+// `weight` is how much a word of this kind shows that two passages are the same provision.
+pub table Kind | weight: Int | ends_clause: Bool {
+  content      | 3           | false
+  common       | 1           | false
+  amount       | 1           | false
+  unit         | 1           | false
+  negation     | 1           | false
+  punctuation  | 1           | false
+  full_stop    | 1           | true
+  semicolon    | 1           | true
+  list_opener  | 1           | true
+}
+
+// Two words are the same if their keys are. The search uses `hash`, which never decides that a
+// passage is unchanged. `position` counts words, and `span` counts bytes of the posted text.
+pub data Word { key: Text, hash: u64, kind: Kind, position: Size, span: Span, is_capitalized: Bool }
+
+pub fn Word.is_quantity(self) -> Bool { @kind is :amount | :unit }
+
+fn key_of(found: [Token], at: Size) -> Text {
+  text = found[at].text
+
+  // The items of a list trade their closing marks when they're renumbered.
+  if text == ";" { return "." }
+
+  // 5 mW isn't 5 MW.
+  is_symbol = text.size <= 3 and text.bytes[1..].any(byte => byte is 'A'..='Z')
+  if is_symbol and at > 0 and found[at - 1].shape is :number { return text }
+  if text.is_ascii() { text.lower_ascii() } else { unicode.fold_full(unicode.nfc(text)) }
+}
+
+fn kind_of(found: [Token], at: Size) -> Kind {
+  word = found[at].text.lower_ascii()
+  if found[at].shape is :number or vocabulary.number_words.has(word) { return :amount }
+  if vocabulary.units.has(word) or vocabulary.currency_signs.has(word) { return :unit }
+  if vocabulary.common_words.has(word) { return :common }
+  if word == "no" and found.get(at + 1)?.text == "." { return :common }  // as in "Form No. 5"
+  if vocabulary.negations.has(word) { return :negation }
+  match word {
+    ";" => :semicolon
+    ":" | "—" => :list_opener
+    "." if numbering.ends_sentence(found[..at + 1]) => :full_stop
+    else => if found[at].shape is :mark { :punctuation } else { :content }
+  }
+}
+
+pub fn words_of(text: Str, has_line_numbers: Bool) -> List<Word> {
+  var found = tokens.scan(text)
+  if has_line_numbers { found = margins.without_line_numbers(found) }
+  found = numbering.without_numbering(tokens.join_hyphenated(found))
+  List.filled_by(found.size, position => {
+    key = key_of(found, position)
+    Word {
+      hash: fnv.hash_64(key),
+      key,
+      kind: kind_of(found, position),
+      position,
+      span: found[position].span,
+      is_capitalized: found[position].is_capitalized(),
+    }
+  })
+}
+
+// The positions of the words that these bytes touch.
+pub fn positions_in(words: [Word], bytes: Span) -> Span {
+  start = words.partition_point(word => word.span.end <= bytes.start)
+  Span { start, end: start + words[start..].partition_point(word => word.span.start < bytes.end) }
+}
+
+// The bytes from the first of these words to the last.
+pub fn bytes_of(words: [Word]) -> Span? {
+  Span { start: (try words.first()).span.start, end: (try words.last()).span.end }
+}

@@ -1,0 +1,93 @@
+fn keys(text: Str, has_line_numbers: Bool = false) -> Text {
+  words_of(text, has_line_numbers).map(word => word.key).join(" ")
+}
+
+expect keys("SEC. 2. FEES.\n“(a) The Fee is $1,000; and") == "fees . the fee is $ 1,000 . and"
+
+expect keys("5 mW") != keys("5 MW")
+
+expect keys("HB 12 Section 1. The fee") == "hb 12 the fee"
+
+expect keys("a ﬁne cafe\u{301}") == keys("A FINE CAFÉ")
+
+test "each word has a kind" {
+  kinds = words_of("No fee, under Form No. 5, of twenty-five days: x; y.", false).map(it => it.kind)
+  expect kinds.map(kind => kind.name).join(" ")
+    == "negation content punctuation common content common punctuation amount punctuation common "
+      + "amount unit list_opener content semicolon content full_stop"
+}
+
+test "bytes lead to the words that they touch, and back" {
+  words = words_of("(a) pay the fee now", false)
+  at = positions_in(words, Span { start: 9, end: 13 })
+  expect at == Span { start: 1, end: 3 }
+  expect bytes_of(words[at.start..at.end]) == Span { start: 8, end: 15 }
+}
+
+// These are the pieces most likely to be mistaken for numbering, or for a line number.
+const pieces = """
+  the Agency shall not appropriated low-income 1 2 3 30 1. 2. 25. (1) (2) (30) (a) (b) a) $500 days
+  thirty fee. fee; fee: and or subsection Section SEC. § U.S.C. may— 10-year “quoted”
+  """.words()
+  .list()
+
+type Gap = space | spaces | line | paragraph | hyphenated
+
+fn wrapped(words: [(u8, Gap)]) -> Text {
+  var text = ""
+  for (choice, gap) in words {
+    piece = pieces[Int(choice) % pieces.size]
+    text += match gap {
+      :space => "{piece} "
+      :spaces => "{piece} \t\u{a0}"
+      :line => "{piece}\r\n   "
+      :paragraph => "{piece}\n\n"
+      :hyphenated => "{piece.replace("-", "-\n").replace("appro", "appro-\n")} "
+    }
+  }
+
+  text
+}
+
+fn on_one_line(words: [(u8, Gap)]) -> Text { wrapped(words.map(((choice, _)) => (choice, :space))) }
+
+test "rewrapping never changes the wording" (words: List<(u8, Gap)>) {
+  expect keys(wrapped(words)) == keys(on_one_line(words))
+}
+
+test "line numbers never change the wording" (words: List<(u8, Gap)>) {
+  var numbered = ""
+  for at, line in wrapped(words).lines() { numbered += "{at % 25 + 1}  {line}\n" }
+  expect keys(numbered, has_line_numbers: true) == keys(on_one_line(words))
+}
+
+const provisions: List<Text> = [
+  "The fee is $500.",
+  "A permit lasts for thirty (30) days.",
+  "No person may sell water under subsection (b).",
+  "The limit is 25.",
+  "Days of grace are allowed.",
+]
+
+type Numbering = letter | number | roman | dotted | section | nested
+
+test "renumbering never changes the wording" (items: List<(u8, Numbering, u8)>) {
+  var plain = "", numbered = ""
+  for (choice, style, n) in items {
+    letter = Char(u8('a') + n % 26)
+    label = match style {
+      :letter => "({letter})"
+      :number => "({n})"
+      :roman => "({["i", "iv", "xix"][n % 3]})"
+      :dotted => "{n}."
+      :section => "SEC. {n}."
+      :nested => "Section {n}. ({letter})({n})"
+    }
+
+    provision = provisions[Int(choice) % provisions.size]
+    plain += "{provision} "
+    numbered += "{label} {provision}\n"
+  }
+
+  expect keys(numbered) == keys(plain)
+}
