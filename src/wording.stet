@@ -38,6 +38,11 @@ fn key_of(found: [Token], at: Size) -> Text {
   if text.is_ascii() { text.lower_ascii() } else { unicode.fold_full(unicode.nfc(text)) }
 }
 
+fn is_full_stop(found: [Token], at: Size) -> Bool {
+  is_in_initials = found.get(at + 1) is some(next) and next.shape is :letters and not next.is_spaced
+  not is_in_initials and numbering.ends_sentence(found[..at + 1])
+}
+
 fn kind_of(found: [Token], at: Size) -> Kind {
   word = found[at].text.lower_ascii()
   if found[at].shape is :number or vocabulary.number_words.has(word) { return :amount }
@@ -48,7 +53,7 @@ fn kind_of(found: [Token], at: Size) -> Kind {
   match word {
     ";" => :semicolon
     ":" | "—" => :list_opener
-    "." if numbering.ends_sentence(found[..at + 1]) => :full_stop
+    "." if is_full_stop(found, at) => :full_stop
     else => if found[at].shape is :mark { :punctuation } else { :content }
   }
 }

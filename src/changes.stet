@@ -1,0 +1,132 @@
+// Decides whether a passage's wording has changed, and lists the words that did.
+import diff
+import ./span { Span }
+import ./wording { Word }
+
+// A passage, with the words on either side that can change its meaning without touching it, such as
+// the "not" before "sell water" or the "million" after "$5".
+pub data Excerpt { before: List<Word>, words: List<Word>, after: List<Word> }
+
+// How many words away those are looked for.
+const reach = 300
+
+pub fn excerpt(words: [Word], at: Span) -> Excerpt {
+  require at.start < at.end <= words.size
+  claim result.words == words[at.start..at.end]
+
+  Excerpt {
+    before: qualifiers_before(words[..at.start].last_items(reach), words[at.start]),
+    words: words[at.start..at.end],
+    after: qualifiers_after(words[at.end - 1], words[at.end..].first_items(reach)),
+  }
+}
+
+// The rest of an amount that the passage begins in, and the negations in its own clause or in one
+// that opens a list which it's in. The list's other items don't apply to it.
+fn qualifiers_before(earlier: [Word], first: Word) -> List<Word> {
+  var found = List<Word>(), is_in_amount = first.is_quantity(), applies = true
+  for word in reverse earlier {
+    if word.kind is :full_stop { break }
+    if word.kind.ends_clause { applies = word.kind is :list_opener }
+    is_in_amount = is_in_amount and (word.is_quantity() or word.key == "-")
+    if is_in_amount or (applies and word.kind is :negation) { found.push(word) }
+  }
+
+  found.reversed()
+}
+
+// The rest of an amount that the passage ends in, and the negations in the rest of its clause.
+fn qualifiers_after(last: Word, later: [Word]) -> List<Word> {
+  if last.kind.ends_clause { return [] }
+  var found = List<Word>(), is_in_amount = last.is_quantity()
+  for word in later {
+    if word.kind.ends_clause { break }
+    is_in_amount = is_in_amount and (word.is_quantity() or word.key is "-" | "/")
+    if is_in_amount or word.kind is :negation { found.push(word) }
+  }
+
+  found
+}
+
+// `removed` is bytes of the earlier text, and `added` is bytes of the later one.
+pub data Change { removed: Span?, added: Span? }
+
+pub type Comparison = kept | altered(List<Change>)
+
+spec fn reads_alike(a: [Word], b: [Word]) -> Bool {
+  a.size == b.size and every i in 0..a.size { a[i].key == b[i].key }
+}
+
+pub fn has_same_keys(a: [Word], b: [Word]) -> Bool {
+  claim result == reads_alike(a, b)
+
+  if a.size != b.size { return false }
+  for i, word in a {
+    if word.key != b[i].key { return false }
+  }
+
+  true
+}
+
+spec fn Excerpt.uses(self, key: Str) -> Bool {
+  (any word in @before { word.key == key })
+    or (any word in @words { word.key == key })
+    or (any word in @after { word.key == key })
+}
+
+pub fn compare(earlier: Excerpt, later: Excerpt) -> Comparison {
+  // Where the words stand in their texts plays no part.
+  claim (result is :kept)
+    == (reads_alike(earlier.before, later.before)
+      and reads_alike(earlier.words, later.words)
+      and reads_alike(earlier.after, later.after))
+
+  // Nobody is told that all is well when a new figure or a "not" has crept in, or one has gone.
+  claim if result is :kept {
+    every key: Text { earlier.uses(key) == later.uses(key) }
+  }
+
+  is_kept = has_same_keys(earlier.before, later.before)
+    and has_same_keys(earlier.words, later.words)
+    and has_same_keys(earlier.after, later.after)
+
+  if is_kept { return :kept }
+  :altered(
+    changed_words(earlier.before, later.before)
+      + changed_words(earlier.words, later.words)
+      + changed_words(earlier.after, later.after)
+  )
+}
+
+// Words that changed next to each other make one change.
+fn changed_words(earlier: [Word], later: [Word]) -> List<Change> {
+  var changes = List<Change>(), removed = List<Word>(), added = List<Word>()
+  for step in diff.items(earlier.map(word => word.key), later.map(word => word.key)) {
+    match step {
+      :removed(at) => {
+        if not continues(removed, earlier[at]) { close(edit changes, edit removed, edit added) }
+        removed.push(earlier[at])
+      }
+      :added(at) => {
+        if not continues(added, later[at]) { close(edit changes, edit removed, edit added) }
+        added.push(later[at])
+      }
+      :same(_, _) => close(edit changes, edit removed, edit added)
+    }
+  }
+
+  close(edit changes, edit removed, edit added)
+  changes
+}
+
+fn continues(run: [Word], word: Word) -> Bool {
+  last = run.last() else return true
+  last.position + 1 == word.position
+}
+
+fn close(edit changes: List<Change>, edit removed: List<Word>, edit added: List<Word>) {
+  if removed.is_empty() and added.is_empty() { return }
+  changes.push(Change { removed: wording.bytes_of(removed), added: wording.bytes_of(added) })
+  removed.clear()
+  added.clear()
+}

@@ -1,0 +1,19 @@
+// Lets a test mark a passage in a text with square brackets, as in "The [fee is $5] now."
+import ./span { Span }
+import ./wording { Word }
+
+pub data Marked { text: Text, bytes: Span, words: List<Word>, at: Span }
+
+pub fn marked(source: Str) -> Marked {
+  start = source.find('[') else panic("no passage is marked")
+  end = source.find(']') else panic("the passage has no end")
+  text = source.replace("[", "").replace("]", "")
+  bytes = Span { start, end: end - 1 }
+  words = wording.words_of(text, false)
+  Marked { text, bytes, at: wording.positions_in(words, bytes), words }
+}
+
+pub fn stretch(text: Str, bytes: Span?) -> Text {
+  span = bytes else return ""
+  text.slice(span.start, span.end) else panic("a span cuts a character")
+}
