@@ -1,0 +1,160 @@
+// Decides which of the places that resemble a passage, if any, is where it went.
+import diff
+import ./changes
+import ./search { Document }
+import ./span { Span }
+import ./wording { Word }
+
+// The percentage of a passage that has to be left for it to count as the same one. Unrelated bills
+// share many stock phrases, so it takes more in another bill than in its own.
+const in_own_bill = 50
+const in_another_bill = 70
+
+// The weight of the words that two stretches share, less that of the words that differ.
+fn agreement(a: [Word], b: [Word]) -> Int {
+  if changes.has_same_keys(a, b) { return a.sum(word => word.kind.weight) }
+  steps = diff.items(a.map(word => word.hash), b.map(word => word.hash))
+  steps.sum(step => match step {
+    :same(at, _) => a[at].kind.weight
+    :removed(at) => -a[at].kind.weight
+    :added(at) => -b[at].kind.weight
+  })
+}
+
+// Returns the best copy of a passage in another bill, and a score that's higher for a closer one.
+pub fn find_copy(passage: [Word], bill: Document) -> (Span, Int)? {
+  require not passage.is_empty()
+
+  bill.find(passage, in_another_bill)
+    .map(at => (at, agreement(passage, bill.words[at.start..at.end])))
+    .max_by(((at, score)) => (score, -at.start))
+}
+
+// A match, and the block of back-to-back matches that it's in, such as a list of one sum for each
+// year. Inside a block, it's an item's own words that identify it, and not its position.
+data Match { at: Span, block: Span }
+
+fn in_blocks(words: [Word], found: [Span]) -> List<Match> {
+  var blocks = List<List<Span>>(), reached = 0
+  for at in found.sorted_by(it => it.start) {
+    gap = words[min(reached, at.start)..at.start]
+    is_adjacent = gap.size <= 3 and not gap.any(word => word.kind is :content | :amount)
+    if is_adjacent and edit blocks.last() is some(last) { last.push(at) } else { blocks.push([at]) }
+    reached = at.end
+  }
+
+  blocks.flat_map(items => {
+    block = Span { start: items[0].start, end: items[items.size - 1].end }
+    items.map(at => Match { at, block })
+  })
+}
+
+// How far two stretches' surroundings match in one direction. `telling` counts only the words that
+// could be a heading or a subject, up to two.
+data Run { length: Int, telling: Int }
+
+const longest_run = 500
+
+fn matching_run(a: [Word], b: [Word], is_leftward: Bool) -> Run {
+  limit = min(min(a.size, b.size), longest_run)
+  var telling = 0
+  for step in 0..limit {
+    (i, j) = if is_leftward { (a.size - 1 - step, b.size - 1 - step) } else { (step, step) }
+    if a[i].hash != b[j].hash { return Run { length: step, telling } }
+    if a[i].kind is :content | :amount { telling = min(telling + 1, 2) }
+  }
+
+  // The edges of two texts match.
+  if a.size == b.size {
+    Run { length: longest_run, telling: 2 }
+  } else {
+    Run { length: limit, telling }
+  }
+}
+
+// Returns a score for how alike two stretches' surroundings are, and the number of words that
+// match.
+fn surroundings(earlier: [Word], from: Span, later: [Word], to: Span) -> (Int, Int) {
+  left = matching_run(earlier[..from.start], later[..to.start], is_leftward: true)
+  right = matching_run(earlier[from.end..], later[to.end..], is_leftward: false)
+
+  // One word of a heading outweighs one changed amount. What follows the end of a clause belongs to
+  // the next provision, and says less.
+  right_weight = if earlier[from.end - 1].kind.ends_clause { 1 } else { 4 }
+  (4 * left.telling + right_weight * right.telling, left.length + right.length)
+}
+
+fn subject(words: [Word]) -> List<u64> {
+  words.filter_map(word => if word.kind is :amount | :negation { none } else { some(word.hash) })
+}
+
+// How well a match in a later version suits one in an earlier version. The first field counts most.
+data Affinity { has_same_subject: Bool, score: Int, matching_words: Int }
+Affinity is Ordered
+
+fn affinity(earlier: [Word], from: Match, later: [Word], to: Match) -> Affinity {
+  (was, now) = (earlier[from.at.start..from.at.end], later[to.at.start..to.at.end])
+  (around_match, matching_words) = surroundings(earlier, from.at, later, to.at)
+  (around_block, _) = surroundings(earlier, from.block, later, to.block)
+  Affinity {
+    has_same_subject: subject(was) == subject(now),
+    score: agreement(was, now) + max(around_match, around_block),
+    matching_words,
+  }
+}
+
+// Keeps the `count` matches in `text` that best suit the passage. It adds the best by score alone,
+// so that a reworded passage isn't crowded out by its twins.
+fn closest(
+  earlier: [Word],
+  passage: Match,
+  text: [Word],
+  found: [Match],
+  count: Size,
+) -> List<Match> {
+  ranked = found.reversed().map(each => (affinity(earlier, passage, text, each), each))
+  var best = ranked.sorted_by(it => it.0).last_items(count).map(it => it.1)
+  by_score = ranked.sorted_by(it => (it.0.score, it.0.matching_words))
+  for (_, each) in by_score.last_items(count) { best.push_unique(each) }
+  best
+}
+
+const max_candidates = 8
+const max_siblings = 64
+
+// Returns where the passage `at` of an earlier version stands in a later one of the same bill.
+//
+// Bills repeat themselves, so the closest match may be a sibling that was there all along. Taking
+// that would hide a changed amount, or a passage that was dropped. So the passage and its siblings
+// are all paired with the new matches, the best pairs first, and it gets only what's its own.
+pub fn find_successor(earlier: Document, at: Span, later: Document) -> Span? {
+  require at.start < at.end <= earlier.words.size
+
+  words = earlier.words[at.start..at.end]
+  found = in_blocks(later.words, later.find(words, in_own_bill))
+  if found.is_empty() { return none }
+
+  // A sibling may have been just too far from the passage before, and be just close enough now.
+  others = earlier.find(words, in_own_bill - 10).filter(other => not other.overlaps(at))
+  family = in_blocks(earlier.words, others + [at])
+  passage = family.first_where(it => it.at == at) else panic("the passage is in its own family")
+  siblings = family.filter(it => it.at != at)
+  candidates = closest(earlier.words, passage, later.words, found, max_candidates)
+
+  // The passage is listed last, so it wins a tie.
+  var pairs = List<(Affinity, Span, Span)>()
+  for from in closest(earlier.words, passage, earlier.words, siblings, max_siblings) + [passage] {
+    for to in candidates {
+      pairs.push((affinity(earlier.words, from, later.words, to), from.at, to.at))
+    }
+  }
+
+  var paired = List<(Span, Span)>()
+  for (_, from, to) in reverse pairs.sorted_by(it => it.0) {
+    if paired.any(it => it.0 == from or it.1 == to) { continue }
+    if from == at { return to }
+    paired.push((from, to))
+  }
+
+  none
+}

@@ -1,0 +1,95 @@
+import ./marked { marked }
+
+// Expects the passage that's marked in one version to lead to the one that's marked in the next.
+fn leads_to(earlier_source: Str, later_source: Str) {
+  (earlier, later) = (marked(earlier_source), marked(later_source))
+  expect find_successor(Document(earlier.words), earlier.at, Document(later.words)) == later.at
+}
+
+fn is_dropped(earlier_source: Str, later: Str) -> Bool {
+  earlier = marked(earlier_source)
+  find_successor(Document(earlier.words), earlier.at, Document(wording.words_of(later, false)))
+    is none
+}
+
+const fee = "The permit fee is $500 a year."
+const raised = "The permit fee is $750 a year."
+
+test "a passage is found after it has moved" {
+  leads_to("Bees buzz. [{fee}] Cows moo.", "Cows moo. Bees buzz. [{each(fee, raised)}]")
+}
+
+test "an unchanged twin doesn't hide a change" {
+  changed = each(raised, "The permit fee is not $500 a year.", "The permit fee is $500 a month.")
+  leads_to("Trucks. [{fee}] Vans. {fee}", "Trucks. [{changed}] Vans. {fee}")
+  leads_to("Trucks. {fee} Vans. [{fee}]", "Trucks. {fee} Vans. [{changed}]")
+}
+
+test "nor does a new provision with the old figure" {
+  leads_to("Trucks. [{fee}] Cows moo.", "Buses. {fee} Trucks. [{raised}] Cows moo.")
+  leads_to("Trucks. [{fee}] Cows moo.", "Trucks. [{raised}] Buses. {fee} Cows moo.")
+}
+
+fn sum(year: Int, dollars: Int) -> Text { "For fiscal year {year}, the sum of ${dollars};" }
+
+test "an item that's pushed down a list of figures is still itself" {
+  earlier = "Funds granted: (1) [{sum(2028, 5)}] (2) {sum(2029, 5)} Cows moo."
+  now = sum(2028, each(5, 6))
+  leads_to(earlier, "Funds granted: (1) {sum(2027, 4)} (2) [{now}] (3) {sum(2029, 5)} Cows moo.")
+}
+
+test "a sibling doesn't stand in for a dropped passage" {
+  sibling = each(fee, raised)
+  expect is_dropped("Trucks. [{fee}] Vans. {sibling} Cows moo.", "Vans. {sibling} Cows moo.")
+}
+
+test "figures that trade places are changes, and provisions that trade places aren't" {
+  earlier = "Fees. (a) Trucks. [{fee}] (b) Vans. {raised} Cows moo."
+  leads_to(earlier, "Fees. (a) Trucks. [{raised}] (b) Vans. {fee} Cows moo.")
+  leads_to(earlier, "Fees. (a) Vans. {raised} (b) Trucks. [{fee}] Cows moo.")
+}
+
+const subjects = ["truck", "van", "bus", "taxi", "barge", "ferry"]
+
+test "each of several parallel provisions is traced through any reordering and new figures" (
+  followed: u8,
+  swaps: List<(u8, u8)>,
+  amounts: [u8; 6],
+  is_removed: Bool,
+) {
+  var order = [0, 1, 2, 3, 4, 5], earlier = "", later = ""
+  for (a, b) in swaps { order.swap(a % 6, b % 6) }
+  for at, moved in order {
+    was = "The yearly permit fee for a {subjects[at]} is $5."
+    now = "The yearly permit fee for a {subjects[moved]} is ${amounts[moved]}."
+    earlier += if at == followed % 6 { "({at + 1}) [{was}] " } else { "({at + 1}) {was} " }
+    if moved != followed % 6 {
+      later += "({at + 1}) {now} "
+    } else if not is_removed {
+      later += "({at + 1}) [{now}] "
+    }
+  }
+
+  if is_removed { expect is_dropped(earlier, later) } else { leads_to(earlier, later) }
+}
+
+fn programs(followed: Str) -> Text {
+  List.filled_by(200, n => "Program {n}. {if n == 150 { followed } else { fee }}").join(" ")
+}
+
+test "one of hundreds of identical sentences is told from the rest" {
+  leads_to(
+    programs("[{fee}]"),
+    programs("[{each(fee, raised, "The permit fee is $500 a month.")}]"),
+  )
+  expect is_dropped(programs("[{fee}]"), programs("Cows moo."))
+}
+
+test "a copy has to be closer than a new version does" {
+  earlier = marked("[Each hauler must file a yearly report with the county clerk.]")
+  loose = marked("[Each hauler must file a yearly bond with the state treasurer.]")
+  close = marked("{loose.text} [Each hauler must file a monthly report with the county clerk.]")
+  expect find_successor(Document(earlier.words), earlier.at, Document(loose.words)) == loose.at
+  expect find_copy(earlier.words, Document(loose.words)) is none
+  expect find_copy(earlier.words, Document(close.words))?.0 == close.at
+}
