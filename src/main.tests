@@ -1,5 +1,6 @@
 // These tests run the real server on a simulated network, disk and clock.
-import server/scenarios { TestClient, anonymous, as_user, day, wait }
+import json
+import server/scenarios { Reply, TestClient, kill, start, anonymous, as_user, day, wait }
 
 with scenarios
 
@@ -23,6 +24,34 @@ test "only staff add a bill" {
     expect sign_up("ann").post("/bills", bill).status() == 403
     expect log_in("boss").post("/bills", bill).text_at("name") == "HB 1"
     expect log_in("boss").post("/bills", `{"name":" "}`).status() == 400
+  })
+}
+
+fn add_bill(staff: TestClient, name: Str) -> Text {
+  staff.post("/bills", json.object().put("name", name).finish()).text_at("id")
+}
+
+fn post_version(staff: TestClient, bill: Str, text: Str) -> Reply {
+  body = json.object().put("label", "Draft").put("text", text).finish()
+  staff.post("/bills/{bill}/versions", body)
+}
+
+test "members read a version exactly as staff posted it, even after a crash" {
+  with_server(() => {
+    (boss, ann) = (log_in("boss"), sign_up("ann"))
+    (bill, text) = (add_bill(boss, "HB 1"), "1 § 1. The “fee”\r\n2\tis $5\n3 a year. ")
+    expect post_version(ann, bill, text).status() == 403
+    expect post_version(boss, "unknown", text).status() == 404
+    expect post_version(boss, bill, " \n").status() == 400
+    id = post_version(boss, bill, text).int_at("id")
+
+    kill()
+    start([])
+    expect ann.get("/bills").text_at("bills.0.id") == bill
+    expect ann.get("/bills/{bill}/versions").json_at("versions.0.line_numbers") == "true"
+    expect ann.get("/versions/{id}").text_at("text") == text
+    expect ann.get("/versions/{id + 1}").status() == 404
+    expect anonymous().get("/versions/{id}").status() == 401
   })
 }
 

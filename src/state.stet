@@ -9,7 +9,35 @@ pub type Name = Text where not it.is_blank() and it.size <= 500, "must have 1 to
 
 pub data Bill { name: Name }
 
-pub type State { pub bills: store.Table<Text, Bill> = store.Table() }
+// Versions are numbered from 1 in the order that they were posted, across all bills.
+pub type VersionId = Int
+
+pub data Version {
+  bill: Text,
+  label: Name,
+  commentary: Text,
+  has_line_numbers: Bool,
+  posted_at: Moment,
+}
+
+pub data VersionIndexes { bill: store.Index<Text> }
+
+pub VersionIndexes is store.Indexes<VersionId, Version> {
+  fn add_keys(edit self, _id: VersionId, version: Version) { @bill.add(version.bill) }
+}
+
+pub type State {
+  pub bills: store.Table<Text, Bill> = store.Table(),
+  pub versions: store.Table<VersionId, Version, store.InMemory, VersionIndexes> = store.Table(),
+  pub texts: store.Table<VersionId, Text> = store.Table(),
+}
+
+pub fn State.latest_version(self) -> VersionId { @versions.size() }
+
+pub fn State.version(self, id: VersionId) -> Version {
+  @versions.get(id) else panic("no version is ever removed")
+}
+
 pub State is store.Tables
 
 pub const database = saved_state.Database<State>.new()
@@ -18,9 +46,17 @@ pub State is saved_state.Stored {
   keeps_members = true
 
   fn rules(before: State, after: State, edit tx: Tx) {
-    State { bills } = after  // A new table won't compile until it's listed here.
+    State { bills, versions, texts } = after  // A new table won't compile until it's listed here.
 
-    by_staff = bills.all_changes(before.bills, (_, _, _) => tx.role >= staff_role)
+    is_staff = tx.role >= staff_role
+    by_staff = bills.all_changes(before.bills, (_, _, _) => is_staff)
+      and versions.all_changes(before.versions, (_, _, _) => is_staff)
+      and texts.all_changes(before.texts, (_, _, _) => is_staff)
     tx.guard_rule("only staff post", by_staff)
+
+    // Quotes are stored as offsets into these texts.
+    is_final = versions.all_old_rows(before.versions, _ => false)
+      and texts.all_old_rows(before.texts, _ => false)
+    tx.guard_rule("a posted version never changes", is_final)
   }
 }

@@ -1,15 +1,35 @@
 // These tests break each rule in `State.rules` on purpose, which the routes never do.
 
-// Returns whether the rules let `user_id` make this edit.
+fn a_version() -> Version {
+  Version {
+    bill: "a",
+    label: "Filed",
+    commentary: "",
+    has_line_numbers: false,
+    posted_at: Moment.epoch(),
+  }
+}
+
+// Returns whether the rules let `user_id` make this edit to a State that has one version.
 fn is_allowed(user_id: Str, role: Int, make_edit: fn(edit State)) -> Bool {
-  before = State {}
+  var before = State {}
+  before.versions.put(1, a_version())
+  before.texts.put(1, "The fee is $5.")
   var after = copy before, tx = saved_state.fake_tx(user_id, Moment.epoch(), role: role)
   make_edit(edit after)
   saved_state.run_rules(before, after, edit tx)
   tx.broken_rule is none
 }
 
-test "only staff add a bill" (is_staff: Bool) {
+test "only staff post" (is_staff: Bool) {
   role = if is_staff { staff_role } else { 0 }
   expect is_allowed("ann", role, state => state.bills.put("b", Bill { name: "HB 2" })) == is_staff
+  expect is_allowed("ann", role, state => state.versions.put(2, a_version())) == is_staff
+  expect is_allowed("ann", role, state => state.texts.put(2, "No fee.")) == is_staff
+}
+
+test "a posted version never changes" {
+  expect not is_allowed("boss", admin_role, state => state.texts.put(1, "The fee is $6."))
+  expect not is_allowed("boss", admin_role, state => state.texts.remove(1))
+  expect not is_allowed("boss", admin_role, state => state.versions.remove(1))
 }
