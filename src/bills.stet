@@ -4,9 +4,10 @@ import format { Flat }
 import json { Json }
 import server/http { Created, Reply, Request, Response, SignedIn, Staff }
 import server/verbs { Verbs }
+import ./comments { NewComment }
 import ./margins
 import ./paging { PageWanted }
-import ./state { Bill, Name, Version, VersionId, database }
+import ./state { Bill, Name, Version, VersionId, database, max_comments }
 import ./tokens
 
 pub fn add_routes(edit router: http.Router<Text>) {
@@ -46,12 +47,14 @@ type BillText = Text
   where not it.is_blank() and it.size <= 5_000_000, "must have 1 to 5,000,000 bytes"
 
 type Commentary = Text where it.size <= 20_000
+type NewComments = List<NewComment> where it.size <= max_comments
 
 // `line_numbers` says whether the text has them in its margin. It's worked out if it's left out.
 data NewVersion is Json {
   label: Name,
   text: BillText,
   commentary: Commentary = "",
+  comments: NewComments = [],
   line_numbers: Bool? = none,
 }
 
@@ -73,6 +76,7 @@ fn add_version(caller: Staff<Text>, request: Request, id: Str, new: NewVersion) 
   has_line_numbers =
     new.line_numbers else request.compute(() => margins.has_line_numbers(tokens.scan(new.text)))
 
+  stretches = request.compute(() => new.comments.map(comment => comment.on.value.locate(new.text)))
   database.write(request, caller, (state, tx) => {
     if not state.bills.has(id) { fail error.not_found() }
     NewVersion { label, commentary, text, .. } = new
@@ -80,6 +84,10 @@ fn add_version(caller: Staff<Text>, request: Request, id: Str, new: NewVersion) 
     version_id = state.latest_version() + 1
     state.versions.insert(version_id, version)
     state.texts.insert(version_id, text)
+    for at, comment in new.comments {
+      _ = comments.save(edit state, edit tx, version_id, stretches[at], comment.text)
+    }
+
     Created(version_view(version_id, version)).respond()
   })
 }

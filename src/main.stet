@@ -11,11 +11,13 @@ import server/members
 import server/saved_state
 import ./accounts
 import ./bills
+import ./comments
 import ./state { admin_role, database, staff_role }
 
 fn add_routes(edit router: http.Router<Text>) {
   accounts.add_routes(edit router)
   bills.add_routes(edit router)
+  comments.add_routes(edit router)
   router.health("/healthz", () => true)
 }
 

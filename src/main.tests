@@ -55,6 +55,28 @@ test "members read a version exactly as staff posted it, even after a crash" {
   })
 }
 
+test "staff comment on a version as they post it, or later" {
+  with_server(() => {
+    (boss, ann) = (log_in("boss"), sign_up("ann"))
+    path = "/bills/{add_bill(boss, "HB 1")}/versions"
+    version = `{"label":"Filed","text":"The fee is $5.","comments":[{"quote":"$5","text":"Low."}]}`
+    expect boss.post(path, version.replace(`"$5"`, `"$6"`)).status() == 422
+    expect boss.post(path, version).int_at("id") == 1
+
+    comment = `{"start":4,"end":7,"text":"A tax, really."}`
+    expect ann.post("/versions/1/comments", comment).status() == 403
+    expect boss.post("/versions/2/comments", comment).status() == 404
+    id = boss.post("/versions/1/comments", comment).text_at("id")
+    expect ann.get("/versions/1/comments").int_at("comments.size") == 2
+
+    expect ann.delete("/versions/1/comments/{id}").status() == 403
+    expect boss.delete("/versions/1/comments/{id}").status() == 204
+    expect boss.delete("/versions/1/comments/{id}").status() == 404
+    left = ann.get("/versions/1/comments")
+    expect left.int_at("comments.size") == 1 and left.int_at("comments.0.start") == 11
+  })
+}
+
 test "an old session needs the password to delete the account" {
   with_server(() => {
     ann = sign_up("ann")

@@ -1,6 +1,7 @@
 // The stored data, and the rules that every change to it has to pass.
 import server/saved_state { Tx }
 import server/store
+import ./span { Span }
 
 pub const staff_role = 1
 pub const admin_role = 2
@@ -26,10 +27,18 @@ pub VersionIndexes is store.Indexes<VersionId, Version> {
   fn add_keys(edit self, _id: VersionId, version: Version) { @bill.add(version.bill) }
 }
 
+pub type CommentText = Text
+  where not it.is_blank() and it.size <= 10_000, "must have 1 to 10,000 bytes"
+
+pub data Comment { bytes: Span, text: CommentText, posted_at: Moment }
+
+pub const max_comments = 2_000
+
 pub type State {
   pub bills: store.Table<Text, Bill> = store.Table(),
   pub versions: store.Table<VersionId, Version, store.InMemory, VersionIndexes> = store.Table(),
   pub texts: store.Table<VersionId, Text> = store.Table(),
+  pub comments: store.Table<(VersionId, Text), Comment> = store.Table(),
 }
 
 pub fn State.latest_version(self) -> VersionId { @versions.size() }
@@ -46,17 +55,29 @@ pub State is saved_state.Stored {
   keeps_members = true
 
   fn rules(before: State, after: State, edit tx: Tx) {
-    State { bills, versions, texts } = after  // A new table won't compile until it's listed here.
+    // A new table won't compile until it's listed here.
+    State { bills, versions, texts, comments } = after
 
     is_staff = tx.role >= staff_role
     by_staff = bills.all_changes(before.bills, (_, _, _) => is_staff)
       and versions.all_changes(before.versions, (_, _, _) => is_staff)
       and texts.all_changes(before.texts, (_, _, _) => is_staff)
+      and comments.all_changes(before.comments, (_, _, _) => is_staff)
     tx.guard_rule("only staff post", by_staff)
 
     // Quotes are stored as offsets into these texts.
     is_final = versions.all_old_rows(before.versions, _ => false)
       and texts.all_old_rows(before.texts, _ => false)
     tx.guard_rule("a posted version never changes", is_final)
+
+    few_comments = comments.all_changes(before.comments, ((version, _), _, _) => {
+      comments.count_under(version) <= max_comments
+    })
+
+    tx.guard_rule(
+      "a version has at most 2,000 comments",
+      few_comments,
+      message: "That version has too many comments.",
+    )
   }
 }

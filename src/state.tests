@@ -21,11 +21,22 @@ fn is_allowed(user_id: Str, role: Int, make_edit: fn(edit State)) -> Bool {
   tx.broken_rule is none
 }
 
+fn add_comments(edit state: State, count: Int) {
+  comment = Comment { bytes: Span { start: 0, end: 3 }, text: "Hm.", posted_at: Moment.epoch() }
+  for n in 0..count { state.comments.put((1, "{n}"), comment) }
+}
+
+test "a version has at most 2,000 comments" {
+  expect is_allowed("boss", admin_role, state => add_comments(edit state, 2_000))
+  expect not is_allowed("boss", admin_role, state => add_comments(edit state, 2_001))
+}
+
 test "only staff post" (is_staff: Bool) {
   role = if is_staff { staff_role } else { 0 }
   expect is_allowed("ann", role, state => state.bills.put("b", Bill { name: "HB 2" })) == is_staff
   expect is_allowed("ann", role, state => state.versions.put(2, a_version())) == is_staff
   expect is_allowed("ann", role, state => state.texts.put(2, "No fee.")) == is_staff
+  expect is_allowed("ann", role, state => add_comments(edit state, 1)) == is_staff
 }
 
 test "a posted version never changes" {
