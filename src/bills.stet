@@ -7,7 +7,8 @@ import server/verbs { Verbs }
 import ./comments { NewComment }
 import ./margins
 import ./paging { PageWanted }
-import ./state { Bill, Name, Version, VersionId, database, max_comments }
+import ./passage { VersionId }
+import ./state { Bill, Name, Version, database, max_comments }
 import ./tokens
 
 pub fn add_routes(edit router: http.Router<Text>) {

@@ -6,9 +6,10 @@ import server/http { Created, Reply, Request, Response, SignedIn, Staff }
 import server/saved_state { Tx }
 import server/verbs { Verbs }
 import ./paging { PageWanted }
+import ./passage { VersionId }
 import ./quotes { Selection }
 import ./span { Span }
-import ./state { Comment, CommentText, State, VersionId, database }
+import ./state { Comment, CommentText, State, database }
 
 pub fn add_routes(edit router: http.Router<Text>) {
   router.write("POST /versions/:id/comments", add_comment)

@@ -1,8 +1,9 @@
 // The only way that part of a posted text gets into a reply, and how a request points at one.
 import error
 import json { Json }
+import ./passage { VersionId }
 import ./span { Span }
-import ./state { State, VersionId }
+import ./state { State }
 
 // `start` and `end` count bytes of UTF-8. Only `quote` can make one.
 pub type Quote {

@@ -1,6 +1,7 @@
 // The stored data, and the rules that every change to it has to pass.
 import server/saved_state { Tx }
 import server/store
+import ./passage { VersionId }
 import ./span { Span }
 
 pub const staff_role = 1
@@ -9,9 +10,6 @@ pub const admin_role = 2
 pub type Name = Text where not it.is_blank() and it.size <= 500, "must have 1 to 500 bytes"
 
 pub data Bill { name: Name }
-
-// Versions are numbered from 1 in the order that they were posted, across all bills.
-pub type VersionId = Int
 
 pub data Version {
   bill: Text,

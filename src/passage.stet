@@ -1,0 +1,140 @@
+// A passage that a member follows: where it stands in each bill, and what a new version does to it.
+import server/store
+import ./changes { Change, Excerpt }
+import ./search { Document }
+import ./span { Span }
+import ./tracing
+import ./wording
+
+// Versions are numbered from 1 in the order that they were posted, across all bills.
+pub type VersionId = Int
+
+pub data Sighting { version: VersionId, bytes: Span }
+
+// A dropped passage keeps its place, so that it's noticed if it comes back.
+pub data Place { last_seen: Sighting, is_dropped: Bool = false }
+
+pub type Outcome = kept(Span) | altered(Span, List<Change>) | copied(Span, List<Change>) | dropped
+
+// Where the passage is in the new version.
+pub fn Outcome.bytes(self) -> Span? {
+  match self {
+    :kept(bytes) | :altered(bytes, _) | :copied(bytes, _) => bytes
+    :dropped => none
+  }
+}
+
+// `earlier` is the wording that the new version was compared with.
+pub data Finding { earlier: Sighting, outcome: Outcome, is_restored: Bool = false }
+
+pub type Passage {
+  pub readonly bill: Text,
+  pub readonly highlight: Sighting,
+  pub readonly latest_when_followed: VersionId,
+  pub readonly places: Map<Text, Place>,  // by bill
+  pub readonly checked_through: VersionId = 0,
+}
+
+pub Passage is store.Row
+pub Passage is Equal
+
+pub fn Passage.new(bill: Str, highlight: Sighting, latest: VersionId) -> Passage {
+  var places = Map<Text, Place>()
+  places[bill] = Place { last_seen: highlight }
+  Passage { bill, highlight, latest_when_followed: latest, places }
+}
+
+// A new follower hears what has happened in their own bill since the version they highlighted, but
+// only how other bills stand now. `next` is the version of `bill` that came after this one.
+pub fn Passage.is_due(self, version: VersionId, bill: Str, next: VersionId?) -> Bool {
+  claim if version > @latest_when_followed >= @highlight.version { result }
+
+  if bill == @bill { return version > @highlight.version }
+  version > @latest_when_followed or not (next is some(id) and id <= @latest_when_followed)
+}
+
+const max_sources = 16
+
+// The wordings to look for in a version of `bill`. If the passage has never been in that bill, they
+// are the highlight and the latest from other bills, even where it's been dropped.
+pub fn Passage.sources(self, bill: Str) -> List<Sighting> {
+  if @places.get(bill) is some(place) { return [place.last_seen] }
+  var latest = @places.map((_, place) => place.last_seen).sorted_by(it => -it.version)
+  latest.truncate(max_sources)
+  latest.push_unique(@highlight)
+  latest
+}
+
+// A sighting, with the text that it's in.
+pub data Source { sighting: Sighting, document: Frozen<Document> }
+
+fn Source.positions(self) -> Span { wording.positions_in(@document.words, @sighting.bytes) }
+
+fn Source.excerpt(self) -> Excerpt { changes.excerpt(@document.words, @positions()) }
+
+fn bytes_of(found: Excerpt) -> Span {
+  wording.bytes_of(found.words) else panic("an excerpt is never empty")
+}
+
+// Returns what a new version of `bill` does to the passage, or none if there's nothing to tell.
+// `sources` are those that the method above asked for.
+pub fn Passage.examine(self, bill: Str, sources: [Source], later: Document) -> Finding? {
+  // A bill that has the passage is never passed over in silence.
+  claim if @places.get(bill) is some(place) and not place.is_dropped { result is not none }
+
+  place = @places.get(bill) else return find_copy(sources, later)
+  source = sources[0]
+  outcome = what_became_of(source, later)
+  if place.is_dropped and outcome is :dropped { return none }
+  Finding { earlier: source.sighting, outcome, is_restored: place.is_dropped }
+}
+
+fn what_became_of(source: Source, later: Document) -> Outcome {
+  at = tracing.find_successor(source.document.value, source.positions(), later) else return :dropped
+  found = changes.excerpt(later.words, at)
+  match changes.compare(source.excerpt(), found) {
+    :kept => :kept(bytes_of(found))
+    :altered(changed) => :altered(bytes_of(found), changed)
+  }
+}
+
+fn find_copy(sources: [Source], later: Document) -> Finding? {
+  var tried = List<Excerpt>(), copies = List<(Int, Finding)>()
+  for source in sources {
+    earlier = source.excerpt()
+    if tried.any(it => changes.has_same_keys(it.words, earlier.words)) { continue }
+    tried.push(earlier)
+    (at, score) = tracing.find_copy(earlier.words, later) else continue
+    found = changes.excerpt(later.words, at)
+    changed = if changes.compare(earlier, found) is :altered(all) { all } else { [] }
+    outcome = Outcome.copied(bytes_of(found), changed)
+    copies.push((score, Finding { earlier: source.sighting, outcome }))
+  }
+
+  copies.max_by(it => it.0)?.1
+}
+
+// Moves on past the next version, which is one of `bill`'s.
+pub fn Passage.advance(edit self, bill: Str, outcome: Outcome?) {
+  claim @checked_through == old @checked_through + 1
+
+  // It's followed wherever it's found.
+  claim if outcome is some(news) and news.bytes() is some(bytes) {
+    @places.get(bill) == Place { last_seen: Sighting { version: @checked_through, bytes } }
+  }
+
+  // What happens in one bill leaves the others alone, and no bill is ever forgotten.
+  claim every other: Text {
+    if other != bill { @places.get(other) == (old @places).get(other) }
+  }
+
+  claim if (old @places).has(bill) { @places.has(bill) }
+
+  @checked_through += 1
+  news = outcome else return
+  if news.bytes() is some(bytes) {
+    @places[bill] = Place { last_seen: Sighting { version: @checked_through, bytes } }
+  } else if edit @places.get(bill) is some(place) {
+    place.is_dropped = true
+  }
+}
