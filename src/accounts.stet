@@ -3,7 +3,7 @@ import server/account
 import server/http { Anyone, NoLimit, Request, Response, SignedIn }
 import server/members
 import server/verbs { Verbs }
-import ./state { database }
+import ./state { State, database }
 
 pub fn add_routes(edit router: http.Router<Text>) {
   router.write("POST /logout", log_out)
@@ -13,6 +13,10 @@ pub fn add_routes(edit router: http.Router<Text>) {
     group.write("POST /join", join)
     group.write("POST /login", log_in)
     group.write("DELETE /me", leave)
+  })
+
+  database.background(edit router, operator => {
+    members.clean_up_removed(operator, database, State.remove_member)
   })
 }
 

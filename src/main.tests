@@ -77,6 +77,30 @@ test "staff comment on a version as they post it, or later" {
   })
 }
 
+const rule = "Each hauler must pay the county clerk $500 for a permit."
+
+fn follow(member: TestClient, version: Int, quote: Str) -> Reply {
+  member.post("/passages", json.object().put("version", version).put("quote", quote).finish())
+}
+
+test "a member follows a passage, which nobody else can see or remove" {
+  with_server(() => {
+    (boss, ann) = (log_in("boss"), sign_up("ann"))
+    version = post_version(boss, add_bill(boss, "HB 1"), "§ 1. {rule}").int_at("id")
+    expect follow(ann, version + 1, rule).status() == 404
+    expect follow(ann, version, "Each hauler").text_at("error") == "too_short"
+    id = follow(ann, version, "1. {rule}").text_at("id")
+    expect ann.get("/passages/{id}").text_at("highlight.text") == rule
+    expect ann.get("/passages").text_at("passages.0.places.0.bill_name") == "HB 1"
+
+    expect boss.get("/passages").int_at("passages.size") == 0
+    expect boss.get("/passages/{id}").status() == 404
+    expect boss.delete("/passages/{id}").status() == 404
+    expect ann.delete("/passages/{id}").status() == 204
+    expect ann.get("/passages/{id}").status() == 404
+  })
+}
+
 test "an old session needs the password to delete the account" {
   with_server(() => {
     ann = sign_up("ann")

@@ -1,7 +1,8 @@
 // The stored data, and the rules that every change to it has to pass.
+import server/private_rows { Private }
 import server/saved_state { Tx }
 import server/store
-import ./passage { VersionId }
+import ./passage { Passage, VersionId }
 import ./span { Span }
 
 pub const staff_role = 1
@@ -31,15 +32,20 @@ pub type CommentText = Text
 pub data Comment { bytes: Span, text: CommentText, posted_at: Moment }
 
 pub const max_comments = 2_000
+pub const max_passages = 1_000
 
 pub type State {
   pub bills: store.Table<Text, Bill> = store.Table(),
   pub versions: store.Table<VersionId, Version, store.InMemory, VersionIndexes> = store.Table(),
   pub texts: store.Table<VersionId, Text> = store.Table(),
   pub comments: store.Table<(VersionId, Text), Comment> = store.Table(),
+  // The keys of a member's own rows begin with their id.
+  pub passages: store.Table<(Text, Text), Private<Passage>> = store.Table(),
 }
 
 pub fn State.latest_version(self) -> VersionId { @versions.size() }
+
+pub fn State.bill(self, id: Str) -> Bill { @bills.get(id) else panic("no bill is ever removed") }
 
 pub fn State.version(self, id: VersionId) -> Version {
   @versions.get(id) else panic("no version is ever removed")
@@ -49,12 +55,21 @@ pub State is store.Tables
 
 pub const database = saved_state.Database<State>.new()
 
+// Deletes some of a removed member's rows, and returns whether there may be more. The library calls
+// it as that member.
+pub fn State.remove_member(edit self, edit tx: Tx, _member_id: Str) -> Bool {
+  // A new table won't compile until it's listed here.
+  State { bills: _, versions: _, texts: _, comments: _, passages: _ } = self
+  _ = @passages.remove_range(:under(tx.user_id))
+  false
+}
+
 pub State is saved_state.Stored {
   keeps_members = true
 
   fn rules(before: State, after: State, edit tx: Tx) {
     // A new table won't compile until it's listed here.
-    State { bills, versions, texts, comments } = after
+    State { bills, versions, texts, comments, passages } = after
 
     is_staff = tx.role >= staff_role
     by_staff = bills.all_changes(before.bills, (_, _, _) => is_staff)
@@ -76,6 +91,17 @@ pub State is saved_state.Stored {
       "a version has at most 2,000 comments",
       few_comments,
       message: "That version has too many comments.",
+    )
+
+    only_own = passages.all_changes(before.passages, ((member, _), _, _) => member == tx.user_id)
+      and passages.all_new_values(before.passages, row => row.owner, id => id == tx.user_id)
+    tx.guard_rule("a member's rows are changed only for that member", only_own)
+
+    few_passages = passages.count_under(tx.user_id) <= max_passages
+    tx.guard_rule(
+      "a member follows at most 1,000 passages",
+      few_passages,
+      message: "You follow too many passages.",
     )
   }
 }

@@ -10,11 +10,21 @@ fn a_version() -> Version {
   }
 }
 
-// Returns whether the rules let `user_id` make this edit to a State that has one version.
+fn a_passage() -> Passage {
+  Passage("a", passage.Sighting { version: 1, bytes: Span { start: 0, end: 14 } }, 1)
+}
+
+fn add_passage(edit state: State, member: Str, number: Int) {
+  state.passages.put((member, "{number}"), Private(member, a_passage()))
+}
+
+// Returns whether the rules let `user_id` make this edit to a State that has one version, and
+// one passage of Ann's.
 fn is_allowed(user_id: Str, role: Int, make_edit: fn(edit State)) -> Bool {
   var before = State {}
   before.versions.put(1, a_version())
   before.texts.put(1, "The fee is $5.")
+  add_passage(edit before, "ann", 0)
   var after = copy before, tx = saved_state.fake_tx(user_id, Moment.epoch(), role: role)
   make_edit(edit after)
   saved_state.run_rules(before, after, edit tx)
@@ -43,4 +53,27 @@ test "a posted version never changes" {
   expect not is_allowed("boss", admin_role, state => state.texts.put(1, "The fee is $6."))
   expect not is_allowed("boss", admin_role, state => state.texts.remove(1))
   expect not is_allowed("boss", admin_role, state => state.versions.remove(1))
+}
+
+test "a member's rows are changed only for that member" {
+  expect is_allowed("ann", 0, state => state.passages.remove(("ann", "0")))
+  expect not is_allowed("boss", admin_role, state => state.passages.remove(("ann", "0")))
+  expect not is_allowed("bo", 0, state => add_passage(edit state, "ann", 1))
+  expect not is_allowed(
+    "bo",
+    0,
+    state => state.passages.put(("bo", "1"), Private("ann", a_passage())),
+  )
+}
+
+test "a member follows at most 1,000 passages" {
+  expect is_allowed("ann", 0, state => for n in 1..1_000 { add_passage(edit state, "ann", n) })
+  expect not is_allowed("ann", 0, state => for n in 1..1_001 { add_passage(edit state, "ann", n) })
+}
+
+test "a removed member's rows are deleted, and nobody else's are" {
+  var state = State {}, tx = saved_state.fake_tx("ann", Moment.epoch())
+  for member in ["ann", "bo"] { add_passage(edit state, member, 0) }
+  while state.remove_member(edit tx, "ann") {}
+  expect state.passages.all().keys() == [("bo", "0")]
 }

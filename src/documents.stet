@@ -1,0 +1,41 @@
+// Reads posted texts into words, and keeps the latest in memory, since every follower's passages
+// are looked for in the same ones. A posted text never changes, so an entry is never stale.
+import cores
+import error
+import lru { Lru }
+import ./passage { VersionId }
+import ./search { Document }
+import ./state { database }
+import ./wording
+
+// A word takes about 100 bytes.
+const max_words = 3_000_000
+
+pub locked type Shelf { documents: Lru<VersionId, Frozen<Document>> = Lru(10_000, max_words) }
+
+pub fn Shelf.new() -> Shelf { Shelf {} }
+
+pub fn Shelf.get(edit self, version: VersionId) -> Frozen<Document>? { @documents.get(version) }
+
+pub fn Shelf.put(edit self, version: VersionId, take document: Frozen<Document>) {
+  weight = document.words.size
+  _ = @documents.put(version, document, weight)
+}
+
+pub locked port Recent = Shelf { get, put }
+
+// Fails with 404 if there's no such version.
+pub fn load(version: VersionId) -> Frozen<Document> {
+  if Recent.get(version) is some(document) { return document }
+  (text, has_line_numbers) = posted(version)
+  document = cores.compute(() => Frozen.of(Document(wording.words_of(text, has_line_numbers))))
+    else fail error.unavailable("there's too much work waiting")
+
+  Recent.put(version, document)
+  document
+}
+
+fn posted(version: VersionId) -> (Text, Bool) {
+  state = database.state()
+  (error.found(state.texts.get(version)), state.version(version).has_line_numbers)
+}
