@@ -1,5 +1,6 @@
 // Who may read a member's own rows. Other modules look inside one only through a Viewer.
 import server/http
+import server/jobs
 import server/private_rows { Private, Reader }
 import server/saved_state { Tx }
 
@@ -16,6 +17,13 @@ pub fn writer_for(tx: Tx) -> Viewer {
   claim result.reader.owner == tx.user_id
 
   Viewer { reader: private_rows.read_as(tx.user_id) }
+}
+
+// The member whose passages a job checks.
+pub fn worker_for(job: jobs.Job<Text>) -> Viewer {
+  claim result.reader.owner == job.value
+
+  Viewer { reader: private_rows.read_as(job.value) }
 }
 
 pub fn Viewer.member(self) -> Str { @reader.owner }

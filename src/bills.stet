@@ -4,6 +4,7 @@ import format { Flat }
 import json { Json }
 import server/http { Created, Reply, Request, Response, SignedIn, Staff }
 import server/verbs { Verbs }
+import ./checking
 import ./comments { NewComment }
 import ./margins
 import ./paging { PageWanted }
@@ -89,6 +90,7 @@ fn add_version(caller: Staff<Text>, request: Request, id: Str, new: NewVersion) 
       _ = comments.save(edit state, edit tx, version_id, stretches[at], comment.text)
     }
 
+    for member in state.feeds.all().keys() { checking.schedule(edit tx, member) }
     Created(version_view(version_id, version)).respond()
   })
 }

@@ -6,6 +6,7 @@ import server/http { Created, Reply, Request, Response, SignedIn }
 import server/private_rows { Private }
 import server/verbs { Verbs }
 import ./access
+import ./checking
 import ./documents
 import ./paging { PageWanted }
 import ./passage { Passage, Sighting, VersionId }
@@ -77,6 +78,8 @@ fn follow(caller: SignedIn<Text>, request: Request, new: Highlight) -> Response 
     followed = Passage(state.version(new.version).bill, highlight, state.latest_version())
     id = tx.new_id()
     state.passages.insert((tx.user_id, id), Private(tx.user_id, followed))
+    if not state.feeds.has(tx.user_id) { state.feeds.insert(tx.user_id, 0) }
+    checking.schedule(edit tx, tx.user_id)
     Created(view(state, id, followed)).respond()
   })
 }
@@ -107,6 +110,7 @@ fn unfollow(caller: SignedIn<Text>, request: Request, id: Str) -> Response {
   database.write(request, caller, (state, tx) => {
     if not state.passages.has((tx.user_id, id)) { fail error.not_found() }
     state.passages.remove((tx.user_id, id))
+    _ = state.updates.remove_range_by(it => it.about, :under((tx.user_id, id)))
     http.empty(204)
   })
 }

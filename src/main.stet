@@ -13,19 +13,27 @@ import server/saved_state
 import ./access
 import ./accounts
 import ./bills
+import ./checking
 import ./comments
 import ./documents
+import ./feed
 import ./following
 import ./state { admin_role, database, staff_role }
 
 // A member's rows can only be read for that member. That takes this claim and those in access.stet.
-claim never uses private_rows.read_as except [access.viewer_for, access.writer_for]
+claim never uses private_rows.read_as except [
+  access.viewer_for,
+  access.writer_for,
+  access.worker_for,
+]
 
 fn add_routes(edit router: http.Router<Text>) {
   accounts.add_routes(edit router)
   bills.add_routes(edit router)
   comments.add_routes(edit router)
   following.add_routes(edit router)
+  feed.add_routes(edit router)
+  checking.add_worker(edit router)
   router.health("/healthz", () => true)
 }
 

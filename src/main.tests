@@ -1,6 +1,8 @@
 // These tests run the real server on a simulated network, disk and clock.
 import json
-import server/scenarios { Reply, TestClient, kill, start, anonymous, as_user, day, wait }
+import server/scenarios {
+  Reply, TestClient, becomes_true, kill, start, anonymous, as_user, day, wait,
+}
 
 with scenarios
 
@@ -98,6 +100,82 @@ test "a member follows a passage, which nobody else can see or remove" {
     expect boss.delete("/passages/{id}").status() == 404
     expect ann.delete("/passages/{id}").status() == 204
     expect ann.get("/passages/{id}").status() == 404
+  })
+}
+
+const raised = "Each hauler must pay the county clerk $750 for a permit."
+
+// Waits until all of a member's passages have been checked.
+fn read_feed(member: TestClient) -> Reply {
+  expect becomes_true(15m, () => member.get("/feed").json_at("is_checking") == "false")
+  member.get("/feed?limit=200")
+}
+
+// A member's feed, as in "kept in HB 1, copied in SB 2".
+fn story(member: TestClient) -> Text {
+  reply = read_feed(member)
+  List
+    .filled_by(reply.int_at("updates.size"), at => {
+      "{reply.text_at("updates.{at}.status")} in {reply.text_at("updates.{at}.bill_name")}"
+    })
+    .join(", ")
+}
+
+test "a feed tells a passage's story across two bills" {
+  with_server(() => {
+    (boss, ann) = (log_in("boss"), sign_up("ann"))
+    (house, senate) = (add_bill(boss, "HB 1"), add_bill(boss, "SB 2"))
+    id = follow(ann, post_version(boss, house, "Sec. 1. {rule}").int_at("id"), rule).text_at("id")
+    rewrapped = rule.replace("county ", "coun-\n  ty ")
+    for (bill, text) in [
+      (house, "Sec. 1. Cows moo.\nSec. 2. (a) {rewrapped}"),
+      (senate, "Bees buzz."),
+      (house, "Sec. 1. Cows moo. Sec. 2. {raised}"),
+      (senate, "Bees buzz. “§ 9. {raised.replace("must", "must not")}”"),
+      (house, "Cows moo."),
+      (senate, "Bees buzz. {raised}"),
+    ] {
+      expect post_version(boss, bill, text).status() == 201
+    }
+
+    expect story(ann)
+      == "kept in HB 1, altered in HB 1, copied in SB 2, dropped in HB 1, altered in SB 2"
+
+    reply = read_feed(ann)
+    expect reply.text_at("updates.0.after.text") == rewrapped
+    expect reply.text_at("updates.1.changes.0.removed.text") == "500"
+    expect reply.text_at("updates.1.changes.0.added.text") == "750"
+    expect reply.text_at("updates.2.changes.0.added.text") == "not"
+    expect reply.text_at("updates.3.before.text") == raised
+    expect reply.json_at("updates.3.after") == "null"
+    expect reply.text_at("updates.4.changes.0.removed.text") == "not"
+
+    places = ann.get("/passages/{id}")
+    expect places.json_at("places.0.is_dropped") == "true"
+    expect places.json_at("places.1.is_dropped") == "false"
+
+    page = ann.get("/feed?after=2&limit=2")
+    expect page.int_at("updates.0.number") == 3 and page.json_at("has_more") == "true"
+    expect ann.get("/feed?after=4").json_at("has_more") == "false"
+    expect story(boss) == ""
+  })
+}
+
+test "a late follower catches up, and one who stops hears no more" {
+  with_server(() => {
+    (boss, ann) = (log_in("boss"), sign_up("ann"))
+    (house, senate) = (add_bill(boss, "HB 1"), add_bill(boss, "SB 2"))
+    for bill in [senate, senate, house, house] { _ = post_version(boss, bill, rule) }
+    id = follow(ann, 3, rule).text_at("id")
+    expect story(ann) == "copied in SB 2, kept in HB 1"
+
+    expect ann.delete("/passages/{id}").status() == 204
+    _ = post_version(boss, house, raised)
+    expect story(ann) == ""
+
+    // A client that has read up to number 2 mustn't miss this one.
+    _ = follow(ann, 5, raised)
+    expect read_feed(ann).int_at("updates.0.number") == 3
   })
 }
 

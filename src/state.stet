@@ -2,7 +2,7 @@
 import server/private_rows { Private }
 import server/saved_state { Tx }
 import server/store
-import ./passage { Passage, VersionId }
+import ./passage { Finding, Passage, VersionId }
 import ./span { Span }
 
 pub const staff_role = 1
@@ -34,13 +34,38 @@ pub data Comment { bytes: Span, text: CommentText, posted_at: Moment }
 pub const max_comments = 2_000
 pub const max_passages = 1_000
 
+pub data PassageIndexes { progress: store.Index<(Text, VersionId)> }
+
+pub PassageIndexes is store.Indexes<(Text, Text), Private<Passage>> {
+  fn add_keys(edit self, key: (Text, Text), row: Private<Passage>) {
+    @progress.add((key.0, row.read_for_index(@progress).checked_through))
+  }
+}
+
+pub data Update { passage: Text, version: VersionId, finding: Finding }
+
+pub data UpdateIndexes { about: store.Index<(Text, Text, VersionId)> }
+
+pub UpdateIndexes is store.Indexes<(Text, Int), Private<Update>> {
+  // No passage has two updates for one version.
+  fn add_keys(edit self, key: (Text, Int), row: Private<Update>) {
+    Update { passage, version, .. } = row.read_for_index(@about)
+    @about.add_unique((key.0, passage, version))
+  }
+}
+
 pub type State {
   pub bills: store.Table<Text, Bill> = store.Table(),
   pub versions: store.Table<VersionId, Version, store.InMemory, VersionIndexes> = store.Table(),
   pub texts: store.Table<VersionId, Text> = store.Table(),
   pub comments: store.Table<(VersionId, Text), Comment> = store.Table(),
   // The keys of a member's own rows begin with their id.
-  pub passages: store.Table<(Text, Text), Private<Passage>> = store.Table(),
+  pub passages: store.Table<(Text, Text), Private<Passage>, store.InMemory, PassageIndexes> =
+    store.Table(),
+  pub updates: store.Table<(Text, Int), Private<Update>, store.InMemory, UpdateIndexes> =
+    store.Table(),
+  // The number of the last update of each member who has followed anything. None is used twice.
+  pub feeds: store.Table<Text, Int> = store.Table(),
 }
 
 pub fn State.latest_version(self) -> VersionId { @versions.size() }
@@ -51,6 +76,18 @@ pub fn State.version(self, id: VersionId) -> Version {
   @versions.get(id) else panic("no version is ever removed")
 }
 
+// Whether any of a member's passages has yet to be checked against some version.
+pub fn State.is_behind(self, member: Str) -> Bool {
+  by_progress = @passages.all_by(it => it.progress).under(member)
+  by_progress.before((member, @latest_version())).limit(1).count() > 0
+}
+
+pub fn State.add_update(edit self, member: Str, take update: Update) {
+  number = (@feeds.get(member) else panic("a follower has a feed")) + 1
+  @feeds.put(member, number)
+  @updates.insert((member, number), Private(member, update))
+}
+
 pub State is store.Tables
 
 pub const database = saved_state.Database<State>.new()
@@ -59,17 +96,19 @@ pub const database = saved_state.Database<State>.new()
 // it as that member.
 pub fn State.remove_member(edit self, edit tx: Tx, _member_id: Str) -> Bool {
   // A new table won't compile until it's listed here.
-  State { bills: _, versions: _, texts: _, comments: _, passages: _ } = self
+  State { bills: _, versions: _, texts: _, comments: _, passages: _, updates: _, feeds: _ } = self
   _ = @passages.remove_range(:under(tx.user_id))
-  false
+  @feeds.remove(tx.user_id)
+  not @updates.remove_range(:under(tx.user_id), limit: 1_000).is_empty()
 }
 
 pub State is saved_state.Stored {
   keeps_members = true
+  keeps_jobs = true
 
   fn rules(before: State, after: State, edit tx: Tx) {
     // A new table won't compile until it's listed here.
-    State { bills, versions, texts, comments, passages } = after
+    State { bills, versions, texts, comments, passages, updates, feeds } = after
 
     is_staff = tx.role >= staff_role
     by_staff = bills.all_changes(before.bills, (_, _, _) => is_staff)
@@ -95,6 +134,9 @@ pub State is saved_state.Stored {
 
     only_own = passages.all_changes(before.passages, ((member, _), _, _) => member == tx.user_id)
       and passages.all_new_values(before.passages, row => row.owner, id => id == tx.user_id)
+      and updates.all_changes(before.updates, ((member, _), _, _) => member == tx.user_id)
+      and updates.all_new_values(before.updates, row => row.owner, id => id == tx.user_id)
+      and feeds.all_changes(before.feeds, (member, _, _) => member == tx.user_id)
     tx.guard_rule("a member's rows are changed only for that member", only_own)
 
     few_passages = passages.count_under(tx.user_id) <= max_passages

@@ -16,6 +16,15 @@ fn a_passage() -> Passage {
 
 fn add_passage(edit state: State, member: Str, number: Int) {
   state.passages.put((member, "{number}"), Private(member, a_passage()))
+  state.feeds.put(member, 0)
+}
+
+fn an_update(version: VersionId) -> Update {
+  Update {
+    passage: "0",
+    version,
+    finding: Finding { earlier: a_passage().highlight, outcome: :dropped },
+  }
 }
 
 // Returns whether the rules let `user_id` make this edit to a State that has one version, and
@@ -59,6 +68,10 @@ test "a member's rows are changed only for that member" {
   expect is_allowed("ann", 0, state => state.passages.remove(("ann", "0")))
   expect not is_allowed("boss", admin_role, state => state.passages.remove(("ann", "0")))
   expect not is_allowed("bo", 0, state => add_passage(edit state, "ann", 1))
+  expect is_allowed("ann", 0, state => state.add_update("ann", an_update(2)))
+  expect not is_allowed("bo", 0, state => state.feeds.remove("ann"))
+  (key, owner) = each(("ann", "bo"), ("bo", "ann"))
+  expect not is_allowed("bo", 0, state => state.updates.put((key, 1), Private(owner, an_update(2))))
   expect not is_allowed(
     "bo",
     0,
@@ -73,7 +86,12 @@ test "a member follows at most 1,000 passages" {
 
 test "a removed member's rows are deleted, and nobody else's are" {
   var state = State {}, tx = saved_state.fake_tx("ann", Moment.epoch())
-  for member in ["ann", "bo"] { add_passage(edit state, member, 0) }
+  for member in ["ann", "bo"] {
+    add_passage(edit state, member, 0)
+    for version in 0..1_500 { state.add_update(member, an_update(version)) }
+  }
+
   while state.remove_member(edit tx, "ann") {}
-  expect state.passages.all().keys() == [("bo", "0")]
+  expect state.passages.all().keys() == [("bo", "0")] and state.feeds.all().keys() == ["bo"]
+  expect state.updates.size() == 1_500 and state.updates.count_under("bo") == 1_500
 }

@@ -1,0 +1,116 @@
+// Checks members' passages against new versions, in the background. A member who is behind has one
+// job. It saves each passage's progress together with its updates, so none is lost or repeated.
+import cores
+import error
+import tasks
+import server/http
+import server/jobs
+import server/private_rows { Private }
+import server/saved_state { Tx }
+import ./access
+import ./documents
+import ./passage { Finding, Passage, Source, VersionId }
+import ./state { State, Update, database }
+
+// A job's owner and its value are both the member's id.
+data Checks {}
+Checks is jobs.Queue { name = "checks" }
+
+pub fn add_worker(edit router: http.Router<Text>) {
+  // A member's feed would stop for good if their job were given up.
+  options = jobs.Options {
+    give_up: :not_ever,
+    max_concurrent: 4,
+    try_timeout: 5m,
+    limits: tasks.Limits { cpu: :total(2m) },
+  }
+
+  database.background(edit router, operator => {
+    Checks {}.run(database, :exact, check_batch, (state, tx, member, batch) => {
+      tx.act_for(operator, member)
+      save(edit state, edit tx, batch)
+    }, options)
+  })
+}
+
+// Call this in any change that leaves a member with something to check.
+pub fn schedule(edit tx: Tx, member: Str) {
+  if Checks {}.count_for(tx, member) == 0 { Checks {}.add(edit tx, member, member) }
+}
+
+// A passage, as the batch found it and as it leaves it.
+data Progress { id: Text, was_checked_through: VersionId, passage: Passage }
+
+data Batch { progress: List<Progress>, updates: List<Update> = [] }
+
+// A batch ends after this much work, so that other members get their turns.
+const batch_time = 1s
+const batch_updates = 1_000
+
+// Takes the versions in order, and all of the member's passages through each.
+fn check_batch(job: jobs.Job<Text>) -> Batch {
+  var batch = Batch { progress: passages_behind(job) }
+  first = batch.progress.map(it => it.was_checked_through + 1).min() else return batch
+  began = Clock.monotonic()
+  for version in first..=database.state().latest_version() {
+    (bill, next) = bill_and_next(version)
+    for edit progress in batch.progress {
+      if progress.passage.checked_through + 1 != version { continue }
+      is_due = progress.passage.is_due(version, bill, next)
+      finding = if is_due { examine(progress.passage, bill, version) } else { none }
+      progress.passage.advance(bill, finding?.outcome)
+      if finding is some(news) {
+        batch.updates.push(Update { passage: progress.id, version, finding: news })
+      }
+
+      if batch.updates.size >= batch_updates or Clock.monotonic() - began >= batch_time {
+        return batch
+      }
+    }
+  }
+
+  batch
+}
+
+fn passages_behind(job: jobs.Job<Text>) -> List<Progress> {
+  (state, viewer) = (database.state(), access.worker_for(job))
+  state.passages.all().under(viewer.member()).to_list().filter_map((((_, id), row)) => {
+    passage = try viewer.open(row)
+    if passage.checked_through == state.latest_version() { return none }
+    Progress { id, was_checked_through: passage.checked_through, passage }
+  })
+}
+
+// The bill that a version is of, and the version of that bill which came next.
+fn bill_and_next(version: VersionId) -> (Text, VersionId?) {
+  state = database.state()
+  bill = state.version(version).bill
+  (bill, state.versions.all_with_key(it => it.bill, bill).after(version).limit(1).keys().first())
+}
+
+fn examine(followed: Passage, bill: Str, version: VersionId) -> Finding? {
+  later = documents.load(version)
+  sources =
+    followed.sources(bill).map(it => Source { sighting: it, document: documents.load(it.version) })
+  cores.compute(() => followed.examine(bill, sources, later.value))
+    else fail error.unavailable("there's too much work waiting")
+}
+
+// The member may have stopped following a passage since the batch began.
+fn save(edit state: State, edit tx: Tx, batch: Batch) {
+  (viewer, member) = (access.writer_for(tx), copy tx.user_id)
+  var saved = Set<Text>()
+  for Progress { id, was_checked_through, passage } in batch.progress {
+    stored = viewer.open(state.passages.get((member, id)) else continue)
+    if stored?.checked_through != was_checked_through { continue }
+    if passage.checked_through == was_checked_through { continue }
+    state.passages.put((member, id), Private(member, passage))
+    saved.add(id)
+  }
+
+  for update in batch.updates {
+    if saved.has(update.passage) { state.add_update(member, update) }
+  }
+
+  if state.is_behind(member) { Checks {}.add(edit tx, member, member) }
+}

@@ -1,0 +1,82 @@
+// Each member's feed of what has happened to their passages.
+import json { Json }
+import server/http { Request, SignedIn }
+import server/verbs { Verbs }
+import ./access
+import ./changes { Change }
+import ./paging { PageSize }
+import ./quotes { Quote }
+import ./state { State, Update, database }
+
+pub fn add_routes(edit router: http.Router<Text>) { router.read("GET /feed", read_feed) }
+
+type Status = kept | altered | dropped | copied
+
+data ChangeView { removed: Quote?, added: Quote? }
+ChangeView is Json { writes_null = true }
+
+data UpdateView {
+  number: Int,
+  passage: Text,
+  status: Status,
+  is_restored: Bool,
+  bill: Text,
+  bill_name: Text,
+  version: Int,
+  version_label: Text,
+  posted_at: Moment,
+  before: Quote,
+  after: Quote?,
+  changes: List<ChangeView>,
+}
+
+UpdateView is Json { writes_null = true }
+
+fn view(state: State, number: Int, update: Update) -> UpdateView {
+  (earlier, outcome) = (update.finding.earlier, update.finding.outcome)
+  (status, changed): (Status, List<Change>) = match outcome {
+    :kept(_) => (:kept, [])
+    :altered(_, all) => (:altered, all)
+    :copied(_, all) => (:copied, all)
+    :dropped => (:dropped, [])
+  }
+
+  version = state.version(update.version)
+  UpdateView {
+    number,
+    passage: update.passage,
+    status,
+    is_restored: update.finding.is_restored,
+    bill: version.bill,
+    bill_name: state.bill(version.bill).name,
+    version: update.version,
+    version_label: version.label,
+    posted_at: version.posted_at,
+    before: quotes.quote(state, earlier.version, earlier.bytes),
+    after: outcome.bytes().map(bytes => quotes.quote(state, update.version, bytes)),
+    changes: changed.map(change => ChangeView {
+      removed: change.removed.map(bytes => quotes.quote(state, earlier.version, bytes)),
+      added: change.added.map(bytes => quotes.quote(state, update.version, bytes)),
+    }),
+  }
+}
+
+// `after` is the number of the last update that the client has.
+data FeedWanted is http.Query { after: Size = 0, limit: PageSize = 50 }
+
+// `is_checking` means that some versions haven't been checked yet, so more may be on the way.
+data Feed is Json { updates: List<UpdateView>, has_more: Bool, is_checking: Bool }
+
+fn read_feed(caller: SignedIn<Text>, request: Request, wanted: FeedWanted) -> Feed {
+  database.read(request, state => {
+    viewer = access.viewer_for(caller)
+    rows = state.updates.all().under(viewer.member()).after((viewer.member(), wanted.after))
+    page =
+      rows.page("", wanted.limit, ((_, number), row) => view(state, number, try viewer.open(row)))
+    Feed {
+      updates: page.items,
+      has_more: page.next is not none,
+      is_checking: state.is_behind(viewer.member()),
+    }
+  })
+}
