@@ -45,6 +45,19 @@ pub fn save(
   view(version, id, comment)
 }
 
+// The comments that overlap any of these stretches of a version, in the order of the text.
+pub fn overlapping(state: State, version: VersionId, stretches: [Span]) -> List<CommentView> {
+  var found = List<CommentView>()
+  for row in state.comments.all().under(version) {
+    comment = row.value()
+    if stretches.any(it => it.overlaps(comment.bytes)) {
+      found.push(view(version, row.key().1, comment))
+    }
+  }
+
+  found.sorted_by(it => (it.start, it.posted_at))
+}
+
 fn add_comment(caller: Staff<Text>, request: Request, id: VersionId, new: NewComment) -> Response {
   database.write(request, caller, (state, tx) => {
     bytes = error.found(state.texts.read(id, posted => new.on.value.locate(posted)))

@@ -4,6 +4,7 @@ import server/http { Request, SignedIn }
 import server/verbs { Verbs }
 import ./access
 import ./changes { Change }
+import ./comments { CommentView }
 import ./paging { PageSize }
 import ./quotes { Quote }
 import ./state { State, Update, database }
@@ -24,10 +25,12 @@ data UpdateView {
   bill_name: Text,
   version: Int,
   version_label: Text,
+  version_commentary: Text,
   posted_at: Moment,
   before: Quote,
   after: Quote?,
   changes: List<ChangeView>,
+  comments: List<CommentView>,
 }
 
 UpdateView is Json { writes_null = true }
@@ -41,6 +44,14 @@ fn view(state: State, number: Int, update: Update) -> UpdateView {
     :dropped => (:dropped, [])
   }
 
+  // Comments are looked up now, since staff may add one after the update is made. A dropped passage
+  // isn't in the new version, so it gets those from where it was last seen.
+  overlapping = if outcome.bytes() is some(bytes) {
+    comments.overlapping(state, update.version, changed.filter_map(it => it.added) + [bytes])
+  } else {
+    comments.overlapping(state, earlier.version, [earlier.bytes])
+  }
+
   version = state.version(update.version)
   UpdateView {
     number,
@@ -51,6 +62,7 @@ fn view(state: State, number: Int, update: Update) -> UpdateView {
     bill_name: state.bill(version.bill).name,
     version: update.version,
     version_label: version.label,
+    version_commentary: version.commentary,
     posted_at: version.posted_at,
     before: quotes.quote(state, earlier.version, earlier.bytes),
     after: outcome.bytes().map(bytes => quotes.quote(state, update.version, bytes)),
@@ -58,6 +70,7 @@ fn view(state: State, number: Int, update: Update) -> UpdateView {
       removed: change.removed.map(bytes => quotes.quote(state, earlier.version, bytes)),
       added: change.added.map(bytes => quotes.quote(state, update.version, bytes)),
     }),
+    comments: overlapping,
   }
 }
 

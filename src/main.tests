@@ -179,6 +179,40 @@ test "a late follower catches up, and one who stops hears no more" {
   })
 }
 
+fn comment_on(staff: TestClient, version: Int, quote: Str, text: Str) -> Text {
+  body = json.object().put("quote", quote).put("text", text).finish()
+  staff.post("/versions/{version}/comments", body).text_at("id")
+}
+
+fn comments_in(member: TestClient, update: Int) -> Text {
+  (reply, path) = (read_feed(member), "updates.{update}.comments")
+  List.filled_by(reply.int_at("{path}.size"), at => reply.text_at("{path}.{at}.text")).join(", ")
+}
+
+test "an update shows the comments that overlap it, and no others" {
+  with_server(() => {
+    (boss, ann) = (log_in("boss"), sign_up("ann"))
+    (bill, quote) = (add_bill(boss, "HB 1"), "sell water to farms.")
+    _ = post_version(boss, bill, "Bees buzz. A firm may {quote} Cows moo.")
+    _ = follow(ann, 1, quote)
+    _ = post_version(boss, bill, "Bees buzz. A firm may not {quote} Cows moo.")
+    expect comments_in(ann, 0) == ""
+
+    _ = comment_on(boss, 1, "water", "on the old version")
+    _ = comment_on(boss, 2, "Bees buzz.", "elsewhere")
+    _ = comment_on(boss, 2, " Cows", "touching")
+    _ = comment_on(boss, 2, ". Cows", "across the end")
+    _ = comment_on(boss, 2, "not", "on the change")
+    inside = comment_on(boss, 2, "water", "inside")
+    expect comments_in(ann, 0) == "on the change, inside, across the end"
+
+    _ = boss.delete("/versions/2/comments/{inside}")
+    _ = post_version(boss, bill, "Bees buzz.")
+    expect comments_in(ann, 0) == "on the change, across the end"
+    expect comments_in(ann, 1) == "across the end"
+  })
+}
+
 test "an old session needs the password to delete the account" {
   with_server(() => {
     ann = sign_up("ann")
