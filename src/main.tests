@@ -213,6 +213,23 @@ test "an update shows the comments that overlap it, and no others" {
   })
 }
 
+test "only an admin appoints and dismisses staff" {
+  with_server(() => {
+    joined = anonymous().post("/join", "name=sam&password=sam+password", :form)
+    (boss, sam) = (log_in("boss"), as_user("sam").with_login(joined))
+    path = "/staff/{joined.text_at("id")}"
+    expect sam.put(path, "").status() == 403
+    expect boss.put("/staff/unknown", "").status() == 404
+    expect boss.put(path, "").status() == 204
+    expect sam.post("/bills", `{"name":"HB 1"}`).status() == 201
+
+    other = anonymous().post("/join", "name=ann&password=ann+password", :form).text_at("id")
+    expect sam.put("/staff/{other}", "").status() == 403
+    expect boss.delete(path).status() == 204
+    expect sam.post("/bills", `{"name":"HB 2"}`).status() == 403
+  })
+}
+
 test "an old session needs the password to delete the account" {
   with_server(() => {
     ann = sign_up("ann")
