@@ -1,8 +1,12 @@
 // These tests run the real server on a simulated network, disk and clock.
 import json
+import tasks
+import server/access_test { Customer }
+import server/request_search
 import server/scenarios {
   Reply, TestClient, becomes_true, kill, start, anonymous, as_user, day, wait,
 }
+import server/two_worlds
 
 with scenarios
 
@@ -236,5 +240,121 @@ test "an old session needs the password to delete the account" {
     wait(day)
     expect ann.delete("/me").status() == 403
     expect ann.call("DELETE", "/me", `{"password":"ann password"}`).status() == 204
+  })
+}
+
+test "whatever fails, each version is reported once and in order" {
+  set_time_limit(5m)
+  with_server(() => {
+    (boss, ann) = (log_in("boss"), sign_up("ann"))
+    bill = add_bill(boss, "HB 1")
+    _ = follow(ann, post_version(boss, bill, rule).int_at("id"), rule)
+    first = boss.with_header("idempotency-key", "first")
+    simulate(() => {
+      _ = post_version(first, bill, raised)
+      wait(1s)
+    })
+
+    // Staff who got no reply can't tell if the version was saved, so they try again.
+    expect post_version(first, bill, raised).status() == 201
+    expect post_version(boss, bill, "Cows moo.").status() == 201
+    expect story(ann) == "altered in HB 1, dropped in HB 1"
+  })
+}
+
+test "posts, follows and unfollows at the same time lose nothing" {
+  set_time_limit(5m)
+  with_server(() => {
+    (boss, ann, bo) = (log_in("boss"), sign_up("ann"), sign_up("bo"))
+    (house, senate) = (add_bill(boss, "HB 1"), add_bill(boss, "SB 2"))
+    _ = post_version(boss, house, rule)
+    unwanted = follow(ann, 1, rule).text_at("id")
+    statuses = simulate(only: [], () => tasks.map_index(5, task => match task {
+      0 => post_version(boss, house, raised).status()
+      1 => post_version(boss, senate, rule).status()
+      2 => follow(ann, 1, rule).status()
+      3 => follow(bo, 1, rule).status()
+      else => ann.delete("/passages/{unwanted}").status()
+    }))
+
+    expect statuses == [201, 201, 201, 201, 204]
+    expected = if ann.get("/versions/2").text_at("bill") == house {
+      "altered in HB 1, copied in SB 2"
+    } else {
+      "copied in SB 2, altered in HB 1"
+    }
+
+    expect story(ann) == expected and story(bo) == expected
+  })
+}
+
+test "a member who leaves while being checked leaves nothing behind" {
+  set_time_limit(5m)
+  with_server(() => {
+    (boss, ann) = (log_in("boss"), sign_up("ann"))
+    bill = add_bill(boss, "HB 1")
+    _ = follow(ann, post_version(boss, bill, rule).int_at("id"), rule)
+    simulate(only: [], () => tasks.each_index(2, task => {
+      reply = if task == 0 { post_version(boss, bill, raised) } else { ann.delete("/me") }
+      expect reply.status() is 201 | 204
+    }))
+
+    wait(1h)
+    for name in ["passages", "updates", "feeds"] { expect scenarios.stored_rows(name).is_empty() }
+
+    // A job that still failed would be logged under its queue's name.
+    since = scenarios.checkpoint()
+    wait(2h)
+    expect not since.was_logged("checks")
+  })
+}
+
+// Bills belong to no member, so they're posted before any customer is set up.
+fn with_bill(scenario: fn()) {
+  with_server(() => {
+    boss = log_in("boss")
+    bill = add_bill(boss, "HB 1")
+    _ = post_version(boss, bill, rule)
+    with_comment = `{"label":"Amended","text":"RULE","comments":[{"quote":"$750","text":"Up."}]}`
+    _ = boss.post("/bills/{bill}/versions", with_comment.replace("RULE", raised))
+    _ = comment_on(boss, 2, "$750", "Too much.")
+    scenario()
+  })
+}
+
+// A customer here is one member, who follows a passage that has since changed.
+fn set_up_customer(name: Str) -> Customer {
+  (boss, owner, spare) = (log_in("boss"), sign_up(name), log_in(name))
+  _ = follow(owner, 1, rule)
+  _ = read_feed(owner)
+  Customer {
+    people: [owner],
+    staff: [boss],
+    staff_only: [
+      "/staff/*",
+      "POST /bills",
+      "POST /bills/:id/versions",
+      "POST /versions/:id/comments",
+      "DELETE /versions/:id/comments/:comment",
+    ],
+    leavers: [(spare, spare.new_request("POST", "/logout", ""))],
+  }
+}
+
+test "each route keeps members apart" {
+  set_time_limit(5m)
+  access_test.run(with_bill, set_up_customer, [:shared("GET /bills/*"), :shared("GET /versions/*")])
+}
+
+// This sends thousands of generated requests, and fails if one breaks a rule in state.stet, causes
+// a panic or gets a 500.
+test "no sequence of requests breaks a rule" (seed: request_search.Seed) {
+  request_search.run(with_bill, seed, set_up_customer)
+}
+
+test "nobody else can tell what Ann follows" {
+  two_worlds.run(with_bill, worlds => {
+    (ann, bo) = (set_up_customer("ann").people[0], set_up_customer("bo").people[0])
+    _ = worlds.secretly(owner: ann, outsiders: [bo, anonymous()], () => follow(ann, 2, raised))
   })
 }
