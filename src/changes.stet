@@ -37,6 +37,11 @@ fn qualifiers_before(earlier: [Word], first: Word) -> List<Word> {
 
 // The rest of an amount that the passage ends in, and the negations in the rest of its clause.
 fn qualifiers_after(last: Word, later: [Word]) -> List<Word> {
+  // In "Permits: 1." the figure is taken for numbering, so a passage can end just short of it.
+  if last.kind is :list_opener {
+    return later[..later.find_where(it => not it.is_quantity()) else later.size]
+  }
+
   if last.kind.ends_clause { return [] }
   var found = List<Word>(), is_in_amount = last.is_quantity()
   for word in later {

@@ -37,6 +37,8 @@ test "an amount that runs past the passage's edge counts" {
   expect outcome("It is [capped at $5] now.", "It is [capped at $5] million now.") == ">million"
   expect outcome("Pay [within 30] days.", "Pay [within 30] months.") == "days>months"
   expect outcome("Pay [fifty dollars].", "Pay two hundred [fifty dollars].") == ">two hundred"
+  expect outcome("[Permits allowed:] 1. Fees are due.", "[Permits allowed:] 2. Fees are due.")
+    == ">2"
   expect outcome("In 2027, [pay a fee] of $5.", "In 2028, [pay a fee] of $6.") == "kept"
 }
 

@@ -48,6 +48,12 @@ const max_words = 2_000
 fn fit_to_words(words: [Word], bytes: Span) -> Span {
   at = wording.positions_in(words, bytes)
   var chosen = words[at.start..at.end]
+
+  // After a title with no period, "4." is read as wording, since it could be an amount.
+  if chosen is [number, stop, ..] and number.kind is :amount and stop.kind is :full_stop {
+    chosen = chosen[2..]
+  }
+
   while chosen is [first, ..] and (first.kind.ends_clause or first.key == ",") {
     chosen = chosen[1..]
   }

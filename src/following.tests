@@ -7,6 +7,7 @@ fn fitted(source: Str) -> Text {
 
 test "a highlight is moved to whole words" {
   expect fitted("The per[mit fee is du]e now.") == "permit fee is due"
+  expect fitted("Fees\n[4. The fee is due.]") == "The fee is due."
   expect fitted("Dig[. (a) The fee is $5,0]00 now.") == "The fee is $5,000"
 }
 

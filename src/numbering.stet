@@ -59,11 +59,13 @@ type Reader {
 
 fn Reader.is_at_sentence_start(self) -> Bool { @wording.is_empty() or ends_sentence(@wording) }
 
+fn Reader.is_at_list_start(self) -> Bool { @wording.last()?.text is some(":" | "—" | "-") }
+
 // Whether an item of a list could begin here.
 fn Reader.is_at_break(self) -> Bool {
-  if @follows is not none { return true }
+  if @follows is not none or @is_at_list_start() { return true }
   match @wording.last_items(2) {
-    [.., last] if last.text is ":" | "—" | "-" => true
+    [word, last] if last.text == "," => word.text is "and" | "or"
     [mark, last] if last.text is "and" | "or" => mark.text is ";" | ","
     else => @is_at_sentence_start()
   }
@@ -114,6 +116,7 @@ fn Reader.bracketed_size(self, rest: [Token]) -> Size? {
 fn Reader.bare_size(self, rest: [Token]) -> Size? {
   if not @is_at_break() { return none }
   [name, next, ..] = rest else return none
+  if not name.is_spaced and @wording.last()?.text == "-" { return none }  // as in "ages 0-1."
   opens_sentence = @follows is none | some(:heading) and @is_at_sentence_start()
   is_outline = name.shape is :number and name.text.has('.') and opens_sentence
   if is_outline and next.is_capitalized() and next.is_in(vocabulary.sentence_openers) { return 1 }
@@ -123,6 +126,7 @@ fn Reader.bare_size(self, rest: [Token]) -> Size? {
   if is_outline { return 2 }
 
   is_label = match try label_style(name.text) {
+    :digits if @is_at_list_start() and @follows is none => name.text == "1"
     :digits => opens_sentence or name.text == "1" or name.text.to_int() == @next_bare
     :lower_case => true
     :upper_case => name.text is "A" | "I" or @wording.last()?.text != ":"

@@ -22,6 +22,7 @@ test "a provision may start at any number" {
 
 test "the items of a list lose their labels" {
   reads_as("shall: 1. file; 2. pay; and 3. wait", "shall: file; pay; and wait")
+  reads_as("do: a) file; or, b) pay", "do: file; or, pay")
   reads_as("shall (1) file, (2) pay, or (3) wait", "shall file, pay, or wait")
   reads_as("(1) under subsection (b), and (2) days off", "under subsection (b), and days off")
   reads_as("relating to fees Section 1. The fee", "relating to fees The fee")
@@ -36,6 +37,7 @@ test "an amount that looks like a label stays" {
     "Fee: (500).",
     "shall not exceed 25. The board",
     "Permits: 25. The board",
+    "ages 0-1. The board",
     "Trucks ...... 25. The board",
     "Form No. 25. The board",
     "It is due. 2.5 Megawatts are",
@@ -48,6 +50,7 @@ test "an amount that looks like a label stays" {
 }
 
 test "an item that is just an amount or a section stays" {
+  reads_as("1. Permits: 2. The board", "Permits: 2. The board")
   reads_as("(1) 10; or (2) 25. The board", "10; or 25. The board")
   reads_as("Repealed: (1) Section 12. (2) Section 14. The", "Repealed: Section 12. Section 14. The")
 }

@@ -73,7 +73,7 @@ fn start_of_match(passage: [Word], text: [Word], found: Alignment) -> Size {
   earlier = text[..start].last_items(unmatched + clause_reach)
   var clause =
     earlier[earlier.find_last_where(it => it.kind.ends_clause).map(it => it + 1) else 0..]
-  if clause is [first, ..] and first.key is "and" | "or" { clause = clause[1..] }
+  while clause is [first, ..] and first.key is "and" | "or" | "," | ")" { clause = clause[1..] }
 
   lost_its_opening = passage[0].is_capitalized and not text[start].is_capitalized
   start

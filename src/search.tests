@@ -28,6 +28,7 @@ test "a match of part of a sentence stays about as long" {
 
 test "a match doesn't take in the sentence that replaced one of its own" {
   expect matches("{rule} Fees double.", "{rule} Cows moo.") == [rule]
+  expect matches(rule, "(Dig.) {rule[2..]}") == [rule[2..]]
   expect matches(rule, "Dig; and a hauler shall pay a permit fee of $500.") == [rule.lower_ascii()]
 }
 
