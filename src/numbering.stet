@@ -11,7 +11,7 @@ pub fn ends_sentence(tokens: [Token]) -> Bool {
     [.., last] if last.text == ";" => true
     [.., last] if last.text != "." => false
     [dot, letter, _] if dot.text == "." and letter.text.size == 1 and not letter.is_spaced => false
-    [.., word, _] => word.text != "." and not word.is_in(vocabulary.abbreviations)
+    [.., word, _] => not word.is_in(vocabulary.abbreviations)
     else => true
   }
 }

@@ -61,6 +61,17 @@ fn is_inside_word(before: Char, c: Char, after: Char) -> Bool {
   }
 }
 
+// Returns the one mark that `earlier` and `c` make together. A row of dots or a blank to fill in is
+// as long as its line has room for, so its length isn't part of the wording.
+fn longer_mark(earlier: Str, c: Char, is_spaced: Bool) -> Text? {
+  match (earlier, c) {
+    ("." | "…", '.' | '…') => "…"
+    ("_", '_') => "_"
+    ("-" | "—", '-') if not is_spaced => "—"
+    else => none
+  }
+}
+
 // Quotation marks are left out, since a bill that amends a law puts them before each paragraph that
 // it inserts. One that follows a digit stays, as it may mean feet or inches.
 pub fn scan(text: Str) -> List<Token> {
@@ -73,6 +84,7 @@ pub fn scan(text: Str) -> List<Token> {
     after = text.bytes.decode_char(end).map(found => found.0) else ' '
     is_in_word = is_inside_word(before, c, after)
     is_mark = kind is :mark or (kind is :quote and before.is_digit())
+    follows_quote = kind_of(before) is :quote
     before = c
     if not is_in_word and not is_mark {
       is_spaced = true
@@ -80,16 +92,20 @@ pub fn scan(text: Str) -> List<Token> {
       continue
     }
 
-    if not is_spaced and edit tokens.last() is some(last) {
-      if is_in_word and last.shape is not :mark {
+    if edit tokens.last() is some(last) {
+      if is_in_word and not is_spaced and last.shape is not :mark {
         last.text.push_char(plain_form(c))
         last.span.end = end
         continue
       }
 
-      if c == '-' and last.text == "-" {
-        last.text = "—"
+      // An amendment's quoted text often ends with a period on each side of its quotation mark.
+      if not is_in_word
+          and not follows_quote
+          and longer_mark(last.text, c, is_spaced) is some(mark) {
+        last.text = mark
         last.span.end = end
+        (is_spaced, starts_line) = (false, false)
         continue
       }
     }

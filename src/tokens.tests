@@ -7,7 +7,13 @@ expect split("") == ""
 
 test "a number keeps its commas and its point" {
   expect split("$1,000.50, or $.25 or .5%.") == "$|1,000.50|,|or|$|.25|or|.5|%|."
-  expect split("Sec.5 Trucks....500") == "Sec|.|5|Trucks|.|.|.|.|500"
+  expect split("Sec.5 Trucks....500") == "Sec|.|5|Trucks|…|500"
+}
+
+test "a row of dots, dashes or underscores is one mark, however long" {
+  expect split("Trucks{each("..", ".........", " . . . ", "…")}$5") == "Trucks|…|$|5"
+  expect split("“It is due.”.") == "It|is|due|.|."
+  expect split("a{each("--", "-----")}b {each("_", "____")}") == "a|—|b|_"
 }
 
 test "quotation marks are left out, but not apostrophes, feet or inches" {
