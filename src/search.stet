@@ -31,16 +31,16 @@ pub fn Document.new(take words: List<Word>) -> Document {
 // Legal texts all share so many pairs of words that a passage this long is looked for by triples.
 const long_passage = 40
 
-// Aligning is slow, so it's kept for the regions where a quarter of the passage's runs of words are
-// close together. Runs that share a hash can add a region, but never hide one.
-fn Document.likely_regions(self, passage: [Word]) -> List<Span> {
+// The regions where this percentage of the passage's runs of words are close together. Runs that
+// share a hash can add a region, but never hide one.
+fn Document.regions_with(self, passage: [Word], percent: Int) -> List<Span> {
   is_long = passage.size >= long_passage
   wanted = run_hashes(passage, if is_long { 3 } else { 2 })
   runs = if is_long { @triples[..] } else { @pairs[..] }
   var missing = List.filled(1 << 16, i32(0))
   for hash in wanted { missing[hash] += 1 }
 
-  (window, enough) = (2 * passage.size, max(wanted.size / 4, 1))
+  (window, enough) = (2 * passage.size, max(wanted.size * percent / 100, 1))
   var regions = List<Span>(), present = 0
   for at, hash in runs {
     present += Int(missing[hash] > 0)
@@ -61,6 +61,34 @@ fn Document.likely_regions(self, passage: [Word]) -> List<Span> {
   }
 
   regions
+}
+
+// How many pairs of words one search may compare, which takes a second or two.
+const max_comparisons = 200_000_000
+
+// Aligning is slow, so it's kept for the regions that have a quarter of the passage. If a text is
+// so repetitive that those are too many, only the closest are searched, and at worst the first of
+// them.
+fn Document.likely_regions(self, passage: [Word], comparisons: Int) -> List<Span> {
+  var regions = List<Span>(), room = comparisons / passage.size
+  for percent in [25, 50, 75, 90, 100] {
+    closer = @regions_with(passage, percent)
+    if closer.is_empty() { break }
+    regions = closer
+    if regions.sum(it => it.size()) <= room { break }
+  }
+
+  var affordable = List<Span>()
+  for region in regions {
+    size = min(region.size(), room)
+    if size > 0 {
+      affordable.push(Span { start: region.start, end: region.start + size })
+    }
+
+    room -= size
+  }
+
+  affordable
 }
 
 // How many more words a match may take in, to reach the start or the end of its clause.
@@ -108,7 +136,7 @@ pub fn Document.find(self, passage: [Word], percent: Int) -> List<Span> {
   require not passage.is_empty()
 
   var matches = List<Span>()
-  for region in @likely_regions(passage) {
+  for region in @likely_regions(passage, max_comparisons) {
     for found in alignment.align(passage, @words, region) {
       start = start_of_match(passage, @words, found)
       end = end_of_match(passage, @words, found)

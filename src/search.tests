@@ -61,3 +61,14 @@ test "a passage of any length is found in a long text, with up to a fifth of it 
   expect matches(passage, "{filler(edit rng, 500)}. {later}. {filler(edit rng, 500)}", 80)
     == [later]
 }
+
+test "in a text that's too repetitive to search in full, the closest regions come first" {
+  passage = wording.words_of(rule, false)
+  near_miss = "A hauler shall pay a bond. "
+  document = Document(wording.words_of("{near_miss.repeat(100)}{rule} {near_miss}", false))
+  expect document.likely_regions(passage, 100_000) is [all] and all.size() > 700
+  expect document.likely_regions(passage, 1_000) is [one] and one.start <= 700 and one.end >= 711
+
+  same = Document(wording.words_of("{rule} ".repeat(100), false))
+  expect same.likely_regions(passage, 1_100) == [Span { start: 0, end: 100 }]
+}
