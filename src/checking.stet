@@ -1,7 +1,6 @@
 // Checks members' passages against new versions, in the background. A member who is behind has one
 // job. It saves each passage's progress together with its updates, so none is lost or repeated.
 import cores
-import error
 import tasks
 import server/http
 import server/jobs
@@ -92,8 +91,7 @@ fn examine(followed: Passage, bill: Str, version: VersionId) -> Finding? {
   later = documents.load(version)
   sources =
     followed.sources(bill).map(it => Source { sighting: it, document: documents.load(it.version) })
-  cores.compute(() => followed.examine(bill, sources, later.value))
-    else fail error.unavailable("there's too much work waiting")
+  cores.compute(() => followed.examine(bill, sources, later.value)) else fail documents.too_busy()
 }
 
 // The member may have stopped following a passage since the batch began.

@@ -3,6 +3,8 @@
 import cores
 import error
 import lru { Lru }
+import semaphore
+import tasks
 import ./passage { VersionId }
 import ./search { Document }
 import ./state { database }
@@ -24,12 +26,27 @@ pub fn Shelf.put(edit self, version: VersionId, take document: Frozen<Document>)
 
 pub locked port Recent = Shelf { get, put }
 
+// Texts are read one at a time. Otherwise everyone who highlights a large new bill would read their
+// own copy of it, all at once.
+pub locked port Reading = semaphore.Semaphore
+
 // Fails with 404 if there's no such version.
 pub fn load(version: VersionId) -> Frozen<Document> {
   if Recent.get(version) is some(document) { return document }
+  semaphore.with_permit(
+    Reading,
+    () => Recent.get(version) else read_and_keep(version),
+  ) catch tasks.CancelReason(_) {
+    fail too_busy()
+  }
+}
+
+pub fn too_busy() -> error.Error { error.unavailable("there's too much work waiting") }
+
+fn read_and_keep(version: VersionId) -> Frozen<Document> {
   (text, has_line_numbers) = posted(version)
   document = cores.compute(() => Frozen.of(Document(wording.words_of(text, has_line_numbers))))
-    else fail error.unavailable("there's too much work waiting")
+    else fail too_busy()
 
   Recent.put(version, document)
   document

@@ -2,6 +2,7 @@
 // to bill. NOTES.md lists the rules that must always hold, and README.md says what checks each.
 
 import cores
+import semaphore
 import settings
 import system
 import server/auth
@@ -49,7 +50,9 @@ fn main() {
 
   // Check the settings first, since opening the data may upgrade it, and that can't be undone.
   http_config.validate(host)
-  with saved_state.Store = database.open(), documents.Recent = documents.Shelf() {
+  with saved_state.Store = database.open(),
+      documents.Recent = documents.Shelf(),
+      documents.Reading = semaphore.Semaphore(1) {
     members.add_admin_from_env("ADMIN_NAME", "ADMIN_PASSWORD", database, role: admin_role)
     cores.each(config.core_count(port), _ => {
       http.serve(
