@@ -120,7 +120,8 @@ pub State is saved_state.Stored {
     // Quotes are stored as offsets into these texts.
     is_final = versions.all_old_rows(before.versions, _ => false)
       and texts.all_old_rows(before.texts, _ => false)
-    tx.guard_rule("a posted version never changes", is_final)
+    kept_is_final = tx.keeps_rule("a posted version never changes", is_final)
+    proved require kept_is_final
 
     few_comments = comments.all_changes(before.comments, ((version, _), _, _) => {
       comments.count_under(version) <= max_comments
