@@ -108,7 +108,9 @@ fn Reader.bracketed_size(self, rest: [Token]) -> Size? {
     or previous.is_in(vocabulary.number_words)
     or previous.is_in(vocabulary.currency_signs)
 
-  is_label = is_in_sequence or @is_at_break() or next.is_capitalized()
+  follows_title =
+    next.is_capitalized() and (previous.shape is not :letters or previous.is_capitalized())
+  is_label = is_in_sequence or @is_at_break() or follows_title
   if is_label and not is_amount { size } else { none }
 }
 

@@ -25,6 +25,7 @@ test "the items of a list lose their labels" {
   reads_as("do: a) file; or, b) pay", "do: file; or, pay")
   reads_as("shall (1) file, (2) pay, or (3) wait", "shall file, pay, or wait")
   reads_as("(1) under subsection (b), and (2) days off", "under subsection (b), and days off")
+  reads_as("Permit Fees (4) The fee", "Permit Fees The fee")
   reads_as("relating to fees Section 1. The fee", "relating to fees The fee")
 }
 
@@ -32,6 +33,7 @@ test "an amount that looks like a label stays" {
   text = each(
     "within thirty (30) Business Days",
     "one (1) permit",
+    "at least (3) Directors",
     "within (45) days",
     "a loss of (500) each",
     "Fee: (500).",
