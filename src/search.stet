@@ -1,6 +1,7 @@
 // Finds every place in a whole bill that resembles a passage.
 import diff
 import ./alignment { Alignment }
+import ./landmarks { Landmarks }
 import ./span { Span }
 import ./wording { Word }
 
@@ -22,10 +23,20 @@ fn run_hashes(words: [Word], length: Size) -> List<u16> {
 }
 
 // A text's words, ready to be searched for many passages.
-pub type Document { pub readonly words: List<Word>, pairs: List<u16>, triples: List<u16> }
+pub type Document {
+  pub readonly words: List<Word>,
+  pub readonly landmarks: Landmarks,
+  pairs: List<u16>,
+  triples: List<u16>,
+}
 
 pub fn Document.new(take words: List<Word>) -> Document {
-  Document { pairs: run_hashes(words, 2), triples: run_hashes(words, 3), words }
+  Document {
+    landmarks: Landmarks(words),
+    pairs: run_hashes(words, 2),
+    triples: run_hashes(words, 3),
+    words,
+  }
 }
 
 // Legal texts all share so many pairs of words that a passage this long is looked for by triples.

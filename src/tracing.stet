@@ -49,73 +49,75 @@ fn in_blocks(words: [Word], found: [Span]) -> List<Match> {
   })
 }
 
-// How far two stretches' surroundings match in one direction. `telling` counts only the words that
-// could be a heading or a subject, up to two.
-data Run { length: Int, telling: Int }
+// How far to look for a heading or a subject, and how many of its words to count.
+const surroundings_reach = 30
+const telling_words = 2
 
-const longest_run = 500
-
-fn matching_run(a: [Word], b: [Word], is_leftward: Bool) -> Run {
-  limit = min(min(a.size, b.size), longest_run)
-  var telling = 0
-  for step in 0..limit {
+// Going outward from two stretches, counts the words that match and could be a heading or a
+// subject.
+fn matching_neighbors(a: [Word], b: [Word], is_leftward: Bool) -> Int {
+  var count = 0
+  for step in 0..min(min(a.size, b.size), surroundings_reach) {
     (i, j) = if is_leftward { (a.size - 1 - step, b.size - 1 - step) } else { (step, step) }
-    if a[i].hash != b[j].hash { return Run { length: step, telling } }
-    if a[i].kind is :content | :amount { telling = min(telling + 1, 2) }
+    if a[i].hash != b[j].hash { return count }
+    if a[i].kind is :content | :amount { count += 1 }
+    if count == telling_words { return count }
   }
 
   // The edges of two texts match.
-  if a.size == b.size {
-    Run { length: longest_run, telling: 2 }
-  } else {
-    Run { length: limit, telling }
-  }
+  if a.size == b.size { telling_words } else { count }
 }
 
-// Returns a score for how alike two stretches' surroundings are, and the number of words that
-// match.
-fn surroundings(earlier: [Word], from: Span, later: [Word], to: Span) -> (Int, Int) {
-  left = matching_run(earlier[..from.start], later[..to.start], is_leftward: true)
-  right = matching_run(earlier[from.end..], later[to.end..], is_leftward: false)
+// A score for how alike two stretches' surroundings are.
+fn surroundings(earlier: [Word], from: Span, later: [Word], to: Span) -> Int {
+  left = matching_neighbors(earlier[..from.start], later[..to.start], is_leftward: true)
+  right = matching_neighbors(earlier[from.end..], later[to.end..], is_leftward: false)
 
   // One word of a heading outweighs one changed amount. What follows the end of a clause belongs to
   // the next provision, and says less.
-  right_weight = if earlier[from.end - 1].kind.ends_clause { 1 } else { 4 }
-  (4 * left.telling + right_weight * right.telling, left.length + right.length)
+  4 * left + if earlier[from.end - 1].kind.ends_clause { right } else { 4 * right }
 }
 
 fn subject(words: [Word]) -> List<u64> {
   words.filter_map(word => if word.kind is :amount | :negation { none } else { some(word.hash) })
 }
 
-// How well a match in a later version suits one in an earlier version. The first field counts most.
-data Affinity { has_same_subject: Bool, score: Int, matching_words: Int }
+// How well a match in a later version suits one in an earlier version. The first field counts most,
+// and the last tells apart twins whose surroundings are alike too.
+data Affinity { has_same_subject: Bool, score: Int, nearness: Int }
 Affinity is Ordered
 
-fn affinity(earlier: [Word], from: Match, later: [Word], to: Match) -> Affinity {
-  (was, now) = (earlier[from.at.start..from.at.end], later[to.at.start..to.at.end])
-  (around_match, matching_words) = surroundings(earlier, from.at, later, to.at)
-  (around_block, _) = surroundings(earlier, from.block, later, to.block)
-  Affinity {
-    has_same_subject: subject(was) == subject(now),
-    score: agreement(was, now) + max(around_match, around_block),
-    matching_words,
-  }
+// Returns how well each of the matches in `later` suits one in `earlier`.
+fn affinities(
+  earlier: Document,
+  from: Match,
+  later: Document,
+  found: [Match],
+) -> List<(Affinity, Match)> {
+  was = earlier.words[from.at.start..from.at.end]
+  expected = earlier.landmarks.estimate(from.at.start, later.landmarks)
+  found.map(to => {
+    now = later.words[to.at.start..to.at.end]
+    around_match = surroundings(earlier.words, from.at, later.words, to.at)
+    around_block = surroundings(earlier.words, from.block, later.words, to.block)
+    affinity = Affinity {
+      has_same_subject: subject(was) == subject(now),
+      score: agreement(was, now) + max(around_match, around_block),
+      nearness: -expected.error(to.at.start),
+    }
+
+    (affinity, to)
+  })
 }
 
-// Keeps the `count` matches in `text` that best suit the passage. It adds the best by score alone,
-// so that a reworded passage isn't crowded out by its twins.
-fn closest(
-  earlier: [Word],
-  passage: Match,
-  text: [Word],
-  found: [Match],
-  count: Size,
-) -> List<Match> {
-  ranked = found.reversed().map(each => (affinity(earlier, passage, text, each), each))
+// Keeps the `count` matches that suit best. It adds the nearest, so that a reworded passage isn't
+// crowded out by its twins.
+fn best_of(ranked: [(Affinity, Match)], count: Size) -> List<Match> {
   var best = ranked.sorted_by(it => it.0).last_items(count).map(it => it.1)
-  by_score = ranked.sorted_by(it => (it.0.score, it.0.matching_words))
-  for (_, each) in by_score.last_items(count) { best.push_unique(each) }
+  for (_, each) in ranked.sorted_by(it => it.0.nearness).last_items(count) {
+    best.push_unique(each)
+  }
+
   best
 }
 
@@ -138,14 +140,15 @@ pub fn find_successor(earlier: Document, at: Span, later: Document) -> Span? {
   others = earlier.find(words, in_own_bill - 10).filter(other => not other.overlaps(at))
   family = in_blocks(earlier.words, others + [at])
   passage = family.first_where(it => it.at == at) else panic("the passage is in its own family")
-  siblings = family.filter(it => it.at != at)
-  candidates = closest(earlier.words, passage, later.words, found, max_candidates)
+  all_siblings = family.filter(it => it.at != at)
+  siblings = best_of(affinities(earlier, passage, earlier, all_siblings), max_siblings)
+  candidates = best_of(affinities(earlier, passage, later, found), max_candidates)
 
   // The passage is listed last, so it wins a tie.
   var pairs = List<(Affinity, Span, Span)>()
-  for from in closest(earlier.words, passage, earlier.words, siblings, max_siblings) + [passage] {
-    for to in candidates {
-      pairs.push((affinity(earlier.words, from, later.words, to), from.at, to.at))
+  for from in siblings + [passage] {
+    for (affinity, to) in affinities(earlier, from, later, candidates) {
+      pairs.push((affinity, from.at, to.at))
     }
   }
 

@@ -85,6 +85,23 @@ test "one of hundreds of identical sentences is told from the rest" {
   expect is_dropped(programs("[{fee}]"), programs("Cows moo."))
 }
 
+// A section whose opening and closing words can be amended apart from its fee.
+fn section(title: Str, verb: Str, middle: Str) -> Text {
+  "{title}. Clerks {verb} permits to haulers. Haulers display them. {middle} Fines apply. Courts {verb} orders."
+}
+
+test "a passage in one of two identical sections is told from its twin when both are amended" {
+  (trucks, vans) = (section("Trucks", "issue", "[{fee}]"), section("Vans", "issue", fee))
+  (new_trucks, new_vans) = (section("Trucks", "grant", "[{raised}]"), section("Vans", "grant", fee))
+  leads_to("{trucks} {vans}", "{new_trucks} {new_vans}")
+  leads_to("{vans} {trucks}", "Bees buzz. {new_vans} {new_trucks}")
+  ending = each("", "Cows moo loudly.")
+  expect is_dropped(
+    each("{trucks} {vans} {ending}", "{vans} {trucks} {ending}"),
+    "{new_vans} {ending}",
+  )
+}
+
 test "a copy has to be closer than a new version does" {
   earlier = marked("[Each hauler must file a yearly report with the county clerk.]")
   loose = marked("[Each hauler must file a yearly bond with the state treasurer.]")
