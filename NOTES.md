@@ -12,3 +12,29 @@
 5. I hear about each new version of a bill that has my passage exactly once, and in order, even if the server crashes.
 6. Nobody else can see or change what I follow, or my feed.
 7. Only staff post bills, versions and comments.
+
+## What counts as a change
+- Spacing, line breaks, capitals, quotation marks, hyphens inside words and the length of a row of dots aren't wording. A unit's capitals are, as in "5 mW".
+- Other punctuation is wording, but a semicolon and a period count as the same mark, since a list's items trade them when it's renumbered.
+- An amount that's written another way, as "1000" for "1,000", is a change.
+- Numbering is headings such as "SEC. 4." and "TITLE II—", and labels such as "(b)", "(2)", "3.", "c)" and "•".
+- A figure that could be numbering or an amount counts as an amount, so renumbering it is reported. That's so for a bare "4." after a title with no period.
+- But where an item could begin, a bracketed number of up to three digits is numbering, unless a unit or a closing mark follows it. So is a bare "4." that begins a sentence.
+- A text has line numbers if at least three of its lines, and most of them, begin with numbers in sequence. Those are ignored, along with a page number just before line 1. Running headers, and numbers on only every fifth line, are read as wording.
+- A change just outside a passage counts if it's the rest of an amount that the passage begins or ends in. So does a negation in the passage's clause, or in the clause that opens its list, within 300 words and the same sentence. src/vocabulary.stet lists the negations, which include "unless" and "except".
+
+## Following a passage
+- A highlight is moved to whole words, without its leading number. It has at least 4 words, and at most 2,000 words and marks.
+- Each version is compared with the passage's last wording in that bill, and gets an update even if it's kept.
+- It's dropped once less than half of it is left, and it's copied if another bill has 70% of it. Rare words count for more than common ones, and any amount matches any other.
+- It has one place in each bill. A look-alike that was already in the bill never stands in for it.
+- A drop is reported once. If the passage returns, it's kept or altered, with `is_restored`.
+- A copy is looked for by the original highlight and the latest wordings from up to 16 bills, including those that dropped it. Its changes are from whichever is closest.
+- A new follower is told about their own bill's later versions, and about copies in other bills' current texts.
+- In a text so repetitive that one search would take more than a few seconds, only the closest parts are searched.
+- An update shows the comments that overlap its quote or its added words, including those made later. A drop shows those from where the passage was last seen.
+- To stop following a passage also removes its updates. Update numbers are never used again.
+
+## Posting
+- Bills and versions can't be edited or removed, so staff correct a mistake by posting another version. A bill's versions are in the order they were posted.
+- A text has at most 5,000,000 bytes, its commentary 20,000, a comment 10,000, and a name or a label 500. A version has at most 2,000 comments, and a member follows at most 1,000 passages.

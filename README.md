@@ -1,3 +1,69 @@
 # Follow the Bill's Language
 
 An HTTP service where members follow a passage of proposed law, and hear when its wording changes, vanishes or turns up in a different bill.
+Staff post each version of the bills they track, with comments. Members highlight passages, and their feeds report each as **kept**, **altered**, **dropped** or **copied**, with the changed words and the comments that overlap.
+
+## Running it
+
+    stet build
+    ADMIN_NAME=boss ADMIN_PASSWORD='a long password' tmp/main
+
+It listens on http://127.0.0.1:8080 and keeps its data in data/. `HOST`, `PORT` and `DATA` change those. Then, in another shell:
+
+    field() { python3 -c "import json, sys; print(json.load(sys.stdin)['$1'])"; }
+    api() { curl -s -H "Authorization: Bearer $1" "127.0.0.1:8080$2" ${3:+--json} ${3:+"$3"}; }
+    boss=$(curl -s 127.0.0.1:8080/login --json '{"name": "boss", "password": "a long password"}' | field token)
+    ann=$(curl -s 127.0.0.1:8080/join --json '{"name": "ann", "password": "another password"}' | field token)
+
+    house=$(api $boss /bills '{"name": "HB 1"}' | field id)
+    senate=$(api $boss /bills '{"name": "SB 2"}' | field id)
+    api $boss /bills/$house/versions '{"label": "Filed", "text": "SEC. 1. Each hauler shall pay a permit fee of $500."}'
+    api $ann /passages '{"version": 1, "quote": "Each hauler shall pay a permit fee of $500."}'
+    api $boss /bills/$senate/versions '{"label": "Amended", "text": "(c) Each hauler shall pay\na permit fee of $750.",
+      "comments": [{"quote": "$750", "text": "We oppose the increase."}]}'
+    sleep 1; api $ann /feed
+
+Ann's feed says that her passage was `copied` into SB 2, that "500" became "750", and what staff think of that.
+
+## Routes
+All but /join, /login and /healthz need a bearer token. Offsets count bytes of UTF-8, from `start` up to but not including `end`.
+
+| Route | Who | What |
+|-|-|-|
+| `POST /join`, `POST /login` | anyone | Takes `name` and `password`, and returns the member's `id` and a `token` |
+| `POST /logout`, `DELETE /me` | members | Ends the session, or deletes the account. That needs the `password` ten minutes after logging in |
+| `PUT /staff/:id`, `DELETE /staff/:id` | the admin | Makes a member staff, or an ordinary member again |
+| `POST /bills` | staff | Takes a `name` |
+| `POST /bills/:id/versions` | staff | Takes `label` and `text`, and optionally `commentary`, `comments` and `line_numbers` |
+| `POST /versions/:id/comments` | staff | Takes a selection and `text` |
+| `DELETE /versions/:id/comments/:comment` | staff | Removes a comment |
+| `GET /bills`, `GET /bills/:id/versions`, `GET /versions/:id`, `GET /versions/:id/comments` | members | What staff have posted |
+| `POST /passages` | members | Takes a `version` and a selection, and follows that passage |
+| `GET /passages`, `GET /passages/:id`, `DELETE /passages/:id` | members | Their own passages, and where each stands in each bill |
+| `GET /feed?after=N` | members | Their updates, oldest first, after the one whose `number` is N |
+
+- A **selection** is an exact `quote`, or `start` and `end`. A quote that occurs twice needs its `start` too.
+- **Lists** take a `limit` of up to 200. Apart from the feed, they return `next`, to send back as `from`.
+- `line_numbers` says whether the text has them in its margin. If it's left out, the service works that out, and its reply says what it decided.
+- An **update** has its `status`, the quotes `before` and `after`, the `changes` as `removed` and `added` quotes, and `comments`. Versions are checked in the background, and the feed's `is_checking` is true until that's done. For a member with 1,000 passages in a 5 MB bill, it took half a minute.
+- Send an `idempotency-key` header with a write to make it safe to retry.
+
+NOTES.md says exactly what counts as a change, and gives the limits.
+
+## What's proved, and what isn't
+Proved, given that the store and sign-in libraries work:
+- Comparing two wordings says "kept" exactly when their words are the same, in the passage and in the amounts and negations beside it. So no word that was added or removed, such as a figure or a "not", can get past it. Splitting a text into those words, and finding the stretch to compare, are only tested.
+- A quote's text is exactly the posted text between its offsets, and no route changes or removes a posted version.
+- Recording a match in a bill makes that the passage's place there, and leaves its places in other bills as they were. Checking a passage against a bill that has it always gives something to report.
+- A stored passage or update can only be opened for its own member: as the signed-in caller, in a change made for them, or in the job that checks their passages.
+
+Checked on every write: only staff post, a member's rows change only for that member, and no passage has two updates for one version.
+
+Only tested:
+- That renumbering, rewrapping and line numbers leave the wording the same, and that amounts aren't taken for numbering. These go by English drafting conventions, and NOTES.md gives the cases that they can't tell apart.
+- Where a passage went, including among look-alike provisions, and which words and comments are shown.
+- That each version is reported once and in order, through crashes, disk faults and races.
+- The largest bill and passage, on the built server, by test/largest.stet.
+
+## The code
+A text becomes words in src/tokens, margins, numbering and wording. src/alignment, search, landmarks and tracing find where a passage went, src/changes compares it, and src/passage keeps its place in each bill. src/checking runs that for each member. The other modules are the routes and the stored data.
