@@ -183,6 +183,61 @@ test "a late follower catches up, and one who stops hears no more" {
   })
 }
 
+// A member's updates, with each change as "removed>added", as in "altered 500>750|>not".
+fn reports(member: TestClient) -> List<Text> {
+  reply = read_feed(member)
+  List.filled_by(reply.int_at("updates.size"), at => {
+    changes = List.filled_by(reply.int_at("updates.{at}.changes.size"), n => {
+      ["removed", "added"].map(side => quoted(reply, "updates.{at}.changes.{n}.{side}")).join(">")
+    })
+
+    "{"{reply.text_at("updates.{at}.status")} {changes.join("|")}".trim()}"
+  })
+}
+
+fn quoted(reply: Reply, path: Str) -> Text {
+  if reply.json_at(path) == "null" { "" } else { reply.text_at("{path}.text") }
+}
+
+// Posts the versions of a first bill, and returns a member who has followed the quote throughout.
+fn follower_of(quote: Str, versions: [Str]) -> TestClient {
+  (boss, ann) = (log_in("boss"), sign_up("ann"))
+  bill = add_bill(boss, "HB 1")
+  _ = post_version(boss, bill, versions[0])
+  expect follow(ann, 1, quote).status() == 201
+  for text in versions[1..] { expect post_version(boss, bill, text).status() == 201 }
+  ann
+}
+
+const hauler = "Each hauler that collects household waste in this state shall pay a permit fee of "
+  + "$500 to the department and shall keep a record of every load for three years."
+
+const commissioner = "The commissioner may adopt rules on the inspection of transfer stations, "
+  + "after public notice and a hearing in every affected county, and shall publish those rules "
+  + "online together with a summary of all testimony received."
+
+const broker = "A broker must carry liability insurance of $1,000,000."
+const two_subsections = "(a) {hauler}\n(b) {broker}"
+const three_subsections = "(a) {hauler}\n(b) {commissioner}\n(c) {broker}"
+const more_insurance = three_subsections.replace("1,000,000", "5,000,000")
+
+test "an inserted subsection is added to the passage, and all of it is followed" {
+  with_server(() => {
+    ann = follower_of(two_subsections, [two_subsections, three_subsections, more_insurance])
+    expect reports(ann) == ["altered >{commissioner}", "altered 1,000,000>5,000,000"]
+    expect quoted(read_feed(ann), "updates.0.after") == three_subsections[4..]
+  })
+}
+
+test "a copy with an inserted subsection is found whole" {
+  with_server(() => {
+    (ann, boss) = (follower_of(two_subsections, [two_subsections]), log_in("boss"))
+    senate = add_bill(boss, "SB 2")
+    for text in [three_subsections, more_insurance] { _ = post_version(boss, senate, text) }
+    expect reports(ann) == ["copied >{commissioner}", "altered 1,000,000>5,000,000"]
+  })
+}
+
 fn comment_on(staff: TestClient, version: Int, quote: Str, text: Str) -> Text {
   body = json.object().put("quote", quote).put("text", text).finish()
   staff.post("/versions/{version}/comments", body).text_at("id")
