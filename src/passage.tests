@@ -1,23 +1,34 @@
-import ./marked { marked }
+import random
+import ./margins
+import ./marked { marked, stretch }
+import ./tokens
+
+fn document_of(text: Str) -> Frozen<Document> {
+  Frozen.of(Document(wording.words_of(text, margins.has_line_numbers(tokens.scan(text)))))
+}
 
 // Follows the passage that's marked in a version of bill A through later versions, each of which
-// begins with its bill's letter. Returns what's reported for each.
-fn history(first: Str, versions: [Str]) -> Text {
+// begins with its bill's letter. Returns what's found in each.
+fn findings(first: Str, versions: [Str]) -> List<Finding?> {
   start = marked(first)
   var passage = Passage("A", Sighting { version: 1, bytes: start.bytes }, 1)
-  var documents: List<Frozen<Document>> = [Frozen.of(Document(start.words))], told = List<Text>()
+  var documents: List<Frozen<Document>> = [document_of(start.text)], all = List<Finding?>()
   passage.advance("A", none)
   for version in versions {
-    (bill, later) = (version[..1], Document(wording.words_of(version[2..], false)))
+    (bill, later) = (version[..1], document_of(version[2..]))
     sources =
       passage.sources(bill).map(it => Source { sighting: it, document: documents[it.version - 1] })
-    finding = passage.examine(bill, sources, later)
+    finding = passage.examine(bill, sources, later.value)
     passage.advance(bill, finding?.outcome)
-    documents.push(Frozen.of(later))
-    told.push(finding.map(describe) else "-")
+    documents.push(later)
+    all.push(finding)
   }
 
-  told.join(", ")
+  all
+}
+
+fn history(first: Str, versions: [Str]) -> Text {
+  findings(first, versions).map(it => it.map(describe) else "-").join(", ")
 }
 
 fn describe(finding: Finding) -> Text {
@@ -80,4 +91,59 @@ test "an added negation or a new amount is never kept" (a: List<u8>, b: List<u8>
   (left, middle, right) = (prose(a), prose(b), prose(c))
   later = "A {left} hauler {each("never pays $5", "pays $6")} {middle} fee {right}"
   expect history("{left} [hauler pays $5 {middle} fee] {right}", [later]) != "kept"
+}
+
+// Expects the passage that's marked in `earlier` to be found where it's marked in `later`, a
+// version of `bill`. Returns its changes, each as "removed>added".
+fn changes_between(earlier: Str, later: Str, bill: Str = "A") -> List<Text> {
+  (was, now) = (marked(earlier), marked(later))
+  outcome = findings(earlier, ["{bill} {now.text}"])[0]?.outcome else Outcome.dropped
+  expect stretch(now.text, outcome.bytes()) == stretch(now.text, now.bytes)
+  expect outcome.bytes() == now.bytes
+  :altered(_, all) | :copied(_, all) = outcome else return []
+  all.map(it => "{stretch(was.text, it.removed)}>{stretch(now.text, it.added)}")
+}
+
+const legal_words = """
+  the the the of of to to shall in for each any with hauler broker permit fee board county report
+  waste record load notice rules bond license vehicle state clerk owner file keep pay carry $500 30
+  days 10-year not depot driver annual public hearing insurance
+  """.words()
+  .list()
+
+// Each word has a space after it. If `has_stops`, about one in twelve ends a sentence.
+fn drawn_words(edit rng: random.Rng, count: Int, has_stops: Bool = true) -> List<Text> {
+  List.filled_by(count, _ => {
+    word = legal_words[rng.below(legal_words.size)]
+    if has_stops and word != "30" and rng.below(12) == 0 { "{word}. " } else { "{word} " }
+  })
+}
+
+test "up to 1,000 inserted words are added, and leave all of the passage followed" (seed: u32) {
+  var rng = random.new(seed)
+  words = drawn_words(edit rng, [7, 12, 40, 120][rng.below(4)]) + ["yearly."]
+  (places, total) = (1 + rng.below(4), [4, 40, 400, 1_000][rng.below(4)])
+  var amended = copy words
+  for _ in 0..places {
+    amended[3 + rng.below(words.size - 7)] += drawn_words(edit rng, total / places).join("")
+  }
+
+  (left, right) = (drawn_words(edit rng, 100).join(""), drawn_words(edit rng, 100).join(""))
+  [earlier, later] = [words, amended].map(it => "{left}today. [{it.join("")}] {right}") else return
+  changed = changes_between(earlier, later, each("A", "B"))
+  expect not changed.is_empty() and changed.all(it => it.starts_with(">"))
+}
+
+test "an item that's inserted among its look-alikes is the one shown as added" {
+  items = each(
+    ["hauler", "dealer", "broker", "driver", "packer", "shipper", "carrier"].map(
+      it => "A {it} must carry liability insurance of $1,000."
+    ),
+    List.filled_by(7, n => "For fiscal year {2027 + n}, the sum of $500 is granted."),
+  )
+
+  rest = items[3..each(3..=7)].join(" ")
+  earlier = "Fees. [{items[0]} {items[2]}] {rest}"
+  later = "Fees. [{items[0]} {items[1]} {items[2]}] {rest}"
+  expect changes_between(earlier, later, each("A", "B")) == [">{items[1]}"]
 }
