@@ -1,5 +1,5 @@
 // Decides whether a passage's wording has changed, and lists the words that did.
-import diff
+import ./edits
 import ./span { Span }
 import ./wording { Word }
 
@@ -106,7 +106,7 @@ pub fn compare(earlier: Excerpt, later: Excerpt) -> Comparison {
 // Words that changed next to each other make one change.
 fn changed_words(earlier: [Word], later: [Word]) -> List<Change> {
   var changes = List<Change>(), removed = List<Word>(), added = List<Word>()
-  for step in diff.items(earlier.map(word => word.key), later.map(word => word.key)) {
+  for step in edits.between(earlier, later, word => word.key) {
     match step {
       :removed(at) => {
         if not continues(removed, earlier[at]) { close(edit changes, edit removed, edit added) }

@@ -19,6 +19,12 @@ test "the changed words are quoted as they were posted" {
   expect outcome("[A large fee is due.]", "[A fee is due.]") == "large>"
 }
 
+test "an insertion is one change, even if it has the passage's own words" {
+  inserted = "A dealer must pay the fee to the clerk. ".repeat(each(1, 110))
+  expect outcome("[Fees. A broker must pay $5.]", "[Fees. {inserted}A broker must pay $6.]")
+    == ">{inserted.trim()}|5>6"
+}
+
 test "any change to an amount counts" {
   (earlier, later) = each(
     ("$1,000", "$1.000"),
