@@ -48,7 +48,10 @@ All but /join, /login and /healthz need a bearer token. Offsets count bytes of U
 - An **update** has its `status`, the quotes `before` and `after`, the `changes` as `removed` and `added` quotes, and `comments`. Versions are checked in the background, and the feed's `is_checking` is true until that's done. For a member with 1,000 passages in a 5 MB bill, it took half a minute.
 - Send an `idempotency-key` header with a write to make it safe to retry.
 
-NOTES.md says exactly what counts as a change, and gives the limits.
+## How amendments are read
+NOTES.md says exactly what counts as a change, and gives the other limits.
+
+**Insertions.** Up to 1,000 words may be inserted in a passage in one version or copy, if four of its words still stand on each side. They're shown as added, and followed from then on. Beyond that the passage is altered or dropped, and only its larger part is followed. The same goes for a far side that could be a coincidence: one with less than half of its clause left, or with no three words and marks in a row. And if several sentences are inserted in the middle of a clause, and the first ends that clause as before but for one word, that word is taken to have changed.
 
 ## What's proved, and what isn't
 Proved, given that the store and sign-in libraries work:
@@ -66,4 +69,4 @@ Only tested:
 - The largest bill and passage, on the built server, by test/largest.stet.
 
 ## The code
-A text becomes words in src/tokens, margins, numbering and wording. src/alignment, search, landmarks and tracing find where a passage went, src/changes compares it, and src/passage keeps its place in each bill. src/checking runs that for each member. The other modules are the routes and the stored data.
+A text becomes words in src/tokens, margins, numbering and wording. src/alignment, pieces, search, landmarks and tracing find where a passage went, src/changes and edits compare it, and src/passage keeps its place in each bill. src/checking runs that for each member. The other modules are the routes and the stored data.

@@ -13,8 +13,8 @@ pub fn only_adds<T: Equal>(earlier: [T], later: [T]) -> Bool {
   found == earlier.size
 }
 
-// A word that stands is just worth splitting a change in two. Of two changes that would do, the one
-// that begins a clause is better.
+// A change is paid for in each clause that it touches, and a word that stands is just worth
+// splitting one in two. Of two changes that would do, the one that begins a clause is better.
 const standing_word = 100
 const change_at_clause = -79
 const change_in_clause = -80
@@ -77,7 +77,13 @@ fn best_choices<T: Equal>(a: [T], b: [T], later: [Word], slack: Int, width: Int)
       is_same = i < a.size and j < b.size and a[i] == b[j]
       keeping = standing_word + (if is_same { below[column] } else { Scores {} }).settled
       removing = (if slack > 0 and column > 0 { below[column - 1] } else { Scores {} }).in_change
-      adding = (if column + 1 < width { row[column + 1] } else { Scores {} }).in_change
+      beside = if column + 1 < width { row[column + 1] } else { Scores {} }
+      adding = if j < b.size and later[j].kind.ends_clause {
+        beside.settled
+      } else {
+        beside.in_change
+      }
+
       changing = max(removing, adding)
       begins_clause = j == 0 or later[j - 1].kind.ends_clause
       opening = changing + if begins_clause { change_at_clause } else { change_in_clause }

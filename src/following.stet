@@ -58,7 +58,7 @@ fn fit_to_words(words: [Word], bytes: Span) -> Span {
     chosen = chosen[1..]
   }
 
-  count = chosen.count(word => word.kind is not :punctuation and not word.kind.ends_clause)
+  count = chosen.count(word => not word.is_mark())
   if count < min_words {
     fail error.new(422, "a passage needs at least {min_words} words", code: "too_short")
   }

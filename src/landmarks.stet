@@ -38,11 +38,16 @@ pub fn Estimate.error(self, position: Int) -> Int {
   2 * (position - @from_left).abs() + (position - @from_right).abs()
 }
 
-// If a side has no shared landmark, the edge of the text stands in for one.
-pub fn Landmarks.estimate(self, position: Int, other: Landmarks) -> Estimate {
+// If none of the nearest `reach` landmarks on a side is shared, the edge of the text stands in.
+pub fn Landmarks.estimate(
+  self,
+  position: Int,
+  other: Landmarks,
+  reach: Int = Int.max_value(),
+) -> Estimate {
   split = @in_order.partition_point(it => it.0 < position)
-  left = @in_order[..split].last_where(it => other.positions.has(it.1))
-  right = @in_order[split..].first_where(it => other.positions.has(it.1))
+  left = @in_order[..split].last_items(reach).last_where(it => other.positions.has(it.1))
+  right = @in_order[split..].first_items(reach).first_where(it => other.positions.has(it.1))
   Estimate {
     from_left: position + (other.shift_of(left) else 0),
     from_right: position + (other.shift_of(right) else (other.word_count - @word_count)),

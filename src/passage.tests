@@ -147,3 +147,44 @@ test "an item that's inserted among its look-alikes is the one shown as added" {
   later = "Fees. [{items[0]} {items[1]} {items[2]}] {rest}"
   expect changes_between(earlier, later, each("A", "B")) == [">{items[1]}"]
 }
+
+const insured = "A broker must carry liability insurance of $1,000."
+const hearing = "The commissioner may adopt rules after notice and a hearing in every county."
+
+test "a passage is followed past an insertion when its far side is amended too" {
+  (was, now) = each(("1,000", "5,000"), ("must", "may"), ("liability", "flood"))
+  inserted = "{hearing} ".repeat(each(1, 70))
+  (amended, bill) = (insured.replace(was, now), each("A", "B"))
+  expect changes_between("[{rule} {insured}]", "[{rule} {inserted}{amended}]", bill)
+    == [">{inserted.trim()}", "{was}>{now}"]
+  expect changes_between("[{insured} {rule}]", "[{amended} {inserted}{rule}]", bill)
+    == ["{was}>{now}", ">{inserted.trim()}"]
+}
+
+test "a long cut leaves the words beyond it followed" {
+  (first, last) = ("{rule} {insured}", "It is due yearly.")
+  expect changes_between("[{first} {hearing} {last}]", "[{first} {last}]") == ["{hearing}>"]
+}
+
+test "a sentence that was removed isn't found in a stock phrase, or in an older look-alike" {
+  (was, now) = each(
+    ("", "No van must carry waste of $1,000."),
+    ("Vans. {insured}", "Vans. {insured}"),
+    (insured.replace("broker", "dealer"), insured.replace("broker", "dealer")),
+  )
+
+  others = "{hearing} ".repeat(5)
+  expect changes_between("[{rule} {insured}] {others}{was}", "[{rule}] {others}{now}")
+    == ["{insured}>"]
+}
+
+test "an insertion that's past the limit is still a change" {
+  later = "A {rule} {"{hearing} ".repeat(100)}{insured}"
+  expect history("[{rule} {insured}]", [later]) == "altered 1"
+}
+
+test "a stock phrase doesn't take the place of the four words before an insertion" {
+  (head, tail) = ("the permit file. Notice", "of each load goes to the clerk.")
+  later = "See the permit file today. [{head} is given. {hearing} A record {tail}]"
+  expect changes_between("[{head} {tail}]", later, "B") == [">is given. {hearing} A record"]
+}

@@ -1,14 +1,11 @@
 // Finds every place in a whole bill that resembles a passage.
 import diff
 import ./alignment { Alignment }
+import ./edits
 import ./landmarks { Landmarks }
+import ./pieces
 import ./span { Span }
-import ./wording { Word }
-
-// Leaves out what an amount is, so that a provision whose figures have all changed is still found.
-pub fn outline_hash(word: Word) -> u64 {
-  if word.kind is :amount { 1 } else { word.hash }
-}
+import ./wording { Word, outline_hash }
 
 // A short hash of each run of `length` words.
 fn run_hashes(words: [Word], length: Size) -> List<u16> {
@@ -43,15 +40,17 @@ pub fn Document.new(take words: List<Word>) -> Document {
 const long_passage = 40
 
 // The regions where this percentage of the passage's runs of words are close together. Runs that
-// share a hash can add a region, but never hide one.
-fn Document.regions_with(self, passage: [Word], percent: Int) -> List<Span> {
-  is_long = passage.size >= long_passage
+// share a hash can add a region, but never hide one. `spread` allows for that many inserted words.
+fn Document.regions_with(self, passage: [Word], percent: Int, spread: Size) -> List<Span> {
+  is_long = passage.size + spread >= long_passage
   wanted = run_hashes(passage, if is_long { 3 } else { 2 })
   runs = if is_long { @triples[..] } else { @pairs[..] }
   var missing = List.filled(1 << 16, i32(0))
   for hash in wanted { missing[hash] += 1 }
 
-  (window, enough) = (2 * passage.size, max(wanted.size * percent / 100, 1))
+  // A wide window often has a run or two by chance.
+  window = 2 * passage.size + spread
+  enough = max(wanted.size * percent / 100, if spread > 0 { 3 } else { 1 })
   var regions = List<Span>(), present = 0
   for at, hash in runs {
     present += Int(missing[hash] > 0)
@@ -63,7 +62,7 @@ fn Document.regions_with(self, passage: [Word], percent: Int) -> List<Span> {
 
     if present < enough { continue }
     start = max(at - window - passage.size / 2, 0)
-    end = min(at + passage.size + 2, @words.size)
+    end = min(at + passage.size + spread + 2, @words.size)
     if edit regions.last() is some(last) and start <= last.end {
       last.end = end
     } else {
@@ -80,10 +79,15 @@ const max_comparisons = 200_000_000
 // Aligning is slow, so it's kept for the regions that have a quarter of the passage. If a text is
 // so repetitive that those are too many, only the closest are searched, and at worst the first of
 // them.
-fn Document.likely_regions(self, passage: [Word], comparisons: Int) -> List<Span> {
+fn Document.likely_regions(
+  self,
+  passage: [Word],
+  comparisons: Int,
+  spread: Size = 0,
+) -> List<Span> {
   var regions = List<Span>(), room = comparisons / passage.size
   for percent in [25, 50, 75, 90, 100] {
-    closer = @regions_with(passage, percent)
+    closer = @regions_with(passage, percent, spread)
     if closer.is_empty() { break }
     regions = closer
     if regions.sum(it => it.size()) <= room { break }
@@ -152,6 +156,58 @@ pub fn Document.find(self, passage: [Word], percent: Int) -> List<Span> {
       start = start_of_match(passage, @words, found)
       end = end_of_match(passage, @words, found)
       if likeness(passage, @words[start..end]) >= percent { matches.push(Span { start, end }) }
+    }
+  }
+
+  matches
+}
+
+// Like `likeness`, for a stretch with long insertions. Those have many of the passage's words by
+// chance, so a lone word counts only if the whole passage is there.
+fn likeness_in_pieces(passage: [Word], other: [Word]) -> Int {
+  steps = edits.between(passage, other, outline_hash)
+  if not steps.any(step => step is :removed(_)) { return 100 }
+  var common = 0
+  for run in steps.chunks_by(step => step is :same(_, _)) {
+    for step in run {
+      if run.size > 1 and step is :same(at, _) { common += passage[at].kind.weight }
+    }
+  }
+
+  100 * common / passage.sum(word => word.kind.weight)
+}
+
+// A written word may be several words and marks here, as "1983(a)," is.
+const max_spread = 5 * pieces.max_inserted
+
+// Like `find`, for the stretches that insertions made it miss or cut short. `found` is what it
+// returned. `is_usable` says whether some of the text's words may be the passage's from a position.
+pub fn Document.find_in_pieces(
+  self,
+  passage: [Word],
+  percent: Int,
+  found: [Span],
+  is_usable: fn([Word], Size) -> Bool,
+) -> List<Span> {
+  require not passage.is_empty()
+
+  // Insertions can make a passage any length, and a region has to have room for it.
+  comparisons = max(max_comparisons, 5 * passage.size * passage.size)
+  var matches = List<Span>()
+  for region in @likely_regions(passage, comparisons, max_spread) {
+    text = @words[region.start..region.end]
+    chains = pieces.join(passage, text, run => {
+      is_usable(text[run.in_text.start..run.in_text.end], run.in_passage.start)
+    })
+
+    for chain in chains {
+      (first, last) = (region.start + chain.in_text.start, region.start + chain.in_text.end)
+      is_partial = chain.in_passage.size() < passage.size
+      if is_partial and found.any(it => it.start <= first and last <= it.end) { continue }
+      (start, end) = (start_of_match(passage, text, chain), end_of_match(passage, text, chain))
+      if likeness_in_pieces(passage, text[start..end]) >= percent {
+        matches.push(Span { start: region.start + start, end: region.start + end })
+      }
     }
   }
 

@@ -1,33 +1,58 @@
 // Decides which of the places that resemble a passage, if any, is where it went.
 import diff
 import ./changes
+import ./edits
 import ./search { Document }
 import ./span { Span }
-import ./wording { Word }
+import ./wording { Kind, Word, outline_hash }
 
 // The percentage of a passage that has to be left for it to count as the same one. Unrelated bills
 // share many stock phrases, so it takes more in another bill than in its own.
 const in_own_bill = 50
 const in_another_bill = 70
 
-// The weight of the words that two stretches share, less that of the words that differ.
-fn agreement(a: [Word], b: [Word]) -> Int {
-  if changes.has_same_keys(a, b) { return a.sum(word => word.kind.weight) }
-  steps = diff.items(a.map(word => word.hash), b.map(word => word.hash))
-  steps.sum(step => match step {
-    :same(at, _) => a[at].kind.weight
-    :removed(at) => -a[at].kind.weight
-    :added(at) => -b[at].kind.weight
-  })
+// The weights of the words that two stretches share, and of those that only one of them has.
+data Overlap { shared: Int = 0, removed: Int = 0, added: Int = 0 }
+
+fn overlap(a: [Word], b: [Word]) -> Overlap {
+  if changes.has_same_keys(a, b) { return Overlap { shared: a.sum(word => word.kind.weight) } }
+  var weights = Overlap {}
+  for step in diff.items(a.map(word => word.hash), b.map(word => word.hash)) {
+    match step {
+      :same(at, _) => weights.shared += a[at].kind.weight
+      :removed(at) => weights.removed += a[at].kind.weight
+      :added(at) => weights.added += b[at].kind.weight
+    }
+  }
+
+  weights
+}
+
+fn Overlap.closeness(self) -> Int { @shared - @removed - @added }
+
+// How likely the second stretch is to be the first. An insertion of any length counts as one word.
+fn Overlap.agreement(self) -> Int {
+  @shared - @removed - min(@added, @removed + Kind.content.weight)
+}
+
+// A match that's in pieces takes the place of those that found part of it.
+fn merged(found: [Span], in_pieces: [Span]) -> List<Span> {
+  found.filter(at => not in_pieces.any(it => it.overlaps(at))) + in_pieces
 }
 
 // Returns the best copy of a passage in another bill, and a score that's higher for a closer one.
 pub fn find_copy(passage: [Word], bill: Document) -> (Span, Int)? {
   require not passage.is_empty()
 
-  bill.find(passage, in_another_bill)
-    .map(at => (at, agreement(passage, bill.words[at.start..at.end])))
-    .max_by(((at, score)) => (score, -at.start))
+  var found = bill.find(passage, in_another_bill)
+  if not found.any(at => changes.has_same_keys(passage, bill.words[at.start..at.end])) {
+    found = merged(found, bill.find_in_pieces(passage, in_another_bill, found, (_, _) => true))
+  }
+
+  found
+    .map(at => (at, overlap(passage, bill.words[at.start..at.end])))
+    .max_by(((at, weights)) => (weights.agreement(), weights.closeness(), -at.start))
+    .map(((at, weights)) => (at, weights.closeness()))
 }
 
 // A match, and the block of back-to-back matches that it's in, such as a list of one sum for each
@@ -87,12 +112,14 @@ fn subject(words: [Word]) -> List<u64> {
 data Affinity { has_same_subject: Bool, score: Int, nearness: Int }
 Affinity is Ordered
 
-// Returns how well each of the matches in `later` suits one in `earlier`.
+// Returns how well each of the matches in `later` suits one in `earlier`. One that's `in_pieces`
+// keeps its subject if words were only added to it.
 fn affinities(
   earlier: Document,
   from: Match,
   later: Document,
   found: [Match],
+  in_pieces: [Span],
 ) -> List<(Affinity, Match)> {
   was = earlier.words[from.at.start..from.at.end]
   expected = earlier.landmarks.estimate(from.at.start, later.landmarks)
@@ -100,9 +127,11 @@ fn affinities(
     now = later.words[to.at.start..to.at.end]
     around_match = surroundings(earlier.words, from.at, later.words, to.at)
     around_block = surroundings(earlier.words, from.block, later.words, to.block)
+    is_whole =
+      in_pieces.has(to.at) and edits.only_adds(was.map(it => it.hash), now.map(it => it.hash))
     affinity = Affinity {
-      has_same_subject: subject(was) == subject(now),
-      score: agreement(was, now) + max(around_match, around_block),
+      has_same_subject: is_whole or subject(was) == subject(now),
+      score: overlap(was, now).agreement() + max(around_match, around_block),
       nearness: -expected.error(to.at.start),
     }
 
@@ -124,16 +153,75 @@ fn best_of(ranked: [(Affinity, Match)], count: Size) -> List<Match> {
 const max_candidates = 8
 const max_siblings = 64
 
+// How many words around a run, and how many landmarks, are looked at to tell where it came from.
+const origin_reach = 20
+
+// Whether a run of `later` that has the words of the passage `at`, from its position `from`, is
+// better explained by other words that the bill already had.
+fn is_look_alike(earlier: Document, at: Span, from: Size, later: Document, run: [Word]) -> Bool {
+  (start, own) = (run[0].position, at.start + from)
+  guess = later.landmarks.estimate(start, earlier.landmarks, reach: origin_reach)
+  guesses = [guess.from_left, guess.from_right]
+  origins = guesses.filter(origin => {
+    earlier.words.slice(origin, origin + run.size) is some(rival)
+      and rival.map(outline_hash) == run.map(outline_hash)
+  })
+
+  likeliest = (origins + [own]).max_by(origin => {
+    left = alike_outward(earlier.words[..origin], later.words[..start], is_leftward: true)
+    right = alike_outward(
+      earlier.words[origin + run.size..],
+      later.words[start + run.size..],
+      is_leftward: false,
+    )
+    (left + right, guesses.has(origin), origin == own)
+  })
+
+  likeliest is some(origin) and not at.start <= origin + run.size / 2 < at.end
+}
+
+// Going outward from two stretches, counts the words before the first that differs.
+fn alike_outward(a: [Word], b: [Word], is_leftward: Bool) -> Int {
+  reach = min(min(a.size, b.size), origin_reach)
+  for step in 0..reach {
+    (i, j) = if is_leftward { (a.size - 1 - step, b.size - 1 - step) } else { (step, step) }
+    if a[i].hash != b[j].hash { return step }
+  }
+
+  if a.size == b.size { origin_reach } else { reach }
+}
+
 // Returns where the passage `at` of an earlier version stands in a later one of the same bill.
-//
-// Bills repeat themselves, so the closest match may be a sibling that was there all along. Taking
-// that would hide a changed amount, or a passage that was dropped. So the passage and its siblings
-// are all paired with the new matches, the best pairs first, and it gets only what's its own.
 pub fn find_successor(earlier: Document, at: Span, later: Document) -> Span? {
   require at.start < at.end <= earlier.words.size
 
   words = earlier.words[at.start..at.end]
-  found = in_blocks(later.words, later.find(words, in_own_bill))
+  found = later.find(words, in_own_bill)
+  likeliest = own_match(earlier, at, later, found, [])
+  if likeliest is some(to) and changes.has_same_keys(words, later.words[to.start..to.end]) {
+    return to
+  }
+
+  in_pieces = later.find_in_pieces(words, in_own_bill, found, (run, from) => {
+    not is_look_alike(earlier, at, from, later, run)
+  })
+
+  if in_pieces.all(it => likeliest == it) { return likeliest }
+  own_match(earlier, at, later, merged(found, in_pieces), in_pieces)
+}
+
+// Bills repeat themselves, so the closest match may be a sibling that was there all along. Taking
+// that would hide a changed amount, or a passage that was dropped. So the passage and its siblings
+// are all paired with the new matches, the best pairs first, and it gets only what's its own.
+fn own_match(
+  earlier: Document,
+  at: Span,
+  later: Document,
+  matches: [Span],
+  in_pieces: [Span],
+) -> Span? {
+  words = earlier.words[at.start..at.end]
+  found = in_blocks(later.words, matches)
   if found.is_empty() { return none }
 
   // A sibling may have been just too far from the passage before, and be just close enough now.
@@ -141,13 +229,13 @@ pub fn find_successor(earlier: Document, at: Span, later: Document) -> Span? {
   family = in_blocks(earlier.words, others + [at])
   passage = family.first_where(it => it.at == at) else panic("the passage is in its own family")
   all_siblings = family.filter(it => it.at != at)
-  siblings = best_of(affinities(earlier, passage, earlier, all_siblings), max_siblings)
-  candidates = best_of(affinities(earlier, passage, later, found), max_candidates)
+  siblings = best_of(affinities(earlier, passage, earlier, all_siblings, []), max_siblings)
+  candidates = best_of(affinities(earlier, passage, later, found, in_pieces), max_candidates)
 
   // The passage is listed last, so it wins a tie.
   var pairs = List<(Affinity, Span, Span)>()
   for from in siblings + [passage] {
-    for (affinity, to) in affinities(earlier, from, later, candidates) {
+    for (affinity, to) in affinities(earlier, from, later, candidates, in_pieces) {
       pairs.push((affinity, from.at, to.at))
     }
   }

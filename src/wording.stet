@@ -26,6 +26,13 @@ pub data Word { key: Text, hash: u64, kind: Kind, position: Size, span: Span, is
 
 pub fn Word.is_quantity(self) -> Bool { @kind is :amount | :unit }
 
+pub fn Word.is_mark(self) -> Bool { @kind is :punctuation or @kind.ends_clause }
+
+// Leaves out what an amount is, so that a provision whose figures have all changed is still found.
+pub fn outline_hash(word: Word) -> u64 {
+  if word.kind is :amount { 1 } else { word.hash }
+}
+
 fn key_of(found: [Token], at: Size) -> Text {
   text = found[at].text
 
@@ -79,6 +86,14 @@ pub fn words_of(text: Str, has_line_numbers: Bool) -> List<Word> {
 pub fn positions_in(words: [Word], bytes: Span) -> Span {
   start = words.partition_point(word => word.span.end <= bytes.start)
   Span { start, end: start + words[start..].partition_point(word => word.span.start < bytes.end) }
+}
+
+// The positions of the clause that a word is in, with the mark that ends it.
+pub fn clause_at(words: [Word], at: Size) -> Span {
+  Span {
+    start: words[..at].find_last_where(it => it.kind.ends_clause).map(it => it + 1) else 0,
+    end: words[at..].find_where(it => it.kind.ends_clause).map(it => at + it + 1) else words.size,
+  }
 }
 
 // The bytes from the first of these words to the last.

@@ -1,0 +1,255 @@
+// Finds a passage that amendments have split into pieces. An alignment can't span a gap that's much
+// longer than what lies beyond it, so this chains together the runs of words that still stand.
+import diff
+import ./alignment { Alignment }
+import ./edits
+import ./span { Span }
+import ./wording { Word }
+
+// How many words may be inserted in all, and how many have to stand on each side of them.
+pub const max_inserted = 1_000
+const min_standing = 4
+
+// Words that the passage and the text have in common, with none in between.
+pub data Run { in_passage: Span, in_text: Span }
+
+fn run_around(passage: [Word], from: Size, text: [Word], at: Size) -> Run {
+  var left = 0, right = 0
+  while left < min(from, at) and passage[from - left - 1].hash == text[at - left - 1].hash {
+    left += 1
+  }
+
+  room = min(passage.size - from, text.size - at)
+  while right < room and passage[from + right].hash == text[at + right].hash { right += 1 }
+  Run {
+    in_passage: Span { start: from - left, end: from + right },
+    in_text: Span { start: at - left, end: at + right },
+  }
+}
+
+fn triple_at(words: [Word], at: Size) -> (u64, u64, u64) {
+  (words[at].hash, words[at + 1].hash, words[at + 2].hash)
+}
+
+// A phrase that the passage keeps repeating is only tried as its first and last few.
+const max_repeats = 8
+
+// Returns the runs of three or more words and marks, in the text's order.
+fn shared_runs(passage: [Word], text: [Word]) -> List<Run> {
+  var starts = Map<(u64, u64, u64), List<Size>>()
+  for from in 0..passage.size - 2 {
+    edit repeats = starts.get_or_insert(triple_at(passage, from), [])
+    repeats.push(from)
+    if repeats.size > max_repeats { repeats.remove(max_repeats / 2) }
+  }
+
+  var runs = List<Run>(), end_by_shift = Map<Int, Int>()
+  for at in 0..text.size - 2 {
+    for from in starts.get(triple_at(text, at)) else continue {
+      if end_by_shift.get(at - from) is some(end) and at < end { continue }
+      run = run_around(passage, from, text, at)
+      end_by_shift[at - from] = run.in_text.end
+      runs.push(run)
+    }
+  }
+
+  runs.sorted_by(it => it.in_text.start)
+}
+
+// Text is seldom inserted from the middle of one clause to the middle of another. So it takes more
+// than one word or an amount to believe that, and not that they changed beside a look-alike.
+fn worth(word: Word) -> Int {
+  if word.is_mark() or word.kind is :amount { 5 } else { 100 }
+}
+
+const gap_cost = 1
+const gap_across_clauses_cost = 150
+
+// Running totals over the words before some position. "$500" and "10-year" count as one word each.
+data Totals { words: Int = 0, clauses: Int = 0, worth: Int = 0 }
+
+fn running_totals(words: [Word]) -> List<Totals> {
+  var all: List<Totals> = [Totals {}]
+  for at, word in words {
+    is_spaced = at == 0 or words[at - 1].span.end < word.span.start
+    all.push(Totals {
+      words: all[at].words + Int(is_spaced and not word.is_mark()),
+      clauses: all[at].clauses + Int(word.kind.ends_clause),
+      worth: all[at].worth + worth(word),
+    })
+  }
+
+  all
+}
+
+// The last run of a chain, which begins at `text_start`.
+data Link { run: Run, previous: Size? = none, score: Int, text_start: Size }
+
+// Of two chains that are as good, the shorter is better.
+fn Link.rank(self) -> (Int, Int) { (@score, @text_start) }
+
+// Returns what `next` adds to a chain that ends in `last`, or none if it can't follow. They overlap
+// if the inserted words begin or end like the passage's own.
+fn gain(last: Run, next: Run, passage: [Totals], text: [Totals]) -> Int? {
+  overlap =
+    max(0, max(last.in_passage.end - next.in_passage.start, last.in_text.end - next.in_text.start))
+  if overlap >= next.in_text.size() { return none }
+  (from, at) = (next.in_passage.start + overlap, next.in_text.start + overlap)
+  replaced = from - last.in_passage.end
+  if text[at].words - text[last.in_text.end].words > max_inserted + replaced { return none }
+
+  is_between_clauses = passage[last.in_passage.end - 1].clauses
+      < passage[last.in_passage.end].clauses
+    or passage[max(next.in_passage.start - 1, 0)].clauses < passage[from + 1].clauses
+  is_in_one_clause = text[last.in_text.end].clauses == text[at].clauses
+  cost = if is_between_clauses or is_in_one_clause { gap_cost } else { gap_across_clauses_cost }
+  passage[next.in_passage.end].worth - passage[from].worth - cost
+}
+
+// Returns the best chain that ends in each run.
+fn link_runs(runs: [Run], passage: [Totals], text: [Totals]) -> List<Link> {
+  var links = List<Link>(), open = List<Size>()
+  for run in runs {
+    if links.size % 64 == 0 { open = worth_extending(links, open, run.in_text.start, text) }
+    score = passage[run.in_passage.end].worth - passage[run.in_passage.start].worth
+    var best = Link { run, score, text_start: run.in_text.start }
+    for previous in open {
+      last = links[previous]
+      added = gain(last.run, run, passage, text) else continue
+      link = Link { run, previous, score: last.score + added, text_start: last.text_start }
+      if link.rank() > best.rank() { best = link }
+    }
+
+    open.push(links.size)
+    links.push(best)
+  }
+
+  links
+}
+
+// Forgets the chains that ended long before `position`. Of others that have ended, it keeps the
+// best to reach each word of the passage.
+fn worth_extending(links: [Link], open: [Size], position: Size, text: [Totals]) -> List<Size> {
+  var unfinished = List<Size>(), best = Map<Int, Size>()
+  for at in open {
+    Run { in_passage, in_text } = links[at].run
+    if in_text.end > position {
+      unfinished.push(at)
+    } else if text[position].words - text[in_text.end].words <= 2 * max_inserted {
+      edit leader = best.get_or_insert(in_passage.end, at)
+      if links[at].rank() >= links[leader].rank() { leader = at }
+    }
+  }
+
+  best.values() + unfinished
+}
+
+// An edit of up to this many words doesn't split a piece.
+const small_edit = 3
+
+// Returns the pieces of the chain that ends in `last`, each as the stretches that its runs cover.
+fn pieces_of(links: [Link], last: Link) -> List<Run> {
+  var pieces: List<Run> = [last.run], previous = last.previous
+  while previous is some(at) {
+    run = links[at].run
+    edit piece = pieces[pieces.size - 1]
+    shift = (piece.in_text.start - run.in_text.end) - (piece.in_passage.start - run.in_passage.end)
+    if max(shift.abs(), piece.in_text.start - run.in_text.end) <= small_edit {
+      piece.in_passage.start = run.in_passage.start
+      piece.in_text.start = run.in_text.start
+    } else {
+      pieces.push(run)
+    }
+
+    previous = links[at].previous
+  }
+
+  pieces.reversed()
+}
+
+// Whether a piece is what's left of the passage's words `missing`, and not just a stock phrase. Its
+// words count only in a clause of which at least half stands.
+fn is_convincing(passage: [Word], text: [Word], piece: Run, missing: Span) -> Bool {
+  own = piece.in_passage
+  (first, last) = (max(own.start, missing.start), min(own.end, missing.end) - 1)
+  start = max(wording.clause_at(passage, first).start, min(own.start, missing.start))
+  end = min(wording.clause_at(passage, last).end, max(own.end, missing.end))
+  if start >= end { return false }
+  nearby = text[..min(piece.in_text.end + max(end - own.end, 0) + small_edit, text.size)][
+    max(piece.in_text.start - max(own.start - start, 0) - small_edit, 0)..
+  ]
+
+  words = passage[start..end]
+  var count = 0, in_clause = 0, balance = 0
+  for step in diff.items(words.map(wording.outline_hash), nearby.map(wording.outline_hash)) {
+    :same(at, _) | :removed(at) = step else continue
+    stands = step is :same(_, _)
+    in_clause += Int(stands and not words[at].is_mark())
+    balance += if stands { words[at].kind.weight } else { -words[at].kind.weight }
+    if words[at].kind.ends_clause or at + 1 == words.size {
+      if balance >= 0 { count += in_clause }
+      (in_clause, balance) = (0, 0)
+    }
+  }
+
+  count >= min_standing
+}
+
+// Whether all of the passage stands in order, with enough of it before and after what's inserted.
+fn is_whole(passage: [Word], text: [Word], first: Run, last: Run) -> Bool {
+  [first.in_passage, last.in_passage].all(
+    it => passage[it.start..it.end].count(word => not word.is_mark()) >= min_standing
+  )
+    and edits.only_adds(
+      passage.map(wording.outline_hash),
+      text[first.in_text.start..last.in_text.end].map(wording.outline_hash),
+    )
+}
+
+// Leaves out the pieces at either end that are likely to be a coincidence.
+fn without_strays(passage: [Word], text: [Word], all: [Run]) -> List<Run> {
+  if is_whole(passage, text, all[0], all[all.size - 1]) { return all }
+  var pieces = all
+  while pieces is [.., inner, outer] {
+    missing = Span { start: inner.in_passage.end, end: passage.size }
+    if is_convincing(passage, text, outer, missing) { break }
+    pieces = pieces[..pieces.size - 1]
+  }
+
+  while pieces is [outer, inner, ..] {
+    if is_convincing(passage, text, outer, Span { start: 0, end: inner.in_passage.start }) { break }
+    pieces = pieces[1..]
+  }
+
+  pieces
+}
+
+// Returns the stretch that a chain's pieces span, unless too much was inserted between them.
+fn extent(pieces: [Run], score: Int, text: [Totals]) -> Alignment? {
+  (first, last) = (pieces[0], pieces[pieces.size - 1])
+  in_text = Span { start: first.in_text.start, end: last.in_text.end }
+  in_passage = Span { start: first.in_passage.start, end: last.in_passage.end }
+  inserted = text[in_text.end].words - text[in_text.start].words - in_passage.size()
+  if inserted <= max_inserted { Alignment { in_text, in_passage, score } } else { none }
+}
+
+const max_chains = 8
+
+// Returns the best few places where the text has the passage's pieces in order. None overlap, and
+// they're made only of runs that `is_usable` accepts.
+pub fn join(passage: [Word], text: [Word], is_usable: fn(Run) -> Bool) -> List<Alignment> {
+  (in_passage, in_text) = (running_totals(passage), running_totals(text))
+  links = link_runs(shared_runs(passage, text).filter(is_usable), in_passage, in_text)
+  passable = links.filter(it => it.score >= in_passage[passage.size].worth / 4)
+  var tried = List<Span>(), found = List<Alignment>()
+  for link in passable.sorted_by(it => (-it.score, it.run.in_text.end - it.text_start)) {
+    span = Span { start: link.text_start, end: link.run.in_text.end }
+    if tried.any(it => it.overlaps(span)) { continue }
+    tried.push(span)
+    pieces = without_strays(passage, text, pieces_of(links, link))
+    if extent(pieces, link.score, in_text) is some(whole) { found.push(whole) }
+    if tried.size == max_chains { break }
+  }
+
+  found
+}
