@@ -27,6 +27,7 @@
 - A highlight is moved to whole words, without its leading number. It has at least 4 words, and at most 2,000 words and marks.
 - Each version is compared with the passage's last wording in that bill, and gets an update even if it's kept.
 - It's dropped once less than half of it is left, and it's copied if another bill has 70% of it. Rare words count for more than common ones, and any amount matches any other.
+- But a passage that has grown by a quarter isn't dropped while 70% of its original highlight stands.
 - An insertion or a cut never ends a passage early, within the limits in README.md. Its match runs from its first word that stands to its last, and all of that is followed, even past 2,000 words.
 - It has one place in each bill. A look-alike that was already in the bill never stands in for it.
 - A drop is reported once. If the passage returns, it's kept or altered, with `is_restored`.

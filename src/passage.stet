@@ -56,9 +56,14 @@ pub fn Passage.is_due(self, version: VersionId, bill: Str, next: VersionId?) -> 
 const max_sources = 16
 
 // The wordings to look for in a version of `bill`. If the passage has never been in that bill, they
-// are the highlight and the latest from other bills, even where it's been dropped.
+// are the highlight and the latest from other bills, even where it's been dropped. One that has
+// grown is also looked for by its highlight, in case what was inserted is taken out again.
 pub fn Passage.sources(self, bill: Str) -> List<Sighting> {
-  if @places.get(bill) is some(place) { return [place.last_seen] }
+  if @places.get(bill) is some(place) {
+    has_grown = 4 * place.last_seen.bytes.size() > 5 * @highlight.bytes.size()
+    return if has_grown { [place.last_seen, @highlight] } else { [place.last_seen] }
+  }
+
   var latest = @places.map((_, place) => place.last_seen).sorted_by(it => -it.version)
   latest.truncate(max_sources)
   latest.push_unique(@highlight)
@@ -84,13 +89,20 @@ pub fn Passage.examine(self, bill: Str, sources: [Source], later: Document) -> F
 
   place = @places.get(bill) else return find_copy(sources, later)
   source = sources[0]
-  outcome = what_became_of(source, later)
+  outcome = what_became_of(sources, later)
   if place.is_dropped and outcome is :dropped { return none }
   Finding { earlier: source.sighting, outcome, is_restored: place.is_dropped }
 }
 
-fn what_became_of(source: Source, later: Document) -> Outcome {
-  at = tracing.find_successor(source.document.value, source.positions(), later) else return :dropped
+fn find_successor(sources: [Source], later: Document) -> Span? {
+  (earlier, at) = (sources[0].document, sources[0].positions())
+  tracing.find_successor(earlier.value, at, later)
+    else tracing.find_remnant(earlier.value, at, later, (try sources.get(1)).excerpt().words)
+}
+
+fn what_became_of(sources: [Source], later: Document) -> Outcome {
+  source = sources[0]
+  at = find_successor(sources, later) else return :dropped
   found = changes.excerpt(later.words, at)
   match changes.compare(source.excerpt(), found) {
     :kept => :kept(bytes_of(found))

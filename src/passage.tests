@@ -188,3 +188,14 @@ test "a stock phrase doesn't take the place of the four words before an insertio
   later = "See the permit file today. [{head} is given. {hearing} A record {tail}]"
   expect changes_between("[{head} {tail}]", later, "B") == [">is given. {hearing} A record"]
 }
+
+test "a passage isn't dropped when a long insertion is taken out again" {
+  (short, long) = ("{rule} {insured}", "{rule} {"{hearing} ".repeat(20)}{insured}")
+  bill = each("A", "B")
+  versions = ["A {long}", "{bill} {long}", "{bill} {short}", "{bill} {raised} {insured}"]
+  expect history("[{short}]", versions).ends_with(", altered 1, altered 1")
+
+  twin = "Cows moo. Vans. {short}"
+  expect history("Trucks. [{short}] {twin}", ["A Trucks. {long} {twin}", "A {twin}"])
+    == "altered 1, dropped"
+}

@@ -197,7 +197,7 @@ pub fn find_successor(earlier: Document, at: Span, later: Document) -> Span? {
 
   words = earlier.words[at.start..at.end]
   found = later.find(words, in_own_bill)
-  likeliest = own_match(earlier, at, later, found, [])
+  likeliest = own_match(earlier, at, later, words, found, [])
   if likeliest is some(to) and changes.has_same_keys(words, later.words[to.start..to.end]) {
     return to
   }
@@ -207,20 +207,28 @@ pub fn find_successor(earlier: Document, at: Span, later: Document) -> Span? {
   })
 
   if in_pieces.all(it => likeliest == it) { return likeliest }
-  own_match(earlier, at, later, merged(found, in_pieces), in_pieces)
+  own_match(earlier, at, later, words, merged(found, in_pieces), in_pieces)
+}
+
+// Returns where the passage `at` stands if it has been cut back to an `original`, shorter wording.
+pub fn find_remnant(earlier: Document, at: Span, later: Document, original: [Word]) -> Span? {
+  require not original.is_empty()
+
+  own_match(earlier, at, later, original, later.find(original, in_another_bill), [])
 }
 
 // Bills repeat themselves, so the closest match may be a sibling that was there all along. Taking
 // that would hide a changed amount, or a passage that was dropped. So the passage and its siblings
 // are all paired with the new matches, the best pairs first, and it gets only what's its own.
+// `words` is the wording that the matches were found by.
 fn own_match(
   earlier: Document,
   at: Span,
   later: Document,
+  words: [Word],
   matches: [Span],
   in_pieces: [Span],
 ) -> Span? {
-  words = earlier.words[at.start..at.end]
   found = in_blocks(later.words, matches)
   if found.is_empty() { return none }
 
