@@ -1,3 +1,4 @@
+import random
 import ./marked { marked, stretch }
 
 // Returns "kept", or each change as "removed>added".
@@ -69,4 +70,82 @@ fn sentence(choices: [u8]) -> Text { choices.map(choice => few_words[choice % 5]
 test "an altered passage always has changed words to show" (a: List<u8>, b: List<u8>, c: List<u8>) {
   (x, y, z) = (sentence(a), sentence(b), sentence(c))
   expect outcome("{x} [5 {y}] {z}", "{y} [5 {z}] {x}") != ""
+}
+
+const romans = "i ii iii iv v vi vii viii ix x".words().list()
+
+// The label of the item at `index`, in one of five styles.
+fn label(style: Int, index: Int) -> Text {
+  letters = "{Char(u8('a') + u8(index % 26))}".repeat(index / 26 + 1)
+  match style {
+    0 => "({letters})"
+    1 => "({index + 1})"
+    2 => "({letters.upper_ascii()})"
+    3 => "({"x".repeat(index / 10)}{romans[index % 10]})"
+    else => "SEC. {index + 1}."
+  }
+}
+
+// A bill's provisions, by how deeply each is nested. One that's followed by a deeper one opens a
+// list.
+data Outline { depths: List<Int>, is_negated: List<Bool>, followed: Int }
+
+fn Outline.drawn(edit rng: random.Rng) -> Outline {
+  var depths: List<Int> = [0]
+  for at in 0..rng.below(60) {
+    depths.push(match rng.below(6) {
+      0 => min(depths[at] + 1, 3)
+      1 => rng.below(depths[at] + 1)
+      else => depths[at]
+    })
+  }
+
+  is_negated = List.filled_by(depths.size, _ => rng.chance(0.5))
+  Outline { followed: rng.below(depths.size), is_negated, depths }
+}
+
+// Each printing has its own styles of labels, and its own marks after the items.
+fn Outline.printed(self, edit rng: random.Rng) -> Text {
+  var styles = [0, 1, 2, 3], counts = [0; 5], text = ""
+  rng.shuffle(edit styles[..3])
+  if rng.chance(0.3) { styles[0] = 4 }
+  for at, depth in @depths {
+    next = @depths.get(at + 1) else 0
+    mark = if next > depth {
+      [":", "—"][rng.below(2)]
+    } else if next == 0 {
+      "."
+    } else {
+      [".", ";", "; or"][rng.below(3)]
+    }
+
+    sentence = "Haulers may {if @is_negated[at] { "not " } else { "" }}dig"
+    text += "{label(styles[depth], counts[depth])} "
+    text += if at == @followed { "[{sentence}]{mark}\n" } else { "{sentence}{mark}\n" }
+    counts[depth] += 1
+    counts[depth + 1] = 0
+  }
+
+  text
+}
+
+test "a negation alters just the items that its clause opens, however they're numbered" (
+  seed: u32,
+) {
+  var rng = random.new(seed)
+  earlier = Outline.drawn(edit rng)
+  for changed in 0..earlier.followed {
+    var later = copy earlier
+    later.is_negated[changed] = not later.is_negated[changed]
+    governs = earlier.depths[changed + 1..=earlier.followed].all(it => it > earlier.depths[changed])
+    expected = if not governs {
+      "kept"
+    } else if later.is_negated[changed] {
+      ">not"
+    } else {
+      "not>"
+    }
+
+    expect outcome(earlier.printed(edit rng), later.printed(edit rng)) == expected
+  }
 }
