@@ -6,7 +6,7 @@
 
 ## Rules that must always hold
 1. Renumbering or rewrapping my passage is never reported as a change.
-2. A changed amount or an added negation is never reported as kept.
+2. A changed amount or an added negation in my passage, or a negation added to the clause that opens its list, is never reported as kept.
 3. Every quote is an exact stretch of the text that staff posted, and a posted text never changes.
 4. A passage found in two bills is followed in both, and what happens in one doesn't end that in the other.
 5. I hear about each new version of a bill that has my passage exactly once, and in order, even if the server crashes.
@@ -21,7 +21,7 @@
 - A figure that could be numbering or an amount counts as an amount, so renumbering it is reported. That's so for a bare "4." after a title with no period.
 - But where an item could begin, a bracketed number of up to three digits is numbering, unless a unit or a closing mark follows it. So is a bare "4." that begins a sentence.
 - A text has line numbers if at least three of its lines, and most of them, begin with numbers in sequence. Those are ignored, along with a page number just before line 1. Running headers, and numbers on only every fifth line, are read as wording.
-- A change just outside a passage counts if it's the rest of an amount that the passage begins or ends in. So does a negation in the passage's clause, or in the clause that opens its list, within 300 words and the same sentence. src/vocabulary.stet lists the negations, which include "unless" and "except".
+- A change just outside a passage counts if it's the rest of an amount that the passage begins or ends in. So does a negation in the passage's clause, or in the clause that opens its unlabelled list, within 300 words and the same sentence. For a labelled list there's no such limit. A negation before the passage also counts if it moves to other words. src/vocabulary.stet lists the negations, which include "unless" and "except".
 
 ## Following a passage
 - A highlight is moved to whole words, without its leading number. It has at least 4 words, and at most 2,000 words and marks.

@@ -53,6 +53,8 @@ NOTES.md says exactly what counts as a change, and gives the other limits.
 
 **Insertions.** Up to 1,000 words may be inserted in a passage in one version or copy, if four of its words still stand on each side. They're shown as added, and followed from then on. Beyond that the passage is altered or dropped, and only its larger part is followed. The same goes for a far side that could be a coincidence: one with less than half of its clause left, or with no three words and marks in a row. And if several sentences are inserted in the middle of a clause, and the first ends that clause as before but for one word, that word is taken to have changed.
 
+**Lists.** A negation that's added to or taken from the clause that opens a list alters every labelled item in it, at any depth. That clause is the one just before the first label. If it ends in a period, it has to say "following", "follows" or "below". A list runs until the next heading, the next label of an outer list, or a sentence that opens a new list with the same kind of label. So an unlabelled paragraph after the last item is taken to be part of it, which can be a false alarm. Only a list that's written as one sentence, as in "(1) dig; or (2) sell.", ends at its period.
+
 ## What's proved, and what isn't
 Proved, given that the store and sign-in libraries work:
 - Comparing two wordings says "kept" exactly when their words are the same, in the passage and in the amounts and negations beside it. So no word that was added or removed, such as a figure or a "not", can get past it. Splitting a text into those words, and finding the stretch to compare, are only tested.
@@ -69,4 +71,4 @@ Only tested:
 - The largest bill and passage, on the built server, by test/largest.stet.
 
 ## The code
-A text becomes words in src/tokens, margins, numbering and wording. src/alignment, pieces, search, landmarks and tracing find where a passage went, src/changes and edits compare it, and src/passage keeps its place in each bill. src/checking runs that for each member. The other modules are the routes and the stored data.
+A text becomes words in src/tokens, margins, numbering, lists and wording. src/alignment, pieces, search, landmarks and tracing find where a passage went, src/changes and edits compare it, and src/passage keeps its place in each bill. src/checking runs that for each member. The other modules are the routes and the stored data.

@@ -4,35 +4,72 @@ import ./span { Span }
 import ./wording { Word }
 
 // A passage, with the words on either side that can change its meaning without touching it, such as
-// the "not" before "sell water" or the "million" after "$5".
-pub data Excerpt { before: List<Word>, words: List<Word>, after: List<Word> }
+// the "not" before "sell water" or the "million" after "$5". `lead_in` is the earlier words that
+// govern it, which show what each of their negations applies to.
+pub data Excerpt { lead_in: List<Word>, before: List<Word>, words: List<Word>, after: List<Word> }
 
-// How many words away those are looked for.
+// How many words away those are looked for. The clause that opens a list may be any distance away.
 const reach = 300
 
 pub fn excerpt(words: [Word], at: Span) -> Excerpt {
   require at.start < at.end <= words.size
   claim result.words == words[at.start..at.end]
 
+  nearby = words[..at.start].last_items(reach)
+  var lead_in = own_clauses(words, at.start)
+    + opening_clauses(words, at.start)
+    + opening_clauses(words, at.end - 1)
+  lead_in.retain(word => word.position < at.start)
+  lead_in.sort_by(word => word.position)
+  lead_in.dedup_by(word => word.position)
   Excerpt {
-    before: qualifiers_before(words[..at.start].last_items(reach), words[at.start]),
+    before: lead_in.filter(word => word.kind is :negation) + amount_before(nearby, words[at.start]),
+    lead_in,
     words: words[at.start..at.end],
     after: qualifiers_after(words[at.end - 1], words[at.end..].first_items(reach)),
   }
 }
 
-// The rest of an amount that the passage begins in, and the negations in its own clause or in one
-// that opens a list which it's in. The list's other items don't apply to it.
-fn qualifiers_before(earlier: [Word], first: Word) -> List<Word> {
-  var found = List<Word>(), is_in_amount = first.is_quantity(), applies = true
-  for word in reverse earlier {
+// The start of a word's own clause, and any clause of its sentence that opens a list with no
+// labels. The list's other items don't apply to it.
+fn own_clauses(words: [Word], at: Size) -> List<Word> {
+  var found = List<Word>(), applies = true
+  for word in reverse words[..at].last_items(reach) {
     if word.kind is :full_stop { break }
-    if word.kind.ends_clause { applies = word.kind is :list_opener }
-    is_in_amount = is_in_amount and (word.is_quantity() or word.key == "-")
-    if is_in_amount or (applies and word.kind is :negation) { found.push(word) }
+    if word.kind.ends_clause {
+      applies = word.kind is :list_opener and (applies or not words[word.position + 1].is_labelled)
+    }
+
+    if applies { found.push(word) }
   }
 
-  found.reversed()
+  found
+}
+
+// The clauses that open each of the labelled lists that a word is in.
+fn opening_clauses(words: [Word], at: Size) -> List<Word> {
+  var found = List<Word>(), opener = words[at].opener, start = at
+  while opener is some(last) {
+    opener = words[last].opener
+    if last >= start { continue }
+    start = last
+    while start > 0
+        and (not words[start - 1].kind.ends_clause or wording.is_abbreviating(words, start - 1)) {
+      start -= 1
+    }
+
+    found.extend(words[start..=last])
+  }
+
+  found
+}
+
+// The rest of an amount that the passage begins in.
+fn amount_before(earlier: [Word], first: Word) -> List<Word> {
+  if not first.is_quantity() { return [] }
+  earlier[
+    earlier.find_last_where(it => not it.is_quantity() and it.key != "-").map(at => at + 1) else 0..
+  ]
 }
 
 // The rest of an amount that the passage ends in, and the negations in the rest of its clause.
@@ -84,23 +121,41 @@ pub fn compare(earlier: Excerpt, later: Excerpt) -> Comparison {
   claim (result is :kept)
     == (reads_alike(earlier.before, later.before)
       and reads_alike(earlier.words, later.words)
-      and reads_alike(earlier.after, later.after))
+      and reads_alike(earlier.after, later.after)
+      and moved_negations(earlier.lead_in, later.lead_in).is_empty())
 
   // Nobody is told that all is well when a new figure or a "not" has crept in, or one has gone.
   claim if result is :kept {
     every key: Text { earlier.uses(key) == later.uses(key) }
   }
 
-  is_kept = has_same_keys(earlier.before, later.before)
+  moved = moved_negations(earlier.lead_in, later.lead_in)
+  has_same_qualifiers = has_same_keys(earlier.before, later.before)
+  is_kept = has_same_qualifiers
+    and moved.is_empty()
     and has_same_keys(earlier.words, later.words)
     and has_same_keys(earlier.after, later.after)
 
   if is_kept { return :kept }
   :altered(
-    changed_words(earlier.before, later.before)
+    (if has_same_qualifiers { moved } else { changed_words(earlier.before, later.before) })
       + changed_words(earlier.words, later.words)
       + changed_words(earlier.after, later.after)
   )
+}
+
+// "A firm that is not licensed may" has the same negations as "A firm that is licensed may not".
+fn moved_negations(earlier: [Word], later: [Word]) -> List<Change> {
+  claim if reads_alike(earlier, later) { result.is_empty() }
+
+  if has_same_keys(earlier, later) { return [] }
+  edits.between(earlier, later, word => word.key).filter_map(step => match step {
+    :removed(at) if earlier[at].kind is :negation =>
+      some(Change { removed: earlier[at].span, added: none })
+    :added(at) if later[at].kind is :negation =>
+      some(Change { removed: none, added: later[at].span })
+    else => none
+  })
 }
 
 // Words that changed next to each other make one change.

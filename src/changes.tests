@@ -63,6 +63,41 @@ test "a negation in another sentence or another item doesn't" {
     == "kept"
 }
 
+// The outcome when a "not" is put in place of the *.
+fn negated(source: Str) -> Text { outcome(source.replace("*", ""), source.replace("*", "not")) }
+
+test negated {
+  "Firms may * do these: 1. Dig. 2. [Sell water]."                         => ">not"
+  "Firms may *: • Dig. • [Sell water]."                                    => ">not"
+  "Firms may * (a) Dig. (b) [Sell water]."                                 => ">not"
+  "Firms may * do the following. (a) Dig. (b) [Sell water]."               => ">not"
+  "Firms may *, if Acme Inc. objects: (a) Dig. (b) [Sell water]."          => ">not"
+  "Firms may *: (a) Dig. (c) Water. [Sell it]."                            => ">not"
+  "(a) Firms may *: (1) Dig as in (b) of this law. (2) [Sell water]."      => ">not"
+  "Firms may *: (a) Dig. (b) Fill; or (c) Water. [Sell it]."               => ">not"
+  "(a) Firms may *: (b) [Sell water]."                                     => ">not"
+  "(h) Firms may *: (1) Wells. (i) Dig. (ii) Fill. (2) [Sell water]."      => ">not"
+  "Firms may *: (1) Dig: (1) Wells. (2) Pits. (2) [Sell water]."           => ">not"
+  "Firms may: (1) Dig, but *: (1) Wells. (2) Pits. (2) [Sell water]."      => "kept"
+  "(h) Firms may *: (1) Dig. (2) Fill. (i) [Sell water]."                  => "kept"
+  "Firms may: (1) dig, but *: (A) wells; or (B) pits; (2) [sell water]."   => "kept"
+  "(z) Firms may *: (1) Dig. (2) Fill. (aa) [Sell water]."                 => "kept"
+  "Firms may *: (a) Dig. (b) Fill. SEC. 2. [Sell water]."                  => "kept"
+  "Firms may *: (a) dig; or (b) fill. Farms may [sell water]."             => "kept"
+  "Firms may *: (a) Dig. (b) Fill. Farms may: (a) Plow. (b) [Sell water]." => "kept"
+  "Fees are * due. Firms may: (a) Dig. (b) [Sell water]."                  => "kept"
+  "SEC. 1. Fees are * due. (a) Dig. (b) [Sell water]."                     => "kept"
+}
+
+test "a negation that's added counts even if another is taken out" {
+  items = "(a) Dig. (b) [Sell water]."
+  expect outcome(
+    "A firm that is not licensed may: {items}",
+    "A firm that is licensed may not: {items}",
+  ) == "not>|>not"
+  expect outcome("A firm may not: {items}", "A farm shall not ever: {items}") == "kept"
+}
+
 const few_words = ["not", "5", "days", "fee", ";"]
 
 fn sentence(choices: [u8]) -> Text { choices.map(choice => few_words[choice % 5]).join(" ") }

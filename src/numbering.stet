@@ -45,13 +45,31 @@ fn bracket_size(rest: [Token]) -> Size? {
   if close.text == "-" and number.shape is :number and last.text == ")" { 5 } else { none }
 }
 
-type Label = heading | bracketed | bare
+pub type LabelKind = heading | bracketed | bare
+
+// "(b)" has the name "b" and the form "(", "2." has "2" and ".", and "SEC. 4." has "4" and
+// "section". `position` is that of the word after it.
+pub data Label { kind: LabelKind, name: Text, form: Text, position: Size }
+
+fn Label.new(kind: LabelKind, written: [Token], position: Size) -> Label {
+  first = written[0].text.lower_ascii()
+  (name, form): (Str, Str) = match kind {
+    :heading => (
+      written[if written[1].text == "." { 2 } else { 1 }].text,
+      if first is "sec" | "§" { "section" } else { first },
+    )
+    :bracketed => (written[1].text, first)
+    :bare => (written[0].text, if written.size > 1 { written[1].text } else { "" })
+  }
+
+  Label { kind, name, form, position }
+}
 
 // `wording` is the tokens that have been kept, and `follows` is a label that came after them. The
 // numbers are those that would go on with each kind of label's sequence.
 type Reader {
   wording: List<Token> = [],
-  follows: Label? = none,
+  follows: LabelKind? = none,
   next_heading: Int = 1,
   next_bracketed: Int = 1,
   next_bare: Int = 1,
@@ -190,10 +208,13 @@ fn Reader.read_label(edit self, rest: [Token]) -> Size? {
   size
 }
 
-pub fn without_numbering(tokens: [Token]) -> List<Token> {
-  var reader = Reader {}, at = 0
+pub data Unnumbered { wording: List<Token>, labels: List<Label> }
+
+pub fn without_numbering(tokens: [Token]) -> Unnumbered {
+  var reader = Reader {}, labels = List<Label>(), at = 0
   while at < tokens.size {
-    if reader.read_label(tokens[at..]) is some(size) {
+    if reader.read_label(tokens[at..]) is some(size) and reader.follows is some(kind) {
+      labels.push(Label(kind, tokens[at..at + size], reader.wording.size))
       at += size
     } else {
       reader.wording.push(tokens[at])
@@ -202,5 +223,5 @@ pub fn without_numbering(tokens: [Token]) -> List<Token> {
     }
   }
 
-  reader.wording
+  Unnumbered { wording: reader.wording, labels }
 }

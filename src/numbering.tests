@@ -1,7 +1,7 @@
 fn texts(found: [Token]) -> Text { found.map(token => token.text).join(" ") }
 
 fn reads_as(text: Str, wording: Str) {
-  expect texts(without_numbering(tokens.scan(text))) == texts(tokens.scan(wording))
+  expect texts(without_numbering(tokens.scan(text)).wording) == texts(tokens.scan(wording))
 }
 
 test "a label at the start of a provision is left out" {
@@ -80,5 +80,5 @@ const pieces: List<Text> = [
 
 test "any run of label parts is read without a panic" (choices: List<u8>) {
   all = tokens.scan(choices.map(choice => pieces[Int(choice) % pieces.size]).join(""))
-  expect without_numbering(all).all(token => all.has(token))
+  expect without_numbering(all).wording.all(token => all.has(token))
 }

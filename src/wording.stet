@@ -1,8 +1,9 @@
 // A text's wording is what's left of it without its layout and its numbering.
 import fnv
 import unicode
+import ./lists
 import ./margins
-import ./numbering
+import ./numbering { Unnumbered }
 import ./span { Span }
 import ./tokens { Token }
 import ./vocabulary
@@ -22,7 +23,16 @@ pub table Kind | weight: Int | ends_clause: Bool {
 
 // Two words are the same if their keys are. The search uses `hash`, which never decides that a
 // passage is unchanged. `position` counts words, and `span` counts bytes of the posted text.
-pub data Word { key: Text, hash: u64, kind: Kind, position: Size, span: Span, is_capitalized: Bool }
+pub data Word {
+  key: Text,
+  hash: u64,
+  kind: Kind,
+  position: Size,
+  span: Span,
+  is_capitalized: Bool,
+  is_labelled: Bool = false,  // whether a label or a heading's number comes just before it
+  opener: Size? = none,  // the last word of the clause that opens the innermost list that it's in
+}
 
 pub fn Word.is_quantity(self) -> Bool { @kind is :amount | :unit }
 
@@ -66,10 +76,11 @@ fn kind_of(found: [Token], at: Size) -> Kind {
 }
 
 pub fn words_of(text: Str, has_line_numbers: Bool) -> List<Word> {
-  var found = tokens.scan(text)
-  if has_line_numbers { found = margins.without_line_numbers(found) }
-  found = numbering.without_numbering(tokens.join_hyphenated(found))
-  List.filled_by(found.size, position => {
+  var written = tokens.scan(text)
+  if has_line_numbers { written = margins.without_line_numbers(written) }
+  Unnumbered { wording: found, labels } =
+    numbering.without_numbering(tokens.join_hyphenated(written))
+  var words = List.filled_by(found.size, position => {
     key = key_of(found, position)
     Word {
       hash: fnv.hash_64(key),
@@ -80,6 +91,26 @@ pub fn words_of(text: Str, has_line_numbers: Bool) -> List<Word> {
       is_capitalized: found[position].is_capitalized(),
     }
   })
+
+  lists.mark_items(edit words, labels)
+  words
+}
+
+// Whether a word is a period that the sentence goes on after, as in "Acme Inc. may".
+pub fn is_abbreviating(words: [Word], at: Size) -> Bool {
+  words[at].kind is :full_stop
+    and words.get(at + 1) is some(next)
+    and not next.is_capitalized
+    and not next.is_labelled
+}
+
+// The number of words in the first sentence, with its period.
+pub fn sentence_size(words: [Word]) -> Size {
+  for at, word in words {
+    if word.kind is :full_stop and not is_abbreviating(words, at) { return at + 1 }
+  }
+
+  words.size
 }
 
 // The positions of the words that these bytes touch.
