@@ -264,6 +264,32 @@ test "it reaches through nested lists, however far down" {
   })
 }
 
+test "an exception after a semicolon is added to the passage" {
+  with_server(() => {
+    text = "Each hauler shall pay a permit fee of $500 to the department."
+    added = each(
+      "except that this does not apply in a rural county.",
+      "provided that the hauler owns three trucks.",
+    )
+
+    later = text.replace(".", "; {added}")
+    ann = follower_of(text, [text, later])
+    expect reports(ann) == ["altered >{added}"]
+    expect quoted(read_feed(ann), "updates.0.after") == later
+  })
+}
+
+test "a semicolon before a new labelled item is no change" {
+  with_server(() => {
+    ann = follower_of("pay a permit fee of $500.", [
+      "A hauler shall:\n(1) keep a record of every load; and\n(2) pay a permit fee of $500.",
+      "A hauler shall:\n(1) keep a record of every load;\n(2) pay a permit fee of $500; and\n(3) not collect waste on Sundays.",
+    ])
+
+    expect reports(ann) == ["kept"]
+  })
+}
+
 fn comment_on(staff: TestClient, version: Int, quote: Str, text: Str) -> Text {
   body = json.object().put("quote", quote).put("text", text).finish()
   staff.post("/versions/{version}/comments", body).text_at("id")
