@@ -199,3 +199,29 @@ test "a passage isn't dropped when a long insertion is taken out again" {
   expect history("Trucks. [{short}] {twin}", ["A Trucks. {long} {twin}", "A {twin}"])
     == "altered 1, dropped"
 }
+
+test "whatever a sentence goes on to say after a semicolon is added and followed" (seed: u32) {
+  var rng = random.new(seed)
+  more = drawn_words(edit rng, [0, 5, 60, 400][rng.below(4)]).join("").replace(".", ";") + "today"
+  (sentence, bill) = (rule.trim_suffix("."), ["A", "B"][rng.below(2)])
+  (stop, rest) =
+    [(".", ""), (".", " {hearing}"), (".", " (b) {hearing}"), (";", " or (b) dig.")][rng.below(4)]
+  earlier = if rng.chance(0.5) {
+    "(a) [{sentence}{stop}]{rest}"
+  } else {
+    "(a) [{sentence}]{stop}{rest}"
+  }
+
+  later = "(a) [{sentence}; {more}{stop}]{rest}"
+  expect changes_between(earlier, later, bill) is [change]
+    and change.starts_with(">")
+    and change.contains(more)
+  expect changes_between(later, later).is_empty()
+}
+
+test "no mark before another labelled item is a change" {
+  (sentence, mark) = (rule.trim_suffix("."), each("", " and", " or", " and/or"))
+  next = "{mark} {each("(2)", "(b)", "2.", "7.", "iv)", "•")} never dig."
+  expect changes_between("(1) [{rule}]", "(1) [{sentence};]{next}").is_empty()
+  expect changes_between("(1) [{sentence}].", "(1) [{sentence}];{next}").is_empty()
+}
