@@ -16,6 +16,7 @@
 ## What counts as a change
 - Spacing, line breaks, capitals, quotation marks, hyphens inside words and the length of a row of dots aren't wording. A unit's capitals are, as in "5 mW".
 - Other punctuation is wording, but a semicolon and a period count as the same mark, since a list's items trade them when it's renumbered.
+- If a passage ended its sentence or its labelled item, with or without the closing mark, then whatever now follows it after a semicolon is added to it, up to the end of that sentence or item. Another labelled item, after ";", "; and" or "; or", isn't. Inside a passage, "and" and "or" are wording.
 - An amount that's written another way, as "1000" for "1,000", is a change.
 - Numbering is headings such as "SEC. 4." and "TITLE II—", and labels such as "(b)", "(2)", "3.", "c)" and "•".
 - A figure that could be numbering or an amount counts as an amount, so renumbering it is reported. That's so for a bare "4." after a title with no period.

@@ -1,6 +1,7 @@
 // A passage that a member follows: where it stands in each bill, and what a new version does to it.
 import server/store
 import ./changes { Change, Excerpt }
+import ./continuations
 import ./search { Document }
 import ./span { Span }
 import ./tracing
@@ -77,6 +78,14 @@ fn Source.positions(self) -> Span { wording.positions_in(@document.words, @sight
 
 fn Source.excerpt(self) -> Excerpt { changes.excerpt(@document.words, @positions()) }
 
+// What the passage has become, given its match in a later text.
+fn Source.counterpart(self, later: Document, at: Span) -> Excerpt {
+  changes.excerpt(
+    later.words,
+    continuations.extended(@document.words, @positions(), later.words, at),
+  )
+}
+
 fn bytes_of(found: Excerpt) -> Span {
   wording.bytes_of(found.words) else panic("an excerpt is never empty")
 }
@@ -103,7 +112,7 @@ fn find_successor(sources: [Source], later: Document) -> Span? {
 fn what_became_of(sources: [Source], later: Document) -> Outcome {
   source = sources[0]
   at = find_successor(sources, later) else return :dropped
-  found = changes.excerpt(later.words, at)
+  found = source.counterpart(later, at)
   match changes.compare(source.excerpt(), found) {
     :kept => :kept(bytes_of(found))
     :altered(changed) => :altered(bytes_of(found), changed)
@@ -117,7 +126,7 @@ fn find_copy(sources: [Source], later: Document) -> Finding? {
     if tried.any(it => changes.has_same_keys(it.words, earlier.words)) { continue }
     tried.push(earlier)
     (at, score) = tracing.find_copy(earlier.words, later) else continue
-    found = changes.excerpt(later.words, at)
+    found = source.counterpart(later, at)
     changed = if changes.compare(earlier, found) is :altered(all) { all } else { [] }
     outcome = Outcome.copied(bytes_of(found), changed)
     copies.push((score, Finding { earlier: source.sighting, outcome }))

@@ -225,3 +225,14 @@ test "no mark before another labelled item is a change" {
   expect changes_between("(1) [{rule}]", "(1) [{sentence};]{next}").is_empty()
   expect changes_between("(1) [{sentence}].", "(1) [{sentence}];{next}").is_empty()
 }
+
+test "an exception takes in a list that it opens, and not the next item" {
+  more = "except in: (1) Cook County; or (2) Lake County. (3) Pine County."
+  later = "(a) [{rule.replace(".", "; {more}")}] (b) {hearing}"
+  expect changes_between("(a) [{rule}] (b) {hearing}", later) == [">{more}"]
+}
+
+test "a list that loses its labels gains nothing" {
+  sentence = rule.trim_suffix(".")
+  expect changes_between("(1) [{sentence};] and (2) dig.", "[{sentence};] and dig.").is_empty()
+}
