@@ -290,6 +290,33 @@ test "a semicolon before a new labelled item is no change" {
   })
 }
 
+test "margins that give a page or say \"line\" are line numbers" {
+  with_server(() => {
+    margin = each("1.", "1-", "line ")
+    first = "#1 Each hauler shall pay\n#2 a permit fee of\n#3 2.5 percent of its receipts\n#4 to the department."
+    second = "#1 Each hauler shall pay a permit\n#2 fee of 2.5 percent of its\n#3 receipts to the department."
+    texts = [first, second, first.replace("2.5", "3.5")].map(it => it.replace("#", margin))
+    ann = follower_of(texts[0].trim_prefix("{margin}1 "), texts.map(it => it[..]))
+    expect reports(ann) == ["kept", "altered 2.5>3.5"]
+    for id in 1..=3 {
+      expect ann.get("/versions/{id}").json_at("line_numbers") == "true"
+    }
+  })
+}
+
+test "a running header isn't wording, and an unnumbered row beside it is" {
+  with_server(() => {
+    turn = "- 1 -\n\u{c}H.B. No. 12\n"
+    first = "1 Each hauler shall\n2 pay a permit\n3 fee of $500\n{turn}1 to the department\n2 before it collects\n3 any waste."
+    second = "1 Each hauler shall pay\n2 a permit fee of\n3 $500 to the department\n{turn}1 before it\n2 collects any\n3 waste."
+    third = second.replace(turn, "Broker permit ..... 120\n{turn}")
+    fourth = third.replace("120", "150")
+    ann = follower_of(first[2..], [first, second, third, fourth])
+    expect reports(ann) == ["kept", "altered >Broker permit ..... 120", "altered 120>150"]
+    expect quoted(read_feed(ann), "updates.0.after") == second[2..]
+  })
+}
+
 fn comment_on(staff: TestClient, version: Int, quote: Str, text: Str) -> Text {
   body = json.object().put("quote", quote).put("text", text).finish()
   staff.post("/versions/{version}/comments", body).text_at("id")
