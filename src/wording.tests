@@ -1,3 +1,5 @@
+import random
+
 fn keys(text: Str, has_line_numbers: Bool = false) -> Text {
   words_of(text, has_line_numbers).map(word => word.key).join(" ")
 }
@@ -90,4 +92,59 @@ test "renumbering never changes the wording" (items: List<(u8, Numbering, u8)>) 
   }
 
   expect keys(numbered) == keys(plain)
+}
+
+// How a legislature prints its bills. @ stands for the page's number, and # for the line's.
+const margin_styles = ["#", "@.#", "@-#", " line # "]
+
+const page_turns = [
+  "",
+  "\u{c}",
+  "@\n",
+  "- @ -\n\u{c}H.B. No. 12\n",
+  "- @ -\nS. B. 7\n",
+  "@\n\u{c}HF12 FIRST ENGROSSMENT REVISOR H0012-1\n",
+  "Page @ of 9\n\n\u{c}\nWaste hauler permits\nAs Introduced\n",
+  "p. @ HB 1234\n\u{c}",
+  "AB 12 — @ —\n",
+  "\u{c}2027 Regular Session\n-@-\n",
+]
+
+const rows = [
+  "Broker permit ..... 120",
+  "Clean Water Act permit 120",
+  "House Trailer 75",
+  "HB 12 grants $900",
+  "500 tons",
+  "90 days\n91 days",
+  "2027 500\n2028 600\n2029 700",
+  "70.5 percent\n70.6 percent",
+]
+
+test "a printed bill has the wording of its lines and its tables, and no more" (seed: u32) {
+  var rng = random.new(seed), printed = "", plain = ""
+  margin = margin_styles[rng.below(margin_styles.size)]
+  turn = page_turns[rng.below(page_turns.size)]
+  (pages, lines) = (1 + rng.below(4), 6 + rng.below(20))
+  for page in 1..=pages {
+    table_at = rng.below(lines + 1)
+    for line in 0..=lines {
+      if line > 0 {
+        words = List.filled_by(rng.below(4), _ => pieces[rng.below(pieces.size)]).join(" ")
+        printed += "{margin.replace("@", "{page}").replace("#", "{line}")} {words}\n"
+        plain += "{words} "
+      }
+
+      if line == table_at {
+        row = rows[rng.below(rows.size)]
+        printed += "{row}\n"
+        plain += "{row} "
+      }
+    }
+
+    if page < pages { printed += turn.replace("@", "{page}") }
+  }
+
+  expect margins.has_line_numbers(tokens.scan(printed))
+  expect keys(printed, has_line_numbers: true) == keys(plain)
 }
