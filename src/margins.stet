@@ -1,79 +1,195 @@
 // Finds the line numbers that many legislatures print down a bill's margin. They look just like an
 // amount that begins a line, so it's their sequence that gives them away.
+import ./pages
 import ./span { Span }
 import ./tokens { Token }
 
-// `items` is the line's tokens, and `number` is the whole number that begins it.
-data Line { items: Span, number: Int? }
+// A margin reads "14", "2.14", "2-14" or "line 14", which is `size` tokens.
+pub table Style | size: Size {
+  plain         | 1
+  dotted        | 1
+  hyphenated    | 3
+  worded        | 2
+}
+
+// `page` is 0 if the margin doesn't give it.
+data Number { page: Int = 0, line: Int }
+
+fn Number.follows(self, last: Number) -> Bool {
+  if @page == last.page { @line == last.line + 1 } else { @page == last.page + 1 and @line == 1 }
+}
+
+fn figure(text: Str) -> Int? {
+  if text.size <= 6 { text.to_int() } else { none }
+}
+
+fn leading_number(line: [Token], style: Style) -> Number? {
+  margin = try line.slice(0, style.size)
+  if line.get(style.size) is some(next) and not next.is_spaced { return none }
+  (first, last) = (margin[0].text, margin[margin.size - 1].text)
+  match style {
+    :plain => Number { line: try figure(last) }
+    :worded if first is "line" | "Line" | "LINE" => Number { line: try figure(last) }
+    :hyphenated if margin[1].text == "-" => Number {
+      page: try figure(first),
+      line: try figure(last),
+    }
+    :dotted if first.cut('.') is (page, some(rest)) => Number {
+      page: try figure(page),
+      line: try figure(rest),
+    }
+    else => none
+  }
+}
+
+// `items` is the line's tokens, and `breaks` counts the form feeds and page numbers up to it.
+data Line { items: Span, breaks: Int }
 
 fn lines_of(tokens: [Token]) -> List<Line> {
-  var lines = List<Line>()
-  for at, token in tokens {
-    if not token.starts_line and edit lines.last() is some(line) {
-      line.items.end = at + 1
-      continue
-    }
-
-    stands_apart = at + 1 == tokens.size or tokens[at + 1].is_spaced
-    number = if stands_apart and token.text.size <= 6 { token.text.to_int() } else { none }
-    lines.push(Line { items: Span { start: at, end: at + 1 }, number })
+  var lines = List<Line>(), start = 0, breaks = 0
+  for end in 1..=tokens.size {
+    if end < tokens.size and not tokens[end].starts_line { continue }
+    breaks += Int(tokens[start].starts_page or pages.is_page_number(tokens[start..end]))
+    lines.push(Line { items: Span { start, end }, breaks })
+    start = end
   }
 
   lines
 }
 
-// Returns whether each line's number begins a page, starts a sequence or goes on with one. A
-// table's unnumbered lines may come in between.
-fn find_numbered(lines: [Line]) -> List<Bool> {
-  var is_numbered = List.filled(lines.size, false), previous: (Size, Int)? = none, expected = 1
+fn Line.within(self, tokens: [Token]) -> [Token] { tokens[@items.start..@items.end] }
+
+// The line `at` begins with what could be its number.
+data Numbered { at: Size, number: Number, breaks: Int }
+
+// Groups the lines that begin with a number into runs that count upward.
+fn runs_of(tokens: [Token], lines: [Line], style: Style) -> List<List<Numbered>> {
+  var runs = List<List<Numbered>>()
   for at, line in lines {
-    number = line.number else continue
-    if previous is some((previous_at, previous_number)) and number == previous_number + 1 {
-      is_numbered[previous_at] = true
-      is_numbered[at] = true
+    number = leading_number(line.within(tokens), style) else continue
+    found = Numbered { at, number, breaks: line.breaks }
+    if edit runs.last() is some(run) {
+      last = run[run.size - 1]
+      if number.follows(last.number) {
+        run.push(found)
+        continue
+      }
+
+      // A page has each number once. It's the first, unless that's a row of dots or a page number.
+      if number == last.number and line.breaks == last.breaks {
+        rest = lines[last.at].within(tokens)[style.size..]
+        if rest.is_empty() or rest.any(it => it.text == "…") { run[run.size - 1] = found }
+        continue
+      }
     }
 
-    begins_page = number == 1 and at > 0 and is_numbered[at - 1]
-    if begins_page or number == expected { is_numbered[at] = true }
-    if is_numbered[at] { expected = number + 1 }
-    previous = (at, number)
+    runs.push([found])
   }
 
-  is_numbered
+  runs
+}
+
+const longest_page = 60
+const skipped_lines = 3
+
+// A run of this many lines is in the margin even if some were left out before it.
+const long_run = 10
+
+// Whether a run is in the margin, and not a table's column. `last` is the latest line that was, and
+// `has_breaks` says whether the text marks where its pages end.
+fn is_margin(run: [Numbered], last: Numbered?, later: [List<Numbered>], has_breaks: Bool) -> Bool {
+  (first, end) = (run[0].number, run[run.size - 1].number)
+  ahead = later.first_items(longest_page)
+  next_page = ahead.find_where(it => it[0].number.line == 1)
+  on_page = ahead[..next_page else ahead.size]
+  is_resumed = on_page.any(it => it[0].number.follows(end))
+  counts_up = run.size > 1 or is_resumed
+  previous = last else {
+    fits_next_page = next_page.map(
+      at => first.line <= longest_page and first.page <= ahead[at][0].number.page
+    ) else true
+    return fits_next_page and (counts_up or first.line == 1)
+  }
+
+  if first.follows(previous.number) { return true }
+  if first == Number { line: 1 } and counts_up and previous.breaks < run[0].breaks { return true }
+  if not is_resumed and on_page.any(it => it[0].number.follows(previous.number)) { return false }
+  skipped = first.line - previous.number.line - 1
+  if run.size >= long_run and skipped <= long_run * longest_page { return true }
+  if first.line > 1 {
+    return counts_up and first.page == previous.number.page and 0 < skipped <= skipped_lines
+  }
+
+  if previous.breaks < run[0].breaks { return counts_up or first.page == 0 }
+  not has_breaks and (counts_up or (first.page == 0 and previous.at + 1 == run[0].at))
+}
+
+fn find_numbered(tokens: [Token], lines: [Line], style: Style) -> List<Numbered> {
+  runs = runs_of(tokens, lines, style)
+  has_breaks = runs.first()?.first()?.breaks != runs.last()?.last()?.breaks
+  var numbered = List<Numbered>()
+  for at, run in runs {
+    if is_margin(run, numbered.last(), runs[at + 1..], has_breaks) { numbered.extend(run) }
+  }
+
+  numbered
+}
+
+// A text's lines, those that are numbered, and the tokens of its page numbers and running headers.
+data Layout { lines: List<Line>, style: Style, numbered: List<Numbered>, furniture: List<Span> }
+
+// A text has one style of margin, so a figure in any other style is wording.
+fn Layout.new(tokens: [Token]) -> Layout {
+  lines = lines_of(tokens)
+  var style = Style.plain, numbered = List<Numbered>()
+  for each in Style.all {
+    found = find_numbered(tokens, lines, each)
+    if found.size > numbered.size { (style, numbered) = (each, found) }
+  }
+
+  Layout { furniture: find_furniture(tokens, lines, numbered), lines, style, numbered }
+}
+
+fn find_furniture(tokens: [Token], lines: [Line], numbered: [Numbered]) -> List<Span> {
+  var furniture = List<Span>(), page = 0
+  for at in 1..numbered.size {
+    (last, next) = (numbered[at - 1], numbered[at])
+    if next.number.line != 1 and next.breaks == last.breaks { continue }
+    page = max(page + 1, last.number.page)
+    between = lines[last.at + 1..next.at]
+    for i, is_furniture in pages.find_furniture(between.map(it => it.within(tokens)), page) {
+      if is_furniture { furniture.push(between[i].items) }
+    }
+  }
+
+  // The last page has a number too.
+  rest = lines[(numbered.last() else return []).at + 1..]
+  if rest.last() is some(line) and pages.is_page_number(line.within(tokens)) {
+    furniture.push(line.items)
+  }
+
+  furniture
 }
 
 // A table can count 1, 2, 3 too, so it takes most of a text's lines to show that it has a margin.
 pub fn has_line_numbers(tokens: [Token]) -> Bool {
-  lines = lines_of(tokens)
-  numbered = find_numbered(lines).count(is_numbered => is_numbered)
-  numbered >= 3 and 2 * numbered > lines.size
+  Layout { lines, numbered, furniture, .. } = Layout(tokens)
+  numbered.size >= 3 and 2 * numbered.size > lines.size - furniture.size
 }
 
-// Whether a line is just "7" or "- 7 -".
-fn is_page_number(line: [Token]) -> Bool {
-  match line {
-    [number] => number.shape is :number
-    [left, number, right] => left.text == "-" and number.shape is :number and right.text == "-"
-    else => false
-  }
-}
-
-// Removes the line numbers, and any page number that comes just before a page's first line.
+// Removes the line numbers, and the page numbers and running headers between the pages.
 pub fn without_line_numbers(take tokens: List<Token>) -> List<Token> {
-  lines = lines_of(tokens)
-  is_numbered = find_numbered(lines)
-  var in_margin = Set<Int>()
-  for at, Line { items, .. } in lines {
-    if is_numbered[at] { in_margin.add(items.start) }
-    ends_page = at + 1 < lines.size and is_numbered[at + 1] and lines[at + 1].number == 1
-    if ends_page and is_page_number(tokens[items.start..items.end]) {
-      for item in items.start..items.end { in_margin.add(item) }
-    }
+  Layout { lines, style, numbered, furniture } = Layout(tokens)
+  var is_layout = List.filled(tokens.size, false)
+  for line in numbered {
+    is_layout[lines[line.at].items.start..][..style.size].fill(true)
   }
+
+  for items in furniture { is_layout[items.start..items.end].fill(true) }
 
   var rest = List<Token>()
   for at, token in take tokens {
-    if not in_margin.has(at) { rest.push(token) }
+    if not is_layout[at] { rest.push(token) }
   }
 
   rest

@@ -26,3 +26,22 @@ test "a few lines that count upward aren't a margin" {
   expect not has_margin("The terms\nthat a court\nmay set are\n1 year\n2 years\n3 years")
   expect not has_margin("1. One\n2. Two\n3. Three")
 }
+
+test "a table that counts upward keeps its figures, wherever it is on the page" {
+  expect body("1 a\n2 b\n3 c\n1 axle\n2 axles\n4 d") == "a b c 1 axle 2 axles d"
+  expect body("1 a\n2 b\n3 c\n1 axle\n2 axles\n- 1 -\n1 d") == "a b c 1 axle 2 axles d"
+  expect body("1 a\n2 b\n3 c\n3 tons\n4 d") == "a b c 3 tons d"
+  expect body("1 a\n2 b\n3 c\n4 tons ... 9\n4 d") == "a b c 4 tons … 9 d"
+  expect body("1.9 a\n1.10 b\n1 axle\n2 axles\n2.1 c") == "a b 1 axle 2 axles c"
+}
+
+test "numbering may go on from page to page" {
+  expect body("24 pay\n25 the\nPage 1 of 2\nHB 12\n26 fee\nPage 2 of 2") == "pay the fee"
+}
+
+test "a line that could be a row isn't taken for a header or a page number" {
+  row = each("Broker permit 120", "Broker fifty", "Not for hire", "120")
+  expect body("1 a\n2 b\n- 1 -\n\u{c}{row}\n1 c\n2 d") == "a b {row} c d"
+  expect body("1 a\n2 b\n{row}\n\u{c}H.B. No. 12\n1 c\n2 d") == "a b {row} c d"
+  expect body("1 a\n2 b\n\u{c}H.B. No. 12\nBrokers exempt\n1 c\n2 d") == "a b Brokers exempt c d"
+}

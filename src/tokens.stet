@@ -10,6 +10,7 @@ pub data Token {
   span: Span,
   is_spaced: Bool,  // whether anything separates it from the token before
   starts_line: Bool,
+  starts_page: Bool,  // whether a form feed comes before it
 }
 
 pub fn Token.is_capitalized(self) -> Bool { @text.first_chars(1).chars.any(unicode.is_upper) }
@@ -75,7 +76,11 @@ fn longer_mark(earlier: Str, c: Char, is_spaced: Bool) -> Text? {
 // Quotation marks are left out, since a bill that amends a law puts them before each paragraph that
 // it inserts. One that follows a digit stays, as it may mean feet or inches.
 pub fn scan(text: Str) -> List<Token> {
-  var tokens = List<Token>(), before = ' ', is_spaced = true, starts_line = true
+  var tokens = List<Token>()
+  var before = ' '
+  var is_spaced = true
+  var starts_line = true
+  var starts_page = false
   for (start, c) in unicode.char_indices(text) {
     kind = kind_of(c)
     if kind is :invisible { continue }
@@ -89,6 +94,7 @@ pub fn scan(text: Str) -> List<Token> {
     if not is_in_word and not is_mark {
       is_spaced = true
       if kind is :line_break { starts_line = true }
+      if c == '\u{c}' { starts_page = true }
       continue
     }
 
@@ -105,15 +111,15 @@ pub fn scan(text: Str) -> List<Token> {
           and longer_mark(last.text, c, is_spaced) is some(mark) {
         last.text = mark
         last.span.end = end
-        (is_spaced, starts_line) = (false, false)
+        (is_spaced, starts_line, starts_page) = (false, false, false)
         continue
       }
     }
 
     shape: Shape = if not is_in_word { :mark } else if kind is :letter { :letters } else { :number }
     span = Span { start, end }
-    tokens.push(Token { text: "{plain_form(c)}", shape, span, is_spaced, starts_line })
-    (is_spaced, starts_line) = (false, false)
+    tokens.push(Token { text: "{plain_form(c)}", shape, span, is_spaced, starts_line, starts_page })
+    (is_spaced, starts_line, starts_page) = (false, false, false)
   }
 
   tokens

@@ -76,3 +76,10 @@ pub const abbreviations = set_of("""
   """)
 
 pub const sentence_openers = set_of("The A An No Any Each Every All If In This For".lower_ascii())
+
+// The words by which a running header names its bill, its printing or its page.
+pub const header_words = set_of("""
+  bill file resolution act session regular special legislature congress assembly page p. revisor
+  draft introduced engrossed engrossment enrolled amended substitute h. s. b. r. f. ab hb sb hf sf
+  hr sr lb ld hjr sjr hcr scr cshb cssb shb ssb eshb essb
+  """)

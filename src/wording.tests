@@ -103,6 +103,7 @@ const page_turns = [
   "@\n",
   "- @ -\n\u{c}H.B. No. 12\n",
   "- @ -\nS. B. 7\n",
+  "\u{c}HOUSE No. 12\n",
   "@\n\u{c}HF12 FIRST ENGROSSMENT REVISOR H0012-1\n",
   "Page @ of 9\n\n\u{c}\nWaste hauler permits\nAs Introduced\n",
   "p. @ HB 1234\n\u{c}",
