@@ -20,7 +20,7 @@
 - An amount that's written another way, as "1000" for "1,000", is a change.
 - Numbering is headings such as "SEC. 4." and "TITLE II—", and labels such as "(b)", "(2)", "3.", "c)" and "•".
 - A figure that could be numbering or an amount counts as an amount, so renumbering it is reported. That's so for a bare "4." after a title with no period.
-- But where an item could begin, a bracketed number of up to three digits is numbering, unless a unit or a closing mark follows it. So is a bare "4." that begins a sentence.
+- But where an item could begin, a bracketed number of up to three digits is numbering, unless a unit or a closing mark follows it. So is a bare "4." that begins a sentence, and a "2.1" that's in sequence with another and comes before a capital.
 - A text has line numbers if at least three of its lines, and most of them, begin with numbers in sequence, all written one way. Those are ignored, along with page numbers and running headers, as README.md says.
 - A change just outside a passage counts if it's the rest of an amount that the passage begins or ends in. So does a negation in the passage's clause, or in the clause that opens its unlabelled list, within 300 words and the same sentence. For a labelled list there's no such limit. A negation before the passage also counts if it moves to other words. src/vocabulary.stet lists the negations, which include "unless" and "except".
 

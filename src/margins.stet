@@ -5,22 +5,27 @@ import ./span { Span }
 import ./tokens { Token }
 
 // A margin reads "14", "2.14", "2-14" or "line 14", which is `size` tokens.
-pub table Style | size: Size {
-  plain         | 1
-  dotted        | 1
-  hyphenated    | 3
-  worded        | 2
+table Style  | size: Size {
+  plain      | 1
+  dotted     | 1
+  hyphenated | 3
+  worded     | 2
 }
 
 // `page` is 0 if the margin doesn't give it.
-data Number { page: Int = 0, line: Int }
+pub data Number { page: Int = 0, line: Int }
 
-fn Number.follows(self, last: Number) -> Bool {
+pub fn Number.follows(self, last: Number) -> Bool {
   if @page == last.page { @line == last.line + 1 } else { @page == last.page + 1 and @line == 1 }
 }
 
 fn figure(text: Str) -> Int? {
   if text.size <= 6 { text.to_int() } else { none }
+}
+
+pub fn dotted_number(text: Str) -> Number? {
+  (page, line) = text.cut('.')
+  Number { page: try figure(page), line: try figure(try line) }
 }
 
 fn leading_number(line: [Token], style: Style) -> Number? {
@@ -34,10 +39,7 @@ fn leading_number(line: [Token], style: Style) -> Number? {
       page: try figure(first),
       line: try figure(last),
     }
-    :dotted if first.cut('.') is (page, some(rest)) => Number {
-      page: try figure(page),
-      line: try figure(rest),
-    }
+    :dotted => dotted_number(first)
     else => none
   }
 }
@@ -132,7 +134,13 @@ fn find_numbered(tokens: [Token], lines: [Line], style: Style) -> List<Numbered>
     if is_margin(run, numbered.last(), runs[at + 1..], has_breaks) { numbered.extend(run) }
   }
 
-  numbered
+  if style is :dotted and are_items(tokens, lines, numbered) { [] } else { numbered }
+}
+
+// Whether "2.1", "2.2" and so on come after a colon, and each begins a sentence or an item.
+fn are_items(tokens: [Token], lines: [Line], numbered: [Numbered]) -> Bool {
+  marks = numbered.map(it => tokens.get(lines[it.at].items.start - 1)?.text else "")
+  marks is [":" | "—", ..] and marks.all(it => it is ":" | "—" | "." | ";" | "and" | "or")
 }
 
 // A text's lines, those that are numbered, and the tokens of its page numbers and running headers.

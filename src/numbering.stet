@@ -2,6 +2,7 @@
 // cross-references that look like it. Where a token could be either, it stays.
 //
 // Nothing here may look at where lines break, or rewrapping a passage could change its wording.
+import ./margins
 import ./tokens { Token }
 import ./vocabulary
 
@@ -73,6 +74,7 @@ type Reader {
   next_heading: Int = 1,
   next_bracketed: Int = 1,
   next_bare: Int = 1,
+  last_outline: margins.Number? = none,  // the latest label like "2.1"
 }
 
 fn Reader.is_at_sentence_start(self) -> Bool { @wording.is_empty() or ends_sentence(@wording) }
@@ -132,11 +134,40 @@ fn Reader.bracketed_size(self, rest: [Token]) -> Size? {
   if is_label and not is_amount { size } else { none }
 }
 
+// How many tokens ahead the next label of an outline is looked for.
+const outline_reach = 500
+
+// Whether a leading "2.2" comes after a "2.1" or before a "2.3". With a line each,
+// they'd be taken for a margin, so they have to be numbering however the lines break.
+fn Reader.is_in_outline(self, rest: [Token]) -> Bool {
+  number = outline_number(rest) else return false
+  if @last_outline is some(last) and number.follows(last) { return true }
+  for at in 1..min(rest.size, outline_reach) {
+    next = outline_number(rest[at..]) else continue
+
+    // "Limits: 2.1 MW; 2.2 MW"
+    is_series = @is_at_list_start() and rest[1].text == rest[at + 1].text
+    return next.follows(number) and not is_series
+  }
+
+  false
+}
+
+fn outline_number(rest: [Token]) -> margins.Number? {
+  [name, next, ..] = rest else return none
+  if name.shape is not :number or not next.is_capitalized() or next.is_in(vocabulary.units) {
+    return none
+  }
+
+  margins.dotted_number(name.text)
+}
+
 // Returns the size of a leading "2.", "b)" or "3.1", unless it's wording, as in "Limit: 25."
 fn Reader.bare_size(self, rest: [Token]) -> Size? {
   if not @is_at_break() { return none }
   [name, next, ..] = rest else return none
   if not name.is_spaced and @wording.last()?.text == "-" { return none }  // as in "ages 0-1."
+  if @is_in_outline(rest) { return 1 }
   opens_sentence = @follows is none | some(:heading) and @is_at_sentence_start()
   is_outline = name.shape is :number and name.text.has('.') and opens_sentence
   if is_outline and next.is_capitalized() and next.is_in(vocabulary.sentence_openers) { return 1 }
@@ -204,6 +235,7 @@ fn Reader.read_label(edit self, rest: [Token]) -> Size? {
 
   size = try if rest[0].text == "•" { some(1) } else { @bare_size(rest) }
   @follows = :bare
+  @last_outline = margins.dotted_number(rest[0].text) else @last_outline
   if rest[0].text.to_int() is some(n) { @next_bare = n + 1 }
   size
 }

@@ -44,6 +44,8 @@ test "an amount that looks like a label stays" {
     "Form No. 25. The board",
     "It is due. 2.5 Megawatts are",
     "It is due. 30 days later",
+    "Limits: 2.1 MW; 2.2 MW",
+    "Rates: 2.1 Percent; 2.2 cents; 2.3 mills",
     "Grade: B. The board",
     "shall (not) pay",
   )

@@ -236,3 +236,12 @@ test "a list that loses its labels gains nothing" {
   sentence = rule.trim_suffix(".")
   expect changes_between("(1) [{sentence};] and (2) dig.", "[{sentence};] and dig.").is_empty()
 }
+
+test "provisions numbered like a margin are still provisions" {
+  first =
+    "2.1 [Haulers pay the clerk $500.\n2.2 Brokers carry insurance.\n2.3 Dealers file reports.]"
+  expect changes_between(first, first.replace("s ", "s\n")).is_empty()
+
+  list = "A hauler may:\n2.1 Collect waste.\n2.2 [Store bins at a depot.]\n2.3 Sell compost."
+  expect changes_between(list, list.replace("may", "may not")) == [">not"]
+}
