@@ -1,8 +1,7 @@
 # Notes
 
 ## Open questions
-- **Who may join?** The brief doesn't say, so anyone who can reach the service may sign up, and can then read the staff's comments. If those are confidential, sign-up has to be closed first.
-- **Is a changed cross-reference a renumbering?** "Under subsection (b)" becoming "under subsection (c)" may follow a renumbering, or may point at another rule. It's reported as a change, since a false alarm costs less than a missed one. Only a passage's own numbering is ignored.
+None.
 
 ## Rules that must always hold
 1. Renumbering or rewrapping my passage is never reported as a change.
@@ -19,6 +18,7 @@
 - If a passage ended its sentence or its labelled item, with or without the closing mark, then whatever now follows it after a semicolon is added to it, up to the end of that sentence or item. Another labelled item, after ";", "; and" or "; or", isn't. Inside a passage, "and" and "or" are wording.
 - An amount that's written another way, as "1000" for "1,000", is a change.
 - Numbering is headings such as "SEC. 4." and "TITLE II—", and labels such as "(b)", "(2)", "3.", "c)" and "•".
+- A changed cross-reference, as "subsection (c)" for "subsection (b)", is a change, even if a renumbering caused it.
 - A figure that could be numbering or an amount counts as an amount, so renumbering it is reported. That's so for a bare "4." after a title with no period.
 - But where an item could begin, a bracketed number of up to three digits is numbering, unless a unit or a closing mark follows it. So is a bare "4." that begins a sentence, and a "2.1" that's in sequence with another and comes before a capital.
 - A text has line numbers if at least three of its lines, and most of them, begin with numbers in sequence, all written one way. Those are ignored, along with page numbers and running headers, as README.md says.
@@ -40,4 +40,5 @@
 
 ## Posting
 - Bills and versions can't be edited or removed, so staff correct a mistake by posting another version. A bill's versions are in the order they were posted.
+- A version that was stored before margins such as "2.14" were known is read without them too, though its `line_numbers` still says false. A stored passage that's nothing but a running header is dropped.
 - A text has at most 5,000,000 bytes, its commentary 20,000, a comment 10,000, and a name or a label 500. A version has at most 2,000 comments, and a member follows at most 1,000 passages.

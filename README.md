@@ -25,6 +25,8 @@ It listens on http://127.0.0.1:8080 and keeps its data in data/. `HOST`, `PORT` 
 
 Ann's feed says that her passage was `copied` into SB 2, that "500" became "750", and what staff think of that.
 
+**Anyone who can reach the service may join, and can then read staff's comments.** If those are confidential, run it where only members can reach it.
+
 ## Routes
 All but /join, /login and /healthz need a bearer token. Offsets count bytes of UTF-8, from `start` up to but not including `end`.
 

@@ -70,7 +70,7 @@ data VersionView is Json {
 }
 
 fn version_view(id: VersionId, version: Version) -> VersionView {
-  Version { bill, label, commentary, has_line_numbers, posted_at } = version
+  Version { bill, label, commentary, has_line_numbers, posted_at, .. } = version
   VersionView { id, bill, label, commentary, line_numbers: has_line_numbers, posted_at }
 }
 
@@ -82,7 +82,15 @@ fn add_version(caller: Staff<Text>, request: Request, id: Str, new: NewVersion) 
   database.write(request, caller, (state, tx) => {
     if not state.bills.has(id) { fail error.not_found() }
     NewVersion { label, commentary, text, .. } = new
-    version = Version { bill: id, label, commentary, has_line_numbers, posted_at: tx.now }
+    version = Version {
+      bill: id,
+      label,
+      commentary,
+      has_line_numbers,
+      posted_at: tx.now,
+      knew_all_margins: true,
+    }
+
     version_id = state.latest_version() + 1
     state.versions.insert(version_id, version)
     state.texts.insert(version_id, text)

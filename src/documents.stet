@@ -5,9 +5,11 @@ import error
 import lru { Lru }
 import semaphore
 import tasks
+import ./margins
 import ./passage { VersionId }
 import ./search { Document }
-import ./state { database }
+import ./state { Version, database }
+import ./tokens
 import ./wording
 
 // A word takes about 100 bytes.
@@ -44,15 +46,21 @@ pub fn load(version: VersionId) -> Frozen<Document> {
 pub fn too_busy() -> error.Error { error.unavailable("there's too much work waiting") }
 
 fn read_and_keep(version: VersionId) -> Frozen<Document> {
-  (text, has_line_numbers) = posted(version)
-  document = cores.compute(() => Frozen.of(Document(wording.words_of(text, has_line_numbers))))
-    else fail too_busy()
+  (text, about) = posted(version)
+  document = cores.compute(() => Frozen.of(document_of(text, about))) else fail too_busy()
 
   Recent.put(version, document)
   document
 }
 
-fn posted(version: VersionId) -> (Text, Bool) {
+fn document_of(text: Str, about: Version) -> Document {
+  has_line_numbers = about.has_line_numbers
+    or (not about.knew_all_margins and margins.has_compound_numbers(tokens.scan(text)))
+
+  Document(wording.words_of(text, has_line_numbers))
+}
+
+fn posted(version: VersionId) -> (Text, Version) {
   state = database.state()
-  (error.found(state.texts.get(version)), state.version(version).has_line_numbers)
+  (error.found(state.texts.get(version)), state.version(version))
 }

@@ -180,9 +180,16 @@ fn find_furniture(tokens: [Token], lines: [Line], numbered: [Numbered]) -> List<
 }
 
 // A table can count 1, 2, 3 too, so it takes most of a text's lines to show that it has a margin.
-pub fn has_line_numbers(tokens: [Token]) -> Bool {
-  Layout { lines, numbered, furniture, .. } = Layout(tokens)
-  numbered.size >= 3 and 2 * numbered.size > lines.size - furniture.size
+fn margin_style(tokens: [Token]) -> Style? {
+  Layout { lines, style, numbered, furniture } = Layout(tokens)
+  if numbered.size >= 3 and 2 * numbered.size > lines.size - furniture.size { style } else { none }
+}
+
+pub fn has_line_numbers(tokens: [Token]) -> Bool { margin_style(tokens) is not none }
+
+// Whether a text's margin has more than a plain number.
+pub fn has_compound_numbers(tokens: [Token]) -> Bool {
+  margin_style(tokens) is not none | some(:plain)
 }
 
 // Removes the line numbers, and the page numbers and running headers between the pages.

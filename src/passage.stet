@@ -76,6 +76,9 @@ pub data Source { sighting: Sighting, document: Frozen<Document> }
 
 fn Source.positions(self) -> Span { wording.positions_in(@document.words, @sighting.bytes) }
 
+// A stored highlight may be of nothing but a running header.
+fn Source.has_wording(self) -> Bool { @positions().size() > 0 }
+
 fn Source.excerpt(self) -> Excerpt { changes.excerpt(@document.words, @positions()) }
 
 // What the passage has become, given its match in a later text.
@@ -104,6 +107,7 @@ pub fn Passage.examine(self, bill: Str, sources: [Source], later: Document) -> F
 }
 
 fn find_successor(sources: [Source], later: Document) -> Span? {
+  if not sources.all(it => it.has_wording()) { return none }
   (earlier, at) = (sources[0].document, sources[0].positions())
   tracing.find_successor(earlier.value, at, later)
     else tracing.find_remnant(earlier.value, at, later, (try sources.get(1)).excerpt().words)
@@ -122,6 +126,7 @@ fn what_became_of(sources: [Source], later: Document) -> Outcome {
 fn find_copy(sources: [Source], later: Document) -> Finding? {
   var tried = List<Excerpt>(), copies = List<(Int, Finding)>()
   for source in sources {
+    if not source.has_wording() { continue }
     earlier = source.excerpt()
     if tried.any(it => changes.has_same_keys(it.words, earlier.words)) { continue }
     tried.push(earlier)

@@ -245,3 +245,8 @@ test "provisions numbered like a margin are still provisions" {
   list = "A hauler may:\n2.1 Collect waste.\n2.2 [Store bins at a depot.]\n2.3 Sell compost."
   expect changes_between(list, list.replace("may", "may not")) == [">not"]
 }
+
+test "a stored highlight of a running header is dropped, and doesn't stop the feed" {
+  first = "1 Each hauler\n2 shall pay\n\u{c}[H.B. No. 12]\n1 a permit\n2 fee."
+  expect history(first, ["B {rule}", "A {marked(first).text}"]) == "-, dropped"
+}

@@ -18,6 +18,8 @@ pub data Version {
   commentary: Text,
   has_line_numbers: Bool,
   posted_at: Moment,
+  // If this is false, `has_line_numbers` was decided without looking for margins such as "2.14".
+  knew_all_margins: Bool = false,
 }
 
 pub data VersionIndexes { bill: store.Index<Text> }
