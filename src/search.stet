@@ -45,19 +45,28 @@ fn Document.regions_with(self, passage: [Word], percent: Int, spread: Size) -> L
   is_long = passage.size + spread >= long_passage
   wanted = run_hashes(passage, if is_long { 3 } else { 2 })
   runs = if is_long { @triples[..] } else { @pairs[..] }
-  var missing = List.filled(1 << 16, i32(0))
-  for hash in wanted { missing[hash] += 1 }
+  var missing = List.filled(1 << 16, i32(0)), is_wanted = List.filled(1 << 16, false)
+  for hash in wanted {
+    missing[hash] += 1
+    is_wanted[hash] = true
+  }
 
   // A wide window often has a run or two by chance.
   window = 2 * passage.size + spread
   enough = max(wanted.size * percent / 100, if spread > 0 { 3 } else { 1 })
-  var regions = List<Span>(), present = 0
+  var regions = List<Span>(), present = 0, in_window = Deque<Size>()
   for at, hash in runs {
-    present += Int(missing[hash] > 0)
-    missing[hash] -= 1
-    if at >= window {
-      missing[runs[at - window]] += 1
-      present -= Int(missing[runs[at - window]] > 0)
+    if not is_wanted[hash] and present < enough { continue }
+    while in_window.first() is some(oldest) and oldest + window <= at {
+      missing[runs[oldest]] += 1
+      present -= Int(missing[runs[oldest]] > 0)
+      _ = in_window.pop_front()
+    }
+
+    if is_wanted[hash] {
+      present += Int(missing[hash] > 0)
+      missing[hash] -= 1
+      in_window.push_back(at)
     }
 
     if present < enough { continue }
