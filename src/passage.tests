@@ -250,3 +250,10 @@ test "a stored highlight of a running header is dropped, and doesn't stop the fe
   first = "1 Each hauler\n2 shall pay\n\u{c}[H.B. No. 12]\n1 a permit\n2 fee."
   expect history(first, ["B {rule}", "A {marked(first).text}"]) == "-, dropped"
 }
+
+test "a passage that keeps repeating itself loses no words to an insertion" {
+  (first, half) = ("[{"fee ".repeat(90)}]", "{"fee ".repeat(40)}x ")
+  expect history(first, ["A {half.repeat(4)}"]) == "altered 2"
+  expect findings(first, ["A {half.repeat(4)}"])[0]?.outcome is some(:altered(_, all))
+    and all.all(it => it.removed is none)
+}

@@ -34,8 +34,12 @@ fn triple_at(words: [Word], at: Size) -> (u64, u64, u64) {
 // A phrase that the passage keeps repeating is only tried as its first and last few.
 const max_repeats = 8
 
-// Returns the runs of three or more words and marks, in the text's order.
-fn shared_runs(passage: [Word], text: [Word]) -> List<Run> {
+// Chaining a run takes about as long as comparing this many words.
+const comparisons_per_run = 1_000
+
+// Returns the runs of three or more words and marks, in the text's order, until the work allowed is
+// used up.
+fn shared_runs(passage: [Word], text: [Word], comparisons: Int) -> List<Run> {
   var starts = Map<(u64, u64, u64), List<Size>>()
   for from in 0..passage.size - 2 {
     edit repeats = starts.get_or_insert(triple_at(passage, from), [])
@@ -43,12 +47,14 @@ fn shared_runs(passage: [Word], text: [Word]) -> List<Run> {
     if repeats.size > max_repeats { repeats.remove(max_repeats / 2) }
   }
 
-  var runs = List<Run>(), end_by_shift = Map<Int, Int>()
+  var runs = List<Run>(), end_by_shift = Map<Int, Int>(), work = 0
   for at in 0..text.size - 2 {
+    if work > comparisons { break }
     for from in starts.get(triple_at(text, at)) else continue {
       if end_by_shift.get(at - from) is some(end) and at < end { continue }
       run = run_around(passage, from, text, at)
       end_by_shift[at - from] = run.in_text.end
+      work += run.in_text.size() + comparisons_per_run
       runs.push(run)
     }
   }
@@ -237,9 +243,14 @@ const max_chains = 8
 
 // Returns the best few places where the text has the passage's pieces in order. None overlap, and
 // they're made only of runs that `is_usable` accepts.
-pub fn join(passage: [Word], text: [Word], is_usable: fn(Run) -> Bool) -> List<Alignment> {
+pub fn join(
+  passage: [Word],
+  text: [Word],
+  comparisons: Int,
+  is_usable: fn(Run) -> Bool,
+) -> List<Alignment> {
   (in_passage, in_text) = (running_totals(passage), running_totals(text))
-  links = link_runs(shared_runs(passage, text).filter(is_usable), in_passage, in_text)
+  links = link_runs(shared_runs(passage, text, comparisons).filter(is_usable), in_passage, in_text)
   passable = links.filter(it => it.score >= in_passage[passage.size].worth / 4)
   var tried = List<Span>(), found = List<Alignment>()
   for link in passable.sorted_by(it => (-it.score, it.run.in_text.end - it.text_start)) {

@@ -205,7 +205,7 @@ pub fn Document.find_in_pieces(
   var matches = List<Span>()
   for region in @likely_regions(passage, comparisons, max_spread) {
     text = @words[region.start..region.end]
-    chains = pieces.join(passage, text, run => {
+    chains = pieces.join(passage, text, max_comparisons, run => {
       is_usable(text[run.in_text.start..run.in_text.end], run.in_passage.start)
     })
 
@@ -214,8 +214,15 @@ pub fn Document.find_in_pieces(
       is_partial = chain.in_passage.size() < passage.size
       if is_partial and found.any(it => it.start <= first and last <= it.end) { continue }
       (start, end) = (start_of_match(passage, text, chain), end_of_match(passage, text, chain))
-      if likeness_in_pieces(passage, text[start..end]) >= percent {
-        matches.push(Span { start: region.start + start, end: region.start + end })
+      at = Span { start: region.start + start, end: region.start + end }
+      has_whole_rival = found.any(it => {
+        it.overlaps(at)
+          and edits.only_adds(passage.map(outline_hash), @words[it.start..it.end].map(outline_hash))
+      })
+
+      if likeness_in_pieces(passage, text[start..end])
+          >= if has_whole_rival { 100 } else { percent } {
+        matches.push(at)
       }
     }
   }
