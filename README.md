@@ -61,7 +61,7 @@ NOTES.md says exactly what counts as a change, and gives the other limits.
 
 ## What's proved, and what isn't
 Proved, given that the store and sign-in libraries work:
-- Comparing two wordings says "kept" exactly when their words are the same, in the passage and in the amounts and negations beside it. So no word that was added or removed, such as a figure or a "not", can get past it. Splitting a text into those words, and finding the stretch to compare, are only tested.
+- Comparing two wordings says "kept" exactly when their words are the same, in the passage and in the amounts and negations beside it, and none of those negations was found to have moved. So no word that was added or removed, such as a figure or a "not", can get past it. Splitting a text into those words, finding the stretch to compare and the clauses that open its lists, and noticing that a negation moved, are only tested.
 - A quote's text is exactly the posted text between its offsets, and no route changes or removes a posted version.
 - Recording a match in a bill makes that the passage's place there, and leaves its places in other bills as they were. Checking a passage against a bill that has it always gives something to report.
 - A stored passage or update can only be opened for its own member: as the signed-in caller, in a change made for them, or in the job that checks their passages.
@@ -69,10 +69,10 @@ Proved, given that the store and sign-in libraries work:
 Checked on every write: only staff post, a member's rows change only for that member, and no passage has two updates for one version.
 
 Only tested:
-- That renumbering, rewrapping and line numbers leave the wording the same, and that amounts aren't taken for numbering. These go by English drafting conventions, and NOTES.md gives the cases that they can't tell apart.
-- Where a passage went, including among look-alike provisions, and which words and comments are shown.
+- That renumbering, rewrapping, line numbers and running headers leave the wording the same, and that amounts aren't taken for numbering. These go by English drafting conventions, and NOTES.md and the section above give the cases that they can't tell apart.
+- Where a passage went, including across insertions, past a semicolon and among look-alike provisions, and which words and comments are shown.
 - That each version is reported once and in order, through crashes, disk faults and races.
-- The largest bill and passage, on the built server, by test/largest.stet.
+- The largest bill, passage and insertion, on the built server, by test/largest.stet.
 
 ## The code
 A text becomes words in src/tokens, margins, pages, numbering, lists and wording. src/alignment, pieces, search, landmarks, tracing and continuations find where a passage went, src/changes and edits compare it, and src/passage keeps its place in each bill. src/checking runs that for each member. The other modules are the routes and the stored data.
