@@ -115,7 +115,12 @@ fn is_margin(run: [Numbered], last: Numbered?, later: [List<Numbered>], has_brea
 
   if first.follows(previous.number) { return true }
   if first == Number { line: 1 } and counts_up and previous.breaks < run[0].breaks { return true }
-  if not is_resumed and on_page.any(it => it[0].number.follows(previous.number)) { return false }
+
+  // The margin may go on past this run. But after a long one, a lone figure is a page's number.
+  is_passed_over = on_page.any(
+    it => it[0].number.follows(previous.number) and (it.size > 1 or run.size < long_run)
+  )
+  if is_passed_over and not is_resumed { return false }
   skipped = first.line - previous.number.line - 1
   if run.size >= long_run and skipped <= long_run * longest_page { return true }
   if first.line > 1 {
@@ -123,7 +128,8 @@ fn is_margin(run: [Numbered], last: Numbered?, later: [List<Numbered>], has_brea
   }
 
   if previous.breaks < run[0].breaks { return counts_up or first.page == 0 }
-  not has_breaks and (counts_up or (first.page == 0 and previous.at + 1 == run[0].at))
+  is_last_line = first.page == 0 and previous.at + 1 == run[0].at and next_page is none
+  not has_breaks and (counts_up or is_last_line)
 }
 
 fn find_numbered(tokens: [Token], lines: [Line], style: Style) -> List<Numbered> {

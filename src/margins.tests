@@ -45,3 +45,10 @@ test "a line that could be a row isn't taken for a header or a page number" {
   expect body("1 a\n2 b\n{row}\n\u{c}H.B. No. 12\n1 c\n2 d") == "a b {row} c d"
   expect body("1 a\n2 b\n\u{c}H.B. No. 12\nBrokers exempt\n1 c\n2 d") == "a b Brokers exempt c d"
 }
+
+test "a page's number isn't taken for the margin's next line" {
+  page = List.filled_by(12, n => "{n + 1} a\n").join("")
+  (first, second) = each((1, 2), (2, 3))
+  expect body("1 x\n2 y\n{first}\n90 days\n{page}{second}\n1 b\n2 c")
+    == "x y 90 days {"a ".repeat(12)}b c"
+}
