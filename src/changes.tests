@@ -76,6 +76,7 @@ test negated {
   "(a) Firms may *: (1) Dig as in (b) of this law. (2) [Sell water]."      => ">not"
   "Firms may *: (a) Dig. (b) Fill; or (c) Water. [Sell it]."               => ">not"
   "(a) Firms may *: (b) [Sell water]."                                     => ">not"
+  "Firms may *, in St. Louis: (a) Dig. (b) [Sell water]."                  => ">not"
   "(h) Firms may *: (1) Wells. (i) Dig. (ii) Fill. (2) [Sell water]."      => ">not"
   "Firms may *: (1) Dig: (1) Wells. (2) Pits. (2) [Sell water]."           => ">not"
   "Firms may: (1) Dig, but *: (1) Wells. (2) Pits. (2) [Sell water]."      => "kept"

@@ -75,6 +75,11 @@ pub const abbreviations = set_of("""
   dec mr mrs ms dr v
   """)
 
+// The period after one of these may end a sentence, or be part of a name.
+pub const name_abbreviations = set_of("""
+  st mt ft ave inc co corp ltd dept gov govt gen admin fed civ cal fla minn tex wis
+  """)
+
 pub const sentence_openers = set_of("The A An No Any Each Every All If In This For".lower_ascii())
 
 // The words by which a running header names its bill, its printing or its page.

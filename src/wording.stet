@@ -96,12 +96,11 @@ pub fn words_of(text: Str, has_line_numbers: Bool) -> List<Word> {
   words
 }
 
-// Whether a word is a period that the sentence goes on after, as in "Acme Inc. may".
+// Whether a word is a period that the sentence may go on after, as in "etc. may" or "St. Louis".
 pub fn is_abbreviating(words: [Word], at: Size) -> Bool {
-  words[at].kind is :full_stop
-    and words.get(at + 1) is some(next)
-    and not next.is_capitalized
-    and not next.is_labelled
+  next = words.get(at + 1) else return false
+  if words[at].kind is not :full_stop or next.is_labelled { return false }
+  not next.is_capitalized or (at > 0 and vocabulary.name_abbreviations.has(words[at - 1].key))
 }
 
 // The number of words in the first sentence, with its period.
