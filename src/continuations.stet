@@ -7,8 +7,14 @@ import ./wording { Word }
 // A label that's out of sequence or place is read as wording, but here it can't be anything else.
 fn starts_with_label(words: [Word]) -> Bool {
   if words[0].is_labelled { return true }
-  [name, close, ..] = words[Int(words[0].key == "(")..] else return false
-  name.key.size <= 3 and (close.key == ")" or (close.kind is :full_stop and name.kind is :amount))
+  is_bracketed = words[0].key == "("
+  [name, close, ..] = words[Int(is_bracketed)..] else return false
+  if name.key.size > 3 { return false }
+  if name.kind is :amount {
+    close.key == ")" or close.kind is :full_stop
+  } else {
+    close.key == ")" and not is_bracketed
+  }
 }
 
 // The position of a labelled item that comes after a mark, with at most "and" or "or" between.

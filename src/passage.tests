@@ -257,3 +257,7 @@ test "a passage that keeps repeating itself loses no words to an insertion" {
   expect findings(first, ["A {half.repeat(4)}"])[0]?.outcome is some(:altered(_, all))
     and all.all(it => it.removed is none)
 }
+
+test "a short word in brackets isn't another item" {
+  expect changes_between("[{rule}]", "[{rule.replace(".", "; (not) vans.")}]") == [">(not) vans."]
+}
