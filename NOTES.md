@@ -29,7 +29,7 @@ None.
 - Each version is compared with the passage's last wording in that bill, and gets an update even if it's kept.
 - It's dropped once less than half of it is left, and it's copied if another bill has 70% of it. Rare words count for more than common ones, and any amount matches any other.
 - But a passage that has grown by a quarter isn't dropped while 70% of its original highlight stands.
-- An insertion or a cut never ends a passage early, within the limits in README.md. Its match runs from its first word that stands to its last, and all of that is followed, even past 2,000 words.
+- Inserting or cutting words in a passage doesn't end it early, within the limits in README.md. Its match runs from its first word that stands to its last, and all of that is followed, even past 2,000 words.
 - It has one place in each bill. A look-alike that was already in the bill never stands in for it.
 - A drop is reported once. If the passage returns, it's kept or altered, with `is_restored`.
 - A copy is looked for by the original highlight and the latest wordings from up to 16 bills, including those that dropped it. Its changes are from whichever is closest.

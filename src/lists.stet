@@ -125,8 +125,10 @@ fn is_inline(item: [Word], next: Word) -> Bool {
 // Unless it comes straight after a colon or a label, "(i)" is a numeral only if "(ii)" is next.
 fn settled_readings(label: Label, later: [Label], item: [Word]) -> List<Reading> {
   all = readings_of(label)
-  if label.name is not "i" | "I" or item.last()?.kind is none | some(:list_opener) { return all }
-  is_numeral = later.first()?.name == label.name.repeat(2)
+  if label.name is not "i" | "I" { return all }
+  is_numeral = (label.position > 0 and item.last()?.kind is none | some(:list_opener))
+    or later.first()?.name == label.name.repeat(2)
+
   all.filter(it => (it.style.alphabet is :roman) == is_numeral)
 }
 
