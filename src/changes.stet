@@ -149,7 +149,9 @@ fn moved_negations(earlier: [Word], later: [Word]) -> List<Change> {
   claim if reads_alike(earlier, later) { result.is_empty() }
 
   if has_same_keys(earlier, later) { return [] }
-  edits.between(earlier, later, word => word.key).filter_map(step => match step {
+  steps =
+    edits.between(earlier, later, word => if word.kind is :list_opener { ":" } else { word.key })
+  steps.filter_map(step => match step {
     :removed(at) if earlier[at].kind is :negation =>
       some(Change { removed: earlier[at].span, added: none })
     :added(at) if later[at].kind is :negation =>

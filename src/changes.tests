@@ -97,6 +97,10 @@ test "a negation that's added counts even if another is taken out" {
     "A firm that is not licensed may: {items}",
     "A firm that is licensed may not: {items}",
   ) == "not>|>not"
+  expect outcome(
+    "Do not— (1) Do not: (A) Do not— {items}",
+    "Do not: (1) Do not— (A) Do not: {items}",
+  ) == "kept"
   expect outcome("A firm may not: {items}", "A farm shall not ever: {items}") == "kept"
 }
 
