@@ -261,3 +261,9 @@ test "a passage that keeps repeating itself loses no words to an insertion" {
 test "a short word in brackets isn't another item" {
   expect changes_between("[{rule}]", "[{rule.replace(".", "; (not) vans.")}]") == [">(not) vans."]
 }
+
+test "three of the first four words, inside an insertion, don't take their place" {
+  (head, tail) = ("The owner of a", "truck must pay the county clerk for a permit.")
+  inserted = "van pays nothing. {hearing} No owner of a bus pays, but whoever drives one large"
+  expect changes_between("[{head} {tail}]", "[{head} {inserted} {tail}]") == [">{inserted}"]
+}

@@ -241,6 +241,28 @@ fn extent(pieces: [Run], score: Int, text: [Totals]) -> Alignment? {
 
 const max_chains = 8
 
+// `strays` is where the text has the pieces that were left out.
+data Chains { found: List<Alignment> = [], strays: List<Span> = [] }
+
+fn best_chains(passage: [Word], text: [Word], runs: [Run]) -> Chains {
+  (in_passage, in_text) = (running_totals(passage), running_totals(text))
+  links = link_runs(runs, in_passage, in_text)
+  passable = links.filter(it => it.score >= in_passage[passage.size].worth / 4)
+  var tried = List<Span>(), chains = Chains {}
+  for link in passable.sorted_by(it => (-it.score, it.run.in_text.end - it.text_start)) {
+    span = Span { start: link.text_start, end: link.run.in_text.end }
+    if tried.any(it => it.overlaps(span)) { continue }
+    tried.push(span)
+    all = pieces_of(links, link)
+    pieces = without_strays(passage, text, all)
+    chains.strays.append(all.filter(it => not pieces.has(it)).map(it => it.in_text))
+    if extent(pieces, link.score, in_text) is some(whole) { chains.found.push(whole) }
+    if tried.size == max_chains { break }
+  }
+
+  chains
+}
+
 // Returns the best few places where the text has the passage's pieces in order. None overlap, and
 // they're made only of runs that `is_usable` accepts.
 pub fn join(
@@ -249,18 +271,16 @@ pub fn join(
   comparisons: Int,
   is_usable: fn(Run) -> Bool,
 ) -> List<Alignment> {
-  (in_passage, in_text) = (running_totals(passage), running_totals(text))
-  links = link_runs(shared_runs(passage, text, comparisons).filter(is_usable), in_passage, in_text)
-  passable = links.filter(it => it.score >= in_passage[passage.size].worth / 4)
-  var tried = List<Span>(), found = List<Alignment>()
-  for link in passable.sorted_by(it => (-it.score, it.run.in_text.end - it.text_start)) {
-    span = Span { start: link.text_start, end: link.run.in_text.end }
-    if tried.any(it => it.overlaps(span)) { continue }
-    tried.push(span)
-    pieces = without_strays(passage, text, pieces_of(links, link))
-    if extent(pieces, link.score, in_text) is some(whole) { found.push(whole) }
-    if tried.size == max_chains { break }
-  }
+  runs = shared_runs(passage, text, comparisons).filter(is_usable)
+  Chains { found, strays } = best_chains(passage, text, runs)
+  if strays.is_empty() { return found }
 
-  found
+  // A stray among the inserted words may have taken the place of a real piece beyond them.
+  best_chains(
+    passage,
+    text,
+    runs.filter(
+      run => not strays.any(it => it.start <= run.in_text.start and run.in_text.end <= it.end)
+    ),
+  ).found
 }
