@@ -267,3 +267,11 @@ test "three of the first four words, inside an insertion, don't take their place
   inserted = "van pays nothing. {hearing} No owner of a bus pays, but whoever drives one large"
   expect changes_between("[{head} {tail}]", "[{head} {inserted} {tail}]") == [">{inserted}"]
 }
+
+test "a sibling doesn't claim the passage because its words are in the insertion" {
+  sibling = "Each hauler must pay the county clerk $500 for a permit to dump treated sewage sludge."
+  inserted = sibling.replace("must", "of oil must")
+  earlier = "[Each hauler must pay. The county issues permits.] Cows moo. {sibling}"
+  later = "[Each hauler must pay. Vans. {inserted} The county issues permits.] Cows moo."
+  expect changes_between(earlier, later) == [">Vans. {inserted}"]
+}

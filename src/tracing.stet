@@ -243,7 +243,16 @@ fn own_match(
   // The passage is listed last, so it wins a tie.
   var pairs = List<(Affinity, Span, Span)>()
   for from in siblings + [passage] {
-    for (affinity, to) in affinities(earlier, from, later, candidates, in_pieces) {
+    // A long insertion may have all of a sibling's words by chance, so only a twin's count.
+    is_twin = not in_pieces.is_empty()
+      and subject(earlier.words[from.at.start..from.at.end]) == subject(words)
+    for (affinity, to) in affinities(
+      earlier,
+      from,
+      later,
+      candidates,
+      if is_twin { in_pieces } else { [] },
+    ) {
       pairs.push((affinity, from.at, to.at))
     }
   }
