@@ -1,7 +1,7 @@
 # Notes
 
 ## Open questions
-None.
+- **One changed word, or an insertion?** "Each hauler must file a yearly report with the clerk" may become "Each hauler must file a yearly bond. Each hauler must file a monthly report with the clerk". By the ticket's rule that's an insertion, since every word stands. Between such parallel clauses it's still reported as "yearly" becoming "monthly", and only that sentence is followed. It's altered either way.
 
 ## Rules that must always hold
 1. Renumbering or rewrapping my passage is never reported as a change.

@@ -275,3 +275,18 @@ test "a sibling doesn't claim the passage because its words are in the insertion
   later = "[Each hauler must pay. Vans. {inserted} The county issues permits.] Cows moo."
   expect changes_between(earlier, later) == [">Vans. {inserted}"]
 }
+
+test "an insertion may end almost as the passage begins" {
+  inserted = "each load. Report waste in any driver"
+  expect changes_between(
+    "[in any driver record permit county of waste.]",
+    "[in any driver record {inserted} permit county of waste.]",
+    each("A", "B"),
+  ) == [">{inserted}"]
+}
+
+test "a changed word isn't taken for an insertion that runs into a parallel provision" {
+  (was, now) = each(("county", "state"), ("500", "750"))
+  later = "[{rule.replace(was, now)}] {rule.replace("hauler", "broker").replace("Each", "Any new")}"
+  expect changes_between("[{rule}]", later, each("A", "B")) == ["{was}>{now}"]
+}

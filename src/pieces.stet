@@ -62,14 +62,16 @@ fn shared_runs(passage: [Word], text: [Word], comparisons: Int) -> List<Run> {
   runs.sorted_by(it => it.in_text.start)
 }
 
-// Text is seldom inserted from the middle of one clause to the middle of another. So it takes more
-// than one word or an amount to believe that, and not that they changed beside a look-alike.
+// Text is seldom inserted from the middle of one clause to the middle of another, so an amount
+// alone isn't worth such a gap. If the two clauses are parallel, nor is one word: it has more
+// likely changed.
 fn worth(word: Word) -> Int {
   if word.is_mark() or word.kind is :amount { 5 } else { 100 }
 }
 
 const gap_cost = 1
-const gap_across_clauses_cost = 150
+const gap_across_clauses_cost = 50
+const gap_across_parallels_cost = 150
 
 // Running totals over the words before some position. "$500" and "10-year" count as one word each.
 data Totals { words: Int = 0, clauses: Int = 0, worth: Int = 0 }
@@ -95,8 +97,9 @@ data Link { run: Run, previous: Size? = none, score: Int, text_start: Size }
 fn Link.rank(self) -> (Int, Int) { (@score, @text_start) }
 
 // Returns what `next` adds to a chain that ends in `last`, or none if it can't follow. They overlap
-// if the inserted words begin or end like the passage's own.
-fn gain(last: Run, next: Run, passage: [Totals], text: [Totals]) -> Int? {
+// if the inserted words begin or end like the passage's own. `has_echo` says whether there's
+// another long run between them.
+fn gain(last: Run, next: Run, has_echo: Bool, passage: [Totals], text: [Totals]) -> Int? {
   overlap =
     max(0, max(last.in_passage.end - next.in_passage.start, last.in_text.end - next.in_text.start))
   if overlap >= next.in_text.size() { return none }
@@ -108,22 +111,34 @@ fn gain(last: Run, next: Run, passage: [Totals], text: [Totals]) -> Int? {
       < passage[last.in_passage.end].clauses
     or passage[max(next.in_passage.start - 1, 0)].clauses < passage[from + 1].clauses
   is_in_one_clause = text[last.in_text.end].clauses == text[at].clauses
-  cost = if is_between_clauses or is_in_one_clause { gap_cost } else { gap_across_clauses_cost }
+  cost = if is_between_clauses or is_in_one_clause {
+    gap_cost
+  } else if overlap < 2 and not has_echo {
+    gap_across_clauses_cost
+  } else {
+    gap_across_parallels_cost
+  }
+
   passage[next.in_passage.end].worth - passage[from].worth - cost
 }
 
 // Returns the best chain that ends in each run.
 fn link_runs(runs: [Run], passage: [Totals], text: [Totals]) -> List<Link> {
-  var links = List<Link>(), open = List<Size>()
+  var links = List<Link>(), open = List<Size>(), last_long_start = 0
   for run in runs {
     if links.size % 64 == 0 { open = worth_extending(links, open, run.in_text.start, text) }
     score = passage[run.in_passage.end].worth - passage[run.in_passage.start].worth
     var best = Link { run, score, text_start: run.in_text.start }
     for previous in open {
       last = links[previous]
-      added = gain(last.run, run, passage, text) else continue
+      added =
+        gain(last.run, run, last_long_start >= last.run.in_text.end, passage, text) else continue
       link = Link { run, previous, score: last.score + added, text_start: last.text_start }
       if link.rank() > best.rank() { best = link }
+    }
+
+    if text[run.in_text.end].words - text[run.in_text.start].words >= min_standing {
+      last_long_start = run.in_text.start
     }
 
     open.push(links.size)
