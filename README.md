@@ -53,7 +53,7 @@ All but /join, /login and /healthz need a bearer token. Offsets count bytes of U
 ## How amendments are read
 NOTES.md says exactly what counts as a change, and gives the other limits.
 
-**Insertions.** Up to 1,000 words may be inserted in a passage in one version or copy, if four of its words still stand on each side. They're shown as added, and followed from then on. Beyond that the passage is altered or dropped, and only its larger part is followed. The same goes for a far side that could be a coincidence: one with less than half of its clause left, or with no three words and marks in a row. And where two parallel clauses could be read as one with an insertion, or as a change of one word beside a look-alike, the word is taken to have changed.
+**Insertions.** Up to 1,000 words may be inserted in a passage in one version or copy, if four of its words still stand on each side. They're shown as added, and followed from then on. Beyond that the passage is altered or dropped, and only its larger part is followed. The same goes for a far side that could be a coincidence: one with less than half of its clause left, or with no three words and marks in a row. If the insertion repeats the passage's first or last four words, the nearer ones may be taken for its edge. And where two parallel clauses could be read as one with an insertion, or as a change of one word beside a look-alike, the word is taken to have changed.
 
 **Lists.** A negation that's added to or taken from the clause that opens a list alters every labelled item in it, at any depth. That clause is the one just before the first label. If it ends in a period, it has to say "following", "follows" or "below". A list runs until the next heading, the next label of an outer list, or a sentence that opens a new list with the same kind of label. So an unlabelled paragraph after the last item is taken to be part of it, which can be a false alarm. Only a list that's written as one sentence, as in "(1) dig; or (2) sell.", ends at its period.
 

@@ -130,6 +130,16 @@ test "up to 1,000 inserted words are added, and leave all of the passage followe
 
   (left, right) = (drawn_words(edit rng, 100).join(""), drawn_words(edit rng, 100).join(""))
   [earlier, later] = [words, amended].map(it => "{left}today. [{it.join("")}] {right}") else return
+
+  // If the insertion repeats the passage's first four words, either place could be its start.
+  now = marked(later)
+  keys = now.words[now.at.start..now.at.end].filter(it => not it.is_mark()).map(it => it.key)
+  if List.filled_by(keys.size - 4, at => keys[at + 1..].starts_with(keys[..4])).has(true) {
+    expect history(earlier, ["A {now.text}"]).starts_with("altered")
+    expect history(earlier, ["B {now.text}"]).starts_with("copied")
+    return
+  }
+
   changed = changes_between(earlier, later, each("A", "B"))
   expect not changed.is_empty() and changed.all(it => it.starts_with(">"))
 }
