@@ -300,3 +300,9 @@ test "a changed word isn't taken for an insertion that runs into a parallel prov
   later = "[{rule.replace(was, now)}] {rule.replace("hauler", "broker").replace("Each", "Any new")}"
   expect changes_between("[{rule}]", later, each("A", "B")) == ["{was}>{now}"]
 }
+
+test "an insertion may have four of the passage's words in a row" {
+  (head, tail) = ("File a permit fee", "report with the clerk.")
+  later = "[{head} now. Send a permit fee report to us. Lodge one {tail}]"
+  expect changes_between("[{head} {tail}]", later, each("A", "B")).all(it => it.starts_with(">"))
+}

@@ -73,6 +73,10 @@ const gap_cost = 1
 const gap_across_clauses_cost = 50
 const gap_across_parallels_cost = 150
 
+// It takes this many of the passage's words in a row to show a parallel clause, and not a stock
+// phrase.
+const min_echo = 5
+
 // Running totals over the words before some position. "$500" and "10-year" count as one word each.
 data Totals { words: Int = 0, clauses: Int = 0, worth: Int = 0 }
 
@@ -137,7 +141,7 @@ fn link_runs(runs: [Run], passage: [Totals], text: [Totals]) -> List<Link> {
       if link.rank() > best.rank() { best = link }
     }
 
-    if text[run.in_text.end].words - text[run.in_text.start].words >= min_standing {
+    if text[run.in_text.end].words - text[run.in_text.start].words >= min_echo {
       last_long_start = run.in_text.start
     }
 
