@@ -306,3 +306,9 @@ test "an insertion may have four of the passage's words in a row" {
   later = "[{head} now. Send a permit fee report to us. Lodge one {tail}]"
   expect changes_between("[{head} {tail}]", later, each("A", "B")).all(it => it.starts_with(">"))
 }
+
+test "an insertion may begin with three of the four words after it" {
+  (head, tail) = ("Each hauler pays fees", "due to the clerk.")
+  later = "[{head} due to the state board. Brokers send any fines {tail}]"
+  expect changes_between("[{head} {tail}]", later, each("A", "B")).all(it => it.starts_with(">"))
+}

@@ -117,7 +117,7 @@ fn gain(last: Run, next: Run, has_echo: Bool, passage: [Totals], text: [Totals])
   is_in_one_clause = text[last.in_text.end].clauses == text[at].clauses
   cost = if is_between_clauses or is_in_one_clause {
     gap_cost
-  } else if overlap < 2 and not has_echo {
+  } else if overlap < min_standing and not has_echo {
     gap_across_clauses_cost
   } else {
     gap_across_parallels_cost
