@@ -238,6 +238,118 @@ test "a copy with an inserted subsection is found whole" {
   })
 }
 
+// Posts the versions of a new bill.
+fn post_bill(versions: [Str]) {
+  boss = log_in("boss")
+  bill = add_bill(boss, "SB 2")
+  for text in versions { expect post_version(boss, bill, text).status() == 201 }
+}
+
+const ambulances =
+  "The commissioner of health shall award grants to rural hospitals for the purchase of ambulances."
+
+const dental =
+  "The commissioner of health shall award grants to dental schools that train hygienists."
+
+const leash = "A dog in a state park must be kept on a leash."
+const loans = "A county may lend money to rural hospitals for the purchase of ambulances."
+
+test "scraps in unrelated sections aren't a copy, and don't hide the real one" {
+  with_server(() => {
+    ann = follower_of(ambulances, [ambulances])
+    scraps = "SEC. 1. {dental}\nSEC. 2. {leash}\nSEC. 3. {loans}"
+    post_bill([
+      scraps,
+      scraps.replace("on a leash", "in a cage"),
+      "{scraps}\nSEC. 4. {ambulances}",
+      "{scraps}\nSEC. 4. {ambulances.replace("shall", "shall not")}",
+    ])
+
+    expect reports(ann) == ["copied", "altered >not"]
+    expect quoted(read_feed(ann), "updates.0.after") == ambulances
+  })
+}
+
+test "nor are scraps with a sentence or a heading between them" {
+  with_server(() => {
+    ann = follower_of(ambulances, [ambulances])
+    post_bill(["(a) {dental}\n(b) {leash}\n(c) {loans}"])
+    post_bill(["{dental} {leash} {loans}"])
+    post_bill(["SEC. 1. {dental}\nSEC. 2. {loans}"])
+    expect reports(ann).is_empty()
+  })
+}
+
+const chairs = "to the chairs and ranking minority members of the legislative committees with "
+  + "jurisdiction over education."
+
+const report_due = "By January 15, 2028, the commissioner of health must submit a report on"
+const lead_report = "{report_due} lead in school drinking water {chairs}"
+
+const other_reports = "Sec. 1. {report_due} nursing home staffing to the governor.\n"
+  + "Sec. 2. {leash}\nSec. 3. Each college shall send its audit {chairs}"
+
+const all_reports = "{other_reports}\nSec. 4. {lead_report}"
+
+test "stock phrases don't hide a changed date in a copy" {
+  with_server(() => {
+    ann = follower_of(lead_report, [lead_report])
+    postponed = "{other_reports}\nSec. 4. {lead_report.replace("2028", "2031")}"
+    post_bill([other_reports, all_reports, postponed])
+    expect reports(ann) == ["copied", "altered 2028>2031"]
+    expect quoted(read_feed(ann), "updates.0.after") == lead_report
+  })
+}
+
+test "stock phrases don't restore a dropped passage" {
+  with_server(() => {
+    ann = follower_of(lead_report, [lead_report, "Sec. 1. {leash}", other_reports, all_reports])
+    expect reports(ann) == ["dropped", "kept"]
+    expect read_feed(ann).json_at("updates.1.is_restored") == "true"
+    expect quoted(read_feed(ann), "updates.1.after") == lead_report
+  })
+}
+
+test "a copy is found across citations and abbreviations" {
+  with_server(() => {
+    ann = follower_of(ambulances, [ambulances])
+    added = ", as defined in 31 U.S.C. 6304 and Minn. Stat. 16B.97, and after a public hearing "
+      + "in St. Paul,"
+    cited = ambulances.replace("grants", "grants{added}")
+    post_bill([cited])
+    expect reports(ann) == ["copied >{added}"]
+    expect quoted(read_feed(ann), "updates.0.after") == cited
+  })
+}
+
+const pay = "pay a permit fee of $500 to the department"
+const keep = "keep a record of every load for three years."
+const both_duties = "Each hauler shall {pay} and shall {keep}"
+
+test "a copy may be split between two neighboring sentences, or the items of a list" {
+  with_server(() => {
+    ann = follower_of(both_duties, [both_duties])
+    split = "(a) Each hauler shall {pay}.\n(b) Each hauler shall {keep}"
+    listed = "Each hauler shall:\n(1) {pay};\n(2) post a bond with the county;\n"
+      + "(3) paint its name on each truck; and\n(4) {keep}"
+    post_bill([split, split.replace("three", "five")])
+    post_bill([listed])
+    expect story(ann) == "copied in SB 2, altered in SB 2, copied in SB 2"
+    expect reports(ann)[1] == "altered three>five"
+    expect quoted(read_feed(ann), "updates.2.after") == listed
+  })
+}
+
+test "a bill that has a sentence may split it around another" {
+  with_server(() => {
+    split = "(a) Each hauler shall {pay}.\n(b) The commissioner may waive the fee.\n"
+      + "(c) Each hauler shall {keep}"
+    ann = follower_of(both_duties, [both_duties, split, split.replace("three", "five")])
+    expect story(ann) == "altered in HB 1, altered in HB 1"
+    expect reports(ann)[1] == "altered three>five"
+  })
+}
+
 const reporting = "Each broker shall report to the board yearly."
 
 test "a negation in a list's opening clause alters an item, and not the next section" {
