@@ -312,3 +312,60 @@ test "an insertion may begin with three of the four words after it" {
   later = "[{head} due to the state board. Brokers send any fines {tail}]"
   expect changes_between("[{head} {tail}]", later, each("A", "B")).all(it => it.starts_with(">"))
 }
+
+// What may stand between two parts of a sentence, and how many sentences later that leaves the
+// second. A heading is as good as a whole sentence.
+const joints: List<(Text, Int)> = [
+  ("", 0),
+  (", #,", 0),
+  ("; (2) #; (3) #; and (4)", 0),
+  (" under 31 U.S.C. 6304, Minn. Stat. 16B.97 and Pub. L. No. 117 # in St. Paul", 0),
+  (" under Wash. Rev. Code 70.05 or Mich. Comp. Laws 333 # at John F. Kennedy Jr. Park", 0),
+  (". Firms #", 1),
+  (" #.\n(b) Firms", 1),
+  (". Dogs bark. Firms", 2),
+  (" #. Dogs #. Firms #", 2),
+  (".\n(b) Dogs #.\n(c) Firms", 2),
+  (" #. $500 is #. 30 firms", 2),
+  (" (#.) Dogs sit at Acme Inc. The firms", 2),
+  (".\nSEC. 2. Firms", 2),
+  (" #;\nSection 2. Firms #", 2),
+  (".\nTITLE II—Firms", 2),
+]
+
+// A word of letters alone, which is different for each number.
+fn made_up(stem: Str, number: Int) -> Text {
+  "{stem}{Char(u8('a') + u8(number / 26))}{Char(u8('a') + u8(number % 26))}"
+}
+
+fn unrelated_words(edit rng: random.Rng) -> Text {
+  List.filled_by([1, 4, 30, 150][rng.below(4)], _ => made_up("other", rng.below(600))).join(" ")
+}
+
+test "a bill that lacks a sentence has only as much of it as two neighboring sentences have" (
+  seed: u32,
+) {
+  var rng = random.new(seed), text = "SEC. 1. Firms", parts = List<(Int, Int)>(), sentence = 0
+  words = List.filled_by(30, n => made_up("own", n))
+  for size in [[10, 10, 10], [12, 12, 6], [12, 6, 12], [6, 12, 12]][rng.below(4)] {
+    (joint, sentences) = joints[if parts.is_empty() { 0 } else { rng.below(joints.size) }]
+    start = parts.sum(it => it.1)
+    text += "{joint.replace("#", unrelated_words(edit rng))} {words[start..start + size].join(" ")}"
+    sentence += sentences
+    parts.push((sentence, size))
+  }
+
+  real = "Firms {words.join(" ")}."
+  (bill, percent) = each(("A", 50), ("B", 70))
+  versions = ["A Cows moo.", "{bill} {text}.", "{bill} {text}.\nSEC. 9. {real}"]
+  all = findings("[{real}]", versions.map(it => it[..]))
+  together =
+    parts.map(first => parts.filter(it => 0 <= it.0 - first.0 <= 1).sum(it => it.1)).max() else 0
+  if 100 * together >= 30 * percent {
+    quote = stretch("{text}.", all[1]?.outcome.bytes())
+    expect quote.count("own") == together and not quote.contains("SEC")
+  } else {
+    expect all[1] is none
+    expect stretch(versions[2][2..], all[2]?.outcome.bytes()) == real
+  }
+}
