@@ -1,7 +1,7 @@
 // Lists the edits between two wordings as a drafter would have made them. A shortest diff won't do,
 // since it may pair the passage's words with any that an inserted sentence happens to have.
 import diff { ItemChange }
-import ./wording { Word }
+import ./wording { Word, outline_hash }
 
 // Whether `later` is `earlier` with nothing but insertions.
 pub fn only_adds<T: Equal>(earlier: [T], later: [T]) -> Bool {
@@ -60,6 +60,19 @@ pub fn between<T: Key>(
   }
 
   steps
+}
+
+// The weight of the words of `earlier` that stand beside another. A long text has many by chance,
+// so a lone one doesn't count.
+pub fn weight_in_runs(earlier: [Word], later: [Word]) -> Int {
+  var weight = 0
+  for run in between(earlier, later, outline_hash).chunks_by(step => step is :same(_, _)) {
+    for step in run {
+      if run.size > 1 and step is :same(at, _) { weight += earlier[at].kind.weight }
+    }
+  }
+
+  weight
 }
 
 // Returns `width` choices for each position of `a`. With no slack, none of them removes a word.

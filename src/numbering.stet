@@ -240,13 +240,24 @@ fn Reader.read_label(edit self, rest: [Token]) -> Size? {
   size
 }
 
+// The last letter of "U.S." or "p.m." is read as a label, but no item begins there.
+fn ends_initials(tokens: [Token]) -> Bool {
+  [first, dot, last] = tokens.last_items(3) else return false
+  dot.text == "."
+    and not last.is_spaced
+    and [first.text, last.text].all(it => it.size == 1 and it[0].is_letter())
+}
+
 pub data Unnumbered { wording: List<Token>, labels: List<Label> }
 
 pub fn without_numbering(tokens: [Token]) -> Unnumbered {
   var reader = Reader {}, labels = List<Label>(), at = 0
   while at < tokens.size {
     if reader.read_label(tokens[at..]) is some(size) and reader.follows is some(kind) {
-      labels.push(Label(kind, tokens[at..at + size], reader.wording.size))
+      if not ends_initials(tokens[..at + 1]) {
+        labels.push(Label(kind, tokens[at..at + size], reader.wording.size))
+      }
+
       at += size
     } else {
       reader.wording.push(tokens[at])

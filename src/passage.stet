@@ -2,7 +2,7 @@
 import server/store
 import ./changes { Change, Excerpt }
 import ./continuations
-import ./search { Document }
+import ./search { Document, Presence }
 import ./span { Span }
 import ./tracing
 import ./wording
@@ -101,21 +101,26 @@ pub fn Passage.examine(self, bill: Str, sources: [Source], later: Document) -> F
 
   place = @places.get(bill) else return find_copy(sources, later)
   source = sources[0]
-  outcome = what_became_of(sources, later)
+  outcome = what_became_of(sources, later, if place.is_dropped { :absent } else { :present })
   if place.is_dropped and outcome is :dropped { return none }
   Finding { earlier: source.sighting, outcome, is_restored: place.is_dropped }
 }
 
-fn find_successor(sources: [Source], later: Document) -> Span? {
+fn find_successor(sources: [Source], later: Document, presence: Presence) -> Span? {
   if not sources.all(it => it.has_wording()) { return none }
   (earlier, at) = (sources[0].document, sources[0].positions())
-  tracing.find_successor(earlier.value, at, later)
-    else tracing.find_remnant(earlier.value, at, later, (try sources.get(1)).excerpt().words)
+  tracing.find_successor(earlier.value, at, later, presence) else tracing.find_remnant(
+    earlier.value,
+    at,
+    later,
+    (try sources.get(1)).excerpt().words,
+    presence,
+  )
 }
 
-fn what_became_of(sources: [Source], later: Document) -> Outcome {
+fn what_became_of(sources: [Source], later: Document, presence: Presence) -> Outcome {
   source = sources[0]
-  at = find_successor(sources, later) else return :dropped
+  at = find_successor(sources, later, presence) else return :dropped
   found = source.counterpart(later, at)
   match changes.compare(source.excerpt(), found) {
     :kept => :kept(bytes_of(found))

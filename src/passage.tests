@@ -129,18 +129,30 @@ test "up to 1,000 inserted words are added, and leave all of the passage followe
   }
 
   (left, right) = (drawn_words(edit rng, 100).join(""), drawn_words(edit rng, 100).join(""))
-  [earlier, later] = [words, amended].map(it => "{left}today. [{it.join("")}] {right}") else return
+  bill = each("A", "B")
+  [earlier, later] = [words, amended].map(it => {
+    // A copy may not have whole sentences inside one of the passage's, and a figure could begin
+    // one.
+    text = it.join("")
+    own = if bill == "A" {
+      text
+    } else {
+      text.replace(". $", "; $").replace(". 10", "; 10").replace(". 30", "; 30")
+    }
+
+    "{left}today. [{own}] {right}"
+  }) else return
 
   // If the insertion repeats the passage's first four words, either place could be its start.
   now = marked(later)
   keys = now.words[now.at.start..now.at.end].filter(it => not it.is_mark()).map(it => it.key)
   if List.filled_by(keys.size - 4, at => keys[at + 1..].starts_with(keys[..4])).has(true) {
-    expect history(earlier, ["A {now.text}"]).starts_with("altered")
-    expect history(earlier, ["B {now.text}"]).starts_with("copied")
+    expect history(earlier, ["{bill} {now.text}"])
+      .starts_with(if bill == "A" { "altered" } else { "copied" })
     return
   }
 
-  changed = changes_between(earlier, later, each("A", "B"))
+  changed = changes_between(earlier, later, bill)
   expect not changed.is_empty() and changed.all(it => it.starts_with(">"))
 }
 
@@ -304,7 +316,9 @@ test "a changed word isn't taken for an insertion that runs into a parallel prov
 test "an insertion may have four of the passage's words in a row" {
   (head, tail) = ("File a permit fee", "report with the clerk.")
   later = "[{head} now. Send a permit fee report to us. Lodge one {tail}]"
-  expect changes_between("[{head} {tail}]", later, each("A", "B")).all(it => it.starts_with(">"))
+  expect changes_between("[{head} {tail}]", later).all(it => it.starts_with(">"))
+  expect changes_between("[{head} {tail}]", later.replace(". ", "; "), each("A", "B"))
+    .all(it => it.starts_with(">"))
 }
 
 test "an insertion may begin with three of the four words after it" {
@@ -347,7 +361,9 @@ test "a bill that lacks a sentence has only as much of it as two neighboring sen
 ) {
   var rng = random.new(seed), text = "SEC. 1. Firms", parts = List<(Int, Int)>(), sentence = 0
   words = List.filled_by(30, n => made_up("own", n))
-  for size in [[10, 10, 10], [12, 12, 6], [12, 6, 12], [6, 12, 12]][rng.below(4)] {
+
+  // The middle part is the largest, or it could be a far side with less than half of its clause.
+  for size in [[8, 12, 10], [10, 12, 8], [6, 14, 10], [10, 14, 6]][rng.below(4)] {
     (joint, sentences) = joints[if parts.is_empty() { 0 } else { rng.below(joints.size) }]
     start = parts.sum(it => it.1)
     text += "{joint.replace("#", unrelated_words(edit rng))} {words[start..start + size].join(" ")}"
@@ -368,4 +384,80 @@ test "a bill that lacks a sentence has only as much of it as two neighboring sen
     expect all[1] is none
     expect stretch(versions[2][2..], all[2]?.outcome.bytes()) == real
   }
+}
+
+// The quote of the passage's match in a bill that never had it, or in one that dropped it.
+fn arrival(passage: Str, later: Str) -> Text {
+  found = findings("[{passage}]", ["A Cows moo.", "{each("A", "B")} {later}"])[1]
+  stretch(later, found?.outcome.bytes())
+}
+
+const grants =
+  "The commissioner of health shall award grants to rural hospitals for the purchase of ambulances."
+
+const first_scrap = "The commissioner of health shall award prizes to dental schools."
+const last_scrap = "A county may lend money to hospitals for the purchase of ambulances."
+
+test "a sentence that has enough of the passage is quoted without the scraps around it" {
+  real = each(
+    grants.replace("health", "commerce"),
+    grants.replace("ambulances", "vans"),
+    grants
+      .replace("health", "commerce")
+      .replace("grants", "grants, {"as the board directs, ".repeat(30)}"),
+  )
+
+  gap = each(" Dogs bark. ", "\nSEC. 2. ", " {hearing} ")
+  scraps = "{first_scrap}{gap}{last_scrap}{gap}".repeat(each(0, 1, 40))
+  expect arrival(grants, "{scraps}{first_scrap}{gap}{real}{gap}{last_scrap}{gap}{scraps}") == real
+}
+
+test "one of several sentences isn't gathered from scraps either" {
+  (scraps, long) = ("{first_scrap} Dogs bark. {last_scrap}", "{rule} {insured} {hearing}")
+  expect arrival("{long} {grants}", "{long} {scraps}") == "{long} {first_scrap}"
+  expect arrival("{grants} {long}", "{scraps} {long}") == "{last_scrap} {long}"
+  expect arrival("Fees. {grants} Vans.", "Fees. {scraps} Vans.") == ""
+
+  // The other sentences are enough, and anything may come between them.
+  whole = "{long} {scraps} {long.replace("must", "will")}"
+  expect arrival("{long} {grants} {long.replace("must", "will")}", whole) == whole
+}
+
+test "clauses that are renumbered as sentences are still the passage" {
+  later = "Haulers pay the clerk.\n(b) Brokers carry insurance.\nSEC. 2. Dealers file reports."
+  expect arrival("Haulers pay the clerk; brokers carry insurance; dealers file reports.", later)
+    == later
+}
+
+// A sentence or an item, with no closing mark.
+fn drawn_provision(edit rng: random.Rng) -> Text {
+  "Each {drawn_words(edit rng, 5 + rng.below(25), has_stops: false).join("")}today"
+}
+
+test "whole sentences and sections may come between a passage's own, in any bill" (seed: u32) {
+  var rng = random.new(seed), passage = "", later = ""
+  (count, mark) = (2 + rng.below(3), [". ", ".\n(b) ", "; and\n(b) "][rng.below(3)])
+  for at in 0..count {
+    if at > 0 {
+      passage += mark
+      for _ in 0..[0, 1, 3, 10][rng.below(4)] {
+        later += "{[". ", ".\n(c) ", ".\nSEC. 7. "][rng.below(3)]}{drawn_provision(edit rng)}"
+      }
+
+      later += mark
+    }
+
+    own = "{made_up("Own", at)} {drawn_provision(edit rng)} {made_up("own", at)}"
+    passage += own
+    later += own
+  }
+
+  expect arrival("{passage}.", "{hearing} {later}. {hearing}") == "{later}."
+}
+
+test "initials don't make two provisions of a sentence" {
+  (head, tail) =
+    ("Each hauler must send its yearly report to the", "Department of Labor before June.")
+  later = "{head} county. Dogs bark. Vans go to the U.S. {tail}"
+  expect findings("[{head} U.S. {tail}]", ["B {later}"])[0] is none
 }

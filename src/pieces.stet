@@ -78,9 +78,10 @@ const gap_across_parallels_cost = 150
 const min_echo = 5
 
 // Running totals over the words before some position. "$500" and "10-year" count as one word each.
-data Totals { words: Int = 0, clauses: Int = 0, worth: Int = 0 }
+// `sentence` is that of the last of them, or 0 if a chain may cross any number.
+data Totals { words: Int = 0, clauses: Int = 0, worth: Int = 0, sentence: Int = 0 }
 
-fn running_totals(words: [Word]) -> List<Totals> {
+fn running_totals(words: [Word], stays_near: Bool = false) -> List<Totals> {
   var all: List<Totals> = [Totals {}]
   for at, word in words {
     is_spaced = at == 0 or words[at - 1].span.end < word.span.start
@@ -88,10 +89,16 @@ fn running_totals(words: [Word]) -> List<Totals> {
       words: all[at].words + Int(is_spaced and not word.is_mark()),
       clauses: all[at].clauses + Int(word.kind.ends_clause),
       worth: all[at].worth + worth(word),
+      sentence: if stays_near { word.sentence } else { 0 },
     })
   }
 
   all
+}
+
+// Whether the word at `position` is too many sentences past a run to be chained to it.
+fn is_out_of_reach(run: Run, position: Size, text: [Totals]) -> Bool {
+  text[position + 1].sentence - text[run.in_text.end].sentence > 1
 }
 
 // The last run of a chain, which begins at `text_start`.
@@ -110,6 +117,7 @@ fn gain(last: Run, next: Run, has_echo: Bool, passage: [Totals], text: [Totals])
   (from, at) = (next.in_passage.start + overlap, next.in_text.start + overlap)
   replaced = from - last.in_passage.end
   if text[at].words - text[last.in_text.end].words > max_inserted + replaced { return none }
+  if is_out_of_reach(last, at, text) { return none }
 
   is_between_clauses = passage[last.in_passage.end - 1].clauses
       < passage[last.in_passage.end].clauses
@@ -157,6 +165,7 @@ fn link_runs(runs: [Run], passage: [Totals], text: [Totals]) -> List<Link> {
 fn worth_extending(links: [Link], open: [Size], position: Size, text: [Totals]) -> List<Size> {
   var unfinished = List<Size>(), best = Map<Int, Size>()
   for at in open {
+    if is_out_of_reach(links[at].run, position, text) { continue }
     Run { in_passage, in_text } = links[at].run
     if in_text.end > position {
       unfinished.push(at)
@@ -263,8 +272,8 @@ const max_chains = 8
 // `strays` is where the text has the pieces that were left out.
 data Chains { found: List<Alignment> = [], strays: List<Span> = [] }
 
-fn best_chains(passage: [Word], text: [Word], runs: [Run]) -> Chains {
-  (in_passage, in_text) = (running_totals(passage), running_totals(text))
+fn best_chains(passage: [Word], text: [Word], runs: [Run], stays_near: Bool) -> Chains {
+  (in_passage, in_text) = (running_totals(passage), running_totals(text, stays_near))
   links = link_runs(runs, in_passage, in_text)
   passable = links.filter(it => it.score >= in_passage[passage.size].worth / 4)
   var tried = List<Span>(), chains = Chains {}
@@ -283,15 +292,17 @@ fn best_chains(passage: [Word], text: [Word], runs: [Run]) -> Chains {
 }
 
 // Returns the best few places where the text has the passage's pieces in order. None overlap, and
-// they're made only of runs that `is_usable` accepts.
+// they're made only of runs that `is_usable` accepts. If `stays_near`, each run is in the same
+// sentence as the one before it, or in its neighbor.
 pub fn join(
   passage: [Word],
   text: [Word],
   comparisons: Int,
+  stays_near: Bool,
   is_usable: fn(Run) -> Bool,
 ) -> List<Alignment> {
   runs = shared_runs(passage, text, comparisons).filter(is_usable)
-  Chains { found, strays } = best_chains(passage, text, runs)
+  Chains { found, strays } = best_chains(passage, text, runs, stays_near)
   if strays.is_empty() { return found }
 
   // A stray among the inserted words may have taken the place of a real piece beyond them.
@@ -301,5 +312,6 @@ pub fn join(
     runs.filter(
       run => not strays.any(it => it.start <= run.in_text.start and run.in_text.end <= it.end)
     ),
+    stays_near,
   ).found
 }

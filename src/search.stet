@@ -4,6 +4,7 @@ import ./alignment { Alignment }
 import ./edits
 import ./landmarks { Landmarks }
 import ./pieces
+import ./scraps
 import ./span { Span }
 import ./wording { Word, outline_hash }
 
@@ -155,35 +156,36 @@ fn likeness(passage: [Word], other: [Word]) -> Int {
   100 * common / passage.sum(word => word.kind.weight)
 }
 
+// Whether a bill has the passage now. If not, it may just have scraps of it.
+pub type Presence = present | absent
+
+// The stretches of the region that have at least `percent` of the passage. They may reach past the
+// region, but not past the text.
+fn aligned(passage: [Word], percent: Int, text: [Word], region: Span) -> List<Span> {
+  alignment.align(passage, text, region).filter_map(found => {
+    (start, end) = (start_of_match(passage, text, found), end_of_match(passage, text, found))
+    if likeness(passage, text[start..end]) < percent { return none }
+    Span { start: text[start].position, end: text[end - 1].position + 1 }
+  })
+}
+
 // Returns the positions of each stretch that has at least `percent` of the passage, in order.
-pub fn Document.find(self, passage: [Word], percent: Int) -> List<Span> {
+pub fn Document.find(self, passage: [Word], percent: Int, presence: Presence) -> List<Span> {
   require not passage.is_empty()
 
-  var matches = List<Span>()
-  for region in @likely_regions(passage, max_comparisons) {
-    for found in alignment.align(passage, @words, region) {
-      start = start_of_match(passage, @words, found)
-      end = end_of_match(passage, @words, found)
-      if likeness(passage, @words[start..end]) >= percent { matches.push(Span { start, end }) }
-    }
-  }
-
-  matches
+  matches = @likely_regions(passage, max_comparisons)
+    .flat_map(region => aligned(passage, percent, @words, region))
+  if presence is :present { return matches }
+  scraps.judge_apart(passage, @words, percent, matches, part => {
+    aligned(passage, percent, @words[part.start..part.end], Span { start: 0, end: part.size() })
+  })
 }
 
 // Like `likeness`, for a stretch with long insertions. Those have many of the passage's words by
 // chance, so a lone word counts only if the whole passage is there.
 fn likeness_in_pieces(passage: [Word], other: [Word]) -> Int {
-  steps = edits.between(passage, other, outline_hash)
-  if not steps.any(step => step is :removed(_)) { return 100 }
-  var common = 0
-  for run in steps.chunks_by(step => step is :same(_, _)) {
-    for step in run {
-      if run.size > 1 and step is :same(at, _) { common += passage[at].kind.weight }
-    }
-  }
-
-  100 * common / passage.sum(word => word.kind.weight)
+  if edits.only_adds(passage.map(outline_hash), other.map(outline_hash)) { return 100 }
+  100 * edits.weight_in_runs(passage, other) / passage.sum(word => word.kind.weight)
 }
 
 // A written word may be several words and marks here, as "1983(a)," is.
@@ -195,6 +197,7 @@ pub fn Document.find_in_pieces(
   self,
   passage: [Word],
   percent: Int,
+  presence: Presence,
   found: [Span],
   is_usable: fn([Word], Size) -> Bool,
 ) -> List<Span> {
@@ -202,28 +205,46 @@ pub fn Document.find_in_pieces(
 
   // Insertions can make a passage any length, and a region has to have room for it.
   comparisons = max(max_comparisons, 5 * passage.size * passage.size)
+  matches = @likely_regions(passage, comparisons, max_spread)
+    .flat_map(region => @chained(passage, percent, presence, found, region, is_usable))
+  if presence is :present { return matches }
+  scraps.judge_apart(passage, @words, percent, matches, part => {
+    @chained(passage, percent, presence, found, part, is_usable)
+  })
+}
+
+// What `find_in_pieces` finds in one region.
+fn Document.chained(
+  self,
+  passage: [Word],
+  percent: Int,
+  presence: Presence,
+  found: [Span],
+  region: Span,
+  is_usable: fn([Word], Size) -> Bool,
+) -> List<Span> {
+  // Only the best few chains are returned, so those of scraps could crowd out a real one.
+  stays_near = presence is :absent and scraps.provisions(passage).size == 1
+  text = @words[region.start..region.end]
+  chains = pieces.join(passage, text, max_comparisons, stays_near, run => {
+    is_usable(text[run.in_text.start..run.in_text.end], run.in_passage.start)
+  })
+
   var matches = List<Span>()
-  for region in @likely_regions(passage, comparisons, max_spread) {
-    text = @words[region.start..region.end]
-    chains = pieces.join(passage, text, max_comparisons, run => {
-      is_usable(text[run.in_text.start..run.in_text.end], run.in_passage.start)
+  for chain in chains {
+    (first, last) = (region.start + chain.in_text.start, region.start + chain.in_text.end)
+    is_partial = chain.in_passage.size() < passage.size
+    if is_partial and found.any(it => it.start <= first and last <= it.end) { continue }
+    (start, end) = (start_of_match(passage, text, chain), end_of_match(passage, text, chain))
+    at = Span { start: region.start + start, end: region.start + end }
+    has_whole_rival = found.any(it => {
+      it.overlaps(at)
+        and edits.only_adds(passage.map(outline_hash), @words[it.start..it.end].map(outline_hash))
     })
 
-    for chain in chains {
-      (first, last) = (region.start + chain.in_text.start, region.start + chain.in_text.end)
-      is_partial = chain.in_passage.size() < passage.size
-      if is_partial and found.any(it => it.start <= first and last <= it.end) { continue }
-      (start, end) = (start_of_match(passage, text, chain), end_of_match(passage, text, chain))
-      at = Span { start: region.start + start, end: region.start + end }
-      has_whole_rival = found.any(it => {
-        it.overlaps(at)
-          and edits.only_adds(passage.map(outline_hash), @words[it.start..it.end].map(outline_hash))
-      })
-
-      if likeness_in_pieces(passage, text[start..end])
-          >= if has_whole_rival { 100 } else { percent } {
-        matches.push(at)
-      }
+    if likeness_in_pieces(passage, text[start..end])
+        >= if has_whole_rival { 100 } else { percent } {
+      matches.push(at)
     }
   }
 

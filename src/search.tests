@@ -3,7 +3,7 @@ import ./marked { stretch }
 
 fn matches(passage: Str, text: Str, percent: Int = 50) -> List<Text> {
   document = Document(wording.words_of(text, false))
-  found = document.find(wording.words_of(passage, false), percent)
+  found = document.find(wording.words_of(passage, false), percent, :present)
   found.map(at => stretch(text, wording.bytes_of(document.words[at.start..at.end])))
 }
 

@@ -2,7 +2,7 @@
 import diff
 import ./changes
 import ./edits
-import ./search { Document }
+import ./search { Document, Presence }
 import ./span { Span }
 import ./wording { Kind, Word, outline_hash }
 
@@ -44,9 +44,10 @@ fn merged(found: [Span], in_pieces: [Span]) -> List<Span> {
 pub fn find_copy(passage: [Word], bill: Document) -> (Span, Int)? {
   require not passage.is_empty()
 
-  var found = bill.find(passage, in_another_bill)
+  var found = bill.find(passage, in_another_bill, :absent)
   if not found.any(at => changes.has_same_keys(passage, bill.words[at.start..at.end])) {
-    found = merged(found, bill.find_in_pieces(passage, in_another_bill, found, (_, _) => true))
+    found =
+      merged(found, bill.find_in_pieces(passage, in_another_bill, :absent, found, (_, _) => true))
   }
 
   found
@@ -192,17 +193,17 @@ fn alike_outward(a: [Word], b: [Word], is_leftward: Bool) -> Int {
 }
 
 // Returns where the passage `at` of an earlier version stands in a later one of the same bill.
-pub fn find_successor(earlier: Document, at: Span, later: Document) -> Span? {
+pub fn find_successor(earlier: Document, at: Span, later: Document, presence: Presence) -> Span? {
   require at.start < at.end <= earlier.words.size
 
   words = earlier.words[at.start..at.end]
-  found = later.find(words, in_own_bill)
+  found = later.find(words, in_own_bill, presence)
   likeliest = own_match(earlier, at, later, words, found, [])
   if likeliest is some(to) and changes.has_same_keys(words, later.words[to.start..to.end]) {
     return to
   }
 
-  in_pieces = later.find_in_pieces(words, in_own_bill, found, (run, from) => {
+  in_pieces = later.find_in_pieces(words, in_own_bill, presence, found, (run, from) => {
     not is_look_alike(earlier, at, from, later, run)
   })
 
@@ -211,10 +212,16 @@ pub fn find_successor(earlier: Document, at: Span, later: Document) -> Span? {
 }
 
 // Returns where the passage `at` stands if it has been cut back to an `original`, shorter wording.
-pub fn find_remnant(earlier: Document, at: Span, later: Document, original: [Word]) -> Span? {
+pub fn find_remnant(
+  earlier: Document,
+  at: Span,
+  later: Document,
+  original: [Word],
+  presence: Presence,
+) -> Span? {
   require not original.is_empty()
 
-  own_match(earlier, at, later, original, later.find(original, in_another_bill), [])
+  own_match(earlier, at, later, original, later.find(original, in_another_bill, presence), [])
 }
 
 // Bills repeat themselves, so the closest match may be a sibling that was there all along. Taking
@@ -233,7 +240,7 @@ fn own_match(
   if found.is_empty() { return none }
 
   // A sibling may have been just too far from the passage before, and be just close enough now.
-  others = earlier.find(words, in_own_bill - 10).filter(other => not other.overlaps(at))
+  others = earlier.find(words, in_own_bill - 10, :present).filter(other => not other.overlaps(at))
   family = in_blocks(earlier.words, others + [at])
   passage = family.first_where(it => it.at == at) else panic("the passage is in its own family")
   all_siblings = family.filter(it => it.at != at)

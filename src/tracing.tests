@@ -3,13 +3,18 @@ import ./marked { marked }
 // Expects the passage that's marked in one version to lead to the one that's marked in the next.
 fn leads_to(earlier_source: Str, later_source: Str) {
   (earlier, later) = (marked(earlier_source), marked(later_source))
-  expect find_successor(Document(earlier.words), earlier.at, Document(later.words)) == later.at
+  expect find_successor(Document(earlier.words), earlier.at, Document(later.words), :present)
+    == later.at
 }
 
 fn is_dropped(earlier_source: Str, later: Str) -> Bool {
   earlier = marked(earlier_source)
-  find_successor(Document(earlier.words), earlier.at, Document(wording.words_of(later, false)))
-    is none
+  find_successor(
+    Document(earlier.words),
+    earlier.at,
+    Document(wording.words_of(later, false)),
+    :present,
+  ) is none
 }
 
 const fee = "The permit fee is $500 a year."
@@ -106,7 +111,8 @@ test "a copy has to be closer than a new version does" {
   earlier = marked("[Each hauler must file a yearly report with the county clerk.]")
   loose = marked("[Each hauler must file a yearly bond with the state treasurer.]")
   close = marked("{loose.text} [Each hauler must file a monthly report with the county clerk.]")
-  expect find_successor(Document(earlier.words), earlier.at, Document(loose.words)) == loose.at
+  expect find_successor(Document(earlier.words), earlier.at, Document(loose.words), :present)
+    == loose.at
   expect find_copy(earlier.words, Document(loose.words)) is none
   expect find_copy(earlier.words, Document(close.words))?.0 == close.at
 }

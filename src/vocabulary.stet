@@ -80,6 +80,18 @@ pub const name_abbreviations = set_of("""
   st mt ft ave inc co corp ltd dept gov govt gen admin fed civ cal fla minn tex wis
   """)
 
+// So may the period after one of these, if it has a capital, as in "Wash. Rev. Code".
+pub const citing_words = set_of("""
+  ala ariz ark calif colo conn del ga haw ill ind kan ky la md me mass mich miss mo mont neb nev
+  okla or ore pa tenn vt va wash wisc wyo
+  const comp cons consol supp cum sess spec ex exec ord res regs rul proc prac crim evid cir ct app
+  dist sup jud cong rec rep doc vol para subsec subch subpt pt tit div amend op att'y
+  agric bus com corr educ elec envtl fam fin gov't ins lab loc mun nat occ prob prof saf serv servs
+  soc transp treas util veh welf
+  jr sr hon sen pres lt col capt sgt blvd rd hwy rte bldg ste twp cnty univ hosp assn ass'n bros
+  dep't comm comm'n bd natl nat'l intl int'l mar apr jun jul sep
+  """)
+
 pub const sentence_openers = set_of("The A An No Any Each Every All If In This For".lower_ascii())
 
 // The words by which a running header names its bill, its printing or its page.

@@ -4,6 +4,7 @@ import unicode
 import ./lists
 import ./margins
 import ./numbering { Unnumbered }
+import ./sentences
 import ./span { Span }
 import ./tokens { Token }
 import ./vocabulary
@@ -32,6 +33,7 @@ pub data Word {
   is_capitalized: Bool,
   is_labelled: Bool = false,  // whether a label or a heading's number comes just before it
   opener: Size? = none,  // the last word of the clause that opens the innermost list that it's in
+  sentence: Int = 0,  // counts sentences, and skips a number at each section's heading
 }
 
 pub fn Word.is_quantity(self) -> Bool { @kind is :amount | :unit }
@@ -93,6 +95,7 @@ pub fn words_of(text: Str, has_line_numbers: Bool) -> List<Word> {
   })
 
   lists.mark_items(edit words, labels)
+  sentences.number(edit words, labels)
   words
 }
 

@@ -1,0 +1,63 @@
+// Works out which sentence each word is in. A semicolon doesn't end one, so a list whose items end
+// in semicolons is one sentence.
+//
+// Nothing here may look at where lines break, or rewrapping a bill could change what's found in it.
+import ./numbering { Label }
+import ./vocabulary
+import ./wording { Word }
+
+// Whether the period after these words is one that a name or a citation may have.
+fn ends_in_short_form(words: [Word]) -> Bool {
+  last = words.last() else return false
+  is_part = words.last_items(2) is [name, _] and vocabulary.part_names.has(name.key)
+  if last.key.size == 1 { return last.key[0].is_letter() and not is_part }
+  last.is_capitalized
+    and (vocabulary.name_abbreviations.has(last.key) or vocabulary.citing_words.has(last.key))
+}
+
+// Whether the sentence ends between these words and the `rest`.
+fn is_break(words: [Word], rest: [Word]) -> Bool {
+  closed = words[..words.size - Int(words.last()?.key == ")")]
+  [.., word, stop] = closed else return false
+  if stop.key is not "." | "?" | "!" or stop.kind is :semicolon { return false }
+  if rest[0].is_labelled { return true }
+  if words[words.size - 1].span.end == rest[0].span.start { return false }
+
+  [first, second, ..] = rest[Int(rest[0].key == "(")..] else return false
+  if first.is_capitalized and vocabulary.sentence_openers.has(first.key) and second.key != "." {
+    return true
+  }
+
+  if stop.key == "."
+      and (stop.kind is not :full_stop or ends_in_short_form(closed[..closed.size - 1])) {
+    return false
+  }
+
+  // Before a figure, any short word or name may be an abbreviation, as in "para. 4".
+  may_be_short = word.kind is :content and (word.is_capitalized or word.key.size <= 4)
+  first.is_capitalized
+    or vocabulary.currency_signs.has(first.key)
+    or (first.key[0].is_digit() and not may_be_short)
+}
+
+// A subdivision is written as a heading, but it's part of a section.
+fn begins_section(label: Label) -> Bool {
+  label.kind is :heading and label.form is not "subd" | "subdivision"
+}
+
+// Sets each word's `sentence`. Its `is_labelled` has to be set already.
+pub fn number(edit words: [Word], labels: [Label]) {
+  sections = Set.of(labels.filter(begins_section).map(it => it.position))
+  for at in 1..words.size {
+    step = if words[at].is_labelled and sections.has(at) {
+      2
+    } else {
+      Int(is_break(words[..at], words[at..]))
+    }
+
+    words[at].sentence = words[at - 1].sentence + step
+  }
+}
+
+// Whether a word and a later one are in one sentence, or in neighboring ones of the same section.
+pub fn are_near(first: Word, last: Word) -> Bool { last.sentence - first.sentence <= 1 }
