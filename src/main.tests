@@ -391,6 +391,23 @@ test "an exception after a semicolon is added to the passage" {
   })
 }
 
+test "a proviso after a colon is added to the passage and followed, in a copy too" {
+  with_server(() => {
+    (text, proviso) =
+      ("Each hauler shall {pay}.", ": Provided, That a hauler with one truck shall pay $100")
+    later = text.replace(".", "{proviso}.")
+    versions = [later, later.replace("100", "400")].map(it => it[..])
+    status = each("altered", "copied")
+    ann = follower_of(
+      text,
+      if status == "altered" { [text, versions[0], versions[1]] } else { [text] },
+    )
+    if status == "copied" { post_bill(versions) }
+    expect reports(ann) == ["{status} >{proviso}", "altered 100>400"]
+    expect quoted(read_feed(ann), "updates.0.after") == later
+  })
+}
+
 test "a semicolon before a new labelled item is no change" {
   with_server(() => {
     ann = follower_of("pay a permit fee of $500.", [
