@@ -241,6 +241,57 @@ test "whatever a sentence goes on to say after a semicolon is added and followed
   expect changes_between(later, later).is_empty()
 }
 
+// What a proviso may have in it without ending.
+const asides = [
+  "",
+  "a fee: Provided further, That",
+  "a fee; and",
+  "by 5:00 p.m. Monday the U.S. Army",
+  "under Pub. L. No. 117 or Wash. Rev. Code 70.05 in St. Paul",
+  "a hauler may: (1) dig; or (2)",
+]
+
+test "whatever a sentence goes on to say after a colon is added, to its last amount" (seed: u32) {
+  var rng = random.new(seed)
+  words = drawn_words(edit rng, [0, 5, 60, 400][rng.below(4)], has_stops: false).join("")
+  more = "{["Provided, That", "except that", "25"][rng.below(3)]} {asides[rng.below(asides.size)]} {words}pay $100"
+  (sentence, bill) = (rule.trim_suffix("."), ["A", "B"][rng.below(2)])
+  (stop, rest) = [
+    (".", ""),
+    (".", " {hearing}"),
+    (".", " (b) {hearing}"),
+    (";", " or (b) dig."),
+    (".", " $9 is due from a broker."),
+    (".", " A broker owes $500 for a permit."),
+  ][rng.below(6)]
+
+  earlier = if rng.chance(0.5) {
+    "(a) [{sentence}{stop}]{rest}"
+  } else {
+    "(a) [{sentence}]{stop}{rest}"
+  }
+
+  later = "(a) [{sentence}: {more}{stop}]{rest}"
+  changed = changes_between(earlier, later, bill)
+  expect changed.all(it => it.starts_with(">")) and changed.any(it => it.contains(more))
+  expect changes_between(later, later.replace("$100", "$400")) == ["100>400"]
+  expect changes_between(later, later).is_empty()
+}
+
+test "a colon that opens a labelled list adds nothing more" {
+  list = each("(1) vans; and (2) cars.", "1. Vans. 2. Cars.", "• Vans. • Cars.", "— (a) Vans.")
+  expect changes_between("[{rule}]", "[{rule.replace(".", ":")}] {list}", each("A", "B")) == [".>:"]
+}
+
+test "a passage that stopped short of a colon gains nothing from it" {
+  sentence = rule.trim_suffix(".")
+  first =
+    each("[{sentence}]: Provided, That vans pay $5.", "[{sentence}:] Provided, That vans pay $5.")
+  expect changes_between(first, first.replace("$5.", "$6.")).is_empty()
+  expect changes_between("[{sentence}:] (1) vans; (2) cars.", "[{sentence}:] vans; buses.")
+    .is_empty()
+}
+
 test "no mark before another labelled item is a change" {
   (sentence, mark) = (rule.trim_suffix("."), each("", " and", " or", " and/or"))
   next = "{mark} {each("(2)", "(b)", "2.", "7.", "iv)", "•")} never dig."
