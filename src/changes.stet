@@ -1,4 +1,5 @@
 // Decides whether a passage's wording has changed, and lists the words that did.
+import diff { ItemChange }
 import ./edits
 import ./span { Span }
 import ./wording { Word }
@@ -160,10 +161,25 @@ fn moved_negations(earlier: [Word], later: [Word]) -> List<Change> {
   })
 }
 
+// A proviso may have periods and semicolons of its own, but the passage's is still the last.
+fn steps_between(earlier: [Word], later: [Word]) -> List<ItemChange> {
+  steps = edits.between(earlier, later, word => word.key)
+  [:same(_, previous), :same(own, stop)] =
+    steps.filter(it => it is :same(_, _)).last_items(2) else return steps
+  is_in_proviso = own + 1 == earlier.size
+    and stop + 1 < later.size
+    and later[previous + 1..stop].any(it => it.key == ":")
+  if not is_in_proviso or later[stop].key != "." or later[later.size - 1].key != "." {
+    return steps
+  }
+
+  edits.between(earlier[..own], later[..later.size - 1], word => word.key)
+}
+
 // Words that changed next to each other make one change.
 fn changed_words(earlier: [Word], later: [Word]) -> List<Change> {
   var changes = List<Change>(), removed = List<Word>(), added = List<Word>()
-  for step in edits.between(earlier, later, word => word.key) {
+  for step in steps_between(earlier, later) {
     match step {
       :removed(at) => {
         if not continues(removed, earlier[at]) { close(edit changes, edit removed, edit added) }

@@ -278,6 +278,12 @@ test "whatever a sentence goes on to say after a colon is added, to its last amo
   expect changes_between(later, later).is_empty()
 }
 
+test "a proviso doesn't carry the passage on to a later sentence that ends like it" {
+  proviso = ": Provided, That vans pay $100"
+  later = "[{rule.replace(".", "{proviso}.")}] {each("", hearing)} A broker owes $500 for a permit."
+  expect changes_between("[{rule}]", later, each("A", "B")) == [">{proviso}"]
+}
+
 test "a colon that opens a labelled list adds nothing more" {
   list = each("(1) vans; and (2) cars.", "1. Vans. 2. Cars.", "• Vans. • Cars.", "— (a) Vans.")
   expect changes_between("[{rule}]", "[{rule.replace(".", ":")}] {list}", each("A", "B")) == [".>:"]

@@ -240,10 +240,18 @@ fn is_whole(passage: [Word], text: [Word], first: Run, last: Run) -> Bool {
     )
 }
 
+// Whether all that the last piece adds is the passage's period, from a later sentence that happens
+// to end alike. The passage's own sentence has then gone on, as it does with a proviso.
+fn borrows_period(passage: [Word], text: [Word], pieces: [Run]) -> Bool {
+  [.., inner, outer] = pieces else return false
+  passage[inner.in_passage.end..].all(word => word.is_mark())
+    and text[inner.in_text.end - 1].sentence != text[outer.in_text.end - 1].sentence
+}
+
 // Leaves out the pieces at either end that are likely to be a coincidence.
 fn without_strays(passage: [Word], text: [Word], all: [Run]) -> List<Run> {
-  if is_whole(passage, text, all[0], all[all.size - 1]) { return all }
-  var pieces = all
+  var pieces = all[..all.size - Int(borrows_period(passage, text, all))]
+  if is_whole(passage, text, pieces[0], pieces[pieces.size - 1]) { return pieces }
   while pieces is [.., inner, outer] {
     missing = Span { start: inner.in_passage.end, end: passage.size }
     if is_convincing(passage, text, outer, missing) { break }

@@ -104,8 +104,11 @@ fn surroundings(earlier: [Word], from: Span, later: [Word], to: Span) -> Int {
   4 * left + if earlier[from.end - 1].kind.ends_clause { right } else { 4 * right }
 }
 
+// The closing period is left out, since a proviso makes it a colon.
 fn subject(words: [Word]) -> List<u64> {
-  words.filter_map(word => if word.kind is :amount | :negation { none } else { some(word.hash) })
+  words[..words.size - Int(words.last()?.key is some("." | ":"))].filter_map(
+    word => if word.kind is :amount | :negation { none } else { some(word.hash) }
+  )
 }
 
 // How well a match in a later version suits one in an earlier version. The first field counts most,

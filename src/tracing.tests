@@ -35,6 +35,18 @@ test "nor does a new provision with the old figure" {
   leads_to("Trucks. [{fee}] Cows moo.", "Trucks. [{raised}] Buses. {fee} Cows moo.")
 }
 
+test "nor does one hide a proviso" {
+  opened = fee.replace(".", ":")
+  leads_to(
+    "Trucks. [{fee}] Cows moo.",
+    "Buses. {fee} Trucks. [{opened}] Provided, That vans pay $5. Cows moo.",
+  )
+  leads_to(
+    "Trucks. [{fee}] Vans. {fee}",
+    "Trucks. [{opened}] Provided, That vans pay $5. Vans. {fee}",
+  )
+}
+
 fn sum(year: Int, dollars: Int) -> Text { "For fiscal year {year}, the sum of ${dollars};" }
 
 test "an item that's pushed down a list of figures is still itself" {
