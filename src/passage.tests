@@ -518,3 +518,18 @@ test "initials don't make two provisions of a sentence" {
   later = "{head} county. Dogs bark. Vans go to the U.S. {tail}"
   expect findings("[{head} U.S. {tail}]", ["B {later}"])[0] is none
 }
+
+test "a long passage that's all in scraps is judged in one go" {
+  words = List.filled_by(600, n => made_up("own", n))
+  (passage, later) = each(
+    (words.join(" "), words.chunks(6).map(it => it.join(" ")).join(". Firms ")),
+    (
+      words.chunks(12).map(it => it.join(" ")).join(". Firms "),
+      words.chunks(12)
+        .map(it => "{it[..5].join(" ")}. Dogs bark. Vans {it[5..].join(" ")}")
+        .join(". Firms "),
+    ),
+  )
+
+  expect history("[Firms {passage}.]", ["B {"Firms {later}. ".repeat(3)}"]) == "-"
+}

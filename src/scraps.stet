@@ -71,44 +71,77 @@ fn traces(passage: [Word], text: [Word]) -> List<Trace> {
   all
 }
 
-// If a text that has `percent` of the passage only has that by gathering scraps, returns a position
-// that parts it between them.
-fn parting(passage: [Word], text: [Word], percent: Int) -> Size? {
+// The weight of the pairs of adjacent words that a provision shares with a text. A long text has
+// many lone words by chance.
+fn shared_pairs(provision: [Word], text: [Word]) -> Int {
+  var unused = Map<(u64, u64), Int>(), weight = 0
+  for at in 1..text.size {
+    unused.increment((outline_hash(text[at - 1]), outline_hash(text[at])))
+  }
+
+  for at in 1..provision.size {
+    (first, second) = (provision[at - 1], provision[at])
+    if edit unused.get((outline_hash(first), outline_hash(second))) is some(count) and count > 0 {
+      count -= 1
+      weight += first.kind.weight + second.kind.weight
+    }
+  }
+
+  weight
+}
+
+// Where to cut a stretch so that each part is at most a window. They're given with the best first.
+fn cuts_between(ranked: [Span], within: Span) -> List<Size> {
+  var chosen = List<Span>()
+  for window in ranked {
+    if not chosen.any(it => it.overlaps(window)) { chosen.push(window) }
+  }
+
+  chosen.flat_map(it => [it.start, it.end]).filter(it => within.start < it < within.end)
+}
+
+// `weight` is how much of a provision stands in one place, or none if there are only scraps of it.
+// `strays` would cut off the scraps at the match's edges, and `cuts` would part all of them.
+data Verdict { weight: Int?, strays: List<Size> = [], cuts: List<Size> = [] }
+
+fn Trace.verdict(self, passage: [Word], text: [Word]) -> Verdict {
+  if sentences.are_near(text[@at.start], text[@at.end - 1]) { return Verdict { weight: @weight } }
+  words = passage[@provision.start..@provision.end]
+  ranked = windows(text, @at).sorted_by(it => {
+    is_outermost = it.start == 0 or it.end == text.size
+    (-shared_pairs(words, text[it.start..it.end]), not is_outermost)
+  })
+
+  // An insertion has a few of a provision's words by chance. Any more make it a scrap.
+  (best, cuts) = (ranked[0], cuts_between(ranked, @at))
+  place = text[best.start..best.end]
+  if 3 * shared_pairs(words, place) < 2 * shared_pairs(words, text[@at.start..@at.end]) {
+    return Verdict { weight: none, cuts }
+  }
+
+  var strays = List<Size>()
+  if @at.start == 0 and best.start > 0 { strays.push(best.start) }
+  if @at.end == text.size and best.end < text.size { strays.push(best.end) }
+  Verdict { weight: edits.weight_in_runs(words, place), strays, cuts }
+}
+
+// The positions at which a match has to be cut, so that it isn't gathered from scraps.
+fn cuts_in(passage: [Word], text: [Word], percent: Int) -> List<Size> {
   // Renumbering can make sentences of a passage's clauses, and is never a change.
   if sentences.are_near(text[0], text[text.size - 1]) or changes.has_same_keys(passage, text) {
-    return none
+    return []
   }
 
-  var weight = 0, doubt: Size? = none
-  for Trace { provision, at, weight: found } in traces(passage, text) {
-    if sentences.are_near(text[at.start], text[at.end - 1]) {
-      weight += found
-      continue
-    }
-
-    words = passage[provision.start..provision.end]
-    (is_first, is_last) = (at.start == 0, at.end == text.size)
-    (best, window) = windows(text, at)
-        .map(it => (edits.weight_in_runs(words, text[it.start..it.end]), it))
-        .max_by(((share, it)) => (share, it.start == 0 or it.end == text.size))
-      else panic("a trace has some words")
-
-    // The cut leaves the best window with the rest of the passage.
-    has_scrap_before = is_first and window.start > 0
-    cut = if has_scrap_before or window.end == at.end { window.start } else { window.end }
-    if has_scrap_before or (is_last and window.end < at.end) { return cut }
-
-    // An insertion has a few of a provision's words by chance. Any more make it a scrap.
-    if 3 * best >= 2 * edits.weight_in_runs(words, text[at.start..at.end]) {
-      weight += best
-    } else if is_first or is_last {
-      return cut
-    }
-
-    doubt = doubt else cut
+  verdicts = traces(passage, text).map(it => it.verdict(passage, text))
+  if 100 * verdicts.sum(it => it.weight else 0) < percent * passage.sum(word => word.kind.weight) {
+    return verdicts.flat_map(it => it.cuts)
   }
 
-  if 100 * weight >= percent * passage.sum(word => word.kind.weight) { none } else { doubt }
+  // The provisions that stand are enough, so any scraps between them are part of an insertion.
+  first = verdicts.find_where(it => it.weight is not none) else panic("some provision stands")
+  last = verdicts.find_last_where(it => it.weight is not none) else first
+  (verdicts[..first] + verdicts[last + 1..]).flat_map(it => it.cuts)
+    + verdicts.flat_map(it => it.strays)
 }
 
 // Replaces each match that's gathered from scraps with what `search` finds in its parts alone.
@@ -121,11 +154,16 @@ pub fn judge_apart(
 ) -> List<Span> {
   var sound = List<Span>()
   while matches.pop() is some(at) {
-    if parting(passage, text[at.start..at.end], percent) is some(size) {
-      matches.append(search(Span { start: at.start, end: at.start + size }))
-      matches.append(search(Span { start: at.start + size, end: at.end }))
-    } else {
+    cuts = cuts_in(passage, text[at.start..at.end], percent)
+    if cuts.is_empty() {
       sound.push(at)
+      continue
+    }
+
+    var edges = (cuts + [0, at.size()]).map(it => at.start + it).sorted()
+    edges.dedup()
+    for i in 1..edges.size {
+      matches.append(search(Span { start: edges[i - 1], end: edges[i] }))
     }
   }
 
