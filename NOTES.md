@@ -1,7 +1,7 @@
 # Notes
 
 ## Open questions
-- **One changed word, or an insertion?** "Each hauler must file a yearly report with the clerk" may become "Each hauler must file a yearly bond. Each hauler must file a monthly report with the clerk". By the ticket's rule that's an insertion, since every word stands. Between such parallel clauses it's still reported as "yearly" becoming "monthly", and only that sentence is followed. It's altered either way.
+- **Should one scrap restore a dropped passage?** Parts that can't be joined are judged by the usual shares, and in a passage's own bill that's half. So if "The commissioner of health shall award grants to rural hospitals for the purchase of ambulances" was dropped, a new "The commissioner of health shall award grants to dental schools that train hygienists" restores it as altered. Asking for a copy's 70% there would stop that, but would miss a passage that returns much amended.
 
 ## Rules that must always hold
 1. Renumbering or rewrapping my passage is never reported as a change.
@@ -11,11 +11,12 @@
 5. I hear about each new version of a bill that has my passage exactly once, and in order, even if the server crashes.
 6. Nobody else can see or change what I follow, or my feed.
 7. Only staff post bills, versions and comments.
+8. A bill that has only scraps of my sentence, in unrelated sections, is never reported as having it, and I'm told when the real sentence arrives there.
 
 ## What counts as a change
 - Spacing, line breaks, capitals, quotation marks, hyphens inside words and the length of a row of dots aren't wording. A unit's capitals are, as in "5 mW".
 - Other punctuation is wording, but a semicolon and a period count as the same mark, since a list's items trade them when it's renumbered.
-- If a passage ended its sentence or its labelled item, with or without the closing mark, then whatever now follows it after a semicolon is added to it, up to the end of that sentence or item. Another labelled item, after ";", "; and" or "; or", isn't. Inside a passage, "and" and "or" are wording.
+- If a passage ended its sentence or its labelled item, with or without the closing mark, then whatever now follows it after a semicolon or a colon is added to it, up to the end of that sentence or item, in a copy too. Another labelled item, after ";", "; and" or "; or", isn't, and nor is a labelled list that the colon opens. A passage that already stopped at a colon gains nothing. Inside a passage, "and" and "or" are wording.
 - An amount that's written another way, as "1000" for "1,000", is a change.
 - Numbering is headings such as "SEC. 4." and "TITLE II—", and labels such as "(b)", "(2)", "3.", "c)" and "•".
 - A changed cross-reference, as "subsection (c)" for "subsection (b)", is a change, even if a renumbering caused it.
@@ -30,6 +31,8 @@
 - It's dropped once less than half of it is left, and it's copied if another bill has 70% of it. Rare words count for more than common ones, and any amount matches any other.
 - But a passage that has grown by a quarter isn't dropped while 70% of its original highlight stands.
 - Inserting or cutting words in a passage doesn't end it early, within the limits in README.md. Its match runs from its first word that stands to its last, and all of that is followed, even past 2,000 words.
+- In a bill that never had a passage, or has dropped it, each of its sentences has to stand in one sentence, or in two neighboring ones of a section. Parts that can't be joined are each judged alone, by the shares above.
+- Between parallel clauses, one word is taken to have changed. If "Each hauler must file a yearly report with the clerk" becomes "Each hauler must file a yearly bond. Each hauler must file a monthly report with the clerk", then "yearly" became "monthly", and only that sentence is followed.
 - It has one place in each bill. A look-alike that was already in the bill never stands in for it.
 - A drop is reported once. If the passage returns, it's kept or altered, with `is_restored`.
 - A copy is looked for by the original highlight and the latest wordings from up to 16 bills, including those that dropped it. Its changes are from whichever is closest.

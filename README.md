@@ -55,6 +55,14 @@ NOTES.md says exactly what counts as a change, and gives the other limits.
 
 **Insertions.** Up to 1,000 words may be inserted in a passage in one version or copy, if four of its words still stand on each side. They're shown as added, and followed from then on. Beyond that the passage is altered or dropped, and only its larger part is followed. The same goes for a far side that could be a coincidence: one with less than half of its clause left, or with no three words and marks in a row. If the insertion repeats the passage's first or last four words, the nearer ones may be taken for its edge. And where two parallel clauses could be read as one with an insertion, or as a change of one word beside a look-alike, the word is taken to have changed.
 
+**Scraps.** Bills share many stock phrases, so there's one more limit in a bill that doesn't have the passage now, because it never had it or has dropped it. There, each sentence of the passage has to be found in one sentence, or split between two neighboring sentences of a section. It's never gathered across a whole other sentence or a section's heading, and parts that can't be joined are each judged alone. Anything may still come between the passage's own sentences and labelled items. The rule can be wrong both ways:
+- A real copy that's spread over three sentences, or has a whole sentence put into its middle, is missed or found only in part. One with exactly the same words is always found.
+- Two unrelated sentences that are neighbors in a section can still pass for a copy. And a single scrap passes if it has the usual share by itself, which is half for a dropped passage.
+
+**Sentences.** One ends at a period, "?" or "!" before a capital, a label or an amount, so a caption counts as one, and a list whose items end in semicolons is one. The period after an initial, or after an abbreviation in src/vocabulary.stet, ends one only before a label or a word such as "The" or "Each". Any other abbreviation ends one if a capital follows. A "Subd." is part of its section.
+
+**Provisos.** If a passage ended its sentence or item, and that now goes on after a semicolon or a colon, as in ": Provided, That", the new words are added to it and followed. A colon that opens a labelled list adds nothing.
+
 **Lists.** A negation that's added to or taken from the clause that opens a list alters every labelled item in it, at any depth. That clause is the one just before the first label. If it ends in a period, it has to say "following", "follows" or "below". A list runs until the next heading, the next label of an outer list, or a sentence that opens a new list with the same kind of label. So an unlabelled paragraph after the last item is taken to be part of it, which can be a false alarm. Only a list that's written as one sentence, as in "(1) dig; or (2) sell.", ends at its period.
 
 **Printed bills.** A margin may read "14", "2.14", "2-14" or "line 14". Numbers on only every fifth line are read as wording. In a text with line numbers, the page number and running header between two pages aren't wording, though quotes include them. An unnumbered line there is a header if it's the first after the page number or a form feed, or if it names the bill, its printing or the page, by a word in src/vocabulary.stet such as "H.B.", "Session" or "Page". Before the page's end it may have no other words. But a line is always wording if it has a row of dots, a currency or percent sign, a negation, or a figure that isn't beside one of those words or after "No.". So a header such as "LCO 1234" is a false alarm when it moves. The other way, a row with no figure that takes a header's place is ignored, and so is a lone figure that takes a page number's.
@@ -70,9 +78,10 @@ Checked on every write: only staff post, a member's rows change only for that me
 
 Only tested:
 - That renumbering, rewrapping, line numbers and running headers leave the wording the same, and that amounts aren't taken for numbering. These go by English drafting conventions, and NOTES.md and the section above give the cases that they can't tell apart.
-- Where a passage went, including across insertions, past a semicolon and among look-alike provisions, and which words and comments are shown.
+- Where a passage went, including across insertions, past a semicolon or a colon and among look-alike provisions, and which words and comments are shown.
+- Where a sentence ends, and that one isn't gathered from scraps.
 - That each version is reported once and in order, through crashes, disk faults and races.
 - The largest bill, passage and insertion, on the built server, by test/largest.stet.
 
 ## The code
-A text becomes words in src/tokens, margins, pages, numbering, lists and wording. src/alignment, pieces, search, landmarks, tracing and continuations find where a passage went, src/changes and edits compare it, and src/passage keeps its place in each bill. src/checking runs that for each member. The other modules are the routes and the stored data.
+A text becomes words in src/tokens, margins, pages, numbering, lists, sentences and wording. src/alignment, pieces, scraps, search, landmarks, tracing and continuations find where a passage went, src/changes and edits compare it, and src/passage keeps its place in each bill. src/checking runs that for each member. The other modules are the routes and the stored data.
