@@ -533,3 +533,8 @@ test "a long passage that's all in scraps is judged in one go" {
 
   expect history("[Firms {passage}.]", ["B {"Firms {later}. ".repeat(3)}"]) == "-"
 }
+
+test "the last letter of initials is wording" {
+  degree = "Each teacher must hold a B.A. degree from a college."
+  expect history("[{degree}]", ["A {degree.replace("B.A.", "B.S.")}"]) == "altered 1"
+}
