@@ -1,3 +1,5 @@
+import random
+
 fn texts(found: [Token]) -> Text { found.map(token => token.text).join(" ") }
 
 fn reads_as(text: Str, wording: Str) {
@@ -83,4 +85,22 @@ const pieces: List<Text> = [
 test "any run of label parts is read without a panic" (choices: List<u8>) {
   all = tokens.scan(choices.map(choice => pieces[Int(choice) % pieces.size]).join(""))
   expect without_numbering(all).wording.all(token => all.has(token))
+}
+
+test "initials stay whole, whatever their letters and wherever they stand" (seed: u32) {
+  var rng = random.new(seed)
+  var initials: Text = ["", "", "Ph.", "LL."][rng.below(4)]
+  first = if rng.below(2) == 0 { u8('a') } else { u8('A') }
+  for _ in 0..2 - Int(initials != "") + rng.below(3) {
+    initials += "{Char(first + u8(rng.below(26)))}."
+  }
+
+  before = ["", "It is due. ", "It is due in ", "namely: ", "It is (", "a fee; and "][rng.below(6)]
+  text = "{before}{initials}{[" law", " The fee", ", or", " 113. The fee", ""][rng.below(5)]}"
+  reads_as(text, text)
+}
+
+test "an item may begin after two initials" {
+  label = each("(b)", "(7)", "b)", "2.")
+  reads_as("1. Dig in the U.S. {label} sell", "Dig in the U.S. sell")
 }
