@@ -19,6 +19,7 @@
 - If a passage ended its sentence or its labelled item, with or without the closing mark, then whatever now follows it after a semicolon or a colon is added to it, up to the end of that sentence or item, in a copy too. Another labelled item, after ";", "; and" or "; or", isn't, and nor is a labelled list that the colon opens. A passage that already stopped at a colon gains nothing. Inside a passage, "and" and "or" are wording.
 - An amount that's written another way, as "1000" for "1,000", is a change.
 - Numbering is headings such as "SEC. 4." and "TITLE II—", and labels such as "(b)", "(2)", "3.", "c)" and "•".
+- Letters that are joined by periods, as in "N.Y." or "Ph.D.", are wording, so renumbering "I.A." as "I.B." is reported. A lone letter after a period and a space is a label, even in "J. R. Smith".
 - A changed cross-reference, as "subsection (c)" for "subsection (b)", is a change, even if a renumbering caused it.
 - A figure that could be numbering or an amount counts as an amount, so renumbering it is reported. That's so for a bare "4." after a title with no period.
 - But where an item could begin, a bracketed number of up to three digits is numbering, unless a unit or a closing mark follows it. So is a bare "4." that begins a sentence, and a "2.1" that's in sequence with another and comes before a capital.

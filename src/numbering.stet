@@ -7,7 +7,7 @@ import ./tokens { Token }
 import ./vocabulary
 
 // Returns whether the last of these tokens ends a sentence or an item of a list.
-pub fn ends_sentence(tokens: [Token]) -> Bool {
+fn ends_sentence(tokens: [Token]) -> Bool {
   match tokens.last_items(3) {
     [.., last] if last.text == ";" => true
     [.., last] if last.text != "." => false
@@ -15,6 +15,25 @@ pub fn ends_sentence(tokens: [Token]) -> Bool {
     [.., word, _] => not word.is_in(vocabulary.abbreviations)
     else => true
   }
+}
+
+fn is_letter(token: Token) -> Bool { token.shape is :letters and token.text.size == 1 }
+
+// Whether a letter carries on the initials that these tokens end in, as the "S" does in "U.S.".
+fn is_further_initial(tokens: [Token], letter: Token) -> Bool {
+  [first, dot] = tokens.last_items(2) else return false
+  (is_letter(first) or first.is_in(vocabulary.degree_stems))
+    and dot.text == "."
+    and is_letter(letter)
+    and not letter.is_spaced
+}
+
+// A sentence often ends in two initials, as in "U.S.". More than two usually begin a citation.
+pub fn may_end_sentence(tokens: [Token]) -> Bool {
+  if ends_sentence(tokens) { return true }
+  [.., letter, stop] = tokens else return false
+  before = tokens[..tokens.size - 2]
+  stop.text == "." and is_further_initial(before, letter) and ends_sentence(before)
 }
 
 type Style = digits | lower_case | upper_case
@@ -87,7 +106,7 @@ fn Reader.is_at_break(self) -> Bool {
   match @wording.last_items(2) {
     [word, last] if last.text == "," => word.text is "and" | "or"
     [mark, last] if last.text is "and" | "or" => mark.text is ";" | ","
-    else => @is_at_sentence_start()
+    else => @wording.is_empty() or may_end_sentence(@wording)
   }
 }
 
@@ -167,6 +186,7 @@ fn Reader.bare_size(self, rest: [Token]) -> Size? {
   if not @is_at_break() { return none }
   [name, next, ..] = rest else return none
   if not name.is_spaced and @wording.last()?.text == "-" { return none }  // as in "ages 0-1."
+  if is_further_initial(@wording, name) { return none }
   if @is_in_outline(rest) { return 1 }
   opens_sentence = @follows is none | some(:heading) and @is_at_sentence_start()
   is_outline = name.shape is :number and name.text.has('.') and opens_sentence
@@ -213,9 +233,10 @@ fn Reader.heading(self, rest: [Token]) -> (Size, Int?)? {
 
 // A title often has no period, so a heading needn't follow one.
 fn Reader.could_precede_heading(self, is_in_sequence: Bool) -> Bool {
-  if @is_at_break() { return @wording.last()?.text is not some("and" | "or") }
-  last = @wording[@wording.size - 1]
-  if last.is_in(vocabulary.referring_words) or last.text == "." { return false }
+  last = @wording.last() else return true
+  if last.text == "." and @follows is none { return @is_at_sentence_start() }
+  if @is_at_break() { return last.text is not "and" | "or" }
+  if last.is_in(vocabulary.referring_words) { return false }
   is_in_sequence or last.shape is not :letters or last.is_capitalized()
 }
 
@@ -240,24 +261,13 @@ fn Reader.read_label(edit self, rest: [Token]) -> Size? {
   size
 }
 
-// The last letter of "U.S." or "p.m." is read as a label, but no item begins there.
-fn ends_initials(tokens: [Token]) -> Bool {
-  [first, dot, last] = tokens.last_items(3) else return false
-  dot.text == "."
-    and not last.is_spaced
-    and [first.text, last.text].all(it => it.size == 1 and it[0].is_letter())
-}
-
 pub data Unnumbered { wording: List<Token>, labels: List<Label> }
 
 pub fn without_numbering(tokens: [Token]) -> Unnumbered {
   var reader = Reader {}, labels = List<Label>(), at = 0
   while at < tokens.size {
     if reader.read_label(tokens[at..]) is some(size) and reader.follows is some(kind) {
-      if not ends_initials(tokens[..at + 1]) {
-        labels.push(Label(kind, tokens[at..at + size], reader.wording.size))
-      }
-
+      labels.push(Label(kind, tokens[at..at + size], reader.wording.size))
       at += size
     } else {
       reader.wording.push(tokens[at])

@@ -92,6 +92,9 @@ pub const citing_words = set_of("""
   dep't comm comm'n bd natl nat'l intl int'l mar apr jun jul sep
   """)
 
+// An initial may follow one of these, as in "Ph.D.".
+pub const degree_stems = set_of("ph ed ll sc psy pharm")
+
 pub const sentence_openers = set_of("The A An No Any Each Every All If In This For".lower_ascii())
 
 // The words by which a running header names its bill, its printing or its page.

@@ -59,7 +59,7 @@ fn key_of(found: [Token], at: Size) -> Text {
 
 fn is_full_stop(found: [Token], at: Size) -> Bool {
   is_in_initials = found.get(at + 1) is some(next) and next.shape is :letters and not next.is_spaced
-  not is_in_initials and numbering.ends_sentence(found[..at + 1])
+  not is_in_initials and numbering.may_end_sentence(found[..at + 1])
 }
 
 fn kind_of(found: [Token], at: Size) -> Kind {
