@@ -538,3 +538,9 @@ test "the last letter of initials is wording" {
   degree = "Each teacher must hold a B.A. degree from a college."
   expect history("[{degree}]", ["A {degree.replace("B.A.", "B.S.")}"]) == "altered 1"
 }
+
+test "scraps aren't gathered across a heading that follows an abbreviation" {
+  ending = each(" under 42 U.S.C. 201 et seq.", " in the U.S.", " under section 5, C.R.S.")
+  first = first_scrap.replace("prizes", "grants").replace(".", ending)
+  expect findings("[{grants}]", ["B SEC. 1. {first}\nSEC. 2. {last_scrap}"])[0] is none
+}
