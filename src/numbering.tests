@@ -104,3 +104,22 @@ test "an item may begin after two initials" {
   label = each("(b)", "(7)", "b)", "2.")
   reads_as("1. Dig in the U.S. {label} sell", "Dig in the U.S. sell")
 }
+
+test "the next section's heading is left out, whatever the last one ends in" (seed: u32) {
+  var rng = random.new(seed), numbered = "", plain = ""
+  endings = vocabulary.abbreviations.keys() + ["U.S", "p.m", "C.R.S", "Ph.D", "Inc", "fee"]
+  (heading, first) = (["SEC.", "Sec.", "SECTION", "Section", "§"][rng.below(5)], rng.below(500))
+  for number in first..first + 4 {
+    section = "Pay as in {endings[rng.below(endings.size)]}. "
+    numbered += "{heading} {number}. {["", "(a) ", "Subd. 1. "][rng.below(3)]}{section}"
+    plain += section
+  }
+
+  reads_as(numbered, plain)
+}
+
+test "after an abbreviation, another section is a cross-reference, unless that's \"et seq.\"" {
+  cited = each("9 U.S.C. § 2.", "Minn. Stat. Sec. 2.", "42 U.S.C. SEC. 1983.", "G.S. § 2.")
+  reads_as("SEC. 1. See {cited} The fee", "See {cited} The fee")
+  reads_as("See 5 et seq. {each("SEC. 7.", "TITLE II—")} The fee", "See 5 et seq. The fee")
+}
