@@ -91,6 +91,7 @@ type Reader {
   wording: List<Token> = [],
   follows: LabelKind? = none,
   next_heading: Int = 1,
+  next_by_word: Map<Text, Int> = Map(),  // for each word that has begun a heading, such as "SEC"
   next_bracketed: Int = 1,
   next_bare: Int = 1,
   last_outline: margins.Number? = none,  // the latest label like "2.1"
@@ -221,7 +222,7 @@ fn Reader.heading(self, rest: [Token]) -> (Size, Int?)? {
   }
 
   number = name.text.to_int()
-  if not @could_precede_heading(is_in_sequence: number == @next_heading) { return none }
+  if not @could_precede_heading(part, number) { return none }
   next = try rest.get(size)
   if next.text is "." | ":" | "—" | "-" { return (size + 1, number) }
 
@@ -232,19 +233,29 @@ fn Reader.heading(self, rest: [Token]) -> (Size, Int?)? {
 }
 
 // A title often has no period, so a heading needn't follow one.
-fn Reader.could_precede_heading(self, is_in_sequence: Bool) -> Bool {
+fn Reader.could_precede_heading(self, part: Token, number: Int?) -> Bool {
   last = @wording.last() else return true
-  if last.text == "." and @follows is none { return @is_at_sentence_start() }
+
+  // A section may end in an abbreviation, but "U.S.C. § 1983" doesn't begin one.
+  if last.text == "." and @follows is none and not @is_at_sentence_start() {
+    return @wording[@wording.size - 2].text.lower_ascii() == "seq"
+      or (@next_by_word.get(part.text) is some(next) and number == next)
+  }
+
   if @is_at_break() { return last.text is not "and" | "or" }
   if last.is_in(vocabulary.referring_words) { return false }
-  is_in_sequence or last.shape is not :letters or last.is_capitalized()
+  number == @next_heading or last.shape is not :letters or last.is_capitalized()
 }
 
 // Returns the number of tokens in the label that `rest` begins with, and notes that it was there.
 fn Reader.read_label(edit self, rest: [Token]) -> Size? {
   if @heading(rest) is some((size, number)) {
     @follows = :heading
-    if number is some(n) and n < Int.max_value() { @next_heading = n + 1 }
+    if number is some(n) and n < Int.max_value() {
+      @next_heading = n + 1
+      @next_by_word[rest[0].text] = n + 1
+    }
+
     return size
   }
 
