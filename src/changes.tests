@@ -91,6 +91,10 @@ test negated {
   "SEC. 1. Fees are * due. (a) Dig. (b) [Sell water]."                     => "kept"
 }
 
+test "an abbreviation doesn't hide a negation" {
+  expect negated("Firms may *, for the U.S. Army, [sell water].") == ">not"
+}
+
 test "a negation that's added counts even if another is taken out" {
   items = "(a) Dig. (b) [Sell water]."
   expect outcome(
