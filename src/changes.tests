@@ -1,5 +1,6 @@
 import random
 import ./marked { marked, stretch }
+import ./vocabulary
 
 // Returns "kept", or each change as "removed>added".
 fn outcome(earlier_source: Str, later_source: Str) -> Text {
@@ -93,6 +94,33 @@ test negated {
 
 test "an abbreviation doesn't hide a negation" {
   expect negated("Firms may *, for the U.S. Army, [sell water].") == ">not"
+}
+
+test "a negation counts across any name or citation, but not across a sentence's end" (seed: u32) {
+  var rng = random.new(seed)
+  short = vocabulary.abbreviations.keys()
+    + vocabulary.name_abbreviations.keys()
+    + vocabulary.citing_words.keys()
+  stem = short[rng.below(short.size)]
+  name = if stem == "no" or rng.chance(0.3) {
+    ["U.S.", "N.Y.", "Ph.D.", "Jo B.", "U.S.C."][rng.below(5)]
+  } else {
+    "{stem[..1].upper_ascii()}{stem[1..]}."
+  }
+
+  aside = "as in {name} {["Code", "70.05", "law"][rng.below(3)]}"
+  expect negated("Firms may *, {aside}, [sell water].") == ">not"
+  expect negated("Firms may [sell water], {aside}, if * wet.") == ">not"
+  expect negated("Firms may *, {aside}: [sell water]; or dig.") == ">not"
+  expect negated("Firms may *, {aside}: (a) Dig. (b) [Sell water].") == ">not"
+  expect negated("Firms may *: (a) dig; or (b) fill, {aside}, and [sell water].") == ">not"
+  expect negated("Dogs may * dig {aside} now. Firms may [sell water]. Dogs may * dig.") == "kept"
+}
+
+test "a whole sentence is its own, even if it or the one before ends in an abbreviation" {
+  name = each("Acme Inc.", "the U.S.", "Wash.")
+  expect negated("Dogs may * go to {name} [Firms may sell to {name}] Dogs may * dig.") == "kept"
+  expect negated("[Firms may sell to {name[..name.size - 1]}]. Dogs may * dig.") == "kept"
 }
 
 test "a negation that's added counts even if another is taken out" {
