@@ -1,6 +1,7 @@
 // Decides whether a passage's wording has changed, and lists the words that did.
 import diff { ItemChange }
 import ./edits
+import ./sentences
 import ./span { Span }
 import ./wording { Word }
 
@@ -36,8 +37,10 @@ pub fn excerpt(words: [Word], at: Span) -> Excerpt {
 fn own_clauses(words: [Word], at: Size) -> List<Word> {
   var found = List<Word>(), applies = true
   for word in reverse words[..at].last_items(reach) {
-    if word.kind is :full_stop { break }
-    if word.kind.ends_clause {
+    // A period just before the passage most likely ends a sentence, even after "Inc".
+    is_inner = word.position + 1 < at and sentences.goes_on_after(words, word.position)
+    if word.kind is :full_stop and not is_inner { break }
+    if word.kind.ends_clause and not is_inner {
       applies = word.kind is :list_opener and (applies or not words[word.position + 1].is_labelled)
     }
 
@@ -82,8 +85,8 @@ fn qualifiers_after(last: Word, later: [Word]) -> List<Word> {
 
   if last.kind.ends_clause { return [] }
   var found = List<Word>(), is_in_amount = last.is_quantity()
-  for word in later {
-    if word.kind.ends_clause { break }
+  for at, word in later {
+    if word.kind.ends_clause and (at == 0 or not sentences.goes_on_after(later, at)) { break }
     is_in_amount = is_in_amount and (word.is_quantity() or word.key is "-" | "/")
     if is_in_amount or word.kind is :negation { found.push(word) }
   }

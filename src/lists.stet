@@ -153,13 +153,12 @@ fn close_item(edit item: [Word], levels: [Level], depth: Size) {
   set_openers(edit item[size..], open)
 }
 
-// Sets each word's `is_labelled` and `opener`.
+// Sets each word's `opener`. Its `is_labelled` and `sentence` have to be set already.
 pub fn mark_items(edit words: [Word], labels: [Label]) {
   var levels = List<Level>(), start = 0
   for at, label in labels {
     end = label.position
     if end == words.size { break }
-    words[end].is_labelled = true
     readings = settled_readings(label, labels[at + 1..], words[start..end])
     Step { depth, starts_list } = step_for(levels, readings, words[start..end])
     if label.kind is not :heading and is_inline(words[start..end], words[end]) {

@@ -61,3 +61,10 @@ pub fn number(edit words: [Word], labels: [Label]) {
 
 // Whether a word and a later one are in one sentence, or in neighboring ones of the same section.
 pub fn are_near(first: Word, last: Word) -> Bool { last.sentence - first.sentence <= 1 }
+
+// Whether a word is a period in the middle of its sentence, and not one that ends a caption.
+pub fn goes_on_after(words: [Word], at: Size) -> Bool {
+  if words[at].kind is not :full_stop { return false }
+  next = words[at + 1..].first_items(2).first_where(it => it.key != ")") else return false
+  next.sentence == words[at].sentence and next.key is not "—" | "-"
+}

@@ -94,8 +94,12 @@ pub fn words_of(text: Str, has_line_numbers: Bool) -> List<Word> {
     }
   })
 
-  lists.mark_items(edit words, labels)
+  for label in labels {
+    if edit words.get(label.position) is some(word) { word.is_labelled = true }
+  }
+
   sentences.number(edit words, labels)
+  lists.mark_items(edit words, labels)
   words
 }
 
@@ -103,7 +107,7 @@ pub fn words_of(text: Str, has_line_numbers: Bool) -> List<Word> {
 pub fn is_abbreviating(words: [Word], at: Size) -> Bool {
   next = words.get(at + 1) else return false
   if words[at].kind is not :full_stop or next.is_labelled { return false }
-  not next.is_capitalized or (at > 0 and vocabulary.name_abbreviations.has(words[at - 1].key))
+  not next.is_capitalized or next.sentence == words[at].sentence
 }
 
 // The number of words in the first sentence, with its period.
