@@ -28,6 +28,15 @@ fn is_further_initial(tokens: [Token], letter: Token) -> Bool {
     and not letter.is_spaced
 }
 
+// Whether a figure is the end of what these tokens began, as in "16B.97", "3:1" and "Table A.5".
+fn is_last_part(tokens: [Token], figure: Token) -> Bool {
+  [.., first, mark] = tokens else return false
+  if figure.shape is not :number or figure.is_spaced or mark.is_spaced { return false }
+  before = tokens[..tokens.size - 2]
+  begins_label = before.is_empty() or ends_sentence(before) or before[before.size - 1].text == ":"
+  first.shape is :number or (mark.text == "." and first.is_upper_case() and not begins_label)
+}
+
 // A sentence often ends in two initials, as in "U.S.". More than two usually begin a citation.
 pub fn may_end_sentence(tokens: [Token]) -> Bool {
   if ends_sentence(tokens) { return true }
@@ -187,7 +196,7 @@ fn Reader.bare_size(self, rest: [Token]) -> Size? {
   if not @is_at_break() { return none }
   [name, next, ..] = rest else return none
   if not name.is_spaced and @wording.last()?.text == "-" { return none }  // as in "ages 0-1."
-  if is_further_initial(@wording, name) { return none }
+  if is_further_initial(@wording, name) or is_last_part(@wording, name) { return none }
   if @is_in_outline(rest) { return 1 }
   opens_sentence = @follows is none | some(:heading) and @is_at_sentence_start()
   is_outline = name.shape is :number and name.text.has('.') and opens_sentence

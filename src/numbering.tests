@@ -123,3 +123,9 @@ test "after an abbreviation, another section is a cross-reference, unless that's
   reads_as("SEC. 1. See {cited} The fee", "See {cited} The fee")
   reads_as("See 5 et seq. {each("SEC. 7.", "TITLE II—")} The fee", "See 5 et seq. The fee")
 }
+
+test "the last part of a citation or a ratio stays, even at the end of a sentence" {
+  text = "It is {each("Minn. Stat. 16B.97", "3:1", "Table A.5", "Annex IV.2")}. The fee"
+  reads_as(text, text)
+  reads_as("It is due. A.5. The fee", "It is due. A. The fee")
+}
