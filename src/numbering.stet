@@ -45,6 +45,16 @@ pub fn may_end_sentence(tokens: [Token]) -> Bool {
   stop.text == "." and is_further_initial(before, letter) and ends_sentence(before)
 }
 
+// Whether these tokens end in a period that a figure may follow, as in "Hwy. 61" and "Pub. L. 117".
+fn ends_in_short_name(tokens: [Token]) -> Bool {
+  [.., word, stop] = tokens else return false
+  if stop.text != "." or not word.is_capitalized() { return false }
+  before = tokens[..tokens.size - 2]
+  word.is_in(vocabulary.name_abbreviations)
+    or word.is_in(vocabulary.citing_words)
+    or (is_letter(word) and before.last()?.text == "." and not ends_sentence(before))
+}
+
 type Style = digits | lower_case | upper_case
 
 const roman_digits = ascii_set("ivxl")
@@ -208,6 +218,8 @@ fn Reader.bare_size(self, rest: [Token]) -> Size? {
 
   is_label = match try label_style(name.text) {
     :digits if @is_at_list_start() and @follows is none => name.text == "1"
+    :digits if @follows is none and ends_in_short_name(@wording) =>
+      name.text == "1" or name.text.to_int() == @next_bare
     :digits => opens_sentence or name.text == "1" or name.text.to_int() == @next_bare
     :lower_case => true
     :upper_case => name.text is "A" | "I" or @wording.last()?.text != ":"

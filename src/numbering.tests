@@ -129,3 +129,9 @@ test "the last part of a citation or a ratio stays, even at the end of a sentenc
   reads_as(text, text)
   reads_as("It is due. A.5. The fee", "It is due. A. The fee")
 }
+
+test "a figure after an abbreviation stays, unless it's the next label" {
+  text = "It is {each("Apr. 15", "Mar. 1", "para. 4", "Hwy. 61", "Pub. L. 117")}. The fee"
+  reads_as(text, text)
+  reads_as("6. Pay Acme Inc. 7. The fee", "Pay Acme Inc. The fee")
+}

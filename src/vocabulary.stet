@@ -71,8 +71,8 @@ pub const referring_words = set_of("""
 
 // The period after one of these doesn't end a sentence.
 pub const abbreviations = set_of("""
-  no nos sec secs art ch subd stat ann rev reg pub p pp seq approx max min jan feb aug sept oct nov
-  dec mr mrs ms dr v
+  no nos sec secs art ch subd stat ann rev reg pub p pp seq approx max min jan feb mar apr jun jul
+  aug sep sept oct nov dec mr mrs ms dr v vol para subsec subch subpt pt tit
   """)
 
 // The period after one of these may end a sentence, or be part of a name.
@@ -85,11 +85,11 @@ pub const citing_words = set_of("""
   ala ariz ark calif colo conn del ga haw ill ind kan ky la md me mass mich miss mo mont neb nev
   okla or ore pa tenn vt va wash wisc wyo
   const comp cons consol supp cum sess spec ex exec ord res regs rul proc prac crim evid cir ct app
-  dist sup jud cong rec rep doc vol para subsec subch subpt pt tit div amend op att'y
+  dist sup jud cong rec rep doc div amend op att'y
   agric bus com corr educ elec envtl fam fin gov't ins lab loc mun nat occ prob prof saf serv servs
   soc transp treas util veh welf
   jr sr hon sen pres lt col capt sgt blvd rd hwy rte bldg ste twp cnty univ hosp assn ass'n bros
-  dep't comm comm'n bd natl nat'l intl int'l mar apr jun jul sep
+  dep't comm comm'n bd natl nat'l intl int'l
   """)
 
 // An initial may follow one of these, as in "Ph.D.".
