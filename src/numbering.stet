@@ -110,7 +110,7 @@ type Reader {
   wording: List<Token> = [],
   follows: LabelKind? = none,
   next_heading: Int = 1,
-  next_by_word: Map<Text, Int> = Map(),  // for each word that has begun a heading, such as "SEC"
+  last_in_series: Map<Text, Int> = Map(),  // as in a Serial
   next_bracketed: Int = 1,
   next_bare: Int = 1,
   last_outline: margins.Number? = none,  // the latest label like "2.1"
@@ -243,7 +243,7 @@ fn Reader.heading(self, rest: [Token]) -> (Size, Int?)? {
   }
 
   number = name.text.to_int()
-  if not @could_precede_heading(part, number) { return none }
+  if not @could_precede_heading(rest[..size], number) { return none }
   next = try rest.get(size)
   if next.text is "." | ":" | "—" | "-" { return (size + 1, number) }
 
@@ -253,14 +253,29 @@ fn Reader.heading(self, rest: [Token]) -> (Size, Int?)? {
   if needs_no_mark and first_word.is_capitalized() { (size, number) } else { none }
 }
 
+// A heading's number, and all that's written before it: "Sec. 2.05" is 5 of the series "Sec.2.".
+data Serial { series: Text, number: Int }
+
+fn serial_of(heading: [Token]) -> Serial? {
+  all = heading.map(it => it.text).join("")
+  end = 1 + (try all.bytes.find_last_where(it => it.is_digit()))
+  start = 1 + (try all.bytes[..end].find_last_where(it => not it.is_digit()))
+  Serial { series: all[..start], number: try all[start..end].to_int() }
+}
+
+// Whether a heading is the next of those that are written like it.
+fn Reader.is_next_heading(self, heading: [Token]) -> Bool {
+  Serial { series, number } = serial_of(heading) else return false
+  @last_in_series.get(series) == number - 1
+}
+
 // A title often has no period, so a heading needn't follow one.
-fn Reader.could_precede_heading(self, part: Token, number: Int?) -> Bool {
+fn Reader.could_precede_heading(self, heading: [Token], number: Int?) -> Bool {
   last = @wording.last() else return true
 
   // A section may end in an abbreviation, but "U.S.C. § 1983" doesn't begin one.
   if last.text == "." and @follows is none and not @is_at_sentence_start() {
-    return @wording[@wording.size - 2].text.lower_ascii() == "seq"
-      or (@next_by_word.get(part.text) is some(next) and number == next)
+    return @wording[@wording.size - 2].text.lower_ascii() == "seq" or @is_next_heading(heading)
   }
 
   if @is_at_break() { return last.text is not "and" | "or" }
@@ -272,11 +287,8 @@ fn Reader.could_precede_heading(self, part: Token, number: Int?) -> Bool {
 fn Reader.read_label(edit self, rest: [Token]) -> Size? {
   if @heading(rest) is some((size, number)) {
     @follows = :heading
-    if number is some(n) and n < Int.max_value() {
-      @next_heading = n + 1
-      @next_by_word[rest[0].text] = n + 1
-    }
-
+    if number is some(n) and n < Int.max_value() { @next_heading = n + 1 }
+    if serial_of(rest[..size]) is some(serial) { @last_in_series[serial.series] = serial.number }
     return size
   }
 

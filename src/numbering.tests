@@ -135,3 +135,8 @@ test "a figure after an abbreviation stays, unless it's the next label" {
   reads_as(text, text)
   reads_as("6. Pay Acme Inc. 7. The fee", "Pay Acme Inc. The fee")
 }
+
+test "the next heading is found after an abbreviation, even if its number has parts" {
+  (first, next) = each(("Sec. 2.09.", "Sec. 2.10."), ("§ 3-7.", "§ 3-8."), ("Sec. 4A.", "Sec. 5."))
+  reads_as("{first} Dig in the U.S. {next} The fee", "Dig in the U.S. The fee")
+}
