@@ -109,6 +109,7 @@ fn Label.new(kind: LabelKind, written: [Token], position: Size) -> Label {
 type Reader {
   wording: List<Token> = [],
   follows: LabelKind? = none,
+  is_operative: Bool = false,  // whether the sentence or item so far says too much for a title
   next_heading: Int = 1,
   last_in_series: Map<Text, Int> = Map(),  // as in a Serial
   next_bracketed: Int = 1,
@@ -280,6 +281,14 @@ fn Reader.could_precede_heading(self, heading: [Token], number: Int?) -> Bool {
 
   if @is_at_break() { return last.text is not "and" | "or" }
   if last.is_in(vocabulary.referring_words) { return false }
+
+  // A provision may end in a name, such as "Medicare Part B" or "Chapter 5 Section 4".
+  is_in_name =
+    last.is_capitalized() or @wording.last_items(2).any(it => it.is_in(vocabulary.part_names))
+  if is_in_name and @is_operative and not heading[0].is_upper_case() {
+    return @is_next_heading(heading)
+  }
+
   number == @next_heading or last.shape is not :letters or last.is_capitalized()
 }
 
@@ -305,6 +314,13 @@ fn Reader.read_label(edit self, rest: [Token]) -> Size? {
   size
 }
 
+fn Reader.keep(edit self, take token: Token) {
+  @is_operative = (@is_operative and @follows is none) or vocabulary.operative_words.has(token.text)
+  @wording.push(token)
+  @follows = none
+  if ends_sentence(@wording) and not ends_in_short_name(@wording) { @is_operative = false }
+}
+
 pub data Unnumbered { wording: List<Token>, labels: List<Label> }
 
 pub fn without_numbering(tokens: [Token]) -> Unnumbered {
@@ -314,8 +330,7 @@ pub fn without_numbering(tokens: [Token]) -> Unnumbered {
       labels.push(Label(kind, tokens[at..at + size], reader.wording.size))
       at += size
     } else {
-      reader.wording.push(tokens[at])
-      reader.follows = none
+      reader.keep(tokens[at])
       at += 1
     }
   }

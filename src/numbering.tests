@@ -140,3 +140,14 @@ test "the next heading is found after an abbreviation, even if its number has pa
   (first, next) = each(("Sec. 2.09.", "Sec. 2.10."), ("§ 3-7.", "§ 3-8."), ("Sec. 4A.", "Sec. 5."))
   reads_as("{first} Dig in the U.S. {next} The fee", "Dig in the U.S. The fee")
 }
+
+test "a name at the end of a provision isn't a heading, unless it's the next one" {
+  name = each("Medicare Part B", "40 CFR Part 60", "42 USC § 1983", "Chapter 5 Section 4")
+  text = "It shall follow {name}. The fee"
+  reads_as(text, text)
+  reads_as("It shall pay. TITLE II—Fees Sec. 201. The fee", "It shall pay. Fees The fee")
+  reads_as(
+    "Sec. 6. It shall pay Acme {each("Sec. 7.", "SEC. 9.")} The fee",
+    "It shall pay Acme The fee",
+  )
+}

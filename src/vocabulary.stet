@@ -69,6 +69,9 @@ pub const referring_words = set_of("""
   , ( to of under in by see with and or from through code act law statutes amending repealing
   """)
 
+// A title has none of these, and nearly every provision has one.
+pub const operative_words = set_of("shall may must means")
+
 // The period after one of these doesn't end a sentence.
 pub const abbreviations = set_of("""
   no nos sec secs art ch subd stat ann rev reg pub p pp seq approx max min jan feb mar apr jun jul
