@@ -157,6 +157,10 @@ fn Reader.bracketed_size(self, rest: [Token]) -> Size? {
   style = label_style(rest[1].text)
   next = try rest.get(size)
   if next.text is "." | "," | ";" | ")" or @is_in_reference(rest[0], style) { return none }
+
+  // "described in (b) of this subsection"
+  is_cited = @wording.last()?.text is some("in" | "under") and @follows is none
+  if is_cited and next.text is "of" | "and" | "or" | "through" { return none }
   if style != some(:digits) { return size }
 
   number = rest[1].text.to_int()

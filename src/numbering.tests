@@ -68,6 +68,8 @@ test "a cross-reference stays" {
     "section 5 (a) of",
     "paragraphs (1), (2), and (3) of",
     "clauses (i) through (iv) of",
+    "described in (b) of this subsection",
+    "under (1) or (2) of this section",
     "Section 4 of the Act is repealed.",
     "as in Section 4. The",
     "Penal Code Section 4. The",
