@@ -37,12 +37,15 @@ fn is_last_part(tokens: [Token], figure: Token) -> Bool {
   first.shape is :number or (mark.text == "." and first.is_upper_case() and not begins_label)
 }
 
-// A sentence often ends in two initials, as in "U.S.". More than two usually begin a citation.
+// A sentence often ends in two initials, as in "U.S." or "p.m.". More than two usually begin a
+// citation.
 pub fn may_end_sentence(tokens: [Token]) -> Bool {
   if ends_sentence(tokens) { return true }
   [.., letter, stop] = tokens else return false
   before = tokens[..tokens.size - 2]
-  stop.text == "." and is_further_initial(before, letter) and ends_sentence(before)
+  stop.text == "."
+    and is_further_initial(before, letter)
+    and (ends_sentence(before) or before[before.size - 2].text == "p")
 }
 
 // Whether these tokens end in a period that a figure may follow, as in "Hwy. 61" and "Pub. L. 117".
@@ -127,6 +130,7 @@ fn Reader.is_at_break(self) -> Bool {
   match @wording.last_items(2) {
     [word, last] if last.text == "," => word.text is "and" | "or"
     [mark, last] if last.text is "and" | "or" => mark.text is ";" | ","
+    [word, last] if word.text == "seq" => last.text is "." | ";"
     else => @wording.is_empty() or may_end_sentence(@wording)
   }
 }

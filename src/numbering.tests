@@ -102,9 +102,9 @@ test "initials stay whole, whatever their letters and wherever they stand" (seed
   reads_as(text, text)
 }
 
-test "an item may begin after two initials" {
-  label = each("(b)", "(7)", "b)", "2.")
-  reads_as("1. Dig in the U.S. {label} sell", "Dig in the U.S. sell")
+test "an item may begin after two initials, or \"et seq.\"" {
+  (ending, label) = (each("the U.S.", "5:00 p.m.", "5 et seq."), each("(b)", "(7)", "b)", "2."))
+  reads_as("1. Dig in {ending} {label} sell", "Dig in {ending} sell")
 }
 
 test "the next section's heading is left out, whatever the last one ends in" (seed: u32) {
