@@ -63,10 +63,12 @@ fn is_inside_word(before: Char, c: Char, after: Char) -> Bool {
 }
 
 // Returns the one mark that `earlier` and `c` make together. A row of dots or a blank to fill in is
-// as long as its line has room for, so its length isn't part of the wording.
+// as long as its line has room for, so its length isn't part of the wording. An item that ends in
+// "U.S." gains a semicolon where another would trade its period for one.
 fn longer_mark(earlier: Str, c: Char, is_spaced: Bool) -> Text? {
   match (earlier, c) {
     ("." | "…", '.' | '…') => "…"
+    (".", ';') if not is_spaced => ";"
     ("_", '_') => "_"
     ("-" | "—", '-') if not is_spaced => "—"
     else => none

@@ -6,6 +6,8 @@ fn keys(text: Str, has_line_numbers: Bool = false) -> Text {
 
 expect keys("SEC. 2. FEES.\n“(a) The Fee is $1,000; and") == "fees . the fee is $ 1,000 . and"
 
+expect keys("(a) Dig in the U.S.; (b) Sell.") == keys("(a) Dig in the U.S. (b) Sell.")
+
 expect keys("5 mW") != keys("5 MW")
 
 expect keys("HB 12 Section 1. The fee") == "hb 12 the fee"
