@@ -11,7 +11,7 @@ fn ends_sentence(tokens: [Token]) -> Bool {
   match tokens.last_items(3) {
     [.., last] if last.text == ";" => true
     [.., last] if last.text != "." => false
-    [dot, letter, _] if dot.text == "." and letter.text.size == 1 and not letter.is_spaced => false
+    [dot, letter, _] if dot.text == "." and is_letter(letter) and not letter.is_spaced => false
     [.., word, _] => not word.is_in(vocabulary.abbreviations)
     else => true
   }
@@ -323,10 +323,12 @@ fn Reader.read_label(edit self, rest: [Token]) -> Size? {
 }
 
 fn Reader.keep(edit self, take token: Token) {
-  @is_operative = (@is_operative and @follows is none) or vocabulary.operative_words.has(token.text)
+  could_open = token.is_spaced and token.is_capitalized()
+  opens_sentence = could_open and ends_sentence(@wording) and not ends_in_short_name(@wording)
+  if opens_sentence or @follows is not none { @is_operative = false }
+  if vocabulary.operative_words.has(token.text) { @is_operative = true }
   @wording.push(token)
   @follows = none
-  if ends_sentence(@wording) and not ends_in_short_name(@wording) { @is_operative = false }
 }
 
 pub data Unnumbered { wording: List<Token>, labels: List<Label> }

@@ -130,6 +130,7 @@ test "the last part of a citation or a ratio stays, even at the end of a sentenc
   text = "It is {each("Minn. Stat. 16B.97", "3:1", "Table A.5", "Annex IV.2")}. The fee"
   reads_as(text, text)
   reads_as("It is due. A.5. The fee", "It is due. A. The fee")
+  reads_as("1. See Table A.5. 2. The fee", "See Table A.5. The fee")
 }
 
 test "a figure after an abbreviation stays, unless it's the next label" {
@@ -145,7 +146,7 @@ test "the next heading is found after an abbreviation, even if its number has pa
 
 test "a name at the end of a provision isn't a heading, unless it's the next one" {
   name = each("Medicare Part B", "40 CFR Part 60", "42 USC § 1983", "Chapter 5 Section 4")
-  text = "It shall follow {name}. The fee"
+  text = "It shall, {each("in the U.S.", "in St. Paul", "by Table A.5")}, follow {name}. The fee"
   reads_as(text, text)
   reads_as("It shall pay. TITLE II—Fees Sec. 201. The fee", "It shall pay. Fees The fee")
   reads_as(
