@@ -140,7 +140,18 @@ fn find_numbered(tokens: [Token], lines: [Line], style: Style) -> List<Numbered>
     if is_margin(run, numbered.last(), runs[at + 1..], has_breaks) { numbered.extend(run) }
   }
 
+  if lone_last_line(tokens, lines, numbered, style) is some(line) { numbered.push(line) }
   if style is :dotted and are_items(tokens, lines, numbered) { [] } else { numbered }
+}
+
+// The last page may have just one line, with no sequence to give its number away.
+fn lone_last_line(tokens: [Token], lines: [Line], numbered: [Numbered], style: Style) -> Numbered? {
+  [.., last] = lines[(try numbered.last()).at + 1..] else return none
+  between = lines[numbered[numbered.size - 1].at + 1..lines.size - 1].map(it => it.within(tokens))
+  number = try leading_number(last.within(tokens), style)
+  page = numbered.count(it => it.number.line == 1)
+  if number.line != 1 or not pages.is_page_turn(between, page) { return none }
+  Numbered { at: lines.size - 1, number, breaks: last.breaks }
 }
 
 // Whether "2.1", "2.2" and so on come after a colon, and each begins a sentence or an item.

@@ -52,3 +52,9 @@ test "a page's number isn't taken for the margin's next line" {
   expect body("1 x\n2 y\n{first}\n90 days\n{page}{second}\n1 b\n2 c")
     == "x y 90 days {"a ".repeat(12)}b c"
 }
+
+test "the last page may have a single line, but a table may end the text too" {
+  expect body("1 a\n2 b\n3 c\n{each("1", "2", "AB 12 — 2 —")}\n1 d") == "a b c d"
+  row = each("500", "Trucks")
+  expect body("1 a\n2 b\n3 c\n{row}\n1 axle") == "a b c {row} 1 axle"
+}

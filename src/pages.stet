@@ -118,3 +118,11 @@ pub fn find_furniture(lines: [[Token]], page: Int) -> List<Bool> {
 
   found
 }
+
+// Whether these lines can only be what comes between this page and the next.
+pub fn is_page_turn(lines: [[Token]], page: Int) -> Bool {
+  not lines.is_empty() and lines.all(line => match line {
+    [figure] if figure.text.to_int() is some(number) => page <= number <= page + 1
+    else => is_header(line, none)
+  })
+}
