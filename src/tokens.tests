@@ -36,3 +36,11 @@ test "tokens are in order, and each is a stretch of the text" (text: Text) {
     reached = token.span.end
   }
 }
+
+test "every letter and digit is in a token" (text: Text) {
+  found = join_hyphenated(scan(text))
+  for (at, c) in unicode.char_indices(text) {
+    if not unicode.is_letter(c) and not c.is_digit() { continue }
+    expect found.any(it => it.span.start <= at < it.span.end and it.text.chars.has(c))
+  }
+}

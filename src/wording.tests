@@ -1,4 +1,6 @@
 import random
+import ./drafts { Draft, margin_styles, page_turns }
+import ./marked { marked }
 
 fn keys(text: Str, has_line_numbers: Bool = false) -> Text {
   words_of(text, has_line_numbers).map(word => word.key).join(" ")
@@ -96,23 +98,6 @@ test "renumbering never changes the wording" (items: List<(u8, Numbering, u8)>) 
   expect keys(numbered) == keys(plain)
 }
 
-// How a legislature prints its bills. @ stands for the page's number, and # for the line's.
-const margin_styles = ["#", "@.#", "@-#", " line # "]
-
-const page_turns = [
-  "",
-  "\u{c}",
-  "@\n",
-  "- @ -\n\u{c}H.B. No. 12\n",
-  "- @ -\nS. B. 7\n",
-  "\u{c}HOUSE No. 12\n",
-  "@\n\u{c}HF12 FIRST ENGROSSMENT REVISOR H0012-1\n",
-  "Page @ of 9\n\n\u{c}\nWaste hauler permits\nAs Introduced\n",
-  "p. @ HB 1234\n\u{c}",
-  "AB 12 — @ —\n",
-  "\u{c}2027 Regular Session\n-@-\n",
-]
-
 const rows = [
   "Broker permit ..... 120",
   "Clean Water Act permit 120",
@@ -150,4 +135,34 @@ test "a printed bill has the wording of its lines and its tables, and no more" (
 
   expect margins.has_line_numbers(tokens.scan(printed))
   expect keys(printed, has_line_numbers: true) == keys(plain)
+}
+
+fn letters_and_digits(text: Str) -> Text {
+  text.bytes.filter(it => it.is_letter() or it.is_digit()).utf8_lossy().lower_ascii()
+}
+
+test "a drawn bill's wording has all of its provisions' letters and digits, and no others" (
+  seed: u32,
+) {
+  var rng = random.new(seed)
+  draft = Draft.drawn(edit rng)
+  text = marked(draft.printed(edit rng)).text
+  wording = keys(text, margins.has_line_numbers(tokens.scan(text)))
+  expect letters_and_digits(wording) == letters_and_digits(draft.plain())
+}
+
+// No label, margin or page number is written like one of these.
+const unmistakable = [
+  "not", "never", "(not)", "no", "$7", "7%", "$1,000", "2.5%", "fifty", "Unless",
+]
+
+test "a negation or a sum reaches the wording, whatever is around it" (
+  before: List<(u8, Gap)>,
+  after: List<(u8, Gap)>,
+  has_line_numbers: Bool,
+) {
+  (left, word) = (wrapped(before), each(unmistakable))
+  words = words_of("{left}{word} {wrapped(after)}", has_line_numbers)
+  at = positions_in(words, Span { start: left.size, end: left.size + word.size })
+  expect words[at.start..at.end].map(it => it.key).join("") == word.lower_ascii()
 }
