@@ -96,6 +96,13 @@ test "an abbreviation doesn't hide a negation" {
   expect negated("Firms may *, for the U.S. Army, [sell water].") == ">not"
 }
 
+test "the colon of a time or a ratio doesn't end a clause" {
+  aside = each("after 5:00", "at 3:1", "in 2027—2028")
+  expect negated("Firms may *, {aside}: (a) Dig. (b) [Sell water].") == ">not"
+  expect negated("Firms may [sell water] {aside} if * wet.") == ">not"
+  expect negated("Firms may: (a) * dig {aside}; or (b) [sell water].") == "kept"
+}
+
 test "a negation counts across any name or citation, but not across a sentence's end" (seed: u32) {
   var rng = random.new(seed)
   short = vocabulary.abbreviations.keys()

@@ -62,6 +62,15 @@ fn is_full_stop(found: [Token], at: Size) -> Bool {
   not is_in_initials and numbering.may_end_sentence(found[..at + 1])
 }
 
+// Whether a mark is inside an amount, as in "5:00" and "2027—2028".
+fn joins_figures(found: [Token], at: Size) -> Bool {
+  [before, mark, after] = found.slice(at - 1, at + 2) else return false
+  before.shape is :number
+    and after.shape is :number
+    and not mark.is_spaced
+    and mark.span.end == after.span.start
+}
+
 fn kind_of(found: [Token], at: Size) -> Kind {
   word = found[at].text.lower_ascii()
   if found[at].shape is :number or vocabulary.number_words.has(word) { return :amount }
@@ -71,7 +80,7 @@ fn kind_of(found: [Token], at: Size) -> Kind {
   if vocabulary.negations.has(word) { return :negation }
   match word {
     ";" => :semicolon
-    ":" | "—" => :list_opener
+    ":" | "—" if not joins_figures(found, at) => :list_opener
     "." if is_full_stop(found, at) => :full_stop
     else => if found[at].shape is :mark { :punctuation } else { :content }
   }
