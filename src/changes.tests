@@ -96,6 +96,12 @@ test "an abbreviation doesn't hide a negation" {
   expect negated("Firms may *, for the U.S. Army, [sell water].") == ">not"
 }
 
+test "a label after a citation ends its provision" {
+  (citation, label) = (each("5 et seq.", "section 5, C.R.S."), each("(b)", "SEC. 2."))
+  expect negated("SEC. 1. (a) Dogs may * dig under {citation} {label} [Firms may sell.]") == "kept"
+  expect negated("SEC. 1. (a) [Firms may sell under {citation}] {label} Dogs may * dig.") == "kept"
+}
+
 test "the colon of a time or a ratio doesn't end a clause" {
   aside = each("after 5:00", "at 3:1", "in 2027—2028")
   expect negated("Firms may *, {aside}: (a) Dig. (b) [Sell water].") == ">not"

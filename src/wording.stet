@@ -3,7 +3,7 @@ import fnv
 import unicode
 import ./lists
 import ./margins
-import ./numbering { Unnumbered }
+import ./numbering { Label, Unnumbered }
 import ./sentences
 import ./span { Span }
 import ./tokens { Token }
@@ -86,6 +86,14 @@ fn kind_of(found: [Token], at: Size) -> Kind {
   }
 }
 
+// Whether the label after an abbreviation shows that its period is a full stop too.
+fn ends_provision(abbreviation: [Word], label: Label) -> Bool {
+  [word, stop] = abbreviation else return false
+  stop.key == "."
+    and stop.kind is :punctuation
+    and (label.kind is :heading or word.key == "seq" or word.key.size == 1)
+}
+
 pub fn words_of(text: Str, has_line_numbers: Bool) -> List<Word> {
   var written = tokens.scan(text)
   if has_line_numbers { written = margins.without_line_numbers(written) }
@@ -105,6 +113,9 @@ pub fn words_of(text: Str, has_line_numbers: Bool) -> List<Word> {
 
   for label in labels {
     if edit words.get(label.position) is some(word) { word.is_labelled = true }
+    if label.position >= 2 and ends_provision(words[label.position - 2..label.position], label) {
+      words[label.position - 1].kind = :full_stop
+    }
   }
 
   sentences.number(edit words, labels)
