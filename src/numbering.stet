@@ -143,6 +143,10 @@ fn Reader.is_in_reference(self, open: Token, style: Style?) -> Bool {
     return true
   }
 
+  if @wording.last_items(2) is [part, dot] and dot.text == "." {
+    return part.text.lower_ascii() is "subd" | "subsec" | "para"
+  }
+
   if @wording.last_items(2) is [part, number] and number.shape is :number {
     return part.is_in(vocabulary.part_names)
   }

@@ -68,6 +68,7 @@ test "a cross-reference stays" {
     "section 5 (a) of",
     "paragraphs (1), (2), and (3) of",
     "clauses (i) through (iv) of",
+    "under subd. (b) or para. (2) hereof",
     "described in (b) of this subsection",
     "under (1) or (2) of this section",
     "Section 4 of the Act is repealed.",
