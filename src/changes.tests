@@ -84,6 +84,7 @@ test negated {
   "(h) Firms may *: (1) Dig. (2) Fill. (i) [Sell water]."                  => "kept"
   "Firms may: (1) dig, but *: (A) wells; or (B) pits; (2) [sell water]."   => "kept"
   "(h) Dig. (i) Firms may *: (i) Fill. (j) [Sell water]."                  => "kept"
+  "Do so: (i) Firms may *: (h) Dig. (i) Fill. (ii) [Sell water]."          => "kept"
   "(z) Firms may *: (1) Dig. (2) Fill. (aa) [Sell water]."                 => "kept"
   "Firms may *: (a) Dig. (b) Fill. SEC. 2. [Sell water]."                  => "kept"
   "Firms may *: (a) dig; or (b) fill. Farms may [sell water]."             => "kept"

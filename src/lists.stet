@@ -122,12 +122,15 @@ fn is_inline(item: [Word], next: Word) -> Bool {
   next.key == "of" or last.key is not "." | "," | "-" | "and" | "or"
 }
 
-// Unless it comes straight after a colon or a label, "(i)" is a numeral only if "(ii)" is next.
-fn settled_readings(label: Label, later: [Label], item: [Word]) -> List<Reading> {
+// Unless it comes straight after a colon or a label, "(i)" is a numeral only if "(ii)" is next,
+// and no open list is waiting for that.
+fn settled_readings(label: Label, later: [Label], item: [Word], levels: [Level]) -> List<Reading> {
   all = readings_of(label)
   if label.name is not "i" | "I" { return all }
+  numeral = all.filter(it => it.style.alphabet is :roman)
+  is_taken = depth_of(levels, numeral, (level, it) => level.readings.has(it)) is not none
   is_numeral = (label.position > 0 and item.last()?.kind is none | some(:list_opener))
-    or later.first()?.name == label.name.repeat(2)
+    or (later.first()?.name == label.name.repeat(2) and not is_taken)
 
   all.filter(it => (it.style.alphabet is :roman) == is_numeral)
 }
@@ -159,7 +162,7 @@ pub fn mark_items(edit words: [Word], labels: [Label]) {
   for at, label in labels {
     end = label.position
     if end == words.size { break }
-    readings = settled_readings(label, labels[at + 1..], words[start..end])
+    readings = settled_readings(label, labels[at + 1..], words[start..end], levels)
     Step { depth, starts_list } = step_for(levels, readings, words[start..end])
     if label.kind is not :heading and is_inline(words[start..end], words[end]) {
       is_in_sequence = not starts_list or readings.any(it => it.number == 1)
