@@ -40,14 +40,20 @@ fn merged(found: [Span], in_pieces: [Span]) -> List<Span> {
   found.filter(at => not in_pieces.any(it => it.overlaps(at))) + in_pieces
 }
 
+fn affirmed(words: [Word]) -> List<u64> {
+  words.filter_map(word => if word.kind is :negation { none } else { some(word.hash) })
+}
+
 // Returns the best copy of a passage in another bill, and a score that's higher for a closer one.
 pub fn find_copy(passage: [Word], bill: Document) -> (Span, Int)? {
   require not passage.is_empty()
 
   var found = bill.find(passage, in_another_bill, :absent)
   if not found.any(at => changes.has_same_keys(passage, bill.words[at.start..at.end])) {
-    found =
-      merged(found, bill.find_in_pieces(passage, in_another_bill, :absent, found, (_, _) => true))
+    // A twin may have lost its "not", and a chain could borrow one from the provision before it.
+    twins = found.filter(at => affirmed(bill.words[at.start..at.end]) == affirmed(passage))
+    in_pieces = bill.find_in_pieces(passage, in_another_bill, :absent, found, (_, _) => true)
+    found = merged(found, in_pieces.filter(at => not twins.any(it => it.overlaps(at))))
   }
 
   found

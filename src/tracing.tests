@@ -128,3 +128,9 @@ test "a copy has to be closer than a new version does" {
   expect find_copy(earlier.words, Document(loose.words)) is none
   expect find_copy(earlier.words, Document(close.words))?.0 == close.at
 }
+
+test "a copy that has lost its \"not\" doesn't borrow one from the provision before it" {
+  earlier = marked("[An inspector may not file a yearly report.]")
+  later = marked("An inspector may not seal containers. [An inspector may file a yearly report.]")
+  expect find_copy(earlier.words, Document(later.words))?.0 == later.at
+}
