@@ -110,8 +110,18 @@ pub fn Draft.drawn(edit rng: Rng) -> Draft {
     })
   }
 
+  // No provision stands inside another, even but for a "not", so a copy has one right place.
   var clauses = List<Text>()
-  while clauses.size < depths.size { clauses.push_unique(drawn_clause(edit rng)) }
+  while clauses.size < depths.size {
+    clause = drawn_clause(edit rng)
+    is_alike = clauses.any(it => {
+      (a, b) = (it.replace(" not", ""), clause.replace(" not", ""))
+      a.starts_with(b) or b.starts_with(a)
+    })
+
+    if not is_alike { clauses.push(clause) }
+  }
+
   provisions = List.filled_by(depths.size, at => {
     next = depths.get(at + 1) else 0
     mark = if next > depths[at] {
@@ -240,4 +250,37 @@ pub fn Draft.printed(self, edit rng: Rng) -> Text {
   lines = wrapped(@numbered(edit rng), edit rng)
   if lines.size >= 3 and rng.chance(0.5) { return on_numbered_pages(lines, edit rng) }
   lines.join(pick(edit rng, ["\n", "\r\n    ", "\n\n"]))
+}
+
+// The provisions whose negations bear on those that are followed: their own, and their openers.
+fn Draft.governing(self) -> List<Size> {
+  var all = List<Size>(), depth = @provisions[@followed.start].depth
+  for at in reverse 0..@followed.start {
+    if @provisions[at].depth >= depth { continue }
+    depth = @provisions[at].depth
+    all.push(at)
+  }
+
+  all + List.filled_by(@followed.size(), n => @followed.start + n)
+}
+
+// Changes one digit of what's followed, or adds or removes a "not" that governs it.
+pub fn Draft.amended(self, edit rng: Rng) -> Draft {
+  var later = copy self
+  edit own = later.provisions[@followed.start + rng.below(@followed.size())].words
+  digits = List.filled_by(own.size, at => at).filter(at => own[at].is_digit())
+  if rng.chance(0.6) and rng.choice(digits) is some(at) {
+    own = "{own[..at]}{1 + (Int(own[at] - '0') + rng.below(8)) % 9}{own[at + 1..]}"
+    return later
+  }
+
+  governing = @governing()
+  edit words = later.provisions[governing[rng.below(governing.size)]].words
+  words = if words.contains(" not ") {
+    words.replace(" not ", " ")
+  } else {
+    words.replace("shall", "shall not").replace("may", "may not").replace("must", "must not")
+  }
+
+  later
 }

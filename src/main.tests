@@ -1,5 +1,6 @@
 // These tests run the real server on a simulated network, disk and clock.
 import json
+import random
 import tasks
 import server/access_test { Customer }
 import server/request_search
@@ -7,6 +8,8 @@ import server/scenarios {
   Reply, TestClient, becomes_true, kill, start, anonymous, as_user, day, wait,
 }
 import server/two_worlds
+import ./drafts { Draft }
+import ./marked { marked, stretch }
 
 with scenarios
 
@@ -443,6 +446,34 @@ test "a running header isn't wording, and an unnumbered row beside it is" {
     ann = follower_of(first[2..], [first, second, third, fourth])
     expect reports(ann) == ["kept", "altered >Broker permit ..... 120", "altered 120>150"]
     expect quoted(read_feed(ann), "updates.0.after") == second[2..]
+  })
+}
+
+test "a feed keeps a drawn bill's passage through reprintings, and not through an amendment" (
+  seed: u32,
+) {
+  var rng = random.new(seed)
+  draft = Draft.drawn(edit rng)
+  printings = [draft, draft, draft, draft.amended(edit rng)].map(it => marked(it.printed(edit rng)))
+  with_server(() => {
+    (boss, ann) = (log_in("boss"), sign_up("ann"))
+    (house, senate) = (add_bill(boss, "HB 1"), add_bill(boss, "SB 2"))
+    for at, bill in [house, house, senate, house] {
+      _ = post_version(boss, bill, printings[at].text)
+    }
+
+    highlight = json.object()
+      .put("version", 1)
+      .put("start", printings[0].bytes.start)
+      .put("end", printings[0].bytes.end)
+    expect ann.post("/passages", highlight.finish()).status() == 201
+
+    expect reports(ann) is ["kept", "copied", amended] and amended.starts_with("altered ")
+    reply = read_feed(ann)
+    for at, it in printings[1..] {
+      expect quoted(reply, "updates.{at}.after") == stretch(it.text, it.bytes)
+      expect reply.int_at("updates.{at}.after.start") == it.bytes.start
+    }
   })
 }
 

@@ -1,46 +1,7 @@
 import random
-import ./margins
+import ./drafts { Draft }
+import ./histories { findings, history }
 import ./marked { marked, stretch }
-import ./tokens
-
-fn document_of(text: Str) -> Frozen<Document> {
-  Frozen.of(Document(wording.words_of(text, margins.has_line_numbers(tokens.scan(text)))))
-}
-
-// Follows the passage that's marked in a version of bill A through later versions, each of which
-// begins with its bill's letter. Returns what's found in each.
-fn findings(first: Str, versions: [Str]) -> List<Finding?> {
-  start = marked(first)
-  var passage = Passage("A", Sighting { version: 1, bytes: start.bytes }, 1)
-  var documents: List<Frozen<Document>> = [document_of(start.text)], all = List<Finding?>()
-  passage.advance("A", none)
-  for version in versions {
-    (bill, later) = (version[..1], document_of(version[2..]))
-    sources =
-      passage.sources(bill).map(it => Source { sighting: it, document: documents[it.version - 1] })
-    finding = passage.examine(bill, sources, later.value)
-    passage.advance(bill, finding?.outcome)
-    documents.push(later)
-    all.push(finding)
-  }
-
-  all
-}
-
-fn history(first: Str, versions: [Str]) -> Text {
-  findings(first, versions).map(it => it.map(describe) else "-").join(", ")
-}
-
-fn describe(finding: Finding) -> Text {
-  outcome = match finding.outcome {
-    :kept(_) => "kept"
-    :altered(_, changed) => "altered {changed.size}"
-    :copied(_, changed) => "copied {changed.size} from {finding.earlier.version}"
-    :dropped => "dropped"
-  }
-
-  if finding.is_restored { "back {outcome}" } else { outcome }
-}
 
 const rule = "Each hauler must pay the county clerk $500 for a permit."
 const raised = "Each hauler must pay the county clerk $750 for a permit."
@@ -91,6 +52,23 @@ test "an added negation or a new amount is never kept" (a: List<u8>, b: List<u8>
   (left, middle, right) = (prose(a), prose(b), prose(c))
   later = "A {left} hauler {each("never pays $5", "pays $6")} {middle} fee {right}"
   expect history("{left} [hauler pays $5 {middle} fee] {right}", [later]) != "kept"
+}
+
+test "a drawn bill keeps its passage, however it's renumbered, rewrapped and paged" (seed: u32) {
+  var rng = random.new(seed)
+  draft = Draft.drawn(edit rng)
+  (first, later) = (draft.printed(edit rng), marked(draft.printed(edit rng)))
+  (bill, expected) = each(("A", Outcome.kept(later.bytes)), ("B", Outcome.copied(later.bytes, [])))
+  expect findings(first, ["{bill} {later.text}"])[0]?.outcome == expected
+}
+
+test "one changed digit or negation in a drawn bill is shown, however it's printed" (seed: u32) {
+  var rng = random.new(seed)
+  draft = Draft.drawn(edit rng)
+  (first, later) = (draft.printed(edit rng), draft.amended(edit rng).printed(edit rng))
+  changed = changes_between(first, later, each("A", "B"))
+  expect changed is [change]
+    and (change is ">not" | "not>" or change.bytes.any(it => it.is_digit()))
 }
 
 // Expects the passage that's marked in `earlier` to be found where it's marked in `later`, a
