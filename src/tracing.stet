@@ -2,6 +2,7 @@
 import diff
 import ./changes
 import ./edits
+import ./scraps
 import ./search { Document, Presence }
 import ./span { Span }
 import ./wording { Kind, Word, outline_hash }
@@ -40,8 +41,19 @@ fn merged(found: [Span], in_pieces: [Span]) -> List<Span> {
   found.filter(at => not in_pieces.any(it => it.overlaps(at))) + in_pieces
 }
 
-fn affirmed(words: [Word]) -> List<u64> {
-  words.filter_map(word => if word.kind is :negation { none } else { some(word.hash) })
+// Whether a text has each of a passage's sentences and items unbroken, and in order.
+fn has_whole_provisions(passage: [Word], text: [Word]) -> Bool {
+  var rest = text
+  for Span { start, end } in scraps.provisions(passage) {
+    while not changes.has_same_keys(passage[start..end], rest.first_items(end - start)) {
+      if rest.is_empty() { return false }
+      rest = rest[1..]
+    }
+
+    rest = rest[end - start..]
+  }
+
+  true
 }
 
 // Returns the best copy of a passage in another bill, and a score that's higher for a closer one.
@@ -50,10 +62,13 @@ pub fn find_copy(passage: [Word], bill: Document) -> (Span, Int)? {
 
   var found = bill.find(passage, in_another_bill, :absent)
   if not found.any(at => changes.has_same_keys(passage, bill.words[at.start..at.end])) {
-    // A twin may have lost its "not", and a chain could borrow one from the provision before it.
-    twins = found.filter(at => affirmed(bill.words[at.start..at.end]) == affirmed(passage))
-    in_pieces = bill.find_in_pieces(passage, in_another_bill, :absent, found, (_, _) => true)
-    found = merged(found, in_pieces.filter(at => not twins.any(it => it.overlaps(at))))
+    // A twin has other amounts or negations, and a chain could borrow the old ones from a neighbor.
+    twins = found.filter(at => subject(bill.words[at.start..at.end]) == subject(passage))
+    chains = bill.find_in_pieces(passage, in_another_bill, :absent, found, (_, _) => true)
+    found = merged(found, chains.filter(at => {
+      not twins.any(it => it.overlaps(at))
+        or has_whole_provisions(passage, bill.words[at.start..at.end])
+    }))
   }
 
   found

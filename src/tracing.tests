@@ -134,3 +134,11 @@ test "a copy that has lost its \"not\" doesn't borrow one from the provision bef
   later = marked("An inspector may not seal containers. [An inspector may file a yearly report.]")
   expect find_copy(earlier.words, Document(later.words))?.0 == later.at
 }
+
+test "nor does one with a new amount borrow the old from the provision after it" {
+  earlier = marked("[Any dealer may keep a record of every load under Pub. L. 117.]")
+  later = marked(
+    "[Any dealer may keep a record of every load under Pub. L. 114.] Vans stop under Pub. L. 117."
+  )
+  expect find_copy(earlier.words, Document(later.words))?.0 == later.at
+}
