@@ -37,7 +37,7 @@
 - Inserting or cutting words in a passage doesn't end it early, within the limits in README.md. Its match runs from its first word that stands to its last, and all of that is followed, even past 2,000 words.
 - In a bill that never had a passage, or has dropped it, each of its sentences has to stand in one sentence, or in two neighboring ones of a section. Parts that can't be joined are each judged alone, by the shares above.
 - Between parallel clauses, one word is taken to have changed. If "Each hauler must file a yearly report with the clerk" becomes "Each hauler must file a yearly bond. Each hauler must file a monthly report with the clerk", then "yearly" became "monthly", and only that sentence is followed.
-- It has one place in each bill. A look-alike that was already in the bill never stands in for it.
+- It has one place in each bill. A look-alike that was already in the bill never stands in for it, and nor do scraps that were.
 - A drop is reported once. If the passage returns, it's kept or altered, with `is_restored`.
 - A copy is looked for by the original highlight and the latest wordings from up to 16 bills, including those that dropped it. Its changes are from whichever is closest.
 - A new follower is told about their own bill's later versions, and about copies in other bills' current texts.

@@ -447,6 +447,12 @@ test "a sentence that has enough of the passage is quoted without the scraps aro
   expect arrival(grants, "{scraps}{first_scrap}{gap}{real}{gap}{last_scrap}{gap}{scraps}") == real
 }
 
+test "the scraps that a bill already had don't stand in for a sentence that it drops" {
+  (first, last) = ("SEC. 1. {first_scrap.replace("prizes", "grants")}", "SEC. 3. {last_scrap}")
+  earlier = each("{first} SEC. 2. [{grants}] {last}", "{first} {last} SEC. 4. [{grants}]")
+  expect history(earlier, ["A {first} {last}"]) == "dropped"
+}
+
 test "one of several sentences isn't gathered from scraps either" {
   (scraps, long) = ("{first_scrap} Dogs bark. {last_scrap}", "{rule} {insured} {hearing}")
   expect arrival("{long} {grants}", "{long} {scraps}") == "{long} {first_scrap}"

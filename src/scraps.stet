@@ -26,9 +26,13 @@ pub fn provisions(passage: [Word]) -> List<Span> {
   split(passage, (before, word) => word.is_labelled or word.sentence != before.sentence)
 }
 
+fn sentences_in(words: [Word]) -> List<Span> {
+  split(words, (before, word) => word.sentence != before.sentence)
+}
+
 // Each sentence of a stretch, together with the next if that's its neighbor.
 fn windows(text: [Word], within: Span) -> List<Span> {
-  all = split(text[within.start..within.end], (before, word) => word.sentence != before.sentence)
+  all = sentences_in(text[within.start..within.end])
     .map(it => Span { start: within.start + it.start, end: within.start + it.end })
 
   List.filled_by(all.size, at => {
@@ -142,6 +146,22 @@ fn cuts_in(passage: [Word], text: [Word], percent: Int) -> List<Size> {
   last = verdicts.find_last_where(it => it.weight is not none) else first
   (verdicts[..first] + verdicts[last + 1..]).flat_map(it => it.cuts)
     + verdicts.flat_map(it => it.strays)
+}
+
+// Whether the match `to` of the passage `from` is gathered from scraps, and begins or ends in a
+// sentence that the earlier version had elsewhere.
+pub fn were_there(earlier: [Word], from: Span, later: [Word], to: Span, percent: Int) -> Bool {
+  (passage, found) = (earlier[from.start..from.end], later[to.start..to.end])
+  (first, last) = (found[0], found[found.size - 1])
+  if sentences.are_near(first, last) or changes.has_same_keys(passage, found) { return false }
+  others = sentences_in(earlier).filter(it => not it.overlaps(from))
+  has_old_edge = [first, last].any(edge => {
+    start = later.partition_point(it => it.sentence < edge.sentence)
+    end = later.partition_point(it => it.sentence <= edge.sentence)
+    others.any(it => changes.has_same_keys(earlier[it.start..it.end], later[start..end]))
+  })
+
+  has_old_edge and not cuts_in(passage, found, percent).is_empty()
 }
 
 // Replaces each match that's gathered from scraps with what `search` finds in its parts alone.

@@ -220,6 +220,16 @@ fn alike_outward(a: [Word], b: [Word], is_leftward: Bool) -> Int {
 pub fn find_successor(earlier: Document, at: Span, later: Document, presence: Presence) -> Span? {
   require at.start < at.end <= earlier.words.size
 
+  // A bill may split a sentence that it has. But if it drops one, its old scraps don't stand in.
+  to = try best_successor(earlier, at, later, presence)
+  if presence is :present and scraps.were_there(earlier.words, at, later.words, to, in_own_bill) {
+    return best_successor(earlier, at, later, :absent)
+  }
+
+  to
+}
+
+fn best_successor(earlier: Document, at: Span, later: Document, presence: Presence) -> Span? {
   words = earlier.words[at.start..at.end]
   found = later.find(words, in_own_bill, presence)
   likeliest = own_match(earlier, at, later, words, found, [])
