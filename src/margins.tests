@@ -58,3 +58,8 @@ test "the last page may have a single line, but a table may end the text too" {
   row = each("500", "Trucks")
   expect body("1 a\n2 b\n3 c\n{row}\n1 axle") == "a b c {row} 1 axle"
 }
+
+test "a \"no\" before a figure is a negation, unless it's written as a bill's number is" {
+  expect body("1 a\n2 b\n- 1 -\nNo 5 axle trucks\n1 c\n2 d") == "a b No 5 axle trucks c d"
+  expect body("1 a\n2 b\n- 1 -\n{each("No. 5", "BILL NO 5")}\n1 c\n2 d") == "a b c d"
+}

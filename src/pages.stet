@@ -37,10 +37,11 @@ fn is_word(chunk: Str) -> Bool {
   not is_figure(chunk) and letters_of(chunk) is not "" | "no" | "of"
 }
 
-// Whether the chunk `at` is the "No." of "No. 12".
+// Whether the chunk `at` is the "No." of "No. 12", or the "No" of "Bill No 12".
 fn is_numero(chunks: [Text], at: Int) -> Bool {
   chunk = chunks.get(at) else return false
   letters_of(chunk) == "no"
+    and (chunk.has('.') or (at > 0 and is_header_word(chunks[at - 1])))
     and chunks[at..].first_items(2).any(it => it.bytes.any(byte => byte.is_digit()))
 }
 
