@@ -448,9 +448,9 @@ test "a sentence that has enough of the passage is quoted without the scraps aro
 }
 
 test "the scraps that a bill already had don't stand in for a sentence that it drops" {
-  (first, last) = ("SEC. 1. {first_scrap.replace("prizes", "grants")}", "SEC. 3. {last_scrap}")
-  earlier = each("{first} SEC. 2. [{grants}] {last}", "{first} {last} SEC. 4. [{grants}]")
-  expect history(earlier, ["A {first} {last}"]) == "dropped"
+  first = "SEC. 1. {first_scrap.replace("prizes to dental schools", "grants")} {hearing}"
+  last = "SEC. 3. {last_scrap.replace("hospitals", "rural hospitals")}"
+  expect history("{first} SEC. 2. [{grants}] {last}", ["A {first} {last}"]) == "dropped"
 }
 
 test "one of several sentences isn't gathered from scraps either" {
