@@ -325,6 +325,12 @@ test "three of the first four words, inside an insertion, don't take their place
   expect changes_between("[{head} {tail}]", "[{head} {inserted} {tail}]") == [">{inserted}"]
 }
 
+test "nor do several stock phrases that each have three of those words" {
+  (head, tail) = ("File the county permit", "with every yearly report.")
+  inserted = "now. Vans file the county. Dogs bark. Buses file the county. Cows moo. Get a permit"
+  expect changes_between("[{head} {tail}]", "[{head} {inserted} {tail}]") == [">{inserted}"]
+}
+
 test "a sibling doesn't claim the passage because its words are in the insertion" {
   sibling = "Each hauler must pay the county clerk $500 for a permit to dump treated sewage sludge."
   inserted = sibling.replace("must", "of oil must")

@@ -276,6 +276,7 @@ fn extent(pieces: [Run], score: Int, text: [Totals]) -> Alignment? {
 }
 
 const max_chains = 8
+const max_retries = 3
 
 // `strays` is where the text has the pieces that were left out.
 data Chains { found: List<Alignment> = [], strays: List<Span> = [] }
@@ -309,17 +310,18 @@ pub fn join(
   stays_near: Bool,
   is_usable: fn(Run) -> Bool,
 ) -> List<Alignment> {
-  runs = shared_runs(passage, text, comparisons).filter(is_usable)
-  Chains { found, strays } = best_chains(passage, text, runs, stays_near)
-  if strays.is_empty() { return found }
+  var runs = shared_runs(passage, text, comparisons).filter(is_usable)
+  var chains = best_chains(passage, text, runs, stays_near)
 
   // A stray among the inserted words may have taken the place of a real piece beyond them.
-  best_chains(
-    passage,
-    text,
-    runs.filter(
+  for _ in 0..max_retries {
+    strays = chains.strays
+    if strays.is_empty() { break }
+    runs.retain(
       run => not strays.any(it => it.start <= run.in_text.start and run.in_text.end <= it.end)
-    ),
-    stays_near,
-  ).found
+    )
+    chains = best_chains(passage, text, runs, stays_near)
+  }
+
+  chains.found
 }
