@@ -53,7 +53,7 @@ All but /join, /login and /healthz need a bearer token. Offsets count bytes of U
 ## How amendments are read
 NOTES.md says exactly what counts as a change, and gives the other limits.
 
-**Insertions.** Up to 1,000 words may be inserted in a passage in one version or copy, if four of its words still stand on each side. They're shown as added, and followed from then on. Beyond that the passage is altered or dropped, and only its larger part is followed. The same goes for a far side that could be a coincidence: one with less than half of its clause left, or with no three words and marks in a row. If the insertion repeats the passage's first or last four words, the nearer ones may be taken for its edge. And where two parallel clauses could be read as one with an insertion, or as a change of one word beside a look-alike, the word is taken to have changed. Likewise, a copy that differs only in its amounts or negations isn't joined to a neighbor that has the old ones.
+**Insertions.** Up to 1,000 words may be inserted in a passage in one version or copy, if four of its words still stand on each side. They're shown as added, and followed from then on. Beyond that the passage is altered or dropped, and only its larger part is followed. The same goes for a far side that could be a coincidence: one with less than half of its clause left, or with no three words and marks in a row. If the insertion repeats the passage's first or last four words, the nearer ones may be taken for its edge. So may three of them, if the fourth is an amount, or if the text nearby has three that the insertion parted. And where two parallel clauses could be read as one with an insertion, or as a change of one word beside a look-alike, the word is taken to have changed. Likewise, a copy that differs only in its amounts or negations isn't joined to a neighbor that has the old ones.
 
 **Scraps.** Bills share many stock phrases, so there's one more limit in a bill that doesn't have the passage now, because it never had it or has dropped it. There, each sentence of the passage has to be found in one sentence, or split between two neighboring sentences of a section. It's never gathered across a whole other sentence or a section's heading, and parts that can't be joined are each judged alone. Anything may still come between the passage's own sentences and labelled items. The rule can be wrong both ways:
 - A real copy that's spread over three sentences, or has a whole sentence put into its middle, is missed or found only in part. That doesn't apply to one that has only been renumbered.

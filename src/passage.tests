@@ -102,6 +102,7 @@ test "up to 1,000 inserted words are added, and leave all of the passage followe
   words = drawn_words(edit rng, [7, 12, 40, 120][rng.below(4)]) + ["yearly."]
   (places, total) = (1 + rng.below(4), [4, 40, 400, 1_000][rng.below(4)])
   var amended = copy words
+  if total < 1_000 and rng.chance(0.2) { amended[3] += "{words[..4].join("")}also " }
   for _ in 0..places {
     amended[3 + rng.below(words.size - 7)] += drawn_words(edit rng, total / places).join("")
   }
@@ -123,10 +124,18 @@ test "up to 1,000 inserted words are added, and leave all of the passage followe
 
   // If the insertion repeats the passage's first four words, either place could be its start.
   now = marked(later)
-  keys = now.words[now.at.start..now.at.end].filter(it => not it.is_mark()).map(it => it.key)
-  if List.filled_by(keys.size - 4, at => keys[at + 1..].starts_with(keys[..4])).has(true) {
-    expect history(earlier, ["{bill} {now.text}"])
-      .starts_with(if bill == "A" { "altered" } else { "copied" })
+  spoken = now.words[now.at.start..now.at.end].filter(it => not it.is_mark())
+  keys = spoken.map(it => it.key)
+  starts = List
+    .filled_by(keys.size - 3, at => at)
+    .filter(at => keys[at..].starts_with(keys[..4]))
+    .map(at => spoken[at].span.start)
+  if starts.size > 1 {
+    outcome = findings(earlier, ["{bill} {now.text}"])[0]?.outcome else Outcome.dropped
+    expect outcome.bytes() is some(bytes) and starts.has(bytes.start) and bytes.end == now.bytes.end
+    expect outcome is :altered(_, all) | :copied(_, all)
+      and not all.is_empty()
+      and all.all(it => it.removed is none)
     return
   }
 
