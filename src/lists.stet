@@ -142,13 +142,25 @@ fn runs_on(item: [Word]) -> Bool {
     and wording.sentence_size(item) == item.size
 }
 
+// Whether each word is where it was, and has one of these lists' openers or none.
+spec fn are_marked(words: [Word], unmarked: [Word], levels: [Level]) -> Bool {
+  words.size == unmarked.size and every at, word in words {
+    word.position == unmarked[at].position
+      and (word.opener is none or any level in levels { level.opener == word.opener })
+  }
+}
+
 fn set_openers(edit words: [Word], levels: [Level]) {
+  claim are_marked(words, old words, levels)
+
   for edit word in words { word.opener = levels.last()?.opener }
 }
 
 // Sets the openers of an item after which only `depth` lists stay open. A list that's written as
 // one sentence ends with that sentence.
 fn close_item(edit item: [Word], levels: [Level], depth: Size) {
+  claim are_marked(item, old item, levels)
+
   var open = levels
   while open.size > depth and open[open.size - 1].is_run_on == true { open = open[..open.size - 1] }
   size = wording.sentence_size(item)
@@ -158,8 +170,16 @@ fn close_item(edit item: [Word], levels: [Level], depth: Size) {
 
 // Sets each word's `opener`. Its `is_labelled` and `sentence` have to be set already.
 pub fn mark_items(edit words: [Word], labels: [Label]) {
+  proved require wording.are_in_place(words)
+  claim wording.are_in_place(words)
+
   var levels = List<Level>(), start = 0
   for at, label in labels {
+    invariant wording.are_in_place(words)
+    invariant every level in levels {
+      if level.opener is some(opener) { opener < start }
+    }
+
     end = label.position
     if end == words.size { break }
     readings = settled_readings(label, labels[at + 1..], words[start..end], levels)

@@ -27,8 +27,11 @@ pub type Document {
   pairs: List<u16>,
   triples: List<u16>,
 }
+  claim wording.are_in_place(@words)
 
 pub fn Document.new(take words: List<Word>) -> Document {
+  proved require wording.are_in_place(words)
+
   Document {
     landmarks: Landmarks(words),
     pairs: run_hashes(words, 2),

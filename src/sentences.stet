@@ -47,6 +47,8 @@ fn begins_section(label: Label) -> Bool {
 
 // Sets each word's `sentence`. Its `is_labelled` has to be set already.
 pub fn number(edit words: [Word], labels: [Label]) {
+  claim if wording.are_in_place(old words) { wording.are_in_place(words) }
+
   sections = Set.of(labels.filter(begins_section).map(it => it.position))
   for at in 1..words.size {
     step = if words[at].is_labelled and sections.has(at) {

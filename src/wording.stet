@@ -94,7 +94,16 @@ fn ends_provision(abbreviation: [Word], label: Label) -> Bool {
     and (label.kind is :heading or word.key == "seq" or word.key.size == 1)
 }
 
+// Each word knows its own position, and a list is opened before its items.
+pub spec fn are_in_place(words: [Word]) -> Bool {
+  every at, word in words {
+    word.position == at and if word.opener is some(opener) { opener < at }
+  }
+}
+
 pub fn words_of(text: Str, has_line_numbers: Bool) -> List<Word> {
+  claim are_in_place(result)
+
   var written = tokens.scan(text)
   if has_line_numbers { written = margins.without_line_numbers(written) }
   Unnumbered { wording: found, labels } =
