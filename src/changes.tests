@@ -1,4 +1,5 @@
 import random
+import ./excerpts { excerpt }
 import ./marked { marked, stretch }
 import ./vocabulary
 

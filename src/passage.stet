@@ -1,7 +1,8 @@
 // A passage that a member follows: where it stands in each bill, and what a new version does to it.
 import server/store
-import ./changes { Change, Excerpt }
+import ./changes { Change }
 import ./continuations
+import ./excerpts { Excerpt }
 import ./search { Document, Presence }
 import ./span { Span }
 import ./tracing
@@ -79,11 +80,11 @@ fn Source.positions(self) -> Span { wording.positions_in(@document.words, @sight
 // A stored highlight may be of nothing but a running header.
 fn Source.has_wording(self) -> Bool { @positions().size() > 0 }
 
-fn Source.excerpt(self) -> Excerpt { changes.excerpt(@document.words, @positions()) }
+fn Source.excerpt(self) -> Excerpt { excerpts.excerpt(@document.words, @positions()) }
 
 // What the passage has become, given its match in a later text.
 fn Source.counterpart(self, later: Document, at: Span) -> Excerpt {
-  changes.excerpt(
+  excerpts.excerpt(
     later.words,
     continuations.extended(@document.words, @positions(), later.words, at),
   )
