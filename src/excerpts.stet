@@ -1,4 +1,5 @@
 // Gathers the words around a passage that bear on its meaning.
+import ./bearing
 import ./sentences
 import ./span { Span }
 import ./wording { Word }
@@ -11,89 +12,228 @@ pub data Excerpt { lead_in: List<Word>, before: List<Word>, words: List<Word>, a
 // How many words away those are looked for. The clause that opens a list may be any distance away.
 const reach = 300
 
+spec fn is_one_clause(words: [Word]) -> Bool {
+  every word in words { not word.kind.ends_clause }
+}
+
 pub fn excerpt(words: [Word], at: Span) -> Excerpt {
   require at.start < at.end <= words.size
+  proved require wording.are_in_place(words)
   claim result.words == words[at.start..at.end]
+  claim result.lead_in == bearing.lead_in(words, at)
+  claim result.before == bearing.before(words, at)
+  claim result.after == bearing.after(words, at)
 
-  nearby = words[..at.start].last_items(reach)
-  var lead_in = own_clauses(words, at.start)
-    + opening_clauses(words, at.start)
-    + opening_clauses(words, at.end - 1)
-  lead_in.retain(word => word.position < at.start)
-  lead_in.sort_by(word => word.position)
-  lead_in.dedup_by(word => word.position)
+  // A highlight that leaves out the "not" of its own clause, or of its list, doesn't escape it.
+  claim every i in max(at.start - 300, 0)..at.start {
+    if words[i].kind is :negation and is_one_clause(words[i..at.start]) {
+      result.before.has(words[i])
+    }
+  }
+
+  claim every i in at.end..min(at.end + 300, words.size) {
+    if words[i].kind is :negation and is_one_clause(words[at.end - 1..i]) {
+      result.after.has(words[i])
+    }
+  }
+
+  claim if words[at.start].opener is some(colon) {
+    every i in 0..colon {
+      if words[i].kind is :negation and is_one_clause(words[i..colon]) {
+        result.before.has(words[i])
+      }
+    }
+  }
+
+  lead_in = governing_words(words, at)
   Excerpt {
-    before: lead_in.filter(word => word.kind is :negation) + amount_before(nearby, words[at.start]),
+    before: lead_in.filter(word => word.kind is :negation) + amount_before(words, at),
     lead_in,
     words: words[at.start..at.end],
-    after: qualifiers_after(words[at.end - 1], words[at.end..].first_items(reach)),
+    after: qualifiers_after(words, at),
   }
+}
+
+fn governing_words(words: [Word], at: Span) -> List<Word> {
+  proved require at.start < at.end <= words.size and wording.are_in_place(words)
+  claim result == bearing.lead_in(words, at)
+
+  var positions = own_clauses(words, at.start)
+    + opening_clauses(words, at.start)
+    + opening_clauses(words, at.end - 1)
+  positions.retain(it => it < at.start)
+  positions.sort()
+  positions.dedup()
+  proof picks_out(words, positions, it => bearing.governs(words, it, at))
+  positions.map(it => words[it])
 }
 
 // The start of a word's own clause, and any clause of its sentence that opens a list with no
 // labels. The list's other items don't apply to it.
-fn own_clauses(words: [Word], at: Size) -> List<Word> {
-  var found = List<Word>(), applies = true
-  for word in reverse words[..at].last_items(reach) {
-    // A period just before the passage most likely ends a sentence, even after "Inc".
-    is_inner = word.position + 1 < at and sentences.goes_on_after(words, word.position)
-    if word.kind is :full_stop and not is_inner { break }
-    if word.kind.ends_clause and not is_inner {
-      applies = word.kind is :list_opener and (applies or not words[word.position + 1].is_labelled)
+fn own_clauses(words: [Word], at: Size) -> List<Size> {
+  proved require at < words.size
+  claim every i: Size {
+    result.has(i) == (i < at and bearing.is_in_own_clause(words, i, at))
+  }
+
+  var found = List<Size>(), applies = true
+  for i in reverse max(at - reach, 0)..at {
+    invariant every j: Size {
+      found.has(j) == (i <= j < at and bearing.is_in_own_clause(words, j, at))
     }
 
-    if applies { found.push(word) }
+    invariant applies == bearing.is_in_own_clause(words, i, at)
+    invariant every j in i..at {
+      if words[j].kind is :full_stop { j + 1 < at and bearing.is_mid_sentence(words, j) }
+    }
+
+    // A period just before the passage most likely ends a sentence, even after "Inc".
+    kind = words[i].kind
+    is_inner = i + 1 < at and sentences.goes_on_after(words, i)
+    if kind is :full_stop and not is_inner { break }
+    if kind.ends_clause and not is_inner {
+      applies = kind is :list_opener and (applies or not words[i + 1].is_labelled)
+    }
+
+    if applies { found.push(i) }
   }
 
   found
 }
 
 // The clauses that open each of the labelled lists that a word is in.
-fn opening_clauses(words: [Word], at: Size) -> List<Word> {
-  var found = List<Word>(), opener = words[at].opener, start = at
-  while opener is some(last) {
-    opener = words[last].opener
-    if last >= start { continue }
-    start = last
-    while start > 0
-        and (not words[start - 1].kind.ends_clause or wording.is_abbreviating(words, start - 1)) {
-      start -= 1
+fn opening_clauses(words: [Word], at: Size) -> List<Size> {
+  proved require at < words.size and wording.are_in_place(words)
+  claim every i: Size { result.has(i) == bearing.opens_list_of(words, i, at) }
+
+  var found = List<Size>(), item = at, start = at
+  while words[item].opener is some(last) {
+    invariant start <= at and item <= at
+    invariant every i: Size {
+      bearing.opens_list_of(words, i, at) == (found.has(i) or bearing.opens_list_of(words, i, item))
     }
 
-    found.extend(words[start..=last])
+    invariant if start < at {
+      start <= item and every i: Size {
+        if bearing.is_in_clause_to(words, i, item) { found.has(i) }
+      }
+    }
+
+    invariant if start < at { bearing.is_in_clause_to(words, start, item) } else { item == at }
+
+    item = last
+    if last >= start { continue }
+    start = clause_start(words, last)
+    found.extend(positions_from(start, last))
   }
 
   found
+}
+
+fn positions_from(first: Size, last: Size) -> List<Size> {
+  require first <= last
+  claim every i: Size { result.has(i) == (first <= i <= last) }
+
+  all = List.filled_by(last + 1 - first, i => Size(first + i))
+  prove every i in first..=last { all[i - first] == i }
+  all
+}
+
+fn clause_start(words: [Word], last: Size) -> Size {
+  proved require last < words.size
+  claim result <= last
+  claim every i: Size {
+    bearing.is_in_clause_to(words, i, last) == (result <= i <= last)
+  }
+
+  var start = last
+  while start > 0
+      and (not words[start - 1].kind.ends_clause or wording.is_abbreviating(words, start - 1)) {
+    start -= 1
+  }
+
+  start
 }
 
 // The rest of an amount that the passage begins in.
-fn amount_before(earlier: [Word], first: Word) -> List<Word> {
-  if not first.is_quantity() { return [] }
-  earlier[
-    earlier.find_last_where(it => not it.is_quantity() and it.key != "-").map(at => at + 1) else 0..
-  ]
+fn amount_before(words: [Word], at: Span) -> List<Word> {
+  proved require at.start < words.size and wording.are_in_place(words)
+  claim result == words.filter(word => bearing.leads_amount(words, word.position, at))
+
+  var start = at.start
+  while words[at.start].is_quantity()
+      and start > max(at.start - reach, 0)
+      and (words[start - 1].is_quantity() or words[start - 1].key == "-") {
+    start -= 1
+  }
+
+  proof picks_stretch(words, start, at.start, it => bearing.leads_amount(words, it, at))
+  words[start..at.start]
 }
 
 // The rest of an amount that the passage ends in, and the negations in the rest of its clause.
-fn qualifiers_after(last: Word, later: [Word]) -> List<Word> {
+fn qualifiers_after(words: [Word], at: Span) -> List<Word> {
+  proved require at.start < at.end <= words.size and wording.are_in_place(words)
+  claim result == bearing.after(words, at)
+
+  (last, later) = (words[at.end - 1], words[at.end..].first_items(reach))
+
   // In "Permits: 1." the figure is taken for numbering, so a passage can end just short of it.
   if last.kind is :list_opener {
-    return later[..later.find_where(it => not it.is_quantity()) else later.size]
+    size = later.find_where(it => not it.is_quantity()) else later.size
+    proof picks_stretch(words, at.end, at.end + size, it => bearing.qualifies(words, it, at))
+    return later[..size]
   }
 
   if last.kind.ends_clause { return [] }
-  var found = List<Word>(), is_in_amount = last.is_quantity()
-  for at, word in later {
-    if word.kind.ends_clause and (at == 0 or not sentences.goes_on_after(later, at)) { break }
+  var found = List<Size>(), is_in_amount = last.is_quantity()
+  for i in at.end..at.end + later.size {
+    invariant every j in 1..found.size { found[j - 1] < found[j] }
+    invariant every j in found { j < i and bearing.qualifies(words, j, at) }
+    invariant every j in 0..i {
+      if bearing.qualifies(words, j, at) { found.has(j) }
+    }
+
+    invariant every j in at.end..i {
+      if words[j].kind.ends_clause { j > at.end and bearing.is_mid_sentence(words, j) }
+    }
+
+    invariant is_in_amount
+      == (last.is_quantity() and every j in at.end..i {
+        words[j].kind is :amount | :unit or words[j].key is "-" | "/"
+      })
+
+    word = words[i]
+    if word.kind.ends_clause and (i == at.end or not sentences.goes_on_after(words, i)) { break }
     is_in_amount = is_in_amount and (word.is_quantity() or word.key is "-" | "/")
-    if is_in_amount or word.kind is :negation { found.push(word) }
+    if is_in_amount or word.kind is :negation { found.push(i) }
   }
 
-  found
+  proof picks_out(words, found, it => bearing.qualifies(words, it, at))
+  found.map(it => words[it])
 }
 
 pub spec fn Excerpt.uses(self, key: Str) -> Bool {
   (any word in @before { word.key == key })
     or (any word in @words { word.key == key })
     or (any word in @after { word.key == key })
+}
+
+// The two lemmas say when some of a text's words are just those that a test picks.
+proof fn picks_out(words: [Word], positions: [Size], is_wanted: fn(Int) -> Bool) {
+  require every i, word in words { word.position == i }
+  require every i in 1..positions.size { positions[i - 1] < positions[i] }
+  require every it in positions { it < words.size and is_wanted(it) }
+  require every i in 0..words.size {
+    if is_wanted(i) { positions.has(i) }
+  }
+
+  claim positions.map(it => words[it]) == words.filter(word => is_wanted(word.position))
+}
+
+proof fn picks_stretch(words: [Word], start: Int, end: Int, is_wanted: fn(Int) -> Bool) {
+  require 0 <= start <= end <= words.size
+  require every i, word in words { word.position == i }
+  require every i in 0..words.size { is_wanted(i) == (start <= i < end) }
+  claim words[start..end] == words.filter(word => is_wanted(word.position))
 }

@@ -2,6 +2,7 @@
 // in semicolons is one sentence.
 //
 // Nothing here may look at where lines break, or rewrapping a bill could change what's found in it.
+import ./bearing
 import ./numbering { Label }
 import ./vocabulary
 import ./wording { Word }
@@ -66,6 +67,9 @@ pub fn are_near(first: Word, last: Word) -> Bool { last.sentence - first.sentenc
 
 // Whether a word is a period in the middle of its sentence, and not one that ends a caption.
 pub fn goes_on_after(words: [Word], at: Size) -> Bool {
+  require at < words.size
+  claim result == bearing.is_mid_sentence(words, at)
+
   if words[at].kind is not :full_stop { return false }
   next = words[at + 1..].first_items(2).first_where(it => it.key != ")") else return false
   next.sentence == words[at].sentence and next.key is not "—" | "-"
