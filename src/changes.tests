@@ -151,6 +151,17 @@ test "a negation that's added counts even if another is taken out" {
   expect outcome("A firm may not: {items}", "A farm shall not ever: {items}") == "kept"
 }
 
+test "a negation has moved if the words around it have, whichever way the edits run" {
+  (one, other) = each(
+    ("Firms that are not licensed shall:", "Licensed firms must not:"),
+    ("A firm that is not exempt may", "A firm that is exempt shall not"),
+    ("A firm shall not knowingly", "A firm shall knowingly not"),
+  )
+
+  expect outcome("{one} [sell water].", "{other} [sell water].") is "not>|>not" | ">not|not>"
+  expect outcome("{other} [sell water].", "{one} [sell water].") is "not>|>not" | ">not|not>"
+}
+
 const few_words = ["not", "5", "days", "fee", ";"]
 
 fn sentence(choices: [u8]) -> Text { choices.map(choice => few_words[choice % 5]).join(" ") }
