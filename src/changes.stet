@@ -25,6 +25,39 @@ pub fn has_same_keys(a: [Word], b: [Word]) -> Bool {
   true
 }
 
+// Whether the changes account in turn for what's before the passage, in it and after it. If the
+// same words are before it, the first changes are negations that moved.
+pub spec fn explain(changes: [Change], earlier: Excerpt, later: Excerpt) -> Bool {
+  any start in 0..=changes.size {
+    any end in start..=changes.size {
+      (reads_alike(earlier.before, later.before)
+          or account_for(changes[..start], earlier.before, later.before))
+        and account_for(changes[start..end], earlier.words, later.words)
+        and account_for(changes[end..], earlier.after, later.after)
+    }
+  }
+}
+
+proof fn parts_explain(
+  before: [Change],
+  inside: [Change],
+  after: [Change],
+  earlier: Excerpt,
+  later: Excerpt,
+) {
+  require reads_alike(earlier.before, later.before)
+    or account_for(before, earlier.before, later.before)
+  require account_for(inside, earlier.words, later.words),
+    account_for(after, earlier.after, later.after)
+  claim explain(before + inside + after, earlier, later)
+
+  spec all = before + inside + after
+  spec end = before.size + inside.size
+  prove identical(all[..before.size], before)
+    and identical(all[before.size..end], inside)
+    and identical(all[end..], after)
+}
+
 pub fn compare(earlier: Excerpt, later: Excerpt) -> Comparison {
   // Where the words stand in their texts plays no part.
   claim (result is :kept)
@@ -41,6 +74,8 @@ pub fn compare(earlier: Excerpt, later: Excerpt) -> Comparison {
     every key: Text { earlier.uses(key) == later.uses(key) }
   }
 
+  claim if result is :altered(all) { not all.is_empty() and explain(all, earlier, later) }
+
   moved = moved_negations(earlier.lead_in, later.lead_in)
   has_same_qualifiers = has_same_keys(earlier.before, later.before)
   is_kept = has_same_qualifiers
@@ -49,11 +84,11 @@ pub fn compare(earlier: Excerpt, later: Excerpt) -> Comparison {
     and has_same_keys(earlier.after, later.after)
 
   if is_kept { return :kept }
-  :altered(
-    (if has_same_qualifiers { moved } else { changed_words(earlier.before, later.before) })
-      + changed_words(earlier.words, later.words)
-      + changed_words(earlier.after, later.after)
-  )
+  before = if has_same_qualifiers { moved } else { changed_words(earlier.before, later.before) }
+  inside = changed_words(earlier.words, later.words)
+  after = changed_words(earlier.after, later.after)
+  proof parts_explain(before, inside, after, earlier, later)
+  :altered(before + inside + after)
 }
 
 spec fn stands_once(words: [Word], at: Int) -> Bool {
@@ -168,37 +203,106 @@ fn steps_between(earlier: [Word], later: [Word]) -> List<ItemChange> {
   }
 
   edits.between(earlier[..own], later[..later.size - 1], word => word.key)
+    + [ItemChange.same(own, later.size - 1)]
 }
 
-// Words that changed next to each other make one change.
+// The positions of the words that a change takes out, and of those that it puts in their place.
+pub data Edit { removed: Span, added: Span }
+
+// Whether making these edits to the earlier wording gives the later one.
+pub spec fn turn_into(all: [Edit], earlier: [Word], later: [Word]) -> Bool {
+  Edit { removed, added } = all.last() else return reads_alike(earlier, later)
+  removed.end <= earlier.size
+    and added.end <= later.size
+    and (removed.start < removed.end or added.start < added.end)
+    and reads_alike(earlier[removed.end..], later[added.end..])
+    and turn_into(all[..all.size - 1], earlier[..removed.start], later[..added.start])
+}
+
+// Whether the bytes run from the first of the words `at` to the last, or are none for no words.
+pub spec fn covers(bytes: Span?, words: [Word], at: Span) -> Bool {
+  span = bytes else return at.start == at.end
+  at.start < at.end <= words.size
+    and span.start == words[at.start].span.start
+    and span.end == words[at.end - 1].span.end
+}
+
+pub spec fn quote(changes: [Change], all: [Edit], earlier: [Word], later: [Word]) -> Bool {
+  changes.size == all.size and every i, change in changes {
+    covers(change.removed, earlier, all[i].removed) and covers(change.added, later, all[i].added)
+  }
+}
+
+// Whether the changes quote edits that turn the earlier wording into the later one.
+pub spec fn account_for(changes: [Change], earlier: [Word], later: [Word]) -> Bool {
+  any all: List<Edit> {
+    turn_into(all, earlier, later) and quote(changes, all, earlier, later)
+  }
+}
+
 fn changed_words(earlier: [Word], later: [Word]) -> List<Change> {
-  var changes = List<Change>(), removed = List<Word>(), added = List<Word>()
-  for step in steps_between(earlier, later) {
-    match step {
-      :removed(at) => {
-        if not continues(removed, earlier[at]) { close(edit changes, edit removed, edit added) }
-        removed.push(earlier[at])
-      }
-      :added(at) => {
-        if not continues(added, later[at]) { close(edit changes, edit removed, edit added) }
-        added.push(later[at])
-      }
-      :same(_, _) => close(edit changes, edit removed, edit added)
-    }
+  claim account_for(result, earlier, later)
+  claim result.is_empty() == reads_alike(earlier, later)
+
+  if has_same_keys(earlier, later) {
+    prove turn_into(List<Edit>(), earlier, later) and quote([], List<Edit>(), earlier, later)
+    return []
   }
 
-  close(edit changes, edit removed, edit added)
+  all = edits_between(earlier, later)
+  changes = all.map(it => Change {
+    removed: wording.bytes_of(earlier[it.removed.start..it.removed.end]),
+    added: wording.bytes_of(later[it.added.start..it.added.end]),
+  })
+
+  prove quote(changes, all, earlier, later)
   changes
 }
 
-fn continues(run: [Word], word: Word) -> Bool {
-  last = run.last() else return true
-  last.position + 1 == word.position
+// The steps only propose which words stand, so a fault in them can't hide a change.
+fn edits_between(earlier: [Word], later: [Word]) -> List<Edit> {
+  claim turn_into(result, earlier, later)
+
+  var all = List<Edit>(), i = 0, j = 0
+  for step in steps_between(earlier, later) {
+    invariant 0 <= i <= earlier.size
+      and 0 <= j <= later.size
+      and turn_into(all, earlier[..i], later[..j])
+
+    :same(from, to) = step else continue
+    if from < i or to < j or earlier[from].key != later[to].key { continue }
+    add_edits(edit all, earlier[..from], i, later[..to], j)
+    (i, j) = (from + 1, to + 1)
+  }
+
+  add_edits(edit all, earlier, i, later, j)
+  all
 }
 
-fn close(edit changes: List<Change>, edit removed: List<Word>, edit added: List<Word>) {
-  if removed.is_empty() and added.is_empty() { return }
-  changes.push(Change { removed: wording.bytes_of(removed), added: wording.bytes_of(added) })
-  removed.clear()
-  added.clear()
+// Replaces the words from `from` on with those from `to` on. Words that are next to each other in
+// their text make one edit.
+fn add_edits(edit all: List<Edit>, earlier: [Word], from: Size, later: [Word], to: Size) {
+  proved require from <= earlier.size
+    and to <= later.size
+    and turn_into(all, earlier[..from], later[..to])
+  claim turn_into(all, earlier, later)
+
+  var i = from, j = to
+  while i < earlier.size or j < later.size {
+    invariant i <= earlier.size and j <= later.size and turn_into(all, earlier[..i], later[..j])
+
+    removed = run_from(earlier, i)
+    added = if removed.end < earlier.size { Span { start: j, end: j } } else { run_from(later, j) }
+    all.push(Edit { removed, added })
+    (i, j) = (removed.end, added.end)
+  }
+}
+
+fn run_from(words: [Word], start: Size) -> Span {
+  require start <= words.size
+  claim result.start == start and min(start + 1, words.size) <= result.end <= words.size
+
+  var end = min(start + 1, words.size)
+  while end < words.size and words[end].position == words[end - 1].position + 1 { end += 1 }
+  Span { start, end }
 }

@@ -171,6 +171,29 @@ test "an altered passage always has changed words to show" (a: List<u8>, b: List
   expect outcome("{x} [5 {y}] {z}", "{y} [5 {z}] {x}") != ""
 }
 
+// The keys of a passage's words, apart from those that a change quotes.
+fn unquoted(passage: Excerpt, quotes: [Span]) -> List<Text> {
+  (passage.before + passage.words + passage.after)
+    .filter(word => not quotes.any(it => it.overlaps(word.span)))
+    .map(word => word.key)
+}
+
+test "the words that no change quotes are the same in both texts" (
+  a: List<u8>,
+  b: List<u8>,
+  c: List<u8>,
+) {
+  (x, y, z) = (sentence(a), sentence(b), sentence(c))
+  [earlier, later] = ["{x} [5 {y}] {z}", "{y} [5 {z}] {x}"].map(source => {
+    it = marked(source)
+    excerpt(it.words, it.at)
+  }) else return
+
+  changed = if compare(earlier, later) is :altered(all) { all } else { [] }
+  expect unquoted(earlier, changed.filter_map(it => it.removed))
+    == unquoted(later, changed.filter_map(it => it.added))
+}
+
 const romans = "i ii iii iv v vi vii viii ix x".words().list()
 
 // The label of the item at `index`, in one of five styles.
