@@ -1,8 +1,9 @@
 // A passage that a member follows: where it stands in each bill, and what a new version does to it.
 import server/store
-import ./changes { Change }
+import ./changes { Change, Comparison }
 import ./continuations
 import ./excerpts { Excerpt }
+import ./rewording
 import ./search { Document, Presence }
 import ./span { Span }
 import ./tracing
@@ -51,6 +52,16 @@ pub fn Passage.new(bill: Str, highlight: Sighting, latest: VersionId) -> Passage
 pub fn Passage.is_due(self, version: VersionId, bill: Str, next: VersionId?) -> Bool {
   claim if version > @latest_when_followed >= @highlight.version { result }
 
+  // Nobody hears of their own bill's past, or of another's text that had already been replaced.
+  claim if version <= @latest_when_followed {
+    result
+      == if bill == @bill {
+        version > @highlight.version
+      } else {
+        next is none or next is some(id) and id > @latest_when_followed
+      }
+  }
+
   if bill == @bill { return version > @highlight.version }
   version > @latest_when_followed or not (next is some(id) and id <= @latest_when_followed)
 }
@@ -61,6 +72,12 @@ const max_sources = 16
 // are the highlight and the latest from other bills, even where it's been dropped. One that has
 // grown is also looked for by its highlight, in case what was inserted is taken out again.
 pub fn Passage.sources(self, bill: Str) -> List<Sighting> {
+  claim if @places.get(bill) is some(place) {
+    result.first() == place.last_seen
+  } else {
+    result.has(@highlight)
+  }
+
   if @places.get(bill) is some(place) {
     has_grown = 4 * place.last_seen.bytes.size() > 5 * @highlight.bytes.size()
     return if has_grown { [place.last_seen, @highlight] } else { [place.last_seen] }
@@ -94,11 +111,48 @@ fn bytes_of(found: Excerpt) -> Span {
   wording.bytes_of(found.words) else panic("an excerpt is never empty")
 }
 
+// Whether an outcome passes on a comparison. A copy that's unchanged has no changes.
+spec fn Outcome.tells(self, comparison: Comparison) -> Bool {
+  match (self, comparison) {
+    (:kept(_), :kept) => true
+    (:copied(_, told), :kept) => told.is_empty()
+    (:altered(_, told) | :copied(_, told), :altered(all)) => told == all
+    else => false
+  }
+}
+
+// Whether an outcome is that of comparing the source's wording with the very words that it quotes.
+spec fn Outcome.is_true_to(self, source: Source, later: Document) -> Bool {
+  any at: Span {
+    rewording.covers(@bytes(), later.words, at)
+      and at.start < at.end
+      and @tells(changes.compare(source.excerpt(), excerpts.excerpt(later.words, at)))
+  }
+}
+
 // Returns what a new version of `bill` does to the passage, or none if there's nothing to tell.
 // `sources` are those that the method above asked for.
 pub fn Passage.examine(self, bill: Str, sources: [Source], later: Document) -> Finding? {
   // A bill that has the passage is never passed over in silence.
   claim if @places.get(bill) is some(place) and not place.is_dropped { result is not none }
+
+  // Wherever the search says the passage went, the status and the changes are true of that place.
+  claim if result is some(finding) and finding.outcome is not :dropped {
+    any source in sources {
+      source.sighting == finding.earlier and finding.outcome.is_true_to(source, later)
+    }
+  }
+
+  // It's a copy just in a bill that never had it, and a drop is reported once.
+  claim if result is some(finding) {
+    match @places.get(bill) {
+      none => finding.outcome is :copied(_, _) and not finding.is_restored
+      some(place) => finding.outcome is not :copied(_, _)
+        and finding.earlier == sources[0].sighting
+        and finding.is_restored == place.is_dropped
+        and not (place.is_dropped and finding.outcome is :dropped)
+    }
+  }
 
   place = @places.get(bill) else return find_copy(sources, later)
   source = sources[0]
@@ -120,6 +174,10 @@ fn find_successor(sources: [Source], later: Document, presence: Presence) -> Spa
 }
 
 fn what_became_of(sources: [Source], later: Document, presence: Presence) -> Outcome {
+  require not sources.is_empty()
+  claim result is not :copied(_, _)
+  claim result is :dropped or result.is_true_to(sources[0], later)
+
   source = sources[0]
   at = find_successor(sources, later, presence) else return :dropped
   found = source.counterpart(later, at)
@@ -129,9 +187,19 @@ fn what_became_of(sources: [Source], later: Document, presence: Presence) -> Out
   }
 }
 
+spec fn is_copy(finding: Finding, sources: [Source], later: Document) -> Bool {
+  finding.outcome is :copied(_, _) and not finding.is_restored and any source in sources {
+    source.sighting == finding.earlier and finding.outcome.is_true_to(source, later)
+  }
+}
+
 fn find_copy(sources: [Source], later: Document) -> Finding? {
+  claim if result is some(finding) { is_copy(finding, sources, later) }
+
   var tried = List<Excerpt>(), copies = List<(Int, Finding)>()
   for source in sources {
+    invariant every (_, finding) in copies { is_copy(finding, sources, later) }
+
     if not source.has_wording() { continue }
     earlier = source.excerpt()
     if tried.any(it => changes.has_same_keys(it.words, earlier.words)) { continue }
