@@ -45,10 +45,31 @@ pub fn save(
   view(version, id, comment)
 }
 
+spec fn is_on(state: State, version: VersionId, id: Text, stretches: [Span]) -> Bool {
+  state.comments.row((version, id)) is some(comment) and any it in stretches {
+    max(it.start, comment.bytes.start) < min(it.end, comment.bytes.end)
+  }
+}
+
 // The comments that overlap any of these stretches of a version, in the order of the text.
 pub fn overlapping(state: State, version: VersionId, stretches: [Span]) -> List<CommentView> {
+  // Every comment that overlaps is shown, and no other.
+  claim every shown in result { is_on(state, version, shown.id, stretches) }
+  claim every id: Text {
+    if is_on(state, version, id, stretches) {
+      any shown in result { shown.id == id }
+    }
+  }
+
   var found = List<CommentView>()
   for row in state.comments.all().under(version) {
+    invariant every shown in found { is_on(state, version, shown.id, stretches) }
+    invariant every id: Text {
+      if is_on(state, version, id, stretches) and not _rest.rows_left().has((version, id)) {
+        any shown in found { shown.id == id }
+      }
+    }
+
     comment = row.value()
     if stretches.any(it => it.overlaps(comment.bytes)) {
       found.push(view(version, row.key().1, comment))

@@ -6,7 +6,9 @@ import ./access
 import ./changes { Change }
 import ./comments { CommentView }
 import ./paging { PageSize }
+import ./passage { VersionId }
 import ./quotes { Quote }
+import ./span { Span }
 import ./state { State, Update, database }
 
 pub fn add_routes(edit router: http.Router<Text>) { router.read("GET /feed", read_feed) }
@@ -35,7 +37,34 @@ data UpdateView {
 
 UpdateView is Json { writes_null = true }
 
+// Whether a quote is of these bytes of a version, or is absent where they are.
+spec fn is_of(quote: Quote?, version: VersionId, bytes: Span?) -> Bool {
+  span = bytes else return quote is none
+  quote is some(it) and it.version == version and it.start == span.start and it.end == span.end
+}
+
+spec fn UpdateView.lists(self, changed: [Change], earlier: VersionId) -> Bool {
+  @changes.size == changed.size and every i, change in changed {
+    is_of(@changes[i].removed, earlier, change.removed)
+      and is_of(@changes[i].added, @version, change.added)
+  }
+}
+
 fn view(state: State, number: Int, update: Update) -> UpdateView {
+  // The feed shows what was found, with every change, and quotes each side from its own version.
+  spec finding = update.finding
+  claim match finding.outcome {
+    :kept(_) => result.status is :kept and result.changes.is_empty()
+    :altered(_, all) => result.status is :altered and result.lists(all, finding.earlier.version)
+    :copied(_, all) => result.status is :copied and result.lists(all, finding.earlier.version)
+    :dropped => result.status is :dropped and result.changes.is_empty()
+  }
+
+  claim is_of(result.before, finding.earlier.version, finding.earlier.bytes)
+  claim is_of(result.after, update.version, finding.outcome.bytes())
+  claim result.number == number and result.passage == update.passage
+  claim result.version == update.version and result.is_restored == finding.is_restored
+
   (earlier, outcome) = (update.finding.earlier, update.finding.outcome)
   (status, changed): (Status, List<Change>) = match outcome {
     :kept(_) => (:kept, [])

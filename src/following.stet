@@ -116,7 +116,10 @@ fn unfollow(caller: SignedIn<Text>, request: Request, id: Str) -> Response {
   database.write(request, caller, (state, tx) => {
     if not state.passages.has((tx.user_id, id)) { fail error.not_found() }
     state.passages.remove((tx.user_id, id))
-    _ = state.updates.remove_range_by(it => it.about, :under((tx.user_id, id)))
+    for (_, number) in state.updates.all_by(it => it.about).under((tx.user_id, id)).keys() {
+      state.updates.remove((tx.user_id, number))
+    }
+
     http.empty(204)
   })
 }

@@ -21,6 +21,8 @@ pub type Outcome = kept(Span) | altered(Span, List<Change>) | copied(Span, List<
 
 // Where the passage is in the new version.
 pub fn Outcome.bytes(self) -> Span? {
+  claim (result is none) == (self is :dropped)
+
   match self {
     :kept(bytes) | :altered(bytes, _) | :copied(bytes, _) => bytes
     :dropped => none

@@ -41,6 +41,12 @@ pub fn Selection.locate(self, posted: Str) -> Span {
     posted.bytes[result.start..result.end] == words.bytes
   }
 
+  // Offsets that are given are the ones used, and any that fit the text are accepted.
+  claim if @start is some(from) and @end is some(to) {
+    (if succeeds { result.start == from and result.end == to })
+      and if @quote is none and from < to and posted.slice(from, to) is not none { succeeds }
+  }
+
   start = @start else only_start(posted, @quote else fail incomplete())
   end = @end else start + (@quote else fail incomplete()).size
   found = posted.slice(start, end) else fail bad_selection("those aren't offsets of this text")

@@ -117,7 +117,8 @@ pub State is saved_state.Stored {
       and versions.all_changes(before.versions, (_, _, _) => is_staff)
       and texts.all_changes(before.texts, (_, _, _) => is_staff)
       and comments.all_changes(before.comments, (_, _, _) => is_staff)
-    tx.guard_rule("only staff post", by_staff)
+    kept_by_staff = tx.keeps_rule("only staff post", by_staff)
+    proved require kept_by_staff
 
     // Quotes are stored as offsets into these texts.
     is_final = versions.all_old_rows(before.versions, _ => false)
@@ -140,7 +141,8 @@ pub State is saved_state.Stored {
       and updates.all_changes(before.updates, ((member, _), _, _) => member == tx.user_id)
       and updates.all_new_values(before.updates, row => row.owner, id => id == tx.user_id)
       and feeds.all_changes(before.feeds, (member, _, _) => member == tx.user_id)
-    tx.guard_rule("a member's rows are changed only for that member", only_own)
+    kept_only_own = tx.keeps_rule("a member's rows are changed only for that member", only_own)
+    proved require kept_only_own
 
     few_passages = passages.count_under(tx.user_id) <= max_passages
     tx.guard_rule(
