@@ -582,6 +582,104 @@ test "posts, follows and unfollows at the same time lose nothing" {
   })
 }
 
+type Reader = ann | bo
+type Chamber = house | senate | council
+type Wording = original | amended | absent
+type Action = post(Chamber, Wording) | follow(Reader, u8) | unfollow(Reader) | crash | pause
+type Actions = List<Action> where it.size <= 16
+
+// `version` was highlighted when `latest` was the last to have been posted.
+data Followed { id: Text, reader: Reader, version: Int, latest: Int }
+
+// What NOTES.md says a follower hears of these versions, as in "3 altered".
+fn Followed.expected(self, posted: [(Chamber, Wording)]) -> List<Text> {
+  (home, highlighted) = posted[@version - 1]
+  var news = List<Text>(), last_seen = Map.of_pairs([(home, (highlighted, false))])
+  for at, (bill, wording) in posted {
+    is_replaced = posted[..@latest][min(at + 1, @latest)..].any(it => it.0 == bill)
+    if (bill == home and at < @version) or (bill != home and is_replaced) { continue }
+    status = match (last_seen.get(bill), wording) {
+      (none | some((_, true)), :absent) => continue
+      (none, _) => "copied"
+      (_, :absent) => "dropped"
+      (some((was, _)), _) => if was == wording { "kept" } else { "altered" }
+    }
+
+    news.push("{at + 1} {status}")
+    was = last_seen.get(bill)?.0 else wording
+    last_seen[bill] = if wording is :absent { (was, true) } else { (wording, false) }
+  }
+
+  news
+}
+
+// All of a member's updates, by passage.
+fn news_for(member: TestClient) -> Map<Text, List<Text>> {
+  var news = Map<Text, List<Text>>(), page = read_feed(member)
+  loop {
+    size = page.int_at("updates.size")
+    for at in 0..size {
+      update = "{page.int_at("updates.{at}.version")} {page.text_at("updates.{at}.status")}"
+      news.get_or_insert(page.text_at("updates.{at}.passage"), []).push(update)
+    }
+
+    if page.json_at("has_more") == "false" { return news }
+    page = member.get("/feed?limit=200&after={page.int_at("updates.{size - 1}.number")}")
+  }
+}
+
+test "feeds agree with a plain model of posts, follows and crashes" (actions: Actions) {
+  set_time_limit(5m)
+  with_server(() => {
+    (boss, readers) = (log_in("boss"), [sign_up("ann"), sign_up("bo")])
+    (bills, texts) = (Chamber.all.map(it => add_bill(boss, it.name)), [rule, raised, "Cows moo."])
+    var posted = List<(Chamber, Wording)>(), model = List<Followed>()
+    opening: List<Action> = [:post(:house, :original), :follow(:ann, 0)]
+    for action in opening + actions {
+      match action {
+        :post(bill, wording) => {
+          expect post_version(boss, bills[Int(bill)], texts[Int(wording)]).status() == 201
+          posted.push((bill, wording))
+        }
+        :follow(reader, choice) => {
+          version = Int(choice) % posted.size + 1
+          if posted[version - 1].1 is :absent { continue }
+          reply = follow(readers[Int(reader)], version, texts[Int(posted[version - 1].1)])
+          model.push(Followed { id: reply.text_at("id"), reader, version, latest: posted.size })
+        }
+        :unfollow(reader) => if model.find_where(it => it.reader == reader) is some(at) {
+          expect readers[Int(reader)].delete("/passages/{model[at].id}").status() == 204
+          model.remove(at)
+        }
+        :crash => {
+          scenarios.power_loss()
+          start([])
+        }
+        :pause => wait(1m)
+      }
+    }
+
+    for reader in Reader.all {
+      own = model.filter(it => it.reader == reader).map(it => (it.id, it.expected(posted)))
+      expect news_for(readers[Int(reader)]) == Map.of_pairs(own.filter(it => not it.1.is_empty()))
+    }
+  })
+}
+
+test "a batch of checks that ends partway through a version loses and repeats nothing" {
+  set_time_limit(5m)
+  with_server(() => {
+    (boss, ann) = (log_in("boss"), sign_up("ann"))
+    bill = add_bill(boss, "HB 1")
+    for _ in 0..=200 { expect post_version(boss, bill, rule).status() == 201 }
+
+    // Passages that are followed at once are checked together, 1,000 updates at a time.
+    ids = tasks.map_index(7, _ => follow(ann, 1, rule).text_at("id"))
+    expected = List.filled_by(200, at => "{at + 2} kept")
+    expect news_for(ann) == Map.of(ids, id => (id, expected))
+  })
+}
+
 test "a member who leaves while being checked leaves nothing behind" {
   set_time_limit(5m)
   with_server(() => {
