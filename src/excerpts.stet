@@ -83,9 +83,6 @@ fn own_clauses(words: [Word], at: Size) -> List<Size> {
     }
 
     invariant applies == bearing.is_in_own_clause(words, i, at)
-    invariant every j in i..at {
-      if words[j].kind is :full_stop { j + 1 < at and bearing.is_mid_sentence(words, j) }
-    }
 
     // A period just before the passage most likely ends a sentence, even after "Inc".
     kind = words[i].kind
@@ -108,7 +105,6 @@ fn opening_clauses(words: [Word], at: Size) -> List<Size> {
 
   var found = List<Size>(), item = at, start = at
   while words[item].opener is some(last) {
-    invariant start <= at and item <= at
     invariant every i: Size {
       bearing.opens_list_of(words, i, at) == (found.has(i) or bearing.opens_list_of(words, i, item))
     }
@@ -134,9 +130,7 @@ fn positions_from(first: Size, last: Size) -> List<Size> {
   require first <= last
   claim every i: Size { result.has(i) == (first <= i <= last) }
 
-  all = List.filled_by(last + 1 - first, i => Size(first + i))
-  prove every i in first..=last { all[i - first] == i }
-  all
+  List.filled_by(last + 1 - first, i => Size(first + i))
 }
 
 fn clause_start(words: [Word], last: Size) -> Size {

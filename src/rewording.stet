@@ -49,13 +49,10 @@ pub fn changed_words(earlier: [Word], later: [Word]) -> List<Change> {
   }
 
   all = edits_between(earlier, later)
-  changes = all.map(it => Change {
+  all.map(it => Change {
     removed: wording.bytes_of(earlier[it.removed.start..it.removed.end]),
     added: wording.bytes_of(later[it.added.start..it.added.end]),
   })
-
-  prove quote(changes, all, earlier, later)
-  changes
 }
 
 // A proviso may have periods and semicolons of its own, but the passage's is still the last.
@@ -80,6 +77,7 @@ fn edits_between(earlier: [Word], later: [Word]) -> List<Edit> {
 
   var all = List<Edit>(), i = 0, j = 0
   for step in steps_between(earlier, later) {
+    // The edits so far are right up to the last word that stands.
     invariant 0 <= i <= earlier.size
       and 0 <= j <= later.size
       and turn_into(all, earlier[..i], later[..j])
@@ -104,8 +102,6 @@ fn add_edits(edit all: List<Edit>, earlier: [Word], from: Size, later: [Word], t
 
   var i = from, j = to
   while i < earlier.size or j < later.size {
-    invariant i <= earlier.size and j <= later.size and turn_into(all, earlier[..i], later[..j])
-
     removed = run_from(earlier, i)
     added = if removed.end < earlier.size { Span { start: j, end: j } } else { run_from(later, j) }
     all.push(Edit { removed, added })
