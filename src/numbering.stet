@@ -219,7 +219,8 @@ fn Reader.bare_size(self, rest: [Token]) -> Size? {
   if not @is_at_break() { return none }
   [name, next, ..] = rest else return none
   if not name.is_spaced and @wording.last()?.text == "-" { return none }  // as in "ages 0-1."
-  if is_further_initial(@wording, name) or is_last_part(@wording, name) { return none }
+  if is_further_initial(@wording, name) { return none }
+  if @follows is none and is_last_part(@wording, name) { return none }
   if @is_in_outline(rest) { return 1 }
   opens_sentence = @follows is none | some(:heading) and @is_at_sentence_start()
   is_outline = name.shape is :number and name.text.has('.') and opens_sentence

@@ -130,6 +130,7 @@ test "after an abbreviation, another section is a cross-reference, unless that's
 test "the last part of a citation or a ratio stays, even at the end of a sentence" {
   text = "It is {each("Minn. Stat. 16B.97", "3:1", "Table A.5", "Annex IV.2")}. The fee"
   reads_as(text, text)
+  reads_as("It is $500. (a)1. The fee", "It is $500. The fee")
   reads_as("It is due. A.5. The fee", "It is due. A. The fee")
   reads_as("1. See Table A.5. 2. The fee", "See Table A.5. The fee")
 }
