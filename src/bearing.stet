@@ -14,14 +14,21 @@ pub spec fn is_mid_sentence(words: [Word], at: Int) -> Bool {
     and word.key is not ")" | "—" | "-"
 }
 
+// No sentence begins with a comma or a small letter.
+pub spec fn is_run_on(words: [Word], at: Int) -> Bool {
+  words.get(at + 1) is some(next)
+    and (next.key == ","
+      or (not next.is_capitalized and next.kind is :content | :common | :negation))
+}
+
 // A word in the clause that the passage starts in, or in one that opens its unlabelled list. A
-// semicolon ends an item, and a period just before the passage always ends a sentence.
+// semicolon ends an item, and a period just before the passage most likely ends a sentence.
 pub spec fn is_in_own_clause(words: [Word], at: Int, start: Int) -> Bool {
   require 0 <= at <= start < words.size
 
   start - at <= 300 and every mark in at..start {
     match words[mark].kind {
-      :full_stop => mark + 1 < start and is_mid_sentence(words, mark)
+      :full_stop => is_mid_sentence(words, mark) and (mark + 1 < start or is_run_on(words, mark))
       :semicolon => any colon in at..mark {
         words[colon].kind is :list_opener and not words[colon + 1].is_labelled
       }
@@ -77,8 +84,10 @@ pub spec fn qualifies(words: [Word], at: Int, passage: Span) -> Bool {
     return every i in end..=at { words[i].kind is :amount | :unit }
   }
 
-  is_in_clause = not last.kind.ends_clause and every i in end..=at {
-    if words[i].kind.ends_clause { i > end and is_mid_sentence(words, i) }
+  is_in_clause = every i in end - 1..=at {
+    if words[i].kind.ends_clause {
+      is_mid_sentence(words, i) and (i > end or is_run_on(words, i))
+    }
   }
 
   is_in_amount = last.kind is :amount | :unit and every i in end..=at {

@@ -98,6 +98,13 @@ test "an abbreviation doesn't hide a negation" {
   expect negated("Firms may *, for the U.S. Army, [sell water].") == ">not"
 }
 
+test "an abbreviation at the passage's edge doesn't end a sentence that plainly goes on" {
+  name = each("5 p.m", "the U.S", "Acme Inc")
+  expect negated("Firms may * after {name}. [sell water].") == ">not"
+  expect negated("[Firms may sell to {name}.] if * wet.") == ">not"
+  expect negated("[Firms may sell to {name}]., if * wet.") == ">not"
+}
+
 test "a label after a citation ends its provision" {
   (citation, label) = (each("5 et seq.", "section 5, C.R.S."), each("(b)", "SEC. 2."))
   expect negated("SEC. 1. (a) Dogs may * dig under {citation} {label} [Firms may sell.]") == "kept"

@@ -68,6 +68,16 @@ fn governing_words(words: [Word], at: Span) -> List<Word> {
   positions.map(it => words[it])
 }
 
+// A period at the passage's edge most likely ends a sentence, even after "Inc", unless what's next
+// couldn't begin one.
+fn is_inner_period(words: [Word], at: Size, is_at_edge: Bool) -> Bool {
+  if not sentences.goes_on_after(words, at) { return false }
+  next = words[at + 1]
+  not is_at_edge
+    or next.key == ","
+    or not (next.is_capitalized or next.is_mark() or next.is_quantity())
+}
+
 // The start of a word's own clause, and any clause of its sentence that opens a list with no
 // labels. The list's other items don't apply to it.
 fn own_clauses(words: [Word], at: Size) -> List<Size> {
@@ -84,9 +94,8 @@ fn own_clauses(words: [Word], at: Size) -> List<Size> {
 
     invariant applies == bearing.is_in_own_clause(words, i, at)
 
-    // A period just before the passage most likely ends a sentence, even after "Inc".
     kind = words[i].kind
-    is_inner = i + 1 < at and sentences.goes_on_after(words, i)
+    is_inner = is_inner_period(words, i, is_at_edge: i + 1 == at)
     if kind is :full_stop and not is_inner { break }
     if kind.ends_clause and not is_inner {
       applies = kind is :list_opener and (applies or not words[i + 1].is_labelled)
@@ -179,7 +188,10 @@ fn qualifiers_after(words: [Word], at: Span) -> List<Word> {
     return later[..size]
   }
 
-  if last.kind.ends_clause { return [] }
+  if last.kind.ends_clause and not is_inner_period(words, at.end - 1, is_at_edge: true) {
+    return []
+  }
+
   var found = List<Size>(), is_in_amount = last.is_quantity()
   for i in at.end..at.end + later.size {
     invariant every j in 1..found.size { found[j - 1] < found[j] }
@@ -189,7 +201,9 @@ fn qualifiers_after(words: [Word], at: Span) -> List<Word> {
     }
 
     invariant every j in at.end..i {
-      if words[j].kind.ends_clause { j > at.end and bearing.is_mid_sentence(words, j) }
+      if words[j].kind.ends_clause {
+        bearing.is_mid_sentence(words, j) and (j > at.end or bearing.is_run_on(words, j))
+      }
     }
 
     invariant is_in_amount
@@ -198,7 +212,7 @@ fn qualifiers_after(words: [Word], at: Span) -> List<Word> {
       })
 
     word = words[i]
-    if word.kind.ends_clause and (i == at.end or not sentences.goes_on_after(words, i)) { break }
+    if word.kind.ends_clause and not is_inner_period(words, i, is_at_edge: i == at.end) { break }
     is_in_amount = is_in_amount and (word.is_quantity() or word.key is "-" | "/")
     if is_in_amount or word.kind is :negation { found.push(i) }
   }
