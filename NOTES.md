@@ -1,7 +1,7 @@
 # Notes
 
 ## Open questions
-- **Should one scrap restore a dropped passage?** Parts that can't be joined are judged by the usual shares, and in a passage's own bill that's half. So if "The commissioner of health shall award grants to rural hospitals for the purchase of ambulances" was dropped, a new "The commissioner of health shall award grants to dental schools that train hygienists" restores it as altered. Asking for a copy's 70% there would stop that, but would miss a passage that returns much amended.
+- **Should one scrap restore a dropped passage?** Parts that can't be joined are judged by the usual shares, and in a passage's own bill that's half. So if "The commissioner of health shall award grants to rural hospitals for the purchase of ambulances" was dropped, a new "The commissioner of health shall award grants to dental schools that train hygienists" restores it as altered. That scrap is then followed, so the real sentence can arrive unreported, against rule 8. Asking for a copy's 70% there would stop that, but would miss a passage that returns much amended.
 
 ## Rules that must always hold
 1. Renumbering or rewrapping my passage is never reported as a change.
@@ -17,12 +17,13 @@
 - Spacing, line breaks, capitals, quotation marks, hyphens inside words and the length of a row of dots aren't wording. A unit's capitals are, as in "5 mW".
 - Other punctuation is wording, but a semicolon and a period count as the same mark, since a list's items trade them when it's renumbered. So do the two together, as in "U.S.;".
 - If a passage ended its sentence or its labelled item, with or without the closing mark, then whatever now follows it after a semicolon or a colon is added to it, up to the end of that sentence or item, in a copy too. Another labelled item, after ";", "; and" or "; or", isn't, and nor is a labelled list that the colon opens. A passage that already stopped at a colon gains nothing. Inside a passage, "and" and "or" are wording.
+- A colon or a dash between figures, as in "5:00", doesn't end a clause. A figure that's joined to a citation, as in "16B.97" or "Table A.5", is wording.
 - An amount that's written another way, as "1000" for "1,000", is a change.
 - Numbering is headings such as "SEC. 4." and "TITLE II—", and labels such as "(b)", "(2)", "3.", "c)" and "•".
 - Letters that are joined by periods, as in "N.Y." or "Ph.D.", are wording, so renumbering "I.A." as "I.B." is reported. A lone letter after a period and a space is a label, even in "J. R. Smith".
 - After an abbreviation's period, a heading is numbering if it's the next of those written the same way, as "§ 3-8" is after "§ 3-7", or if it follows "et seq.". Any other is a cross-reference, as in "U.S.C. § 1983".
 - After a name, in a sentence that has "shall", "may", "must" or "means", a heading is numbering only if it's in capitals or is the next one. So "Medicare Part B." and "40 CFR Part 60." are wording there. In any other sentence they're taken for a heading after a title.
-- A changed cross-reference, as "subsection (c)" for "subsection (b)", is a change, even if a renumbering caused it. One with no such word is known only after "in" or "under", as in "in (b) of this section".
+- A changed cross-reference, as "subsection (c)" for "subsection (b)", is a change, even if a renumbering caused it. A bare "(b)" is known for one only after "in" or "under", as in "in (b) of this section".
 - A figure that could be numbering or an amount counts as an amount, so renumbering it is reported. That's so for a bare "4." after a title with no period.
 - But where an item could begin, a bracketed number of up to three digits is numbering, unless a unit or a closing mark follows it. So is a bare "4." that begins a sentence, and a "2.1" that's in sequence with another and comes before a capital.
 - After an abbreviation such as "Hwy." or "Pub. L.", a bare "4." is numbering only if it's "1." or the next in its list. After a month's or a part's, as in "Apr. 1.", it never is.

@@ -69,20 +69,25 @@ NOTES.md says exactly what counts as a change, and gives the other limits.
 **Printed bills.** A margin may read "14", "2.14", "2-14" or "line 14". Numbers on only every fifth line are read as wording. In a text with line numbers, the page number and running header between two pages aren't wording, though quotes include them. An unnumbered line there is a header if it's the first after the page number or a form feed, or if it names the bill, its printing or the page, by a word in src/vocabulary.stet such as "H.B.", "Session" or "Page". Before the page's end it may have no other words. But a line is always wording if it has a row of dots, a currency or percent sign, a negation, or a figure that isn't beside one of those words or after "No.". So a header such as "LCO 1234" is a false alarm when it moves. The other way, a row with no figure that takes a header's place is ignored, and so is a lone figure that takes a page number's.
 
 ## What's proved, and what isn't
-Proved, given that the store and sign-in libraries work:
-- Comparing two wordings says "kept" exactly when their words are the same, in the passage and in the amounts and negations beside it, and none of those negations was found to have moved. So no word that was added or removed, such as a figure or a "not", can get past it. Splitting a text into those words, finding the stretch to compare and the clauses that open its lists, and noticing that a negation moved, are only tested.
-- A quote's text is exactly the posted text between its offsets, and no route changes or removes a posted version.
-- Recording a match in a bill makes that the passage's place there, and leaves its places in other bills as they were. Checking a passage against a bill that has it always gives something to report.
-- A stored passage or update can only be opened for its own member: as the signed-in caller, in a change made for them, or in the job that checks their passages.
+Proved, given that the store and sign-in libraries work. The first four start from a text's words, once each has been given its kind, its sentence and its list. That reading is only tested.
+- **What counts with a passage.** The negations and parts of amounts that are gathered on each side of it are exactly those that NOTES.md gives and src/bearing.stet spells out: in its own clause, within 300 words, and in the clauses that open its lists, at any depth or distance.
+- **What "kept" means.** Two wordings are kept only if their words are the same, in the passage and in those negations and amounts. So no word that was added or removed, such as a figure or a "not", can get past. Nor are they kept if a telling word, which each has once before the passage, has crossed to the other side of a negation. If the governing clauses have the same words too, they are kept, wherever they stand. That any other move of a negation is noticed is only tested.
+- **The changed words.** An altered wording has at least one change, and making the changes to the earlier words gives the later ones. That they're the fewest or the most natural is only tested.
+- **The status.** Wherever the search says a passage went, the status and the changes are those of comparing the earlier wording with the words from the quote's first to its last. It's a copy only in a bill that never had it, a dropped passage isn't dropped again, and checking a bill that has it always gives something to report. Finding that place, and deciding that there's none, are only tested, and so is finding the earlier wording from its stored offsets.
+- **The feed.** An update shows the status and every change that was stored, and quotes each side from its own version. Looking up the comments on some stretches of a version finds all that overlap, and no others. Storing what was found, choosing those stretches and paging the feed are only tested.
+- **Quotes.** A quote's text is exactly the posted text between its offsets, and no route changes or removes a posted version.
+- **Several bills.** Recording a match in a bill makes that the passage's place there, and leaves its places in other bills as they were. That place is the first wording that's looked for in the bill's next version.
+- **Who may do what.** No route or job changes a bill, a version or a comment without a staff role, or changes a member's rows except for that member. A stored passage or update can only be opened for its own member: as the signed-in caller, in a change made for them, or in the job that checks their passages.
 
-Checked on every write: only staff post, a member's rows change only for that member, and no passage has two updates for one version.
+Checked on every write: no passage has two updates for one version, and the limits on comments and passages.
 
 Only tested:
-- That renumbering, rewrapping, line numbers and running headers leave the wording the same, and that amounts aren't taken for numbering. These go by English drafting conventions, and NOTES.md and the section above give the cases that they can't tell apart.
-- Where a passage went, including across insertions, past a semicolon or a colon and among look-alike provisions, and which words and comments are shown.
-- Where a sentence ends, and that one isn't gathered from scraps.
-- That each version is reported once and in order, through crashes, disk faults and races.
+- That renumbering, rewrapping, line numbers and running headers leave the wording the same, and that no other word is taken for them. Bills full of citations, dates and names are drawn, printed in many ways and amended, and the member's update is checked. These go by English drafting conventions, and NOTES.md and the section above give the cases that they can't tell apart.
+- Where a passage went, including across insertions, past a semicolon or a colon and among look-alike provisions.
+- Where a sentence ends, and that one isn't gathered from scraps, also in bills that are drawn from real stock phrases.
+- That each version is reported once and in order, against a plain model and through crashes, disk faults and races.
+- That no count or refusal tells one member what another follows.
 - The largest bill, passage and insertion, on the built server, by test/largest.stet.
 
 ## The code
-A text becomes words in src/tokens, margins, pages, numbering, lists, sentences and wording. src/alignment, pieces, scraps, search, landmarks, tracing and continuations find where a passage went, src/changes and edits compare it, and src/passage keeps its place in each bill. src/checking runs that for each member. The other modules are the routes and the stored data.
+A text becomes words in src/tokens, margins, pages, numbering, lists, sentences and wording. src/alignment, pieces, scraps, search, landmarks, tracing and continuations find where a passage went. src/excerpts gathers the words that bear on it, src/changes, negations, rewording and edits compare it, and src/passage keeps its place in each bill. src/checking runs that for each member. The other modules are the routes and the stored data.
