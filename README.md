@@ -71,8 +71,8 @@ NOTES.md says exactly what counts as a change, and gives the other limits.
 ## What's proved, and what isn't
 Proved, given that the store and sign-in libraries work. The first four start from a text's words, once each has been given its kind, its sentence and its list. That reading is only tested.
 - **What counts with a passage.** The negations and parts of amounts that are gathered on each side of it are exactly those that NOTES.md gives and src/bearing.stet spells out: in its own clause, within 300 words, and in the clauses that open its lists, at any depth or distance.
-- **What "kept" means.** Two wordings are kept only if their words are the same, in the passage and in those negations and amounts. So no word that was added or removed, such as a figure or a "not", can get past. Nor are they kept if a telling word, which each has once before the passage, has crossed to the other side of a negation. If the governing clauses have the same words too, they are kept, wherever they stand. That any other move of a negation is noticed is only tested.
-- **The changed words.** An altered wording has at least one change, and making the changes to the earlier words gives the later ones. That they're the fewest or the most natural is only tested.
+- **What "kept" means.** Two wordings are kept only if their words are the same, in the passage and in those negations and amounts. So no word that was added or removed, such as a figure or a "not", can get past. Nor are they kept if a telling word, which each has once before the passage, has crossed to the other side of a negation. If all of those words are the same, and so are the clauses that govern the passage, it is kept, wherever it stands. That any other move of a negation is noticed is only tested.
+- **The changed words.** An altered wording has at least one change, and making the changes to the earlier words gives the later ones. That they're the fewest or the most natural is only tested, as is which words are shown for a negation that moved.
 - **The status.** Wherever the search says a passage went, the status and the changes are those of comparing the earlier wording with the words from the quote's first to its last. It's a copy only in a bill that never had it, a dropped passage isn't dropped again, and checking a bill that has it always gives something to report. Finding that place, and deciding that there's none, are only tested, and so is finding the earlier wording from its stored offsets.
 - **The feed.** An update shows the status and every change that was stored, and quotes each side from its own version. Looking up the comments on some stretches of a version finds all that overlap, and no others. Storing what was found, choosing those stretches and paging the feed are only tested.
 - **Quotes.** A quote's text is exactly the posted text between its offsets, and no route changes or removes a posted version.

@@ -22,6 +22,7 @@ pub type Outcome = kept(Span) | altered(Span, List<Change>) | copied(Span, List<
 // Where the passage is in the new version.
 pub fn Outcome.bytes(self) -> Span? {
   claim (result is none) == (self is :dropped)
+  claim if self is :kept(found) | :altered(found, _) | :copied(found, _) { result == found }
 
   match self {
     :kept(bytes) | :altered(bytes, _) | :copied(bytes, _) => bytes
