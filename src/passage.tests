@@ -543,3 +543,12 @@ test "scraps aren't gathered across a heading that follows an abbreviation" {
   first = first_scrap.replace("prizes", "grants").replace(".", ending)
   expect findings("[{grants}]", ["B SEC. 1. {first}\nSEC. 2. {last_scrap}"])[0] is none
 }
+
+test "words that are inserted just inside the passage's edge don't push its amount out" {
+  capped = "A hauler shall [pay the clerk a fee of up to $500] a year."
+  first = capped.replace("up to ", "")
+  expect changes_between(first, capped, each("A", "B")) == [">up to"]
+  expect changes_between(capped, capped.replace("500", "900")) == ["500>900"]
+  expect changes_between("Firms [shall pay the clerk.]", "Firms [shall not pay the clerk.]")
+    == [">not"]
+}
