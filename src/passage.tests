@@ -552,3 +552,19 @@ test "words that are inserted just inside the passage's edge don't push its amou
   expect changes_between("Firms [shall pay the clerk.]", "Firms [shall not pay the clerk.]")
     == [">not"]
 }
+
+// The kinds of word that a highlight may begin or end in.
+fn edge_words(stem: Str) -> List<Text> {
+  ["{stem}ward", "the {stem}ward", "$500", "30 days", "shall", "of 25"]
+}
+
+test "a word that stands in its clause stays in the passage, however near its edge" (seed: u32) {
+  var rng = random.new(seed)
+  [head, tail] = ["front", "back"].map(it => edge_words(it)[rng.below(6)]) else return
+  body = List.filled_by(12, n => made_up("own", n)).join(" ")
+  inserted = unrelated_words(edit rng)
+  (left, right) = (["Dogs bark. ", "Firms "][rng.below(2)], [". Cows moo.", " now."][rng.below(2)])
+  amended = each("{head} {inserted} {body} {tail}", "{head} {body} {inserted} {tail}")
+  earlier = "{left}[{head} {body} {tail}]{right}"
+  expect changes_between(earlier, "{left}[{amended}]{right}", each("A", "B")) == [">{inserted}"]
+}
