@@ -36,6 +36,7 @@
 - It's dropped once less than half of it is left, and it's copied if another bill has 70% of it. Rare words count for more than common ones, and any amount matches any other.
 - But a passage that has grown by a quarter isn't dropped while 70% of its original highlight stands.
 - Inserting or cutting words in a passage doesn't end it early, within the limits in README.md. Its match runs from its first word that stands to its last, and all of that is followed, even past 2,000 words.
+- However near the passage's edge an insertion is, the words beyond it stay in the passage if they're still in the same sentence or item.
 - In a bill that never had a passage, or has dropped it, each of its sentences has to stand in one sentence, or in two neighboring ones of a section. Parts that can't be joined are each judged alone, by the shares above.
 - Between parallel clauses, one word is taken to have changed. If "Each hauler must file a yearly report with the clerk" becomes "Each hauler must file a yearly bond. Each hauler must file a monthly report with the clerk", then "yearly" became "monthly", and only that sentence is followed.
 - It has one place in each bill. A look-alike that was already in the bill never stands in for it, and nor do scraps that were.

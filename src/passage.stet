@@ -2,6 +2,7 @@
 import server/store
 import ./changes { Change, Comparison }
 import ./continuations
+import ./edges
 import ./excerpts { Excerpt }
 import ./rewording
 import ./search { Document, Presence }
@@ -104,10 +105,9 @@ fn Source.excerpt(self) -> Excerpt { excerpts.excerpt(@document.words, @position
 
 // What the passage has become, given its match in a later text.
 fn Source.counterpart(self, later: Document, at: Span) -> Excerpt {
-  excerpts.excerpt(
-    later.words,
-    continuations.extended(@document.words, @positions(), later.words, at),
-  )
+  (earlier, from) = (@document.words[..], @positions())
+  to = edges.settled(earlier, from, later.words, at)
+  excerpts.excerpt(later.words, continuations.extended(earlier, from, later.words, to))
 }
 
 fn bytes_of(found: Excerpt) -> Span {
