@@ -568,3 +568,14 @@ test "a word that stands in its clause stays in the passage, however near its ed
   earlier = "{left}[{head} {body} {tail}]{right}"
   expect changes_between(earlier, "{left}[{amended}]{right}", each("A", "B")) == [">{inserted}"]
 }
+
+const condition = "the hauler has filed with the county clerk a sworn statement that lists each "
+  + "truck that it owns or leases and each depot where it stores waste overnight and the name of "
+  + "each driver whom it has employed in the past year and pays a further $100"
+
+test "a long condition at either end of a sentence is added and followed" {
+  (sentence, rest) = (rule.trim_suffix("."), rule.trim_prefix("Each"))
+  later = each("[{sentence} if {condition}.]", "[If {condition}, each{rest}]")
+  expect changes_between("[{rule}]", later) is [change] and change.contains(condition)
+  expect changes_between(later, later.replace("100", "900")) == ["100>900"]
+}
