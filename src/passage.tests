@@ -579,3 +579,19 @@ test "a long condition at either end of a sentence is added and followed" {
   expect changes_between("[{rule}]", later) is [change] and change.contains(condition)
   expect changes_between(later, later.replace("100", "900")) == ["100>900"]
 }
+
+test "whatever a whole sentence gains at either end is added and followed" (seed: u32) {
+  var rng = random.new(seed)
+  aside = ["", "in St. Paul", "by 5 p.m. daily", "for the U.S. Army"][rng.below(4)]
+  more = "if {unrelated_words(edit rng)} {aside} at $100"
+  sentence = ["Each hauler must pay the clerk", "Each hauler must pay Acme Inc."][rng.below(2)]
+  joint = [" ", ", ", "—", " — "][rng.below(4)]
+  whole = "{sentence.trim_suffix(".")}."
+  [earlier, later] = [whole, each("{sentence}{joint}{more}.", "Only {more}, e{whole[1..]}")].map(
+    it => "Dogs bark. [{it}] The cows moo."
+  ) else return
+
+  changed = changes_between(earlier, later, each("A", "B"))
+  expect changed.all(it => it.starts_with(">")) and changed.any(it => it.contains("$100"))
+  expect changes_between(later, later.replace("100", "900")) == ["100>900"]
+}
