@@ -70,7 +70,7 @@ fn governing_words(words: [Word], at: Span) -> List<Word> {
 
 // A period at the passage's edge most likely ends a sentence, even after "Inc", unless what's next
 // couldn't begin one.
-fn is_inner_period(words: [Word], at: Size, is_at_edge: Bool) -> Bool {
+pub fn is_inner_period(words: [Word], at: Size, is_at_edge: Bool) -> Bool {
   if not sentences.goes_on_after(words, at) { return false }
   next = words[at + 1]
   not is_at_edge
