@@ -595,3 +595,15 @@ test "whatever a whole sentence gains at either end is added and followed" (seed
   expect changed.all(it => it.starts_with(">")) and changed.any(it => it.contains("$100"))
   expect changes_between(later, later.replace("100", "900")) == ["100>900"]
 }
+
+// What a follower of the first text is shown when its # goes from one wording to another.
+fn amending(text: Str, was: Str, now: Str) -> List<Text> {
+  changes_between(text.replace("#", was), text.replace("#", now))
+}
+
+test "the last of a series is wording, even before a period" {
+  expect amending("[Nobody may sell a drug in Schedule I, II, or #.] Cows moo.", "III", "IV")
+    == ["III>IV"]
+  expect amending("1. Cows moo. 2. [Aid is paid for grades 1, 2, and #.] 3. Bees buzz.", "3", "4")
+    == ["3>4"]
+}
