@@ -156,3 +156,19 @@ test "a name at the end of a provision isn't a heading, unless it's the next one
     "It shall pay Acme The fee",
   )
 }
+
+// Names that could all be labels, in order.
+const alphabets = ["1 2 3 4 5", "A B C D E", "a b c d e", "I II III IV V", "i ii iii iv v"]
+
+fn drawn_names(edit rng: random.Rng) -> List<Text> {
+  alphabets[rng.below(alphabets.size)].words().map(it => "{it}")
+}
+
+test "a series of names stays whole, in any item of a list" (seed: u32) {
+  var rng = random.new(seed)
+  (names, first) = (drawn_names(edit rng), rng.below(3))
+  last = first + 1 + rng.below(2)
+  series = "{names[first..last].join(", ")}, {each("and", "or")} {names[last]}"
+  text = each("It is class {series}. The fee", "A permit (class {series}) is due")
+  reads_as("{["", "1. ", "2. ", "(a) ", "B. "][rng.below(5)]}{text}", text)
+}
