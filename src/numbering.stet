@@ -37,6 +37,15 @@ fn is_last_part(tokens: [Token], figure: Token) -> Bool {
   first.shape is :number or (mark.text == "." and first.is_upper_case() and not begins_label)
 }
 
+// Whether a name carries on the series that these tokens end in, as in "class A, B, or C".
+fn is_in_series(tokens: [Token], name: Token) -> Bool {
+  joined = tokens[..tokens.size - Int(tokens.last()?.text is some("and" | "or"))]
+  [previous, comma] = joined.last_items(2) else return false
+  comma.text == ","
+    and label_style(previous.text) is some(style)
+    and label_style(name.text) == style
+}
+
 // A sentence often ends in two initials, as in "U.S." or "p.m.". More than two usually begin a
 // citation.
 pub fn may_end_sentence(tokens: [Token]) -> Bool {
@@ -220,7 +229,10 @@ fn Reader.bare_size(self, rest: [Token]) -> Size? {
   [name, next, ..] = rest else return none
   if not name.is_spaced and @wording.last()?.text == "-" { return none }  // as in "ages 0-1."
   if is_further_initial(@wording, name) { return none }
-  if @follows is none and is_last_part(@wording, name) { return none }
+  if @follows is none and (is_last_part(@wording, name) or is_in_series(@wording, name)) {
+    return none
+  }
+
   if @is_in_outline(rest) { return 1 }
   opens_sentence = @follows is none | some(:heading) and @is_at_sentence_start()
   is_outline = name.shape is :number and name.text.has('.') and opens_sentence
