@@ -607,3 +607,23 @@ test "the last of a series is wording, even before a period" {
   expect amending("1. Cows moo. 2. [Aid is paid for grades 1, 2, and #.] 3. Bees buzz.", "3", "4")
     == ["3>4"]
 }
+
+test "a changed cross-reference is shown, however it's cited" {
+  cited = each(
+    "subsection (a)(1) or (#)",
+    "subsection (a) and/or (#)",
+    "par. (#)",
+    "s. 20.435 (1) (#)",
+    "42 U.S.C. 1396a (#)",
+  )
+
+  expect amending("[A hauler that {cited} covers must pay.]", "b", "c") == ["b>c"]
+  expect amending("[A hauler must pay under s. #.] The fee is due.", "381.004", "381.005")
+    == ["381.004>381.005"]
+}
+
+test "a cross-reference in one item doesn't hide a \"not\" from the next" {
+  list =
+    "(b) A firm #: (1) Dig wells that subsection (a)(2) or (c) covers. (2) [Sell water to farms.]"
+  expect amending(list, "may", "may not") == [">not"]
+}
