@@ -12,6 +12,7 @@ fn ends_sentence(tokens: [Token]) -> Bool {
     [.., last] if last.text == ";" => true
     [.., last] if last.text != "." => false
     [dot, letter, _] if dot.text == "." and is_letter(letter) and not letter.is_spaced => false
+    [.., word, _] if word.text == "s" => false  // as in "s. 381.004", but not in "Subchapter S."
     [.., word, _] => not word.is_in(vocabulary.abbreviations)
     else => true
   }
@@ -144,28 +145,60 @@ fn Reader.is_at_break(self) -> Bool {
   }
 }
 
-// Whether a bracket here would be part of "section 5(a)" or "paragraphs (1), (2), and (3)".
-fn Reader.is_in_reference(self, open: Token, style: Style?) -> Bool {
+// Whether the bracket that `rest` begins with is part of a cross-reference, such as "section 5(a)"
+// or "paragraphs (1), (2), and (3)".
+fn Reader.is_in_reference(self, rest: [Token]) -> Bool {
   if @follows is not none { return false }
   last = @wording.last() else return false
-  if last.is_in(vocabulary.part_names) or (last.shape is not :mark and not open.is_spaced) {
+  if last.is_in(vocabulary.part_names) or (last.shape is not :mark and not rest[0].is_spaced) {
     return true
   }
 
-  if @wording.last_items(2) is [part, dot] and dot.text == "." {
-    return part.text.lower_ascii() is "subd" | "subsec" | "para"
+  match @wording.last_items(2) {
+    [part, dot] if dot.text == "." => part.text.lower_ascii() is "subd" | "subsec" | "para"
+      or (part.is_in(vocabulary.short_part_names) and not begins_provision(rest))
+    [part, number] if number.shape is :number => part.is_in(vocabulary.part_names)
+      or (part.text == "."
+        and not ends_sentence(@wording[..@wording.size - 1])
+        and not begins_provision(rest))
+    else => goes_on_citing(@wording, label_style(rest[1].text))
+  }
+}
+
+// How many brackets of one cross-reference are looked at.
+const longest_reference = 20
+
+// Whether a capital comes after the brackets that these tokens begin with.
+fn begins_provision(tokens: [Token]) -> Bool {
+  var rest = tokens.first_items(3 * longest_reference)
+  while bracket_size(rest) is some(size) { rest = rest[size..] }
+  rest.first() is some(word) and word.is_capitalized()
+}
+
+// Leaves out the comma, "or" or "through" that these tokens end in.
+fn without_joint(tokens: [Token]) -> [Token] {
+  size = match tokens.last_items(3).map(it => it.text.lower_ascii()) {
+    ["and", "/", "or"] => 3
+    [.., "and" | "or" | "through" | "to" | "-"] => 1
+    else => 0
   }
 
-  if @wording.last_items(2) is [part, number] and number.shape is :number {
-    return part.is_in(vocabulary.part_names)
+  rest = tokens[..tokens.size - size]
+  rest[..rest.size - Int(rest.last()?.text == ",")]
+}
+
+// Whether these tokens end in a cross-reference that a bracket of some style could add to, as "(c)"
+// does to "(a)(1), (2) or".
+fn goes_on_citing(tokens: [Token], style: Style?) -> Bool {
+  var cited = without_joint(tokens)
+  if cited.size == tokens.size { return bracket_size(cited.last_items(3)) is not none }
+  for _ in 0..longest_reference {
+    if bracket_size(cited.last_items(3)) is none { break }
+    if label_style(cited[cited.size - 2].text) == style { return true }
+    cited = without_joint(cited[..cited.size - 3])
   }
 
-  var end = @wording.size
-  if last.text is "and" | "or" | "through" | "to" | "-" { end -= 1 }
-  if end > 0 and @wording[end - 1].text == "," { end -= 1 }
-  earlier = @wording[..end].last_items(3)
-  bracket_size(earlier) is not none
-    and (end == @wording.size or label_style(earlier[1].text) == style)
+  false
 }
 
 // Returns the size of a leading "(b)" or "(2)", unless it's wording, as in "thirty (30) days".
@@ -173,7 +206,7 @@ fn Reader.bracketed_size(self, rest: [Token]) -> Size? {
   size = try bracket_size(rest)
   style = label_style(rest[1].text)
   next = try rest.get(size)
-  if next.text is "." | "," | ";" | ")" or @is_in_reference(rest[0], style) { return none }
+  if next.text is "." | "," | ";" | ")" or @is_in_reference(rest) { return none }
 
   // "described in (b) of this subsection"
   is_cited = @wording.last()?.text is some("in" | "under") and @follows is none

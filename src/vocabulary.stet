@@ -64,6 +64,9 @@ fn name_parts() -> Set<Text> {
 // A label that follows one of these is a cross-reference.
 pub const part_names = name_parts()
 
+// So is one that follows one of these and a period, unless it begins a provision.
+pub const short_part_names = set_of("par pars paras sub subs subds subsecs cl")
+
 // A heading never follows one of these, but a cross-reference does.
 pub const referring_words = set_of("""
   , ( to of under in by see with and or from through code act law statutes amending repealing
@@ -75,7 +78,8 @@ pub const operative_words = set_of("shall may must means")
 // The period after one of these doesn't end a sentence.
 pub const abbreviations = set_of("""
   no nos sec secs art ch subd stat ann rev reg pub p pp seq approx max min jan feb mar apr jun jul
-  aug sep sept oct nov dec mr mrs ms dr v vol para subsec subch subpt pt tit
+  aug sep sept oct nov dec mr mrs ms dr v vol para subsec subch subpt pt tit ss par pars paras
+  sub subs subds subsecs cl
   """)
 
 // The period after one of these may end a sentence, or be part of a name.
