@@ -627,3 +627,21 @@ test "a cross-reference in one item doesn't hide a \"not\" from the next" {
     "(b) A firm #: (1) Dig wells that subsection (a)(2) or (c) covers. (2) [Sell water to farms.]"
   expect amending(list, "may", "may not") == [">not"]
 }
+
+test "renumbering isn't a change after a comma or a title, or for a label such as \"(a1)\"" {
+  (was, now) = each(
+    (
+      "Firms must: (1) [pay as in paragraph (7), and (2) post a bond.]",
+      "Firms must: (1) dig, (2) [pay as in paragraph (7), and (3) post a bond.]",
+    ),
+    (
+      "[Firms must: (1) pay a fee, (2) post a bond, and (3) sign it.]",
+      "[Firms must: 1. pay a fee, 2. post a bond, and 3. sign it.]",
+    ),
+    ("(a) [Firms pay fees. (a1) Farms post bonds.]", "(a) [Firms pay fees. (b) Farms post bonds.]"),
+    ("(a) [Firms pay fees. (a.5) Farms dig.]", "(a) [Firms pay fees. (b) Farms dig.]"),
+    ("[Short title (a) This is the Fee Act.]", "[Short title (1) This is the Fee Act.]"),
+  )
+
+  expect changes_between(was, now).is_empty()
+}
