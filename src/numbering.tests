@@ -198,3 +198,24 @@ test "a cross-reference stays whole, whatever it's made of" (seed: u32) {
   text = "Firms that {cited} {each("covers", "of this act covers")} must pay"
   reads_as("{["", "(a) ", "(1) ", "(b)(2) "][rng.below(4)]}{text}", text)
 }
+
+test "a list loses its labels, whatever joins its items and whatever they end in" (seed: u32) {
+  var rng = random.new(seed), numbered = "Firms must:", plain = "Firms must:"
+  (names, count) = (drawn_names(edit rng), 2 + rng.below(4))
+  (form, mark) = (["(#)", "#.", "#)"][rng.below(3)], [",", ";"][rng.below(2)])
+  endings = ["a fee", "$500", "as in paragraph (7)", "as in section 5(f)(2)", "as in clause (x)"]
+  for at in 0..count {
+    joint = if at + 1 == count { "." } else if at + 2 == count { "{mark} and" } else { mark }
+    item = "pay {endings[rng.below(endings.size)]}{joint}"
+    numbered += " {form.replace("#", names[at])} {item}"
+    plain += " {item}"
+  }
+
+  reads_as(numbered, plain)
+}
+
+test "a label that was inserted between two others is left out" {
+  label = "({each("a", "C", "iv")}{each("1", "12", ".5", "-1")})"
+  before = each("", "It is due. ", "It is due; or ", "Firms must: ")
+  reads_as("{before}{label} pay", "{before}pay")
+}
