@@ -20,7 +20,7 @@
 - If a passage has its closing mark, any words that now come before that mark are added to it, however many. So are any before its first word, if that began a sentence and has lost its capital.
 - A colon or a dash between figures, as in "5:00", doesn't end a clause. A figure that's joined to a citation, as in "16B.97" or "Table A.5", is wording.
 - An amount that's written another way, as "1000" for "1,000", is a change.
-- Numbering is headings such as "SEC. 4." and "TITLE II—", and labels such as "(b)", "(2)", "3.", "c)" and "•".
+- Numbering is headings such as "SEC. 4." and "TITLE II—", and labels such as "(b)", "(2)", "(b1)", "(b.5)", "3.", "c)" and "•". After a comma, a label that could be wording is numbering if it's the next in its list.
 - The last of a series, as in "Schedule I, II, or III.", is wording.
 - Letters that are joined by periods, as in "N.Y." or "Ph.D.", are wording, so renumbering "I.A." as "I.B." is reported. A lone letter after a period and a space is a label, even in "J. R. Smith".
 - After an abbreviation's period, a heading is numbering if it's the next of those written the same way, as "§ 3-8" is after "§ 3-7", or if it follows "et seq.". Any other is a cross-reference, as in "U.S.C. § 1983".

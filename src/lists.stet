@@ -48,6 +48,12 @@ fn readings_of(label: Label) -> List<Reading> {
   })
 }
 
+// Whether one label comes straight after another in a list, as "(c)" does after "(b)".
+pub fn is_next(last: Label, label: Label) -> Bool {
+  level = Level { readings: readings_of(last), opener: none }
+  readings_of(label).any(it => level.goes_on_with(it))
+}
+
 // A list that's still open. `readings` are those of its latest label, and `opener` is as in a Word.
 // `is_run_on` says whether its items so far are one sentence, once it has two.
 data Level { readings: List<Reading>, opener: Size?, is_run_on: Bool? = none }

@@ -2,6 +2,7 @@
 // cross-references that look like it. Where a token could be either, it stays.
 //
 // Nothing here may look at where lines break, or rewrapping a passage could change its wording.
+import ./lists
 import ./margins
 import ./tokens { Token }
 import ./vocabulary
@@ -70,6 +71,7 @@ fn ends_in_short_name(tokens: [Token]) -> Bool {
 
 type Style = digits | lower_case | upper_case
 
+const ascii_digits = ascii_set("0123456789")
 const roman_digits = ascii_set("ivxl")
 
 // Returns none unless the text could name an item, as "12", "3A", "b", "bb" and "iv" could.
@@ -88,13 +90,18 @@ fn label_style(name: Str) -> Style? {
   if name == lower { :lower_case } else { :upper_case }
 }
 
-// Returns the number of tokens in a leading "(b)" or "(b-1)".
+// "(b1)" is inserted after "(b)", and takes its name.
+fn bracketed_name(name: Token) -> Str {
+  if name.shape is :letters { name.text.trim_chars(ascii_digits) } else { name.text }
+}
+
+// Returns the number of tokens in a leading "(b)", "(b1)", "(b-1)" or "(b.5)".
 fn bracket_size(rest: [Token]) -> Size? {
   [open, name, close, ..] = rest else return none
-  if open.text != "(" or label_style(name.text) is none { return none }
+  if open.text != "(" or label_style(bracketed_name(name)) is none { return none }
   if close.text == ")" { return 3 }
   [_, _, _, number, last, ..] = rest else return none
-  if close.text == "-" and number.shape is :number and last.text == ")" { 5 } else { none }
+  if close.text is "-" | "." and number.shape is :number and last.text == ")" { 5 } else { none }
 }
 
 pub type LabelKind = heading | bracketed | bare
@@ -110,7 +117,7 @@ fn Label.new(kind: LabelKind, written: [Token], position: Size) -> Label {
       written[if written[1].text == "." { 2 } else { 1 }].text,
       if first is "sec" | "§" { "section" } else { first },
     )
-    :bracketed => (written[1].text, first)
+    :bracketed => (bracketed_name(written[1]), first)
     :bare => (written[0].text, if written.size > 1 { written[1].text } else { "" })
   }
 
@@ -127,7 +134,8 @@ type Reader {
   last_in_series: Map<Text, Int> = Map(),  // as in a Serial
   next_bracketed: Int = 1,
   next_bare: Int = 1,
-  last_outline: margins.Number? = none,  // the latest label like "2.1"
+  last_labels: Map<Style, Label> = Map(),  // the latest label of each style, other than headings
+  last_outline: margins.Number? = none,    // the latest label like "2.1"
 }
 
 fn Reader.is_at_sentence_start(self) -> Bool { @wording.is_empty() or ends_sentence(@wording) }
@@ -145,11 +153,30 @@ fn Reader.is_at_break(self) -> Bool {
   }
 }
 
+// Whether a label of `size` tokens would go on with a list whose items end in commas.
+fn Reader.is_next_item(self, kind: LabelKind, rest: [Token], size: Size) -> Bool {
+  item = without_joint(@wording)
+  if @wording.get(item.size)?.text != "," { return false }
+  first = rest.get(size) else return false
+  if first.shape is not :letters or first.text.lower_ascii() is "of" | "and" | "or" | "through" {
+    return false
+  }
+
+  label = Label(kind, rest[..size], @wording.size)
+  last = @last_labels.get(label_style(label.name) else return false) else return false
+  lists.is_next(last, label)
+}
+
 // Whether the bracket that `rest` begins with is part of a cross-reference, such as "section 5(a)"
 // or "paragraphs (1), (2), and (3)".
-fn Reader.is_in_reference(self, rest: [Token]) -> Bool {
+fn Reader.is_in_reference(self, rest: [Token], size: Size) -> Bool {
   if @follows is not none { return false }
   last = @wording.last() else return false
+  if @wording.last_items(2).map(it => it.text.lower_ascii()) is ["short", "title"]
+      | ["this", "section"] {
+    return not rest[0].is_spaced
+  }
+
   if last.is_in(vocabulary.part_names) or (last.shape is not :mark and not rest[0].is_spaced) {
     return true
   }
@@ -161,7 +188,11 @@ fn Reader.is_in_reference(self, rest: [Token]) -> Bool {
       or (part.text == "."
         and not ends_sentence(@wording[..@wording.size - 1])
         and not begins_provision(rest))
-    else => goes_on_citing(@wording, label_style(rest[1].text))
+    else => {
+      is_third = without_joint(@wording).last_items(4).first()?.text == ","
+      goes_on_citing(@wording, label_style(bracketed_name(rest[1])))
+        and (is_third or not @is_next_item(:bracketed, rest, size))
+    }
   }
 }
 
@@ -206,7 +237,7 @@ fn Reader.bracketed_size(self, rest: [Token]) -> Size? {
   size = try bracket_size(rest)
   style = label_style(rest[1].text)
   next = try rest.get(size)
-  if next.text is "." | "," | ";" | ")" or @is_in_reference(rest) { return none }
+  if next.text is "." | "," | ";" | ")" or @is_in_reference(rest, size) { return none }
 
   // "described in (b) of this subsection"
   is_cited = @wording.last()?.text is some("in" | "under") and @follows is none
@@ -258,8 +289,12 @@ fn outline_number(rest: [Token]) -> margins.Number? {
 
 // Returns the size of a leading "2.", "b)" or "3.1", unless it's wording, as in "Limit: 25."
 fn Reader.bare_size(self, rest: [Token]) -> Size? {
-  if not @is_at_break() { return none }
   [name, next, ..] = rest else return none
+  is_closed = next.text is "." | ")" and not next.is_spaced
+
+  // After a comma, a capital would more likely begin a sentence than an item.
+  is_run_on = is_closed and @is_next_item(:bare, rest, 2) and not rest[2].is_capitalized()
+  if not @is_at_break() and not is_run_on { return none }
   if not name.is_spaced and @wording.last()?.text == "-" { return none }  // as in "ages 0-1."
   if is_further_initial(@wording, name) { return none }
   if @follows is none and (is_last_part(@wording, name) or is_in_series(@wording, name)) {
@@ -271,7 +306,6 @@ fn Reader.bare_size(self, rest: [Token]) -> Size? {
   is_outline = name.shape is :number and name.text.has('.') and opens_sentence
   if is_outline and next.is_capitalized() and next.is_in(vocabulary.sentence_openers) { return 1 }
 
-  is_closed = next.text is "." | ")" and not next.is_spaced
   if not is_closed or not (try rest.get(2)).is_spaced { return none }
   if is_outline { return 2 }
 
@@ -387,7 +421,12 @@ pub fn without_numbering(tokens: [Token]) -> Unnumbered {
   var reader = Reader {}, labels = List<Label>(), at = 0
   while at < tokens.size {
     if reader.read_label(tokens[at..]) is some(size) and reader.follows is some(kind) {
-      labels.push(Label(kind, tokens[at..at + size], reader.wording.size))
+      label = Label(kind, tokens[at..at + size], reader.wording.size)
+      if kind is not :heading and label_style(label.name) is some(style) {
+        reader.last_labels[style] = label
+      }
+
+      labels.push(label)
       at += size
     } else {
       reader.keep(tokens[at])
