@@ -645,3 +645,16 @@ test "renumbering isn't a change after a comma or a title, or for a label such a
 
   expect changes_between(was, now).is_empty()
 }
+
+test "a citation isn't a heading, in an item of a list or in capitals" {
+  list = "A clinic #: (1) Bill Medicare Part B. (2) Dig. (3) [Sell records to any insurer.]"
+  expect amending(each("{list}", list.upper_ascii()), "MAY", "MAY NOT") == [">NOT"]
+
+  cited = each(
+    "[A PERSON WHO BREAKS SECTION # IS GUILTY OF A FELONY.]",
+    "[A PERSON SHALL PAY THE FEE THAT THIS ARTICLE # SETS.]",
+    "[Fees are due. Section #-A applies to each hauler.]",
+  )
+
+  expect amending(cited, "12", "13") is ["12>13"]
+}
