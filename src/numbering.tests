@@ -219,3 +219,20 @@ test "a label that was inserted between two others is left out" {
   before = each("", "It is due. ", "It is due; or ", "Firms must: ")
   reads_as("{before}{label} pay", "{before}pay")
 }
+
+test "a citation stays in a provision or in its items, whatever the capitals" (seed: u32) {
+  var rng = random.new(seed)
+  part = ["Medicare Part", "40 CFR Part", "Federal Schedule", "State Rule", "Chapter 9 Section"]
+  name = "{part[rng.below(part.size)]} {["B", "IV", "60", "12-A"][rng.below(4)]}"
+  cited = "follow {name}{[".", " of the Act.", " Standards."][rng.below(3)]}"
+  text = each(
+    "SEC. 1. Firms must {cited} SEC. 2. The fee",
+    "SEC. 1. Firms must: (1) dig. (2) {cited} SEC. 2. The fee",
+    "SEC. 1. Firms must do the following. (1) dig: (A) {cited} SEC. 2. The fee",
+  )
+
+  var plain = copy text
+  for label in ["SEC. 1. ", "SEC. 2. ", "(1) ", "(2) ", "(A) "] { plain = plain.replace(label, "") }
+  reads_as(text, plain)
+  reads_as(text.upper_ascii(), plain.upper_ascii())
+}
