@@ -129,7 +129,9 @@ fn Label.new(kind: LabelKind, written: [Token], position: Size) -> Label {
 type Reader {
   wording: List<Token> = [],
   follows: LabelKind? = none,
-  is_operative: Bool = false,  // whether the sentence or item so far says too much for a title
+  is_operative: Bool = false,  // whether the sentence so far says too much for a title
+  // whether a label has come after such a sentence in the section
+  has_operative_list: Bool = false,
   next_heading: Int = 1,
   last_in_series: Map<Text, Int> = Map(),  // as in a Serial
   next_bracketed: Int = 1,
@@ -331,7 +333,9 @@ fn Reader.heading(self, rest: [Token]) -> (Size, Int?)? {
   var size = if rest[1].text == "." { 3 } else { 2 }
   name = rest[size - 1]
   if name.shape is not :number and label_style(name.text) != some(:upper_case) { return none }
-  while rest[size..] is [hyphen, more, ..] and hyphen.text == "-" and more.shape is :number {
+  while rest[size..] is [hyphen, more, ..]
+      and hyphen.text == "-"
+      and (more.shape is :number or (is_letter(more) and not hyphen.is_spaced)) {
     size += 2
   }
 
@@ -343,7 +347,15 @@ fn Reader.heading(self, rest: [Token]) -> (Size, Int?)? {
   // With no mark after it, "Part B Premiums" is more likely a name than a heading.
   needs_no_mark = part.is_upper_case() or part.text is "Section" | "Sec" | "Article" | "§"
   first_word = try rest.get(size + (bracket_size(rest[size..]) else 0))
-  if needs_no_mark and first_word.is_capitalized() { (size, number) } else { none }
+  is_small_word = first_word.is_upper_case()
+    and first_word.is_in(vocabulary.common_words)
+    and not first_word.is_in(vocabulary.sentence_openers)
+    and not first_word.is_in(vocabulary.divisions)
+  if needs_no_mark and first_word.is_capitalized() and not is_small_word {
+    (size, number)
+  } else {
+    none
+  }
 }
 
 // A heading's number, and all that's written before it: "Sec. 2.05" is 5 of the series "Sec.2.".
@@ -377,7 +389,9 @@ fn Reader.could_precede_heading(self, heading: [Token], number: Int?) -> Bool {
   // A provision may end in a name, such as "Medicare Part B" or "Chapter 5 Section 4".
   is_in_name =
     last.is_capitalized() or @wording.last_items(2).any(it => it.is_in(vocabulary.part_names))
-  if is_in_name and @is_operative and not heading[0].is_upper_case() {
+  stands_out = heading[0].is_upper_case()
+    and @wording.last_items(4).any(it => it.shape is :letters and not it.is_upper_case())
+  if is_in_name and (@is_operative or @has_operative_list) and not stands_out {
     return @is_next_heading(heading)
   }
 
@@ -387,7 +401,7 @@ fn Reader.could_precede_heading(self, heading: [Token], number: Int?) -> Bool {
 // Returns the number of tokens in the label that `rest` begins with, and notes that it was there.
 fn Reader.read_label(edit self, rest: [Token]) -> Size? {
   if @heading(rest) is some((size, number)) {
-    @follows = :heading
+    (@follows, @is_operative, @has_operative_list) = (some(:heading), false, false)
     if number is some(n) and n < Int.max_value() { @next_heading = n + 1 }
     if serial_of(rest[..size]) is some(serial) { @last_in_series[serial.series] = serial.number }
     return size
@@ -409,8 +423,11 @@ fn Reader.read_label(edit self, rest: [Token]) -> Size? {
 fn Reader.keep(edit self, take token: Token) {
   could_open = token.is_spaced and token.is_capitalized()
   opens_sentence = could_open and ends_sentence(@wording) and not ends_in_short_name(@wording)
+  if @follows is not none and @is_operative { @has_operative_list = true }
   if opens_sentence or @follows is not none { @is_operative = false }
-  if vocabulary.operative_words.has(token.text) { @is_operative = true }
+
+  // "May" is a month.
+  if token.is_in(vocabulary.operative_words) and token.text != "May" { @is_operative = true }
   @wording.push(token)
   @follows = none
 }

@@ -70,6 +70,7 @@ pub const short_part_names = set_of("par pars paras sub subs subds subsecs cl")
 // A heading never follows one of these, but a cross-reference does.
 pub const referring_words = set_of("""
   , ( to of under in by see with and or from through code act law statutes amending repealing
+  this violate violates violating
   """)
 
 // A title has none of these, and nearly every provision has one.
