@@ -658,3 +658,10 @@ test "a citation isn't a heading, in an item of a list or in capitals" {
 
   expect amending(cited, "12", "13") is ["12>13"]
 }
+
+test "capitals aren't a change, unless they're a unit's" {
+  fee = "[Each hauler shall pay $500 to the clerk in 2 or 3 days.]"
+  expect changes_between(fee, fee.upper_ascii()).is_empty()
+  expect amending("Each year the [# shall pay the clerk.]", "Secretary", "secretary").is_empty()
+  expect amending("[A plant may emit 5 # of lead.]", "mg", "Mg") == ["mg>Mg"]
+}
