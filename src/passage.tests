@@ -665,3 +665,13 @@ test "capitals aren't a change, unless they're a unit's" {
   expect amending("Each year the [# shall pay the clerk.]", "Secretary", "secretary").is_empty()
   expect amending("[A plant may emit 5 # of lead.]", "mg", "Mg") == ["mg>Mg"]
 }
+
+test "any highlight is kept when its bill goes into capitals, or out of them" (seed: u32) {
+  var rng = random.new(seed), words = drawn_words(edit rng, 30, has_stops: false)
+  start = 1 + rng.below(20)
+  words[start] = "[{words[start]}"
+  words[start + 8] = "{words[start + 8].trim()}] "
+  text = "Each {words.join("")}today."
+  (was, now) = each((text, text.upper_ascii()), (text.upper_ascii(), text))
+  expect changes_between(was, now).is_empty()
+}

@@ -166,3 +166,8 @@ test "a negation or a sum reaches the wording, whatever is around it" (
   at = positions_in(words, Span { start: left.size, end: left.size + word.size })
   expect words[at.start..at.end].map(it => it.key).join("") == word.lower_ascii()
 }
+
+test "a unit's prefix is wording, whatever the unit" {
+  unit = each("g", "m", "l", "L", "W", "Wh", "J", "V", "Hz", "Pa", "b", "B", "bps")
+  expect keys("5 m{unit}") != keys("5 M{unit}")
+}
