@@ -131,7 +131,7 @@ fn start_of_match(passage: [Word], text: [Word], found: Alignment) -> Size {
     earlier[earlier.find_last_where(it => it.kind.ends_clause).map(it => it + 1) else 0..]
   while clause is [first, ..] and first.key is "and" | "or" | "," | ")" { clause = clause[1..] }
 
-  lost_its_opening = passage[0].is_capitalized and not text[start].is_capitalized
+  lost_its_opening = passage[0].has_opening_capital and not text[start].is_capitalized
   start
     - if lost_its_opening and clause.size < unmatched + clause_reach {
       clause.size

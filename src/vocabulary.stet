@@ -37,6 +37,9 @@ pub const units = set_of("""
   meters acre acres ton tons gallon gallons
   """)
 
+// Units whose capitals tell milli from mega, or bits from bytes.
+pub const symbols = set_of("mg mm ml mw mwh mj mv mhz mpa kb mb gb tb kbps mbps gbps")
+
 // Words that can turn a rule into its opposite.
 pub const negations = set_of("""
   no not never none nor neither nothing nobody nowhere non cannot can't won't shan't don't doesn't

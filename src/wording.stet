@@ -31,6 +31,7 @@ pub data Word {
   position: Size,
   span: Span,
   is_capitalized: Bool,
+  has_opening_capital: Bool,
   is_labelled: Bool = false,  // whether a label or a heading's number comes just before it
   opener: Size? = none,  // the last word of the clause that opens the innermost list that it's in
   sentence: Int = 0,  // counts sentences, and skips a number at each section's heading
@@ -45,15 +46,30 @@ pub fn outline_hash(word: Word) -> u64 {
   if word.kind is :amount { 1 } else { word.hash }
 }
 
+// Whether capitals say which unit this is, as in "5 Mg" and "5 kW", but not in "2 OR 3".
+fn is_symbol(token: Token) -> Bool {
+  has_inner_capital = token.text.bytes[1..].any(byte => byte is 'A'..='Z')
+  token.is_in(vocabulary.symbols)
+    or (token.text.size <= 3 and has_inner_capital and not token.is_upper_case())
+}
+
+// Whether a word's capital may be there because it begins a sentence. After "the" it's a name's,
+// and among capitals it says nothing.
+fn has_opening_capital(found: [Token], at: Size) -> Bool {
+  before = found[..at].last() else return found[at].is_capitalized()
+  is_among_capitals = found[at].is_upper_case()
+    and found[..at].last_items(3).all(it => it.shape is not :letters or it.is_upper_case())
+    and before.text is not "." | ":" | ";" | "—"
+  found[at].is_capitalized() and not before.is_in(vocabulary.common_words) and not is_among_capitals
+}
+
 fn key_of(found: [Token], at: Size) -> Text {
   text = found[at].text
 
   // The items of a list trade their closing marks when they're renumbered.
   if text == ";" { return "." }
 
-  // 5 mW isn't 5 MW.
-  is_symbol = text.size <= 3 and text.bytes[1..].any(byte => byte is 'A'..='Z')
-  if is_symbol and at > 0 and found[at - 1].shape is :number { return text }
+  if at > 0 and found[at - 1].shape is :number and is_symbol(found[at]) { return text }
   if text.is_ascii() { text.lower_ascii() } else { unicode.fold_full(unicode.nfc(text)) }
 }
 
@@ -117,6 +133,7 @@ pub fn words_of(text: Str, has_line_numbers: Bool) -> List<Word> {
       position,
       span: found[position].span,
       is_capitalized: found[position].is_capitalized(),
+      has_opening_capital: has_opening_capital(found, position),
     }
   })
 
