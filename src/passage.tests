@@ -675,3 +675,9 @@ test "any highlight is kept when its bill goes into capitals, or out of them" (s
   (was, now) = each((text, text.upper_ascii()), (text.upper_ascii(), text))
   expect changes_between(was, now).is_empty()
 }
+
+test "a negation counts when a hyphen or a dash is joined to it" {
+  list = "# may do these: (a) Dig wells. (b) [Sell water to any farm.]"
+  expect amending(list, "Residents", "Non-residents") == [">Non-residents"]
+  expect amending("Firms #–\na) dig; or\nb) [sell water to farms.]", "may", "may not") == [">not"]
+}
