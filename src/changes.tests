@@ -278,3 +278,18 @@ test "a negation alters just the items that its clause opens, however they're nu
     expect outcome(earlier.printed(edit rng), later.printed(edit rng)) == expected
   }
 }
+
+test "a \"non\" negates any word, however it's joined to it" (seed: u32) {
+  var rng = random.new(seed)
+  word = List.filled_by(5 + rng.below(5), _ => "{Char(u8('a') + u8(rng.below(26)))}").join("")
+  non = "{each("non", "Non", "NON")}{each("", "-", "-\n", "–", " ")}{word}"
+  text =
+    each("A # firm may [sell water].", "Firms may [sell water] if #.", "If #: (a) Dig. (b) [Sell].")
+  expect outcome(text.replace("#", word), text.replace("#", non)).starts_with(">{non[..3]}")
+}
+
+test "any negation counts before the dash that opens a list" {
+  (negation, dash) = (each(vocabulary.negations.keys()), each("-", "–", "—", "--"))
+  text = "Firms may #{dash}\n{each("a)", "i.", "(a)", "1.")} [sell water]."
+  expect outcome(text.replace("#", "now"), text.replace("#", negation)) == ">{negation}"
+}
