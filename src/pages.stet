@@ -53,7 +53,7 @@ fn could_be_row(line: [Token]) -> Bool {
   for at, chunk in chunks {
     if is_header_word(chunk) or is_numero(chunks, at) {
       names_something = true
-    } else if vocabulary.negations.has(letters_of(chunk)) {
+    } else if vocabulary.is_negation(letters_of(chunk)) {
       return true
     } else if is_figure(chunk) and not is_numero(chunks, at - 1) {
       is_named = (chunks[..at].last_where(it => is_word(it)) is some(before)

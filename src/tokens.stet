@@ -131,8 +131,9 @@ pub fn scan(text: Str) -> List<Token> {
 // line from "low-income", so both lose their hyphens, wherever the lines break.
 pub fn join_hyphenated(take tokens: List<Token>) -> List<Token> {
   var joined = List<Token>()
-  for token in take tokens {
-    if token.shape is :letters and ends_in_open_hyphen(joined) {
+  is_label = List.filled_by(tokens.size, at => is_first_label(tokens[at..]))
+  for at, token in take tokens {
+    if token.shape is :letters and ends_in_open_hyphen(joined) and not is_label[at] {
       _ = joined.pop()
       edit word = joined[joined.size - 1]
       word.text.add(token.text)
@@ -143,6 +144,12 @@ pub fn join_hyphenated(take tokens: List<Token>) -> List<Token> {
   }
 
   joined
+}
+
+// Whether these tokens begin with "a)" or "i.". A hyphen before that opens a list.
+fn is_first_label(tokens: [Token]) -> Bool {
+  [name, close, ..] = tokens else return false
+  name.is_spaced and name.text is "a" | "i" and close.text is ")" | "."
 }
 
 fn ends_in_open_hyphen(tokens: [Token]) -> Bool {

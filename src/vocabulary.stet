@@ -46,6 +46,11 @@ pub const negations = set_of("""
   isn't aren't mustn't without unless except prohibited unlawful
   """)
 
+// A word has lost its hyphens, so "non-resident" is "nonresident".
+pub fn is_negation(word: Str) -> Bool {
+  negations.has(word) or (word.starts_with("non") and word != "nonetheless")
+}
+
 // Words that are in nearly every provision, and so say little about which one this is.
 pub const common_words = set_of("""
   a an the this that these those such any each all of to in on at by for from with under as and or

@@ -93,7 +93,7 @@ fn kind_of(found: [Token], at: Size) -> Kind {
   if vocabulary.units.has(word) or vocabulary.currency_signs.has(word) { return :unit }
   if vocabulary.common_words.has(word) { return :common }
   if word == "no" and found.get(at + 1)?.text == "." { return :common }  // as in "Form No. 5"
-  if vocabulary.negations.has(word) { return :negation }
+  if vocabulary.is_negation(word) { return :negation }
   match word {
     ";" => :semicolon
     ":" | "—" if not joins_figures(found, at) => :list_opener
