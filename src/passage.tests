@@ -681,3 +681,9 @@ test "a negation counts when a hyphen or a dash is joined to it" {
   expect amending(list, "Residents", "Non-residents") == [">Non-residents"]
   expect amending("Firms #–\na) dig; or\nb) [sell water to farms.]", "may", "may not") == [">not"]
 }
+
+test "the rest of an amount counts, if it's a metric unit, minutes or inches" {
+  expect amending("[The daily limit is 5] # a head.", "mg", "kg") == ["mg>kg"]
+  expect amending("[Polls must close at 5]# daily.", ":00", ":30") == ["00>30"]
+  expect amending("[A well must be 5]# deep.", "'", `"`) == [`'>"`]
+}
