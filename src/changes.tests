@@ -293,3 +293,25 @@ test "any negation counts before the dash that opens a list" {
   text = "Firms may #{dash}\n{each("a)", "i.", "(a)", "1.")} [sell water]."
   expect outcome(text.replace("#", "now"), text.replace("#", negation)) == ">{negation}"
 }
+
+test "wherever a highlight stops in an amount, a change to its last part counts" {
+  (was, now) = each(
+    ("5 :00", "5 :30"),
+    ("2 :1", "2 :3"),
+    ("2027 —2028", "2027 —2029"),
+    ("5 ' _6 '", `5 ' _6 "`),
+    ("5 _million _kWh", "5 _million _MWh"),
+    ("5 _hundred _grams", "5 _hundred _kilograms"),
+    ("$ 5 _per _ton", "$ 5 _per _ounce"),
+  )
+
+  // A space is where the highlight may stop, and _ is a real one.
+  for stop in 1..was.words().count() {
+    [earlier, later] = [was, now].map(amount => {
+      parts = amount.words().list()
+      "It [is {parts[..stop].join("")}]{parts[stop..].join("")} now.".replace("_", " ")
+    }) else return
+
+    expect outcome(earlier, later) != "kept"
+  }
+}
