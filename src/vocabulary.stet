@@ -34,7 +34,8 @@ pub const currency_signs = set_of("$ € £ ¥ ¢")
 pub const units = set_of("""
   % percent per centum dollar dollars cent cents euros pounds hour hours minute minutes day days
   week weeks month months year years calendar business working foot feet inch inches mile miles
-  meters acre acres ton tons gallon gallons
+  meters acre acres ton tons gallon gallons ounce ounces lbs gram grams kilograms milligrams liters
+  mills kilowatts megawatts mg kg ml mm cm km kw kwh mw mwh ppm ppb
   """)
 
 // Units whose capitals tell milli from mega, or bits from bytes.
