@@ -687,3 +687,10 @@ test "the rest of an amount counts, if it's a metric unit, minutes or inches" {
   expect amending("[Polls must close at 5]# daily.", ":00", ":30") == ["00>30"]
   expect amending("[A well must be 5]# deep.", "'", `"`) == [`'>"`]
 }
+
+test "a table that's most of a bill isn't its margin" {
+  sums = "[These sums are for wells:\n2027 $500\n2028 $600\n2029 $700]"
+  later = "[These sums are for wells:\n2028 $500\n2029 $600\n2030 $700]"
+  expect changes_between(sums, later) == ["2027>2028", "2028>2029", "2029>2030"]
+  expect changes_between(sums, sums.replace(" are ", "\nare\n")).is_empty()
+}
