@@ -1,3 +1,5 @@
+import random
+
 fn body(text: Str) -> Text {
   without_line_numbers(tokens.scan(text)).map(token => token.text).join(" ")
 }
@@ -62,4 +64,20 @@ test "the last page may have a single line, but a table may end the text too" {
 test "a \"no\" before a figure is a negation, unless it's written as a bill's number is" {
   expect body("1 a\n2 b\n- 1 -\nNo 5 axle trucks\n1 c\n2 d") == "a b No 5 axle trucks c d"
   expect body("1 a\n2 b\n- 1 -\n{each("No. 5", "BILL NO 5")}\n1 c\n2 d") == "a b c d"
+}
+
+test "a table of years or of figures isn't a margin, however much of the text it is" (seed: u32) {
+  var rng = random.new(seed), text = "These sums\nare due:\n"
+  (first, row) = each(
+    (1990 + rng.below(60), ["$500", "general fund $500", "5 percent"][rng.below(3)]),
+    (rng.below(30), ["$500", "41,000 42,500", "2.5%"][rng.below(3)]),
+  )
+
+  for at in 0..3 + rng.below(40) { text += "{first + at} {row}\n" }
+  expect not has_margin(text)
+
+  // Its lines may still be numbered.
+  var printed = ""
+  for at, line in text.lines() { printed += "{at + 1} {line}\n" }
+  expect has_margin(printed)
 }
