@@ -199,7 +199,15 @@ fn find_furniture(tokens: [Token], lines: [Line], numbered: [Numbered]) -> List<
 // A table can count 1, 2, 3 too, so it takes most of a text's lines to show that it has a margin.
 fn margin_style(tokens: [Token]) -> Style? {
   Layout { lines, style, numbered, furniture } = Layout(tokens)
-  if numbered.size >= 3 and 2 * numbered.size > lines.size - furniture.size { style } else { none }
+  if numbered.size < 3 or 2 * numbered.size <= lines.size - furniture.size { return none }
+  starts_with_year = 1900 <= numbered[0].number.line <= 2200
+  has_only_figures =
+    numbered.all(it => is_row_of_figures(lines[it.at].within(tokens)[style.size..]))
+  if starts_with_year or has_only_figures { none } else { style }
+}
+
+fn is_row_of_figures(row: [Token]) -> Bool {
+  row.any(it => it.shape is :number) and not row.any(it => it.shape is :letters)
 }
 
 pub fn has_line_numbers(tokens: [Token]) -> Bool { margin_style(tokens) is not none }
