@@ -298,7 +298,7 @@ test "wherever a highlight stops in an amount, a change to its last part counts"
   (was, now) = each(
     ("5 :00", "5 :30"),
     ("2 :1", "2 :3"),
-    ("2027 —2028", "2027 —2029"),
+    ("2027 –2028", "2027 –2029"),
     ("5 ' _6 '", `5 ' _6 "`),
     ("5 _million _kWh", "5 _million _MWh"),
     ("5 _hundred _grams", "5 _hundred _kilograms"),
@@ -314,4 +314,9 @@ test "wherever a highlight stops in an amount, a change to its last part counts"
 
     expect outcome(earlier, later) != "kept"
   }
+}
+
+test "a line may break after a dash that's just past the passage" {
+  text = "It [is due in 2027]{each("-", "–", "—")}#2028."
+  expect outcome(text.replace("#", ""), text.replace("#", "\n")) == "kept"
 }

@@ -96,7 +96,8 @@ fn kind_of(found: [Token], at: Size) -> Kind {
   if vocabulary.is_negation(word) { return :negation }
   match word {
     ";" => :semicolon
-    ":" | "—" => if joins_figures(found, at) { :unit } else { :list_opener }
+    ":" if joins_figures(found, at) => :unit
+    ":" | "—" if not joins_figures(found, at) => :list_opener
     "'" | `"` => :unit  // feet or inches
     "." if is_full_stop(found, at) => :full_stop
     else => if found[at].shape is :mark { :punctuation } else { :content }
