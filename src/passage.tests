@@ -694,3 +694,11 @@ test "a table that's most of a bill isn't its margin" {
   expect changes_between(sums, later) == ["2027>2028", "2028>2029", "2029>2030"]
   expect changes_between(sums, sums.replace(" are ", "\nare\n")).is_empty()
 }
+
+test "a quotation mark isn't wording, even after a figure" {
+  term = "[The term “fiscal year 2028” means the year that ends in June.]"
+  later =
+    each(term.replace("“", "``").replace("”", "''"), "“{term.replace("“", "‘").replace("”", "’")}”")
+  expect changes_between(term, later).is_empty()
+  expect changes_between("[Each hauler pays $500.]", "Insert “[Each hauler pays $500”.]").is_empty()
+}
