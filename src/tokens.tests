@@ -44,3 +44,24 @@ test "every letter and digit is in a token" (text: Text) {
     expect found.any(it => it.span.start <= at < it.span.end and it.text.chars.has(c))
   }
 }
+
+const quotation_marks = [("“", "”"), ("‘", "’"), (`"`, `"`), ("'", "'"), ("``", "''"), ("‘‘", "’’")]
+
+test "quoting a text leaves its tokens as they were, at any depth" (choices: [u8; 4]) {
+  endings = ["fee", "2028", "$1,000", "5."]
+  var plain = "", quoted = ""
+  for depth in 0..1 + choices[0] % 3 {
+    (open, close) = quotation_marks[(Int(choices[1]) + depth) % quotation_marks.size]
+    ending = endings[Int(choices[2 + depth % 2]) % endings.size]
+    plain = "term {plain} {ending}"
+    quoted = "{open}term {quoted} {ending}{close}"
+  }
+
+  expect split(quoted) == split(plain)
+}
+
+test "feet and inches differ, inside any quotation" {
+  (open, close) = each(quotation_marks)
+  (feet, inches) = each(("'", `"`), ("’", "”"))
+  expect split("{open}a 5{feet} well{close}") != split("{open}a 5{inches} well{close}")
+}
