@@ -14,7 +14,7 @@
 8. A bill that has only scraps of my sentence, in unrelated sections, is never reported as having it, and I'm told when the real sentence arrives there.
 
 ## What counts as a change
-- Spacing, line breaks, capitals, quotation marks, hyphens inside words and the length of a row of dots aren't wording. A unit's capitals are, as in "5 mW" and "5 Mg".
+- Spacing, line breaks, capitals, quotation marks, hyphens inside words and the length of a row of dots aren't wording. A unit's capitals are, as in "5 mW" and "5 Mg". So is a mark for feet or inches, unless it could close the quotation that it's in.
 - Other punctuation is wording, but a semicolon and a period count as the same mark, since a list's items trade them when it's renumbered. So do the two together, as in "U.S.;".
 - If a passage ended its sentence or its labelled item, with or without the closing mark, then whatever now follows it after a semicolon or a colon is added to it, up to the end of that sentence or item, in a copy too. Another labelled item, after ";", "; and" or "; or", isn't, and nor is a labelled list that the colon opens. A passage that already stopped at a colon gains nothing. Inside a passage, "and" and "or" are wording.
 - If a passage has its closing mark, any words that now come before that mark are added to it, however many. So are any before its first word, if that began a sentence and has lost its capital.

@@ -75,10 +75,38 @@ fn longer_mark(earlier: Str, c: Char, is_spaced: Bool) -> Text? {
   }
 }
 
+// The quotations that are open, innermost last, each as the mark that would close it.
+type Quotations { closers: List<Char> = [] }
+
+// Notes a quotation mark, and returns whether it closes the innermost quotation.
+fn Quotations.read(edit self, before: Char, c: Char) -> Bool {
+  begins_word = kind_of(before) is :space | :line_break or before is '(' | '—'
+  closer: Char? = match c {
+    '“' => '”'
+    '‘' => '’'
+    '`' => '\''
+    '"' | '\'' if begins_word => c
+    else => none
+  }
+
+  // A quotation is opened again at each of its paragraphs. But two single marks make a double one,
+  // which may have a single one inside it.
+  if closer is some(mark) {
+    depth = if mark is '’' | '\'' { 3 } else { 1 }
+    if @closers.last_items(depth).count(it => it == mark) < depth { @closers.push(mark) }
+    return false
+  }
+
+  is_closed = @closers.last() == c
+  if is_closed { _ = @closers.pop() }
+  is_closed
+}
+
 // Quotation marks are left out, since a bill that amends a law puts them before each paragraph that
-// it inserts. One that follows a digit stays, as it may mean feet or inches.
+// it inserts. One that follows a digit and closes nothing stays, as it may mean feet or inches.
 pub fn scan(text: Str) -> List<Token> {
   var tokens = List<Token>()
+  var quotations = Quotations {}
   var before = ' '
   var is_spaced = true
   var starts_line = true
@@ -90,7 +118,8 @@ pub fn scan(text: Str) -> List<Token> {
     end = start + c.utf8_size()
     after = text.bytes.decode_char(end).map(found => found.0) else ' '
     is_in_word = is_inside_word(before, c, after)
-    is_mark = kind is :mark or (kind is :quote and before.is_digit())
+    is_closing = kind is :quote and not is_in_word and quotations.read(before, c)
+    is_mark = kind is :mark or (kind is :quote and before.is_digit() and not is_closing)
     follows_quote = kind_of(before) is :quote
     before = c
     if not is_in_word and not is_mark {
