@@ -702,3 +702,21 @@ test "a quotation mark isn't wording, even after a figure" {
   expect changes_between(term, later).is_empty()
   expect changes_between("[Each hauler pays $500.]", "Insert “[Each hauler pays $500”.]").is_empty()
 }
+
+test "a line may break in a range, or in a row of dots" {
+  (was, now) = each(
+    ("[Aid is for ages 0-1. The board pays.]", "[Aid is for ages 0-\n1. The board pays.]"),
+    (
+      "[Each hauler shall pay a fee . . . . . . . . $5 a ton.]",
+      "1 [Each hauler shall\n2 pay a fee . . . .\n3 . . . . $5 a ton.]",
+    ),
+  )
+
+  expect changes_between(was, now).is_empty()
+}
+
+test "dots that stand for the provisions left out aren't the passage's period" {
+  dots = each("…", "...", ". . . .")
+  expect changes_between("(a) [{rule}] (b) Cows moo.", "(a) [{rule}]\n{dots}\n(c) Bees buzz.")
+    .is_empty()
+}
