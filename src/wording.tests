@@ -171,3 +171,13 @@ test "a unit's prefix is wording, whatever the unit" {
   unit = each("g", "m", "l", "L", "W", "Wh", "J", "V", "Hz", "Pa", "b", "B", "bps")
   expect keys("5 m{unit}") != keys("5 M{unit}")
 }
+
+test "a drawn bill has the same wording if a line breaks after each hyphen and dot" (seed: u32) {
+  var rng = random.new(seed), printed = ""
+  numbered = marked(Draft.drawn(edit rng).numbered(edit rng)).text
+  text = numbered.replace(" of $", " . . . . $").replace(".\n", each(".\n", ".\n. . . .\n"))
+  broken = text.replace("-", "-\n").replace(" . ", " .\n")
+  for at, line in broken.lines() { printed += "{at + 1} {line}\n" }
+  expect keys(broken) == keys(text)
+  expect keys(printed, has_line_numbers: true) == keys(text)
+}
