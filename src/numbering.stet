@@ -39,6 +39,13 @@ fn is_last_part(tokens: [Token], figure: Token) -> Bool {
   first.shape is :number or (mark.text == "." and first.is_upper_case() and not begins_label)
 }
 
+// Whether a name is joined to these tokens by a hyphen, as in "ages 0-1". A line may break there.
+fn is_end_of_range(tokens: [Token], name: Token) -> Bool {
+  [.., first, hyphen] = tokens else return false
+  is_between_figures = first.shape is :number and name.shape is :number and not hyphen.is_spaced
+  hyphen.text == "-" and (is_between_figures or not name.is_spaced)
+}
+
 // Whether a name carries on the series that these tokens end in, as in "class A, B, or C".
 fn is_in_series(tokens: [Token], name: Token) -> Bool {
   joined = tokens[..tokens.size - Int(tokens.last()?.text is some("and" | "or"))]
@@ -297,7 +304,7 @@ fn Reader.bare_size(self, rest: [Token]) -> Size? {
   // After a comma, a capital would more likely begin a sentence than an item.
   is_run_on = is_closed and @is_next_item(:bare, rest, 2) and not rest[2].is_capitalized()
   if not @is_at_break() and not is_run_on { return none }
-  if not name.is_spaced and @wording.last()?.text == "-" { return none }  // as in "ages 0-1."
+  if @follows is none and is_end_of_range(@wording, name) { return none }
   if is_further_initial(@wording, name) { return none }
   if @follows is none and (is_last_part(@wording, name) or is_in_series(@wording, name)) {
     return none

@@ -62,11 +62,12 @@ fn is_inside_word(before: Char, c: Char, after: Char) -> Bool {
   }
 }
 
-// Returns the one mark that `earlier` and `c` make together. A row of dots or a blank to fill in is
+// Returns the one mark that a token and `c` make together. A row of dots or a blank to fill in is
 // as long as its line has room for, so its length isn't part of the wording. An item that ends in
 // "U.S." gains a semicolon where another would trade its period for one.
-fn longer_mark(earlier: Str, c: Char, is_spaced: Bool) -> Text? {
-  match (earlier, c) {
+fn longer_mark(earlier: Token, c: Char, is_spaced: Bool) -> Text? {
+  match (earlier.text[..], c) {
+    (".", '.' | '…') if is_spaced and not earlier.is_spaced => none  // a period, and then dots
     ("." | "…", '.' | '…') => "…"
     (".", ';') if not is_spaced => ";"
     ("_", '_') => "_"
@@ -137,9 +138,7 @@ pub fn scan(text: Str) -> List<Token> {
       }
 
       // An amendment's quoted text often ends with a period on each side of its quotation mark.
-      if not is_in_word
-          and not follows_quote
-          and longer_mark(last.text, c, is_spaced) is some(mark) {
+      if not is_in_word and not follows_quote and longer_mark(last, c, is_spaced) is some(mark) {
         last.text = mark
         last.span.end = end
         (is_spaced, starts_line, starts_page) = (false, false, false)
@@ -154,6 +153,36 @@ pub fn scan(text: Str) -> List<Token> {
   }
 
   tokens
+}
+
+// Makes one mark of a row that line numbers had split. A row that leads to a figure also takes in a
+// dot that's joined to the word before it.
+pub fn join_rows(take tokens: List<Token>) -> List<Token> {
+  var joined = List<Token>()
+  for token in take tokens {
+    leads_to_figure = token.shape is :number or token.text == "$"
+    if leads_to_figure and joined.last_items(2).map(it => it.text) is [".", "…"] {
+      merge_last(edit joined, "…")
+    }
+
+    row = if token.is_spaced and token.text is "." | "…" | "_" and joined.last() is some(last) {
+      longer_mark(last, if token.text == "_" { '_' } else { '.' }, is_spaced: true)
+    } else {
+      none
+    }
+
+    joined.push(token)
+    if row is some(mark) { merge_last(edit joined, mark) }
+  }
+
+  joined
+}
+
+fn merge_last(edit tokens: List<Token>, mark: Str) {
+  end = (tokens.pop() else panic("there are two tokens")).span.end
+  edit row = tokens[tokens.size - 1]
+  row.text = mark
+  row.span.end = end
 }
 
 // Makes one token of the parts of a hyphenated word. Nothing tells "appro-priated" at the end of a

@@ -125,7 +125,7 @@ pub fn words_of(text: Str, has_line_numbers: Bool) -> List<Word> {
   var written = tokens.scan(text)
   if has_line_numbers { written = margins.without_line_numbers(written) }
   Unnumbered { wording: found, labels } =
-    numbering.without_numbering(tokens.join_hyphenated(written))
+    numbering.without_numbering(tokens.join_hyphenated(tokens.join_rows(written)))
   var words = List.filled_by(found.size, position => {
     key = key_of(found, position)
     Word {
