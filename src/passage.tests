@@ -720,3 +720,10 @@ test "dots that stand for the provisions left out aren't the passage's period" {
   expect changes_between("(a) [{rule}] (b) Cows moo.", "(a) [{rule}]\n{dots}\n(c) Bees buzz.")
     .is_empty()
 }
+
+test "a copy of the highlight has no changes, though its own bill has since negated it" {
+  text = "A firm may sell water to any farm."
+  first = text.replace("sell", "[sell") + "]"
+  expect history(first, ["A {text.replace("may", "may not")}", "B {text}"])
+    == "altered 1, copied 0 from 1"
+}
