@@ -727,3 +727,12 @@ test "a copy of the highlight has no changes, though its own bill has since nega
   expect history(first, ["A {text.replace("may", "may not")}", "B {text}"])
     == "altered 1, copied 0 from 1"
 }
+
+test "a copy of the highlight, or of its latest wording, has no changes" (seed: u32) {
+  var rng = random.new(seed)
+  draft = Draft.drawn(edit rng)
+  amended = draft.amended(edit rng)
+  [own, other] = [amended, each(draft, amended)].map(it => marked(it.printed(edit rng))) else return
+  expect findings(draft.printed(edit rng), ["A {own.text}", "B {other.text}"])[1]?.outcome
+    == Outcome.copied(other.bytes, [])
+}
