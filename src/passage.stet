@@ -199,19 +199,19 @@ spec fn is_copy(finding: Finding, sources: [Source], later: Document) -> Bool {
 fn find_copy(sources: [Source], later: Document) -> Finding? {
   claim if result is some(finding) { is_copy(finding, sources, later) }
 
-  var tried = List<Excerpt>(), copies = List<(Int, Finding)>()
+  var tried = List<Excerpt>(), copies = List<((Int, Int), Finding)>()
   for source in sources {
     invariant every (_, finding) in copies { is_copy(finding, sources, later) }
 
     if not source.has_wording() { continue }
     earlier = source.excerpt()
-    if tried.any(it => changes.has_same_keys(it.words, earlier.words)) { continue }
+    if tried.any(it => changes.compare(it, earlier) is :kept) { continue }
     tried.push(earlier)
     (at, score) = tracing.find_copy(earlier.words, later) else continue
     found = source.counterpart(later, at)
     changed = if changes.compare(earlier, found) is :altered(all) { all } else { [] }
     outcome = Outcome.copied(bytes_of(found), changed)
-    copies.push((score, Finding { earlier: source.sighting, outcome }))
+    copies.push(((score, -changed.size), Finding { earlier: source.sighting, outcome }))
   }
 
   copies.max_by(it => it.0)?.1
