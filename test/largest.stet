@@ -1,5 +1,5 @@
 // Runs the built server on the largest bill, passage and insertion that it accepts, and kills it
-// while it's checking them.
+// while it's checking them. Then it's given more such bills than it can keep in memory.
 import exec
 import json { Json }
 import random
@@ -56,14 +56,35 @@ fn post_version(api: web.Client, bill: Str, text: Str) -> Int {
   api.post_json<Version>("/bills/{bill}/versions", body).id
 }
 
-fn finished_feed(api: web.Client) -> List<Update> {
+fn finished_feed(api: web.Client, after: Int = 0) -> List<Update> {
   for _ in 0..600 {
-    feed = api.get_json<Feed>("/feed")
+    feed = api.get_json<Feed>("/feed?limit=200&after={after}")
     if not feed.is_checking { return feed.updates }
     _ = tasks.sleep(100ms)
   }
 
   panic("the feed never caught up")
+}
+
+// Follows passages in four bills by turns, and then the bills grow to the largest size. Reading a
+// bill again for each passage would take minutes. `reported` counts the updates so far.
+fn check_many_bills(api: web.Client, reported: Int) {
+  var rng = random.new(3)
+  passages = List.filled_by(120, _ => "The {made_up_words(edit rng, 20)} is due.")
+  bills = List.filled_by(4, _ => api.post_json<Bill>("/bills", `{"name":"HB 3"}`).id)
+  texts = List.filled_by(4, bill => List.filled_by(30, n => copy passages[4 * n + bill]).join(" "))
+  versions = List.filled_by(4, at => post_version(api, bills[at], texts[at]))
+  for at, passage in passages {
+    highlight = json.object().put("version", versions[at % 4]).put("quote", passage).finish()
+    _ = api.post_json<Passage>("/passages", highlight)
+  }
+
+  for at in [0, 1, 2, 3, 0] {
+    _ = post_version(api, bills[at], bill_ending_in(texts[at], 1))
+  }
+
+  updates = finished_feed(api, reported)
+  if updates.size != 150 or updates.any(it => it.status != "kept") { panic("a wrong report") }
 }
 
 fn main() {
@@ -110,5 +131,6 @@ fn main() {
     }
   }
 
+  check_many_bills(api, updates.size)
   if exec.stop(server, :term, 30s) is not :exited(0) { panic("the server didn't stop cleanly") }
 }
