@@ -85,6 +85,18 @@ fn check_many_bills(api: web.Client, reported: Int) {
 
   updates = finished_feed(api, reported)
   if updates.size != 150 or updates.any(it => it.status != "kept") { panic("a wrong report") }
+
+  // Passages that stand in all four need all four at once, to be looked for in a fifth.
+  shared = passages[..40].join(" ")
+  for at, bill in bills {
+    own = List.filled_by(20, n => copy passages[40 + 4 * n + at]).join(" ")
+    _ = post_version(api, bill, bill_ending_in("{shared} {own}", 1))
+    if finished_feed(api, reported + 150 + 60 * at).size != 60 { panic("a wrong report") }
+  }
+
+  _ = post_version(api, api.post_json<Bill>("/bills", `{"name":"HB 4"}`).id, shared)
+  copies = finished_feed(api, reported + 150 + 60 * 4)
+  if copies.size != 40 or copies.any(it => it.status != "copied") { panic("a wrong report") }
 }
 
 fn main() {
