@@ -9,6 +9,7 @@ import server/saved_state { Tx }
 import ./access
 import ./documents
 import ./passage { Finding, Passage, Source, VersionId }
+import ./search { Document }
 import ./state { State, Update, database }
 
 // A job's owner and its value are both the member's id.
@@ -42,33 +43,63 @@ data Progress { id: Text, was_checked_through: VersionId, passage: Passage }
 
 data Batch { progress: List<Progress>, updates: List<Update> = [] }
 
-// A batch ends after this much work, so that other members get their turns.
+// A batch ends after this much work, so that other members get their turns. Reading texts has a
+// limit of its own, or each batch might read the same ones for a single passage.
 const batch_time = 1s
+const batch_reading_time = 10s
 const batch_updates = 1_000
+
+// Holds the texts that the last passage needed. Together they may be too large for the shelf.
+type Desk { open: Map<VersionId, Frozen<Document>> = Map(), reading_time: Duration = 0s }
+
+fn Desk.lay_out(edit self, versions: [VersionId]) {
+  began = Clock.monotonic()
+  @open.retain((version, _) => versions.has(version))
+  for version in versions {
+    if not @open.has(version) { @open[version] = documents.load(version) }
+  }
+
+  @reading_time += Clock.monotonic() - began
+}
 
 // Takes the versions in order, and all of the member's passages through each.
 fn check_batch(job: jobs.Job<Text>) -> Batch {
   var batch = Batch { progress: passages_behind(job) }
   first = batch.progress.map(it => it.was_checked_through + 1).min() else return batch
   began = Clock.monotonic()
+  var desk = Desk {}
   for version in first..=database.state().latest_version() {
     (bill, next) = bill_and_next(version)
-    for edit progress in batch.progress {
-      if progress.passage.checked_through + 1 != version { continue }
+    for at in in_turn(batch.progress, bill, version) {
+      edit progress = batch.progress[at]
       is_due = progress.passage.is_due(version, bill, next)
-      finding = if is_due { examine(progress.passage, bill, version) } else { none }
+      finding = if is_due { examine(progress.passage, bill, version, edit desk) } else { none }
       progress.passage.advance(bill, finding?.outcome)
       if finding is some(news) {
         batch.updates.push(Update { passage: progress.id, version, finding: news })
       }
 
-      if batch.updates.size >= batch_updates or Clock.monotonic() - began >= batch_time {
+      if batch.updates.size >= batch_updates
+          or Clock.monotonic() - began - desk.reading_time >= batch_time
+          or desk.reading_time >= batch_reading_time {
         return batch
       }
     }
   }
 
   batch
+}
+
+// The positions of the passages that come to this version next. Those that need the same texts are
+// together, so that each text is read once.
+fn in_turn(all: [Progress], bill: Str, version: VersionId) -> List<Int> {
+  var turns = List<(List<VersionId>, Int)>()
+  for at, progress in all {
+    if progress.passage.checked_through + 1 != version { continue }
+    turns.push((progress.passage.sources(bill).map(it => it.version), at))
+  }
+
+  turns.sorted().map(it => it.1)
 }
 
 fn passages_behind(job: jobs.Job<Text>) -> List<Progress> {
@@ -87,10 +118,11 @@ fn bill_and_next(version: VersionId) -> (Text, VersionId?) {
   (bill, state.versions.all_with_key(it => it.bill, bill).after(version).limit(1).keys().first())
 }
 
-fn examine(followed: Passage, bill: Str, version: VersionId) -> Finding? {
-  later = documents.load(version)
-  sources =
-    followed.sources(bill).map(it => Source { sighting: it, document: documents.load(it.version) })
+fn examine(followed: Passage, bill: Str, version: VersionId, edit desk: Desk) -> Finding? {
+  sightings = followed.sources(bill)
+  desk.lay_out([version] + sightings.map(it => it.version))
+  later = desk.open[version]
+  sources = sightings.map(it => Source { sighting: it, document: desk.open[it.version] })
   cores.compute(() => followed.examine(bill, sources, later.value)) else fail documents.too_busy()
 }
 
