@@ -736,3 +736,8 @@ test "a copy of the highlight, or of its latest wording, has no changes" (seed: 
   expect findings(draft.printed(edit rng), ["A {own.text}", "B {other.text}"])[1]?.outcome
     == Outcome.copied(other.bytes, [])
 }
+
+test "a list keeps its labels in capitals" {
+  list = "[Firms must: a) pay a fee; or b) post a bond.]"
+  expect changes_between(list, list.upper_ascii()).is_empty()
+}
