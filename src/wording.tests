@@ -181,3 +181,10 @@ test "a drawn bill has the same wording if a line breaks after each hyphen and d
   expect keys(broken) == keys(text)
   expect keys(printed, has_line_numbers: true) == keys(text)
 }
+
+test "a drawn bill has the same wording in capitals" (seed: u32) {
+  var rng = random.new(seed)
+  draft = Draft.drawn(edit rng)
+  text = marked(draft.numbered(edit rng)).text.upper_ascii()
+  expect letters_and_digits(keys(text)) == letters_and_digits(draft.plain())
+}
