@@ -46,13 +46,15 @@ fn is_end_of_range(tokens: [Token], name: Token) -> Bool {
   hyphen.text == "-" and (is_between_figures or not name.is_spaced)
 }
 
-// Whether a name carries on the series that these tokens end in, as in "class A, B, or C".
-fn is_in_series(tokens: [Token], name: Token) -> Bool {
-  joined = tokens[..tokens.size - Int(tokens.last()?.text is some("and" | "or"))]
-  [previous, comma] = joined.last_items(2) else return false
-  comma.text == ","
-    and label_style(previous.text) is some(style)
-    and label_style(name.text) == style
+// Whether a name carries on the series that these tokens end in, as in "class A, B, or C". If it
+// could be the next item's label, as in "pay $500, and 2. dig", it has to be next in the series
+// too.
+fn is_in_series(tokens: [Token], name: Token, could_be_item: Bool) -> Bool {
+  joined = without_joint(tokens)
+  previous = joined.last() else return false
+  if tokens.get(joined.size)?.text != "," or label_style(name.text) is none { return false }
+  label_style(previous.text) == label_style(name.text)
+    and (not could_be_item or lists.is_next(Label(:bare, [previous], 0), Label(:bare, [name], 0)))
 }
 
 // A sentence often ends in two initials, as in "U.S." or "p.m.". More than two usually begin a
@@ -306,10 +308,8 @@ fn Reader.bare_size(self, rest: [Token]) -> Size? {
   if not @is_at_break() and not is_run_on { return none }
   if @follows is none and is_end_of_range(@wording, name) { return none }
   if is_further_initial(@wording, name) { return none }
-  if @follows is none and (is_last_part(@wording, name) or is_in_series(@wording, name)) {
-    return none
-  }
-
+  if @follows is none and is_last_part(@wording, name) { return none }
+  if @follows is none and is_in_series(@wording, name, is_run_on) { return none }
   if @is_in_outline(rest) { return 1 }
   opens_sentence = @follows is none | some(:heading) and @is_at_sentence_start()
   is_outline = name.shape is :number and name.text.has('.') and opens_sentence

@@ -236,3 +236,7 @@ test "a citation stays in a provision or in its items, whatever the capitals" (s
   reads_as(text, plain)
   reads_as(text.upper_ascii(), plain.upper_ascii())
 }
+
+test "an item that ends in a figure doesn't make a series with the next label" {
+  reads_as("Firms must: 1. pay $500, and 2. dig.", "Firms must: pay $500, and dig.")
+}
