@@ -65,7 +65,7 @@ pub fn may_end_sentence(tokens: [Token]) -> Bool {
   before = tokens[..tokens.size - 2]
   stop.text == "."
     and is_further_initial(before, letter)
-    and (ends_sentence(before) or before[before.size - 2].text == "p")
+    and (ends_sentence(before) or before[before.size - 2].lower() == "p")
 }
 
 // Whether these tokens end in a period that a figure may follow, as in "Hwy. 61" and "Pub. L. 117".
@@ -120,7 +120,7 @@ pub type LabelKind = heading | bracketed | bare
 pub data Label { kind: LabelKind, name: Text, form: Text, position: Size }
 
 fn Label.new(kind: LabelKind, written: [Token], position: Size) -> Label {
-  first = written[0].text.lower_ascii()
+  first = written[0].lower()
   (name, form): (Str, Str) = match kind {
     :heading => (
       written[if written[1].text == "." { 2 } else { 1 }].text,
@@ -157,9 +157,9 @@ fn Reader.is_at_list_start(self) -> Bool { @wording.last()?.text is some(":" | "
 fn Reader.is_at_break(self) -> Bool {
   if @follows is not none or @is_at_list_start() { return true }
   match @wording.last_items(2) {
-    [word, last] if last.text == "," => word.text is "and" | "or"
-    [mark, last] if last.text is "and" | "or" => mark.text is ";" | ","
-    [word, last] if word.text == "seq" => last.text is "." | ";"
+    [word, last] if last.text == "," => word.lower() is "and" | "or"
+    [mark, last] if last.lower() is "and" | "or" => mark.text is ";" | ","
+    [word, last] if word.lower() == "seq" => last.text is "." | ";"
     else => @wording.is_empty() or may_end_sentence(@wording)
   }
 }
@@ -169,7 +169,7 @@ fn Reader.is_next_item(self, kind: LabelKind, rest: [Token], size: Size) -> Bool
   item = without_joint(@wording)
   if @wording.get(item.size)?.text != "," { return false }
   first = rest.get(size) else return false
-  if first.shape is not :letters or first.text.lower_ascii() is "of" | "and" | "or" | "through" {
+  if first.shape is not :letters or first.lower() is "of" | "and" | "or" | "through" {
     return false
   }
 
@@ -183,8 +183,7 @@ fn Reader.is_next_item(self, kind: LabelKind, rest: [Token], size: Size) -> Bool
 fn Reader.is_in_reference(self, rest: [Token], size: Size) -> Bool {
   if @follows is not none { return false }
   last = @wording.last() else return false
-  if @wording.last_items(2).map(it => it.text.lower_ascii()) is ["short", "title"]
-      | ["this", "section"] {
+  if @wording.last_items(2).map(it => it.lower()) is ["short", "title"] | ["this", "section"] {
     return not rest[0].is_spaced
   }
 
@@ -193,7 +192,7 @@ fn Reader.is_in_reference(self, rest: [Token], size: Size) -> Bool {
   }
 
   match @wording.last_items(2) {
-    [part, dot] if dot.text == "." => part.text.lower_ascii() is "subd" | "subsec" | "para"
+    [part, dot] if dot.text == "." => part.lower() is "subd" | "subsec" | "para"
       or (part.is_in(vocabulary.short_part_names) and not begins_provision(rest))
     [part, number] if number.shape is :number => part.is_in(vocabulary.part_names)
       or (part.text == "."
@@ -219,7 +218,7 @@ fn begins_provision(tokens: [Token]) -> Bool {
 
 // Leaves out the comma, "or" or "through" that these tokens end in.
 fn without_joint(tokens: [Token]) -> [Token] {
-  size = match tokens.last_items(3).map(it => it.text.lower_ascii()) {
+  size = match tokens.last_items(3).map(it => it.lower()) {
     ["and", "/", "or"] => 3
     [.., "and" | "or" | "through" | "to" | "-"] => 1
     else => 0
@@ -251,8 +250,8 @@ fn Reader.bracketed_size(self, rest: [Token]) -> Size? {
   if next.text is "." | "," | ";" | ")" or @is_in_reference(rest, size) { return none }
 
   // "described in (b) of this subsection"
-  is_cited = @wording.last()?.text is some("in" | "under") and @follows is none
-  if is_cited and next.text is "of" | "and" | "or" | "through" { return none }
+  is_cited = @wording.last()?.lower() is some("in" | "under") and @follows is none
+  if is_cited and next.lower() is "of" | "and" | "or" | "through" { return none }
   if style != some(:digits) { return size }
 
   number = rest[1].text.to_int()
@@ -260,12 +259,16 @@ fn Reader.bracketed_size(self, rest: [Token]) -> Size? {
   if is_in_sequence and @is_at_break() { return size }
 
   previous = @wording.last() else return size
+  is_among_capitals =
+    not @is_at_break() and [previous, next].all(it => it.is_upper_case() and it.text.size > 1)
   is_amount = vocabulary.units.has(next.text)
+    or (is_among_capitals and next.is_in(vocabulary.units))
     or previous.is_in(vocabulary.number_words)
     or previous.is_in(vocabulary.currency_signs)
 
-  follows_title =
-    next.is_capitalized() and (previous.shape is not :letters or previous.is_capitalized())
+  follows_title = next.is_capitalized()
+    and not is_among_capitals
+    and (previous.shape is not :letters or previous.is_capitalized())
   is_label = is_in_sequence or @is_at_break() or follows_title
   if is_label and not is_amount { size } else { none }
 }
@@ -387,10 +390,10 @@ fn Reader.could_precede_heading(self, heading: [Token], number: Int?) -> Bool {
 
   // A section may end in an abbreviation, but "U.S.C. § 1983" doesn't begin one.
   if last.text == "." and @follows is none and not @is_at_sentence_start() {
-    return @wording[@wording.size - 2].text.lower_ascii() == "seq" or @is_next_heading(heading)
+    return @wording[@wording.size - 2].lower() == "seq" or @is_next_heading(heading)
   }
 
-  if @is_at_break() { return last.text is not "and" | "or" }
+  if @is_at_break() { return last.lower() is not "and" | "or" }
   if last.is_in(vocabulary.referring_words) { return false }
 
   // A provision may end in a name, such as "Medicare Part B" or "Chapter 5 Section 4".

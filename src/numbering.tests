@@ -240,3 +240,8 @@ test "a citation stays in a provision or in its items, whatever the capitals" (s
 test "an item that ends in a figure doesn't make a series with the next label" {
   reads_as("Firms must: 1. pay $500, and 2. dig.", "Firms must: pay $500, and dig.")
 }
+
+test "a bracketed amount stays among capitals" {
+  text = each("WITHIN (45) DAYS", "FOR (1) YEAR", "AT LEAST (3) DIRECTORS")
+  reads_as(text, text)
+}

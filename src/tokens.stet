@@ -15,7 +15,9 @@ pub data Token {
 
 pub fn Token.is_capitalized(self) -> Bool { @text.first_chars(1).chars.any(unicode.is_upper) }
 
-pub fn Token.is_in(self, words: Set<Text>) -> Bool { words.has(@text.lower_ascii()) }
+pub fn Token.lower(self) -> Text { @text.lower_ascii() }
+
+pub fn Token.is_in(self, words: Set<Text>) -> Bool { words.has(@lower()) }
 
 pub fn Token.is_upper_case(self) -> Bool { @shape is :letters and @text == @text.upper_ascii() }
 
