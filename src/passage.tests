@@ -133,9 +133,15 @@ test "up to 1,000 inserted words are added, and leave all of the passage followe
   if starts.size > 1 {
     outcome = findings(earlier, ["{bill} {now.text}"])[0]?.outcome else Outcome.dropped
     expect outcome.bytes() is some(bytes) and starts.has(bytes.start) and bytes.end == now.bytes.end
-    expect outcome is :altered(_, all) | :copied(_, all)
-      and not all.is_empty()
-      and all.all(it => it.removed is none)
+
+    // A later start has other words before it, so a "not" from before the passage may be shown
+    // gone.
+    is_own_start = outcome.bytes()?.start == now.bytes.start
+    expect outcome is :altered(_, all) | :copied(_, all) and not all.is_empty() and all.all(it => {
+      removed = it.removed else return true
+      not is_own_start and removed.end <= left.size and stretch(left, removed) == "not"
+    })
+
     return
   }
 
