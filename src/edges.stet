@@ -66,7 +66,9 @@ fn goes_on(words: [Word], at: Size, is_at_edge: Bool) -> Bool {
     return not first.is_capitalized and not first.is_labelled and not first.is_quantity()
   }
 
-  excerpts.is_inner_period(words, at, is_at_edge) or (not is_at_edge and word.kind is :punctuation)
+  if word.kind is :punctuation { return not is_at_edge }
+  is_abbreviation = sentences.ends_in_short_form(words[..at]) or words[..at].last()?.key == "etc"
+  is_abbreviation and excerpts.is_inner_period(words, at, is_at_edge)
 }
 
 // If the passage ran to the end of its sentence or item, so does its match.

@@ -747,3 +747,8 @@ test "a list keeps its labels in capitals" {
   list = "[Firms must: a) pay a fee; or b) post a bond.]"
   expect changes_between(list, list.upper_ascii()).is_empty()
 }
+
+test "a match isn't carried past an ordinary period, even if a small letter follows it" {
+  expect amending("[{rule}] # dogs bark.", "Some", "").is_empty()
+  expect amending("Dogs bark. [# hauler must pay the county clerk.]", "Each", "any") == ["Each>any"]
+}

@@ -8,7 +8,7 @@ import ./vocabulary
 import ./wording { Word }
 
 // Whether the period after these words is one that a name or a citation may have.
-fn ends_in_short_form(words: [Word]) -> Bool {
+pub fn ends_in_short_form(words: [Word]) -> Bool {
   last = words.last() else return false
   is_part = words.last_items(2) is [name, _] and vocabulary.part_names.has(name.key)
   if last.key.size == 1 { return last.key[0].is_letter() and not is_part }
