@@ -10,7 +10,7 @@ import ./wording { Word, outline_hash }
 
 // Whether a word is the mark that ends its sentence, or its item of a list.
 fn is_closing(words: [Word], at: Size) -> Bool {
-  words[at].kind is :semicolon | :full_stop and not sentences.goes_on_after(words, at)
+  words[at].kind is :semicolon | :full_stop and not goes_on(words, at, is_at_edge: false)
 }
 
 // A stretch, with the rest of the sentences or items that it begins and ends in.

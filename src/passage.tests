@@ -750,5 +750,7 @@ test "a list keeps its labels in capitals" {
 
 test "a match isn't carried past an ordinary period, even if a small letter follows it" {
   expect amending("[{rule}] # dogs bark.", "Some", "").is_empty()
+  expect amending("Dogs bark, but you may dig. [# may pay the county clerk.]", "You", "we")
+    == ["You>we"]
   expect amending("Dogs bark. [# hauler must pay the county clerk.]", "Each", "any") == ["Each>any"]
 }
