@@ -2,6 +2,13 @@
 
 ## Open questions
 - **Should one scrap restore a dropped passage?** Parts that can't be joined are judged by the usual shares, and in a passage's own bill that's half. So if "The commissioner of health shall award grants to rural hospitals for the purchase of ambulances" was dropped, a new "The commissioner of health shall award grants to dental schools that train hygienists" restores it as altered. That scrap is then followed, so the real sentence can arrive unreported, against rule 8. Asking for a copy's 70% there would stop that, but would miss a passage that returns much amended.
+- **Should a closer match take over a bill's one place?** Once a bill has a look-alike of 70%, such as that sentence with "vans" for "ambulances", the real sentence can be added to it, and then gain a "not", while the feed says kept. Switching to it would stop following the look-alike, and would also mend the case above. Following both means several places in one bill.
+- **Should a part that was cut be looked for again?** If a version drops one of a passage's two sentences, only the other is followed. When the first comes back with a new amount, the feed says kept.
+- **How far should the words outside a highlight count?** These are all reported as kept, and counting them would bring more false alarms:
+  - a "not" after a list, as in "Any person who (1) …; or (2) …, shall not be liable", or one that's parted from the passage by a dash after it, a semicolon in brackets or more than 300 words;
+  - a "not" before a list of sentences whose labels are "-";
+  - a word that isn't a listed negation, as when "eligible to" becomes "ineligible to";
+  - new words before a passage that begins with an amount or a small letter, as in "Half of $500,000 is appropriated".
 
 ## Rules that must always hold
 1. Renumbering or rewrapping my passage is never reported as a change.
@@ -26,8 +33,8 @@
 - After an abbreviation's period, a heading is numbering if it's the next of those written the same way, as "§ 3-8" is after "§ 3-7", or if it follows "et seq.". Any other is a cross-reference, as in "U.S.C. § 1983".
 - After a name, in a sentence that has "shall", "may", "must" or "means", or in the section's labelled items after one, a heading is numbering only if it's the next one, or is in capitals where the words before it aren't. So "Medicare Part B." and "40 CFR Part 60." are wording there. In any other sentence they're taken for a heading after a title, and so is "SECTION 5" among capitals, unless a word such as "THIS" is before it, or one such as "OF" or "IS" is after it.
 - A changed cross-reference, as "subsection (c)" for "subsection (b)", is a change, even if a renumbering caused it. That goes for every part of one, as in "subsection (a)(1) or (c)" and "s. 20.435 (1) (b)". A bare "(b)" is known for one only after "in" or "under", as in "in (b) of this section".
-- A figure that could be numbering or an amount counts as an amount, so renumbering it is reported. That's so for a bare "4." after a title with no period.
-- But where an item could begin, a bracketed number of up to three digits is numbering, unless a unit or a closing mark follows it. So is a bare "4." that begins a sentence, and a "2.1" that's in sequence with another and comes before a capital.
+- A figure that could be numbering or an amount counts as an amount, so renumbering it is reported. That's so for a bare "4." after a title with no period or straight after a colon, and for "(1.5)". Two different letters, as in "(am)", are wording too.
+- But where an item could begin, a bracketed number of up to three digits is numbering, unless a unit or a closing mark follows it. So is "(1)" or the next such number in the middle of a sentence, unless it follows a number in words. So is a bare "4." that begins a sentence, and a "2.1" that's in sequence with another and comes before a capital.
 - After an abbreviation such as "Hwy." or "Pub. L.", a bare "4." is numbering only if it's "1." or the next in its list. After a month's or a part's, as in "Apr. 1.", it never is.
 - A text has line numbers if at least three of its lines, and most of them, begin with numbers in sequence, all written one way. But not if the first is a year, or if those lines have nothing but figures. Line numbers are ignored, along with page numbers and running headers, as README.md says.
 - A change just outside a passage counts if it's the rest of an amount that the passage begins or ends in, with a unit that src/vocabulary.stet lists. So does a negation in the passage's clause, or in the clause that opens its unlabelled list, within 300 words and the same sentence. For a labelled list there's no such limit. The period of an abbreviation doesn't end that sentence, unless it's at the passage's very edge and neither a comma nor a small letter follows it. A negation before the passage also counts if it moves to other words, or they move past it. src/vocabulary.stet lists the negations, which include "unless", "except" and words that begin with "non", such as "nonprofit".

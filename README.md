@@ -53,7 +53,7 @@ All but /join, /login and /healthz need a bearer token. Offsets count bytes of U
 ## How amendments are read
 NOTES.md says exactly what counts as a change, and gives the other limits.
 
-**Insertions.** Up to 1,000 words may be inserted in a passage in one version or copy, if four of its words still stand on each side. They're shown as added, and followed from then on. Beyond that the passage is altered or dropped, and only its larger part is followed. The same goes for a far side that could be a coincidence: one with less than half of its clause left, or with no three words and marks in a row. If the insertion repeats the passage's first or last four words, the nearer ones may be taken for its edge. So may three of them, if the fourth is an amount, or if the text nearby has three that the insertion parted. And where two parallel clauses could be read as one with an insertion, or as a change of one word beside a look-alike, the word is taken to have changed. Likewise, a copy that differs only in its amounts or negations isn't joined to a neighbor that has the old ones.
+**Insertions.** Up to 1,000 words may be inserted in a passage in one version or copy, if four of its words still stand on each side. They're shown as added, and followed from then on. Fewer will do if they're in the same sentence or item as the rest. Beyond that the passage is altered or dropped, and only its larger part is followed. The same goes for a far side that could be a coincidence: one with less than half of its clause left, or with no three words and marks in a row. If the insertion repeats the passage's first or last four words, the nearer ones may be taken for its edge. So may three of them, if the fourth is an amount, or if the text nearby has three that the insertion parted. And where two parallel clauses could be read as one with an insertion, or as a change of one word beside a look-alike, the word is taken to have changed. Likewise, a copy that differs only in its amounts or negations isn't joined to a neighbor that has the old ones.
 
 **Scraps.** Bills share many stock phrases, so there's one more limit in a bill that doesn't have the passage now, because it never had it or has dropped it. There, each sentence of the passage has to be found in one sentence, or split between two neighboring sentences of a section. It's never gathered across a whole other sentence or a section's heading, and parts that can't be joined are each judged alone. Anything may still come between the passage's own sentences and labelled items. The rule can be wrong both ways:
 - A real copy that's spread over three sentences, or has a whole sentence put into its middle, is missed or found only in part. That doesn't apply to one that has only been renumbered.
@@ -71,9 +71,9 @@ NOTES.md says exactly what counts as a change, and gives the other limits.
 ## What's proved, and what isn't
 Proved, given that the store and sign-in libraries work. The first four start from a text's words, once each has been given its kind, its sentence and its list. That reading is only tested.
 - **What counts with a passage.** The negations and parts of amounts that are gathered on each side of it are exactly those that NOTES.md gives and src/bearing.stet spells out: in its own clause, within 300 words, and in the clauses that open its lists, at any depth or distance.
-- **What "kept" means.** Two wordings are kept only if their words are the same, in the passage and in those negations and amounts. So no word that was added or removed, such as a figure or a "not", can get past. Nor are they kept if a telling word, which each has once before the passage, has crossed to the other side of a negation. If all of those words are the same, and so are the clauses that govern the passage, it is kept, wherever it stands. That any other move of a negation is noticed is only tested.
+- **What "kept" means.** Two wordings are kept only if their words are the same, in the passage and in those negations and amounts. So no figure or "not" that was added or removed can get past, once it has been read as one of those words. Nor are they kept if a telling word, which each has once before the passage, has crossed to the other side of a negation. If all of those words are the same, and so are the clauses that govern the passage, it is kept, wherever it stands. That any other move of a negation is noticed is only tested.
 - **The changed words.** An altered wording has at least one change, and making the changes to the earlier words gives the later ones. That they're the fewest or the most natural is only tested, as is which words are shown for a negation that moved.
-- **The status.** Wherever the search says a passage went, the status and the changes are those of comparing the earlier wording with the words from the quote's first to its last. It's a copy only in a bill that never had it, a dropped passage isn't dropped again, and checking a bill that has it always gives something to report. Finding that place, and deciding that there's none, are only tested, and so is finding the earlier wording from its stored offsets.
+- **The status.** Wherever the search says a passage went, the status and the changes are those of comparing the earlier wording with the words from the quote's first to its last. It's a copy only in a bill that never had it, a dropped passage isn't dropped again, and checking a bill that has it always gives something to report. Finding that place and its edges, and deciding that there's none, are only tested, and so is finding the earlier wording from its stored offsets.
 - **The feed.** An update shows the status and every change that was stored, and quotes each side from its own version. Looking up the comments on some stretches of a version finds all that overlap, and no others. Storing what was found, choosing those stretches and paging the feed are only tested.
 - **Quotes.** A quote's text is exactly the posted text between its offsets, and no route changes or removes a posted version.
 - **Several bills.** Recording a match in a bill makes that the passage's place there, and leaves its places in other bills as they were. That place is the first wording that's looked for in the bill's next version.
@@ -83,11 +83,11 @@ Checked on every write: no passage has two updates for one version, and the limi
 
 Only tested:
 - That renumbering, rewrapping, line numbers and running headers leave the wording the same, and that no other word is taken for them. Bills full of citations, dates and names are drawn, printed in many ways and amended, and the member's update is checked. These go by English drafting conventions, and NOTES.md and the section above give the cases that they can't tell apart.
-- Where a passage went, including across insertions, past a semicolon or a colon and among look-alike provisions.
+- Where a passage went, including across insertions, at its edges, past a semicolon or a colon and among look-alike provisions.
 - Where a sentence ends, and that one isn't gathered from scraps, also in bills that are drawn from real stock phrases.
 - That each version is reported once and in order, against a plain model and through crashes, disk faults and races.
 - That no count or refusal tells one member what another follows.
-- The largest bill, passage and insertion, on the built server, by test/largest.stet.
+- The largest bill, passage and insertion, on the built server, by test/largest.stet. slow/many_bills.stet, which the gate doesn't run, tries more large bills than fit in memory.
 
 ## The code
-A text becomes words in src/tokens, margins, pages, numbering, lists, sentences and wording. src/alignment, pieces, scraps, search, landmarks, tracing and continuations find where a passage went. src/excerpts gathers the words that bear on it, src/changes, negations, rewording and edits compare it, and src/passage keeps its place in each bill. src/checking runs that for each member. The other modules are the routes and the stored data.
+A text becomes words in src/tokens, margins, pages, numbering, lists, sentences and wording. src/alignment, pieces, scraps, search, landmarks, tracing, edges and continuations find where a passage went. src/excerpts gathers the words that bear on it, src/changes, negations, rewording and edits compare it, and src/passage keeps its place in each bill. src/checking runs that for each member. The other modules are the routes and the stored data.
