@@ -313,6 +313,27 @@ test "stock phrases don't restore a dropped passage" {
   })
 }
 
+test "one scrap doesn't restore a dropped passage, or hide its return" {
+  with_server(() => {
+    (cut, scrap) = ("SEC. 1. {leash}", "SEC. 1. {leash}\nSEC. 2. {dental}")
+    back = "{scrap}\nSEC. 3. {ambulances}"
+    negated = "{scrap}\nSEC. 3. {ambulances.replace("shall", "shall not")}"
+    ann = follower_of(ambulances, ["SEC. 1. {ambulances}", cut, scrap, back, negated])
+    expect reports(ann) == ["dropped", "kept", "altered >not"]
+    expect read_feed(ann).json_at("updates.1.is_restored") == "true"
+    expect quoted(read_feed(ann), "updates.1.after") == ambulances
+  })
+}
+
+test "a dropped passage may return amended" {
+  with_server(() => {
+    back = "SEC. 1. {leash}\nSEC. 2. {ambulances.replace("ambulances", "vans")}"
+    ann = follower_of(ambulances, ["SEC. 1. {ambulances}", "SEC. 1. {leash}", back])
+    expect reports(ann) == ["dropped", "altered ambulances>vans"]
+    expect read_feed(ann).json_at("updates.1.is_restored") == "true"
+  })
+}
+
 test "a copy is found across citations and abbreviations" {
   with_server(() => {
     ann = follower_of(ambulances, [ambulances])
