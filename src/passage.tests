@@ -428,18 +428,37 @@ test "a bill that lacks a sentence has only as much of it as two neighboring sen
   }
 
   real = "Firms {words.join(" ")}."
-  (bill, percent) = each(("A", 50), ("B", 70))
+  bill = each("A", "B")
   versions = ["A Cows moo.", "{bill} {text}.", "{bill} {text}.\nSEC. 9. {real}"]
   all = findings("[{real}]", versions.map(it => it[..]))
   together =
     parts.map(first => parts.filter(it => 0 <= it.0 - first.0 <= 1).sum(it => it.1)).max() else 0
-  if 100 * together >= 30 * percent {
+  if 100 * together >= 30 * 70 {
     quote = stretch("{text}.", all[1]?.outcome.bytes())
     expect quote.count("own") == together and not quote.contains("SEC")
   } else {
     expect all[1] is none
     expect stretch(versions[2][2..], all[2]?.outcome.bytes()) == real
   }
+}
+
+// A sentence of 30 words, which are its own from `start` to `end`.
+fn sentence_with(start: Int, end: Int) -> Text {
+  words = List.filled_by(30, n => made_up(if start <= n < end { "own" } else { "other" }, n))
+  "The {words.join(" ")}."
+}
+
+test "a passage needs half of itself to stay in a bill, and 70% to return to one" (seed: u32) {
+  var rng = random.new(seed)
+  size = 16 + rng.below(14)
+  start = rng.below(31 - size)
+  (real, part) = (sentence_with(0, 30), sentence_with(start, start + size))
+  expect history("[{real}]", ["A {part}"]).starts_with("altered")
+  expect (findings("[{real}]", ["A Cows moo.", "A {part}"])[1] is not none) == (size >= 21)
+
+  // However it was amended before it was dropped, the member's own wording is enough.
+  expect history("[{real}]", ["A {part}", "A Cows moo.", "A {real}"])
+    .contains("dropped, back altered")
 }
 
 // The quote of the passage's match in a bill that never had it, or in one that dropped it.

@@ -2,7 +2,8 @@ import random
 import ./histories { findings, history }
 import ./marked { stretch }
 
-// Phrases that unrelated bills really share. A sentence has one from each list.
+// Phrases that unrelated bills really share. A sentence has one from each list. The last of each is
+// over half of most sentences that have it, but under 70%.
 const openings = """
   By January 15, 2028, the commissioner of health must
   Notwithstanding any other provision of law, the secretary shall
@@ -10,6 +11,7 @@ const openings = """
   In consultation with affected stakeholders, the board must
   Within 90 days after enactment, each state agency shall
   Except as otherwise provided in this chapter, a county may
+  Upon written request from any tribal government, school district, regional planning body or local transit authority, the governor may
   """.lines()
 
 const middles = """
@@ -19,6 +21,7 @@ const middles = """
   establish a pilot program for electric school buses
   publish a written plan to reduce prison crowding
   conduct a feasibility study of passenger rail service
+  provide technical assistance, staff training and legal advice to small family farms facing severe drought
   """.lines()
 
 const closings = """
@@ -28,6 +31,7 @@ const closings = """
   after reasonable notice and an opportunity for public comment
   using $500,000 appropriated from the general fund
   on or before the first day of each fiscal year
+  consistent with generally accepted accounting principles, applicable collective bargaining agreements and federal data privacy standards
   """.lines()
 
 const stock = [openings, middles, closings]
@@ -36,17 +40,17 @@ fn stock_sentence(choices: [Int]) -> Text {
   "{List.filled_by(3, part => stock[part][choices[part]]).join(" ")}."
 }
 
-// Sections of stock sentences. The passage's `shared` phrases come up in turn, but no two are in
-// one sentence, or in neighboring sentences of a section.
-fn unrelated_sections(passage: [Int], shared: [Int], edit rng: random.Rng) -> List<Text> {
+// Sections of stock sentences. The passage's phrases come up in turn, but no two are in one
+// sentence, or in neighboring sentences of a section.
+fn unrelated_sections(passage: [Int], edit rng: random.Rng) -> List<Text> {
   var sections = List<Text>(), turn = rng.below(3)
   for _ in 0..3 + rng.below(6) {
     sections.push(
       List
         .filled_by(1 + rng.below(4), at => {
-          var choices = passage.map(own => (own + 1 + rng.below(5)) % 6)
+          var choices = passage.map(own => (own + 1 + rng.below(6)) % 7)
           if at % 2 == 0 {
-            part = shared[turn % shared.size]
+            part = turn % 3
             choices[part] = passage[part]
             turn += 1
           }
@@ -68,7 +72,7 @@ test "stock phrases aren't the sentence, and don't hide its arrival, amendment o
   seed: u32,
 ) {
   var rng = random.new(seed)
-  choices = List.filled_by(3, _ => rng.below(6))
+  choices = List.filled_by(3, _ => rng.below(7))
   real = stock_sentence(choices)
   amended = if rng.chance(0.5) {
     real.replace(" must", " must not").replace(" shall", " shall not").replace(" may", " may not")
@@ -76,11 +80,9 @@ test "stock phrases aren't the sentence, and don't hide its arrival, amendment o
     real.replace(".", " at a cost of $900.")
   }
 
-  // A middle phrase may be half of its sentence, which is enough to restore a dropped passage.
   bill = each("A", "B")
-  shared: List<Int> = if bill == "A" { [0, 2] } else { [0, 1, 2] }
-  var sections = unrelated_sections(choices, shared, edit rng)
-  (other, scraps) = (as_bill(unrelated_sections(choices, shared, edit rng)), as_bill(sections))
+  var sections = unrelated_sections(choices, edit rng)
+  (other, scraps) = (as_bill(unrelated_sections(choices, edit rng)), as_bill(sections))
   sections.insert(rng.below(sections.size + 1), "#")
   texts = [
     other,
