@@ -1,7 +1,6 @@
 # Notes
 
 ## Open questions
-- **Should one scrap restore a dropped passage?** Parts that can't be joined are judged by the usual shares, and in a passage's own bill that's half. So if "The commissioner of health shall award grants to rural hospitals for the purchase of ambulances" was dropped, a new "The commissioner of health shall award grants to dental schools that train hygienists" restores it as altered. That scrap is then followed, so the real sentence can arrive unreported, against rule 8. Asking for a copy's 70% there would stop that, but would miss a passage that returns much amended.
 - **Should a closer match take over a bill's one place?** Once a bill has a look-alike of 70%, such as that sentence with "vans" for "ambulances", the real sentence can be added to it, and then gain a "not", while the feed says kept. Switching to it would stop following the look-alike, and would also mend the case above. Following both means several places in one bill.
 - **Should a part that was cut be looked for again?** If a version drops one of a passage's two sentences, only the other is followed. When the first comes back with a new amount, the feed says kept.
 - **How far should the words outside a highlight count?** These are all reported as kept, and counting them would bring more false alarms:
@@ -49,7 +48,7 @@
 - In a bill that never had a passage, or has dropped it, each of its sentences has to stand in one sentence, or in two neighboring ones of a section. Parts that can't be joined are each judged alone, by the shares above.
 - Between parallel clauses, one word is taken to have changed. If "Each hauler must file a yearly report with the clerk" becomes "Each hauler must file a yearly bond. Each hauler must file a monthly report with the clerk", then "yearly" became "monthly", and only that sentence is followed.
 - It has one place in each bill. A look-alike that was already in the bill never stands in for it, and nor do scraps that were.
-- A drop is reported once. If the passage returns, it's kept or altered, with `is_restored`.
+- A drop is reported once. If 70% of the passage's last wording in that bill returns, or 70% of its original highlight, it's kept or altered, with `is_restored`.
 - A copy is looked for by the original highlight and the latest wordings from up to 16 bills, including those that dropped it. Its changes are from whichever is closest.
 - A new follower is told about their own bill's later versions, and about copies in other bills' current texts.
 - In a text so repetitive that one search would take more than a few seconds, only the closest parts are searched.

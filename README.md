@@ -57,7 +57,7 @@ NOTES.md says exactly what counts as a change, and gives the other limits.
 
 **Scraps.** Bills share many stock phrases, so there's one more limit in a bill that doesn't have the passage now, because it never had it or has dropped it. There, each sentence of the passage has to be found in one sentence, or split between two neighboring sentences of a section. It's never gathered across a whole other sentence or a section's heading, and parts that can't be joined are each judged alone. Anything may still come between the passage's own sentences and labelled items. The rule can be wrong both ways:
 - A real copy that's spread over three sentences, or has a whole sentence put into its middle, is missed or found only in part. That doesn't apply to one that has only been renumbered.
-- Two unrelated sentences that are neighbors in a section can still pass for a copy. And a single scrap passes if it has the usual share by itself, which is half for a dropped passage.
+- Two unrelated sentences that are neighbors in a section can still pass for a copy. And a single scrap passes if it has 70% of the passage by itself. A dropped passage that returns with less is missed.
 - If one version both drops a sentence and brings in new scraps of it, that's read as an amendment with insertions.
 
 **Sentences.** One ends at a period, "?" or "!" before a capital, a label or an amount, so a caption counts as one, and a list whose items end in semicolons is one. The period after an initial, or after an abbreviation in src/vocabulary.stet, ends one only before a label or a word such as "The" or "Each". Any other abbreviation ends one if a capital follows. A "Subd." is part of its section. Where no sentence has clearly ended, a heading that's out of sequence may be read as a cross-reference, and then it doesn't part two sections.

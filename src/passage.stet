@@ -74,7 +74,7 @@ const max_sources = 16
 
 // The wordings to look for in a version of `bill`. If the passage has never been in that bill, they
 // are the highlight and the latest from other bills, even where it's been dropped. One that has
-// grown is also looked for by its highlight, in case what was inserted is taken out again.
+// grown or been dropped is also looked for by its highlight, in case that wording comes back.
 pub fn Passage.sources(self, bill: Str) -> List<Sighting> {
   claim if @places.get(bill) is some(place) {
     result.first() == place.last_seen
@@ -84,7 +84,11 @@ pub fn Passage.sources(self, bill: Str) -> List<Sighting> {
 
   if @places.get(bill) is some(place) {
     has_grown = 4 * place.last_seen.bytes.size() > 5 * @highlight.bytes.size()
-    return if has_grown { [place.last_seen, @highlight] } else { [place.last_seen] }
+    return if has_grown or place.is_dropped {
+      [place.last_seen, @highlight]
+    } else {
+      [place.last_seen]
+    }
   }
 
   var latest = @places.map((_, place) => place.last_seen).sorted_by(it => -it.version)
@@ -167,13 +171,10 @@ pub fn Passage.examine(self, bill: Str, sources: [Source], later: Document) -> F
 fn find_successor(sources: [Source], later: Document, presence: Presence) -> Span? {
   if not sources.all(it => it.has_wording()) { return none }
   (earlier, at) = (sources[0].document, sources[0].positions())
-  tracing.find_successor(earlier.value, at, later, presence) else tracing.find_remnant(
-    earlier.value,
-    at,
-    later,
-    (try sources.get(1)).excerpt().words,
-    presence,
-  )
+  if tracing.find_successor(earlier.value, at, later, presence) is some(to) { return to }
+  original = (try sources.get(1)).excerpt().words
+  if changes.has_same_keys(original, earlier.words[at.start..at.end]) { return none }
+  tracing.find_remnant(earlier.value, at, later, original, presence)
 }
 
 fn what_became_of(sources: [Source], later: Document, presence: Presence) -> Outcome {

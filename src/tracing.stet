@@ -8,9 +8,9 @@ import ./span { Span }
 import ./wording { Kind, Word, outline_hash }
 
 // The percentage of a passage that has to be left for it to count as the same one. Unrelated bills
-// share many stock phrases, so it takes more in another bill than in its own.
-const in_own_bill = 50
-const in_another_bill = 70
+// share many stock phrases, so it takes more to arrive in a bill, or return to one, than to stay.
+const to_stay = 50
+const to_arrive = 70
 
 // The weights of the words that two stretches share, and of those that only one of them has.
 data Overlap { shared: Int = 0, removed: Int = 0, added: Int = 0 }
@@ -60,11 +60,11 @@ fn has_whole_provisions(passage: [Word], text: [Word]) -> Bool {
 pub fn find_copy(passage: [Word], bill: Document) -> (Span, Int)? {
   require not passage.is_empty()
 
-  var found = bill.find(passage, in_another_bill, :absent)
+  var found = bill.find(passage, to_arrive, :absent)
   if not found.any(at => changes.has_same_keys(passage, bill.words[at.start..at.end])) {
     // A twin has other amounts or negations, and a chain could borrow the old ones from a neighbor.
     twins = found.filter(at => subject(bill.words[at.start..at.end]) == subject(passage))
-    chains = bill.find_in_pieces(passage, in_another_bill, :absent, found, (_, _) => true)
+    chains = bill.find_in_pieces(passage, to_arrive, :absent, found, (_, _) => true)
     found = merged(found, chains.filter(at => {
       not twins.any(it => it.overlaps(at))
         or has_whole_provisions(passage, bill.words[at.start..at.end])
@@ -220,24 +220,34 @@ fn alike_outward(a: [Word], b: [Word], is_leftward: Bool) -> Int {
 pub fn find_successor(earlier: Document, at: Span, later: Document, presence: Presence) -> Span? {
   require at.start < at.end <= earlier.words.size
 
+  if presence is :absent {
+    return best_successor(earlier, at, later, to_arrive, :absent)
+  }
+
   // A bill may split a sentence that it has. But if it drops one, its old scraps don't stand in.
-  to = try best_successor(earlier, at, later, presence)
-  if presence is :present and scraps.were_there(earlier.words, at, later.words, to, in_own_bill) {
-    return best_successor(earlier, at, later, :absent)
+  to = try best_successor(earlier, at, later, to_stay, :present)
+  if scraps.were_there(earlier.words, at, later.words, to, to_stay) {
+    return best_successor(earlier, at, later, to_stay, :absent)
   }
 
   to
 }
 
-fn best_successor(earlier: Document, at: Span, later: Document, presence: Presence) -> Span? {
+fn best_successor(
+  earlier: Document,
+  at: Span,
+  later: Document,
+  percent: Int,
+  presence: Presence,
+) -> Span? {
   words = earlier.words[at.start..at.end]
-  found = later.find(words, in_own_bill, presence)
+  found = later.find(words, percent, presence)
   likeliest = own_match(earlier, at, later, words, found, [])
   if likeliest is some(to) and changes.has_same_keys(words, later.words[to.start..to.end]) {
     return to
   }
 
-  in_pieces = later.find_in_pieces(words, in_own_bill, presence, found, (run, from) => {
+  in_pieces = later.find_in_pieces(words, percent, presence, found, (run, from) => {
     not is_look_alike(earlier, at, from, later, run)
   })
 
@@ -245,7 +255,7 @@ fn best_successor(earlier: Document, at: Span, later: Document, presence: Presen
   own_match(earlier, at, later, words, merged(found, in_pieces), in_pieces)
 }
 
-// Returns where the passage `at` stands if it has been cut back to an `original`, shorter wording.
+// Returns where the passage `at` stands if it has gone back to its `original` wording.
 pub fn find_remnant(
   earlier: Document,
   at: Span,
@@ -255,7 +265,7 @@ pub fn find_remnant(
 ) -> Span? {
   require not original.is_empty()
 
-  own_match(earlier, at, later, original, later.find(original, in_another_bill, presence), [])
+  own_match(earlier, at, later, original, later.find(original, to_arrive, presence), [])
 }
 
 // Bills repeat themselves, so the closest match may be a sibling that was there all along. Taking
@@ -274,7 +284,7 @@ fn own_match(
   if found.is_empty() { return none }
 
   // A sibling may have been just too far from the passage before, and be just close enough now.
-  others = earlier.find(words, in_own_bill - 10, :present).filter(other => not other.overlaps(at))
+  others = earlier.find(words, to_stay - 10, :present).filter(other => not other.overlaps(at))
   family = in_blocks(earlier.words, others + [at])
   passage = family.first_where(it => it.at == at) else panic("the passage is in its own family")
   all_siblings = family.filter(it => it.at != at)
