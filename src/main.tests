@@ -432,6 +432,21 @@ test "a proviso after a colon is added to the passage and followed, in a copy to
   })
 }
 
+const sum = "$500,000 is appropriated from the general fund for rural ambulance grants."
+
+test "new words before a sentence that begins with an amount are added and followed" {
+  with_server(() => {
+    ann = follower_of(sum, ["(a) {sum}", "(a) 10 percent of {sum}", "(a) 20 percent of {sum}"])
+    expect reports(ann) == ["altered >10 percent of", "altered 10>20"]
+  })
+}
+
+test "a new sentence before it isn't" {
+  with_server(() => {
+    expect reports(follower_of(sum, ["(a) {sum}", "(a) {leash} {sum}"])) == ["kept"]
+  })
+}
+
 test "a semicolon before a new labelled item is no change" {
   with_server(() => {
     ann = follower_of("pay a permit fee of $500.", [
