@@ -1,6 +1,7 @@
 // Takes a passage through a series of versions, as a member's checks would, without a server.
+import ./changes { Change }
 import ./margins
-import ./marked { marked }
+import ./marked { marked, stretch }
 import ./passage { Finding, Passage, Sighting, Source }
 import ./search { Document }
 import ./tokens
@@ -43,4 +44,27 @@ fn describe(finding: Finding) -> Text {
   }
 
   if finding.is_restored { "back {outcome}" } else { outcome }
+}
+
+// Like `history`, but expects the passage to be found where it's marked in each version that has
+// it, and gives the changes as "removed>added".
+pub fn updates(first: Str, versions: [Str]) -> List<Text> {
+  posted = versions.map(it => it.replace("[", "").replace("]", ""))
+  texts = [marked(first).text] + posted.map(it => "{it[2..]}")
+  all = findings(first, posted.map(it => it[..]))
+  List.filled_by(all.size, at => {
+    Finding { earlier, outcome, .. } = all[at] else return "-"
+    (status, changed): (Str, List<Change>) = match outcome {
+      :kept(_) => ("kept", [])
+      :altered(_, listed) => ("altered", listed)
+      :copied(_, listed) => ("copied", listed)
+      :dropped => return "dropped"
+    }
+
+    (was, now) = (texts[earlier.version - 1], marked(versions[at][2..]))
+    expect stretch(now.text, outcome.bytes()) == stretch(now.text, now.bytes)
+    expect outcome.bytes() == now.bytes
+    shown = changed.map(it => "{stretch(was, it.removed)}>{stretch(now.text, it.added)}")
+    "{"{status} {shown.join("|")}".trim()}"
+  })
 }
