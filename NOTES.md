@@ -6,8 +6,7 @@
 - **How far should the words outside a highlight count?** These are all reported as kept, and counting them would bring more false alarms:
   - a "not" after a list, as in "Any person who (1) …; or (2) …, shall not be liable", or one that's parted from the passage by a dash after it, a semicolon in brackets or more than 300 words;
   - a "not" before a list of sentences whose labels are "-";
-  - a word that isn't a listed negation, as when "eligible to" becomes "ineligible to";
-  - new words before a passage that begins with an amount or a small letter, as in "Half of $500,000 is appropriated".
+  - a word that isn't a listed negation, as when "eligible to" becomes "ineligible to".
 
 ## Rules that must always hold
 1. Renumbering or rewrapping my passage is never reported as a change.
@@ -23,7 +22,8 @@
 - Spacing, line breaks, capitals, quotation marks, hyphens inside words and the length of a row of dots aren't wording. A unit's capitals are, as in "5 mW" and "5 Mg". So is a mark for feet or inches, unless it could close the quotation that it's in.
 - Other punctuation is wording, but a semicolon and a period count as the same mark, since a list's items trade them when it's renumbered. So do the two together, as in "U.S.;".
 - If a passage ended its sentence or its labelled item, with or without the closing mark, then whatever now follows it after a semicolon or a colon is added to it, up to the end of that sentence or item, in a copy too. Another labelled item, after ";", "; and" or "; or", isn't, and nor is a labelled list that the colon opens. A passage that already stopped at a colon gains nothing. Inside a passage, "and" and "or" are wording.
-- If a passage has its closing mark, any words that now come before that mark are added to it, however many. So are any before its first word, if that began a sentence and has lost its capital.
+- If a passage has its closing mark, any words that now come before that mark are added to it, however many.
+- If a passage began its sentence or its labelled item, any words that now come before it in that sentence or item are added to it, in a copy too. So are any in its clause, if it began one and has lost its capital.
 - A colon or a dash between figures, as in "5:00", doesn't end a clause. A figure that's joined to a citation, as in "16B.97" or "Table A.5", is wording.
 - An amount that's written another way, as "1000" for "1,000", is a change.
 - Numbering is headings such as "SEC. 4." and "TITLE II—", and labels such as "(b)", "(2)", "(b1)", "(b.5)", "3.", "c)" and "•". After a comma, a label that could be wording is numbering if it's the next in its list.

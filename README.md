@@ -62,6 +62,8 @@ NOTES.md says exactly what counts as a change, and gives the other limits.
 
 **Sentences.** One ends at a period, "?" or "!" before a capital, a label or an amount, so a caption counts as one, and a list whose items end in semicolons is one. The period after an initial, or after an abbreviation in src/vocabulary.stet, ends one only before a label or a word such as "The" or "Each". Any other abbreviation ends one if a capital follows. A "Subd." is part of its section. Where no sentence has clearly ended, a heading that's out of sequence may be read as a cross-reference, and then it doesn't part two sections.
 
+**Openings.** If a passage began its sentence or labelled item, new words before it there are added to it and followed, as in "Up to $500,000". A sentence also begins after a caption's ".—", and after a clause that introduces a law's text, such as "is amended to read:". A label isn't new words, and nor is the text that was already before the passage, when only a label or a period has gone from between them. A title with no period is part of the sentence after it, unless that begins with a word such as "The" or "Each". So such a title may be shown as added, and a passage that was highlighted after one gains nothing.
+
 **Provisos.** If a passage ended its sentence or item, and that now goes on after a semicolon or a colon, as in ": Provided, That", the new words are added to it and followed. A colon that opens a labelled list adds nothing.
 
 **Lists.** A negation that's added to or taken from the clause that opens a list alters every labelled item in it, at any depth. That clause is the one just before the first label. If it ends in a period, it has to say "following", "follows" or "below". A list runs until the next heading, the next label of an outer list, or a sentence that opens a new list with the same kind of label. So an unlabelled paragraph after the last item is taken to be part of it, which can be a false alarm. Only a list that's written as one sentence, as in "(1) dig; or (2) sell.", ends at its period.

@@ -53,6 +53,10 @@ fn with_standing_words(earlier: [Word], from: Span, later: [Word], to: Span) -> 
   }
 }
 
+pub fn ends_in_abbreviation(words: [Word]) -> Bool {
+  sentences.ends_in_short_form(words) or words.last()?.key == "etc"
+}
+
 // Whether a word's clause goes on after it. src/continuations looks past a semicolon or a colon.
 fn goes_on(words: [Word], at: Size, is_at_edge: Bool) -> Bool {
   [word, next, ..] = words[at..] else return false
@@ -67,8 +71,7 @@ fn goes_on(words: [Word], at: Size, is_at_edge: Bool) -> Bool {
   }
 
   if word.kind is :punctuation { return not is_at_edge }
-  is_abbreviation = sentences.ends_in_short_form(words[..at]) or words[..at].last()?.key == "etc"
-  is_abbreviation and excerpts.is_inner_period(words, at, is_at_edge)
+  ends_in_abbreviation(words[..at]) and excerpts.is_inner_period(words, at, is_at_edge)
 }
 
 // If the passage ran to the end of its sentence or item, so does its match.

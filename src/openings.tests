@@ -8,7 +8,7 @@ const provisions = [
   "30 inspectors shall visit each depot yearly.",
   "inspectors shall visit each depot yearly.",
   "Medicare providers shall keep a record of claims.",
-  "THE CLERK SHALL KEEP A RECORD OF CLAIMS.",
+  "CLERKS SHALL KEEP A RECORD OF CLAIMS.",
 ]
 
 // What a sentence or a labelled item may come after.
@@ -92,4 +92,9 @@ test "a sentence may begin after a title, or after a provision that ends in an a
   (other, sum) = ("Haulers shall pay Acme Inc.", provisions[0])
   expect updates("[{sum}]", ["A {other} [{sum}]", "A {other} [Up to {sum}]"])
     == ["kept", "altered >Up to"]
+}
+
+test "among capitals, \"THE\" doesn't begin a sentence" {
+  own = "THE SUM OF $500 IS GRANTED."
+  expect updates("[{own}]", ["A [ONLY {own}]"]) == ["altered >ONLY"]
 }

@@ -4,6 +4,7 @@ import ./changes { Change, Comparison }
 import ./continuations
 import ./edges
 import ./excerpts { Excerpt }
+import ./openings
 import ./rewording
 import ./search { Document, Presence }
 import ./span { Span }
@@ -110,7 +111,7 @@ fn Source.excerpt(self) -> Excerpt { excerpts.excerpt(@document.words, @position
 // What the passage has become, given its match in a later text.
 fn Source.counterpart(self, later: Document, at: Span) -> Excerpt {
   (earlier, from) = (@document.words[..], @positions())
-  to = edges.settled(earlier, from, later.words, at)
+  to = openings.extended(earlier, from, later.words, edges.settled(earlier, from, later.words, at))
   excerpts.excerpt(later.words, continuations.extended(earlier, from, later.words, to))
 }
 

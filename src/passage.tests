@@ -122,14 +122,16 @@ test "up to 1,000 inserted words are added, and leave all of the passage followe
     "{left}today. [{own}] {right}"
   }) else return
 
-  // If the insertion repeats the passage's first four words, either place could be its start.
+  // If the insertion repeats the passage's first four words, either place could be its start. It
+  // then takes in the words before it in that sentence.
   now = marked(later)
   spoken = now.words[now.at.start..now.at.end].filter(it => not it.is_mark())
   keys = spoken.map(it => it.key)
   starts = List
     .filled_by(keys.size - 3, at => at)
     .filter(at => keys[at..].starts_with(keys[..4]))
-    .map(at => spoken[at].span.start)
+    .filter_map(at => now.words[..spoken[at].position].find_last_where(it => it.kind is :full_stop))
+    .map(stop => now.words[stop + 1].span.start)
   if starts.size > 1 {
     outcome = findings(earlier, ["{bill} {now.text}"])[0]?.outcome else Outcome.dropped
     expect outcome.bytes() is some(bytes) and starts.has(bytes.start) and bytes.end == now.bytes.end

@@ -45,9 +45,6 @@ fn windows(text: [Word], within: Span) -> List<Span> {
 // What a text has of one provision. `at` runs from the first of its words there to the last.
 data Trace { provision: Span, at: Span, weight: Int }
 
-// The "; and" that ends an item may stand at either end of an insertion, so it doesn't place one.
-fn is_telling(word: Word) -> Bool { not word.is_mark() and word.key is not "and" | "or" }
-
 // The first and last traces reach the text's edges, since they're what put those in the match.
 fn traces(passage: [Word], text: [Word]) -> List<Trace> {
   var places: List<Size?> = List.filled(passage.size, none)
@@ -60,7 +57,9 @@ fn traces(passage: [Word], text: [Word]) -> List<Trace> {
     for from in provision.start..provision.end {
       to = places[from] else continue
       weight += passage[from].kind.weight
-      if is_telling(passage[from]) { telling.push(to) }
+
+      // The "; and" that ends an item may stand at either end of an insertion.
+      if not passage[from].is_joint() { telling.push(to) }
     }
 
     at = Span { start: try telling.first(), end: (try telling.last()) + 1 }

@@ -85,6 +85,9 @@ pub const referring_words = set_of("""
 // A title has none of these, and nearly every provision has one.
 pub const operative_words = set_of("shall may must means")
 
+// A clause that has one of these and ends in a colon introduces the text of a law.
+pub const enacting_words = set_of("enacted enacts amended read insert inserting adding")
+
 // The period after one of these doesn't end a sentence.
 pub const abbreviations = set_of("""
   no nos sec secs art ch subd stat ann rev reg pub p pp seq approx max min jan feb mar apr jun jul

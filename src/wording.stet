@@ -41,6 +41,9 @@ pub fn Word.is_quantity(self) -> Bool { @kind is :amount | :unit }
 
 pub fn Word.is_mark(self) -> Bool { @kind is :punctuation or @kind.ends_clause }
 
+// Whether this could be part of what joins two items, as in "; and".
+pub fn Word.is_joint(self) -> Bool { @is_mark() or @key is "and" | "or" }
+
 // Leaves out what an amount is, so that a provision whose figures have all changed is still found.
 pub fn outline_hash(word: Word) -> u64 {
   if word.kind is :amount { 1 } else { word.hash }

@@ -1,0 +1,118 @@
+// If a passage began its sentence or its labelled item, whatever now comes before it there is added
+// to it. An amount or an item has no capital to lose, so src/edges can't tell.
+import ./edges
+import ./excerpts
+import ./span { Span }
+import ./vocabulary
+import ./wording { Word }
+
+// Whether a clause, or the text, ends just before a word, or before its "and" or "or".
+fn follows_clause(words: [Word], at: Size) -> Bool {
+  words[..at].last_where(it => it.key is not "and" | "or")?.kind.ends_clause else true
+}
+
+// Whether these words end in a label that was read as wording, such as "(1.5)", "(am)" or "7)".
+fn ends_in_label(words: [Word]) -> Bool {
+  [.., name, close] = words else return false
+  if close.key != ")" or (name.key.size > 2 and name.kind is not :amount) { return false }
+  first = words.size - 2 - Int(words.get(words.size - 3)?.key == "(")
+  words[first].is_labelled or follows_clause(words, first)
+}
+
+// Whether a clause introduces the text of a law, as "is amended to read:" does.
+fn introduces_law(clause: [Word]) -> Bool {
+  for at in 1..clause.size {
+    if vocabulary.enacting_words.has(clause[at].key) and clause[at - 1].key != "as" { return true }
+  }
+
+  false
+}
+
+fn is_final_period(words: [Word], at: Size) -> Bool {
+  words[at].kind is :full_stop and not edges.ends_in_abbreviation(words[..at])
+}
+
+// Whether a word plainly begins a sentence or a labelled item.
+fn begins(words: [Word], at: Size) -> Bool {
+  last = words[..at].last() else return true
+  if words[at].is_labelled or words[at].sentence != last.sentence { return true }
+  if last.kind is not :list_opener {
+    return is_final_period(words, at - 1) or ends_in_label(words[..at])
+  }
+
+  follows_caption = at > 1 and is_final_period(words, at - 2)
+  follows_caption or introduces_law(words[wording.clause_at(words, at - 1).start..at])
+}
+
+// Whether the words from `start` up to a passage are a label such as "2.1", a title with no period,
+// or a sentence that ends in an abbreviation.
+fn stand_apart(words: [Word], start: Size, passage: Span) -> Bool {
+  (first, last) = (words[passage.start], words[passage.start - 1])
+  if last.kind is :amount and last.key.has('.') and not last.is_labelled {
+    return follows_clause(words, last.position)
+  }
+
+  if last.kind is :full_stop {
+    return not excerpts.is_inner_period(words, last.position, is_at_edge: true)
+      and words[start..passage.start].any(it => vocabulary.operative_words.has(it.key))
+  }
+
+  has_small_letters =
+    words[passage.start..passage.end].any(it => it.kind is :content and not it.is_capitalized)
+  could_end_title = last.kind is not :common and last.key is not "," | "." | ":"
+  could_end_title
+    and has_small_letters
+    and first.is_capitalized
+    and vocabulary.sentence_openers.has(first.key)
+}
+
+// The first word of the sentence or item that a passage starts in.
+fn start_of_provision(words: [Word], passage: Span) -> Size {
+  var start = passage.start
+  while not begins(words, start) { start -= 1 }
+  while start < passage.start and words[start].is_mark() and words[start].key != "(" { start += 1 }
+  if start < passage.start and stand_apart(words, start, passage) { passage.start } else { start }
+}
+
+// How many words are compared to tell where the text before a passage ends, and how many will do.
+const context_size = 12
+const min_context = 3
+
+// The last few of these words, nearest first, without the marks and joints that a list may trade.
+fn context(words: [Word]) -> List<u64> {
+  var found = List<u64>()
+  for word in reverse words {
+    if found.size == context_size { break }
+    if not word.is_joint() { found.push(word.hash) }
+  }
+
+  found
+}
+
+// If a label is taken out, or a period becomes a semicolon, the words `before` the passage are now
+// in its sentence, but they aren't new. Returns where the rest of the words `gained` begin.
+fn start_of_new_words(before: [Word], later: [Word], gained: Span) -> Size {
+  last = before.last() else return gained.start
+  old_sentence = before[before.partition_point(it => it.sentence < last.sentence)..]
+  (was, enough) = (context(before), min(context(old_sentence).size, min_context))
+  var start = gained.start, best = (0, false)
+  for at in gained.start..=gained.end {
+    if at > gained.start and last.kind is :full_stop and later[at - 1].key != "." { continue }
+    now = context(later[..at])
+    var shared = 0
+    while shared < min(was.size, now.size) and was[shared] == now[shared] { shared += 1 }
+    if shared >= max(enough, 1) and (shared, was == now) >= best {
+      (start, best) = (at, (shared, was == now))
+    }
+  }
+
+  while gained.start < start < gained.end and later[start].is_joint() { start += 1 }
+  start
+}
+
+// Extends the match `to` of the passage `from` over whatever its sentence has gained at its start.
+pub fn extended(earlier: [Word], from: Span, later: [Word], to: Span) -> Span {
+  if start_of_provision(earlier, from) < from.start { return to }
+  gained = Span { start: start_of_provision(later, to), end: to.start }
+  Span { start: start_of_new_words(earlier[..from.start], later, gained), end: to.end }
+}
