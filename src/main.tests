@@ -334,6 +334,41 @@ test "a dropped passage may return amended" {
   })
 }
 
+const fee = "Each hauler shall pay a permit fee of $500 to the department."
+
+const record = "The operator of a landfill shall keep a written record of every load that it "
+  + "accepts, and shall show that record to an inspector on request."
+
+const tonnage =
+  "The department shall publish a yearly report on the tonnage received in each county."
+
+test "a sentence that was cut is added when it returns, and followed from then on" {
+  with_server(() => {
+    text = each("# {record}", "{record} #")
+    (first, back) = (text.replace("#", fee), fee.replace("500", "900"))
+    second = text.replace("#", back)
+    ann = follower_of(first, [first, record, second, second.replace("900", "950")])
+    expect reports(ann) == ["altered {fee}>", "altered >{back}", "altered 900>950"]
+  })
+}
+
+test "an unrelated sentence in its spot adds nothing" {
+  with_server(() => {
+    ann = follower_of("{fee} {record}", ["{fee} {record}", record, "{leash} {record}"])
+    expect reports(ann) == ["altered {fee}>", "kept"]
+    expect quoted(read_feed(ann), "updates.1.after") == record
+  })
+}
+
+test "a copy that lacked a sentence is altered when it gains it" {
+  with_server(() => {
+    all = "{fee} {record} {tonnage}"
+    ann = follower_of(all, [all])
+    post_bill(["{record} {tonnage}", all])
+    expect reports(ann) == ["copied {fee}>", "altered >{fee}"]
+  })
+}
+
 test "a copy is found across citations and abbreviations" {
   with_server(() => {
     ann = follower_of(ambulances, [ambulances])
