@@ -1,0 +1,160 @@
+import random
+import ./drafts { pick }
+import ./histories { updates }
+
+const duties = [
+  "pay a permit fee of $500 to the department",
+  "keep a written record of every load for 500 days",
+  "carry liability insurance of $500 on each truck",
+  "post a bond of $500 with the county clerk",
+  "test the water within 500 feet of its depot",
+  "train new drivers for 500 hours before they work alone",
+]
+
+type Layout = sentences | subsections | sections | captioned | items
+
+// The duties from `start` to `end`, marked as a passage, among other provisions.
+fn Layout.bill(self, all: [Text], start: Int, end: Int) -> Text {
+  var text: Text = if self is :items { "A hauler shall: (1) dig wells;" } else { "Dogs must sit." }
+  for at in start..end {
+    number = at - start + 2
+    text += match self {
+      :sentences => " "
+      :subsections | :items => "\n({number}) "
+      :sections => "\nSEC. {number}. "
+      :captioned => "\nSEC. {number}. {all[at].cut(' ').0.upper_ascii()}.\n(a) "
+    }
+
+    if at == start { text += "[" }
+    text += if self is :items { "{all[at]};" } else { "Each hauler shall {all[at]}." }
+    if at + 1 == end { text += "]" }
+  }
+
+  if self is :items { "{text} and (9) feed cows." } else { "{text}\nSEC. 20. Cows must moo." }
+}
+
+test "whatever is cut from either end of a passage is followed again when it returns" (seed: u32) {
+  var rng = random.new(seed), all = duties.map(it => "{it}")
+  rng.shuffle(edit all)
+  layout = Layout.all[rng.below(Layout.all.size)]
+  (first, bill) = (layout.bill(all, 0, 6), each("A", "B"))
+  var versions = List<Text>(), start = 0, end = 6
+  for _ in 0..1 + rng.below(4) {
+    if rng.chance(0.5) { start += 1 } else { end -= 1 }
+    versions.push("{bill} {layout.bill(all, start, end)}")
+  }
+
+  // They return a few at a time, perhaps amended, and then the outermost gets a new amount.
+  cuts = versions.size
+  while start > 0 or end < 6 {
+    (from, to) = (rng.below(start + 1), end + rng.below(7 - end))
+    if (from, to) == (start, end) { continue }
+    edge = if from < start { from } else { to - 1 }
+    (start, end) = (from, to)
+    all[edge] = pick(edit rng, ["", "not ", "promptly "]) + all[edge]
+    for amount in [pick(edit rng, ["500", "900"]), "950"] {
+      all[edge] = all[edge].replace("900", "500").replace("500", amount)
+      versions.push("{bill} {layout.bill(all, start, end)}")
+    }
+  }
+
+  told = updates(first, versions.map(it => it[..]))
+  for pair in told[cuts..].chunks(2) {
+    expect pair[0].strip_prefix("altered ") is some(changed)
+      and changed.split('|').all(it => it.starts_with(">"))
+    expect pair[1] is "altered 500>950" | "altered 900>950"
+  }
+}
+
+const fee = "Each hauler shall pay a permit fee of $500 to the department."
+
+const record = "The operator of a landfill shall keep a written record of every load that it "
+  + "accepts, and shall show that record to an inspector on request."
+
+const leash = "A dog in a state park must be kept on a leash."
+
+const look_alikes: List<Text> = [fee.replace("hauler", "broker"), fee.replace("500", "200"), fee]
+
+test "a look-alike that the bill had adds nothing, though it moves next to the passage or changes" {
+  other = each(look_alikes)
+  versions = [
+    "A [{record}] {leash} {other}",
+    "A {other.replace("00", each("00", "75"))} [{record}] {leash}",
+    "A (a) {other.replace("00", "75")} (b) [{record}] {leash}",
+    "A {other.replace("00", "80").replace("shall", "may")} [{record}] {leash} {other}",
+  ]
+
+  expect updates("[{fee} {record}] {leash} {other}", versions.map(it => it[..]))[1..]
+    == ["kept", "kept", "kept"]
+}
+
+test "nor does it hide the sentence when that returns" {
+  (other, back) = (each(look_alikes), fee.replace("500", each("500", "900")))
+  versions = ["A [{record}] {leash} {other}", "A [{back} {record}] {leash} {other}"]
+  expect updates("[{fee} {record}] {leash} {other}", versions.map(it => it[..]))[1]
+    == "altered >{back}"
+}
+
+test "a sentence may return as a look-alike goes" {
+  other = look_alikes[each(0, 1)]
+  versions = ["A [{record}] {leash} {other}", "A [{fee} {record}] {leash}"]
+  expect updates("[{fee} {record}] {leash} {other}", versions.map(it => it[..]))[1]
+    == "altered >{fee}"
+}
+
+test "a sentence that was moved away is added when it's moved back" {
+  expect updates("[{fee} {record}]", ["A [{record}] {leash} {fee}", "A [{fee} {record}] {leash}"])
+    == ["altered {fee}>", "altered >{fee}"]
+}
+
+test "a sentence isn't added on its other side, or with less than 70% of it" {
+  scrap = "Each hauler shall pay a yearly tax of $500 to the county."
+  later = each("[{record}] {fee}", "{fee} {leash} [{record}]", "{scrap} [{record}]")
+  expect updates("[{fee} {record}]", ["A [{record}]", "A {later}"])[1] == "kept"
+}
+
+test "a sentence that's only been amended isn't missing" {
+  raised = "[{fee.replace("500", "900")} {record}]"
+  expect updates("[{fee} {record}]", ["A {raised}", "A {each(look_alikes)} {raised}"])[1] == "kept"
+}
+
+test "one of several parallel items is added when it returns" {
+  items = each(
+    ["hauler", "dealer", "broker"].map(it => "A {it} must carry liability insurance of $1,000."),
+    List.filled_by(3, n => "For fiscal year {2027 + n}, the sum of $500 is granted."),
+  )
+
+  (all, cut) = ("[{items.join(" ")}]", each(0, 2))
+  rest = "[{items.filter(it => it != items[cut]).join(" ")}]"
+  expect updates(all, ["A {rest}", "A {all}"])[1] == "altered >{items[cut]}"
+}
+
+test "a sentence returns with all that it has gained" {
+  back = each(
+    "If the board so orders, e{fee[1..]}",
+    fee.replace(".", ": Provided, That vans pay $100."),
+    fee.replace("pay", "pay, {"as the board directs, ".repeat(30)}"),
+  )
+
+  text = each("[# {record}]", "[{record} #]")
+  expect updates(text.replace("#", fee), ["A [{record}]", "A {text.replace("#", back)}"])[1]
+    == "altered >{back}"
+}
+
+test "a sentence that was cut returns with a passage that was then dropped" {
+  back = fee.replace("500", "900")
+  expect updates("[{fee} {record}]", ["A [{record}]", "A {leash}", "A [{back} {record}]"])[1..]
+    == ["dropped", "altered >{back}"]
+}
+
+test "the highlight's wording is found again, however far the passage has been amended from it" {
+  versions = [
+    "A [Each hauler shall pay a yearly tax of $500 to the department.]",
+    "A [Each broker shall pay a yearly tax of $500 to the county.]",
+    "A [Any broker must remit a yearly tax to the county.]",
+    "A [{fee}]",
+    "A [{fee.replace("500", "900")}]",
+  ]
+
+  expect updates("[{fee}]", versions.map(it => it[..]))[4] == "altered 500>900"
+}
