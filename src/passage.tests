@@ -195,6 +195,17 @@ test "a sentence that was removed isn't found in a stock phrase, or in an older 
     == ["{insured}>"]
 }
 
+test "nor does the sentence next to it take its place" {
+  other = each("Dogs must sit.", insured.replace("broker", "dealer"))
+  expect changes_between("{other} [{insured} {rule}]", "{other} [{rule}]") == ["{insured}>"]
+  expect changes_between("[{rule} {insured}] {other}", "[{rule}] {other}") == ["{insured}>"]
+  expect changes_between(
+    "[{insured} {rule} {hearing}]",
+    "Dogs must sit. [{rule} {hearing}]",
+    each("A", "B"),
+  ) == ["{insured}>"]
+}
+
 test "an insertion that's past the limit is still a change" {
   later = "A {rule} {"{hearing} ".repeat(100)}{insured}"
   expect history("[{rule} {insured}]", [later]) == "altered 1"
