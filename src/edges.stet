@@ -6,6 +6,7 @@ import ./excerpts
 import ./pieces
 import ./sentences
 import ./span { Span }
+import ./vocabulary
 import ./wording { Word, outline_hash }
 
 // Whether a word is the mark that ends its sentence, or its item of a list.
@@ -110,11 +111,62 @@ fn start_of_sentence(earlier: [Word], from: Span, later: [Word], to: Span) -> Si
   start
 }
 
+// How many words beyond a sentence show that it's the one that stood there before.
+const context_size = 20
+
+// Whether some words are a rule of their own, and not a passage's caption or item reworded.
+fn is_unrelated(words: [Word], passage: [Word]) -> Bool {
+  telling = Set.of(words.filter(it => it.kind is :content | :amount).map(outline_hash))
+  words.last()?.kind is some(:full_stop)
+    and words.any(it => vocabulary.operative_words.has(it.key))
+    and not passage.any(it => telling.has(outline_hash(it)))
+    and not changes.has_same_keys(words.first_items(4), passage.first_items(4))
+}
+
+// If a passage's first sentences are cut, its match may take in the ones before it, which end in
+// the same period. Those are left out if they were there already, or if they have nothing of it.
+fn start_after_neighbors(earlier: [Word], from: Span, later: [Word], to: Span) -> Size {
+  (passage, before) =
+    (earlier[from.start..from.end], earlier[..with_surroundings(earlier, from).start])
+  var start = with_surroundings(later, to).start
+  for end in to.start + 1..min(to.end, to.start + passage.size) {
+    if not is_closing(later, end - 1) { continue }
+    taken = later[to.start..end]
+    if changes.has_same_keys(taken, passage.first_items(taken.size)) { break }
+    size = taken.size + context_size
+    were_there = changes.has_same_keys(later[..end].last_items(size), before.last_items(size))
+    if were_there or is_unrelated(later[start..end], passage) {
+      start = end + (later[end..to.end].find_where(it => it.key is not "and" | "or") else break)
+    }
+  }
+
+  max(start, to.start)
+}
+
+// Likewise, a look-alike that stood just after the passage isn't its last sentence.
+fn end_before_neighbors(earlier: [Word], from: Span, later: [Word], to: Span) -> Size {
+  (passage, after) =
+    (earlier[from.start..from.end], earlier[with_surroundings(earlier, from).end..])
+  for start in reverse to.start + 1..to.end {
+    if not is_closing(later, start - 1) { continue }
+    taken = later[start..to.end]
+    size = taken.size + context_size
+    if changes.has_same_keys(taken, passage.last_items(taken.size)) { break }
+    if changes.has_same_keys(later[start..].first_items(size), after.first_items(size)) {
+      return start
+    }
+  }
+
+  to.end
+}
+
 // Returns the match `to` of the passage `from`, with all that belongs to it on either side.
 pub fn settled(earlier: [Word], from: Span, later: [Word], to: Span) -> Span {
-  wider = with_standing_words(earlier, from, later, to)
+  var own = with_standing_words(earlier, from, later, to)
+  own.start = start_after_neighbors(earlier, from, later, own)
+  own.end = end_before_neighbors(earlier, from, later, own)
   Span {
-    start: start_of_sentence(earlier, from, later, wider),
-    end: end_of_sentence(earlier, from, later, wider),
+    start: start_of_sentence(earlier, from, later, own),
+    end: end_of_sentence(earlier, from, later, own),
   }
 }
