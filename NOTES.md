@@ -2,7 +2,6 @@
 
 ## Open questions
 - **Should a closer match take over a bill's one place?** Once a bill has a look-alike of 70%, such as that sentence with "vans" for "ambulances", the real sentence can be added to it, and then gain a "not", while the feed says kept. Switching to it would stop following the look-alike, and would also mend the case above. Following both means several places in one bill.
-- **Should a part that was cut be looked for again?** If a version drops one of a passage's two sentences, only the other is followed. When the first comes back with a new amount, the feed says kept.
 - **How far should the words outside a highlight count?** These are all reported as kept, and counting them would bring more false alarms:
   - a "not" after a list, as in "Any person who (1) …; or (2) …, shall not be liable", or one that's parted from the passage by a dash after it, a semicolon in brackets or more than 300 words;
   - a "not" before a list of sentences whose labels are "-";
@@ -17,6 +16,7 @@
 6. Nobody else can see or change what I follow, or my feed.
 7. Only staff post bills, versions and comments.
 8. A bill that has only scraps of my sentence, in unrelated sections, is never reported as having it, and I'm told when the real sentence arrives there.
+9. When my wording comes back to its place in a bill, I'm told, and I hear of its later changes.
 
 ## What counts as a change
 - Spacing, line breaks, capitals, quotation marks, hyphens inside words and the length of a row of dots aren't wording. A unit's capitals are, as in "5 mW" and "5 Mg". So is a mark for feet or inches, unless it could close the quotation that it's in.
@@ -42,9 +42,11 @@
 - A highlight is moved to whole words, without its leading number. It has at least 4 words, and at most 2,000 words and marks.
 - Each version is compared with the passage's last wording in that bill, and gets an update even if it's kept.
 - It's dropped once less than half of it is left, and it's copied if another bill has 70% of it. Rare words count for more than common ones, and any amount matches any other.
-- But a passage that has grown by a quarter isn't dropped while 70% of its original highlight stands.
+- But a passage isn't dropped while 70% of its original highlight stands, however it has been amended since.
 - Inserting or cutting words in a passage doesn't end it early, within the limits in README.md. Its match runs from its first word that stands to its last, and all of that is followed, even past 2,000 words.
 - However near the passage's edge an insertion is, the words beyond it stay in the passage if they're still in the same sentence or item.
+- A sentence or labelled item of the highlight is missing once less than half of it is followed. If a version puts 70% of it right next to the followed text, on its old side, it's added and followed, in a copy too. Several may return together.
+- A look-alike that the bill already had isn't such a return, even if it's moved there or amended, unless it comes to have all of the sentence's words. The sentence itself is, if it was moved away word for word and is moved back.
 - In a bill that never had a passage, or has dropped it, each of its sentences has to stand in one sentence, or in two neighboring ones of a section. Parts that can't be joined are each judged alone, by the shares above.
 - Between parallel clauses, one word is taken to have changed. If "Each hauler must file a yearly report with the clerk" becomes "Each hauler must file a yearly bond. Each hauler must file a monthly report with the clerk", then "yearly" became "monthly", and only that sentence is followed.
 - It has one place in each bill. A look-alike that was already in the bill never stands in for it, and nor do scraps that were.

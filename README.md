@@ -60,6 +60,8 @@ NOTES.md says exactly what counts as a change, and gives the other limits.
 - Two unrelated sentences that are neighbors in a section can still pass for a copy. And a single scrap passes if it has 70% of the passage by itself. A dropped passage that returns with less is missed.
 - If one version both drops a sentence and brings in new scraps of it, that's read as an amendment with insertions.
 
+**Returns.** If a sentence or item of the highlight is missing in a bill, and a version puts 70% of it right next to the followed text, on its old side, it's shown as added and followed from then on. Labels and headings may stand between, with up to 40 words of titles. One that returns anywhere else isn't looked for, unless that's inside the followed text, where it's an insertion. If a look-alike goes in the version that brings the sentence back amended, that may be read as the look-alike having moved, which adds nothing.
+
 **Sentences.** One ends at a period, "?" or "!" before a capital, a label or an amount, so a caption counts as one, and a list whose items end in semicolons is one. The period after an initial, or after an abbreviation in src/vocabulary.stet, ends one only before a label or a word such as "The" or "Each". Any other abbreviation ends one if a capital follows. A "Subd." is part of its section. Where no sentence has clearly ended, a heading that's out of sequence may be read as a cross-reference, and then it doesn't part two sections.
 
 **Openings.** If a passage began its sentence or labelled item, new words before it there are added to it and followed, as in "Up to $500,000". A sentence also begins after a caption's ".—", and after a clause that introduces a law's text, such as "is amended to read:". A label isn't new words, and nor is the text that was already before the passage, when only a label or a period has gone from between them. A title with no period is part of the sentence after it, unless that begins with a word such as "The" or "Each". So such a title may be shown as added, and a passage that was highlighted after one gains nothing.

@@ -5,19 +5,21 @@ import ./continuations
 import ./edges
 import ./excerpts { Excerpt }
 import ./openings
+import ./returns
 import ./rewording
 import ./search { Document, Presence }
 import ./span { Span }
 import ./tracing
-import ./wording
+import ./wording { Word }
 
 // Versions are numbered from 1 in the order that they were posted, across all bills.
 pub type VersionId = Int
 
 pub data Sighting { version: VersionId, bytes: Span }
 
-// A dropped passage keeps its place, so that it's noticed if it comes back.
-pub data Place { last_seen: Sighting, is_dropped: Bool = false }
+// A dropped passage keeps its place, so that it's noticed if it comes back. `is_as_highlighted`
+// means that it's known to have the highlight's very words, whose text then needn't be read.
+pub data Place { last_seen: Sighting, is_dropped: Bool = false, is_as_highlighted: Bool = false }
 
 pub type Outcome = kept(Span) | altered(Span, List<Change>) | copied(Span, List<Change>) | dropped
 
@@ -48,7 +50,7 @@ pub Passage is Equal
 
 pub fn Passage.new(bill: Str, highlight: Sighting, latest: VersionId) -> Passage {
   var places = Map<Text, Place>()
-  places[bill] = Place { last_seen: highlight }
+  places[bill] = Place { last_seen: highlight, is_as_highlighted: true }
   Passage { bill, highlight, latest_when_followed: latest, places }
 }
 
@@ -75,21 +77,16 @@ const max_sources = 16
 
 // The wordings to look for in a version of `bill`. If the passage has never been in that bill, they
 // are the highlight and the latest from other bills, even where it's been dropped. One that has
-// grown or been dropped is also looked for by its highlight, in case that wording comes back.
+// changed is also looked for by its highlight, in case some of that wording comes back.
 pub fn Passage.sources(self, bill: Str) -> List<Sighting> {
   claim if @places.get(bill) is some(place) {
-    result.first() == place.last_seen
+    result.first() == place.last_seen and (place.is_as_highlighted or result.has(@highlight))
   } else {
     result.has(@highlight)
   }
 
   if @places.get(bill) is some(place) {
-    has_grown = 4 * place.last_seen.bytes.size() > 5 * @highlight.bytes.size()
-    return if has_grown or place.is_dropped {
-      [place.last_seen, @highlight]
-    } else {
-      [place.last_seen]
-    }
+    return if place.is_as_highlighted { [place.last_seen] } else { [place.last_seen, @highlight] }
   }
 
   var latest = @places.map((_, place) => place.last_seen).sorted_by(it => -it.version)
@@ -101,18 +98,31 @@ pub fn Passage.sources(self, bill: Str) -> List<Sighting> {
 // A sighting, with the text that it's in.
 pub data Source { sighting: Sighting, document: Frozen<Document> }
 
-fn Source.positions(self) -> Span { wording.positions_in(@document.words, @sighting.bytes) }
+pub fn Source.positions(self) -> Span { wording.positions_in(@document.words, @sighting.bytes) }
 
 // A stored highlight may be of nothing but a running header.
 fn Source.has_wording(self) -> Bool { @positions().size() > 0 }
 
 fn Source.excerpt(self) -> Excerpt { excerpts.excerpt(@document.words, @positions()) }
 
-// What the passage has become, given its match in a later text.
-fn Source.counterpart(self, later: Document, at: Span) -> Excerpt {
-  (earlier, from) = (@document.words[..], @positions())
-  to = openings.extended(earlier, from, later.words, edges.settled(earlier, from, later.words, at))
-  excerpts.excerpt(later.words, continuations.extended(earlier, from, later.words, to))
+// Returns the match `at` of the words `from`, with all that their sentences have gained.
+pub fn extent(earlier: [Word], from: Span, later: [Word], at: Span) -> Span {
+  settled = edges.settled(earlier, from, later, at)
+  continuations.extended(earlier, from, later, openings.extended(earlier, from, later, settled))
+}
+
+// What the passage has become, given its match in a later text. `previous` is where that bill last
+// had it, and `highlight` may be none if it hasn't lost any of its sentences.
+fn Source.counterpart(
+  self,
+  later: Document,
+  at: Span,
+  highlight: Source?,
+  previous: Source?,
+) -> Excerpt {
+  var to = extent(@document.words, @positions(), later.words, at)
+  if highlight is some(original) { to = returns.extended(original, previous, later, to) }
+  excerpts.excerpt(later.words, to)
 }
 
 fn bytes_of(found: Excerpt) -> Span {
@@ -162,9 +172,11 @@ pub fn Passage.examine(self, bill: Str, sources: [Source], later: Document) -> F
     }
   }
 
-  place = @places.get(bill) else return find_copy(sources, later)
+  highlight = sources.first_where(it => it.sighting == @highlight)
+  place = @places.get(bill) else return find_copy(sources, highlight, later)
   source = sources[0]
-  outcome = what_became_of(sources, later, if place.is_dropped { :absent } else { :present })
+  outcome =
+    what_became_of(sources, highlight, later, if place.is_dropped { :absent } else { :present })
   if place.is_dropped and outcome is :dropped { return none }
   Finding { earlier: source.sighting, outcome, is_restored: place.is_dropped }
 }
@@ -174,18 +186,22 @@ fn find_successor(sources: [Source], later: Document, presence: Presence) -> Spa
   (earlier, at) = (sources[0].document, sources[0].positions())
   if tracing.find_successor(earlier.value, at, later, presence) is some(to) { return to }
   original = (try sources.get(1)).excerpt().words
-  if changes.has_same_keys(original, earlier.words[at.start..at.end]) { return none }
   tracing.find_remnant(earlier.value, at, later, original, presence)
 }
 
-fn what_became_of(sources: [Source], later: Document, presence: Presence) -> Outcome {
+fn what_became_of(
+  sources: [Source],
+  highlight: Source?,
+  later: Document,
+  presence: Presence,
+) -> Outcome {
   require not sources.is_empty()
   claim result is not :copied(_, _)
   claim result is :dropped or result.is_true_to(sources[0], later)
 
   source = sources[0]
   at = find_successor(sources, later, presence) else return :dropped
-  found = source.counterpart(later, at)
+  found = source.counterpart(later, at, highlight, previous: source)
   match changes.compare(source.excerpt(), found) {
     :kept => :kept(bytes_of(found))
     :altered(changed) => :altered(bytes_of(found), changed)
@@ -198,7 +214,7 @@ spec fn is_copy(finding: Finding, sources: [Source], later: Document) -> Bool {
   }
 }
 
-fn find_copy(sources: [Source], later: Document) -> Finding? {
+fn find_copy(sources: [Source], highlight: Source?, later: Document) -> Finding? {
   claim if result is some(finding) { is_copy(finding, sources, later) }
 
   var tried = List<Excerpt>(), copies = List<((Int, Int), Finding)>()
@@ -210,7 +226,7 @@ fn find_copy(sources: [Source], later: Document) -> Finding? {
     if tried.any(it => changes.compare(it, earlier) is :kept) { continue }
     tried.push(earlier)
     (at, score) = tracing.find_copy(earlier.words, later) else continue
-    found = source.counterpart(later, at)
+    found = source.counterpart(later, at, highlight, previous: none)
     changed = if changes.compare(earlier, found) is :altered(all) { all } else { [] }
     outcome = Outcome.copied(bytes_of(found), changed)
     copies.push(((score, -changed.size), Finding { earlier: source.sighting, outcome }))
@@ -225,7 +241,18 @@ pub fn Passage.advance(edit self, bill: Str, outcome: Outcome?) {
 
   // It's followed wherever it's found.
   claim if outcome is some(news) and news.bytes() is some(bytes) {
-    @places.get(bill) == Place { last_seen: Sighting { version: @checked_through, bytes } }
+    @places.get(bill) is some(place)
+      and place.last_seen == Sighting { version: @checked_through, bytes }
+      and not place.is_dropped
+  }
+
+  // Once its words have changed in a bill, the highlight's are looked for there too.
+  claim if outcome is some(:altered(_, all) | :copied(_, all)) and not all.is_empty() {
+    @places.get(bill)?.is_as_highlighted == false
+  }
+
+  claim if (old @places).get(bill)?.is_as_highlighted == false {
+    @places.get(bill)?.is_as_highlighted == false
   }
 
   // What happens in one bill leaves the others alone, and no bill is ever forgotten.
@@ -238,7 +265,14 @@ pub fn Passage.advance(edit self, bill: Str, outcome: Outcome?) {
   @checked_through += 1
   news = outcome else return
   if news.bytes() is some(bytes) {
-    @places[bill] = Place { last_seen: Sighting { version: @checked_through, bytes } }
+    is_as_highlighted = match news {
+      :kept(_) => @places.get(bill)?.is_as_highlighted == true
+      :copied(_, all) => all.is_empty() and @places.all((_, it) => it.is_as_highlighted)
+      else => false
+    }
+
+    last_seen = Sighting { version: @checked_through, bytes }
+    @places[bill] = Place { last_seen, is_as_highlighted }
   } else if edit @places.get(bill) is some(place) {
     place.is_dropped = true
   }

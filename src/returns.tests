@@ -21,11 +21,14 @@ fn Layout.bill(self, all: [Text], start: Int, end: Int) -> Text {
     text += match self {
       :sentences => " "
       :subsections | :items => "\n({number}) "
-      :sections => "\nSEC. {number}. "
-      :captioned => "\nSEC. {number}. {all[at].cut(' ').0.upper_ascii()}.\n(a) "
+      :sections | :captioned => "\nSEC. {number}. "
     }
 
     if at == start { text += "[" }
+    if self is :captioned {
+      text += "{all[at].cut_last(' ').1?.upper_ascii() else ""}.\n(a) "
+    }
+
     text += if self is :items { "{all[at]};" } else { "Each hauler shall {all[at]}." }
     if at + 1 == end { text += "]" }
   }
@@ -77,11 +80,16 @@ const look_alikes: List<Text> = [fee.replace("hauler", "broker"), fee.replace("5
 
 test "a look-alike that the bill had adds nothing, though it moves next to the passage or changes" {
   other = each(look_alikes)
+  moved = other.replace("00", each("00", "75"))
+
+  // Once the highlight's very words are in their place, a change to them is told.
+  amended = if moved == fee { moved } else { other.replace("00", "80").replace("shall", "may") }
+  another = fee.replace("permit", "license")
   versions = [
     "A [{record}] {leash} {other}",
-    "A {other.replace("00", each("00", "75"))} [{record}] {leash}",
-    "A (a) {other.replace("00", "75")} (b) [{record}] {leash}",
-    "A {other.replace("00", "80").replace("shall", "may")} [{record}] {leash} {other}",
+    "A {moved} [{record}] {leash}",
+    "A (a) {moved} (b) [{record}] {leash} {another}",
+    "A {amended} [{record}] {leash} {another}",
   ]
 
   expect updates("[{fee} {record}] {leash} {other}", versions.map(it => it[..]))[1..]
@@ -139,6 +147,13 @@ test "a sentence returns with all that it has gained" {
   text = each("[# {record}]", "[{record} #]")
   expect updates(text.replace("#", fee), ["A [{record}]", "A {text.replace("#", back)}"])[1]
     == "altered >{back}"
+}
+
+test "headings may stand between a sentence that returns and the rest" {
+  heading = each("SEC. 2. RECORDS.\n(a)", "TITLE II—Landfills\nSEC. 201.", "(b) RECORDS.—")
+  (first, last) = each((fee, record), (record, fee))
+  told = updates("[{first} {last}]", ["A [{record}]", "A [{first}\n{heading} {last}]"])[1]
+  expect told.starts_with("altered >") and told.contains(fee)
 }
 
 test "a sentence that was cut returns with a passage that was then dropped" {

@@ -150,7 +150,7 @@ fn end_of_match(passage: [Word], text: [Word], found: Alignment) -> Size {
 }
 
 // The percentage of the passage that `other` has too, by the weight of its words.
-fn likeness(passage: [Word], other: [Word]) -> Int {
+pub fn likeness(passage: [Word], other: [Word]) -> Int {
   var common = 0
   for step in diff.items(passage.map(outline_hash), other.map(outline_hash)) {
     if step is :same(at, _) { common += passage[at].kind.weight }
@@ -214,6 +214,21 @@ pub fn Document.find_in_pieces(
   scraps.judge_apart(passage, @words, percent, matches, part => {
     @chained(passage, percent, presence, found, part, is_usable)
   })
+}
+
+// What `find` and `find_in_pieces` find in one region of a bill that lacks the passage.
+pub fn Document.find_within(self, passage: [Word], percent: Int, region: Span) -> List<Span> {
+  require not passage.is_empty()
+
+  scraps.judge_apart(passage, @words, percent, @either_way(passage, percent, region), part => {
+    @either_way(passage, percent, part)
+  })
+}
+
+fn Document.either_way(self, passage: [Word], percent: Int, region: Span) -> List<Span> {
+  text = @words[region.start..region.end]
+  found = aligned(passage, percent, text, Span { start: 0, end: text.size })
+  found + @chained(passage, percent, :absent, found, region, (_, _) => true)
 }
 
 // What `find_in_pieces` finds in one region.

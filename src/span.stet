@@ -3,6 +3,11 @@ pub data Span { start: Size, end: Size } where start <= end
 
 pub fn Span.size(self) -> Size { @end - @start }
 
+// Both spans, and whatever lies between them.
+pub fn Span.joined(self, other: Span) -> Span {
+  Span { start: min(@start, other.start), end: max(@end, other.end) }
+}
+
 spec fn Span.has(self, at: Int) -> Bool { @start <= at < @end }
 
 // Two spans that only touch don't overlap.

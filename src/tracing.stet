@@ -9,8 +9,8 @@ import ./wording { Kind, Word, outline_hash }
 
 // The percentage of a passage that has to be left for it to count as the same one. Unrelated bills
 // share many stock phrases, so it takes more to arrive in a bill, or return to one, than to stay.
-const to_stay = 50
-const to_arrive = 70
+pub const to_stay = 50
+pub const to_arrive = 70
 
 // The weights of the words that two stretches share, and of those that only one of them has.
 data Overlap { shared: Int = 0, removed: Int = 0, added: Int = 0 }
@@ -30,6 +30,8 @@ fn overlap(a: [Word], b: [Word]) -> Overlap {
 }
 
 fn Overlap.closeness(self) -> Int { @shared - @removed - @added }
+
+pub fn closeness(a: [Word], b: [Word]) -> Int { overlap(a, b).closeness() }
 
 // How likely the second stretch is to be the first. An insertion of any length counts as one word.
 fn Overlap.agreement(self) -> Int {
