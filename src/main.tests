@@ -435,6 +435,34 @@ test "it reaches through nested lists, however far down" {
   })
 }
 
+const collect = "Collect yard waste on a public holiday."
+const store = "Store loaded trucks overnight on a public street."
+
+test "a negation before a list of dashes alters its later items" {
+  with_server(() => {
+    dash = each("-", "–")
+    list = "A hauler may do the following:\n{dash} {collect}\n{dash} {store}"
+    expect reports(follower_of(store, [list, list.replace("may", "may not")])) == ["altered >not"]
+  })
+}
+
+test "numbering a list of dashes, or joining its lines, is no change" {
+  with_server(() => {
+    dash = each("-", "–")
+    list = "A hauler may do the following:\n{dash} {collect}\n{dash} {store}"
+    numbered = "A hauler may do the following:\n(1) {collect}\n(2) {store}"
+    ann = follower_of(list, [list, list.replace("\n", " "), numbered])
+    expect reports(ann) == ["kept", "kept"]
+  })
+}
+
+test "a minus sign isn't a label" {
+  with_server(() => {
+    text = "The adjustment for each hauler is: -$500 per year."
+    expect reports(follower_of(text, [text, text.replace("-", "")])) == ["altered ->"]
+  })
+}
+
 test "an exception after a semicolon is added to the passage" {
   with_server(() => {
     text = "Each hauler shall pay a permit fee of $500 to the department."
