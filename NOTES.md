@@ -4,7 +4,6 @@
 - **Should a closer match take over a bill's one place?** Once a bill has a look-alike of 70%, such as that sentence with "vans" for "ambulances", the real sentence can be added to it, and then gain a "not", while the feed says kept. Switching to it would stop following the look-alike, and would also mend the case above. Following both means several places in one bill.
 - **How far should the words outside a highlight count?** These are all reported as kept, and counting them would bring more false alarms:
   - a "not" after a list, as in "Any person who (1) …; or (2) …, shall not be liable", or one that's parted from the passage by a dash after it, a semicolon in brackets or more than 300 words;
-  - a "not" before a list of sentences whose labels are "-";
   - a word that isn't a listed negation, as when "eligible to" becomes "ineligible to".
 
 ## Rules that must always hold
@@ -27,6 +26,7 @@
 - A colon or a dash between figures, as in "5:00", doesn't end a clause. A figure that's joined to a citation, as in "16B.97" or "Table A.5", is wording.
 - An amount that's written another way, as "1000" for "1,000", is a change.
 - Numbering is headings such as "SEC. 4." and "TITLE II—", and labels such as "(b)", "(2)", "(b1)", "(b.5)", "3.", "c)" and "•". After a comma, a label that could be wording is numbering if it's the next in its list.
+- A "-" or "–" that stands alone before a word is a label where an item could begin: after a colon, a semicolon, a sentence's end or another label. So is one after a comma, once its sentence has such a label, and one before an item that ends in a semicolon and another dash. Before a figure or a currency sign it's a minus sign.
 - The last of a series, as in "Schedule I, II, or III.", is wording.
 - Letters that are joined by periods, as in "N.Y." or "Ph.D.", are wording, so renumbering "I.A." as "I.B." is reported. A lone letter after a period and a space is a label, even in "J. R. Smith".
 - After an abbreviation's period, a heading is numbering if it's the next of those written the same way, as "§ 3-8" is after "§ 3-7", or if it follows "et seq.". Any other is a cross-reference, as in "U.S.C. § 1983".

@@ -71,6 +71,8 @@ fn negated(source: Str) -> Text { outcome(source.replace("*", ""), source.replac
 test negated {
   "Firms may * do these: 1. Dig. 2. [Sell water]."                         => ">not"
   "Firms may *: • Dig. • [Sell water]."                                    => ">not"
+  "Firms may * - dig; - fill; or - [sell water]."                          => ">not"
+  "Firms may: • Dig, but *: - Wells. - Pits. • [Sell water]."              => "kept"
   "Firms may * (a) Dig. (b) [Sell water]."                                 => ">not"
   "Firms may * do the following. (a) Dig. (b) [Sell water]."               => ">not"
   "Firms may *, if Acme Inc. objects: (a) Dig. (b) [Sell water]."          => ">not"

@@ -148,7 +148,7 @@ pub fn Draft.plain(self) -> Text { @provisions.map(it => "{it.words}{it.mark}").
 const headings = ["SEC. #.", "Sec. #.", "Section #.", "SECTION #.", "§ #.", "Sec. 2.#.", "§ 3-#."]
 const romans = "i ii iii iv v vi vii viii ix x".words().list()
 
-type Labels = lower_case | upper_case | digits | roman | dotted | half_bracket
+type Labels = lower_case | upper_case | digits | roman | dotted | half_bracket | dash
 
 fn Labels.of(self, index: Int) -> Text {
   letter = "{Char(u8('a') + u8(index))}"
@@ -159,6 +159,7 @@ fn Labels.of(self, index: Int) -> Text {
     :roman => "({"x".repeat(index / 10)}{romans[index % 10]})"
     :dotted => "{index + 1}."
     :half_bracket => "{letter})"
+    :dash => "-"
   }
 }
 
@@ -178,7 +179,15 @@ pub fn Draft.numbered(self, edit rng: Rng) -> Text {
     counts[depth] += 1
     counts[depth + 1] = 0
     text += if at == @followed.start { " [" } else { " " }
-    text += if depth == 0 or has_capitals { words[..1].upper_ascii() + words[1..] } else { words }
+
+    // Only a capital tells an item's dash from that of "9 a.m. - noon".
+    needs_capital = depth == 0 or text.trim_suffix("[").ends_with(".\n- ")
+    text += if needs_capital or has_capitals {
+      words[..1].upper_ascii() + words[1..]
+    } else {
+      words
+    }
+
     is_run_on = mark == "." and depth > 0 and @provisions.get(at + 1)?.depth == depth
     if is_run_on and rng.chance(0.5) {
       text += ";"

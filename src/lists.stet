@@ -5,7 +5,7 @@
 import ./numbering { Label }
 import ./wording { Word }
 
-type Alphabet = headings | digits(points: Int) | letters | doubled | roman | bullets
+type Alphabet = headings | digits(points: Int) | letters | doubled | roman | bullets | dashes
 
 // The items of one list have labels of one style. `form` is as in a Label.
 data Style { form: Text, alphabet: Alphabet, is_upper_case: Bool = false }
@@ -29,8 +29,8 @@ fn readings_of(label: Label) -> List<Reading> {
   figure = Int(u32.of((name.cut_last('.').1 else name[..]).to_int() else 0) else 0)
   numbers: List<(Alphabet, Int?)> = if label.kind is :heading {
     [(:headings, roman_value(name) else figure)]
-  } else if name == "•" {
-    [(:bullets, 0)]
+  } else if name is "•" | "-" {
+    [(if name == "•" { :bullets } else { :dashes }, 0)]
   } else if not name[0].is_letter() {
     [(:digits(name.count(".")), figure)]
   } else {
@@ -191,7 +191,8 @@ pub fn mark_items(edit words: [Word], labels: [Label]) {
     readings = settled_readings(label, labels[at + 1..], words[start..end], levels)
     Step { depth, starts_list } = step_for(levels, readings, words[start..end])
     if label.kind is not :heading and is_inline(words[start..end], words[end]) {
-      is_in_sequence = not starts_list or readings.any(it => it.number == 1)
+      is_first_bullet = label.name is "•" | "-" and labels.get(at + 1)?.name == label.name
+      is_in_sequence = not starts_list or is_first_bullet or readings.any(it => it.number == 1)
       if depth < levels.size or not is_in_sequence or words[end].key == "of" { continue }
     }
 

@@ -78,6 +78,16 @@ fn ends_in_short_name(tokens: [Token]) -> Bool {
     or (is_letter(word) and before.last()?.text == "." and not ends_sentence(before))
 }
 
+// Whether these tokens end in a period that their sentence may well go on after.
+fn ends_in_abbreviation(tokens: [Token]) -> Bool {
+  [.., word, stop] = tokens else return false
+  stop.text == "."
+    and (is_letter(word)
+      or word.lower() == "etc"
+      or ends_in_short_name(tokens)
+      or not ends_sentence(tokens))
+}
+
 type Style = digits | lower_case | upper_case
 
 const ascii_digits = ascii_set("0123456789")
@@ -133,6 +143,9 @@ fn Label.new(kind: LabelKind, written: [Token], position: Size) -> Label {
   Label { kind, name, form, position }
 }
 
+// How near the latest dash that was a label is.
+type DashScope = in_sentence | in_section
+
 // `wording` is the tokens that have been kept, and `follows` is a label that came after them. The
 // numbers are those that would go on with each kind of label's sequence.
 type Reader {
@@ -141,6 +154,7 @@ type Reader {
   is_operative: Bool = false,  // whether the sentence so far says too much for a title
   // whether a label has come after such a sentence in the section
   has_operative_list: Bool = false,
+  last_dash: DashScope? = none,
   next_heading: Int = 1,
   last_in_series: Map<Text, Int> = Map(),  // as in a Serial
   next_bracketed: Int = 1,
@@ -333,6 +347,51 @@ fn Reader.bare_size(self, rest: [Token]) -> Size? {
   if is_label { 2 } else { none }
 }
 
+// Whether these tokens begin with a dash that stands alone before a word, and so isn't a minus
+// sign.
+fn begins_with_dash(tokens: [Token]) -> Bool {
+  [dash, word, ..] = tokens else return false
+  dash.text == "-" and dash.is_spaced and word.is_spaced and word.shape is :letters
+}
+
+// Whether these tokens have a semicolon and then another item's dash, before any other dash or
+// list.
+fn leads_to_dash(tokens: [Token]) -> Bool {
+  for at, token in tokens {
+    rest = tokens[at + 1..]
+    if token.text == ";" {
+      return begins_with_dash(rest[Int(rest.first()?.lower() is some("and" | "or"))..])
+    }
+
+    is_final = ends_sentence(tokens[..at + 1]) and not ends_in_abbreviation(tokens[..at + 1])
+    if is_final or token.text is ":" | "—" or begins_with_dash(tokens[at..]) { return false }
+  }
+
+  false
+}
+
+// Whether a leading dash is a label. Where a clause could go on after it, that takes other items.
+fn Reader.is_dash_label(self, rest: [Token]) -> Bool {
+  if not begins_with_dash(rest) { return false }
+  if @follows is none and ends_in_abbreviation(@wording) {
+    return @last_dash is not none and rest[1].is_capitalized()
+  }
+
+  if @is_at_break() { return true }
+  if @last_dash is some(:in_sentence) { return @wording.last()?.text == "," }
+  leads_to_dash(rest[1..].first_items(outline_reach))
+}
+
+fn Reader.note_dashes(edit self, label: Label) {
+  if label.name == "-" {
+    @last_dash = :in_sentence
+  } else if label.kind is :heading {
+    @last_dash = none
+  } else if @last_dash is not none and @is_at_sentence_start() {
+    @last_dash = :in_section
+  }
+}
+
 // Returns the size and the number of a leading "SEC. 4." or "TITLE II—", unless it's wording, as in
 // "Section 4 of the Act is repealed."
 fn Reader.heading(self, rest: [Token]) -> (Size, Int?)? {
@@ -423,7 +482,7 @@ fn Reader.read_label(edit self, rest: [Token]) -> Size? {
     return size
   }
 
-  size = try if rest[0].text == "•" { some(1) } else { @bare_size(rest) }
+  size = try if rest[0].text == "•" or @is_dash_label(rest) { some(1) } else { @bare_size(rest) }
   @follows = :bare
   @last_outline = margins.dotted_number(rest[0].text) else @last_outline
   if rest[0].text.to_int() is some(n) { @next_bare = n + 1 }
@@ -435,6 +494,7 @@ fn Reader.keep(edit self, take token: Token) {
   opens_sentence = could_open and ends_sentence(@wording) and not ends_in_short_name(@wording)
   if @follows is not none and @is_operative { @has_operative_list = true }
   if opens_sentence or @follows is not none { @is_operative = false }
+  if opens_sentence and @follows is none and @last_dash is not none { @last_dash = :in_section }
 
   // "May" is a month.
   if token.is_in(vocabulary.operative_words) and token.text != "May" { @is_operative = true }
@@ -453,6 +513,7 @@ pub fn without_numbering(tokens: [Token]) -> Unnumbered {
         reader.last_labels[style] = label
       }
 
+      reader.note_dashes(label)
       labels.push(label)
       at += size
     } else {
