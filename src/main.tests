@@ -463,6 +463,24 @@ test "a minus sign isn't a label" {
   })
 }
 
+test "a negation after a list alters its first item, and one in the other item doesn't" {
+  with_server(() => {
+    text = (
+      "Any person who#(1) donates food to a charity in good faith; or#(2) delivers donated "
+        + "food to a shelter,#shall be liable for any injury that results."
+    ).replace("#", each(" ", "\n"))
+    (was, now, there, back) = each(
+      ("shall", "shall not", "altered >not", "altered not>"),
+      ("(1)", "(1) knowingly", "altered >knowingly", "altered knowingly>"),
+      ("delivers", "does not deliver", "kept", "kept"),
+    )
+
+    later = text.replace(was, now)
+    ann = follower_of("donates food to a charity in good faith", [text, later, text])
+    expect reports(ann) == [there, back]
+  })
+}
+
 test "an exception after a semicolon is added to the passage" {
   with_server(() => {
     text = "Each hauler shall pay a permit fee of $500 to the department."
