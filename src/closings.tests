@@ -1,0 +1,111 @@
+import random
+import ./drafts { pick }
+import ./histories { updates }
+
+const acts = [
+  "donates food to a charity",
+  "delivers meals in the U.S.",
+  "stores blankets, coats or boots",
+  "drives a van for Acme Inc.",
+  "cooks soup at a shelter",
+]
+
+const label_styles = ["(1) (2) (3) (4) (5)", "(a) (b) (c) (d) (e)", "- - - - -", "• • • • •"]
+
+// A sentence that goes on after its list, with labels, marks and line breaks of its own. Each item
+// has a # and its number, and the closing words have a *, which show where a negation may go.
+fn printed(count: Int, followed: Int, is_nested: Bool, edit rng: random.Rng) -> Text {
+  labels = label_styles[rng.below(label_styles.size)].words().list()
+  var text = "Any person who{pick(edit rng, ["", ":", "—"])}"
+  for at, written in acts[..count] {
+    // The closing words begin at the last item's first comma.
+    act = written.replace(",", if at + 1 == count { "" } else { "," })
+    item = if at != followed {
+      "#{at} {act}"
+    } else if is_nested {
+      "either (A) [{act}]; or (B) #{at} sings"
+    } else {
+      "[{act}]"
+    }
+
+    mark = if at + 1 == count { pick(edit rng, [",", ";", "—"]) } else { ";" }
+    joint = if at + 2 == count { " or" } else { "" }
+    text += "{pick(edit rng, [" ", "\n"])}{labels[at]} {item}{mark}{joint}"
+  }
+
+  "{text}{pick(edit rng, [" ", "\n"])}shall, in St. Paul, * be liable. Dogs may, if fed, #9 bark."
+}
+
+// Puts a word at one of those places, and nothing at the others.
+fn with_word(text: Str, place: Str, word: Str) -> Text {
+  var filled = text.replace(place, word).replace("*", "")
+  for number in 0..10 { filled = filled.replace("#{number}", "") }
+  filled
+}
+
+test "a negation in a list's closing words alters every item, and one in another item none" (
+  seed: u32,
+) {
+  var rng = random.new(seed)
+  (count, is_nested) = (2 + rng.below(4), rng.chance(0.3))
+  (followed, word) = (rng.below(count), pick(edit rng, ["not", "never", "unless"]))
+  [was, now] = [0, 1].map(_ => printed(count, followed, is_nested, edit rng)) else return
+  (plain, negated) = (with_word(was, "*", ""), with_word(now, "*", word))
+  elsewhere = with_word(now, "#{each(rng.below(count), 9)}", word)
+  expect updates(plain, ["B {negated}", "A {negated}", "A {plain}", "A {elsewhere}"])
+    == ["copied >{word}", "altered >{word}", "altered {word}>", "kept"]
+}
+
+test "closing words may open another list, whose items don't bear on each other" {
+  list = each("(A) pay a fine; and (B) #serve a term.", "(1) pay a fine; and (2) #serve a term.")
+  text = "Anyone who (1) digs a deep well; or (2) sells water, shall *{list}"
+  (first, fine) = (
+    text.replace("digs a deep well", "[digs a deep well]"),
+    text.replace("pay a fine", "[pay a fine]"),
+  )
+  [a, b, c, d] = [(first, "", ""), (first, "not ", ""), (fine, "", ""), (fine, "", "not ")].map(
+    it => it.0.replace("*", it.1).replace("#", it.2)
+  ) else return
+
+  expect updates(a, ["A {b}"]) == ["altered >not"]
+  expect updates(c, ["A {d}"]) == ["kept"]
+}
+
+test "a negation counts only in the closing words of a list that the passage is in" {
+  text = each(
+    "(a) [Firms may sell water.] (b) Farms may, if dry, *dig.",
+    "Anyone who (1) [digs a deep well]; (2) sells (A) ice; or (B) milk, *for cash; or (3) sings, shall pay.",
+    "(a) Anyone who (1) [digs a deep well]; or (2) sings, shall pay; and (b) farms shall *dig.",
+  )
+
+  expect updates(text.replace("*", ""), ["A {text.replace("*", "not ")}"]) == ["kept"]
+}
+
+test "a negation that's added to the closing words counts even if another is taken out" {
+  list = "Anyone who (1) [digs a deep well]; or (2) sings,"
+  expect updates("{list} shall not pay if poor.", ["A {list} shall pay if not poor."])
+    == ["altered not>|>not"]
+}
+
+test "renumbering isn't a change, though it makes closing words of others, or moves an item" {
+  (one, other) = each(
+    (
+      "Firms may: (1) [dig a deep well]; and (2) sell, unless wet.",
+      "Firms may: (1) [Dig a deep well]. (2) Sell, unless wet.",
+    ),
+    (
+      "Anyone who (1) [digs a deep well]; or (2) sings, shall not pay.",
+      "Anyone who [digs a deep well]; or sings, shall not pay.",
+    ),
+    (
+      "Anyone who (1) [digs a deep well]; or (2) sings, shall not pay.",
+      "Anyone who (1) sings; or (2) [digs a deep well], shall not pay.",
+    ),
+    (
+      "Anyone who (1) [digs a deep well]; or (2) sings, shall not pay.",
+      "Anyone who [digs a deep well] shall not pay.",
+    ),
+  )
+
+  expect updates(one, ["A {other}", "A {one}"]) == ["kept", "kept"]
+}
