@@ -3,12 +3,12 @@
 ## Open questions
 - **Should a closer match take over a bill's one place?** Once a bill has a look-alike of 70%, such as that sentence with "vans" for "ambulances", the real sentence can be added to it, and then gain a "not", while the feed says kept. Switching to it would stop following the look-alike, and would also mend the case above. Following both means several places in one bill.
 - **How far should the words outside a highlight count?** These are all reported as kept, and counting them would bring more false alarms:
-  - a "not" after a list, as in "Any person who (1) …; or (2) …, shall not be liable", or one that's parted from the passage by a dash after it, a semicolon in brackets or more than 300 words;
+  - a "not" that's parted from the passage by a dash after it, a semicolon in brackets or more than 300 words;
   - a word that isn't a listed negation, as when "eligible to" becomes "ineligible to".
 
 ## Rules that must always hold
 1. Renumbering or rewrapping my passage is never reported as a change.
-2. A changed amount or an added negation in my passage, or a negation added to the clause that opens its list, is never reported as kept.
+2. A changed amount or an added negation in my passage, or a negation added to the words that open or close its list, is never reported as kept.
 3. Every quote is an exact stretch of the text that staff posted, and a posted text never changes.
 4. A passage found in two bills is followed in both, and what happens in one doesn't end that in the other.
 5. I hear about each new version of a bill that has my passage exactly once, and in order, even if the server crashes.
@@ -37,6 +37,7 @@
 - After an abbreviation such as "Hwy." or "Pub. L.", a bare "4." is numbering only if it's "1." or the next in its list. After a month's or a part's, as in "Apr. 1.", it never is.
 - A text has line numbers if at least three of its lines, and most of them, begin with numbers in sequence, all written one way. But not if the first is a year, or if those lines have nothing but figures. Line numbers are ignored, along with page numbers and running headers, as README.md says.
 - A change just outside a passage counts if it's the rest of an amount that the passage begins or ends in, with a unit that src/vocabulary.stet lists. So does a negation in the passage's clause, or in the clause that opens its unlabelled list, within 300 words and the same sentence. For a labelled list there's no such limit. The period of an abbreviation doesn't end that sentence, unless it's at the passage's very edge and neither a comma nor a small letter follows it. A negation before the passage also counts if it moves to other words, or they move past it. src/vocabulary.stet lists the negations, which include "unless", "except" and words that begin with "non", such as "nonprofit".
+- A negation that's added to, taken from or moved within a labelled list's closing words alters every item in that sentence. But not if the same words still follow the passage, and only labels, periods, semicolons, commas, "and" or "or" have made them closing words or unmade them.
 
 ## Following a passage
 - A highlight is moved to whole words, without its leading number. It has at least 4 words, and at most 2,000 words and marks.

@@ -70,6 +70,8 @@ NOTES.md says exactly what counts as a change, and gives the other limits.
 
 **Lists.** A negation that's added to or taken from the clause that opens a list alters every labelled item in it, at any depth. That clause is the one just before the first label. If it ends in a period, it has to say "following", "follows" or "below". A list runs until the next heading, the next label of an outer list, or a sentence that opens a new list with the same kind of label. So an unlabelled paragraph after the last item is taken to be part of it, which can be a false alarm. Only a list that's written as one sentence, as in "(1) dig; or (2) sell.", ends at its period.
 
+**Closing words.** A labelled list that's one sentence may go on after its items, as in "Any person who (1) …; or (2) …, shall be liable". A negation that's added to or taken from those words alters every item, at any depth. They begin at the last item's first comma, semicolon, colon or dash that doesn't just lead to another label, and they run to the end of the sentence or the next label of an outer list. So if the last item has a comma of its own, a negation after it alters the other items too, which is a false alarm. And one that comes before any such mark, as in "(2) delivers food shall not be liable", counts only for the last item.
+
 **Dashes.** A "-" or "–" before a word is a label, as "•" is. But where it could be inside a clause it's wording, and numbering it is reported. That's so if the item before it has no closing mark, or if it comes before a figure. It's so after an abbreviation's period too, as in "9 a.m. - noon", unless a capital follows and the section has had such a label.
 
 **Printed bills.** A margin may read "14", "2.14", "2-14" or "line 14". Numbers on only every fifth line are read as wording. In a text with line numbers, the page number and running header between two pages aren't wording, though quotes include them. An unnumbered line there is a header if it's the first after the page number or a form feed, or if it names the bill, its printing or the page, by a word in src/vocabulary.stet such as "H.B.", "Session" or "Page". Before the page's end it may have no other words. But a line is always wording if it has a row of dots, a currency or percent sign, a negation, or a figure that isn't beside one of those words or after "No.". So a header such as "LCO 1234" is a false alarm when it moves. The other way, a row with no figure that takes a header's place is ignored, and so is a lone figure that takes a page number's.

@@ -97,6 +97,22 @@ pub spec fn qualifies(words: [Word], at: Int, passage: Span) -> Bool {
   is_in_clause and (is_in_amount or words[at].kind is :negation)
 }
 
+// One of the closing words of a list that the passage ends in, at any distance in its sentence.
+pub spec fn closes_list(words: [Word], at: Int, passage: Span) -> Bool {
+  last = passage.end - 1
+  0 <= last < at < words.size
+    and (every i in last..=at { words[i].sentence == words[last].sentence })
+    and any items in words[at].closes { items.start <= last < items.end }
+}
+
+pub spec fn follows(words: [Word], at: Int, passage: Span) -> Bool {
+  qualifies(words, at, passage) or (closes_list(words, at, passage) and words[at].kind is :negation)
+}
+
+pub spec fn closing(words: [Word], passage: Span) -> [Word] {
+  words.filter(word => closes_list(words, word.position, passage))
+}
+
 pub spec fn lead_in(words: [Word], passage: Span) -> [Word] {
   words.filter(word => governs(words, word.position, passage))
 }
@@ -108,5 +124,5 @@ pub spec fn before(words: [Word], passage: Span) -> [Word] {
 }
 
 pub spec fn after(words: [Word], passage: Span) -> [Word] {
-  words.filter(word => qualifies(words, word.position, passage))
+  words.filter(word => follows(words, word.position, passage))
 }

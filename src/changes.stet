@@ -25,6 +25,61 @@ pub fn has_same_keys(a: [Word], b: [Word]) -> Bool {
   true
 }
 
+// Leaves out what a list's items trade when they're renumbered.
+fn unjoined(words: [Word]) -> List<Text> {
+  words.map(it => it.key).filter(it => it is not "." | "," | "and" | "or")
+}
+
+// Each word of one may have a mark and an "or" after it in the other.
+fn goes_on_with(rest: [Word], sequel: [Word]) -> Bool {
+  unjoined(rest.first_items(3 * sequel.size)).starts_with(unjoined(sequel))
+}
+
+spec fn is_drawn_from(sequel: [Word], rest: [Word]) -> Bool {
+  every word in sequel {
+    word.key is "." | "," | "and" | "or" or any other in rest { other.key == word.key }
+  }
+}
+
+// Renumbering can make closing words of others, as when a list gains its labels, or its periods
+// become semicolons. So they don't count if the same words follow the passage in both texts.
+fn is_only_regrouped(earlier: Excerpt, later: Excerpt) -> Bool {
+  // That never excuses a word that one text has after the passage and the other lacks.
+  claim if result {
+    is_drawn_from(earlier.sequel(), later.rest) and is_drawn_from(later.sequel(), earlier.rest)
+  }
+
+  not (earlier.closing.is_empty() and later.closing.is_empty())
+    and goes_on_with(later.rest, earlier.sequel())
+    and goes_on_with(earlier.rest, later.sequel())
+}
+
+// A passage that has joined a list, or left one, had no closing words for a negation to move in.
+fn moved_in_closing(earlier: Excerpt, later: Excerpt) -> List<Change> {
+  if earlier.closing.is_empty() or later.closing.is_empty() { return [] }
+  negations.moved(earlier.closing, later.closing)
+}
+
+// Whether the changes account for the words after a passage. If those are the same, they're the
+// negations that moved.
+spec fn explain_after(changes: [Change], earlier: Excerpt, later: Excerpt) -> Bool {
+  account_for(changes, earlier.after, later.after)
+    or (changes.is_empty() and is_only_regrouped(earlier, later))
+    or (reads_alike(earlier.after, later.after) and not reads_alike(earlier.closing, later.closing))
+}
+
+fn changes_after(earlier: Excerpt, later: Excerpt) -> List<Change> {
+  claim explain_after(result, earlier, later)
+  claim result.is_empty()
+    == (is_only_regrouped(earlier, later)
+      or (reads_alike(earlier.after, later.after) and moved_in_closing(earlier, later).is_empty()))
+
+  if is_only_regrouped(earlier, later) { return [] }
+  changed = changed_words(earlier.after, later.after)
+  if not changed.is_empty() or has_same_keys(earlier.closing, later.closing) { return changed }
+  moved_in_closing(earlier, later)
+}
+
 // Whether the changes account in turn for what's before the passage, in it and after it. If the
 // same words are before it, the first changes are negations that moved.
 pub spec fn explain(changes: [Change], earlier: Excerpt, later: Excerpt) -> Bool {
@@ -33,7 +88,7 @@ pub spec fn explain(changes: [Change], earlier: Excerpt, later: Excerpt) -> Bool
       (reads_alike(earlier.before, later.before)
           or account_for(changes[..start], earlier.before, later.before))
         and account_for(changes[start..end], earlier.words, later.words)
-        and account_for(changes[end..], earlier.after, later.after)
+        and explain_after(changes[end..], earlier, later)
     }
   }
 }
@@ -47,8 +102,7 @@ proof fn parts_explain(
 ) {
   require reads_alike(earlier.before, later.before)
     or account_for(before, earlier.before, later.before)
-  require account_for(inside, earlier.words, later.words),
-    account_for(after, earlier.after, later.after)
+  require account_for(inside, earlier.words, later.words), explain_after(after, earlier, later)
   claim explain(before + inside + after, earlier, later)
 
   spec all = before + inside + after
@@ -63,14 +117,19 @@ pub fn compare(earlier: Excerpt, later: Excerpt) -> Comparison {
   claim (result is :kept)
     == (reads_alike(earlier.before, later.before)
       and reads_alike(earlier.words, later.words)
-      and reads_alike(earlier.after, later.after)
-      and negations.moved(earlier.lead_in, later.lead_in).is_empty())
+      and negations.moved(earlier.lead_in, later.lead_in).is_empty()
+      and (is_only_regrouped(earlier, later)
+        or (reads_alike(earlier.after, later.after)
+          and moved_in_closing(earlier, later).is_empty())))
 
   // A "not" that now bears on other words is a change, though the wording has the same negations.
   claim if negations.has_crossing(earlier.lead_in, later.lead_in) { result is :altered(_) }
+  claim if negations.has_crossing(earlier.closing, later.closing) {
+    result is :altered(_) or is_only_regrouped(earlier, later)
+  }
 
   // Nobody is told that all is well when a new figure or a "not" has crept in, or one has gone.
-  claim if result is :kept {
+  claim if result is :kept and not is_only_regrouped(earlier, later) {
     every key: Text { earlier.uses(key) == later.uses(key) }
   }
 
@@ -78,15 +137,15 @@ pub fn compare(earlier: Excerpt, later: Excerpt) -> Comparison {
 
   moved = negations.moved(earlier.lead_in, later.lead_in)
   has_same_qualifiers = has_same_keys(earlier.before, later.before)
+  after = changes_after(earlier, later)
   is_kept = has_same_qualifiers
     and moved.is_empty()
     and has_same_keys(earlier.words, later.words)
-    and has_same_keys(earlier.after, later.after)
+    and after.is_empty()
 
   if is_kept { return :kept }
   before = if has_same_qualifiers { moved } else { changed_words(earlier.before, later.before) }
   inside = changed_words(earlier.words, later.words)
-  after = changed_words(earlier.after, later.after)
   proof parts_explain(before, inside, after, earlier, later)
   :altered(before + inside + after)
 }

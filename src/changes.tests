@@ -193,11 +193,8 @@ test "the words that no change quotes are the same in both texts" (
   c: List<u8>,
 ) {
   (x, y, z) = (sentence(a), sentence(b), sentence(c))
-  [earlier, later] = ["{x} [5 {y}] {z}", "{y} [5 {z}] {x}"].map(source => {
-    it = marked(source)
-    excerpt(it.words, it.at)
-  }) else return
-
+  (was, now) = (marked("{x} [5 {y}] {z}"), marked("{y} [5 {z}] {x}"))
+  (earlier, later) = (excerpt(was.words, was.at), excerpt(now.words, now.at))
   changed = if compare(earlier, later) is :altered(all) { all } else { [] }
   expect unquoted(earlier, changed.filter_map(it => it.removed))
     == unquoted(later, changed.filter_map(it => it.added))

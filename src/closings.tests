@@ -4,9 +4,9 @@ import ./histories { updates }
 
 const acts = [
   "donates food to a charity",
-  "delivers meals in the U.S.",
+  "delivers meals in the U.S. daily",
   "stores blankets, coats or boots",
-  "drives a van for Acme Inc.",
+  "drives a van for Acme Inc. at night",
   "cooks soup at a shelter",
 ]
 
@@ -75,6 +75,7 @@ test "a negation counts only in the closing words of a list that the passage is 
   text = each(
     "(a) [Firms may sell water.] (b) Farms may, if dry, *dig.",
     "Anyone who (1) [digs a deep well]; (2) sells (A) ice; or (B) milk, *for cash; or (3) sings, shall pay.",
+    "Anyone who (1) [digs a deep well]; or (2) sells: (A) ice; or (B) *milk, shall pay.",
     "(a) Anyone who (1) [digs a deep well]; or (2) sings, shall pay; and (b) farms shall *dig.",
   )
 

@@ -12,7 +12,7 @@ import ./state { Version, database }
 import ./tokens
 import ./wording
 
-// A word takes about 100 bytes.
+// A word takes about 130 bytes.
 const max_words = 3_000_000
 
 pub locked type Shelf { documents: Lru<VersionId, Frozen<Document>> = Lru(10_000, max_words) }

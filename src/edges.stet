@@ -123,14 +123,16 @@ fn is_unrelated(words: [Word], passage: [Word]) -> Bool {
     and not changes.has_same_keys(words.first_items(4), passage.first_items(4))
 }
 
-// If a passage's first sentences are cut, its match may take in the ones before it, which end in
-// the same period. Those are left out if they were there already, or if they have nothing of it.
+// If a passage's first words are cut, its match may take in as many from the sentence or item
+// before it. Those are left out if they were there already, or if they have nothing of it.
 fn start_after_neighbors(earlier: [Word], from: Span, later: [Word], to: Span) -> Size {
-  (passage, before) =
-    (earlier[from.start..from.end], earlier[..with_surroundings(earlier, from).start])
+  passage = earlier[from.start..from.end]
+  before = earlier[
+    ..if passage[0].is_labelled { from.start } else { with_surroundings(earlier, from).start }
+  ]
   var start = with_surroundings(later, to).start
   for end in to.start + 1..min(to.end, to.start + passage.size) {
-    if not is_closing(later, end - 1) { continue }
+    if not is_closing(later, end - 1) and not later[end].is_labelled { continue }
     taken = later[to.start..end]
     if changes.has_same_keys(taken, passage.first_items(taken.size)) { break }
     size = taken.size + context_size

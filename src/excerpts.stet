@@ -6,10 +6,25 @@ import ./wording { Word }
 
 // A passage, with the words on either side that can change its meaning without touching it, such as
 // the "not" before "sell water" or the "million" after "$5". `lead_in` is the earlier words that
-// govern it, which show what each of their negations applies to.
-pub data Excerpt { lead_in: List<Word>, before: List<Word>, words: List<Word>, after: List<Word> }
+// govern it, and `closing` is the words that close its lists. They show what each of their
+// negations applies to. `rest` is all of the text after it.
+pub data Excerpt {
+  lead_in: List<Word>,
+  before: List<Word>,
+  words: List<Word>,
+  after: List<Word>,
+  closing: List<Word>,
+  rest: [Word],
+}
 
-// How many words away those are looked for. The clause that opens a list may be any distance away.
+// The text after the passage, up to the last word that bears on it.
+pub fn Excerpt.sequel(self) -> [Word] {
+  last = max(@after.last()?.position else 0, @closing.last()?.position else 0)
+  @rest[..@rest.partition_point(it => it.position <= last)]
+}
+
+// How many words away those are looked for. The words that open or close a labelled list may be any
+// distance away.
 const reach = 300
 
 spec fn is_one_clause(words: [Word]) -> Bool {
@@ -23,6 +38,8 @@ pub fn excerpt(words: [Word], at: Span) -> Excerpt {
   claim result.lead_in == bearing.lead_in(words, at)
   claim result.before == bearing.before(words, at)
   claim result.after == bearing.after(words, at)
+  claim result.closing == bearing.closing(words, at)
+  claim result.rest == words[at.end..]
 
   // A highlight that leaves out the "not" of its own clause, or of its list, doesn't escape it.
   claim every i in max(at.start - 300, 0)..at.start {
@@ -45,12 +62,14 @@ pub fn excerpt(words: [Word], at: Span) -> Excerpt {
     }
   }
 
-  lead_in = governing_words(words, at)
+  (lead_in, closing) = (governing_words(words, at), closing_words(words, at))
   Excerpt {
     before: lead_in.filter(word => word.kind is :negation) + amount_before(words, at),
     lead_in,
     words: words[at.start..at.end],
-    after: qualifiers_after(words, at),
+    after: following_words(words, at, closing),
+    closing,
+    rest: words[at.end..],
   }
 }
 
@@ -177,7 +196,7 @@ fn amount_before(words: [Word], at: Span) -> List<Word> {
 // The rest of an amount that the passage ends in, and the negations in the rest of its clause.
 fn qualifiers_after(words: [Word], at: Span) -> List<Word> {
   proved require at.start < at.end <= words.size and wording.are_in_place(words)
-  claim result == bearing.after(words, at)
+  claim result == words.filter(word => bearing.qualifies(words, word.position, at))
 
   (last, later) = (words[at.end - 1], words[at.end..].first_items(reach))
 
@@ -219,6 +238,43 @@ fn qualifiers_after(words: [Word], at: Span) -> List<Word> {
 
   proof picks_out(words, found, it => bearing.qualifies(words, it, at))
   found.map(it => words[it])
+}
+
+// The closing words of the lists that the passage ends in.
+fn closing_words(words: [Word], at: Span) -> List<Word> {
+  proved require at.start < at.end <= words.size and wording.are_in_place(words)
+  claim result == bearing.closing(words, at)
+
+  last = at.end - 1
+  var found = List<Size>()
+  for i in at.end..words.size {
+    invariant every j in last..i { words[j].sentence == words[last].sentence }
+    invariant every j in 1..found.size { found[j - 1] < found[j] }
+    invariant every j in found { j < i and bearing.closes_list(words, j, at) }
+    invariant every j in 0..i {
+      if bearing.closes_list(words, j, at) { found.has(j) }
+    }
+
+    if words[i].sentence != words[last].sentence { break }
+    if words[i].closes.any(it => it.start <= last < it.end) { found.push(i) }
+  }
+
+  proof picks_out(words, found, it => bearing.closes_list(words, it, at))
+  found.map(it => words[it])
+}
+
+fn following_words(words: [Word], at: Span, closing: [Word]) -> List<Word> {
+  proved require at.start < at.end <= words.size and wording.are_in_place(words)
+  proved require closing == bearing.closing(words, at)
+  claim result == bearing.after(words, at)
+
+  var positions = (qualifiers_after(words, at) + closing.filter(it => it.kind is :negation)).map(
+    it => it.position
+  )
+  positions.sort()
+  positions.dedup()
+  proof picks_out(words, positions, it => bearing.follows(words, it, at))
+  positions.map(it => words[it])
 }
 
 pub spec fn Excerpt.uses(self, key: Str) -> Bool {

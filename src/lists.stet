@@ -2,6 +2,7 @@
 // list runs until a label of an outer one, or a heading. If in doubt, a word is in the list.
 //
 // Nothing here may look at where lines break, or rewrapping a passage could move it out of a list.
+import ./closings { Item }
 import ./numbering { Label }
 import ./wording { Word }
 
@@ -174,12 +175,12 @@ fn close_item(edit item: [Word], levels: [Level], depth: Size) {
   set_openers(edit item[size..], open)
 }
 
-// Sets each word's `opener`. Its `is_labelled` and `sentence` have to be set already.
+// Sets each word's `opener` and `closes`. Its `is_labelled` and `sentence` have to be set already.
 pub fn mark_items(edit words: [Word], labels: [Label]) {
   proved require wording.are_in_place(words)
   claim wording.are_in_place(words)
 
-  var levels = List<Level>(), start = 0
+  var levels = List<Level>(), items = List<Item>(), start = 0
   for at, label in labels {
     invariant wording.are_in_place(words)
     invariant every level in levels {
@@ -211,8 +212,11 @@ pub fn mark_items(edit words: [Word], labels: [Label]) {
       levels.push(Level { readings, opener: levels.last()?.opener })
     }
 
+    is_first = starts_list or readings.all(it => it.number == 1)
+    items.push(Item { position: end, depth: levels.size, is_first })
     start = end
   }
 
   close_item(edit words[start..], levels, 0)
+  closings.mark(edit words, items)
 }
