@@ -539,6 +539,25 @@ test "a semicolon before a new labelled item is no change" {
   })
 }
 
+test "renumbering \"I.A.\" as \"I.B.\" is no change" {
+  with_server(() => {
+    (first, later) = ("I.A. {record}\nI.B. {fee}", "I.B. {record}\nI.C. {fee}")
+    expect reports(follower_of("{record}\nI.B. {fee}", [first, later])) == ["kept"]
+  })
+}
+
+test "other initials are wording" {
+  with_server(() => {
+    (text, was, now) = each(
+      ("A teacher must hold a B.#. degree from a college in the state.", "A", "S"),
+      ("{fee} N.#. residents shall pay half of that fee.", "Y", "J"),
+    )
+
+    (first, later) = (text.replace("#", was), text.replace("#", now))
+    expect reports(follower_of(first, [first, later])) == ["altered {was}>{now}"]
+  })
+}
+
 test "margins that give a page or say \"line\" are line numbers" {
   with_server(() => {
     margin = each("1.", "1-", "line ")
