@@ -28,7 +28,7 @@
 - Numbering is headings such as "SEC. 4." and "TITLE II—", and labels such as "(b)", "(2)", "(b1)", "(b.5)", "3.", "c)" and "•". After a comma, a label that could be wording is numbering if it's the next in its list.
 - A "-" or "–" that stands alone before a word is a label where an item could begin: after a colon, a semicolon, a sentence's end or another label. So is one after a comma, once its sentence has such a label, and one before an item that ends in a semicolon and another dash. Before a figure or a currency sign it's a minus sign.
 - The last of a series, as in "Schedule I, II, or III.", is wording.
-- Letters that are joined by periods, as in "N.Y." or "Ph.D.", are wording, so renumbering "I.A." as "I.B." is reported. A lone letter after a period and a space is a label, even in "J. R. Smith".
+- Letters that are joined by periods, as in "N.Y." or "Ph.D.", are wording. But a Roman numeral and a letter are numbering if they begin an item, and the label before or after is the next in sequence, as "I.B." or "II.A." is after "I.A.". A lone letter after a period and a space is a label, even in "J. R. Smith".
 - After an abbreviation's period, a heading is numbering if it's the next of those written the same way, as "§ 3-8" is after "§ 3-7", or if it follows "et seq.". Any other is a cross-reference, as in "U.S.C. § 1983".
 - After a name, in a sentence that has "shall", "may", "must" or "means", or in the section's labelled items after one, a heading is numbering only if it's the next one, or is in capitals where the words before it aren't. So "Medicare Part B." and "40 CFR Part 60." are wording there. In any other sentence they're taken for a heading after a title, and so is "SECTION 5" among capitals, unless a word such as "THIS" is before it, or one such as "OF" or "IS" is after it.
 - A changed cross-reference, as "subsection (c)" for "subsection (b)", is a change, even if a renumbering caused it. That goes for every part of one, as in "subsection (a)(1) or (c)" and "s. 20.435 (1) (b)". A bare "(b)" is known for one only after "in" or "under", as in "in (b) of this section".

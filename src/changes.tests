@@ -73,6 +73,8 @@ test negated {
   "Firms may *: • Dig. • [Sell water]."                                    => ">not"
   "Firms may * - dig; - fill; or - [sell water]."                          => ">not"
   "Firms may: • Dig, but *: - Wells. - Pits. • [Sell water]."              => "kept"
+  "Firms may *: I.A. Dig. I.B. Fill. II.A. [Sell water]."                  => ">not"
+  "I.B. Firms may *: (1) Dig. (2) Fill. II.A. [Sell water]."               => "kept"
   "Firms may * (a) Dig. (b) [Sell water]."                                 => ">not"
   "Firms may * do the following. (a) Dig. (b) [Sell water]."               => ">not"
   "Firms may *, if Acme Inc. objects: (a) Dig. (b) [Sell water]."          => ">not"

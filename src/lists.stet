@@ -4,9 +4,18 @@
 // Nothing here may look at where lines break, or rewrapping a passage could move it out of a list.
 import ./closings { Item }
 import ./numbering { Label }
+import ./numerals
 import ./wording { Word }
 
-type Alphabet = headings | digits(points: Int) | letters | doubled | roman | bullets | dashes
+type Alphabet =
+  | headings
+  | digits(points: Int)
+  | letters
+  | doubled
+  | roman
+  | roman_and_letter
+  | bullets
+  | dashes
 
 // The items of one list have labels of one style. `form` is as in a Label.
 data Style { form: Text, alphabet: Alphabet, is_upper_case: Bool = false }
@@ -14,7 +23,7 @@ data Style { form: Text, alphabet: Alphabet, is_upper_case: Bool = false }
 // One way to read a label. "(i)" is both the ninth letter and the first numeral.
 data Reading { style: Style, number: Int }
 
-fn roman_value(name: Str) -> Int? {
+pub fn roman_value(name: Str) -> Int? {
   var total = 0, largest = 0
   for byte in reverse name.bytes {
     value = [1, 5, 10, 50][try "ivxl".bytes.find(byte)]
@@ -34,6 +43,10 @@ fn readings_of(label: Label) -> List<Reading> {
     [(if name == "•" { :bullets } else { :dashes }, 0)]
   } else if not name[0].is_letter() {
     [(:digits(name.count(".")), figure)]
+  } else if name.cut('.') is (first, some(second))
+      and numerals.name_of(first, second) is some(both) {
+    // "II.A." isn't a new list's first item, if it comes after "I.C.".
+    [(:roman_and_letter, 26 * (both.numeral - 1) + both.letter)]
   } else {
     letter = if name.bytes.all(it => it == name[0]) { some(Int(name[0]) - 96) } else { none }
     [

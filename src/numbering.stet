@@ -4,6 +4,7 @@
 // Nothing here may look at where lines break, or rewrapping a passage could change its wording.
 import ./lists
 import ./margins
+import ./numerals
 import ./tokens { Token }
 import ./vocabulary
 
@@ -24,10 +25,10 @@ fn is_letter(token: Token) -> Bool { token.shape is :letters and token.text.size
 // Whether a letter carries on the initials that these tokens end in, as the "S" does in "U.S.".
 fn is_further_initial(tokens: [Token], letter: Token) -> Bool {
   [first, dot] = tokens.last_items(2) else return false
-  (is_letter(first) or first.is_in(vocabulary.degree_stems))
-    and dot.text == "."
-    and is_letter(letter)
-    and not letter.is_spaced
+  if dot.text != "." or not is_letter(letter) or letter.is_spaced { return false }
+  is_letter(first)
+    or first.is_in(vocabulary.degree_stems)
+    or lists.roman_value(first.lower()) is not none
 }
 
 // Whether a figure is the end of what these tokens began, as in "16B.97", "3:1" and "Table A.5".
@@ -130,6 +131,10 @@ pub type LabelKind = heading | bracketed | bare
 pub data Label { kind: LabelKind, name: Text, form: Text, position: Size }
 
 fn Label.new(kind: LabelKind, written: [Token], position: Size) -> Label {
+  if kind is :bare and written is [numeral, _, letter, _] {
+    return Label { kind, name: "{numeral.text}.{letter.text}", form: ".", position }
+  }
+
   first = written[0].lower()
   (name, form): (Str, Str) = match kind {
     :heading => (
@@ -468,7 +473,13 @@ fn Reader.could_precede_heading(self, heading: [Token], number: Int?) -> Bool {
 }
 
 // Returns the number of tokens in the label that `rest` begins with, and notes that it was there.
-fn Reader.read_label(edit self, rest: [Token]) -> Size? {
+// `has_numeral` says that it's one such as "I.A.".
+fn Reader.read_label(edit self, rest: [Token], has_numeral: Bool) -> Size? {
+  if has_numeral {
+    @follows = :bare
+    return numerals.label_size
+  }
+
   if @heading(rest) is some((size, number)) {
     (@follows, @is_operative, @has_operative_list) = (some(:heading), false, false)
     if number is some(n) and n < Int.max_value() { @next_heading = n + 1 }
@@ -505,9 +516,11 @@ fn Reader.keep(edit self, take token: Token) {
 pub data Unnumbered { wording: List<Token>, labels: List<Label> }
 
 pub fn without_numbering(tokens: [Token]) -> Unnumbered {
+  with_numerals = numerals.find_labels(tokens)
   var reader = Reader {}, labels = List<Label>(), at = 0
   while at < tokens.size {
-    if reader.read_label(tokens[at..]) is some(size) and reader.follows is some(kind) {
+    if reader.read_label(tokens[at..], with_numerals.has(at)) is some(size)
+        and reader.follows is some(kind) {
       label = Label(kind, tokens[at..at + size], reader.wording.size)
       if kind is not :heading and label_style(label.name) is some(style) {
         reader.last_labels[style] = label

@@ -291,7 +291,7 @@ test "a minus sign or a dash inside a clause stays, in a list or out of one" (se
   reads_as(rewrapped("Do so: - Dig. - {text} - Sell.", edit rng), "Do so: Dig. {text} Sell.")
 }
 
-const numerals = "I II III IV V VI VII VIII IX X XI XII XIII XIV".words().list()
+const romans = "I II III IV V VI VII VIII IX X XI XII XIII XIV".words().list()
 
 // None of these is a label, whichever labels are around it.
 const with_initials = [
@@ -312,7 +312,7 @@ test "a numeral and a letter are a label at an item's start, in sequence with an
   for _ in 0..2 + rng.below(4) {
     item =
       "{"Dig wells. ".repeat(rng.below(2) * 200)}{with_initials[rng.below(with_initials.size)]} "
-    numbered += "{numerals[numeral]}.{Char(u8('A') + u8(letter))}. {item}"
+    numbered += "{romans[numeral]}.{Char(u8('A') + u8(letter))}. {item}"
     plain += item
     (numeral, letter) = if rng.chance(0.3) { (numeral + 1, 0) } else { (numeral, letter + 1) }
   }
