@@ -44,6 +44,8 @@ fn begins(words: [Word], at: Size) -> Bool {
   follows_caption or introduces_law(words[wording.clause_at(words, at - 1).start..at])
 }
 
+fn has_small_letters(words: [Word]) -> Bool { words.any(it => it.has_small_letters) }
+
 // Whether the words from `start` up to a passage are a label such as "2.1", a title with no period,
 // or a sentence that ends in an abbreviation.
 fn stand_apart(words: [Word], start: Size, passage: Span) -> Bool {
@@ -57,11 +59,9 @@ fn stand_apart(words: [Word], start: Size, passage: Span) -> Bool {
       and words[start..passage.start].any(it => vocabulary.operative_words.has(it.key))
   }
 
-  has_small_letters =
-    words[passage.start..passage.end].any(it => it.kind is :content and not it.is_capitalized)
   could_end_title = last.kind is not :common and last.key is not "," | "." | ":"
   could_end_title
-    and has_small_letters
+    and has_small_letters(words[passage.start..passage.end])
     and first.is_capitalized
     and vocabulary.sentence_openers.has(first.key)
 }
@@ -72,6 +72,18 @@ fn start_of_provision(words: [Word], passage: Span) -> Size {
   while not begins(words, start) { start -= 1 }
   while start < passage.start and words[start].is_mark() and words[start].key != "(" { start += 1 }
   if start < passage.start and stand_apart(words, start, passage) { passage.start } else { start }
+}
+
+// A title in capitals may come first. Some bills print new words that way, so this is asked only of
+// the earlier text.
+fn began_provision(words: [Word], passage: Span) -> Bool {
+  (lead, own) =
+    (words[start_of_provision(words, passage)..passage.start], words[passage.start..passage.end])
+  lead.is_empty()
+    or (lead.any(it => it.is_capitalized and it.key.size > 1)
+      and not has_small_letters(lead)
+      and has_small_letters(own)
+      and (own[0].is_capitalized or not own[0].has_small_letters))
 }
 
 // How many words are compared to tell where the text before a passage ends, and how many will do.
@@ -112,7 +124,7 @@ fn start_of_new_words(before: [Word], later: [Word], gained: Span) -> Size {
 
 // Extends the match `to` of the passage `from` over whatever its sentence has gained at its start.
 pub fn extended(earlier: [Word], from: Span, later: [Word], to: Span) -> Span {
-  if start_of_provision(earlier, from) < from.start { return to }
+  if not began_provision(earlier, from) { return to }
   gained = Span { start: start_of_provision(later, to), end: to.start }
   Span { start: start_of_new_words(earlier[..from.start], later, gained), end: to.end }
 }

@@ -98,3 +98,9 @@ test "among capitals, \"THE\" doesn't begin a sentence" {
   own = "THE SUM OF $500 IS GRANTED."
   expect updates("[{own}]", ["A [ONLY {own}]"]) == ["altered >ONLY"]
 }
+
+test "a passage that was highlighted after a title in capitals began its sentence" {
+  (title, own) = ("SEC. 1. RURAL GRANTS\n", provisions[0])
+  expect updates("{title}[{own}]", ["A {title}[{own}]", "A {title}[Up to {own}]"])
+    == ["kept", "altered >Up to"]
+}

@@ -31,6 +31,7 @@ pub data Word {
   position: Size,
   span: Span,
   is_capitalized: Bool,
+  has_small_letters: Bool,
   has_opening_capital: Bool,
   is_labelled: Bool = false,  // whether a label or a heading's number comes just before it
   opener: Size? = none,  // the last word of the clause that opens the innermost list that it's in
@@ -139,6 +140,7 @@ pub fn words_of(text: Str, has_line_numbers: Bool) -> List<Word> {
       position,
       span: found[position].span,
       is_capitalized: found[position].is_capitalized(),
+      has_small_letters: found[position].text.bytes.any(byte => byte is 'a'..='z'),
       has_opening_capital: has_opening_capital(found, position),
     }
   })
