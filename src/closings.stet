@@ -36,8 +36,8 @@ fn is_pause(words: [Word], at: Size) -> Bool {
 // have begun. Those may open another list, whose items aren't its own.
 data Ending { depth: Size, start: Size, end: Size? = none }
 
-// A word closes only this many of the innermost lists, so that reading a text is linear.
-const max_closed = 12
+// Lists are followed this deep into each other's closing words, so that reading a text is linear.
+const max_closed = 4
 
 // Sets each word's `closes`. Its `sentence` has to be set already.
 pub fn mark(edit words: [Word], items: [Item]) {
@@ -51,7 +51,12 @@ pub fn mark(edit words: [Word], items: [Item]) {
 
     depth = item.depth + Int(item.is_first)
     endings.retain(it => it.depth < depth)
-    if starts[index] is some(start) { endings.push(Ending { depth: item.depth, start }) }
+
+    // A list in another's last item has the same closing words, unless those have begun.
+    if starts[index] is some(start) and endings.all(it => it.end is not none) {
+      endings.push(Ending { depth: item.depth, start })
+    }
+
     if endings.size > max_closed { endings.remove(0) }
 
     // A mark that only leads to the next label begins nothing.

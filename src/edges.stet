@@ -131,7 +131,7 @@ fn start_after_neighbors(earlier: [Word], from: Span, later: [Word], to: Span) -
     ..if passage[0].is_labelled { from.start } else { with_surroundings(earlier, from).start }
   ]
   var start = with_surroundings(later, to).start
-  for end in to.start + 1..min(to.end, to.start + passage.size) {
+  for end in to.start + 1..min(to.end, to.start + pieces.max_inserted) {
     if not is_closing(later, end - 1) and not later[end].is_labelled { continue }
     taken = later[to.start..end]
     if changes.has_same_keys(taken, passage.first_items(taken.size)) { break }
@@ -149,7 +149,7 @@ fn start_after_neighbors(earlier: [Word], from: Span, later: [Word], to: Span) -
 fn end_before_neighbors(earlier: [Word], from: Span, later: [Word], to: Span) -> Size {
   (passage, after) =
     (earlier[from.start..from.end], earlier[with_surroundings(earlier, from).end..])
-  for start in reverse to.start + 1..to.end {
+  for start in reverse max(to.start + 1, to.end - pieces.max_inserted)..to.end {
     if not is_closing(later, start - 1) { continue }
     taken = later[start..to.end]
     size = taken.size + context_size

@@ -196,7 +196,11 @@ test "a sentence that was removed isn't found in a stock phrase, or in an older 
 }
 
 test "nor does the sentence next to it take its place" {
-  other = each("Dogs must sit.", insured.replace("broker", "dealer"))
+  other = each(
+    "Dogs must sit.",
+    "Dogs must carry {"a tag and ".repeat(9)}$5.",
+    insured.replace("broker", "dealer"),
+  )
   expect changes_between("{other} [{insured} {rule}]", "{other} [{rule}]") == ["{insured}>"]
   expect changes_between("[{rule} {insured}] {other}", "[{rule}] {other}") == ["{insured}>"]
   expect changes_between(
