@@ -101,8 +101,9 @@ fn returns_beside(highlight: Source, later: Document, to: Span, side: Side) -> L
     found = find_beside(provision, later, so_far, side) else continue
     wider = passage.extent(highlight.document.words, original, later.words, found)
     all.push(Return { original, found, whole: so_far.joined(wider) })
-    wanted.remove(next - 1)
-    next = 0
+
+    // They most likely return in order, so those that were passed over are tried last.
+    (wanted, next) = (wanted[next..] + wanted[..next - 1], 0)
   }
 
   all
