@@ -1,10 +1,7 @@
 # Notes
 
 ## Open questions
-- **Should a closer match take over a bill's one place?** Once a bill has a look-alike of 70%, such as that sentence with "vans" for "ambulances", the real sentence can be added to it, and then gain a "not", while the feed says kept. Switching to it would stop following the look-alike, and would also mend the case above. Following both means several places in one bill.
-- **How far should the words outside a highlight count?** These are all reported as kept, and counting them would bring more false alarms:
-  - a "not" that's parted from the passage by a dash after it, a semicolon in brackets or more than 300 words;
-  - a word that isn't a listed negation, as when "eligible to" becomes "ineligible to".
+- **Should a dash before a figure be a label, if a space follows it?** It's read as a minus sign, since "-$500" may break across lines. So in "may not charge the following: - $5 for each van. - $9 for each bus.", the "not" is missed for the second item. Making it a label would miss the loss of a minus sign from "- $500".
 
 ## Rules that must always hold
 1. Renumbering or rewrapping my passage is never reported as a change.
@@ -46,6 +43,7 @@
 - But a passage isn't dropped while 70% of its original highlight stands, however it has been amended since.
 - Inserting or cutting words in a passage doesn't end it early, within the limits in README.md. Its match runs from its first word that stands to its last, and all of that is followed, even past 2,000 words.
 - However near the passage's edge an insertion is, the words beyond it stay in the passage if they're still in the same sentence or item.
+- If a passage's first or last sentence is cut, the one that stood beside it doesn't take its place. Nor does a new rule that has none of its telling words or amounts.
 - A sentence or labelled item of the highlight is missing once less than half of it is followed. If a version puts 70% of it right next to the followed text, on its old side, it's added and followed, in a copy too. Several may return together.
 - A look-alike that the bill already had isn't such a return, even if it's moved there or amended, unless it comes to have all of the sentence's words. The sentence itself is, if it was moved away word for word and is moved back.
 - In a bill that never had a passage, or has dropped it, each of its sentences has to stand in one sentence, or in two neighboring ones of a section. Parts that can't be joined are each judged alone, by the shares above.

@@ -27,6 +27,8 @@ Ann's feed says that her passage was `copied` into SB 2, that "500" became "750"
 
 **Anyone who can reach the service may join, and can then read staff's comments.** If those are confidential, run it where only members can reach it.
 
+The only admin may delete their own account. To add another admin, restart the server with `ADMIN_PASSWORD` and an `ADMIN_NAME` that no member has and that hasn't been given before.
+
 ## Routes
 All but /join, /login and /healthz need a bearer token. Offsets count bytes of UTF-8, from `start` up to but not including `end`.
 
@@ -60,6 +62,8 @@ NOTES.md says exactly what counts as a change, and gives the other limits.
 - Two unrelated sentences that are neighbors in a section can still pass for a copy. And a single scrap passes if it has 70% of the passage by itself. A dropped passage that returns with less is missed.
 - If one version both drops a sentence and brings in new scraps of it, that's read as an amendment with insertions.
 
+**One place in a bill.** A closer match doesn't take over a bill's place, since the other text would silently stop being followed. So while a look-alike is followed in a bill, the real sentence can be added elsewhere in it, and amended, unreported.
+
 **Returns.** If a sentence or item of the highlight is missing in a bill, and a version puts 70% of it right next to the followed text, on its old side, it's shown as added and followed from then on. Labels and headings may stand between, with up to 40 words of titles. One that returns anywhere else isn't looked for, unless that's inside the followed text, where it's an insertion. If a look-alike goes in the version that brings the sentence back amended, that may be read as the look-alike having moved, which adds nothing.
 
 **Sentences.** One ends at a period, "?" or "!" before a capital, a label or an amount, so a caption counts as one, and a list whose items end in semicolons is one. The period after an initial, or after an abbreviation in src/vocabulary.stet, ends one only before a label or a word such as "The" or "Each". Any other abbreviation ends one if a capital follows. A "Subd." is part of its section. Where no sentence has clearly ended, a heading that's out of sequence may be read as a cross-reference, and then it doesn't part two sections.
@@ -72,30 +76,32 @@ NOTES.md says exactly what counts as a change, and gives the other limits.
 
 **Closing words.** A labelled list that's one sentence may go on after its items, as in "Any person who (1) …; or (2) …, shall be liable". A negation that's added to or taken from those words alters every item, at any depth. They begin at the last item's first comma, semicolon, colon or dash that doesn't just lead to another label, and they run to the end of the sentence or the next label of an outer list. So if the last item has a comma of its own, a negation after it alters the other items too, which is a false alarm. And one that comes before any such mark, as in "(2) delivers food shall not be liable", counts only for the last item.
 
-**Dashes.** A "-" or "–" before a word is a label, as "•" is. But where it could be inside a clause it's wording, and numbering it is reported. That's so if the item before it has no closing mark, or if it comes before a figure. It's so after an abbreviation's period too, as in "9 a.m. - noon", unless a capital follows and the section has had such a label.
+**Labels.** A "-" or "–" before a word is a label, as "•" is. But where it could be inside a clause it's wording, and numbering it is reported. That's so if the item before it has no closing mark, or if it comes before a figure. It's so after an abbreviation's period too, as in "9 a.m. - noon", unless a capital follows and the section has had such a label. "I.A." is a label only at an item's start and in sequence with another, so a lone one is wording. The other way, a sentence that begins "I.D. cards" in item "I.C." is taken for the next item.
+
+**Negations outside a highlight.** Only those in src/vocabulary.stet count, so "eligible to" can become "ineligible to" just before a passage that's kept. Nor does a negation count if it's parted from the passage by a dash after it, by a semicolon in brackets or by more than 300 words, unless it's in the words that open or close a labelled list.
 
 **Printed bills.** A margin may read "14", "2.14", "2-14" or "line 14". Numbers on only every fifth line are read as wording. In a text with line numbers, the page number and running header between two pages aren't wording, though quotes include them. An unnumbered line there is a header if it's the first after the page number or a form feed, or if it names the bill, its printing or the page, by a word in src/vocabulary.stet such as "H.B.", "Session" or "Page". Before the page's end it may have no other words. But a line is always wording if it has a row of dots, a currency or percent sign, a negation, or a figure that isn't beside one of those words or after "No.". So a header such as "LCO 1234" is a false alarm when it moves. The other way, a row with no figure that takes a header's place is ignored, and so is a lone figure that takes a page number's.
 
 ## What's proved, and what isn't
-Proved, given that the store and sign-in libraries work. The first four start from a text's words, once each has been given its kind, its sentence and its list. That reading is only tested.
-- **What counts with a passage.** The negations and parts of amounts that are gathered on each side of it are exactly those that NOTES.md gives and src/bearing.stet spells out: in its own clause, within 300 words, and in the clauses that open its lists, at any depth or distance.
-- **What "kept" means.** Two wordings are kept only if their words are the same, in the passage and in those negations and amounts. So no figure or "not" that was added or removed can get past, once it has been read as one of those words. Nor are they kept if a telling word, which each has once before the passage, has crossed to the other side of a negation. If all of those words are the same, and so are the clauses that govern the passage, it is kept, wherever it stands. That any other move of a negation is noticed is only tested.
-- **The changed words.** An altered wording has at least one change, and making the changes to the earlier words gives the later ones. That they're the fewest or the most natural is only tested, as is which words are shown for a negation that moved.
+Proved, given that the store and sign-in libraries work. The first four start from a text's words, once each has been given its kind, its sentence, its list and any lists that it closes. That reading is only tested.
+- **What counts with a passage.** The negations and parts of amounts that are gathered on each side of it are exactly those that NOTES.md gives and src/bearing.stet spells out: in its own clause, within 300 words, in the clauses that open its lists, at any depth or distance, and in their closing words, anywhere in its sentence. Where closing words begin and end is only tested.
+- **What "kept" means.** Two wordings are kept only if their words are the same, in the passage and in those negations and amounts. So no figure or "not" that was added or removed can get past, once it has been read as one of those words. Nor are they kept if a telling word, which each has once before the passage or in its closing words, has crossed to the other side of a negation. There's one exception, for renumbering. If either has closing words, and the words that bear on each from after it also follow the other, apart from periods, semicolons, commas, "and" and "or", then those aren't compared. That they follow in the same order is only tested. If all of the words that count are the same, and so are the clauses that govern the passage and close its lists, it is kept, wherever it stands. That any other move of a negation is noticed is only tested.
+- **The changed words.** An altered wording has at least one change, and making the changes to the earlier words gives the later ones, with that exception. That they're the fewest or the most natural is only tested, as is which words are shown for a negation that moved.
 - **The status.** Wherever the search says a passage went, the status and the changes are those of comparing the earlier wording with the words from the quote's first to its last. It's a copy only in a bill that never had it, a dropped passage isn't dropped again, and checking a bill that has it always gives something to report. Finding that place and its edges, and deciding that there's none, are only tested, and so is finding the earlier wording from its stored offsets.
 - **The feed.** An update shows the status and every change that was stored, and quotes each side from its own version. Looking up the comments on some stretches of a version finds all that overlap, and no others. Storing what was found, choosing those stretches and paging the feed are only tested.
 - **Quotes.** A quote's text is exactly the posted text between its offsets, and no route changes or removes a posted version.
-- **Several bills.** Recording a match in a bill makes that the passage's place there, and leaves its places in other bills as they were. That place is the first wording that's looked for in the bill's next version.
+- **Several bills.** Recording a match in a bill makes that the passage's place there, and leaves its places in other bills as they were. That place is the first wording that's looked for in the bill's next version. Once a change has been reported there, the highlight is among the wordings that each later search is given.
 - **Who may do what.** No route or job changes a bill, a version or a comment without a staff role, or changes a member's rows except for that member. A stored passage or update can only be opened for its own member: as the signed-in caller, in a change made for them, or in the job that checks their passages.
 
 Checked on every write: no passage has two updates for one version, and the limits on comments and passages.
 
 Only tested:
 - That renumbering, rewrapping, line numbers and running headers leave the wording the same, and that no other word is taken for them. Bills full of citations, dates and names are drawn, printed in many ways and amended, and the member's update is checked. These go by English drafting conventions, and NOTES.md and the section above give the cases that they can't tell apart.
-- Where a passage went, including across insertions, at its edges, past a semicolon or a colon and among look-alike provisions.
+- Where a passage went, including across insertions, at its edges, past a semicolon or a colon and among look-alike provisions. That takes in the new words before it, the sentences that return beside it, and the share that restores it.
 - Where a sentence ends, and that one isn't gathered from scraps, also in bills that are drawn from real stock phrases.
 - That each version is reported once and in order, against a plain model and through crashes, disk faults and races.
 - That no count or refusal tells one member what another follows.
 - The largest bill, passage and insertion, on the built server, by test/largest.stet. slow/many_bills.stet, which the gate doesn't run, tries more large bills than fit in memory.
 
 ## The code
-A text becomes words in src/tokens, margins, pages, numbering, lists, sentences and wording. src/alignment, pieces, scraps, search, landmarks, tracing, edges and continuations find where a passage went. src/excerpts gathers the words that bear on it, src/changes, negations, rewording and edits compare it, and src/passage keeps its place in each bill. src/checking runs that for each member. The other modules are the routes and the stored data.
+A text becomes words in src/tokens, margins, pages, numbering, numerals, lists, closings, sentences and wording. src/alignment, pieces, scraps, search, landmarks, tracing, edges, openings, continuations and returns find where a passage went. src/excerpts gathers the words that bear on it, src/changes, negations, rewording and edits compare it, and src/passage keeps its place in each bill. src/checking runs that for each member. The other modules are the routes and the stored data.

@@ -664,6 +664,16 @@ test "only an admin appoints and dismisses staff" {
   })
 }
 
+test "once the only admin has left, another is added by a restart" {
+  with_server(() => {
+    expect log_in("boss").delete("/me").status() == 204
+    kill()
+    start(["ADMIN_NAME=chief", "ADMIN_PASSWORD=chief password"])
+    sam = anonymous().post("/join", "name=sam&password=sam+password", :form).text_at("id")
+    expect log_in("chief").put("/staff/{sam}", "").status() == 204
+  })
+}
+
 test "an old session needs the password to delete the account" {
   with_server(() => {
     ann = sign_up("ann")
