@@ -44,7 +44,7 @@
 - Inserting or cutting words in a passage doesn't end it early, within the limits in README.md. Its match runs from its first word that stands to its last, and all of that is followed, even past 2,000 words.
 - However near the passage's edge an insertion is, the words beyond it stay in the passage if they're still in the same sentence or item.
 - If a passage's first or last sentence is cut, the one that stood beside it doesn't take its place. Nor does a new rule that has none of its telling words or amounts.
-- A sentence or labelled item of the highlight is missing once less than half of it is followed. If a version puts 70% of it right next to the followed text, on its old side, it's added and followed, in a copy too. Several may return together.
+- A sentence or item of the highlight is missing once less than half of it is followed. If a version puts 70% of it right next to the followed text, on its old side, it's added and followed, in a copy too. Several may return together.
 - A look-alike that the bill already had isn't such a return, even if it's moved there or amended, unless it comes to have all of the sentence's words. The sentence itself is, if it was moved away word for word and is moved back.
 - In a bill that never had a passage, or has dropped it, each of its sentences has to stand in one sentence, or in two neighboring ones of a section. Parts that can't be joined are each judged alone, by the shares above.
 - Between parallel clauses, one word is taken to have changed. If "Each hauler must file a yearly report with the clerk" becomes "Each hauler must file a yearly bond. Each hauler must file a monthly report with the clerk", then "yearly" became "monthly", and only that sentence is followed.

@@ -12,9 +12,9 @@ import ./wording { Word }
 
 type Side = before | after
 
-// The sentences and items of a stretch, starting with the one at this side.
-fn Side.provisions(self, words: [Word], at: Span) -> List<Span> {
-  all = scraps.provisions(words[at.start..at.end])
+// The parts of a stretch, starting with the one at this side.
+fn Side.parts(self, words: [Word], at: Span, split: fn([Word]) -> List<Span>) -> List<Span> {
+  all = split(words[at.start..at.end])
     .map(it => Span { start: at.start + it.start, end: at.start + it.end })
   if self is :before { all } else { all.reversed() }
 }
@@ -40,18 +40,31 @@ fn original_of(found: [Word], words: [Word], provisions: [Span]) -> Size? {
   ranked.max()?.1
 }
 
-// The highlight's provisions beyond those that the match `to` has on one side, nearest first.
-fn missing(highlight: Source, later: [Word], to: Span, side: Side) -> List<Span> {
+// The highlight's parts beyond those that the match `to` has on one side, nearest first.
+fn parts_beyond(
+  highlight: Source,
+  later: [Word],
+  to: Span,
+  side: Side,
+  split: fn([Word]) -> List<Span>,
+) -> List<Span> {
   words = highlight.document.words[..]
-  all = side.provisions(words, highlight.positions()).filter_map(it => without_joint(words, it))
+  all = side.parts(words, highlight.positions(), split).filter_map(it => without_joint(words, it))
   if all.size < 2 { return [] }
-  for at in side.provisions(later, to) {
+  for at in side.parts(later, to, split) {
     if original_of(later[at.start..at.end], words, all) is some(index) {
       return all[..index].reversed()
     }
   }
 
   all[..all.size - 1].reversed()
+}
+
+// The missing sentences and labelled items, after any unlabelled items of one that stands.
+fn missing(highlight: Source, later: [Word], to: Span, side: Side) -> List<Span> {
+  whole = parts_beyond(highlight, later, to, side, scraps.provisions)
+  unlabelled = parts_beyond(highlight, later, to, side, scraps.clauses)
+  unlabelled.filter(item => not whole.any(it => it.overlaps(item))) + whole
 }
 
 // How many words of titles may come between two sentences that are next to each other.

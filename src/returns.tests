@@ -1,6 +1,7 @@
 import random
-import ./drafts { pick }
-import ./histories { updates }
+import ./drafts { Draft, pick }
+import ./histories { history, updates }
+import ./marked { marked }
 
 const duties = [
   "pay a permit fee of $500 to the department",
@@ -69,6 +70,19 @@ test "whatever is cut from either end of a passage is followed again when it ret
   }
 }
 
+test "whatever a drawn bill has lost, a new printing of it adds nothing" (seed: u32) {
+  var rng = random.new(seed), draft = Draft.drawn(edit rng)
+  draft.followed.end = min(draft.followed.end + 3, draft.provisions.size)
+  first = draft.printed(edit rng)
+  for at in [draft.followed.start, draft.followed.end - 1] {
+    if rng.chance(0.7) { draft.provisions[at].words = "cows must moo" }
+  }
+
+  versions = List.filled_by(2, _ => "A {marked(draft.printed(edit rng)).text}")
+  told = history(first, versions.map(it => it[..]))
+  expect told.ends_with(", kept") or told == "dropped, -"
+}
+
 const fee = "Each hauler shall pay a permit fee of $500 to the department."
 
 const record = "The operator of a landfill shall keep a written record of every load that it "
@@ -135,6 +149,14 @@ test "one of several parallel items is added when it returns" {
   (all, cut) = ("[{items.join(" ")}]", each(0, 2))
   rest = "[{items.filter(it => it != items[cut]).join(" ")}]"
   expect updates(all, ["A {rest}", "A {all}"])[1] == "altered >{items[cut]}"
+}
+
+test "an item with no label is added when it returns" {
+  list = "A hauler shall: [#{duties[1]}; and {duties[2]}.]"
+  back = "{duties[0].replace("500", "900")};"
+  versions = ["A {list.replace("#", "")}", "A {list.replace("#", "{back} ")}"]
+  expect updates(list.replace("#", "{duties[0]}; "), versions.map(it => it[..]))[1]
+    == "altered >{back}"
 }
 
 test "a sentence returns with all that it has gained" {

@@ -26,6 +26,13 @@ pub fn provisions(passage: [Word]) -> List<Span> {
   split(passage, (before, word) => word.is_labelled or word.sentence != before.sentence)
 }
 
+// The same, split again after each semicolon or colon.
+pub fn clauses(passage: [Word]) -> List<Span> {
+  split(passage, (before, word) => {
+    word.is_labelled or word.sentence != before.sentence or before.kind is :semicolon | :list_opener
+  })
+}
+
 fn sentences_in(words: [Word]) -> List<Span> {
   split(words, (before, word) => word.sentence != before.sentence)
 }
