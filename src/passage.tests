@@ -790,3 +790,8 @@ test "a match isn't carried past an ordinary period, even if a small letter foll
     == ["You>we"]
   expect amending("Dogs bark. [# hauler must pay the county clerk.]", "Each", "any") == ["Each>any"]
 }
+
+test "a bill may have \"ARTICLE I\" and \"ARTICLE II\" after its preamble" {
+  later = "Dogs bark. ARTICLE I. [{rule}] ARTICLE II. Cows moo."
+  expect changes_between("[{rule}]", later).is_empty()
+}
