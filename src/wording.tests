@@ -188,3 +188,16 @@ test "a drawn bill has the same wording in capitals" (seed: u32) {
   text = marked(draft.numbered(edit rng)).text.upper_ascii()
   expect letters_and_digits(keys(text)) == letters_and_digits(draft.plain())
 }
+
+const label_parts = """
+  The fee shall not 5 $7 . ; : , and or ( ) - — • (a) (b) (i) (ii) (I) (II) (1) (2) I. II. i. 2.1
+  I.A. I.B. II.A. U.S. SEC. ARTICLE_I. ARTICLE_II. Title_I—
+  """.words()
+  .list()
+
+test "any run of labels, headings and marks is read, and keeps its other words" (
+  choices: List<u8>,
+) {
+  text = choices.map(it => label_parts[Int(it) % label_parts.size]).join(" ").replace("_", " ")
+  expect keys(text).count("fee") == text.count("fee")
+}
