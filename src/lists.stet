@@ -146,7 +146,7 @@ fn is_inline(item: [Word], next: Word) -> Bool {
 // and no open list is waiting for that.
 fn settled_readings(label: Label, later: [Label], item: [Word], levels: [Level]) -> List<Reading> {
   all = readings_of(label)
-  if label.name is not "i" | "I" { return all }
+  if label.kind is :heading or label.name is not "i" | "I" { return all }
   numeral = all.filter(it => it.style.alphabet is :roman)
   is_taken = depth_of(levels, numeral, (level, it) => level.readings.has(it)) is not none
   is_numeral = (label.position > 0 and item.last()?.kind is none | some(:list_opener))
