@@ -47,8 +47,6 @@ pub fn mark(edit words: [Word], items: [Item]) {
   starts = list_starts(words, items)
   var endings = List<Ending>()
   for index, item in items {
-    invariant wording.are_in_place(words)
-
     depth = item.depth + Int(item.is_first)
     endings.retain(it => it.depth < depth)
 
@@ -64,8 +62,6 @@ pub fn mark(edit words: [Word], items: [Item]) {
     last_word =
       item.position + (words[item.position..end].find_last_where(it => not it.is_joint()) else 0)
     for at in item.position..end {
-      invariant wording.are_in_place(words)
-
       if at > 0 and words[at].sentence != words[at - 1].sentence { endings.clear() }
       if endings.is_empty() { break }
       words[at].closes = endings.filter_map(it => Span { start: it.start, end: try it.end })

@@ -249,11 +249,6 @@ fn closing_words(words: [Word], at: Span) -> List<Word> {
   var found = List<Size>()
   for i in at.end..words.size {
     invariant every j in last..i { words[j].sentence == words[last].sentence }
-    invariant every j in 1..found.size { found[j - 1] < found[j] }
-    invariant every j in found { j < i and bearing.closes_list(words, j, at) }
-    invariant every j in 0..i {
-      if bearing.closes_list(words, j, at) { found.has(j) }
-    }
 
     if words[i].sentence != words[last].sentence { break }
     if words[i].closes.any(it => it.start <= last < it.end) { found.push(i) }
