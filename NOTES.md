@@ -1,18 +1,21 @@
 # Notes
 
 ## Open questions
-- **Should a dash before a figure be a label, if a space follows it?** It's read as a minus sign, since "-$500" may break across lines. So in "may not charge the following: - $5 for each van. - $9 for each bus.", the "not" is missed for the second item. Making it a label would miss the loss of a minus sign from "- $500".
+- **Should a look-alike that already had all of my words become a place when it's amended into my very wording?** Say I follow a fee of $500, and reject the same sentence with $900, or with a "not". Amounts aside, it doesn't *newly* have my words when it becomes mine. But rule 10 says that I'm told when a version brings my wording in, so it's reported as a new place.
 
 ## Rules that must always hold
 1. Renumbering or rewrapping my passage is never reported as a change.
 2. A changed amount or an added negation in my passage, or a negation added to the words that open or close its list, is never reported as kept.
 3. Every quote is an exact stretch of the text that staff posted, and a posted text never changes.
 4. A passage found in two bills is followed in both, and what happens in one doesn't end that in the other.
-5. I hear about each new version of a bill that has my passage exactly once, and in order, even if the server crashes.
+5. Each place that a bill still has gets exactly one update for each new version, in order, whatever happens to my other places, and even if the server crashes.
 6. Nobody else can see or change what I follow, or my feed.
 7. Only staff post bills, versions and comments.
 8. A bill that has only scraps of my sentence, in unrelated sections, is never reported as having it, and I'm told when the real sentence arrives there.
 9. When my wording comes back to its place in a bill, I'm told, and I hear of its later changes.
+10. A look-alike, followed or rejected, never hides my wording. When a version brings it into a bill, I'm told, and I hear of its later changes.
+11. Once a rejection is answered, I get no new update about that place, even from a check that was under way, or after a crash.
+12. A passage's places never overlap, and no place's number is used again.
 
 ## What counts as a change
 - Spacing, line breaks, capitals, quotation marks, hyphens inside words and the length of a row of dots aren't wording. A unit's capitals are, as in "5 mW" and "5 Mg". So is a mark for feet or inches, unless it could close the quotation that it's in.
@@ -34,11 +37,12 @@
 - After an abbreviation such as "Hwy." or "Pub. L.", a bare "4." is numbering only if it's "1." or the next in its list. After a month's or a part's, as in "Apr. 1.", it never is.
 - A text has line numbers if at least three of its lines, and most of them, begin with numbers in sequence, all written one way. But not if the first is a year, or if those lines have nothing but figures. Line numbers are ignored, along with page numbers and running headers, as README.md says.
 - A change just outside a passage counts if it's the rest of an amount that the passage begins or ends in, with a unit that src/vocabulary.stet lists. So does a negation in the passage's clause, or in the clause that opens its unlabelled list, within 300 words and the same sentence. For a labelled list there's no such limit. The period of an abbreviation doesn't end that sentence, unless it's at the passage's very edge and neither a comma nor a small letter follows it. A negation before the passage also counts if it moves to other words, or they move past it. src/vocabulary.stet lists the negations, which include "unless", "except" and words that begin with "non", such as "nonprofit".
-- A negation that's added to, taken from or moved within a labelled list's closing words alters every item in that sentence. But not if the same words still follow the passage, and only labels, periods, semicolons, commas, "and" or "or" have made them closing words or unmade them.
+- A negation that's added to, taken from or moved within a labelled list's closing words alters every item in that sentence. But not if the same words still follow the passage, and only renumbering has made them closing words or unmade them: labels, the joints between items, and periods traded with semicolons. A negation that joins or leaves a clause or its closing words because any other period went or came is a change.
+- A joint is the periods, semicolons, commas, "and" and "or" before a label or a list's closing words. Unless both versions have a label there, some joint has to remain, and a sentence's end can only be traded for a semicolon.
 
 ## Following a passage
 - A highlight is moved to whole words, without its leading number. It has at least 4 words, and at most 2,000 words and marks.
-- Each version is compared with the passage's last wording in that bill, and gets an update even if it's kept.
+- Each version is compared with the last wording of each place in that bill, which gets an update even if it's kept. The rules below are for each place on its own.
 - It's dropped once less than half of it is left, and it's copied if another bill has 70% of it. Rare words count for more than common ones, and any amount matches any other.
 - But a passage isn't dropped while 70% of its original highlight stands, however it has been amended since.
 - Inserting or cutting words in a passage doesn't end it early, within the limits in README.md. Its match runs from its first word that stands to its last, and all of that is followed, even past 2,000 words.
@@ -48,13 +52,25 @@
 - A look-alike that the bill already had isn't such a return, even if it's moved there or amended, unless it comes to have all of the sentence's words. The sentence itself is, if it was moved away word for word and is moved back.
 - In a bill that never had a passage, or has dropped it, each of its sentences has to stand in one sentence, or in two neighboring ones of a section. Parts that can't be joined are each judged alone, by the shares above.
 - Between parallel clauses, one word is taken to have changed. If "Each hauler must file a yearly report with the clerk" becomes "Each hauler must file a yearly bond. Each hauler must file a monthly report with the clerk", then "yearly" became "monthly", and only that sentence is followed.
-- It has one place in each bill. A look-alike that was already in the bill never stands in for it, and nor do scraps that were.
+- A look-alike that was already in the bill never stands in for it, and nor do scraps that were.
 - A drop is reported once. If 70% of the passage's last wording in that bill returns, or 70% of its original highlight, it's kept or altered, with `is_restored`.
-- A copy is looked for by the original highlight and the latest wordings from up to 16 bills, including those that dropped it. Its changes are from whichever is closest.
+- A copy is looked for by the original highlight and the latest wordings from up to 16 bills, including those that dropped it. If fewer bills have had it, places that were dropped earlier count too, up to 16 versions in all. A rejected place's wording isn't used. A copy's changes are from whichever is closest.
 - A new follower is told about their own bill's later versions, and about copies in other bills' current texts.
 - In a text so repetitive that one search would take more than a few seconds, only the closest parts are searched.
 - An update shows the comments that overlap its quote or its added words, including those made later. A drop shows those from where the passage was last seen.
 - To stop following a passage also removes its updates. Update numbers are never used again.
+
+## Places
+- A passage may have several places in a bill. The highlight is place 1, and new ones count on from there, in text order within a version. A version's updates for a passage come in order of place.
+- Places that were stored before they had numbers are numbered in the order that they were found, and so are their updates.
+- A match is a stretch that passes the rules for a copy, and overlaps no place. In a bill that has never had a place, every match is a new place, and is reported as copied.
+- In any other bill, so is each match that a version brings in, unless it restores a dropped place. That includes text that was too far from the passage to be a match, and is amended into one.
+- A match that the previous version had doesn't become a place by being moved or amended, unless it newly has all of the highlight's words, amounts aside. It also does if it newly has them with none between, or newly has the highlight's amounts as well.
+- One version gives a passage at most five new places: the closest to the highlight, exact ones first, and the earliest on a tie. The rest are then matches that the bill already had.
+- If two places could have the same text, the one whose last wording is closer has it. README.md has the rule for a tie.
+- But a place whose amounts or negations change under its own caption, or after the same words of its sentence, doesn't lose that text to one that stood under another. Otherwise a changed amount would be reported as kept, against rule 2.
+- Any place may be rejected. It leaves `places`, its updates stay, and so do places that were found by its wording. Its bill still counts as having had a place.
+- A rejected place's text counts as a match that the bill already had, until it's cut, and never stands in for another place.
 
 ## Posting
 - Bills and versions can't be edited or removed, so staff correct a mistake by posting another version. A bill's versions are in the order they were posted.
