@@ -1,5 +1,6 @@
 // Decides whether a passage's wording has changed, and lists the words that did.
 import ./excerpts { Excerpt }
+import ./joints { has_lost_period, is_drawn_from }
 import ./negations
 import ./rewording { account_for, changed_words }
 import ./span { Span }
@@ -25,33 +26,23 @@ pub fn has_same_keys(a: [Word], b: [Word]) -> Bool {
   true
 }
 
-// Leaves out what a list's items trade when they're renumbered.
-fn unjoined(words: [Word]) -> List<Text> {
-  words.map(it => it.key).filter(it => it is not "." | "," | "and" | "or")
-}
-
-// Each word of one may have a mark and an "or" after it in the other.
-fn goes_on_with(rest: [Word], sequel: [Word]) -> Bool {
-  unjoined(rest.first_items(3 * sequel.size)).starts_with(unjoined(sequel))
-}
-
-spec fn is_drawn_from(sequel: [Word], rest: [Word]) -> Bool {
-  every word in sequel {
-    word.key is "." | "," | "and" | "or" or any other in rest { other.key == word.key }
-  }
-}
-
 // Renumbering can make closing words of others, as when a list gains its labels, or its periods
-// become semicolons. So they don't count if the same words follow the passage in both texts.
+// become semicolons. So they don't count if that's all that has happened after the passage.
 fn is_only_regrouped(earlier: Excerpt, later: Excerpt) -> Bool {
   // That never excuses a word that one text has after the passage and the other lacks.
   claim if result {
     is_drawn_from(earlier.sequel(), later.rest) and is_drawn_from(later.sequel(), earlier.rest)
   }
 
+  // Nor does it excuse one that has joined or left them because a period went or came.
+  claim if result {
+    not has_lost_period(earlier.sequel(), later.rest)
+      and not has_lost_period(later.sequel(), earlier.rest)
+  }
+
   not (earlier.closing.is_empty() and later.closing.is_empty())
-    and goes_on_with(later.rest, earlier.sequel())
-    and goes_on_with(earlier.rest, later.sequel())
+    and joints.goes_on_with(later.words, later.rest, earlier.words, earlier.sequel())
+    and joints.goes_on_with(earlier.words, earlier.rest, later.words, later.sequel())
 }
 
 // A passage that has joined a list, or left one, had no closing words for a negation to move in.

@@ -95,6 +95,10 @@ test "renumbering isn't a change, though it makes closing words of others, or mo
       "Firms may: (1) [Dig a deep well]. (2) Sell, unless wet.",
     ),
     (
+      "Firms may: (1) [dig a deep well;] and (2) sell, unless wet.",
+      "Firms may: [Dig a deep well.] Sell, unless wet.",
+    ),
+    (
       "Anyone who (1) [digs a deep well]; or (2) sings, shall not pay.",
       "Anyone who [digs a deep well]; or sings, shall not pay.",
     ),
@@ -108,5 +112,41 @@ test "renumbering isn't a change, though it makes closing words of others, or mo
     ),
   )
 
+  expect updates(one, ["A {other}", "A {one}"]) == ["kept", "kept"]
+}
+
+test "a negation that joins the closing words because a period went alters every item" (seed: u32) {
+  var rng = random.new(seed)
+  (count, is_nested) = (2 + rng.below(4), rng.chance(0.3))
+  followed = rng.below(count)
+  [was, now] =
+    [0, 1].map(_ => with_word(printed(count, followed, is_nested, edit rng), "*", "")) else return
+  apart =
+    was.replace("liable.", "liable. {pick(edit rng, ["", "(z) ", "SEC. 2. "])}Unless poor, pay.")
+  joined = now.replace("liable.", "liable{pick(edit rng, ["", ",", ", and"])} unless poor. Pay.")
+  expect updates(apart, ["B {joined}", "A {joined}", "A {apart}"])
+    == ["copied >unless", "altered >unless", "altered unless>"]
+}
+
+test "so does one that becomes the closing words, or that follows an abbreviation" {
+  list = "Firms may: (1) [dig a deep well]; or (2) sell"
+  (apart, joined) = each(
+    ("{list}. Unless wet, dogs bark.", "{list}, unless wet. Dogs bark."),
+    ("{list}, in bags etc. Unless wet, dogs bark.", "{list}, in bags etc. unless wet. Dogs bark."),
+  )
+
+  expect updates(apart, ["A {joined}", "A {apart}"]) == ["altered >unless", "altered unless>"]
+}
+
+test "no joint between items is a change, and nor is a period that's traded for a semicolon" {
+  printings = [
+    "Firms may: (1) [dig a deep well]; (2) not sing; or (3) sell, unless wet. No dog barks.",
+    "Firms may: (1) [dig a deep well]; (2) not sing; or (3) sell; unless wet; no dog barks.",
+    "Firms may: (a) [dig a deep well], (b) not sing, and (c) sell, unless wet. No dog barks.",
+    "Firms may: (1) [Dig a deep well]. (2) Not sing. (3) Sell, unless wet. No dog barks.",
+    "Firms may: [dig a deep well], not sing or sell, unless wet. No dog barks.",
+  ]
+
+  (one, other) = (printings[each(0..3)], printings[each(0..5)])
   expect updates(one, ["A {other}", "A {one}"]) == ["kept", "kept"]
 }

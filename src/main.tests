@@ -481,6 +481,23 @@ test "a negation after a list alters its first item, and one in the other item d
   })
 }
 
+test "an \"unless\" that joins a list because a period went is a change, and its labels aren't" {
+  with_server(() => {
+    list = "Any person who (1) donates food to a charity in good faith; or (2) delivers donated "
+      + "food to a shelter, shall be liable for any injury"
+    quote = each(
+      "donates food to a charity in good faith",
+      "delivers donated food to a shelter",
+      "shall be liable for any injury",
+    )
+
+    first = "{list}. Unless the food was inspected, a court shall award costs."
+    second = "{list} unless the food was inspected. A court shall award costs."
+    third = second.replace("(1) ", "").replace("(2) ", "")
+    expect reports(follower_of(quote, [first, second, third])) == ["altered >unless", "kept"]
+  })
+}
+
 test "an exception after a semicolon is added to the passage" {
   with_server(() => {
     text = "Each hauler shall pay a permit fee of $500 to the department."
