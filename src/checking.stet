@@ -76,7 +76,8 @@ fn check_batch(job: jobs.Job<Text>) -> Batch {
       finding = if is_due { examine(progress.passage, bill, version, edit desk) } else { none }
       progress.passage.advance(bill, finding?.outcome)
       if finding is some(news) {
-        batch.updates.push(Update { passage: progress.id, version, finding: news })
+        place = progress.passage.first_place_in(bill)
+        batch.updates.push(Update { passage: progress.id, version, finding: news, place })
       }
 
       if batch.updates.size >= batch_updates

@@ -2,7 +2,7 @@
 import json { Json }
 import server/http { Request, SignedIn }
 import server/verbs { Verbs }
-import ./access
+import ./access { Viewer }
 import ./changes { Change }
 import ./comments { CommentView }
 import ./paging { PageSize }
@@ -21,6 +21,7 @@ ChangeView is Json { writes_null = true }
 data UpdateView {
   number: Int,
   passage: Text,
+  place: Int,
   status: Status,
   is_restored: Bool,
   bill: Text,
@@ -50,7 +51,16 @@ spec fn UpdateView.lists(self, changed: [Change], earlier: VersionId) -> Bool {
   }
 }
 
-fn view(state: State, number: Int, update: Update) -> UpdateView {
+fn place_of(state: State, viewer: Viewer, update: Update) -> Int {
+  if update.place is some(number) { return number }
+  row = state.passages.get((viewer.member(), update.passage))
+    else panic("a passage's updates are removed with it")
+
+  viewer.open(row)?.first_place_in(state.version(update.version).bill)
+    else panic("no place is ever removed")
+}
+
+fn view(state: State, viewer: Viewer, number: Int, update: Update) -> UpdateView {
   // The feed shows what was found, with every change, and quotes each side from its own version.
   spec finding = update.finding
   claim match finding.outcome {
@@ -63,6 +73,7 @@ fn view(state: State, number: Int, update: Update) -> UpdateView {
   claim is_of(result.before, finding.earlier.version, finding.earlier.bytes)
   claim is_of(result.after, update.version, finding.outcome.bytes())
   claim result.number == number and result.passage == update.passage
+  claim if update.place is some(place) { result.place == place }
   claim result.version == update.version and result.is_restored == finding.is_restored
 
   (earlier, outcome) = (update.finding.earlier, update.finding.outcome)
@@ -85,6 +96,7 @@ fn view(state: State, number: Int, update: Update) -> UpdateView {
   UpdateView {
     number,
     passage: update.passage,
+    place: place_of(state, viewer, update),
     status,
     is_restored: update.finding.is_restored,
     bill: version.bill,
@@ -113,8 +125,11 @@ fn read_feed(caller: SignedIn<Text>, request: Request, wanted: FeedWanted) -> Fe
   database.read(request, state => {
     viewer = access.viewer_for(caller)
     rows = state.updates.all().under(viewer.member()).after((viewer.member(), wanted.after))
-    page =
-      rows.page("", wanted.limit, ((_, number), row) => view(state, number, try viewer.open(row)))
+    page = rows.page(
+      "",
+      wanted.limit,
+      ((_, number), row) => view(state, viewer, number, try viewer.open(row)),
+    )
     Feed {
       updates: page.items,
       has_more: page.next is not none,

@@ -25,16 +25,27 @@ pub fn add_routes(edit router: http.Router<Text>) {
   router.with(large, group => group.write("POST /passages", follow))
 }
 
-data PlaceView is Json { bill: Text, bill_name: Text, is_dropped: Bool, last_seen: Quote }
+data PlaceView is Json {
+  place: Int,
+  bill: Text,
+  bill_name: Text,
+  is_dropped: Bool,
+  last_seen: Quote,
+}
+
 data PassageView is Json { id: Text, highlight: Quote, places: List<PlaceView> }
 
 fn view(state: State, id: Str, followed: Passage) -> PassageView {
-  places = followed.places.map((bill, place) => PlaceView {
-    bill,
-    bill_name: state.bill(bill).name,
-    is_dropped: place.is_dropped,
-    last_seen: quotes.quote(state, place.last_seen.version, place.last_seen.bytes),
-  })
+  var places = List<PlaceView>()
+  for at, place in followed.places {
+    places.push(PlaceView {
+      place: at + 1,
+      bill: place.bill,
+      bill_name: state.bill(place.bill).name,
+      is_dropped: place.is_dropped,
+      last_seen: quotes.quote(state, place.last_seen.version, place.last_seen.bytes),
+    })
+  }
 
   Sighting { version, bytes } = followed.highlight
   PassageView { id, highlight: quotes.quote(state, version, bytes), places }

@@ -157,7 +157,10 @@ test "a feed tells a passage's story across two bills" {
     expect reply.json_at("updates.3.after") == "null"
     expect reply.text_at("updates.4.changes.0.removed.text") == "not"
 
+    expect List.filled_by(5, at => reply.int_at("updates.{at}.place")) == [1, 1, 2, 1, 2]
+
     places = ann.get("/passages/{id}")
+    expect places.int_at("places.0.place") == 1 and places.int_at("places.1.place") == 2
     expect places.json_at("places.0.is_dropped") == "true"
     expect places.json_at("places.1.is_dropped") == "false"
 

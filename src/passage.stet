@@ -19,7 +19,12 @@ pub data Sighting { version: VersionId, bytes: Span }
 
 // A dropped passage keeps its place, so that it's noticed if it comes back. `is_as_highlighted`
 // means that it's known to have the highlight's very words, whose text then needn't be read.
-pub data Place { last_seen: Sighting, is_dropped: Bool = false, is_as_highlighted: Bool = false }
+pub data Place {
+  bill: Text,
+  last_seen: Sighting,
+  is_dropped: Bool = false,
+  is_as_highlighted: Bool = false,
+}
 
 pub type Outcome = kept(Span) | altered(Span, List<Change>) | copied(Span, List<Change>) | dropped
 
@@ -41,18 +46,55 @@ pub type Passage {
   pub readonly bill: Text,
   pub readonly highlight: Sighting,
   pub readonly latest_when_followed: VersionId,
-  pub readonly places: Map<Text, Place>,  // by bill
+  pub readonly places: List<Place>,  // A place's number is its position, counting from 1.
   pub readonly checked_through: VersionId = 0,
 }
 
-pub Passage is store.Row
 pub Passage is Equal
 
-pub fn Passage.new(bill: Str, highlight: Sighting, latest: VersionId) -> Passage {
-  var places = Map<Text, Place>()
-  places[bill] = Place { last_seen: highlight, is_as_highlighted: true }
-  Passage { bill, highlight, latest_when_followed: latest, places }
+pub Passage is store.Row {
+  version = 2
+
+  fn upgrade(take old: PassageV1) -> Passage {
+    Passage {
+      bill: old.bill,
+      highlight: old.highlight,
+      latest_when_followed: old.latest_when_followed,
+      places: old.places.map((bill, place) => Place {
+        bill,
+        last_seen: place.last_seen,
+        is_dropped: place.is_dropped,
+        is_as_highlighted: place.is_as_highlighted,
+      }),
+      checked_through: old.checked_through,
+    }
+  }
 }
+
+// A passage used to have one place in each bill, in the order that they were found.
+data PassageV1 {
+  bill: Text,
+  highlight: Sighting,
+  latest_when_followed: VersionId,
+  places: Map<Text, PlaceV1>,
+  checked_through: VersionId = 0,
+}
+
+pub PassageV1 is store.Row
+
+data PlaceV1 { last_seen: Sighting, is_dropped: Bool = false, is_as_highlighted: Bool = false }
+
+pub fn Passage.new(bill: Str, highlight: Sighting, latest: VersionId) -> Passage {
+  first = Place { bill, last_seen: highlight, is_as_highlighted: true }
+  Passage { bill, highlight, latest_when_followed: latest, places: [first] }
+}
+
+// The number of the first place that a bill had.
+pub fn Passage.first_place_in(self, bill: Str) -> Int? {
+  (try @places.find_where(it => it.bill == bill)) + 1
+}
+
+fn Passage.place_in(self, bill: Str) -> read Place? { @places.first_where(it => it.bill == bill) }
 
 // A new follower hears what has happened in their own bill since the version they highlighted, but
 // only how other bills stand now. `next` is the version of `bill` that came after this one.
@@ -79,17 +121,17 @@ const max_sources = 16
 // are the highlight and the latest from other bills, even where it's been dropped. One that has
 // changed is also looked for by its highlight, in case some of that wording comes back.
 pub fn Passage.sources(self, bill: Str) -> List<Sighting> {
-  claim if @places.get(bill) is some(place) {
+  claim if @place_in(bill) is some(place) {
     result.first() == place.last_seen and (place.is_as_highlighted or result.has(@highlight))
   } else {
     result.has(@highlight)
   }
 
-  if @places.get(bill) is some(place) {
+  if @place_in(bill) is some(place) {
     return if place.is_as_highlighted { [place.last_seen] } else { [place.last_seen, @highlight] }
   }
 
-  var latest = @places.map((_, place) => place.last_seen).sorted_by(it => -it.version)
+  var latest = @places.map(it => it.last_seen).sorted_by(it => -it.version)
   latest.truncate(max_sources)
   latest.push_unique(@highlight)
   latest
@@ -152,7 +194,7 @@ spec fn Outcome.is_true_to(self, source: Source, later: Document) -> Bool {
 // `sources` are those that the method above asked for.
 pub fn Passage.examine(self, bill: Str, sources: [Source], later: Document) -> Finding? {
   // A bill that has the passage is never passed over in silence.
-  claim if @places.get(bill) is some(place) and not place.is_dropped { result is not none }
+  claim if @place_in(bill) is some(place) and not place.is_dropped { result is not none }
 
   // Wherever the search says the passage went, the status and the changes are true of that place.
   claim if result is some(finding) and finding.outcome is not :dropped {
@@ -163,7 +205,7 @@ pub fn Passage.examine(self, bill: Str, sources: [Source], later: Document) -> F
 
   // It's a copy just in a bill that never had it, and a drop is reported once.
   claim if result is some(finding) {
-    match @places.get(bill) {
+    match @place_in(bill) {
       none => finding.outcome is :copied(_, _) and not finding.is_restored
       some(place) => finding.outcome is not :copied(_, _)
         and finding.earlier == sources[0].sighting
@@ -173,7 +215,7 @@ pub fn Passage.examine(self, bill: Str, sources: [Source], later: Document) -> F
   }
 
   highlight = sources.first_where(it => it.sighting == @highlight)
-  place = @places.get(bill) else return find_copy(sources, highlight, later)
+  place = @place_in(bill) else return find_copy(sources, highlight, later)
   source = sources[0]
   outcome =
     what_became_of(sources, highlight, later, if place.is_dropped { :absent } else { :present })
@@ -241,39 +283,42 @@ pub fn Passage.advance(edit self, bill: Str, outcome: Outcome?) {
 
   // It's followed wherever it's found.
   claim if outcome is some(news) and news.bytes() is some(bytes) {
-    @places.get(bill) is some(place)
+    @place_in(bill) is some(place)
       and place.last_seen == Sighting { version: @checked_through, bytes }
       and not place.is_dropped
   }
 
   // Once its words have changed in a bill, the highlight's are looked for there too.
   claim if outcome is some(:altered(_, all) | :copied(_, all)) and not all.is_empty() {
-    @places.get(bill)?.is_as_highlighted == false
+    @place_in(bill)?.is_as_highlighted == false
   }
 
-  claim if (old @places).get(bill)?.is_as_highlighted == false {
-    @places.get(bill)?.is_as_highlighted == false
+  claim if (old self).place_in(bill)?.is_as_highlighted == false {
+    @place_in(bill)?.is_as_highlighted == false
   }
 
   // What happens in one bill leaves the others alone, and no bill is ever forgotten.
-  claim every other: Text {
-    if other != bill { @places.get(other) == (old @places).get(other) }
+  claim @places.size >= (old @places).size and every at, was in old @places {
+    @places[at].bill == was.bill and if was.bill != bill { @places[at] == was }
   }
-
-  claim if (old @places).has(bill) { @places.has(bill) }
 
   @checked_through += 1
   news = outcome else return
   if news.bytes() is some(bytes) {
     is_as_highlighted = match news {
-      :kept(_) => @places.get(bill)?.is_as_highlighted == true
-      :copied(_, all) => all.is_empty() and @places.all((_, it) => it.is_as_highlighted)
+      :kept(_) => @place_in(bill)?.is_as_highlighted == true
+      :copied(_, all) => all.is_empty() and @places.all(it => it.is_as_highlighted)
       else => false
     }
 
     last_seen = Sighting { version: @checked_through, bytes }
-    @places[bill] = Place { last_seen, is_as_highlighted }
-  } else if edit @places.get(bill) is some(place) {
+    place = Place { bill, last_seen, is_as_highlighted }
+    if @first_place_in(bill) is some(number) {
+      @places[number - 1] = place
+    } else {
+      @places.push(place)
+    }
+  } else if edit @places.first_where(it => it.bill == bill) is some(place) {
     place.is_dropped = true
   }
 }

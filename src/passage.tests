@@ -795,3 +795,20 @@ test "a bill may have \"ARTICLE I\" and \"ARTICLE II\" after its preamble" {
   later = "Dogs bark. ARTICLE I. [{rule}] ARTICLE II. Cows moo."
   expect changes_between("[{rule}]", later).is_empty()
 }
+
+test "places that were stored by bill are numbered in the order that they were found" {
+  highlight = Sighting { version: 1, bytes: Span { start: 0, end: 9 } }
+  copied = Sighting { ..highlight, version: 2 }
+  places: Map<Text, PlaceV1> = Map.of_pairs([
+    ("Z", PlaceV1 { last_seen: highlight, is_as_highlighted: true }),
+    ("A", PlaceV1 { last_seen: copied, is_dropped: true }),
+  ])
+
+  stored = PassageV1 { bill: "Z", highlight, latest_when_followed: 1, places, checked_through: 3 }
+  upgraded = Passage.upgrade(stored)
+  expect upgraded.checked_through == 3 and upgraded.first_place_in("A") == 2
+  expect upgraded.places == [
+    Place { bill: "Z", last_seen: highlight, is_as_highlighted: true },
+    Place { bill: "A", last_seen: copied, is_dropped: true },
+  ]
+}

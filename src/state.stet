@@ -44,15 +44,16 @@ pub PassageIndexes is store.Indexes<(Text, Text), Private<Passage>> {
   }
 }
 
-pub data Update { passage: Text, version: VersionId, finding: Finding }
+// An update with no `place` was stored before a bill could have several, so it's about the first.
+pub data Update { passage: Text, version: VersionId, finding: Finding, place: Int? = none }
 
-pub data UpdateIndexes { about: store.Index<(Text, Text, VersionId)> }
+pub data UpdateIndexes { about: store.Index<(Text, Text, VersionId, Int)> }
 
 pub UpdateIndexes is store.Indexes<(Text, Int), Private<Update>> {
-  // No passage has two updates for one version.
+  // No place has two updates for one version.
   fn add_keys(edit self, key: (Text, Int), row: Private<Update>) {
-    Update { passage, version, .. } = row.read_for_index(@about)
-    @about.add_unique((key.0, passage, version))
+    Update { passage, version, place, .. } = row.read_for_index(@about)
+    @about.add_unique((key.0, passage, version, place else 0))
   }
 }
 
