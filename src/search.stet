@@ -172,12 +172,34 @@ fn aligned(passage: [Word], percent: Int, text: [Word], region: Span) -> List<Sp
   })
 }
 
-// Returns the positions of each stretch that has at least `percent` of the passage, in order.
-pub fn Document.find(self, passage: [Word], percent: Int, presence: Presence) -> List<Span> {
+// The stretches of the text that are between some walls.
+pub fn Document.areas(self, walls: [Span]) -> List<Span> {
+  Span { start: 0, end: @words.size }.between(walls)
+}
+
+// Returns the positions of each stretch that has at least `percent` of the passage, in order. None
+// overlaps or crosses a wall.
+pub fn Document.find(
+  self,
+  passage: [Word],
+  percent: Int,
+  presence: Presence,
+  walls: [Span] = [],
+) -> List<Span> {
   require not passage.is_empty()
 
-  matches = @likely_regions(passage, max_comparisons)
-    .flat_map(region => aligned(passage, percent, @words, region))
+  areas = @areas(walls)
+  matches = @likely_regions(passage, max_comparisons).flat_map(region => {
+    region.among(areas).flat_map(area => {
+      part = Span {
+        start: max(region.start - area.start, 0),
+        end: min(region.end, area.end) - area.start,
+      }
+
+      aligned(passage, percent, @words[area.start..area.end], part)
+    })
+  })
+
   if presence is :present { return matches }
   scraps.judge_apart(passage, @words, percent, matches, part => {
     aligned(passage, percent, @words[part.start..part.end], Span { start: 0, end: part.size() })
@@ -202,13 +224,16 @@ pub fn Document.find_in_pieces(
   percent: Int,
   presence: Presence,
   found: [Span],
+  walls: [Span],
   is_usable: fn([Word], Size) -> Bool,
 ) -> List<Span> {
   require not passage.is_empty()
 
   // Insertions can make a passage any length, and a region has to have room for it.
   comparisons = max(max_comparisons, 5 * passage.size * passage.size)
+  areas = @areas(walls)
   matches = @likely_regions(passage, comparisons, max_spread)
+    .flat_map(region => region.among(areas).filter_map(area => region.within(area)))
     .flat_map(region => @chained(passage, percent, presence, found, region, is_usable))
   if presence is :present { return matches }
   scraps.judge_apart(passage, @words, percent, matches, part => {

@@ -19,5 +19,30 @@ pub fn Span.overlaps(self, other: Span) -> Bool {
   first < min(@end, other.end)
 }
 
+// The part that both have, if they overlap.
+pub fn Span.within(self, other: Span) -> Span? {
+  (start, end) = (max(@start, other.start), min(@end, other.end))
+  if start < end { Span { start, end } } else { none }
+}
+
+// The parts that no wall covers, in order. An empty wall just parts what's on either side of it.
+pub fn Span.between(self, walls: [Span]) -> List<Span> {
+  var parts = List<Span>(), start = @start
+  for wall in walls.sorted_by(it => it.start) {
+    if wall.start >= @end { break }
+    if start < wall.start { parts.push(Span { start, end: wall.start }) }
+    start = max(start, wall.end)
+  }
+
+  if start < @end { parts.push(Span { start, end: @end }) }
+  parts
+}
+
+// Those that it overlaps, of some spans that are in order and apart.
+pub fn Span.among(self, all: [Span]) -> [Span] {
+  rest = all[all.partition_point(it => it.end <= @start)..]
+  rest[..rest.partition_point(it => it.start < @end)]
+}
+
 expect Span { start: 0, end: 3 }.overlaps(Span { start: 2, end: 5 })
 expect not Span { start: 0, end: 3 }.overlaps(Span { start: 3, end: 5 })

@@ -58,22 +58,25 @@ fn has_whole_provisions(passage: [Word], text: [Word]) -> Bool {
   true
 }
 
-// Returns the best copy of a passage in another bill, and a score that's higher for a closer one.
-pub fn find_copy(passage: [Word], bill: Document) -> (Span, Int)? {
+// Returns every copy of a passage that's between the walls.
+pub fn find_copies(passage: [Word], bill: Document, walls: [Span] = []) -> List<Span> {
   require not passage.is_empty()
 
-  var found = bill.find(passage, to_arrive, :absent)
-  if not found.any(at => changes.has_same_keys(passage, bill.words[at.start..at.end])) {
-    // A twin has other amounts or negations, and a chain could borrow the old ones from a neighbor.
-    twins = found.filter(at => subject(bill.words[at.start..at.end]) == subject(passage))
-    chains = bill.find_in_pieces(passage, to_arrive, :absent, found, (_, _) => true)
-    found = merged(found, chains.filter(at => {
-      not twins.any(it => it.overlaps(at))
-        or has_whole_provisions(passage, bill.words[at.start..at.end])
-    }))
-  }
+  found = bill.find(passage, to_arrive, :absent, walls)
+  exact = found.filter(at => changes.has_same_keys(passage, bill.words[at.start..at.end]))
 
-  found
+  // A twin has other amounts or negations, and a chain could borrow the old ones from a neighbor.
+  twins = found.filter(at => subject(bill.words[at.start..at.end]) == subject(passage))
+  chains = bill.find_in_pieces(passage, to_arrive, :absent, found, walls + exact, (_, _) => true)
+  merged(found, chains.filter(at => {
+    not twins.any(it => it.overlaps(at))
+      or has_whole_provisions(passage, bill.words[at.start..at.end])
+  }))
+}
+
+// Returns the best copy of a passage in another bill, and a score that's higher for a closer one.
+pub fn find_copy(passage: [Word], bill: Document) -> (Span, Int)? {
+  find_copies(passage, bill)
     .map(at => (at, overlap(passage, bill.words[at.start..at.end])))
     .max_by(((at, weights)) => (weights.agreement(), weights.closeness(), -at.start))
     .map(((at, weights)) => (at, weights.closeness()))
@@ -249,7 +252,7 @@ fn best_successor(
     return to
   }
 
-  in_pieces = later.find_in_pieces(words, percent, presence, found, (run, from) => {
+  in_pieces = later.find_in_pieces(words, percent, presence, found, [], (run, from) => {
     not is_look_alike(earlier, at, from, later, run)
   })
 

@@ -142,3 +142,13 @@ test "nor does one with a new amount borrow the old from the provision after it"
   )
   expect find_copy(earlier.words, Document(later.words))?.0 == later.at
 }
+
+test "an exact copy doesn't hide one with a long insertion, and a wall hides only its own" {
+  rule = "Each hauler must file a yearly report with the county clerk."
+  long = rule.replace("yearly", "yearly, {"as the board directs, ".repeat(30)}")
+  (passage, later) = (marked("[{rule}]"), marked("{rule} [{long}]"))
+  bill = Document(later.words)
+  expect find_copies(passage.words, bill) == [passage.at, later.at]
+  expect find_copies(passage.words, bill, [passage.at]) == [later.at]
+  expect find_copies(passage.words, bill, [Span { start: 50, end: 50 }]) == [passage.at]
+}
