@@ -73,11 +73,11 @@ fn check_batch(job: jobs.Job<Text>) -> Batch {
     for at in in_turn(batch.progress, bill, version) {
       edit progress = batch.progress[at]
       is_due = progress.passage.is_due(version, bill, next)
-      finding = if is_due { examine(progress.passage, bill, version, edit desk) } else { none }
-      progress.passage.advance(bill, finding?.outcome)
-      if finding is some(news) {
-        place = progress.passage.first_place_in(bill)
-        batch.updates.push(Update { passage: progress.id, version, finding: news, place })
+      findings = if is_due { examine(progress.passage, bill, version, edit desk) } else { [] }
+      progress.passage.advance(bill, findings)
+      for index, news in findings {
+        finding = news else continue
+        batch.updates.push(Update { passage: progress.id, version, finding, place: index + 1 })
       }
 
       if batch.updates.size >= batch_updates
@@ -119,7 +119,7 @@ fn bill_and_next(version: VersionId) -> (Text, VersionId?) {
   (bill, state.versions.all_with_key(it => it.bill, bill).after(version).limit(1).keys().first())
 }
 
-fn examine(followed: Passage, bill: Str, version: VersionId, edit desk: Desk) -> Finding? {
+fn examine(followed: Passage, bill: Str, version: VersionId, edit desk: Desk) -> List<Finding?> {
   sightings = followed.sources(bill)
   desk.lay_out([version] + sightings.map(it => it.version))
   later = desk.open[version]

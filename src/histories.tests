@@ -4,31 +4,73 @@ import ./margins
 import ./marked { marked, stretch }
 import ./passage { Finding, Passage, Sighting, Source }
 import ./search { Document }
+import ./span { Span }
 import ./tokens
-import ./wording
+import ./tracing
+import ./wording { Word }
 
 pub fn document_of(text: Str) -> Frozen<Document> {
   Frozen.of(Document(wording.words_of(text, margins.has_line_numbers(tokens.scan(text)))))
 }
 
 // Follows the passage that's marked in a version of bill A through later versions, each of which
-// begins with its bill's letter. Returns what's found in each.
-pub fn findings(first: Str, versions: [Str]) -> List<Finding?> {
+// begins with its bill's letter. Returns what's found in each, by place.
+pub fn by_place(first: Str, versions: [Str]) -> List<List<Finding?>> {
   start = marked(first)
   var passage = Passage("A", Sighting { version: 1, bytes: start.bytes }, 1)
-  var documents: List<Frozen<Document>> = [document_of(start.text)], all = List<Finding?>()
-  passage.advance("A", none)
+  var documents: List<Frozen<Document>> = [document_of(start.text)], all = List<List<Finding?>>()
+  passage.advance("A", [])
   for version in versions {
     (bill, later) = (version[..1], document_of(version[2..]))
     sources =
       passage.sources(bill).map(it => Source { sighting: it, document: documents[it.version - 1] })
-    finding = passage.examine(bill, sources, later.value)
-    passage.advance(bill, finding?.outcome)
+    found = passage.examine(bill, sources, later.value)
+    passage.advance(bill, found)
     documents.push(later)
-    all.push(finding)
+    all.push(found)
   }
 
   all
+}
+
+// What's found in each version, as in "2 dropped, 3 copied The fee is $5."
+pub fn places(first: Str, versions: [Str]) -> List<Text> {
+  all = by_place(first, versions)
+  List.filled_by(all.size, at => {
+    var told = List<Text>()
+    for index, news in all[at] {
+      finding = news else continue
+      status = describe(finding).words().list().first_items(1 + Int(finding.is_restored)).join(" ")
+      told.push("{index + 1} {status} {stretch(versions[at][2..], finding.outcome.bytes())}".trim())
+    }
+
+    told.join(", ")
+  })
+}
+
+// What's found for one place in each bill. Of the first that it has, that's the most like the
+// highlight, and the rest are look-alikes.
+pub fn findings(first: Str, versions: [Str]) -> List<Finding?> {
+  (start, all) = (marked(first), by_place(first, versions))
+  own = words_in(start.text, start.bytes)
+  var followed: Map<Text, Int> = Map.of_pairs([("A", 0)]), found = List<Finding?>()
+  for at, version in versions {
+    var ranked = List<((Int, Int), Int)>()
+    for index, news in all[at] {
+      if followed.has(version[..1]) { break }
+      words = words_in(version[2..], news?.outcome.bytes() else continue)
+      ranked.push(((search.likeness(own, words), tracing.closeness(own, words)), index))
+    }
+
+    if ranked.max_by(it => it.0) is some((_, index)) { followed[version[..1]] = index }
+    found.push(if followed.get(version[..1]) is some(index) { all[at][index] } else { none })
+  }
+
+  found
+}
+
+fn words_in(text: Str, bytes: Span) -> List<Word> {
+  copy Source { sighting: Sighting { version: 0, bytes }, document: document_of(text) }.words()
 }
 
 pub fn history(first: Str, versions: [Str]) -> Text {

@@ -624,11 +624,17 @@ test "a feed keeps a drawn bill's passage through reprintings, and not through a
       .put("end", printings[0].bytes.end)
     expect ann.post("/passages", highlight.finish()).status() == 201
 
-    expect reports(ann) is ["kept", "copied", amended] and amended.starts_with("altered ")
-    reply = read_feed(ann)
+    // The other bill may have look-alikes, which are copies too.
+    (reply, all) = (read_feed(ann), reports(ann))
+    own = List.filled_by(all.size, at => at).filter(at => {
+      reply.int_at("updates.{at}.version") != 3
+        or reply.int_at("updates.{at}.after.start") == printings[2].bytes.start
+    })
+
+    expect own.map(at => all[at]) is ["kept", "copied", amended] and amended.starts_with("altered ")
     for at, it in printings[1..] {
-      expect quoted(reply, "updates.{at}.after") == stretch(it.text, it.bytes)
-      expect reply.int_at("updates.{at}.after.start") == it.bytes.start
+      expect quoted(reply, "updates.{own[at]}.after") == stretch(it.text, it.bytes)
+      expect reply.int_at("updates.{own[at]}.after.start") == it.bytes.start
     }
   })
 }

@@ -2,14 +2,15 @@
 import server/store
 import ./changes { Change, Comparison }
 import ./continuations
+import ./copies { NewPlace }
 import ./edges
 import ./excerpts { Excerpt }
 import ./openings
+import ./placing
 import ./returns
 import ./rewording
-import ./search { Document, Presence }
+import ./search { Document }
 import ./span { Span }
-import ./tracing
 import ./wording { Word }
 
 // Versions are numbered from 1 in the order that they were posted, across all bills.
@@ -94,8 +95,6 @@ pub fn Passage.first_place_in(self, bill: Str) -> Int? {
   (try @places.find_where(it => it.bill == bill)) + 1
 }
 
-fn Passage.place_in(self, bill: Str) -> read Place? { @places.first_where(it => it.bill == bill) }
-
 // A new follower hears what has happened in their own bill since the version they highlighted, but
 // only how other bills stand now. `next` is the version of `bill` that came after this one.
 pub fn Passage.is_due(self, version: VersionId, bill: Str, next: VersionId?) -> Bool {
@@ -115,37 +114,69 @@ pub fn Passage.is_due(self, version: VersionId, bill: Str, next: VersionId?) -> 
   version > @latest_when_followed or not (next is some(id) and id <= @latest_when_followed)
 }
 
-const max_sources = 16
+// Where to read the highlight's words for a version of `bill`. While all of its places have them,
+// the first will do.
+pub fn Passage.original(self, bill: Str) -> Sighting {
+  if @places.any(it => it.bill == bill and not it.is_as_highlighted) { return @highlight }
+  @places.first_where(it => it.bill == bill)?.last_seen else @highlight
+}
 
-// The wordings to look for in a version of `bill`. If the passage has never been in that bill, they
-// are the highlight and the latest from other bills, even where it's been dropped. One that has
-// changed is also looked for by its highlight, in case some of that wording comes back.
-pub fn Passage.sources(self, bill: Str) -> List<Sighting> {
-  claim if @place_in(bill) is some(place) {
-    result.first() == place.last_seen and (place.is_as_highlighted or result.has(@highlight))
-  } else {
-    result.has(@highlight)
+const max_source_versions = 16
+
+// The wordings that a copy in `bill` is looked for by: the highlight, and the latest of the places,
+// even those that are dropped. Each bill's newest come before any bill's older ones.
+pub fn Passage.wordings(self, bill: Str) -> List<Sighting> {
+  claim result.has(@original(bill))
+
+  places = @places.sorted_by(it => -it.last_seen.version)
+  var newest = Map<Text, VersionId>(), versions = Set<VersionId>()
+  for place in places {
+    _ = newest.get_or_insert(place.bill, place.last_seen.version)
   }
 
-  if @place_in(bill) is some(place) {
-    return if place.is_as_highlighted { [place.last_seen] } else { [place.last_seen, @highlight] }
+  for version in newest.values() + places.map(it => it.last_seen.version) {
+    if versions.size < max_source_versions { versions.add(version) }
   }
 
-  var latest = @places.map(it => it.last_seen).sorted_by(it => -it.version)
-  latest.truncate(max_sources)
-  latest.push_unique(@highlight)
+  var latest = places.map(it => it.last_seen).filter(it => versions.has(it.version))
+  latest.push_unique(@original(bill))
   latest
+}
+
+// All the wordings that are needed to check a version of `bill`. A place that has changed is also
+// looked for by the highlight, in case some of that wording comes back.
+pub fn Passage.sources(self, bill: Str) -> List<Sighting> {
+  claim every place in @places {
+    if place.bill == bill {
+      result.has(place.last_seen) and (place.is_as_highlighted or result.has(@highlight))
+    }
+  }
+
+  claim @places.any(it => it.bill == bill) or result.has(@highlight)
+
+  @places.filter(it => it.bill == bill).map(it => it.last_seen) + @wordings(bill)
 }
 
 // A sighting, with the text that it's in.
 pub data Source { sighting: Sighting, document: Frozen<Document> }
 
+pub fn source_of(sources: [Source], sighting: Sighting) -> Source {
+  claim result.sighting == sighting and any source in sources { identical(source, result) }
+
+  sources.first_where(it => it.sighting == sighting) else panic("its text was asked for")
+}
+
 pub fn Source.positions(self) -> Span { wording.positions_in(@document.words, @sighting.bytes) }
 
-// A stored highlight may be of nothing but a running header.
-fn Source.has_wording(self) -> Bool { @positions().size() > 0 }
+pub fn Source.words(self) -> [Word] {
+  at = @positions()
+  @document.words[at.start..at.end]
+}
 
-fn Source.excerpt(self) -> Excerpt { excerpts.excerpt(@document.words, @positions()) }
+// A stored highlight may be of nothing but a running header.
+pub fn Source.has_wording(self) -> Bool { @positions().size() > 0 }
+
+pub fn Source.excerpt(self) -> Excerpt { excerpts.excerpt(@document.words, @positions()) }
 
 // Returns the match `at` of the words `from`, with all that their sentences have gained.
 pub fn extent(earlier: [Word], from: Span, later: [Word], at: Span) -> Span {
@@ -155,16 +186,15 @@ pub fn extent(earlier: [Word], from: Span, later: [Word], at: Span) -> Span {
 
 // What the passage has become, given its match in a later text. `previous` is where that bill last
 // had it, and `highlight` may be none if it hasn't lost any of its sentences.
-fn Source.counterpart(
+pub fn Source.counterpart(
   self,
   later: Document,
   at: Span,
   highlight: Source?,
   previous: Source?,
-) -> Excerpt {
-  var to = extent(@document.words, @positions(), later.words, at)
-  if highlight is some(original) { to = returns.extended(original, previous, later, to) }
-  excerpts.excerpt(later.words, to)
+) -> Span {
+  to = extent(@document.words, @positions(), later.words, at)
+  returns.extended(highlight else return to, previous, later, to)
 }
 
 fn bytes_of(found: Excerpt) -> Span {
@@ -190,135 +220,125 @@ spec fn Outcome.is_true_to(self, source: Source, later: Document) -> Bool {
   }
 }
 
-// Returns what a new version of `bill` does to the passage, or none if there's nothing to tell.
+spec fn Finding.is_true(self, sources: [Source], later: Document) -> Bool {
+  @outcome is :dropped or any source in sources {
+    source.sighting == @earlier and @outcome.is_true_to(source, later)
+  }
+}
+
+// A place is compared with its own last wording, and is never passed over while its bill has it.
+// It isn't copied again, and a drop is reported once.
+spec fn Place.is_answered_by(self, news: Finding?, bill: Str) -> Bool {
+  finding = news else return @bill != bill or @is_dropped
+  @bill == bill
+    and finding.outcome is not :copied(_, _)
+    and finding.earlier == @last_seen
+    and finding.is_restored == @is_dropped
+    and not (@is_dropped and finding.outcome is :dropped)
+}
+
+// Returns what a new version of `bill` does to each place in turn, and then its new places.
 // `sources` are those that the method above asked for.
-pub fn Passage.examine(self, bill: Str, sources: [Source], later: Document) -> Finding? {
-  // A bill that has the passage is never passed over in silence.
-  claim if @place_in(bill) is some(place) and not place.is_dropped { result is not none }
-
-  // Wherever the search says the passage went, the status and the changes are true of that place.
-  claim if result is some(finding) and finding.outcome is not :dropped {
-    any source in sources {
-      source.sighting == finding.earlier and finding.outcome.is_true_to(source, later)
+pub fn Passage.examine(self, bill: Str, sources: [Source], later: Document) -> List<Finding?> {
+  claim @places.size <= result.size <= @places.size + 5
+  claim every at, news in result {
+    if at < @places.size {
+      @places[at].is_answered_by(news, bill)
+    } else {
+      news is some(finding) and finding.outcome is :copied(_, _) and not finding.is_restored
     }
   }
 
-  // It's a copy just in a bill that never had it, and a drop is reported once.
-  claim if result is some(finding) {
-    match @place_in(bill) {
-      none => finding.outcome is :copied(_, _) and not finding.is_restored
-      some(place) => finding.outcome is not :copied(_, _)
-        and finding.earlier == sources[0].sighting
-        and finding.is_restored == place.is_dropped
-        and not (place.is_dropped and finding.outcome is :dropped)
-    }
+  // Wherever the search says a place is, the status and the changes are true of that text.
+  claim every news in result {
+    if news is some(finding) { finding.is_true(sources, later) }
   }
 
-  highlight = sources.first_where(it => it.sighting == @highlight)
-  place = @place_in(bill) else return find_copy(sources, highlight, later)
-  source = sources[0]
-  outcome =
-    what_became_of(sources, highlight, later, if place.is_dropped { :absent } else { :present })
-  if place.is_dropped and outcome is :dropped { return none }
-  Finding { earlier: source.sighting, outcome, is_restored: place.is_dropped }
+  layout = placing.lay_out(self, bill, sources, later)
+  List.filled_by(
+    @places.size,
+    at => @places[at].finding(bill, sources, later, layout.known.get(at)),
+  ) + layout.new.map(it => some(as_copy(it, sources, later)))
 }
 
-fn find_successor(sources: [Source], later: Document, presence: Presence) -> Span? {
-  if not sources.all(it => it.has_wording()) { return none }
-  (earlier, at) = (sources[0].document, sources[0].positions())
-  if tracing.find_successor(earlier.value, at, later, presence) is some(to) { return to }
-  original = (try sources.get(1)).excerpt().words
-  tracing.find_remnant(earlier.value, at, later, original, presence)
+fn Place.finding(self, bill: Str, sources: [Source], later: Document, at: Span?) -> Finding? {
+  claim @is_answered_by(result, bill)
+  claim if result is some(finding) { finding.is_true(sources, later) }
+
+  if @bill != bill or (@is_dropped and at is none) { return none }
+  outcome = what_became_of(source_of(sources, @last_seen), later, at)
+  Finding { earlier: @last_seen, outcome, is_restored: @is_dropped }
 }
 
-fn what_became_of(
-  sources: [Source],
-  highlight: Source?,
-  later: Document,
-  presence: Presence,
-) -> Outcome {
-  require not sources.is_empty()
-  claim result is not :copied(_, _)
-  claim result is :dropped or result.is_true_to(sources[0], later)
+fn what_became_of(source: Source, later: Document, at: Span?) -> Outcome {
+  claim result is not :copied(_, _) and (result is :dropped) == (at is none)
+  claim result is :dropped or result.is_true_to(source, later)
 
-  source = sources[0]
-  at = find_successor(sources, later, presence) else return :dropped
-  found = source.counterpart(later, at, highlight, previous: source)
+  found = excerpts.excerpt(later.words, at else return :dropped)
   match changes.compare(source.excerpt(), found) {
     :kept => :kept(bytes_of(found))
     :altered(changed) => :altered(bytes_of(found), changed)
   }
 }
 
-spec fn is_copy(finding: Finding, sources: [Source], later: Document) -> Bool {
-  finding.outcome is :copied(_, _) and not finding.is_restored and any source in sources {
-    source.sighting == finding.earlier and finding.outcome.is_true_to(source, later)
+fn as_copy(place: NewPlace, sources: [Source], later: Document) -> Finding {
+  claim result.outcome is :copied(_, _) and not result.is_restored
+  claim result.is_true(sources, later)
+
+  (source, found) = (source_of(sources, place.earlier), excerpts.excerpt(later.words, place.at))
+  changed = if changes.compare(source.excerpt(), found) is :altered(all) { all } else { [] }
+  Finding { earlier: place.earlier, outcome: :copied(bytes_of(found), changed) }
+}
+
+// Whether a place is where it was found in this version. Once its words have changed, the
+// highlight's are looked for too.
+spec fn Place.records(self, news: Finding?, version: VersionId) -> Bool {
+  outcome = news?.outcome else return true
+  bytes = outcome.bytes() else return @is_dropped
+  @last_seen == Sighting { version, bytes }
+    and not @is_dropped
+    and if outcome is :altered(_, all) | :copied(_, all) and not all.is_empty() {
+      not @is_as_highlighted
+    }
+}
+
+fn Place.after(self, news: Finding?, version: VersionId) -> Place {
+  claim result.records(news, version) and result.bill == @bill
+  claim if news is none { result == self }
+  claim @is_as_highlighted or not result.is_as_highlighted
+
+  outcome = news?.outcome else return self
+  bytes = outcome.bytes() else return Place { ..self, is_dropped: true }
+  Place {
+    ..self,
+    last_seen: Sighting { version, bytes },
+    is_dropped: false,
+    is_as_highlighted: @is_as_highlighted and outcome is :kept(_) | :copied(_, []),
   }
 }
 
-fn find_copy(sources: [Source], highlight: Source?, later: Document) -> Finding? {
-  claim if result is some(finding) { is_copy(finding, sources, later) }
-
-  var tried = List<Excerpt>(), copies = List<((Int, Int), Finding)>()
-  for source in sources {
-    invariant every (_, finding) in copies { is_copy(finding, sources, later) }
-
-    if not source.has_wording() { continue }
-    earlier = source.excerpt()
-    if tried.any(it => changes.compare(it, earlier) is :kept) { continue }
-    tried.push(earlier)
-    (at, score) = tracing.find_copy(earlier.words, later) else continue
-    found = source.counterpart(later, at, highlight, previous: none)
-    changed = if changes.compare(earlier, found) is :altered(all) { all } else { [] }
-    outcome = Outcome.copied(bytes_of(found), changed)
-    copies.push(((score, -changed.size), Finding { earlier: source.sighting, outcome }))
-  }
-
-  copies.max_by(it => it.0)?.1
-}
-
-// Moves on past the next version, which is one of `bill`'s.
-pub fn Passage.advance(edit self, bill: Str, outcome: Outcome?) {
+// Moves on past the next version, which is one of `bill`'s. `findings` are as `examine` gives them,
+// or empty if the version wasn't due.
+pub fn Passage.advance(edit self, bill: Str, findings: [Finding?]) {
   claim @checked_through == old @checked_through + 1
 
   // It's followed wherever it's found.
-  claim if outcome is some(news) and news.bytes() is some(bytes) {
-    @place_in(bill) is some(place)
-      and place.last_seen == Sighting { version: @checked_through, bytes }
-      and not place.is_dropped
+  claim @places.size == max((old @places).size, findings.size) and every at, news in findings {
+    @places[at].records(news, @checked_through)
+      and (at < (old @places).size or @places[at].bill == bill)
   }
 
-  // Once its words have changed in a bill, the highlight's are looked for there too.
-  claim if outcome is some(:altered(_, all) | :copied(_, all)) and not all.is_empty() {
-    @place_in(bill)?.is_as_highlighted == false
-  }
-
-  claim if (old self).place_in(bill)?.is_as_highlighted == false {
-    @place_in(bill)?.is_as_highlighted == false
-  }
-
-  // What happens in one bill leaves the others alone, and no bill is ever forgotten.
+  // What happens to one place leaves the others alone, and no number is given to another.
   claim @places.size >= (old @places).size and every at, was in old @places {
-    @places[at].bill == was.bill and if was.bill != bill { @places[at] == was }
+    @places[at].bill == was.bill
+      and (was.is_as_highlighted or not @places[at].is_as_highlighted)
+      and if findings.get(at) is none | some(none) { @places[at] == was }
   }
 
   @checked_through += 1
-  news = outcome else return
-  if news.bytes() is some(bytes) {
-    is_as_highlighted = match news {
-      :kept(_) => @place_in(bill)?.is_as_highlighted == true
-      :copied(_, all) => all.is_empty() and @places.all(it => it.is_as_highlighted)
-      else => false
-    }
-
-    last_seen = Sighting { version: @checked_through, bytes }
-    place = Place { bill, last_seen, is_as_highlighted }
-    if @first_place_in(bill) is some(number) {
-      @places[number - 1] = place
-    } else {
-      @places.push(place)
-    }
-  } else if edit @places.first_where(it => it.bill == bill) is some(place) {
-    place.is_dropped = true
-  }
+  is_as_highlighted = @places.all(it => it.is_as_highlighted)
+  new = Place { bill, last_seen: @highlight, is_as_highlighted }
+  @places = List.filled_by(max(@places.size, findings.size), at => {
+    (@places.get(at) else new).after(findings.get(at) else none, @checked_through)
+  })
 }

@@ -38,6 +38,11 @@ pub fn Span.between(self, walls: [Span]) -> List<Span> {
   parts
 }
 
+// The part that no wall cuts off from `core`, which overlaps none of them.
+pub fn Span.part_at(self, core: Span, walls: [Span]) -> Span {
+  @between(walls).max_by(it => it.overlaps(core)) else core
+}
+
 // Those that it overlaps, of some spans that are in order and apart.
 pub fn Span.among(self, all: [Span]) -> [Span] {
   rest = all[all.partition_point(it => it.end <= @start)..]

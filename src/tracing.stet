@@ -74,14 +74,6 @@ pub fn find_copies(passage: [Word], bill: Document, walls: [Span] = []) -> List<
   }))
 }
 
-// Returns the best copy of a passage in another bill, and a score that's higher for a closer one.
-pub fn find_copy(passage: [Word], bill: Document) -> (Span, Int)? {
-  find_copies(passage, bill)
-    .map(at => (at, overlap(passage, bill.words[at.start..at.end])))
-    .max_by(((at, weights)) => (weights.agreement(), weights.closeness(), -at.start))
-    .map(((at, weights)) => (at, weights.closeness()))
-}
-
 // A match, and the block of back-to-back matches that it's in, such as a list of one sum for each
 // year. Inside a block, it's an item's own words that identify it, and not its position.
 data Match { at: Span, block: Span }

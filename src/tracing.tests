@@ -125,14 +125,14 @@ test "a copy has to be closer than a new version does" {
   close = marked("{loose.text} [Each hauler must file a monthly report with the county clerk.]")
   expect find_successor(Document(earlier.words), earlier.at, Document(loose.words), :present)
     == loose.at
-  expect find_copy(earlier.words, Document(loose.words)) is none
-  expect find_copy(earlier.words, Document(close.words))?.0 == close.at
+  expect find_copies(earlier.words, Document(loose.words)).is_empty()
+  expect find_copies(earlier.words, Document(close.words)) == [close.at]
 }
 
 test "a copy that has lost its \"not\" doesn't borrow one from the provision before it" {
   earlier = marked("[An inspector may not file a yearly report.]")
   later = marked("An inspector may not seal containers. [An inspector may file a yearly report.]")
-  expect find_copy(earlier.words, Document(later.words))?.0 == later.at
+  expect find_copies(earlier.words, Document(later.words)) == [later.at]
 }
 
 test "nor does one with a new amount borrow the old from the provision after it" {
@@ -140,7 +140,7 @@ test "nor does one with a new amount borrow the old from the provision after it"
   later = marked(
     "[Any dealer may keep a record of every load under Pub. L. 114.] Vans stop under Pub. L. 117."
   )
-  expect find_copy(earlier.words, Document(later.words))?.0 == later.at
+  expect find_copies(earlier.words, Document(later.words)) == [later.at]
 }
 
 test "an exact copy doesn't hide one with a long insertion, and a wall hides only its own" {

@@ -1,0 +1,50 @@
+import ./histories { places }
+import ./samples { sections, sentence }
+
+// Follows the sentence that's named first in bill A. A version is its bill's letter and its
+// sentences' names, and is told as in "2 kept G, 3 copied P".
+fn told(first: Str, versions: [Str]) -> List<Text> {
+  own = sentence(first.cut(' ').0)
+  texts = versions.map(it => "{it[..2]}{sections(it[2..])}")
+  highlighted = "SEC. 1. [{own}]{sections(first).trim_prefix("SEC. 1. {own}")}"
+  var all = places(highlighted, texts.map(it => it[..]))
+  for at, version in versions {
+    for name in version[2..].words() { all[at] = all[at].replace(sentence(name), name) }
+  }
+
+  all
+}
+
+const fee = sentence("F")
+
+test "every match in a bill that never had a place is one, and is followed on its own" {
+  expect told("P D", ["B G D P", "B G2000 D P", "B G2000 D", "A P D"]) == [
+    "2 copied G, 3 copied P",
+    "2 altered G2000, 3 kept P",
+    "2 kept G2000, 3 dropped",
+    "1 kept P",
+  ]
+}
+
+test "of more than five matches, the closest to the highlight are chosen" {
+  expect told("F D", ["B K", "C K L K10 F10 F20 F30 F40"])[1]
+    == "3 copied K, 4 copied F10, 5 copied F20, 6 copied F30, 7 copied F40"
+}
+
+test "a match with a proviso, or under a negation, isn't exact" {
+  other = each(fee.replace(".", "; but vans pay half."), "This is not so: (a) {fee}")
+  text =
+    List.filled_by(6, at => "SEC. {at + 1}. {other}").join(" ") + " SEC. 7. {fee.upper_ascii()}"
+  expect places("[{fee}]", ["B {text}"])[0].ends_with("6 copied {fee.upper_ascii()}")
+}
+
+test "a look-alike's wording doesn't join its match to the highlight's" {
+  (tarp, fine) = (sentence("T"), sentence("P"))
+  expect places("[{fine}]", ["B {sentence("G")}", "C {tarp} {fine}"])[1]
+    == "3 copied {tarp}, 4 copied {fine}"
+}
+
+test "two matches in one sentence are two places" {
+  (first, second) = (fee.replace(".", ";"), sentence("K").lower_ascii())
+  expect places("[{fee}]", ["B {first} {second}"]) == ["2 copied {first}, 3 copied {second}"]
+}
