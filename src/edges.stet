@@ -15,7 +15,7 @@ fn is_closing(words: [Word], at: Size) -> Bool {
 }
 
 // A stretch, with the rest of the sentences or items that it begins and ends in.
-fn with_surroundings(words: [Word], at: Span) -> Span {
+pub fn with_surroundings(words: [Word], at: Span) -> Span {
   var start = at.start, end = at.end
   while start > max(at.start - pieces.max_inserted, 0) and not is_closing(words, start - 1) {
     start -= 1

@@ -48,3 +48,42 @@ test "two matches in one sentence are two places" {
   (first, second) = (fee.replace(".", ";"), sentence("K").lower_ascii())
   expect places("[{fee}]", ["B {first} {second}"]) == ["2 copied {first}, 3 copied {second}"]
 }
+
+test "a place whose text is cut never takes over another's, even if that moves to its spot" {
+  expect told("F D", ["B D F10 C F20", "B D F20 C", "B D F20 C", "B D F20 C F15"])[1..]
+    == ["2 dropped, 3 kept F20", "3 kept F20", "2 back altered F15, 3 kept F20"]
+}
+
+test "places that trade spots are kept" {
+  expect told("F D", ["B F10 D F20 C", "B F20 D F10 C"])[1] == "2 kept F10, 3 kept F20"
+}
+
+test "of two dropped places, the closer is restored" {
+  expect told("F D", ["B F10 D F20", "B F10 D", "B D", "B F20 D"])[3] == "3 back kept F20"
+  expect told("P D", ["B G D P", "B G D", "B P D"])[2] == "2 dropped, 3 back kept P"
+}
+
+test "identical places go by their surroundings, and one that stands comes before a dropped one" {
+  expect told("F D", ["B F D F C", "B D F C", "B F D", "B F D F"])[1..]
+    == ["2 dropped, 3 kept F", "3 kept F", "2 back kept F, 3 kept F"]
+}
+
+test "amounts that change under their own captions aren't kept" {
+  (low, high) = (sentence("F10"), sentence("F20"))
+  text = each("(a) Trucks. #1 (b) Vans. #2", "SEC. 1. TRUCKS. (a) #1 SEC. 2. VANS. (a) #2")
+  [first, second] = [(low, high), (high, low)].map(
+    it => "B " + text.replace("#1", it.0).replace("#2", it.1)
+  ) else return
+  expect places("[{fee}]", [first, second])[1] == "2 altered {high}, 3 altered {low}"
+}
+
+test "a place that runs on into another stops short of it" {
+  (first, second) = (fee.replace(".", "; but vans pay half;"), sentence("K").lower_ascii())
+  joined = "B {first} {second}"
+  expect places("[{fee}]", ["B {fee} {sentence("K")}", joined, joined])[1..]
+    == ["2 altered {first}, 3 kept {second}", "2 kept {first}, 3 kept {second}"]
+}
+
+test "an amended look-alike doesn't make up its lost words from the highlight's wording" {
+  expect told("P D", ["B G D", "B T {each("D P", "P D")}"])[1] == "2 altered T"
+}

@@ -5,6 +5,7 @@ import ./changes
 import ./edits
 import ./sentences
 import ./span { Span }
+import ./vocabulary
 import ./wording { Word, outline_hash }
 
 // Splits words wherever `begins` is true of one, given the one before it.
@@ -31,6 +32,25 @@ pub fn clauses(passage: [Word]) -> List<Span> {
   split(passage, (before, word) => {
     word.is_labelled or word.sentence != before.sentence or before.kind is :semicolon | :list_opener
   })
+}
+
+const longest_caption = 30
+
+// The telling words that say what a stretch is about: those before it in its sentence or item, or
+// else a title just before that. An item of a list isn't the title of the next.
+pub fn caption(words: [Word], at: Span) -> List<u64> {
+  near = words[..at.start + 1].last_items(longest_caption + 1)
+  last = provisions(near[..near.size - 1]).last() else return []
+  (lead, first) = (near[last.start..last.end], words[at.start])
+  end = lead[lead.size - 1]
+  is_own = end.sentence == first.sentence and not first.is_labelled
+  begins_section = last.start == 0 or not sentences.are_near(near[last.start - 1], lead[0])
+  is_title = sentences.are_near(end, first)
+    and (not first.is_labelled or begins_section or end.kind is :list_opener)
+    and not lead.any(it => vocabulary.operative_words.has(it.key))
+
+  if not is_own and not is_title { return [] }
+  lead.filter(it => it.kind is :content | :amount).map(it => it.hash)
 }
 
 fn sentences_in(words: [Word]) -> List<Span> {

@@ -33,6 +33,12 @@ fn Overlap.closeness(self) -> Int { @shared - @removed - @added }
 
 pub fn closeness(a: [Word], b: [Word]) -> Int { overlap(a, b).closeness() }
 
+// The weight of the words that only one of two stretches has.
+pub fn distance(a: [Word], b: [Word]) -> Int {
+  weights = overlap(a, b)
+  weights.removed + weights.added
+}
+
 // How likely the second stretch is to be the first. An insertion of any length counts as one word.
 fn Overlap.agreement(self) -> Int {
   @shared - @removed - min(@added, @removed + Kind.content.weight)
@@ -123,7 +129,7 @@ fn surroundings(earlier: [Word], from: Span, later: [Word], to: Span) -> Int {
 }
 
 // The closing period is left out, since a proviso makes it a colon.
-fn subject(words: [Word]) -> List<u64> {
+pub fn subject(words: [Word]) -> List<u64> {
   words[..words.size - Int(words.last()?.key is some("." | ":"))].filter_map(
     word => if word.kind is :amount | :negation { none } else { some(word.hash) }
   )
@@ -213,18 +219,41 @@ fn alike_outward(a: [Word], b: [Word], is_leftward: Bool) -> Int {
   if a.size == b.size { origin_reach } else { reach }
 }
 
-// Returns where the passage `at` of an earlier version stands in a later one of the same bill.
-pub fn find_successor(earlier: Document, at: Span, later: Document, presence: Presence) -> Span? {
+// Most places stand just where they're expected, with the same words around them, and need no
+// search.
+pub fn find_undisturbed(earlier: Document, at: Span, later: Document) -> Span? {
+  expected = earlier.landmarks.estimate(at.start, later.landmarks, reach: origin_reach)
+  if at.size() == 0 or expected.from_left != expected.from_right { return none }
+  shift = expected.from_left - at.start
+  start = max(at.start - surroundings_reach, 0)
+  end = min(at.end + surroundings_reach, earlier.words.size)
+  now = try later.words.slice(start + shift, end + shift)
+  is_same = changes.has_same_keys(earlier.words[start..end], now)
+    and (start > 0 or shift == 0)
+    and (end < earlier.words.size or end + shift == later.words.size)
+
+  if is_same { Span { start: at.start + shift, end: at.end + shift } } else { none }
+}
+
+// Returns where the passage `at` of an earlier version stands in a later one of the same bill. It's
+// between the walls, and any of those that has words in it is another place.
+pub fn find_successor(
+  earlier: Document,
+  at: Span,
+  later: Document,
+  presence: Presence,
+  walls: [Span] = [],
+) -> Span? {
   require at.start < at.end <= earlier.words.size
 
   if presence is :absent {
-    return best_successor(earlier, at, later, to_arrive, :absent)
+    return best_successor(earlier, at, later, to_arrive, :absent, walls)
   }
 
   // A bill may split a sentence that it has. But if it drops one, its old scraps don't stand in.
-  to = try best_successor(earlier, at, later, to_stay, :present)
+  to = try best_successor(earlier, at, later, to_stay, :present, walls)
   if scraps.were_there(earlier.words, at, later.words, to, to_stay) {
-    return best_successor(earlier, at, later, to_stay, :absent)
+    return best_successor(earlier, at, later, to_stay, :absent, walls)
   }
 
   to
@@ -236,20 +265,21 @@ fn best_successor(
   later: Document,
   percent: Int,
   presence: Presence,
+  walls: [Span],
 ) -> Span? {
   words = earlier.words[at.start..at.end]
-  found = later.find(words, percent, presence)
-  likeliest = own_match(earlier, at, later, words, found, [])
+  found = later.find(words, percent, presence, walls)
+  likeliest = own_match(earlier, at, later, words, found, [], walls)
   if likeliest is some(to) and changes.has_same_keys(words, later.words[to.start..to.end]) {
     return to
   }
 
-  in_pieces = later.find_in_pieces(words, percent, presence, found, [], (run, from) => {
+  in_pieces = later.find_in_pieces(words, percent, presence, found, walls, (run, from) => {
     not is_look_alike(earlier, at, from, later, run)
   })
 
   if in_pieces.all(it => likeliest == it) { return likeliest }
-  own_match(earlier, at, later, words, merged(found, in_pieces), in_pieces)
+  own_match(earlier, at, later, words, merged(found, in_pieces), in_pieces, walls)
 }
 
 // Returns where the passage `at` stands if it has gone back to its `original` wording.
@@ -259,10 +289,19 @@ pub fn find_remnant(
   later: Document,
   original: [Word],
   presence: Presence,
+  walls: [Span],
 ) -> Span? {
   require not original.is_empty()
 
-  own_match(earlier, at, later, original, later.find(original, to_arrive, presence), [])
+  own_match(
+    earlier,
+    at,
+    later,
+    original,
+    later.find(original, to_arrive, presence, walls),
+    [],
+    walls,
+  )
 }
 
 // Bills repeat themselves, so the closest match may be a sibling that was there all along. Taking
@@ -276,9 +315,11 @@ fn own_match(
   words: [Word],
   matches: [Span],
   in_pieces: [Span],
+  walls: [Span],
 ) -> Span? {
-  found = in_blocks(later.words, matches)
-  if found.is_empty() { return none }
+  if matches.is_empty() { return none }
+  taken = walls.filter(it => it.size() > 0)
+  found = in_blocks(later.words, matches + taken)
 
   // A sibling may have been just too far from the passage before, and be just close enough now.
   others = earlier.find(words, to_stay - 10, :present).filter(other => not other.overlaps(at))
@@ -286,10 +327,12 @@ fn own_match(
   passage = family.first_where(it => it.at == at) else panic("the passage is in its own family")
   all_siblings = family.filter(it => it.at != at)
   siblings = best_of(affinities(earlier, passage, earlier, all_siblings, []), max_siblings)
-  candidates = best_of(affinities(earlier, passage, later, found, in_pieces), max_candidates)
+  ranked = affinities(earlier, passage, later, found, in_pieces)
+  candidates = best_of(ranked.filter(it => not taken.has(it.1.at)), max_candidates)
+    + best_of(ranked.filter(it => taken.has(it.1.at)), max_siblings)
 
   // The passage is listed last, so it wins a tie.
-  var pairs = List<(Affinity, Span, Span)>()
+  var pairs = List<((Int, Bool, Affinity), Span, Span)>()
   for from in siblings + [passage] {
     // A long insertion may have all of a sibling's words by chance, so only a twin's count.
     is_twin = not in_pieces.is_empty()
@@ -301,7 +344,13 @@ fn own_match(
       candidates,
       if is_twin { in_pieces } else { [] },
     ) {
-      pairs.push((affinity, from.at, to.at))
+      is_taken = taken.has(to.at)
+      if from.at == at and is_taken { continue }
+
+      // Once its surroundings have led to another place's text, the wording counts for more.
+      (was, now) = (earlier.words[from.at.start..from.at.end], later.words[to.at.start..to.at.end])
+      apart = if taken.is_empty() { 0 } else { distance(was, now) }
+      pairs.push(((-apart, is_taken, affinity), from.at, to.at))
     }
   }
 
