@@ -119,12 +119,25 @@ fn bill_and_next(version: VersionId) -> (Text, VersionId?) {
   (bill, state.versions.all_with_key(it => it.bill, bill).after(version).limit(1).keys().first())
 }
 
+fn version_before(version: VersionId, bill: Str) -> VersionId? {
+  state = database.state()
+  state.versions
+    .all_with_key(it => it.bill, bill)
+    .before(version)
+    .reversed()
+    .limit(1)
+    .keys()
+    .first()
+}
+
 fn examine(followed: Passage, bill: Str, version: VersionId, edit desk: Desk) -> List<Finding?> {
   sightings = followed.sources(bill)
-  desk.lay_out([version] + sightings.map(it => it.version))
-  later = desk.open[version]
+  before = if followed.first_place_in(bill) is none { none } else { version_before(version, bill) }
+  desk.lay_out([version, before else version] + sightings.map(it => it.version))
+  (previous, later) = (before.map(it => copy desk.open[it]), desk.open[version])
   sources = sightings.map(it => Source { sighting: it, document: desk.open[it.version] })
-  cores.compute(() => followed.examine(bill, sources, later.value)) else fail documents.too_busy()
+  cores.compute(() => followed.examine(bill, sources, previous, later.value))
+    else fail documents.too_busy()
 }
 
 // The member may have stopped following a passage since the batch began.

@@ -19,13 +19,15 @@ pub fn by_place(first: Str, versions: [Str]) -> List<List<Finding?>> {
   start = marked(first)
   var passage = Passage("A", Sighting { version: 1, bytes: start.bytes }, 1)
   var documents: List<Frozen<Document>> = [document_of(start.text)], all = List<List<Finding?>>()
+  var latest: Map<Text, Frozen<Document>> = Map.of_pairs([("A", documents[0])])
   passage.advance("A", [])
   for version in versions {
     (bill, later) = (version[..1], document_of(version[2..]))
     sources =
       passage.sources(bill).map(it => Source { sighting: it, document: documents[it.version - 1] })
-    found = passage.examine(bill, sources, later.value)
+    found = passage.examine(bill, sources, latest.get(bill), later.value)
     passage.advance(bill, found)
+    if passage.first_place_in(bill) is not none { latest[bill] = later }
     documents.push(later)
     all.push(found)
   }

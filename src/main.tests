@@ -10,6 +10,7 @@ import server/scenarios {
 import server/two_worlds
 import ./drafts { Draft }
 import ./marked { marked, stretch }
+import ./samples { sections, sentence }
 
 with scenarios
 
@@ -636,6 +637,65 @@ test "a feed keeps a drawn bill's passage through reprintings, and not through a
       expect quoted(reply, "updates.{own[at]}.after") == stretch(it.text, it.bytes)
       expect reply.int_at("updates.{own[at]}.after.start") == it.bytes.start
     }
+  })
+}
+
+// A member who follows the first of these sentences, in a bill that has them all.
+fn follower_in(names: Str) -> TestClient {
+  follower_of(sentence(names.cut(' ').0), [sections(names)])
+}
+
+// Posts a version that has these sentences, and returns its updates, as in "3 altered 500>750
+// F750". Each ends with the name of the sentence that it quotes.
+fn told_of(member: TestClient, bill: Str, names: Str) -> Text {
+  version = post_version(log_in("boss"), bill, sections(names)).int_at("id")
+  (reply, all) = (read_feed(member), reports(member))
+  var told = List<Text>()
+  for at, report in all {
+    if reply.int_at("updates.{at}.version") != version { continue }
+    back = if reply.json_at("updates.{at}.is_restored") == "true" { "back " } else { "" }
+    quote = quoted(reply, "updates.{at}.after")
+    name = names.words().first_where(it => sentence(it) == quote) else quote
+    told.push("{reply.int_at("updates.{at}.place")} {back}{report} {name}".trim())
+  }
+
+  told.join(", ")
+}
+
+test "each place in a bill is kept, altered, dropped and restored on its own" {
+  with_server(() => {
+    (ann, senate) = (follower_in("P D"), add_bill(log_in("boss"), "SB 2"))
+    for (names, expected) in [
+      ("G D", "2 copied person>driver|sells fireworks>hauls gravel G"),
+      ("G D P", "2 kept G, 3 copied P"),
+      ("G D P5000", "2 kept G, 3 altered 1,000>5,000 P5000"),
+      ("P5000 D G", "2 kept G, 3 kept P5000"),
+      ("P5000 D", "2 dropped, 3 kept P5000"),
+      ("P5000 D", "3 kept P5000"),
+      ("P5000 D G", "2 back kept G, 3 kept P5000"),
+    ] {
+      expect told_of(ann, senate, names) == expected
+    }
+  })
+}
+
+test "the member's own bill gains places, but not for a look-alike that it had" {
+  with_server(() => {
+    ann = follower_in("F K D")
+    house = ann.get("/versions/1").text_at("bill")
+    expect told_of(ann, house, "F D K700") == "1 kept F"
+    expect told_of(ann, house, "F D K700 F900") == "1 kept F, 2 copied 500>900 F900"
+    expect told_of(ann, house, "F D F700 F900") == "1 kept F, 2 kept F900, 3 copied 500>700 F700"
+  })
+}
+
+test "one version gives a passage at most five new places" {
+  with_server(() => {
+    (ann, senate) = (follower_in("F D"), add_bill(log_in("boss"), "SB 2"))
+    names = "F10 F20 F30 F40 F50 F60 F"
+    expect told_of(ann, senate, names)
+      == "2 copied 500>10 F10, 3 copied 500>20 F20, 4 copied 500>30 F30, 5 copied 500>40 F40, 6 copied F"
+    expect told_of(ann, senate, names) == "2 kept F10, 3 kept F20, 4 kept F30, 5 kept F40, 6 kept F"
   })
 }
 

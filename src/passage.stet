@@ -238,8 +238,15 @@ spec fn Place.is_answered_by(self, news: Finding?, bill: Str) -> Bool {
 }
 
 // Returns what a new version of `bill` does to each place in turn, and then its new places.
-// `sources` are those that the method above asked for.
-pub fn Passage.examine(self, bill: Str, sources: [Source], later: Document) -> List<Finding?> {
+// `sources` are those that the method above asked for, and `previous` is the bill's last version if
+// it has ever had a place.
+pub fn Passage.examine(
+  self,
+  bill: Str,
+  sources: [Source],
+  previous: Frozen<Document>?,
+  later: Document,
+) -> List<Finding?> {
   claim @places.size <= result.size <= @places.size + 5
   claim every at, news in result {
     if at < @places.size {
@@ -254,7 +261,7 @@ pub fn Passage.examine(self, bill: Str, sources: [Source], later: Document) -> L
     if news is some(finding) { finding.is_true(sources, later) }
   }
 
-  layout = placing.lay_out(self, bill, sources, later)
+  layout = placing.lay_out(self, bill, sources, previous, later)
   List.filled_by(
     @places.size,
     at => @places[at].finding(bill, sources, later, layout.known.get(at)),

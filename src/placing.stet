@@ -1,4 +1,5 @@
 // Works out where a new version has each of a passage's places, and which new ones it brings.
+import ./arrivals
 import ./copies { NewPlace }
 import ./passage { Passage, Source, source_of }
 import ./rivals { Rival }
@@ -8,19 +9,38 @@ import ./span { Span }
 // `known` has the words of each place that the version has, by the place's position.
 pub data Layout { known: Map<Size, Span>, new: List<NewPlace> }
 
-pub fn lay_out(followed: Passage, bill: Str, sources: [Source], later: Document) -> Layout {
+// `previous` is the bill's last version, if the bill has ever had a place.
+pub fn lay_out(
+  followed: Passage,
+  bill: Str,
+  sources: [Source],
+  previous: Frozen<Document>?,
+  later: Document,
+) -> Layout {
   claim result.new.size <= 5
 
   highlight = source_of(sources, followed.original(bill))
+  if not highlight.has_wording() { return Layout { known: Map(), new: [] } }
   all = rivals_in(followed, bill, sources)
   spans = widened(all, rivals.share_out(all, highlight, later), highlight, later)
   var known = Map<Size, Span>()
   for at, rival in all { known[rival.index] = spans[at] else continue }
-  if followed.first_place_in(bill) is not none { return Layout { known, new: [] } }
+
   wordings =
     followed.wordings(bill).map(it => source_of(sources, it)).filter(it => it.has_wording())
-  found = copies.best(copies.matches(wordings, highlight, later, []), highlight, later)
-  Layout { known, new: copies.as_places(found, wordings, highlight, later, []) }
+  taken = known.values()
+  var found = copies.matches(wordings, highlight, later, taken)
+  if previous is some(earlier) and not found.is_empty() {
+    were_taken = all.filter(it => not it.place.is_dropped).map(it => it.source.positions())
+    had = copies.matches(wordings, highlight, earlier.value, were_taken)
+    found = arrivals.brought_in(
+      arrivals.look_alikes(highlight, earlier.value, had, were_taken),
+      arrivals.look_alikes(highlight, later, found, taken),
+    )
+  }
+
+  found = copies.best(found, highlight, later)
+  Layout { known, new: copies.as_places(found, wordings, highlight, later, taken) }
 }
 
 fn rivals_in(followed: Passage, bill: Str, sources: [Source]) -> List<Rival> {

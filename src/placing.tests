@@ -85,5 +85,53 @@ test "a place that runs on into another stops short of it" {
 }
 
 test "an amended look-alike doesn't make up its lost words from the highlight's wording" {
-  expect told("P D", ["B G D", "B T {each("D P", "P D")}"])[1] == "2 altered T"
+  expect told("P D", ["B G D", "B T {each("D P", "P D")}"])[1] == "2 altered T, 3 copied P"
+}
+
+test "a match that's brought in is a place, beside one that the bill already had" {
+  expect told("F K D", ["A F D K L"]) == ["1 kept F, 2 copied L"]
+  expect told("F D K10 K20", ["A F D K30 K10 K20"]) == ["1 kept F, 2 copied K30"]
+  expect told("F K D", ["A F D", "A F K D"]) == ["1 kept F", "1 kept F, 2 copied K"]
+}
+
+test "of two twins, the new place is the one that's new there" {
+  (first, later) = ("[{fee}] Vans. {sentence("K")}", "Buses. {sentence("K").upper_ascii()}")
+  text = each("{fee} {later} Vans. {sentence("K")}", "{fee} Vans. {sentence("K")} {later}")
+  expect places(first, ["A {text}"]) == ["1 kept {fee}, 2 copied {sentence("K").upper_ascii()}"]
+}
+
+test "text that's amended into a match is a place" {
+  expect told("P D T", ["A P D T2000", "A P D G"]) == ["1 kept P", "1 kept P, 2 copied G"]
+}
+
+test "a match that's amended out of being one doesn't account for another that's brought in" {
+  (fine, other) = (sentence("P"), sentence("P").replace("fireworks", "sparklers"))
+  expect places("[{fine}] Gravel. {sentence("G")}", [
+    "A {fine} Gravel. {sentence("T")} Toys. {other}",
+  ]) == ["1 kept {fine}, 2 copied {other}"]
+}
+
+test "a twin that isn't followed becomes a place only by coming to have the highlight's amount" {
+  expect told("F D F900", ["A F D F700", "A F D F"]) == ["1 kept F", "1 kept F, 2 copied F"]
+}
+
+test "a twin that's amended doesn't hide the highlight's wording under another caption" {
+  expect places("[{fee}] Vans. {fee}", ["A {fee} Vans. {sentence("F900")} Buses. {fee}"])
+    == ["1 kept {fee}, 2 copied {fee}"]
+}
+
+test "a wording that's learned in one bill makes no place of what another already had" {
+  expect told("P D T", ["B G", "A P D T"]) == ["2 copied G", "1 kept P"]
+}
+
+test "a match that restores a dropped place isn't new, and the others are" {
+  expect told("F D", ["A D", "A K D F"]) == ["1 dropped", "1 back kept F, 2 copied K"]
+}
+
+test "many look-alikes may all be reordered and reworded at once" {
+  subjects = List.filled_by(60, n => "firm{Char(u8('a') + u8(n % 26))}{Char(u8('a') + u8(n / 26))}")
+  all = subjects.map(it => fee.replace("hauler", it))
+  later = each(all.reversed().join(" "), all.join(" ").replace("shall", "must"))
+  expect places("[{fee}] {all.join(" ")}", ["A {fee} {later} {sentence("L")}"])
+    == ["1 kept {fee}, 2 copied {sentence("L")}"]
 }

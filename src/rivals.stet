@@ -17,7 +17,7 @@ fn Rival.presence(self) -> Presence {
 }
 
 fn Rival.search(self, highlight: Source, later: Document, walls: [Span]) -> Span? {
-  if not @source.has_wording() or not highlight.has_wording() { return none }
+  if not @source.has_wording() { return none }
   (earlier, at) = (@source.document, @source.positions())
   to = tracing.find_successor(earlier.value, at, later, @presence(), walls)
   if to is not none or @place.is_as_highlighted { return to }

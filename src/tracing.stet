@@ -128,6 +128,12 @@ fn surroundings(earlier: [Word], from: Span, later: [Word], to: Span) -> Int {
   4 * left + if earlier[from.end - 1].kind.ends_clause { right } else { 4 * right }
 }
 
+// A score for how likely one stretch is to have become another, by their words and surroundings.
+pub fn suitability(earlier: [Word], from: Span, later: [Word], to: Span) -> Int {
+  overlap(earlier[from.start..from.end], later[to.start..to.end]).agreement()
+    + surroundings(earlier, from, later, to)
+}
+
 // The closing period is left out, since a proviso makes it a colon.
 pub fn subject(words: [Word]) -> List<u64> {
   words[..words.size - Int(words.last()?.key is some("." | ":"))].filter_map(

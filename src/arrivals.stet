@@ -1,0 +1,122 @@
+// Tells the matches that a version brings in from those that its bill already had, which may have
+// been moved or amended. A bill may have thousands, so most are paired off without comparing them.
+import ./fidelity { Fidelity }
+import ./passage { Source }
+import ./scraps
+import ./search { Document }
+import ./span { Span }
+import ./tracing
+import ./wording { Word }
+
+// Some text that's like the passage, and isn't a place. If it falls short of a match, it's still
+// needed, since it may be what a match was before, or what one has become.
+pub data LookAlike { text: [Word], at: Span, is_match: Bool, fidelity: Fidelity }
+
+fn LookAlike.words(self) -> [Word] { @text[@at.start..@at.end] }
+
+// Returns a text's `matches` and its weaker look-alikes, in order, apart from its `places`.
+pub fn look_alikes(
+  highlight: Source,
+  text: Document,
+  matches: [Span],
+  places: [Span],
+) -> List<LookAlike> {
+  own = highlight.words()
+  weaker = text.find(own, tracing.to_stay, :present, places + matches)
+  (matches + weaker).sorted_by(it => it.start).map(at => LookAlike {
+    text: text.words,
+    at,
+    is_match: not at.among(matches).is_empty(),
+    fidelity: Fidelity(own, text.words[at.start..at.end]),
+  })
+}
+
+// How many words on each side have to be the same, from the surest test to the weakest.
+const surroundings = [(20, 20), (20, 0), (0, 20), (3, 0)]
+
+fn hashes(words: [Word]) -> List<u64> { words.map(it => it.hash) }
+
+fn LookAlike.setting(self, left: Size, right: Size) -> List<u64> {
+  scraps.caption(@text, @at)
+    + hashes(@text[..@at.start].last_items(left))
+    + hashes(@text[@at.end..].first_items(right))
+}
+
+// `earlier` and `later` have yet to be paired. `new` has been, and is a new place all the same.
+data Pairing { earlier: List<LookAlike>, later: List<LookAlike>, new: List<Span> = [] }
+
+// Takes out the pairs that are given by their positions.
+fn Pairing.settle(edit self, pairs: [(Size, Size)]) {
+  for (from, to) in pairs {
+    (was, now) = (@earlier[from], @later[to])
+    if now.is_match and (not was.is_match or Int(now.fidelity) > Int(was.fidelity)) {
+      @new.push(now.at)
+    }
+  }
+
+  gone = Set.of(pairs.map(it => @earlier[it.0].at))
+  found = Set.of(pairs.map(it => @later[it.1].at))
+  @earlier.retain(it => not gone.has(it.at))
+  @later.retain(it => not found.has(it.at))
+}
+
+// Pairs those that have the same key, in order.
+fn Pairing.pair_by(edit self, key: fn(LookAlike) -> List<u64>?) {
+  var waiting = Map<List<u64>, List<Size>>(), pairs = List<(Size, Size)>()
+  for from, was in reverse @earlier { waiting.get_or_insert(key(was) else continue, []).push(from) }
+  for to, now in @later {
+    edit twins = waiting.get(key(now) else continue) else continue
+    pairs.push((twins.pop() else continue, to))
+  }
+
+  @settle(pairs)
+}
+
+// One that was reworded is compared with this many on each side of where it would be in their
+// order.
+const neighbors = 8
+
+// Pairs some that were reworded, the likeliest first. Returns whether there were any.
+fn Pairing.pair_reworded(edit self) -> Bool {
+  var ranked = List<(Int, Size, Size)>()
+  for to, now in @later {
+    middle = to * @earlier.size / @later.size
+    for from in max(middle - neighbors, 0)..min(middle + neighbors + 1, @earlier.size) {
+      was = @earlier[from]
+      ranked.push((-tracing.suitability(was.text, was.at, now.text, now.at), from, to))
+    }
+  }
+
+  var pairs = List<(Size, Size)>(), gone = Set<Size>(), found = Set<Size>()
+  for (_, from, to) in ranked.sorted() {
+    if gone.has(from) or found.has(to) { continue }
+    (was, now) = (@earlier[from].words(), @later[to].words())
+    if max(search.likeness(was, now), search.likeness(now, was)) < tracing.to_stay { continue }
+    gone.add(from)
+    found.add(to)
+    pairs.push((from, to))
+  }
+
+  @settle(pairs)
+  not pairs.is_empty()
+}
+
+// Returns the later matches that weren't matches before, or that have more of the highlight now.
+pub fn brought_in(take earlier: List<LookAlike>, take later: List<LookAlike>) -> List<Span> {
+  var pairing = Pairing { earlier, later }
+  for (left, right) in surroundings {
+    pairing.pair_by(it => hashes(it.words()) + it.setting(left, right))
+  }
+
+  // The same words elsewhere have been moved. But the member's own may have been brought in again
+  // as the old ones were amended, and that mustn't be missed.
+  pairing.pair_by(it => if it.fidelity is :exact { none } else { hashes(it.words()) })
+  for (left, right) in surroundings {
+    pairing.pair_by(it => tracing.subject(it.words()) + it.setting(left, right))
+  }
+
+  pairing.pair_by(it => hashes(it.words()))
+  pairing.pair_by(it => tracing.subject(it.words()))
+  while pairing.pair_reworded() {}
+  (pairing.new + pairing.later.filter(it => it.is_match).map(it => it.at)).sorted_by(it => it.start)
+}
