@@ -10,23 +10,27 @@ import ./wording { Word }
 
 // Some text that's like the passage, and isn't a place. If it falls short of a match, it's still
 // needed, since it may be what a match was before, or what one has become.
-pub data LookAlike { text: [Word], at: Span, is_match: Bool, fidelity: Fidelity }
+pub data LookAlike { text: [Word], at: Span, is_match: Bool, is_rejected: Bool, fidelity: Fidelity }
 
 fn LookAlike.words(self) -> [Word] { @text[@at.start..@at.end] }
 
-// Returns a text's `matches` and its weaker look-alikes, in order, apart from its `places`.
+// Returns a text's `matches`, its `rejected` text and its weaker look-alikes, in order, apart from
+// its `places`.
 pub fn look_alikes(
   highlight: Source,
   text: Document,
   matches: [Span],
+  rejected: [Span],
   places: [Span],
 ) -> List<LookAlike> {
   own = highlight.words()
-  weaker = text.find(own, tracing.to_stay, :present, places + matches)
-  (matches + weaker).sorted_by(it => it.start).map(at => LookAlike {
+  known = matches + rejected.filter(it => it.among(matches).is_empty())
+  weaker = text.find(own, tracing.to_stay, :present, places + known)
+  (known + weaker).sorted_by(it => it.start).map(at => LookAlike {
     text: text.words,
     at,
     is_match: not at.among(matches).is_empty(),
+    is_rejected: rejected.has(at),
     fidelity: Fidelity(own, text.words[at.start..at.end]),
   })
 }
@@ -49,7 +53,8 @@ data Pairing { earlier: List<LookAlike>, later: List<LookAlike>, new: List<Span>
 fn Pairing.settle(edit self, pairs: [(Size, Size)]) {
   for (from, to) in pairs {
     (was, now) = (@earlier[from], @later[to])
-    if now.is_match and (not was.is_match or Int(now.fidelity) > Int(was.fidelity)) {
+    was_counted = was.is_match or was.is_rejected
+    if now.is_match and (not was_counted or Int(now.fidelity) > Int(was.fidelity)) {
       @new.push(now.at)
     }
   }

@@ -39,7 +39,7 @@ pub fn schedule(edit tx: Tx, member: Str) {
 }
 
 // A passage, as the batch found it and as it leaves it.
-data Progress { id: Text, was_checked_through: VersionId, passage: Passage }
+data Progress { id: Text, was: Passage, passage: Passage }
 
 data Batch { progress: List<Progress>, updates: List<Update> = [] }
 
@@ -65,7 +65,7 @@ fn Desk.lay_out(edit self, versions: [VersionId]) {
 // Takes the versions in order, and all of the member's passages through each.
 fn check_batch(job: jobs.Job<Text>) -> Batch {
   var batch = Batch { progress: passages_behind(job) }
-  first = batch.progress.map(it => it.was_checked_through + 1).min() else return batch
+  first = batch.progress.map(it => it.was.checked_through + 1).min() else return batch
   began = Clock.monotonic()
   var desk = Desk {}
   for version in first..=database.state().latest_version() {
@@ -75,9 +75,8 @@ fn check_batch(job: jobs.Job<Text>) -> Batch {
       is_due = progress.passage.is_due(version, bill, next)
       findings = if is_due { examine(progress.passage, bill, version, edit desk) } else { [] }
       progress.passage.advance(bill, findings)
-      for index, news in findings {
-        finding = news else continue
-        batch.updates.push(Update { passage: progress.id, version, finding, place: index + 1 })
+      for (place, finding) in progress.passage.news_in(findings) {
+        batch.updates.push(Update { passage: progress.id, version, finding, place })
       }
 
       if batch.updates.size >= batch_updates
@@ -108,7 +107,7 @@ fn passages_behind(job: jobs.Job<Text>) -> List<Progress> {
   state.passages.all().under(viewer.member()).to_list().filter_map((((_, id), row)) => {
     passage = try viewer.open(row)
     if passage.checked_through == state.latest_version() { return none }
-    Progress { id, was_checked_through: passage.checked_through, passage }
+    Progress { id, was: passage, passage }
   })
 }
 
@@ -140,14 +139,15 @@ fn examine(followed: Passage, bill: Str, version: VersionId, edit desk: Desk) ->
     else fail documents.too_busy()
 }
 
-// The member may have stopped following a passage since the batch began.
+// Since the batch began, the member may have stopped following a passage, or rejected one of its
+// places. Then it's checked again, since that place's wording may have found others.
 fn save(edit state: State, edit tx: Tx, batch: Batch) {
   (viewer, member) = (access.writer_for(tx), copy tx.user_id)
   var saved = Set<Text>()
-  for Progress { id, was_checked_through, passage } in batch.progress {
+  for Progress { id, was, passage } in batch.progress {
     stored = viewer.open(state.passages.get((member, id)) else continue)
-    if stored?.checked_through != was_checked_through { continue }
-    if passage.checked_through == was_checked_through { continue }
+    if stored != was { continue }
+    if passage.checked_through == was.checked_through { continue }
     state.passages.put((member, id), Private(member, passage))
     saved.add(id)
   }

@@ -19,6 +19,7 @@ pub fn add_routes(edit router: http.Router<Text>) {
   router.read("GET /passages", list)
   router.read("GET /passages/:id", show)
   router.write("DELETE /passages/:id", unfollow)
+  router.write("DELETE /passages/:id/places/:place", reject)
 
   // This may have to read a whole bill into words.
   large = http.Options { max_body: 500_000, memory: 2 << 30, cpu: 2s }
@@ -38,6 +39,7 @@ data PassageView is Json { id: Text, highlight: Quote, places: List<PlaceView> }
 fn view(state: State, id: Str, followed: Passage) -> PassageView {
   var places = List<PlaceView>()
   for at, place in followed.places {
+    if place.is_rejected { continue }
     places.push(PlaceView {
       place: at + 1,
       bill: place.bill,
@@ -131,6 +133,16 @@ fn unfollow(caller: SignedIn<Text>, request: Request, id: Str) -> Response {
       state.updates.remove((tx.user_id, number))
     }
 
+    http.empty(204)
+  })
+}
+
+fn reject(caller: SignedIn<Text>, request: Request, id: Str, place: Int) -> Response {
+  database.write(request, caller, (state, tx) => {
+    row = error.found(state.passages.get((tx.user_id, id)))
+    var followed = error.found(access.writer_for(tx).open(row))
+    if not followed.reject(place) { fail error.not_found() }
+    state.passages.put((tx.user_id, id), Private(tx.user_id, followed))
     http.empty(204)
   })
 }

@@ -14,7 +14,8 @@ pub fn document_of(text: Str) -> Frozen<Document> {
 }
 
 // Follows the passage that's marked in a version of bill A through later versions, each of which
-// begins with its bill's letter. Returns what's found in each, by place.
+// begins with its bill's letter. Returns what's found in each, by place. One such as "- 2" rejects
+// that place instead.
 pub fn by_place(first: Str, versions: [Str]) -> List<List<Finding?>> {
   start = marked(first)
   var passage = Passage("A", Sighting { version: 1, bytes: start.bytes }, 1)
@@ -22,6 +23,12 @@ pub fn by_place(first: Str, versions: [Str]) -> List<List<Finding?>> {
   var latest: Map<Text, Frozen<Document>> = Map.of_pairs([("A", documents[0])])
   passage.advance("A", [])
   for version in versions {
+    if version.strip_prefix("- ")?.to_int() is some(number) {
+      expect passage.reject(number)
+      all.push([])
+      continue
+    }
+
     (bill, later) = (version[..1], document_of(version[2..]))
     sources =
       passage.sources(bill).map(it => Source { sighting: it, document: documents[it.version - 1] })
@@ -29,7 +36,9 @@ pub fn by_place(first: Str, versions: [Str]) -> List<List<Finding?>> {
     passage.advance(bill, found)
     if passage.first_place_in(bill) is not none { latest[bill] = later }
     documents.push(later)
-    all.push(found)
+    var told: List<Finding?> = List.filled(found.size, none)
+    for (number, finding) in passage.news_in(found) { told[number - 1] = finding }
+    all.push(told)
   }
 
   all

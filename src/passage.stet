@@ -19,12 +19,18 @@ pub type VersionId = Int
 pub data Sighting { version: VersionId, bytes: Span }
 
 // A dropped passage keeps its place, so that it's noticed if it comes back. `is_as_highlighted`
-// means that it's known to have the highlight's very words, whose text then needn't be read.
+// means that it's known to have the highlight's very words, whose text then needn't be read. A
+// rejected place is still traced until it's cut, so that its text isn't taken for another's.
 pub data Place {
   bill: Text,
   last_seen: Sighting,
   is_dropped: Bool = false,
   is_as_highlighted: Bool = false,
+  is_rejected: Bool = false,
+}
+
+pub fn Place.is_traced_in(self, bill: Str) -> Bool {
+  @bill == bill and not (@is_rejected and @is_dropped)
 }
 
 pub type Outcome = kept(Span) | altered(Span, List<Change>) | copied(Span, List<Change>) | dropped
@@ -95,6 +101,19 @@ pub fn Passage.first_place_in(self, bill: Str) -> Int? {
   (try @places.find_where(it => it.bill == bill)) + 1
 }
 
+// Returns false if there's no such place, or it's already rejected.
+pub fn Passage.reject(edit self, number: Int) -> Bool {
+  claim result == (1 <= number <= @places.size and not (old @places)[number - 1].is_rejected)
+  claim identical(self, Passage { ..old self, places: @places })
+  claim @places.size == (old @places).size and every at, was in old @places {
+    @places[at] == Place { ..was, is_rejected: was.is_rejected or at + 1 == number }
+  }
+
+  if not 1 <= number <= @places.size or @places[number - 1].is_rejected { return false }
+  @places[number - 1].is_rejected = true
+  true
+}
+
 // A new follower hears what has happened in their own bill since the version they highlighted, but
 // only how other bills stand now. `next` is the version of `bill` that came after this one.
 pub fn Passage.is_due(self, version: VersionId, bill: Str, next: VersionId?) -> Bool {
@@ -117,7 +136,10 @@ pub fn Passage.is_due(self, version: VersionId, bill: Str, next: VersionId?) -> 
 // Where to read the highlight's words for a version of `bill`. While all of its places have them,
 // the first will do.
 pub fn Passage.original(self, bill: Str) -> Sighting {
-  if @places.any(it => it.bill == bill and not it.is_as_highlighted) { return @highlight }
+  if @places.any(it => it.bill == bill and (it.is_rejected or not it.is_as_highlighted)) {
+    return @highlight
+  }
+
   @places.first_where(it => it.bill == bill)?.last_seen else @highlight
 }
 
@@ -127,8 +149,11 @@ const max_source_versions = 16
 // even those that are dropped. Each bill's newest come before any bill's older ones.
 pub fn Passage.wordings(self, bill: Str) -> List<Sighting> {
   claim result.has(@original(bill))
+  claim every it in result {
+    it == @highlight or any place in @places { place.last_seen == it and not place.is_rejected }
+  }
 
-  places = @places.sorted_by(it => -it.last_seen.version)
+  places = @places.filter(it => not it.is_rejected).sorted_by(it => -it.last_seen.version)
   var newest = Map<Text, VersionId>(), versions = Set<VersionId>()
   for place in places {
     _ = newest.get_or_insert(place.bill, place.last_seen.version)
@@ -147,14 +172,14 @@ pub fn Passage.wordings(self, bill: Str) -> List<Sighting> {
 // looked for by the highlight, in case some of that wording comes back.
 pub fn Passage.sources(self, bill: Str) -> List<Sighting> {
   claim every place in @places {
-    if place.bill == bill {
+    if place.is_traced_in(bill) {
       result.has(place.last_seen) and (place.is_as_highlighted or result.has(@highlight))
     }
   }
 
   claim @places.any(it => it.bill == bill) or result.has(@highlight)
 
-  @places.filter(it => it.bill == bill).map(it => it.last_seen) + @wordings(bill)
+  @places.filter(it => it.is_traced_in(bill)).map(it => it.last_seen) + @wordings(bill)
 }
 
 // A sighting, with the text that it's in.
@@ -272,7 +297,7 @@ fn Place.finding(self, bill: Str, sources: [Source], later: Document, at: Span?)
   claim @is_answered_by(result, bill)
   claim if result is some(finding) { finding.is_true(sources, later) }
 
-  if @bill != bill or (@is_dropped and at is none) { return none }
+  if not @is_traced_in(bill) or (@is_dropped and at is none) { return none }
   outcome = what_became_of(source_of(sources, @last_seen), later, at)
   Finding { earlier: @last_seen, outcome, is_restored: @is_dropped }
 }
@@ -296,6 +321,29 @@ fn as_copy(place: NewPlace, sources: [Source], later: Document) -> Finding {
   changed = if changes.compare(source.excerpt(), found) is :altered(all) { all } else { [] }
   Finding { earlier: place.earlier, outcome: :copied(bytes_of(found), changed) }
 }
+
+// The findings that the member is told of, each with its place's number.
+pub fn Passage.news_in(self, findings: [Finding?]) -> List<(Int, Finding)> {
+  claim every i in 1..result.size { result[i - 1].0 < result[i].0 }
+  claim every (number, finding) in result {
+    findings.get(number - 1) is some(some(found))
+      and identical(found, finding)
+      and not @has_rejected(number - 1)
+  }
+
+  claim every at, news in findings {
+    news is none or @has_rejected(at) or any (number, _) in result { number == at + 1 }
+  }
+
+  var told = List<(Int, Finding)>()
+  for at, news in findings {
+    if news is some(finding) and not @has_rejected(at) { told.push((at + 1, finding)) }
+  }
+
+  told
+}
+
+fn Passage.has_rejected(self, at: Int) -> Bool { @places.get(at)?.is_rejected == true }
 
 // Whether a place is where it was found in this version. Once its words have changed, the
 // highlight's are looked for too.

@@ -23,30 +23,57 @@ pub fn lay_out(
   if not highlight.has_wording() { return Layout { known: Map(), new: [] } }
   all = rivals_in(followed, bill, sources)
   spans = widened(all, rivals.share_out(all, highlight, later), highlight, later)
-  var known = Map<Size, Span>()
-  for at, rival in all { known[rival.index] = spans[at] else continue }
-
+  now = Holdings(all, spans)
   wordings =
     followed.wordings(bill).map(it => source_of(sources, it)).filter(it => it.has_wording())
-  taken = known.values()
-  var found = copies.matches(wordings, highlight, later, taken)
+  var found = copies.matches(wordings, highlight, later, now.followed)
   if previous is some(earlier) and not found.is_empty() {
-    were_taken = all.filter(it => not it.place.is_dropped).map(it => it.source.positions())
-    had = copies.matches(wordings, highlight, earlier.value, were_taken)
+    was = Holdings(all, all.map(it => it.last_held()))
+    had = copies.matches(wordings, highlight, earlier.value, was.followed)
     found = arrivals.brought_in(
-      arrivals.look_alikes(highlight, earlier.value, had, were_taken),
-      arrivals.look_alikes(highlight, later, found, taken),
+      arrivals.look_alikes(highlight, earlier.value, had, was.rejected, was.followed),
+      arrivals.look_alikes(highlight, later, found, now.rejected, now.followed),
     )
   }
 
   found = copies.best(found, highlight, later)
-  Layout { known, new: copies.as_places(found, wordings, highlight, later, taken) }
+  new = copies.as_places(found, wordings, highlight, later, now.followed)
+
+  // A rejected place gives way to a new one, and may have gone elsewhere.
+  var known = Map<Size, Span>(), taken = now.followed + new.map(it => it.at)
+  for at, rival in all {
+    var to = spans[at] else continue
+    if rival.place.is_rejected {
+      if taken.any(it => it.overlaps(to)) {
+        to = rival.successor(highlight, later, taken) else continue
+      }
+
+      taken.push(to)
+    }
+
+    known[rival.index] = to
+  }
+
+  Layout { known, new }
+}
+
+// The words that a version's places have.
+data Holdings { followed: List<Span> = [], rejected: List<Span> = [] }
+
+fn Holdings.new(all: [Rival], spans: [Span?]) -> Holdings {
+  var holdings = Holdings {}
+  for at, rival in all {
+    edit kind = if rival.place.is_rejected { holdings.rejected } else { holdings.followed }
+    kind.push(spans[at] else continue)
+  }
+
+  holdings
 }
 
 fn rivals_in(followed: Passage, bill: Str, sources: [Source]) -> List<Rival> {
   var all = List<Rival>()
   for index, place in followed.places {
-    if place.bill == bill {
+    if place.is_traced_in(bill) {
       all.push(Rival { index, place, source: source_of(sources, place.last_seen) })
     }
   }
@@ -54,7 +81,7 @@ fn rivals_in(followed: Passage, bill: Str, sources: [Source]) -> List<Rival> {
   all
 }
 
-// Gives each place's match all that it has gained, short of the other places.
+// Gives each followed place's match all that it has gained, short of the other places.
 fn widened(
   all: [Rival],
   take spans: List<Span?>,
@@ -62,6 +89,7 @@ fn widened(
   later: Document,
 ) -> List<Span?> {
   for at, Rival { place, source, .. } in all {
+    if place.is_rejected { continue }
     to = spans[at].take() else continue
     original = if place.is_as_highlighted { none } else { some(highlight) }
     spans[at] = source.counterpart(later, to, original, previous: source)

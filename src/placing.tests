@@ -5,10 +5,11 @@ import ./samples { sections, sentence }
 // sentences' names, and is told as in "2 kept G, 3 copied P".
 fn told(first: Str, versions: [Str]) -> List<Text> {
   own = sentence(first.cut(' ').0)
-  texts = versions.map(it => "{it[..2]}{sections(it[2..])}")
+  texts = versions.map(it => if it[0] == '-' { "{it}" } else { "{it[..2]}{sections(it[2..])}" })
   highlighted = "SEC. 1. [{own}]{sections(first).trim_prefix("SEC. 1. {own}")}"
   var all = places(highlighted, texts.map(it => it[..]))
   for at, version in versions {
+    if version.starts_with("-") { continue }
     for name in version[2..].words() { all[at] = all[at].replace(sentence(name), name) }
   }
 
@@ -134,4 +135,35 @@ test "many look-alikes may all be reordered and reworded at once" {
   later = each(all.reversed().join(" "), all.join(" ").replace("shall", "must"))
   expect places("[{fee}] {all.join(" ")}", ["A {fee} {later} {sentence("L")}"])
     == ["1 kept {fee}, 2 copied {sentence("L")}"]
+}
+
+test "a rejected place's text neither stands in for a place nor restores one" {
+  expect told("F D", ["B F D F900", "- 3", "B F900 D", "B F700 D"])[2..] == ["2 dropped", ""]
+  expect told("P D", ["B P G", "B P", "B D", "B G", "- 3", "B G2000"])[3..]
+    == ["3 back kept G", "", ""]
+}
+
+test "it's still known once the highlight's wording has taken its spot" {
+  expect told("F D", ["B F900 D", "- 2", "B F D F900", "B F900 D"])[2..]
+    == ["3 copied F", "3 dropped"]
+}
+
+test "it counts as a match that the bill had, though it's too far from the highlight to be one" {
+  nearer = sentence("H").replace("ambulances", "vans")
+  expect places("[{sentence("H")}]", ["A {sentence("S")}", "- 1", "A {nearer}"])[2] == ""
+}
+
+test "it's reported anew if it's cut and returns, or is amended into the highlight's very wording" {
+  expect told("P D", ["B G", "- 2", "B D", "B G"])[2..] == ["", "3 copied G"]
+  expect told("P D", ["B G", "B D", "- 2", "B G"])[3] == "3 copied G"
+  other = each(sentence("F900"), fee.replace("shall", "shall not"))
+  expect places("[{fee}]", ["B {other}", "- 2", "B {fee}"])[2] == "3 copied {fee}"
+}
+
+test "places that a rejected wording found stay" {
+  expect told("P D", ["B G", "C T", "- 2", "C T2000"])[3] == "3 altered T2000"
+}
+
+test "the highlight may be rejected, and its text amended, in silence" {
+  expect told("F D", ["- 1", "A D F", "A F700 D", "B F"]) == ["", "", "", "2 copied F"]
 }

@@ -12,6 +12,11 @@ import ./wording { Word }
 // `index` is the place's position in its passage, and `source` is where it was last seen.
 pub data Rival { index: Size, place: Place, source: Source }
 
+// Its words in the bill's previous version.
+pub fn Rival.last_held(self) -> Span? {
+  if @place.is_dropped { none } else { @source.positions() }
+}
+
 fn Rival.presence(self) -> Presence {
   if @place.is_dropped { :absent } else { :present }
 }
