@@ -1,5 +1,6 @@
 // Tells the matches that a version brings in from those that its bill already had, which may have
 // been moved or amended. A bill may have thousands, so most are paired off without comparing them.
+import ./copies
 import ./fidelity { Fidelity }
 import ./passage { Source }
 import ./scraps
@@ -10,28 +11,30 @@ import ./wording { Word }
 
 // Some text that's like the passage, and isn't a place. If it falls short of a match, it's still
 // needed, since it may be what a match was before, or what one has become.
-pub data LookAlike { text: [Word], at: Span, is_match: Bool, is_rejected: Bool, fidelity: Fidelity }
+data LookAlike { text: [Word], at: Span, is_match: Bool, is_rejected: Bool, fidelity: Fidelity }
 
 fn LookAlike.words(self) -> [Word] { @text[@at.start..@at.end] }
 
-// Returns a text's `matches`, its `rejected` text and its weaker look-alikes, in order, apart from
-// its `places`.
-pub fn look_alikes(
+// A version, and the words that its places have.
+pub data Holdings { text: read Document, followed: List<Span>, rejected: List<Span> }
+
+// Returns the `matches`, the rejected text and any weaker look-alikes between the walls, in order.
+fn Holdings.look_alikes(
+  self,
   highlight: Source,
-  text: Document,
   matches: [Span],
-  rejected: [Span],
-  places: [Span],
+  walls: [Span],
 ) -> List<LookAlike> {
   own = highlight.words()
-  known = matches + rejected.filter(it => it.among(matches).is_empty())
-  weaker = text.find(own, tracing.to_stay, :present, places + known)
-  (known + weaker).sorted_by(it => it.start).map(at => LookAlike {
-    text: text.words,
+  others = matches + walls
+  rejected = @rejected.filter(at => not others.any(it => it.overlaps(at)))
+  weaker = @text.find(own, tracing.to_stay, :present, others + rejected)
+  (matches + rejected + weaker).sorted_by(it => it.start).map(at => LookAlike {
+    text: @text.words,
     at,
     is_match: not at.among(matches).is_empty(),
     is_rejected: rejected.has(at),
-    fidelity: Fidelity(own, text.words[at.start..at.end]),
+    fidelity: Fidelity(own, @text.words[at.start..at.end]),
   })
 }
 
@@ -107,7 +110,7 @@ fn Pairing.pair_reworded(edit self) -> Bool {
 }
 
 // Returns the later matches that weren't matches before, or that have more of the highlight now.
-pub fn brought_in(take earlier: List<LookAlike>, take later: List<LookAlike>) -> List<Span> {
+fn newcomers(take earlier: List<LookAlike>, take later: List<LookAlike>) -> List<Span> {
   var pairing = Pairing { earlier, later }
   for (left, right) in surroundings {
     pairing.pair_by(it => hashes(it.words()) + it.setting(left, right))
@@ -124,4 +127,32 @@ pub fn brought_in(take earlier: List<LookAlike>, take later: List<LookAlike>) ->
   pairing.pair_by(it => tracing.subject(it.words()))
   while pairing.pair_reworded() {}
   (pairing.new + pairing.later.filter(it => it.is_match).map(it => it.at)).sorted_by(it => it.start)
+}
+
+// Returns those of a new version's matches that it brings in. One that's undisturbed is old, even
+// if it has only become a match by being renumbered.
+pub fn brought_in(
+  matches: [Span],
+  wordings: [Source],
+  highlight: Source,
+  was: Holdings,
+  now: Holdings,
+) -> List<Span> {
+  var earlier_walls = copy was.followed, later_walls = copy now.followed, rest = List<Span>()
+  for at in matches {
+    if tracing.find_undisturbed(now.text, at, was.text) is some(origin)
+        and not was.followed.any(it => it.overlaps(origin)) {
+      earlier_walls.push(origin)
+      later_walls.push(at)
+    } else {
+      rest.push(at)
+    }
+  }
+
+  if rest.is_empty() { return [] }
+  had = copies.matches(wordings, highlight, was.text, earlier_walls)
+  newcomers(
+    was.look_alikes(highlight, had, earlier_walls),
+    now.look_alikes(highlight, rest, later_walls),
+  )
 }

@@ -181,7 +181,7 @@ pub fn Draft.numbered(self, edit rng: Rng) -> Text {
     text += if at == @followed.start { " [" } else { " " }
 
     // Only a capital tells an item's dash from that of "9 a.m. - noon".
-    needs_capital = depth == 0 or text.trim_suffix("[").ends_with(".\n- ")
+    needs_capital = depth == 0 or text.trim_suffix("[").replace("]", "").ends_with(".\n- ")
     text += if needs_capital or has_capitals {
       words[..1].upper_ascii() + words[1..]
     } else {

@@ -13,50 +13,62 @@ pub fn document_of(text: Str) -> Frozen<Document> {
   Frozen.of(Document(wording.words_of(text, margins.has_line_numbers(tokens.scan(text)))))
 }
 
-// Follows the passage that's marked in a version of bill A through later versions, each of which
-// begins with its bill's letter. Returns what's found in each, by place. One such as "- 2" rejects
-// that place instead.
-pub fn by_place(first: Str, versions: [Str]) -> List<List<Finding?>> {
-  start = marked(first)
-  var passage = Passage("A", Sighting { version: 1, bytes: start.bytes }, 1)
-  var documents: List<Frozen<Document>> = [document_of(start.text)], all = List<List<Finding?>>()
-  var latest: Map<Text, Frozen<Document>> = Map.of_pairs([("A", documents[0])])
-  passage.advance("A", [])
-  for version in versions {
-    if version.strip_prefix("- ")?.to_int() is some(number) {
-      expect passage.reject(number)
-      all.push([])
-      continue
-    }
-
-    (bill, later) = (version[..1], document_of(version[2..]))
-    sources =
-      passage.sources(bill).map(it => Source { sighting: it, document: documents[it.version - 1] })
-    found = passage.examine(bill, sources, latest.get(bill), later.value)
-    passage.advance(bill, found)
-    if passage.first_place_in(bill) is not none { latest[bill] = later }
-    documents.push(later)
-    var told: List<Finding?> = List.filled(found.size, none)
-    for (number, finding) in passage.news_in(found) { told[number - 1] = finding }
-    all.push(told)
-  }
-
-  all
+// `latest` has the last version of each bill that has had a place.
+pub type Follower {
+  passage: Passage,
+  documents: List<Frozen<Document>>,
+  latest: Map<Text, Frozen<Document>>,
 }
 
-// What's found in each version, as in "2 dropped, 3 copied The fee is $5."
-pub fn places(first: Str, versions: [Str]) -> List<Text> {
-  all = by_place(first, versions)
-  List.filled_by(all.size, at => {
-    var told = List<Text>()
-    for index, news in all[at] {
-      finding = news else continue
-      status = describe(finding).words().list().first_items(1 + Int(finding.is_restored)).join(" ")
-      told.push("{index + 1} {status} {stretch(versions[at][2..], finding.outcome.bytes())}".trim())
-    }
+// Follows the passage that's marked in a version of bill A.
+pub fn Follower.new(first: Str) -> Follower {
+  start = marked(first)
+  var passage = Passage("A", Sighting { version: 1, bytes: start.bytes }, 1)
+  passage.advance("A", [])
+  document = document_of(start.text)
+  Follower { passage, documents: [document], latest: Map.of_pairs([("A", document)]) }
+}
 
-    told.join(", ")
-  })
+// A version begins with its bill's letter, or is one such as "- 2", which rejects that place.
+// Returns what the member is told, by place.
+pub fn Follower.read(edit self, version: Str) -> List<Finding?> {
+  if version.strip_prefix("- ")?.to_int() is some(number) {
+    expect @passage.reject(number)
+    return []
+  }
+
+  (bill, later) = (version[..1], document_of(version[2..]))
+  sources =
+    @passage.sources(bill).map(it => Source { sighting: it, document: @documents[it.version - 1] })
+  found = @passage.examine(bill, sources, @latest.get(bill), later.value)
+  @passage.advance(bill, found)
+  if @passage.first_place_in(bill) is not none { @latest[bill] = later }
+  @documents.push(later)
+  var told: List<Finding?> = List.filled(found.size, none)
+  for (number, finding) in @passage.news_in(found) { told[number - 1] = finding }
+  told
+}
+
+// The same, as in "2 dropped, 3 copied The fee is $5."
+pub fn Follower.hear(edit self, version: Str) -> Text {
+  var told = List<Text>()
+  for index, news in @read(version) {
+    finding = news else continue
+    status = describe(finding).words().list().first_items(1 + Int(finding.is_restored)).join(" ")
+    told.push("{index + 1} {status} {stretch(version[2..], finding.outcome.bytes())}".trim())
+  }
+
+  told.join(", ")
+}
+
+pub fn by_place(first: Str, versions: [Str]) -> List<List<Finding?>> {
+  var follower = Follower(first)
+  versions.map(it => follower.read(it))
+}
+
+pub fn places(first: Str, versions: [Str]) -> List<Text> {
+  var follower = Follower(first)
+  versions.map(it => follower.hear(it))
 }
 
 // What's found for one place in each bill. Of the first that it has, that's the most like the

@@ -1,6 +1,6 @@
 import random
 import ./drafts { Draft }
-import ./histories { findings, history }
+import ./histories { by_place, findings, history }
 import ./marked { marked, stretch }
 
 const rule = "Each hauler must pay the county clerk $500 for a permit."
@@ -75,7 +75,10 @@ test "one changed digit or negation in a drawn bill is shown, however it's print
 // version of `bill`. Returns its changes, each as "removed>added".
 fn changes_between(earlier: Str, later: Str, bill: Str = "A") -> List<Text> {
   (was, now) = (marked(earlier), marked(later))
-  outcome = findings(earlier, ["{bill} {now.text}"])[0]?.outcome else Outcome.dropped
+  found = by_place(earlier, ["{bill} {now.text}"])[0].filter_map(it => it?.outcome)
+
+  // In another bill, a look-alike may be a copy too.
+  outcome = found.max_by(it => bill != "A" and it.bytes() == now.bytes) else Outcome.dropped
   expect stretch(now.text, outcome.bytes()) == stretch(now.text, now.bytes)
   expect outcome.bytes() == now.bytes
   :altered(_, all) | :copied(_, all) = outcome else return []
@@ -775,8 +778,8 @@ test "a copy of the highlight, or of its latest wording, has no changes" (seed: 
   draft = Draft.drawn(edit rng)
   amended = draft.amended(edit rng)
   [own, other] = [amended, each(draft, amended)].map(it => marked(it.printed(edit rng))) else return
-  expect findings(draft.printed(edit rng), ["A {own.text}", "B {other.text}"])[1]?.outcome
-    == Outcome.copied(other.bytes, [])
+  expect by_place(draft.printed(edit rng), ["A {own.text}", "B {other.text}"])[1]
+    .any(it => it?.outcome == Outcome.copied(other.bytes, []))
 }
 
 test "a list keeps its labels in capitals" {

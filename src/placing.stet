@@ -1,5 +1,5 @@
 // Works out where a new version has each of a passage's places, and which new ones it brings.
-import ./arrivals
+import ./arrivals { Holdings }
 import ./copies { NewPlace }
 import ./passage { Passage, Source, source_of }
 import ./rivals { Rival }
@@ -21,19 +21,15 @@ pub fn lay_out(
 
   highlight = source_of(sources, followed.original(bill))
   if not highlight.has_wording() { return Layout { known: Map(), new: [] } }
-  all = rivals_in(followed, bill, sources)
+  all = previous.map(it => rivals_in(followed, bill, sources, it)) else []
   spans = widened(all, rivals.share_out(all, highlight, later), highlight, later)
-  now = Holdings(all, spans)
+  now = holdings(all, spans, later)
   wordings =
     followed.wordings(bill).map(it => source_of(sources, it)).filter(it => it.has_wording())
   var found = copies.matches(wordings, highlight, later, now.followed)
-  if previous is some(earlier) and not found.is_empty() {
-    was = Holdings(all, all.map(it => it.last_held()))
-    had = copies.matches(wordings, highlight, earlier.value, was.followed)
-    found = arrivals.brought_in(
-      arrivals.look_alikes(highlight, earlier.value, had, was.rejected, was.followed),
-      arrivals.look_alikes(highlight, later, found, now.rejected, now.followed),
-    )
+  if previous is some(earlier) {
+    was = holdings(all, all.map(it => it.last_held()), earlier.value)
+    found = arrivals.brought_in(found, wordings, highlight, was, now)
   }
 
   found = copies.best(found, highlight, later)
@@ -57,24 +53,26 @@ pub fn lay_out(
   Layout { known, new }
 }
 
-// The words that a version's places have.
-data Holdings { followed: List<Span> = [], rejected: List<Span> = [] }
-
-fn Holdings.new(all: [Rival], spans: [Span?]) -> Holdings {
-  var holdings = Holdings {}
+fn holdings(all: [Rival], spans: [Span?], text: Document) -> Holdings {
+  var followed = List<Span>(), rejected = List<Span>()
   for at, rival in all {
-    edit kind = if rival.place.is_rejected { holdings.rejected } else { holdings.followed }
+    edit kind = if rival.place.is_rejected { rejected } else { followed }
     kind.push(spans[at] else continue)
   }
 
-  holdings
+  Holdings { text, followed, rejected }
 }
 
-fn rivals_in(followed: Passage, bill: Str, sources: [Source]) -> List<Rival> {
+fn rivals_in(
+  followed: Passage,
+  bill: Str,
+  sources: [Source],
+  previous: Frozen<Document>,
+) -> List<Rival> {
   var all = List<Rival>()
   for index, place in followed.places {
     if place.is_traced_in(bill) {
-      all.push(Rival { index, place, source: source_of(sources, place.last_seen) })
+      all.push(Rival { index, place, source: source_of(sources, place.last_seen), previous })
     }
   }
 

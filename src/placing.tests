@@ -1,3 +1,4 @@
+import random
 import ./histories { places }
 import ./samples { sections, sentence }
 
@@ -166,4 +167,37 @@ test "places that a rejected wording found stay" {
 
 test "the highlight may be rejected, and its text amended, in silence" {
   expect told("F D", ["- 1", "A D F", "A F700 D", "B F"]) == ["", "", "", "2 copied F"]
+}
+
+test "renumbering doesn't make a place of scraps that the bill already had" {
+  own = sentence("H")
+  scraps = "(1) {sentence("S")} (2) Dogs must sit. (3) Lend to rural hospitals for the purchase of ambulances."
+  joined = scraps.replace(". (", "; (")
+  expect places("[{own}] {scraps}", ["A {own} {joined}", "B {joined}"])
+    == ["1 kept {own}", "2 copied {joined[4..]}"]
+}
+
+test "dozens of places that differ only in their amounts are kept through any reordering" {
+  var rng = random.new(each(0..5)), names = List<Text>(), versions = List<Text>()
+  for n in 1..=30 {
+    names += ["F{n}", if n % 2 == 0 { "D" } else { "C" }]
+    if n % 5 == 0 { versions.push("B {names.join(" ")}") }
+  }
+
+  rng.shuffle(edit names)
+  versions.push("B {names.join(" ")}")
+  expect told("F D", versions.map(it => it[..]))[6]
+    == List.filled_by(30, n => "{n + 2} kept F{n + 1}").join(", ")
+}
+
+test "a place that had part of the highlight takes all of it, once its sentence has that" {
+  part = fee.trim_suffix(" to the department.")
+  first = "B Vans aside, {part.lower_ascii()}"
+  expect places("[{fee}]", [first, "B {fee}"])[1] == "2 altered {fee}"
+}
+
+test "two neighbors that have the highlight's words between them are two places" {
+  (first, second) = (sentence("L4"), sentence("K2"))
+  expect places("[{fee}]", ["B (1) {first} (2) {second}"])
+    == ["2 copied {first}, 3 copied {second}"]
 }

@@ -10,11 +10,16 @@ import ./tracing
 import ./wording { Word }
 
 // `index` is the place's position in its passage, and `source` is where it was last seen.
-pub data Rival { index: Size, place: Place, source: Source }
+// `previous` is its bill's last version.
+pub data Rival { index: Size, place: Place, source: Source, previous: Frozen<Document> }
 
 // Its words in the bill's previous version.
 pub fn Rival.last_held(self) -> Span? {
   if @place.is_dropped { none } else { @source.positions() }
+}
+
+fn Rival.find_undisturbed(self, later: Document) -> Span? {
+  tracing.find_undisturbed(@source.document.value, try @last_held(), later)
 }
 
 fn Rival.presence(self) -> Presence {
@@ -29,41 +34,68 @@ fn Rival.search(self, highlight: Source, later: Document, walls: [Span]) -> Span
   tracing.find_remnant(earlier.value, at, later, highlight.words(), @presence(), walls)
 }
 
-// Where the place went, apart from the text that's `taken`. A look-alike that has lost some words
-// mustn't make them up from a sentence nearby that has the member's own wording.
+// Where the place went, apart from the text that's `taken`. Text that hasn't stirred restores
+// nothing.
 pub fn Rival.successor(self, highlight: Source, later: Document, taken: [Span]) -> Span? {
-  to = try @search(highlight, later, taken)
-  (own, was, now) = (highlight.words(), @source.words(), later.words[to.start..to.end])
-  is_reworded =
-    Fidelity(own, now).is_own_wording() and scraps.clauses(now).size <= scraps.clauses(was).size
-  if is_reworded or Fidelity(own, was).is_own_wording() { return to }
-  fences = edges_of_wording(own, later)
-  if fences.any(it => to.start < it.start < to.end) {
-    @search(highlight, later, taken + fences)
+  var to = try @search(highlight, later, taken)
+  was = sentences_at(@source.document.words, @source.positions())
+  if tracing.subject(was) != tracing.subject(sentences_at(later.words, to)) {
+    to = try @fitted(highlight, later, taken, to)
+  }
+
+  if @place.is_dropped and tracing.find_undisturbed(later, to, @previous.value) is not none {
+    none
   } else {
     to
   }
 }
 
-// Empty walls on each side of the sentences that have this wording.
-fn edges_of_wording(own: [Word], text: Document) -> List<Span> {
-  text.find(own, tracing.to_arrive, :present)
-    .filter(at => Fidelity(own, text.words[at.start..at.end]).is_own_wording())
-    .map(at => edges.with_surroundings(text.words, at))
+// A look-alike mustn't make up its lost words from a sentence nearby that has the member's own
+// wording. Nor may a place have just part of that, which would leave the rest unfollowed.
+fn Rival.fitted(self, highlight: Source, later: Document, taken: [Span], found: Span) -> Span? {
+  (own, was, now) = (highlight.words(), @source.words(), later.words[found.start..found.end])
+  had_own = Fidelity(own, was).is_own_wording()
+
+  // A wording that's several parallel items can be read in any run of them.
+  if had_own and scraps.clauses(own).size > 1 { return found }
+  instances = later.find(own, tracing.to_arrive, :present, taken)
+    .filter(at => Fidelity(own, later.words[at.start..at.end]).is_own_wording())
+  fences = instances
+    .map(at => edges.with_surroundings(later.words, at))
     .flat_map(at => [at.start, at.end].map(edge => Span { start: edge, end: edge }))
+
+  var to = found
+  is_reworded =
+    Fidelity(own, now).is_own_wording() and scraps.clauses(now).size <= scraps.clauses(was).size
+  if not had_own and not is_reworded and fences.any(it => to.start < it.start < to.end) {
+    to = try @search(highlight, later, taken + fences)
+  }
+
+  for whole in instances.filter(it => it.overlaps(to)) { to = to.joined(whole) }
+  to
+}
+
+fn sentences_at(words: [Word], at: Span) -> [Word] {
+  whole = edges.with_surroundings(words, at)
+  words[whole.start..whole.end]
 }
 
 fn Rival.caption(self) -> List<u64> { scraps.caption(@source.document.words, @source.positions()) }
 
-// Whether the text is this place under its own caption, with at most new amounts or negations. If
-// it went to `other` because that had those, the change would be reported as kept.
-fn Rival.holds_against(self, other: Rival, later: Document, at: Span) -> Bool {
-  (own, others) = (@caption(), other.caption())
-  not own.is_empty()
-    and not others.is_empty()
-    and own != others
-    and own == scraps.caption(later.words, at)
+// Whether the text is this place under its own caption, with at most new amounts or negations.
+fn Rival.is_under_caption(self, later: Document, at: Span) -> Bool {
+  not @caption().is_empty()
+    and @caption() == scraps.caption(later.words, at)
     and tracing.subject(@source.words()) == tracing.subject(later.words[at.start..at.end])
+}
+
+// If such text went to a place from under another caption, its change would be reported as kept.
+fn Rival.holds_against(self, other: Rival, later: Document, at: Span) -> Bool {
+  @is_under_caption(later, at) and not other.caption().is_empty() and other.caption() != @caption()
+}
+
+fn Rival.distance(self, later: Document, at: Span) -> Int {
+  tracing.distance(@source.words(), later.words[at.start..at.end])
 }
 
 fn Rival.could_have(self, later: Document, at: Span) -> Bool {
@@ -87,7 +119,7 @@ fn bids(rivals: [Rival], held: [Span?], traced: [Span?], later: Document) -> Lis
       if not is_own and not rival.could_have(later, to) { continue }
       if finders.any(it => rivals[it].holds_against(rival, later, to)) { continue }
       bid = Bid {
-        distance: tracing.distance(rival.source.words(), later.words[to.start..to.end]),
+        distance: rival.distance(later, to),
         is_dropped: rival.place.is_dropped,
         was_traced_elsewhere: not is_own,
         rival: at,
@@ -106,19 +138,55 @@ fn is_taken(text: Span?, held: [Span?]) -> Bool {
 
 // Returns the match of each place, or none if it has none. No two overlap.
 pub fn share_out(rivals: [Rival], highlight: Source, later: Document) -> List<Span?> {
-  var held = List<Span?>()
-  for Rival { place, source, .. } in rivals {
-    unmoved = if place.is_dropped {
-      none
-    } else {
-      tracing.find_undisturbed(source.document.value, source.positions(), later)
-    }
-
-    held.push(if is_taken(unmoved, held) { none } else { unmoved })
+  var unmoved = List<Span?>()
+  for rival in rivals {
+    found = rival.find_undisturbed(later)
+    unmoved.push(if is_taken(found, unmoved) { none } else { found })
   }
 
-  var traced =
-    List.filled_by(rivals.size, at => held[at] else rivals[at].successor(highlight, later, []))
+  traced =
+    List.filled_by(rivals.size, at => unmoved[at] else rivals[at].successor(highlight, later, []))
+  var held = award(rivals, unmoved, traced, highlight, later)
+
+  doubtful = crowded_twins(rivals, held, later)
+  var settled = copy held
+  for at in doubtful { settled[at] = none }
+  taken = settled.filter_map(it => it)
+  if doubtful.is_empty() or taken.is_empty() { return held }
+  for at in doubtful {
+    held[at] = rivals[at].successor(highlight, later, taken) else held[at]
+  }
+
+  award(rivals, settled, held, highlight, later)
+}
+
+// Places that differ only in amounts or negations can crowd each other out as they're moved about.
+// Returns those that have no text, and if that would drop one, those that may have its text.
+fn crowded_twins(rivals: [Rival], held: [Span?], later: Document) -> List<Size> {
+  var doubtful = List<Size>()
+  all = List.filled_by(rivals.size, at => Size(at))
+  for _, twins in all.group_by(at => tracing.subject(rivals[at].source.words())) {
+    if twins.size == 1 { continue }
+    drops_one = twins.any(at => held[at] is none and not rivals[at].place.is_dropped)
+    doubtful += twins.filter(at => {
+      to = held[at] else return true
+      drops_one
+        and rivals[at].distance(later, to) > 0
+        and not rivals[at].is_under_caption(later, to)
+    })
+  }
+
+  doubtful
+}
+
+// Gives out the texts that places were traced to, until each has one or has nowhere left to go.
+fn award(
+  rivals: [Rival],
+  take held: List<Span?>,
+  take traced: List<Span?>,
+  highlight: Source,
+  later: Document,
+) -> List<Span?> {
   loop {
     for at, rival in rivals {
       if held[at] is none and is_taken(traced[at], held) {

@@ -72,10 +72,11 @@ pub fn find_copies(passage: [Word], bill: Document, walls: [Span] = []) -> List<
   exact = found.filter(at => changes.has_same_keys(passage, bill.words[at.start..at.end]))
 
   // A twin has other amounts or negations, and a chain could borrow the old ones from a neighbor.
+  // Nor may one join two that are each a copy alone.
   twins = found.filter(at => subject(bill.words[at.start..at.end]) == subject(passage))
   chains = bill.find_in_pieces(passage, to_arrive, :absent, found, walls + exact, (_, _) => true)
   merged(found, chains.filter(at => {
-    not twins.any(it => it.overlaps(at))
+    (not twins.any(it => it.overlaps(at)) and found.count(it => it.overlaps(at)) < 2)
       or has_whole_provisions(passage, bill.words[at.start..at.end])
   }))
 }
@@ -334,8 +335,14 @@ fn own_match(
   all_siblings = family.filter(it => it.at != at)
   siblings = best_of(affinities(earlier, passage, earlier, all_siblings, []), max_siblings)
   ranked = affinities(earlier, passage, later, found, in_pieces)
-  candidates = best_of(ranked.filter(it => not taken.has(it.1.at)), max_candidates)
-    + best_of(ranked.filter(it => taken.has(it.1.at)), max_siblings)
+  free = ranked.filter(it => not taken.has(it.1.at))
+  var candidates = best_of(free, max_candidates)
+  if not taken.is_empty() {
+    exact =
+      free.filter(((_, to)) => changes.has_same_keys(words, later.words[to.at.start..to.at.end]))
+    for each in best_of(exact, max_candidates) { candidates.push_unique(each) }
+    candidates.append(best_of(ranked.filter(it => taken.has(it.1.at)), max_siblings))
+  }
 
   // The passage is listed last, so it wins a tie.
   var pairs = List<((Int, Bool, Affinity), Span, Span)>()
