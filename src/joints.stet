@@ -26,7 +26,8 @@ fn Joint.ends_item(self) -> Bool { @next.is_labelled or @last.closes.size < @nex
 
 // Items that lose their labels still have something between them, and two sentences stay apart.
 fn Joint.may_become(self, other: Joint) -> Bool {
-  (other.next.is_labelled or is_joining(other.last) or not other.marks.is_empty())
+  is_in_passage = is_joining(other.last) and @marks.all(it => it.key != ".")
+  (other.next.is_labelled or is_in_passage or not other.marks.is_empty())
     and (other.has_stop() or not @ends_sentence())
 }
 
