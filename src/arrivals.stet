@@ -123,7 +123,11 @@ fn newcomers(take earlier: List<LookAlike>, take later: List<LookAlike>) -> List
     pairing.pair_by(it => tracing.subject(it.words()) + it.setting(left, right))
   }
 
-  pairing.pair_by(it => hashes(it.words()))
+  pairing.pair_by(it => if it.fidelity is :exact { some([]) } else { none })
+
+  // Any of the member's own that are left are new, and mustn't make another seem so.
+  pairing.new += pairing.later.filter(it => it.is_match and it.fidelity is :exact).map(it => it.at)
+  pairing.later.retain(it => it.fidelity is not :exact)
   pairing.pair_by(it => tracing.subject(it.words()))
   while pairing.pair_reworded() {}
   (pairing.new + pairing.later.filter(it => it.is_match).map(it => it.at)).sorted_by(it => it.start)

@@ -201,3 +201,7 @@ test "two neighbors that have the highlight's words between them are two places"
   expect places("[{fee}]", ["B (1) {first} (2) {second}"])
     == ["2 copied {first}, 3 copied {second}"]
 }
+
+test "a rejected twin may move and change as the highlight's wording is brought in" {
+  expect told("F D", ["B F900 D C", "- 2", "B D F C F700"])[2] == "3 copied F"
+}
