@@ -47,9 +47,14 @@ fn shared_runs(passage: [Word], text: [Word], comparisons: Int) -> List<Run> {
     if repeats.size > max_repeats { repeats.remove(max_repeats / 2) }
   }
 
+  // Most of a text's words aren't the passage's, and this is much quicker than looking them up.
+  var may_be_own = List.filled(1 << 12, false)
+  for word in passage { may_be_own[word.hash & 0xfff] = true }
+
   var runs = List<Run>(), end_by_shift = Map<Int, Int>(), work = 0
   for at in 0..text.size - 2 {
     if work > comparisons { break }
+    if not may_be_own[text[at].hash & 0xfff] { continue }
     for from in starts.get(triple_at(text, at)) else continue {
       if end_by_shift.get(at - from) is some(end) and at < end { continue }
       run = run_around(passage, from, text, at)
@@ -282,9 +287,16 @@ const max_retries = 3
 data Chains { found: List<Alignment> = [], strays: List<Span> = [] }
 
 fn best_chains(passage: [Word], text: [Word], runs: [Run], stays_near: Bool) -> Chains {
-  (in_passage, in_text) = (running_totals(passage), running_totals(text, stays_near))
+  in_passage = running_totals(passage)
+  enough = in_passage[passage.size].worth / 4
+  if runs.sum(it => in_passage[it.in_passage.end].worth - in_passage[it.in_passage.start].worth)
+      < enough {
+    return Chains {}
+  }
+
+  in_text = running_totals(text, stays_near)
   links = link_runs(runs, in_passage, in_text)
-  passable = links.filter(it => it.score >= in_passage[passage.size].worth / 4)
+  passable = links.filter(it => it.score >= enough)
   var tried = List<Span>(), chains = Chains {}
   for link in passable.sorted_by(it => (-it.score, it.run.in_text.end - it.text_start)) {
     span = Span { start: link.text_start, end: link.run.in_text.end }
