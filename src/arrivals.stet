@@ -15,6 +15,8 @@ data LookAlike { text: [Word], at: Span, is_match: Bool, is_rejected: Bool, fide
 
 fn LookAlike.words(self) -> [Word] { @text[@at.start..@at.end] }
 
+fn LookAlike.has_more_than(self, other: LookAlike) -> Bool { Int(@fidelity) > Int(other.fidelity) }
+
 // A version, and the words that its places have.
 pub data Holdings { text: read Document, followed: List<Span>, rejected: List<Span> }
 
@@ -57,9 +59,7 @@ fn Pairing.settle(edit self, pairs: [(Size, Size)]) {
   for (from, to) in pairs {
     (was, now) = (@earlier[from], @later[to])
     was_counted = was.is_match or was.is_rejected
-    if now.is_match and (not was_counted or Int(now.fidelity) > Int(was.fidelity)) {
-      @new.push(now.at)
-    }
+    if now.is_match and (not was_counted or now.has_more_than(was)) { @new.push(now.at) }
   }
 
   gone = Set.of(pairs.map(it => @earlier[it.0].at))
@@ -68,13 +68,17 @@ fn Pairing.settle(edit self, pairs: [(Size, Size)]) {
   @later.retain(it => not found.has(it.at))
 }
 
-// Pairs those that have the same key, in order.
+// Pairs those that have the same key, in order. One that would be new anyway is passed over, so
+// that it doesn't leave another without its past.
 fn Pairing.pair_by(edit self, key: fn(LookAlike) -> List<u64>?) {
   var waiting = Map<List<u64>, List<Size>>(), pairs = List<(Size, Size)>()
   for from, was in reverse @earlier { waiting.get_or_insert(key(was) else continue, []).push(from) }
   for to, now in @later {
     edit twins = waiting.get(key(now) else continue) else continue
-    pairs.push((twins.pop() else continue, to))
+    from = twins.last() else continue
+    if now.has_more_than(@earlier[from]) { continue }
+    pairs.push((from, to))
+    _ = twins.pop()
   }
 
   @settle(pairs)

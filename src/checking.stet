@@ -17,12 +17,13 @@ data Checks {}
 Checks is jobs.Queue { name = "checks" }
 
 pub fn add_worker(edit router: http.Router<Text>) {
-  // A member's feed would stop for good if their job were given up.
+  // A member's feed would stop for good if their job were given up. It would if a try had a time
+  // limit too, since all of a passage's places in a bill are checked at once, however many it has.
   options = jobs.Options {
     give_up: :not_ever,
     max_concurrent: 4,
-    try_timeout: 5m,
-    limits: tasks.Limits { cpu: :total(2m) },
+    try_timeout: forever,
+    limits: tasks.Limits { cpu: :total(forever) },
   }
 
   database.background(edit router, operator => {
@@ -55,6 +56,12 @@ type Desk { open: Map<VersionId, Frozen<Document>> = Map(), reading_time: Durati
 fn Desk.lay_out(edit self, versions: [VersionId]) {
   began = Clock.monotonic()
   @open.retain((version, _) => versions.has(version))
+
+  // Reading a text may push others off the shelf, so those that are there are taken first.
+  for version in versions {
+    if documents.Recent.get(version) is some(document) { @open[version] = document }
+  }
+
   for version in versions {
     if not @open.has(version) { @open[version] = documents.load(version) }
   }

@@ -45,7 +45,14 @@ const long_passage = 40
 
 // The regions where this percentage of the passage's runs of words are close together. Runs that
 // share a hash can add a region, but never hide one. `spread` allows for that many inserted words.
-fn Document.regions_with(self, passage: [Word], percent: Int, spread: Size) -> List<Span> {
+// Only the runs that begin in the `areas` count.
+fn Document.regions_with(
+  self,
+  passage: [Word],
+  percent: Int,
+  spread: Size,
+  areas: [Span],
+) -> List<Span> {
   is_long = passage.size + spread >= long_passage
   wanted = run_hashes(passage, if is_long { 3 } else { 2 })
   runs = if is_long { @triples[..] } else { @pairs[..] }
@@ -59,27 +66,30 @@ fn Document.regions_with(self, passage: [Word], percent: Int, spread: Size) -> L
   window = 2 * passage.size + spread
   enough = max(wanted.size * percent / 100, if spread > 0 { 3 } else { 1 })
   var regions = List<Span>(), present = 0, in_window = Deque<Size>()
-  for at, hash in runs {
-    if not is_wanted[hash] and present < enough { continue }
-    while in_window.first() is some(oldest) and oldest + window <= at {
-      missing[runs[oldest]] += 1
-      present -= Int(missing[runs[oldest]] > 0)
-      _ = in_window.pop_front()
-    }
+  for area in areas {
+    for at in area.start..min(area.end, runs.size) {
+      hash = runs[at]
+      if not is_wanted[hash] and present < enough { continue }
+      while in_window.first() is some(oldest) and oldest + window <= at {
+        missing[runs[oldest]] += 1
+        present -= Int(missing[runs[oldest]] > 0)
+        _ = in_window.pop_front()
+      }
 
-    if is_wanted[hash] {
-      present += Int(missing[hash] > 0)
-      missing[hash] -= 1
-      in_window.push_back(at)
-    }
+      if is_wanted[hash] {
+        present += Int(missing[hash] > 0)
+        missing[hash] -= 1
+        in_window.push_back(at)
+      }
 
-    if present < enough { continue }
-    start = max(at - window - passage.size / 2, 0)
-    end = min(at + passage.size + spread + 2, @words.size)
-    if edit regions.last() is some(last) and start <= last.end {
-      last.end = end
-    } else {
-      regions.push(Span { start, end })
+      if present < enough { continue }
+      start = max(at - window - passage.size / 2, 0)
+      end = min(at + passage.size + spread + 2, @words.size)
+      if edit regions.last() is some(last) and start <= last.end {
+        last.end = end
+      } else {
+        regions.push(Span { start, end })
+      }
     }
   }
 
@@ -97,10 +107,12 @@ fn Document.likely_regions(
   passage: [Word],
   comparisons: Int,
   spread: Size = 0,
+  walls: [Span] = [],
 ) -> List<Span> {
+  areas = @areas(walls)
   var regions = List<Span>(), room = comparisons / passage.size
   for percent in [25, 50, 75, 90, 100] {
-    closer = @regions_with(passage, percent, spread)
+    closer = @regions_with(passage, percent, spread, areas)
     if closer.is_empty() { break }
     regions = closer
     if regions.sum(it => it.size()) <= room { break }
@@ -189,7 +201,7 @@ pub fn Document.find(
   require not passage.is_empty()
 
   areas = @areas(walls)
-  matches = @likely_regions(passage, max_comparisons).flat_map(region => {
+  matches = @likely_regions(passage, max_comparisons, walls: walls).flat_map(region => {
     region.among(areas).flat_map(area => {
       part = Span {
         start: max(region.start - area.start, 0),
@@ -232,7 +244,7 @@ pub fn Document.find_in_pieces(
   // Insertions can make a passage any length, and a region has to have room for it.
   comparisons = max(max_comparisons, 5 * passage.size * passage.size)
   areas = @areas(walls)
-  matches = @likely_regions(passage, comparisons, max_spread)
+  matches = @likely_regions(passage, comparisons, max_spread, walls)
     .flat_map(region => region.among(areas).filter_map(area => region.within(area)))
     .flat_map(region => @chained(passage, percent, presence, found, region, is_usable))
   if presence is :present { return matches }

@@ -12,7 +12,7 @@ pub data Version is Json { id: Int }
 pub data Passage is Json { id: Text }
 pub data Quote is Json { start: Int, end: Int, text: Text }
 pub data Change is Json { added: Quote? }
-pub data Update is Json { status: Text, after: Quote?, changes: List<Change> }
+pub data Update is Json { place: Int, status: Text, after: Quote?, changes: List<Change> }
 pub data Feed is Json { updates: List<Update>, is_checking: Bool }
 
 const largest_text = 5_000_000
