@@ -53,7 +53,7 @@
 - In a bill that never had a passage, or has dropped it, each of its sentences has to stand in one sentence, or in two neighboring ones of a section. Parts that can't be joined are each judged alone, by the shares above.
 - Between parallel clauses, one word is taken to have changed. If "Each hauler must file a yearly report with the clerk" becomes "Each hauler must file a yearly bond. Each hauler must file a monthly report with the clerk", then "yearly" became "monthly", and only that sentence is followed.
 - A look-alike that was already in the bill never stands in for it, and nor do scraps that were.
-- A drop is reported once. If 70% of the passage's last wording in that bill returns, or 70% of its original highlight, it's kept or altered, with `is_restored`.
+- A drop is reported once, and text that stands unchanged with its surroundings restores nothing. If 70% of the passage's last wording in that bill returns, or 70% of its original highlight, it's kept or altered, with `is_restored`.
 - A copy is looked for by the original highlight and the latest wordings from up to 16 bills, including those that dropped it. If fewer bills have had it, places that were dropped earlier count too, up to 16 versions in all. A rejected place's wording isn't used. A copy's changes are from whichever is closest.
 - A new follower is told about their own bill's later versions, and about copies in other bills' current texts.
 - In a text so repetitive that one search would take more than a few seconds, only the closest parts are searched.
@@ -69,6 +69,7 @@
 - One version gives a passage at most five new places: the closest to the highlight, exact ones first, and the earliest on a tie. The rest are then matches that the bill already had.
 - If two places could have the same text, the one whose last wording is closer has it. README.md has the rule for a tie.
 - But a place whose amounts or negations change under its own caption, or after the same words of its sentence, doesn't lose that text to one that stood under another. Otherwise a changed amount would be reported as kept, against rule 2.
+- A place that runs on into another stops short of it. One that comes to have part of the highlight's wording, where the rest stands too, takes all of it.
 - Any place may be rejected. It leaves `places`, its updates stay, and so do places that were found by its wording. Its bill still counts as having had a place.
 - A rejected place's text counts as a match that the bill already had, until it's cut, and never stands in for another place.
 

@@ -1,7 +1,7 @@
 # Follow the Bill's Language
 
 An HTTP service where members follow a passage of proposed law, and hear when its wording changes, vanishes or turns up in a different bill.
-Staff post each version of the bills they track, with comments. Members highlight passages, and their feeds report each as **kept**, **altered**, **dropped** or **copied**, with the changed words and the comments that overlap.
+Staff post each version of the bills they track, with comments. Members highlight passages, and their feeds report each place that one has as **kept**, **altered**, **dropped** or **copied**, with the changed words and the comments that overlap.
 
 ## Running it
 
@@ -43,26 +43,34 @@ All but /join, /login and /healthz need a bearer token. Offsets count bytes of U
 | `DELETE /versions/:id/comments/:comment` | staff | Removes a comment |
 | `GET /bills`, `GET /bills/:id/versions`, `GET /versions/:id`, `GET /versions/:id/comments` | members | What staff have posted |
 | `POST /passages` | members | Takes a `version` and a selection, and follows that passage |
-| `GET /passages`, `GET /passages/:id`, `DELETE /passages/:id` | members | Their own passages, and where each stands in each bill |
+| `GET /passages`, `GET /passages/:id`, `DELETE /passages/:id` | members | Their own passages, and the `places` of each |
+| `DELETE /passages/:id/places/:place` | members | Rejects a place. It's 404 if that's unknown, already rejected or someone else's |
 | `GET /feed?after=N` | members | Their updates, oldest first, after the one whose `number` is N |
 
 - A **selection** is an exact `quote`, or `start` and `end`. A quote that occurs twice needs its `start` too.
 - **Lists** take a `limit` of up to 200. Apart from the feed, they return `next`, to send back as `from`.
 - `line_numbers` says whether the text has them in its margin. If it's left out, the service works that out, and its reply says what it decided.
-- An **update** has its `status`, the quotes `before` and `after`, the `changes` as `removed` and `added` quotes, and `comments`. Versions are checked in the background, and the feed's `is_checking` is true until that's done. For a member with 1,000 passages in a 5 MB bill, it took half a minute.
+- A **place** is one stretch of one bill, and its number is its `place`. The highlight is 1.
+- An **update** has its `place`, its `status`, the quotes `before` and `after`, the `changes` as `removed` and `added` quotes, and `comments`. Versions are checked in the background, and the feed's `is_checking` is true until that's done. For a member with 1,000 passages in a 5 MB bill, it took half a minute.
 - Send an `idempotency-key` header with a write to make it safe to retry.
 
 ## How amendments are read
 NOTES.md says exactly what counts as a change, and gives the other limits.
 
-**Insertions.** Up to 1,000 words may be inserted in a passage in one version or copy, if four of its words still stand on each side. They're shown as added, and followed from then on. Fewer will do if they're in the same sentence or item as the rest. Beyond that the passage is altered or dropped, and only its larger part is followed. The same goes for a far side that could be a coincidence: one with less than half of its clause left, or with no three words and marks in a row. If the insertion repeats the passage's first or last four words, the nearer ones may be taken for its edge. So may three of them, if the fourth is an amount, or if the text nearby has three that the insertion parted. And where two parallel clauses could be read as one with an insertion, or as a change of one word beside a look-alike, the word is taken to have changed. Likewise, a copy that differs only in its amounts or negations isn't joined to a neighbor that has the old ones.
+**Insertions.** Up to 1,000 words may be inserted in a passage in one version or copy, if four of its words still stand on each side. They're shown as added, and followed from then on. Fewer will do if they're in the same sentence or item as the rest. Beyond that the passage is altered or dropped, and only its larger part is followed. The same goes for a far side that could be a coincidence: one with less than half of its clause left, or with no three words and marks in a row. If the insertion repeats the passage's first or last four words, the nearer ones may be taken for its edge. So may three of them, if the fourth is an amount, or if the text nearby has three that the insertion parted. And where two parallel clauses could be read as one with an insertion, or as a change of one word beside a look-alike, the word is taken to have changed. Likewise, a copy that differs only in its amounts or negations isn't joined to a neighbor that has the old ones, and nor are two neighbors that are each a copy alone.
 
 **Scraps.** Bills share many stock phrases, so there's one more limit in a bill that doesn't have the passage now, because it never had it or has dropped it. There, each sentence of the passage has to be found in one sentence, or split between two neighboring sentences of a section. It's never gathered across a whole other sentence or a section's heading, and parts that can't be joined are each judged alone. Anything may still come between the passage's own sentences and labelled items. The rule can be wrong both ways:
 - A real copy that's spread over three sentences, or has a whole sentence put into its middle, is missed or found only in part. That doesn't apply to one that has only been renumbered.
 - Two unrelated sentences that are neighbors in a section can still pass for a copy. And a single scrap passes if it has 70% of the passage by itself. A dropped passage that returns with less is missed.
 - If one version both drops a sentence and brings in new scraps of it, that's read as an amendment with insertions.
 
-**One place in a bill.** A closer match doesn't take over a bill's place, since the other text would silently stop being followed. So while a look-alike is followed in a bill, the real sentence can be added elsewhere in it, and amended, unreported.
+**Places with the same wording.** If two places could have the same text, the one whose last wording is closer has it. On a tie, as between identical wordings, one that stands comes before one that's dropped, then the one whose surroundings match, and then the lower number. So identical places that are moved, or that stand side by side, may trade numbers. If one is cut, the other may be the one that's reported as dropped, even if the one that was cut had been rejected. Places that differ only in their amounts, and trade those, are kept as having moved, unless each has a caption of its own.
+
+**Look-alikes.** A match that goes in the version which brings in another is read as having been moved and amended, so the other is a new place only if it newly has the highlight's words. A match that a bill already has isn't reported later, even if it was a sixth in one version, or was there before bills could have several places. Highlight it to follow it. Renumbering can join scraps into a match, which may be a new place if that version also changes the text near it. If dozens of alike places are all moved and amended at once, some may be dropped.
+
+**Rejected places.** A rejected place's text is known for as long as each version has it. If it's cut and later returns, it may be reported anew, and so may one that was already dropped when it was rejected.
+
+**Many places.** Their number is unlimited, and each that's dropped, amended or moved takes a search of a new version of its bill. 200 took up to ten seconds in a 5 MB bill, and six minutes in one that was nothing but look-alikes, while that member's feed waited. A check also holds each version where one of the bill's dropped places was last seen, at about 110 MB for 5 MB of text. Rejecting a dropped place ends both costs.
 
 **Returns.** If a sentence or item of the highlight is missing in a bill, and a version puts 70% of it right next to the followed text, on its old side, it's shown as added and followed from then on. Labels and headings may stand between, with up to 40 words of titles. One that returns anywhere else isn't looked for, unless that's inside the followed text, where it's an insertion. If a look-alike goes in the version that brings the sentence back amended, that may be read as the look-alike having moved, which adds nothing.
 
@@ -76,7 +84,7 @@ NOTES.md says exactly what counts as a change, and gives the other limits.
 
 **Closing words.** A labelled list that's one sentence may go on after its items, as in "Any person who (1) …; or (2) …, shall be liable". A negation that's added to or taken from those words alters every item, at any depth. They begin at the last item's first comma, semicolon, colon or dash that doesn't just lead to another label, and they run to the end of the sentence or the next label of an outer list. So if the last item has a comma of its own, a negation after it alters the other items too, which is a false alarm. And one that comes before any such mark, as in "(2) delivers food shall not be liable", counts only for the last item.
 
-**Labels.** A "-" or "–" before a word is a label, as "•" is. But where it could be inside a clause it's wording, and numbering it is reported. That's so if the item before it has no closing mark, or if it comes before a figure. It's so after an abbreviation's period too, as in "9 a.m. - noon", unless a capital follows and the section has had such a label. "I.A." is a label only at an item's start and in sequence with another, so a lone one is wording. The other way, a sentence that begins "I.D. cards" in item "I.C." is taken for the next item.
+**Labels.** A "-" or "–" before a word is a label, as "•" is. But where it could be inside a clause it's wording, and numbering it is reported. That's so if the item before it has no closing mark. Before a figure it's a minus sign, so in "may not charge the following: - $5 for each van. - $9 for each bus.", the "not" is missed for the second item. It's wording after an abbreviation's period too, as in "9 a.m. - noon", unless a capital follows and the section has had such a label. "I.A." is a label only at an item's start and in sequence with another, so a lone one is wording. The other way, a sentence that begins "I.D. cards" in item "I.C." is taken for the next item.
 
 **Negations outside a highlight.** Only those in src/vocabulary.stet count, so "eligible to" can become "ineligible to" just before a passage that's kept. Nor does a negation count if it's parted from the passage by a dash after it, by a semicolon in brackets or by more than 300 words, unless it's in the words that open or close a labelled list.
 
@@ -85,23 +93,26 @@ NOTES.md says exactly what counts as a change, and gives the other limits.
 ## What's proved, and what isn't
 Proved, given that the store and sign-in libraries work. The first four start from a text's words, once each has been given its kind, its sentence, its list and any lists that it closes. That reading is only tested.
 - **What counts with a passage.** The negations and parts of amounts that are gathered on each side of it are exactly those that NOTES.md gives and src/bearing.stet spells out: in its own clause, within 300 words, in the clauses that open its lists, at any depth or distance, and in their closing words, anywhere in its sentence. Where closing words begin and end is only tested.
-- **What "kept" means.** Two wordings are kept only if their words are the same, in the passage and in those negations and amounts. So no figure or "not" that was added or removed can get past, once it has been read as one of those words. Nor are they kept if a telling word, which each has once before the passage or in its closing words, has crossed to the other side of a negation. There's one exception, for renumbering. If either has closing words, and the words that bear on each from after it also follow the other, apart from periods, semicolons, commas, "and" and "or", then those aren't compared. That they follow in the same order is only tested. If all of the words that count are the same, and so are the clauses that govern the passage and close its lists, it is kept, wherever it stands. That any other move of a negation is noticed is only tested.
+- **What "kept" means.** Two wordings are kept only if their words are the same, in the passage and in those negations and amounts. So no figure or "not" that was added or removed can get past, once it has been read as one of those words. Nor are they kept if a telling word, which each has once before the passage or in its closing words, has crossed to the other side of a negation. There's one exception, for renumbering. If either has closing words, and the words that bear on each from after it also follow the other, apart from periods, semicolons, commas, "and" and "or", then those aren't compared. That never excuses a period that has gone or come, with no joint or label in its stead, if that's the first difference after the passage. That they follow in the same order, and that only labels, the joints between items and periods traded with semicolons differ, is only tested. If all of the words that count are the same, and so are the clauses that govern the passage and close its lists, it is kept, wherever it stands. That any other move of a negation is noticed is only tested.
 - **The changed words.** An altered wording has at least one change, and making the changes to the earlier words gives the later ones, with that exception. That they're the fewest or the most natural is only tested, as is which words are shown for a negation that moved.
-- **The status.** Wherever the search says a passage went, the status and the changes are those of comparing the earlier wording with the words from the quote's first to its last. It's a copy only in a bill that never had it, a dropped passage isn't dropped again, and checking a bill that has it always gives something to report. Finding that place and its edges, and deciding that there's none, are only tested, and so is finding the earlier wording from its stored offsets.
-- **The feed.** An update shows the status and every change that was stored, and quotes each side from its own version. Looking up the comments on some stretches of a version finds all that overlap, and no others. Storing what was found, choosing those stretches and paging the feed are only tested.
+- **The status.** Wherever the search says a place went, the status and the changes are those of comparing the earlier wording with the words from the quote's first to its last. Only a new place is a copy, a version gives at most five of those, and a dropped place isn't dropped again. Checking a version gives one finding for each place that its bill has, and none for another bill's. Finding a place and its edges, and deciding that there's none, are only tested, and so is finding the earlier wording from its stored offsets.
+- **The feed.** An update shows the place, the status and every change that was stored, and quotes each side from its own version. Looking up the comments on some stretches of a version finds all that overlap, and no others. Storing what was found, numbering an update that was stored with no place, choosing those stretches and paging the feed are only tested.
 - **Quotes.** A quote's text is exactly the posted text between its offsets, and no route changes or removes a posted version.
-- **Several bills.** Recording a match in a bill makes that the passage's place there, and leaves its places in other bills as they were. That place is the first wording that's looked for in the bill's next version. Once a change has been reported there, the highlight is among the wordings that each later search is given.
+- **Several places.** Recording a version moves each place to where it was found, leaves those with no finding as they were, and adds new ones after the last, so no number is used again. Each followed place's last wording is among those that its bill's next search is given, and so is the highlight once a change has been reported there.
+- **Rejecting.** It's refused for just the places that are unknown or already rejected, and it changes no other. Recording a version never undoes it. The findings that are picked to become updates are all those of places that aren't rejected, and no others, in order of place. The wordings that are picked to look for copies are only the highlight's and those of places that aren't rejected.
 - **Who may do what.** No route or job changes a bill, a version or a comment without a staff role, or changes a member's rows except for that member. A stored passage or update can only be opened for its own member: as the signed-in caller, in a change made for them, or in the job that checks their passages.
 
-Checked on every write: no passage has two updates for one version, and the limits on comments and passages.
+Checked on every write: no place has two updates for one version, and the limits on comments and passages.
 
 Only tested:
 - That renumbering, rewrapping, line numbers and running headers leave the wording the same, and that no other word is taken for them. Bills full of citations, dates and names are drawn, printed in many ways and amended, and the member's update is checked. These go by English drafting conventions, and NOTES.md and the section above give the cases that they can't tell apart.
 - Where a passage went, including across insertions, at its edges, past a semicolon or a colon and among look-alike provisions. That takes in the new words before it, the sentences that return beside it, and the share that restores it.
+- Which matches are new places, which five are chosen, that places never overlap, and that no look-alike hides the highlight's wording, also in drawn bills of look-alikes that are added, cut, amended, moved and rejected.
+- That a check which was under way when a place was rejected isn't saved.
 - Where a sentence ends, and that one isn't gathered from scraps, also in bills that are drawn from real stock phrases.
 - That each version is reported once and in order, against a plain model and through crashes, disk faults and races.
 - That no count or refusal tells one member what another follows.
-- The largest bill, passage and insertion, on the built server, by test/largest.stet. slow/many_bills.stet, which the gate doesn't run, tries more large bills than fit in memory.
+- The largest bill, passage and insertion, on the built server, by test/largest.stet, and the largest bill of look-alikes by test/twins.stet. slow/many_bills.stet, which the gate doesn't run, tries more large bills than fit in memory.
 
 ## The code
-A text becomes words in src/tokens, margins, pages, numbering, numerals, lists, closings, sentences and wording. src/alignment, pieces, scraps, search, landmarks, tracing, edges, openings, continuations and returns find where a passage went. src/excerpts gathers the words that bear on it, src/changes, negations, rewording and edits compare it, and src/passage keeps its place in each bill. src/checking runs that for each member. The other modules are the routes and the stored data.
+A text becomes words in src/tokens, margins, pages, numbering, numerals, lists, closings, sentences and wording. src/alignment, pieces, scraps, search, landmarks, tracing, edges, openings, continuations and returns find where a place went. src/placing lays out all of a bill's places: src/rivals keeps them apart, and src/copies, arrivals and fidelity find new ones. src/excerpts gathers the words that bear on each, src/changes, joints, negations, rewording and edits compare it, and src/passage keeps them. src/checking runs that for each member. The other modules are the routes and the stored data.

@@ -358,7 +358,9 @@ spec fn Place.records(self, news: Finding?, version: VersionId) -> Bool {
 }
 
 fn Place.after(self, news: Finding?, version: VersionId) -> Place {
-  claim result.records(news, version) and result.bill == @bill
+  claim result.records(news, version)
+    and result.bill == @bill
+    and result.is_rejected == @is_rejected
   claim if news is none { result == self }
   claim @is_as_highlighted or not result.is_as_highlighted
 
@@ -386,6 +388,7 @@ pub fn Passage.advance(edit self, bill: Str, findings: [Finding?]) {
   // What happens to one place leaves the others alone, and no number is given to another.
   claim @places.size >= (old @places).size and every at, was in old @places {
     @places[at].bill == was.bill
+      and @places[at].is_rejected == was.is_rejected
       and (was.is_as_highlighted or not @places[at].is_as_highlighted)
       and if findings.get(at) is none | some(none) { @places[at] == was }
   }
