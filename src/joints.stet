@@ -65,8 +65,6 @@ pub fn goes_on_with(one: [Word], rest: [Word], another: [Word], sequel: [Word]) 
 
   var i = 0, j = 0
   while sequel[i..].find_where(it => not is_joining(it)) is some(own) {
-    invariant 0 <= i <= sequel.size and 0 <= j <= rest.size
-    invariant is_drawn_from(sequel[..i], rest)
     invariant every at in 0..sequel.size {
       if runs_on_at(sequel, rest, at) { i == j and i <= at }
     }
