@@ -53,7 +53,7 @@
 - In a bill that never had a passage, or has dropped it, each of its sentences has to stand in one sentence, or in two neighboring ones of a section. Parts that can't be joined are each judged alone, by the shares above.
 - Between parallel clauses, one word is taken to have changed. If "Each hauler must file a yearly report with the clerk" becomes "Each hauler must file a yearly bond. Each hauler must file a monthly report with the clerk", then "yearly" became "monthly", and only that sentence is followed.
 - A look-alike that was already in the bill never stands in for it, and nor do scraps that were.
-- A drop is reported once, and text that stands unchanged with its surroundings restores nothing. If 70% of the passage's last wording in that bill returns, or 70% of its original highlight, it's kept or altered, with `is_restored`.
+- A drop is reported once, and a match that the previous version had doesn't restore it by being moved or by a new amount or negation, unless that gives it the place's last wording or more of the highlight. If 70% of the passage's last wording in that bill returns, or 70% of its original highlight, it's kept or altered, with `is_restored`.
 - A copy is looked for by the original highlight and the latest wordings from up to 16 bills, including those that dropped it. If fewer bills have had it, places that were dropped earlier count too, up to 16 versions in all. A rejected place's wording isn't used. A copy's changes are from whichever is closest.
 - A new follower is told about their own bill's later versions, and about copies in other bills' current texts.
 - In a text so repetitive that one search would take more than a few seconds, only the closest parts are searched.

@@ -76,7 +76,8 @@ fn rivals_in(
     }
   }
 
-  all
+  were_followed = all.filter(it => not it.place.is_rejected).filter_map(it => it.last_held())
+  all.map(it => Rival { ..it, were_followed })
 }
 
 // Gives each followed place's match all that it has gained, short of the other places.

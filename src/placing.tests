@@ -205,3 +205,17 @@ test "two neighbors that have the highlight's words between them are two places"
 test "a rejected twin may move and change as the highlight's wording is brought in" {
   expect told("F D", ["B F900 D C", "- 2", "B D F C F700"])[2] == "3 copied F"
 }
+
+test "a twin that was one too many doesn't stand in for a place that's cut" {
+  all = "B F10 F20 F30 F40 F50 F60 F"
+  cut = all.replace("F40 ", "")
+  kept = "2 kept F10, 3 kept F20, 4 kept F30"
+  expect told("F D", [all, cut, cut.replace("F50", "F55"), all])[1..]
+    == ["{kept}, 5 dropped, 6 kept F", "{kept}, 6 kept F", "{kept}, 5 back kept F40, 6 kept F"]
+}
+
+test "the highlight's wording is a new place where a rejected one stood, or moves there" {
+  expect told("H D", ["A S D", "- 1", "A H D"])[2] == "2 copied H"
+  expect told("P D", ["B G D P", "- 2", "B P D", "B P5000 D"])[2..]
+    == ["3 kept P", "3 altered P5000"]
+}

@@ -1,5 +1,6 @@
 // Shares out a new version's text among a passage's places in that bill. Each is traced on its own,
 // and then any text that was found goes to the place whose last wording is closest to it.
+import ./changes
 import ./edges
 import ./fidelity { Fidelity }
 import ./passage { Place, Source }
@@ -10,8 +11,15 @@ import ./tracing
 import ./wording { Word }
 
 // `index` is the place's position in its passage, and `source` is where it was last seen.
-// `previous` is its bill's last version.
-pub data Rival { index: Size, place: Place, source: Source, previous: Frozen<Document> }
+// `previous` is its bill's last version, and `were_followed` is the words that its places had
+// there.
+pub data Rival {
+  index: Size,
+  place: Place,
+  source: Source,
+  previous: Frozen<Document>,
+  were_followed: List<Span> = [],
+}
 
 // Its words in the bill's previous version.
 pub fn Rival.last_held(self) -> Span? {
@@ -34,8 +42,7 @@ fn Rival.search(self, highlight: Source, later: Document, walls: [Span]) -> Span
   tracing.find_remnant(earlier.value, at, later, highlight.words(), @presence(), walls)
 }
 
-// Where the place went, apart from the text that's `taken`. Text that hasn't stirred restores
-// nothing.
+// Where the place went, apart from the text that's `taken`. Old text restores nothing.
 pub fn Rival.successor(self, highlight: Source, later: Document, taken: [Span]) -> Span? {
   var to = try @search(highlight, later, taken)
   was = sentences_at(@source.document.words, @source.positions())
@@ -43,11 +50,19 @@ pub fn Rival.successor(self, highlight: Source, later: Document, taken: [Span]) 
     to = try @fitted(highlight, later, taken, to)
   }
 
-  if @place.is_dropped and tracing.find_undisturbed(later, to, @previous.value) is not none {
-    none
-  } else {
-    to
-  }
+  if @place.is_dropped and @was_there(highlight, later, to) { none } else { to }
+}
+
+// Whether the bill's previous version had this text outside its places, amounts and negations
+// aside. It doesn't count if the text newly has the place's last wording, or more of the highlight.
+fn Rival.was_there(self, highlight: Source, later: Document, at: Span) -> Bool {
+  if tracing.find_undisturbed(later, at, @previous.value) is not none { return true }
+  origin = tracing.find_successor(later, at, @previous.value, :absent) else return false
+  (was, now) = (@previous.words[origin.start..origin.end], later.words[at.start..at.end])
+  not @were_followed.any(it => it.overlaps(origin))
+    and tracing.subject(was) == tracing.subject(now)
+    and (@distance(later, at) > 0 or changes.has_same_keys(was, now))
+    and Int(Fidelity(highlight.words(), now)) <= Int(Fidelity(highlight.words(), was))
 }
 
 // A look-alike mustn't make up its lost words from a sentence nearby that has the member's own

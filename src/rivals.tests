@@ -17,10 +17,7 @@ fn printed(bill: [Provision], edit rng: random.Rng) -> Text {
     + List.filled_by(bill.size, at => label.replace("#", "{at + 1}") + bill[at].text()).join("\n")
 }
 
-test "each place keeps to its own sentence as others are added, cut, amended, moved or rejected" (
-  seed: u32,
-) {
-  set_time_limit(120s)
+fn keeps_to_own_sentences(seed: u32) {
   var rng = random.new(seed), dropped = List<Provision>(), count = 1
   var bill = ["D", "C", "H"][..].map(it => Provision { letter: it, amount: 0 })
   letters = pick(edit rng, ["F", "F K L", "P G"]).words().list()
@@ -77,6 +74,13 @@ test "each place keeps to its own sentence as others are added, cut, amended, mo
   }
 }
 
+test "each place keeps to its own sentence as others are added, cut, amended, moved or rejected" (
+  seed: u32,
+) {
+  set_time_limit(120s)
+  keeps_to_own_sentences(seed)
+}
+
 const endings = [". ", ". ", "; ", "; and ", ", or ", ": ", ".\n(b) ", ".\nSEC. 2. ", " "]
 
 // Sentences and parts of them, run together in any way.
@@ -90,10 +94,7 @@ fn jumble(edit rng: random.Rng, count: Int) -> List<Text> {
   })
 }
 
-test "in any text places never overlap, and posting it again keeps them all and adds none" (
-  seed: u32,
-) {
-  set_time_limit(120s)
+fn stays_apart_and_settled(seed: u32) {
   var rng = random.new(seed), parts = jumble(edit rng, 6), versions = List<Text>()
   size = 1 + rng.below(2)
   first = "[{parts[..size].join("")}]{parts[size..].join("")}"
@@ -113,10 +114,14 @@ test "in any text places never overlap, and posting it again keeps them all and 
   }
 }
 
-test "no look-alike hides the highlight's wording when that's brought in, or its next change" (
+test "in any text places never overlap, and posting it again keeps them all and adds none" (
   seed: u32,
 ) {
   set_time_limit(120s)
+  stays_apart_and_settled(seed)
+}
+
+fn hides_nothing(seed: u32) {
   var rng = random.new(seed), parts = jumble(edit rng, 6)
   own = pick(edit rng, ["F77", "P77", "F77 D", "P F77", "K P77 D"]).words().map(sentence).join(" ")
   var follower = Follower("[{own}]")
@@ -143,4 +148,17 @@ test "no look-alike hides the highlight's wording when that's brought in, or its
     it?.outcome is some(:altered(_, all))
       and all.any(change => stretch(raised, change.added) == "88")
   })
+}
+
+test "no look-alike hides the highlight's wording when that's brought in, or its next change" (
+  seed: u32,
+) {
+  set_time_limit(120s)
+  hides_nothing(seed)
+}
+
+test "the drawn bills that once went wrong" {
+  for seed in [446_122, 1_003_571_543, 2_426_829_031] { keeps_to_own_sentences(u32(seed)) }
+  stays_apart_and_settled(2_140_710_625)
+  for seed in [8_192, 59_121_257] { hides_nothing(u32(seed)) }
 }
