@@ -174,10 +174,17 @@ fn cuts_in(passage: [Word], text: [Word], percent: Int) -> List<Size> {
     + verdicts.flat_map(it => it.strays)
 }
 
-// Whether the match `to` of the passage `from` is gathered from scraps, and begins or ends in a
-// sentence that the earlier version had elsewhere.
-pub fn were_there(earlier: [Word], from: Span, later: [Word], to: Span, percent: Int) -> Bool {
-  (passage, found) = (earlier[from.start..from.end], later[to.start..to.end])
+// Whether the match `to` of a passage is gathered from scraps, and begins or ends in a sentence
+// that the earlier version had outside the place `from`.
+pub fn were_there(
+  passage: [Word],
+  earlier: [Word],
+  from: Span,
+  later: [Word],
+  to: Span,
+  percent: Int,
+) -> Bool {
+  found = later[to.start..to.end]
   (first, last) = (found[0], found[found.size - 1])
   if sentences.are_near(first, last) or changes.has_same_keys(passage, found) { return false }
   others = sentences_in(earlier).filter(it => not it.overlaps(from))

@@ -100,3 +100,11 @@ test "stock phrases aren't the sentence, and don't hide its arrival, amendment o
   expect stretch(texts[2], all[3]?.outcome.bytes()) == real
   expect stretch(texts[3], all[4]?.outcome.bytes()) == amended
 }
+
+test "old scraps of the highlight don't stand in for a sentence that was amended and then cut" {
+  real = stock_sentence([5, 3, 3])
+  first = [[5, 4, 6], [2, 4, 0], [0, 3, 5]].map(it => stock_sentence(it)).join(" ")
+  last = stock_sentence([3, 2, 3])
+  amended = as_bill([first, real.replace(".", " at a cost of $900."), last])
+  expect history("[{real}]", ["A {amended}", "A {as_bill([first, last])}"]) == "altered 1, dropped"
+}

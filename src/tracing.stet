@@ -259,7 +259,14 @@ pub fn find_successor(
 
   // A bill may split a sentence that it has. But if it drops one, its old scraps don't stand in.
   to = try best_successor(earlier, at, later, to_stay, :present, walls)
-  if scraps.were_there(earlier.words, at, later.words, to, to_stay) {
+  if scraps.were_there(
+    earlier.words[at.start..at.end],
+    earlier.words,
+    at,
+    later.words,
+    to,
+    to_stay,
+  ) {
     return best_successor(earlier, at, later, to_stay, :absent, walls)
   }
 
@@ -300,15 +307,14 @@ pub fn find_remnant(
 ) -> Span? {
   require not original.is_empty()
 
-  own_match(
-    earlier,
-    at,
-    later,
-    original,
-    later.find(original, to_arrive, presence, walls),
-    [],
-    walls,
-  )
+  found = later.find(original, to_arrive, presence, walls)
+  to = try own_match(earlier, at, later, original, found, [], walls)
+  if presence is :present
+      and scraps.were_there(original, earlier.words, at, later.words, to, to_arrive) {
+    return find_remnant(earlier, at, later, original, :absent, walls)
+  }
+
+  to
 }
 
 // Bills repeat themselves, so the closest match may be a sibling that was there all along. Taking
