@@ -311,7 +311,8 @@ pub fn find_remnant(
   to = try own_match(earlier, at, later, original, found, [], walls)
   if presence is :present
       and scraps.were_there(original, earlier.words, at, later.words, to, to_arrive) {
-    return find_remnant(earlier, at, later, original, :absent, walls)
+    sound = later.find(original, to_arrive, :absent, walls)
+    return own_match(earlier, at, later, original, sound, [], walls)
   }
 
   to
