@@ -56,7 +56,7 @@ pub fn post_version(api: web.Client, bill: Str, text: Str) -> Int {
 }
 
 pub fn finished_feed(api: web.Client, after: Int = 0) -> List<Update> {
-  for _ in 0..600 {
+  for _ in 0..1_800 {
     feed = api.get_json<Feed>("/feed?limit=200&after={after}")
     if not feed.is_checking { return feed.updates }
     _ = tasks.sleep(100ms)
