@@ -1,14 +1,14 @@
 # Notes
 
 ## Open questions
-- **Should a look-alike that already had all of my words become a place when it's amended into my very wording?** Say I follow a fee of $500, and reject the same sentence with $900, or with a "not". Amounts aside, it doesn't *newly* have my words when it becomes mine. But rule 10 says that I'm told when a version brings my wording in, so it's reported as a new place.
+- **Should a quiet passage's feed show that a dropped place has come back unchanged?** That update is "kept", with `is_restored`, and a quiet passage's "kept" updates are left out, since they tell me nothing new. But this one is news, and rule 9 says that I'm told of it. Without it, my feed's last word on that place would be "dropped". So it's shown.
 
 ## Rules that must always hold
 1. Renumbering or rewrapping my passage is never reported as a change.
 2. A changed amount or an added negation in my passage, or a negation added to the words that open or close its list, is never reported as kept.
 3. Every quote is an exact stretch of the text that staff posted, and a posted text never changes.
 4. A passage found in two bills is followed in both, and what happens in one doesn't end that in the other.
-5. Each place that a bill still has gets exactly one update for each new version, in order, whatever happens to my other places, and even if the server crashes.
+5. Each place that a bill still has gets exactly one update for each new version, in order, whatever happens to my other places, and even if the server crashes. A quiet passage's are made too, though my feed hides some.
 6. Nobody else can see or change what I follow, or my feed.
 7. Only staff post bills, versions and comments.
 8. A bill that has only scraps of my sentence, in unrelated sections, is never reported as having it, and I'm told when the real sentence arrives there.
@@ -16,6 +16,8 @@
 10. A look-alike, followed or rejected, never hides my wording. When a version brings it into a bill, I'm told, and I hear of its later changes.
 11. Once a rejection is answered, I get no new update about that place, even from a check that was under way, or after a crash.
 12. A passage's places never overlap, and no place's number is used again.
+13. Making a passage quiet loses nothing. When I make it ordinary again, my feed is just as if it had never been quiet.
+14. Paging gives me each shown update once, in order, however many hidden ones lie between.
 
 ## What counts as a change
 - Spacing, line breaks, capitals, quotation marks, hyphens inside words and the length of a row of dots aren't wording. A unit's capitals are, as in "5 mW" and "5 Mg". So is a mark for feet or inches, unless it could close the quotation that it's in.
@@ -65,13 +67,18 @@
 - Places that were stored before they had numbers are numbered in the order that they were found, and so are their updates.
 - A match is a stretch that passes the rules for a copy, and overlaps no place. In a bill that has never had a place, every match is a new place, and is reported as copied.
 - In any other bill, so is each match that a version brings in, unless it restores a dropped place. That includes text that was too far from the passage to be a match, and is amended into one.
-- A match that the previous version had doesn't become a place by being moved or amended, unless it newly has all of the highlight's words, amounts aside. It also does if it newly has them with none between, or newly has the highlight's amounts as well.
+- A match that the previous version had doesn't become a place by being moved or amended, unless it newly has all of the highlight's words, amounts aside. It also does if it newly has them with none between, or newly has the highlight's amounts as well. So a look-alike that isn't a place, or was rejected, is a new place once it's amended into the highlight's very wording.
 - One version gives a passage at most five new places: the closest to the highlight, exact ones first, and the earliest on a tie. The rest are then matches that the bill already had.
 - If two places could have the same text, the one whose last wording is closer has it. README.md has the rule for a tie.
 - But a place whose amounts or negations change under its own caption, or after the same words of its sentence, doesn't lose that text to one that stood under another. Otherwise a changed amount would be reported as kept, against rule 2.
 - A place that runs on into another stops short of it. One that comes to have part of the highlight's wording, where the rest stands too, takes all of it.
 - Any place may be rejected. It leaves `places`, its updates stay, and so do places that were found by its wording. Its bill still counts as having had a place.
 - A rejected place's text counts as a match that the bill already had, until it's cut, and never stands in for another place.
+
+## Quiet passages
+- A passage is ordinary until its member makes it quiet.
+- While it's quiet, the feed hides its "kept" updates, unless they have `is_restored`. That goes for all of its places, for earlier updates, and for those with comments.
+- Every update has the number that it would have had, so a feed's numbers may have gaps. `limit` and `has_more` count only the updates that are shown, and `after` may be a hidden one's number.
 
 ## Posting
 - Bills and versions can't be edited or removed, so staff correct a mistake by posting another version. A bill's versions are in the order they were posted.
