@@ -43,8 +43,9 @@ All but /join, /login and /healthz need a bearer token. Offsets count bytes of U
 | `DELETE /versions/:id/comments/:comment` | staff | Removes a comment |
 | `GET /bills`, `GET /bills/:id/versions`, `GET /versions/:id`, `GET /versions/:id/comments` | members | What staff have posted |
 | `POST /passages` | members | Takes a `version` and a selection, and follows that passage |
-| `GET /passages`, `GET /passages/:id`, `DELETE /passages/:id` | members | Their own passages, and the `places` of each |
+| `GET /passages`, `GET /passages/:id`, `DELETE /passages/:id` | members | Their own passages, with the `places` of each and whether it `is_quiet` |
 | `DELETE /passages/:id/places/:place` | members | Rejects a place. It's 404 if that's unknown, already rejected or someone else's |
+| `PUT /passages/:id/quiet`, `DELETE /passages/:id/quiet` | members | Makes a passage quiet, or ordinary again. It's 204 even if it already was, and 404 if it's unknown or someone else's |
 | `GET /feed?after=N` | members | Their updates, oldest first, after the one whose `number` is N |
 
 - A **selection** is an exact `quote`, or `start` and `end`. A quote that occurs twice needs its `start` too.

@@ -20,6 +20,8 @@ pub fn add_routes(edit router: http.Router<Text>) {
   router.read("GET /passages/:id", show)
   router.write("DELETE /passages/:id", unfollow)
   router.write("DELETE /passages/:id/places/:place", reject)
+  router.write("PUT /passages/:id/quiet", make_quiet)
+  router.write("DELETE /passages/:id/quiet", make_ordinary)
 
   // This may have to read a whole bill into words.
   large = http.Options { max_body: 500_000, memory: 2 << 30, cpu: 2s }
@@ -34,9 +36,9 @@ data PlaceView is Json {
   last_seen: Quote,
 }
 
-data PassageView is Json { id: Text, highlight: Quote, places: List<PlaceView> }
+data PassageView is Json { id: Text, highlight: Quote, is_quiet: Bool, places: List<PlaceView> }
 
-fn view(state: State, id: Str, followed: Passage) -> PassageView {
+fn view(state: State, member: Str, id: Str, followed: Passage) -> PassageView {
   var places = List<PlaceView>()
   for at, place in followed.places {
     if place.is_rejected { continue }
@@ -50,7 +52,12 @@ fn view(state: State, id: Str, followed: Passage) -> PassageView {
   }
 
   Sighting { version, bytes } = followed.highlight
-  PassageView { id, highlight: quotes.quote(state, version, bytes), places }
+  PassageView {
+    id,
+    highlight: quotes.quote(state, version, bytes),
+    is_quiet: state.is_quiet(member, id),
+    places,
+  }
 }
 
 // Fewer words than this would match all over the place.
@@ -99,7 +106,7 @@ fn follow(caller: SignedIn<Text>, request: Request, new: Highlight) -> Response 
     state.passages.insert((tx.user_id, id), Private(tx.user_id, followed))
     if not state.feeds.has(tx.user_id) { state.feeds.insert(tx.user_id, 0) }
     checking.schedule(edit tx, tx.user_id)
-    Created(view(state, id, followed)).respond()
+    Created(view(state, tx.user_id, id, followed)).respond()
   })
 }
 
@@ -110,8 +117,11 @@ fn list(caller: SignedIn<Text>, request: Request, wanted: PageWanted) -> Passage
   database.read(request, state => {
     viewer = access.viewer_for(caller)
     rows = state.passages.all().under(viewer.member())
-    page =
-      rows.page(wanted.from, wanted.limit, ((_, id), row) => view(state, id, try viewer.open(row)))
+    page = rows.page(
+      wanted.from,
+      wanted.limit,
+      ((member, id), row) => view(state, member, id, try viewer.open(row)),
+    )
     PassageList { passages: page.items, next: page.next }
   })
 }
@@ -121,7 +131,7 @@ fn show(caller: SignedIn<Text>, request: Request, id: Str) -> PassageView {
   database.read(request, state => {
     viewer = access.viewer_for(caller)
     row = error.found(state.passages.get((viewer.member(), id)))
-    view(state, id, error.found(viewer.open(row)))
+    view(state, viewer.member(), id, error.found(viewer.open(row)))
   })
 }
 
@@ -129,6 +139,7 @@ fn unfollow(caller: SignedIn<Text>, request: Request, id: Str) -> Response {
   database.write(request, caller, (state, tx) => {
     if not state.passages.has((tx.user_id, id)) { fail error.not_found() }
     state.passages.remove((tx.user_id, id))
+    state.quiet.remove((tx.user_id, id))
     for (_, number) in state.updates.all_by(it => it.about).under((tx.user_id, id)).keys() {
       state.updates.remove((tx.user_id, number))
     }
@@ -143,6 +154,22 @@ fn reject(caller: SignedIn<Text>, request: Request, id: Str, place: Int) -> Resp
     var followed = error.found(access.writer_for(tx).open(row))
     if not followed.reject(place) { fail error.not_found() }
     state.passages.put((tx.user_id, id), Private(tx.user_id, followed))
+    http.empty(204)
+  })
+}
+
+fn make_quiet(caller: SignedIn<Text>, request: Request, id: Str) -> Response {
+  set_quiet(caller, request, id, true)
+}
+
+fn make_ordinary(caller: SignedIn<Text>, request: Request, id: Str) -> Response {
+  set_quiet(caller, request, id, false)
+}
+
+fn set_quiet(caller: SignedIn<Text>, request: Request, id: Str, is_quiet: Bool) -> Response {
+  database.write(request, caller, (state, tx) => {
+    if not state.passages.has((tx.user_id, id)) { fail error.not_found() }
+    state.set_quiet(tx.user_id, id, is_quiet)
     http.empty(204)
   })
 }

@@ -835,6 +835,61 @@ test "an update shows the comments that overlap it, and no others" {
   })
 }
 
+// The path that makes a member's first passage quiet, or ordinary again.
+fn quiet_path(member: TestClient) -> Text {
+  "/passages/{member.get("/passages").text_at("passages.0.id")}/quiet"
+}
+
+fn make_quiet(member: TestClient) { expect member.put(quiet_path(member), "").status() == 204 }
+fn make_ordinary(member: TestClient) { expect member.delete(quiet_path(member)).status() == 204 }
+
+// Whether each of a member's passages is quiet, which both routes that show it have to agree on.
+fn quietness(member: TestClient) -> List<Text> {
+  reply = member.get("/passages")
+  List.filled_by(reply.int_at("passages.size"), at => {
+    alone = member.get("/passages/{reply.text_at("passages.{at}.id")}").json_at("is_quiet")
+    expect reply.json_at("passages.{at}.is_quiet") == alone
+    alone
+  })
+}
+
+test "a passage is ordinary until it's made quiet, which outlasts a crash and ends with it" {
+  with_server(() => {
+    ann = follower_in("F H D")
+    expect quietness(ann) == ["false"]
+    make_quiet(ann)
+    expect follow(ann, 1, sentence("F")).json_at("is_quiet") == "false"
+
+    scenarios.power_loss()
+    start([])
+    expect quietness(ann) == ["true", "false"]
+    make_ordinary(ann)
+    expect quietness(ann) == ["false", "false"]
+
+    make_quiet(ann)
+    path = quiet_path(ann)
+    expect ann.delete(path.trim_suffix("/quiet")).status() == 204
+    expect ann.put(path, "").status() == 404 and scenarios.stored_rows("quiet").is_empty()
+  })
+}
+
+test "only its member makes a passage quiet, and only for that member" {
+  with_server(() => {
+    (ann, bo) = (follower_in("F D"), sign_up("bo"))
+    _ = follow(bo, 1, sentence("F"))
+    path = quiet_path(ann)
+    for method in ["PUT", "DELETE"] {
+      expect anonymous().call(method, path, "").status() == 401
+      for other in [bo, log_in("boss")] { expect other.call(method, path, "").status() == 404 }
+      expect ann.call(method, "/passages/unknown/quiet", "").status() == 404
+    }
+
+    for _ in 0..2 { make_ordinary(ann) }
+    for _ in 0..2 { make_quiet(ann) }
+    expect quietness(ann) == ["true"] and quietness(bo) == ["false"]
+  })
+}
+
 test "only an admin appoints and dismisses staff" {
   with_server(() => {
     joined = anonymous().post("/join", "name=sam&password=sam+password", :form)
@@ -1020,13 +1075,16 @@ test "a member who leaves while being checked leaves nothing behind" {
     (boss, ann) = (log_in("boss"), sign_up("ann"))
     bill = add_bill(boss, "HB 1")
     _ = follow(ann, post_version(boss, bill, rule).int_at("id"), rule)
+    make_quiet(ann)
     simulate(only: [], () => tasks.each_index(2, task => {
       reply = if task == 0 { post_version(boss, bill, raised) } else { ann.delete("/me") }
       expect reply.status() is 201 | 204
     }))
 
     wait(1h)
-    for name in ["passages", "updates", "feeds"] { expect scenarios.stored_rows(name).is_empty() }
+    for name in ["passages", "updates", "feeds", "quiet"] {
+      expect scenarios.stored_rows(name).is_empty()
+    }
 
     // A job that still failed would be logged under its queue's name.
     since = scenarios.checkpoint()

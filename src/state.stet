@@ -69,6 +69,9 @@ pub type State {
     store.Table(),
   // The number of the last update of each member who has followed anything. None is used twice.
   pub feeds: store.Table<Text, Int> = store.Table(),
+  // The keys of the passages that are quiet. This isn't in a passage's own row, since a change to
+  // that has a check that's under way done again, which would give its updates other numbers.
+  pub quiet: store.Table<(Text, Text), ()> = store.Table(),
 }
 
 pub fn State.latest_version(self) -> VersionId { @versions.size() }
@@ -91,6 +94,12 @@ pub fn State.add_update(edit self, member: Str, take update: Update) {
   @updates.insert((member, number), Private(member, update))
 }
 
+pub fn State.is_quiet(self, member: Str, id: Str) -> Bool { @quiet.has((member, id)) }
+
+pub fn State.set_quiet(edit self, member: Str, id: Str, is_quiet: Bool) {
+  if is_quiet { @quiet.put((member, id), ()) } else { @quiet.remove((member, id)) }
+}
+
 pub State is store.Tables
 
 pub const database = saved_state.Database<State>.new()
@@ -99,8 +108,19 @@ pub const database = saved_state.Database<State>.new()
 // it as that member.
 pub fn State.remove_member(edit self, edit tx: Tx, _member_id: Str) -> Bool {
   // A new table won't compile until it's listed here.
-  State { bills: _, versions: _, texts: _, comments: _, passages: _, updates: _, feeds: _ } = self
+  State {
+    bills: _,
+    versions: _,
+    texts: _,
+    comments: _,
+    passages: _,
+    updates: _,
+    feeds: _,
+    quiet: _,
+  } = self
+
   _ = @passages.remove_range(:under(tx.user_id))
+  _ = @quiet.remove_range(:under(tx.user_id))
   @feeds.remove(tx.user_id)
   not @updates.remove_range(:under(tx.user_id), limit: 1_000).is_empty()
 }
@@ -111,7 +131,7 @@ pub State is saved_state.Stored {
 
   fn rules(before: State, after: State, edit tx: Tx) {
     // A new table won't compile until it's listed here.
-    State { bills, versions, texts, comments, passages, updates, feeds } = after
+    State { bills, versions, texts, comments, passages, updates, feeds, quiet } = after
 
     is_staff = tx.role >= staff_role
     by_staff = bills.all_changes(before.bills, (_, _, _) => is_staff)
@@ -142,6 +162,7 @@ pub State is saved_state.Stored {
       and updates.all_changes(before.updates, ((member, _), _, _) => member == tx.user_id)
       and updates.all_new_values(before.updates, row => row.owner, id => id == tx.user_id)
       and feeds.all_changes(before.feeds, (member, _, _) => member == tx.user_id)
+      and quiet.all_changes(before.quiet, ((member, _), _, _) => member == tx.user_id)
     kept_only_own = tx.keeps_rule("a member's rows are changed only for that member", only_own)
     proved require kept_only_own
 

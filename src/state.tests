@@ -70,6 +70,8 @@ test "a member's rows are changed only for that member" {
   expect not is_allowed("bo", 0, state => add_passage(edit state, "ann", 1))
   expect is_allowed("ann", 0, state => state.add_update("ann", an_update(2)))
   expect not is_allowed("bo", 0, state => state.feeds.remove("ann"))
+  expect is_allowed("ann", 0, state => state.set_quiet("ann", "0", true))
+  expect not is_allowed("boss", admin_role, state => state.set_quiet("ann", "0", true))
   (key, owner) = each(("ann", "bo"), ("bo", "ann"))
   expect not is_allowed("bo", 0, state => state.updates.put((key, 1), Private(owner, an_update(2))))
   expect not is_allowed(
@@ -88,10 +90,12 @@ test "a removed member's rows are deleted, and nobody else's are" {
   var state = State {}, tx = saved_state.fake_tx("ann", Moment.epoch())
   for member in ["ann", "bo"] {
     add_passage(edit state, member, 0)
+    state.set_quiet(member, "0", true)
     for version in 0..1_500 { state.add_update(member, an_update(version)) }
   }
 
   while state.remove_member(edit tx, "ann") {}
   expect state.passages.all().keys() == [("bo", "0")] and state.feeds.all().keys() == ["bo"]
+  expect state.quiet.all().keys() == [("bo", "0")]
   expect state.updates.size() == 1_500 and state.updates.count_under("bo") == 1_500
 }
