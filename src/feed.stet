@@ -115,6 +115,19 @@ fn view(state: State, viewer: Viewer, number: Int, update: Update) -> UpdateView
   }
 }
 
+// Returns none for an update that's hidden.
+fn shown(state: State, viewer: Viewer, number: Int, update: Update) -> UpdateView? {
+  spec is_quiet = state.quiet.row((viewer.member(), update.passage)) is not none
+  claim (result is none)
+    == (is_quiet and update.finding.outcome is :kept(_) and not update.finding.is_restored)
+  claim if result is some(it) { identical(it, view(state, viewer, number, update)) }
+
+  // A place that comes back after a drop is news, even if its wording is kept.
+  is_news = update.finding.outcome is not :kept(_) or update.finding.is_restored
+  if not is_news and state.is_quiet(viewer.member(), update.passage) { return none }
+  view(state, viewer, number, update)
+}
+
 // `after` is the number of the last update that the client has.
 data FeedWanted is http.Query { after: Size = 0, limit: PageSize = 50 }
 
@@ -128,7 +141,7 @@ fn read_feed(caller: SignedIn<Text>, request: Request, wanted: FeedWanted) -> Fe
     page = rows.page(
       "",
       wanted.limit,
-      ((_, number), row) => view(state, viewer, number, try viewer.open(row)),
+      ((_, number), row) => shown(state, viewer, number, try viewer.open(row)),
     )
     Feed {
       updates: page.items,

@@ -853,6 +853,27 @@ fn quietness(member: TestClient) -> List<Text> {
   })
 }
 
+// Posts later versions of the first bill, each with these sentences.
+fn amend(versions: [Str]) {
+  boss = log_in("boss")
+  house = boss.get("/versions/1").text_at("bill")
+  for names in versions {
+    expect post_version(boss, house, sections(names)).status() == 201
+  }
+}
+
+// A page of a member's feed, as in "2 altered, 4 dropped, more".
+fn page_of(member: TestClient, query: Str = "") -> Text {
+  _ = read_feed(member)
+  reply = member.get("/feed?{query}")
+  var told = List.filled_by(reply.int_at("updates.size"), at => {
+    "{reply.int_at("updates.{at}.number")} {reply.text_at("updates.{at}.status")}"
+  })
+
+  if reply.json_at("has_more") == "true" { told.push("more") }
+  told.join(", ")
+}
+
 test "a passage is ordinary until it's made quiet, which outlasts a crash and ends with it" {
   with_server(() => {
     ann = follower_in("F H D")
@@ -887,6 +908,68 @@ test "only its member makes a passage quiet, and only for that member" {
     for _ in 0..2 { make_ordinary(ann) }
     for _ in 0..2 { make_quiet(ann) }
     expect quietness(ann) == ["true"] and quietness(bo) == ["false"]
+
+    amend(["D F"])
+    expect page_of(ann) == "" and page_of(bo) == "1 kept"
+  })
+}
+
+test "a quiet passage's feed has only the news, until it's ordinary again" {
+  with_server(() => {
+    ann = follower_in("F D")
+    make_quiet(ann)
+    amend(["D F", "F900 D", "D F900", "D"])
+    expect page_of(ann) == "2 altered, 4 dropped" and reports(ann)[0] == "altered 500>900"
+    expect page_of(ann, "limit=1") == "2 altered, more"
+    for after in [2, 3] { expect page_of(ann, "after={after}&limit=1") == "4 dropped" }
+
+    kill()
+    start([])
+    expect page_of(ann) == "2 altered, 4 dropped"
+    make_ordinary(ann)
+    expect page_of(ann) == "1 kept, 2 altered, 3 kept, 4 dropped"
+  })
+}
+
+test "earlier updates are hidden too, and count neither for a page's limit nor as more" {
+  with_server(() => {
+    ann = follower_in("F D")
+    amend(List.filled(60, "F D") + ["F900 D", "F900 D"])
+    expect page_of(ann, "after=60") == "61 altered, 62 kept"
+    make_quiet(ann)
+    expect page_of(ann, "limit=1") == "61 altered"
+  })
+}
+
+test "a quiet passage's copies are shown, even unchanged, and hidden once they're kept" {
+  with_server(() => {
+    ann = follower_in("F D")
+    make_quiet(ann)
+    senate = add_bill(log_in("boss"), "SB 2")
+    expect ["D F", "F D", "F D F900"].map(it => told_of(ann, senate, it))
+      == ["2 copied F", "", "3 copied 500>900 F900"]
+    expect page_of(ann) == "1 copied, 4 copied" and places_of(ann) == [1, 2, 3]
+  })
+}
+
+test "a comment doesn't show a quiet passage's update, and other passages' are still shown" {
+  with_server(() => {
+    ann = follower_in("F H D")
+    grants = follow(ann, 1, sentence("H")).text_at("id")
+    make_quiet(ann)
+    amend(["H D F"])
+    _ = comment_on(log_in("boss"), 2, "$500", "Too much.")
+    expect reports(ann) == ["kept"] and read_feed(ann).text_at("updates.0.passage") == grants
+  })
+}
+
+test "a quiet passage's member is told when a dropped place comes back unchanged" {
+  with_server(() => {
+    ann = follower_in("F D")
+    make_quiet(ann)
+    amend(["D", "D F", "F D", "F900 D"])
+    expect page_of(ann) == "1 dropped, 2 kept, 4 altered"
+    expect read_feed(ann).json_at("updates.1.is_restored") == "true"
   })
 }
 
