@@ -973,6 +973,28 @@ test "a quiet passage's member is told when a dropped place comes back unchanged
   })
 }
 
+test "making a passage quiet while it's being checked changes no update or number" {
+  set_time_limit(5m)
+  with_server(() => {
+    (ann, bo, boss) = (follower_in("F H D"), sign_up("bo"), log_in("boss"))
+    for (member, name) in [(ann, "H"), (bo, "F"), (bo, "H")] {
+      _ = follow(member, 1, sentence(name))
+    }
+
+    for member in [ann, bo] { expect page_of(member) == "" }
+    (house, path) = (boss.get("/versions/1").text_at("bill"), quiet_path(ann))
+    statuses = simulate(only: [], () => tasks.map_index(2, task => {
+      if task == 0 { return post_version(boss, house, sections("F S D")).status() }
+      ann.put(path, "").status()
+    }))
+
+    expect statuses == [201, 204]
+    expect page_of(ann) == "2 altered" and quietness(ann) == ["true", "false"]
+    make_ordinary(ann)
+    for member in [ann, bo] { expect page_of(member) == "1 kept, 2 altered" }
+  })
+}
+
 test "only an admin appoints and dismisses staff" {
   with_server(() => {
     joined = anonymous().post("/join", "name=sam&password=sam+password", :form)
@@ -1057,11 +1079,19 @@ test "posts, follows and unfollows at the same time lose nothing" {
 type Reader = ann | bo
 type Chamber = house | senate | council
 type Wording = original | amended | absent
-type Action = post(Chamber, Wording) | follow(Reader, u8) | unfollow(Reader) | crash | pause
+
+type Action =
+  | post(Chamber, Wording)
+  | follow(Reader, u8)
+  | unfollow(Reader)
+  | set_quiet(u8, Bool)
+  | crash
+  | pause
+
 type Actions = List<Action> where it.size <= 16
 
 // `version` was highlighted when `latest` was the last to have been posted.
-data Followed { id: Text, reader: Reader, version: Int, latest: Int }
+data Followed { id: Text, reader: Reader, version: Int, latest: Int, is_quiet: Bool = false }
 
 // What NOTES.md says a follower hears of these versions, as in "3 altered".
 fn Followed.expected(self, posted: [(Chamber, Wording)]) -> List<Text> {
@@ -1077,7 +1107,8 @@ fn Followed.expected(self, posted: [(Chamber, Wording)]) -> List<Text> {
       (some((was, _)), _) => if was == wording { "kept" } else { "altered" }
     }
 
-    news.push("{at + 1} {status}")
+    is_back = last_seen.get(bill) is some((_, true))
+    if not @is_quiet or status != "kept" or is_back { news.push("{at + 1} {status}") }
     was = last_seen.get(bill)?.0 else wording
     last_seen[bill] = if wording is :absent { (was, true) } else { (wording, false) }
   }
@@ -1100,7 +1131,32 @@ fn news_for(member: TestClient) -> Map<Text, List<Text>> {
   }
 }
 
-test "feeds agree with a plain model of posts, follows and crashes" (actions: Actions) {
+// Reads a feed in pages, and returns each update's JSON.
+fn paged(member: TestClient, limit: Int) -> List<Text> {
+  var all = List<Text>(), after = 0
+  loop {
+    page = member.get("/feed?limit={limit}&after={after}")
+    size = page.int_at("updates.size")
+    expect size <= limit and (size > 0 or all.is_empty())
+    for at in 0..size {
+      expect page.int_at("updates.{at}.number") > after
+      after = page.int_at("updates.{at}.number")
+      all.push(page.json_at("updates.{at}"))
+    }
+
+    if page.json_at("has_more") == "false" { return all }
+    expect size == limit
+  }
+}
+
+fn expect_feed(member: TestClient, own: [Followed], posted: [(Chamber, Wording)]) {
+  news = own.map(it => (it.id, it.expected(posted)))
+  expect news_for(member) == Map.of_pairs(news.filter(it => not it.1.is_empty()))
+}
+
+test "feeds agree with a plain model of posts, follows, quiet passages and crashes" (
+  actions: Actions,
+) {
   set_time_limit(5m)
   with_server(() => {
     (boss, readers) = (log_in("boss"), [sign_up("ann"), sign_up("bo")])
@@ -1123,6 +1179,12 @@ test "feeds agree with a plain model of posts, follows and crashes" (actions: Ac
           expect readers[Int(reader)].delete("/passages/{model[at].id}").status() == 204
           model.remove(at)
         }
+        :set_quiet(choice, is_quiet) => if not model.is_empty() {
+          edit chosen = model[Int(choice) % model.size]
+          (method, path) = (if is_quiet { "PUT" } else { "DELETE" }, "/passages/{chosen.id}/quiet")
+          expect readers[Int(chosen.reader)].call(method, path, "").status() == 204
+          chosen.is_quiet = is_quiet
+        }
         :crash => {
           scenarios.power_loss()
           start([])
@@ -1132,8 +1194,18 @@ test "feeds agree with a plain model of posts, follows and crashes" (actions: Ac
     }
 
     for reader in Reader.all {
-      own = model.filter(it => it.reader == reader).map(it => (it.id, it.expected(posted)))
-      expect news_for(readers[Int(reader)]) == Map.of_pairs(own.filter(it => not it.1.is_empty()))
+      (member, own) = (readers[Int(reader)], model.filter(it => it.reader == reader))
+      expect_feed(member, own, posted)
+      shown = paged(member, 200)
+      for limit in [1, 2] { expect paged(member, limit) == shown }
+
+      // Nothing is lost, and what was shown is as it was.
+      for it in own {
+        expect member.delete("/passages/{it.id}/quiet").status() == 204
+      }
+
+      expect_feed(member, own.map(it => Followed { ..it, is_quiet: false }), posted)
+      expect paged(member, 200).filter(it => shown.has(it)) == shown
     }
   })
 }
