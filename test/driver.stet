@@ -12,8 +12,16 @@ pub data Version is Json { id: Int }
 pub data Passage is Json { id: Text }
 pub data Quote is Json { start: Int, end: Int, text: Text }
 pub data Change is Json { added: Quote? }
-pub data Update is Json { place: Int, status: Text, after: Quote?, changes: List<Change> }
-pub data Feed is Json { updates: List<Update>, is_checking: Bool }
+
+pub data Update is Json {
+  number: Int,
+  place: Int,
+  status: Text,
+  after: Quote?,
+  changes: List<Change>,
+}
+
+pub data Feed is Json { updates: List<Update>, has_more: Bool, is_checking: Bool }
 
 const largest_text = 5_000_000
 const password = "a long password"
