@@ -53,6 +53,7 @@ All but /join, /login and /healthz need a bearer token. Offsets count bytes of U
 - `line_numbers` says whether the text has them in its margin. If it's left out, the service works that out, and its reply says what it decided.
 - A **place** is one stretch of one bill, and its number is its `place`. The highlight is 1.
 - An **update** has its `place`, its `status`, the quotes `before` and `after`, the `changes` as `removed` and `added` quotes, and `comments`. Versions are checked in the background, and the feed's `is_checking` is true until that's done. For a member with 1,000 passages in a 5 MB bill, it took half a minute.
+- The feed hides a **quiet** passage's "kept" updates, unless one `is_restored`, which means that a dropped place has come back. Numbers then have gaps, and `limit` and `has_more` count only what's shown. Making the passage ordinary shows them all again, so to see the earlier ones, read from an earlier `after`. A request passes over hidden updates at about 0.3 s a million.
 - Send an `idempotency-key` header with a write to make it safe to retry.
 
 ## How amendments are read
@@ -98,6 +99,7 @@ Proved, given that the store and sign-in libraries work. The first four start fr
 - **The changed words.** An altered wording has at least one change, and making the changes to the earlier words gives the later ones, with that exception. That they're the fewest or the most natural is only tested, as is which words are shown for a negation that moved.
 - **The status.** Wherever the search says a place went, the status and the changes are those of comparing the earlier wording with the words from the quote's first to its last. Only a new place is a copy, a version gives at most five of those, and a dropped place isn't dropped again. Checking a version gives one finding for each place that its bill has, and none for another bill's. Finding a place and its edges, and deciding that there's none, are only tested, and so is finding the earlier wording from its stored offsets.
 - **The feed.** An update shows the place, the status and every change that was stored, and quotes each side from its own version. Looking up the comments on some stretches of a version finds all that overlap, and no others. Storing what was found, numbering an update that was stored with no place, choosing those stretches and paging the feed are only tested.
+- **Quiet passages.** Given a stored update, the feed hides it exactly when its passage is quiet for that member and it's kept without being restored. Any other is shown in full, with its own number. Saving the setting, and that it changes no update or number, are only tested.
 - **Quotes.** A quote's text is exactly the posted text between its offsets, and no route changes or removes a posted version.
 - **Several places.** Recording a version moves each place to where it was found, leaves those with no finding as they were, and adds new ones after the last, so no number is used again. Each followed place's last wording is among those that its bill's next search is given, and so is the highlight once a change has been reported there.
 - **Rejecting.** It's refused for just the places that are unknown or already rejected, and it changes no other. Recording a version never undoes it. The findings that are picked to become updates are all those of places that aren't rejected, and no others, in order of place. The wordings that are picked to look for copies are only the highlight's and those of places that aren't rejected.
@@ -112,6 +114,7 @@ Only tested:
 - That a check which was under way when a place was rejected isn't saved.
 - Where a sentence ends, and that one isn't gathered from scraps, also in bills that are drawn from real stock phrases.
 - That each version is reported once and in order, against a plain model and through crashes, disk faults and races.
+- That a feed is whole again once its passages are ordinary, and that paging gives each shown update once and in order, against the same model. test/quiet.stet pages past 100,000 hidden ones on the built server.
 - That no count or refusal tells one member what another follows.
 - The largest bill, passage and insertion, on the built server, by test/largest.stet, and the largest bill of look-alikes by test/twins.stet. slow/many_bills.stet, which the gate doesn't run, tries more large bills than fit in memory.
 
