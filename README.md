@@ -99,7 +99,7 @@ Proved, given that the store and sign-in libraries work. The first four start fr
 - **The changed words.** An altered wording has at least one change, and making the changes to the earlier words gives the later ones, with that exception. That they're the fewest or the most natural is only tested, as is which words are shown for a negation that moved.
 - **The status.** Wherever the search says a place went, the status and the changes are those of comparing the earlier wording with the words from the quote's first to its last. Only a new place is a copy, a version gives at most five of those, and a dropped place isn't dropped again. Checking a version gives one finding for each place that its bill has, and none for another bill's. Finding a place and its edges, and deciding that there's none, are only tested, and so is finding the earlier wording from its stored offsets.
 - **The feed.** An update shows the place, the status and every change that was stored, and quotes each side from its own version. Looking up the comments on some stretches of a version finds all that overlap, and no others. Storing what was found, numbering an update that was stored with no place, choosing those stretches and paging the feed are only tested.
-- **Quiet passages.** Given a stored update, the feed hides it exactly when its passage is quiet for that member and it's kept without being restored. Any other is shown in full, with its own number. Saving the setting, and that it changes no update or number, are only tested.
+- **Quiet passages.** Given a stored update, the feed hides it exactly when its passage is quiet for that member and it's kept without being restored. Any other is shown in full, with its own number. Setting one passage quiet or ordinary does so, and changes no other stored row. That the routes set the right one, and that checks number their updates just the same, are only tested.
 - **Quotes.** A quote's text is exactly the posted text between its offsets, and no route changes or removes a posted version.
 - **Several places.** Recording a version moves each place to where it was found, leaves those with no finding as they were, and adds new ones after the last, so no number is used again. Each followed place's last wording is among those that its bill's next search is given, and so is the highlight once a change has been reported there.
 - **Rejecting.** It's refused for just the places that are unknown or already rejected, and it changes no other. Recording a version never undoes it. The findings that are picked to become updates are all those of places that aren't rejected, and no others, in order of place. The wordings that are picked to look for copies are only the highlight's and those of places that aren't rejected.

@@ -97,6 +97,12 @@ pub fn State.add_update(edit self, member: Str, take update: Update) {
 pub fn State.is_quiet(self, member: Str, id: Str) -> Bool { @quiet.has((member, id)) }
 
 pub fn State.set_quiet(edit self, member: Str, id: Str, is_quiet: Bool) {
+  claim (@quiet.row((member, id)) is not none) == is_quiet
+
+  // Nothing is lost: no update, number or place changes, and nor does another passage's setting.
+  claim identical(self, State { ..old self, quiet: @quiet })
+  claim @quiet.differs_only_at(old @quiet, (member, id))
+
   if is_quiet { @quiet.put((member, id), ()) } else { @quiet.remove((member, id)) }
 }
 
