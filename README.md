@@ -93,21 +93,30 @@ NOTES.md says exactly what counts as a change, and gives the other limits.
 **Printed bills.** A margin may read "14", "2.14", "2-14" or "line 14". Numbers on only every fifth line are read as wording. In a text with line numbers, the page number and running header between two pages aren't wording, though quotes include them. An unnumbered line there is a header if it's the first after the page number or a form feed, or if it names the bill, its printing or the page, by a word in src/vocabulary.stet such as "H.B.", "Session" or "Page". Before the page's end it may have no other words. But a line is always wording if it has a row of dots, a currency or percent sign, a negation, or a figure that isn't beside one of those words or after "No.". So a header such as "LCO 1234" is a false alarm when it moves. The other way, a row with no figure that takes a header's place is ignored, and so is a lone figure that takes a page number's.
 
 ## What's proved, and what isn't
-Proved, given that the store and sign-in libraries work. The first four start from a text's words, once each has been given its kind, its sentence, its list and any lists that it closes. That reading is only tested.
-- **What counts with a passage.** The negations and parts of amounts that are gathered on each side of it are exactly those that NOTES.md gives and src/bearing.stet spells out: in its own clause, within 300 words, in the clauses that open its lists, at any depth or distance, and in their closing words, anywhere in its sentence. Where closing words begin and end is only tested.
-- **What "kept" means.** Two wordings are kept only if their words are the same, in the passage and in those negations and amounts. So no figure or "not" that was added or removed can get past, once it has been read as one of those words. Nor are they kept if a telling word, which each has once before the passage or in its closing words, has crossed to the other side of a negation. There's one exception, for renumbering. If either has closing words, and the words that bear on each from after it also follow the other, apart from periods, semicolons, commas, "and" and "or", then those aren't compared. That never excuses a period that has gone or come, with no joint or label in its stead, if that's the first difference after the passage. That they follow in the same order, and that only labels, the joints between items and periods traded with semicolons differ, is only tested. If all of the words that count are the same, and so are the clauses that govern the passage and close its lists, it is kept, wherever it stands. That any other move of a negation is noticed is only tested.
-- **The changed words.** An altered wording has at least one change, and making the changes to the earlier words gives the later ones, with that exception. That they're the fewest or the most natural is only tested, as is which words are shown for a negation that moved.
-- **The status.** Wherever the search says a place went, the status and the changes are those of comparing the earlier wording with the words from the quote's first to its last. Only a new place is a copy, a version gives at most five of those, and a dropped place isn't dropped again. Checking a version gives one finding for each place that its bill has, and none for another bill's. Finding a place and its edges, and deciding that there's none, are only tested, and so is finding the earlier wording from its stored offsets.
-- **The feed.** An update shows the place, the status and every change that was stored, and quotes each side from its own version. Looking up the comments on some stretches of a version finds all that overlap, and no others. Storing what was found, numbering an update that was stored with no place, choosing those stretches and paging the feed are only tested.
-- **Quiet passages.** Given a stored update, the feed hides it exactly when its passage is quiet for that member and it's kept without being restored. Any other is shown in full, with its own number. Setting one passage quiet or ordinary does so, and changes no other stored row. That the routes set the right one, and that checks number their updates just the same, are only tested.
+The proofs assume that the store and sign-in libraries work. Three jobs that they rely on are only tested:
+- **Reading a text:** telling wording from numbering, knowing an amount or a negation, and seeing where sentences, lists and closing words begin and end.
+- **Finding a passage:** which stretch of a version it is, where its edges are, and whether it's there at all.
+- **Joining the steps up:** that the routes and the background check give each step the right data, and store or send its answer.
+
+So it isn't proved that every changed amount or added negation is reported, or that renumbering and rewrapping never are. REVIEWS.md has cases where each goes wrong.
+
+Proved:
+- **What counts with a passage.** Besides its own words, these count, and no others: the negations in its clause or the one that opens its unlabelled list, within 300 words; those in the words that open or close its labelled lists; and the rest of an amount that it begins or ends in. That last part is proved only for an unbroken run of numbers and units, which leaves out "and fifty cents" after "five dollars". src/bearing.stet has the exact rules.
+- **What "kept" means.** A passage is kept only if its words, and those that count with it, are the same as before. It's always kept if those are the same, and so are the clauses that lead into it and close its lists.
+- **A negation that moves.** A passage isn't kept if a word before it, or in its list's closing words, has crossed a negation, as when "is not licensed may" becomes "is licensed may not". That's proved for an uncommon word that each version has there once. Other moves are only tested.
+- **The changed words.** An altered passage has at least one change, and making the changes to the earlier words gives the later ones. That they're the fewest or the most natural is only tested, as is which words are shown for a negation that moved.
+- **One exception to those three rules.** What follows a passage isn't compared if it has only been renumbered. That never excuses a negation or an amount that the other version has nowhere after the passage. Nor does it excuse a period that has simply gone or come, if that's the first difference there. That it excuses nothing but renumbering is only tested.
+- **The status.** Checking a version gives one result for each place that its bill still has, and none for another bill's. The status and the changes come from comparing the earlier wording with the very words that are quoted. Only a new place is a copy, a version gives a passage at most five of those, and a dropped place isn't dropped again.
+- **The feed.** An update shows the place, the status and every change that was stored, and quotes each side from its own version. Looking up the comments on a stretch finds all that overlap it, and no others. Which stretches are looked up is only tested, as is the place of an update from before places had numbers.
+- **Quiet passages.** An update is hidden exactly when its member has made the passage quiet, and it's kept without being restored. Any other is shown in full, with its own number. Making a passage quiet or ordinary changes nothing else that's stored.
 - **Quotes.** A quote's text is exactly the posted text between its offsets, and no route changes or removes a posted version.
-- **Several places.** Recording a version moves each place to where it was found, leaves those with no finding as they were, and adds new ones after the last, so no number is used again. Each followed place's last wording is among those that its bill's next search is given, and so is the highlight once a change has been reported there.
-- **Rejecting.** It's refused for just the places that are unknown or already rejected, and it changes no other. Recording a version never undoes it. The findings that are picked to become updates are all those of places that aren't rejected, and no others, in order of place. The wordings that are picked to look for copies are only the highlight's and those of places that aren't rejected.
-- **Who may do what.** No route or job changes a bill, a version or a comment without a staff role, or changes a member's rows except for that member. A stored passage or update can only be opened for its own member: as the signed-in caller, in a change made for them, or in the job that checks their passages.
+- **Several places.** Recording a version moves each place to where it was found, leaves those with no result as they were, and adds new ones after the last, so no number is used again. The wordings picked for a bill's next search include the last of each followed place there, and the highlight once one of them has changed.
+- **Rejecting.** It's refused for just the places that are unknown or already rejected, and it changes no other. Recording a version never undoes it. A check's results become updates for all places that aren't rejected, and no others, in order of place. The wordings picked to look for copies are only the highlight's and those of places that aren't rejected.
+- **Who may do what.** Only staff can change a bill, a version or a comment. A member's passages and updates can be changed or opened only by a request or a background check that acts for that member. That only the admin appoints staff is only tested, and so is that nobody else can see which passages are quiet.
 
 Checked on every write: no place has two updates for one version, and the limits on comments and passages.
 
-Only tested:
+Only tested, in more detail:
 - That renumbering, rewrapping, line numbers and running headers leave the wording the same, and that no other word is taken for them. Bills full of citations, dates and names are drawn, printed in many ways and amended, and the member's update is checked. These go by English drafting conventions, and NOTES.md and the section above give the cases that they can't tell apart.
 - Where a passage went, including across insertions, at its edges, past a semicolon or a colon and among look-alike provisions. That takes in the new words before it, the sentences that return beside it, and the share that restores it.
 - Which matches are new places, which five are chosen, that places never overlap, and that no look-alike hides the highlight's wording, also in drawn bills of look-alikes that are added, cut, amended, moved and rejected.
