@@ -1,4 +1,5 @@
 import random
+import ./histories { trial }
 
 fn texts(found: [Token]) -> Text { found.map(token => token.text).join(" ") }
 
@@ -331,4 +332,17 @@ test "so they are in a list that's one sentence" {
 test "a numeral and a letter that are in no sequence stay" {
   text = each("I.A. The fee", "I.A. The fee. I.D. cards are free.", "I.V. bags. V.A. clinics pay.")
   reads_as(text, text)
+}
+
+test "a bracketed number after a row of dots is an amount" {
+  funds = "[Changes, in thousands of dollars:\nGeneral Fund ..... (250)\nHighway Fund ..... (125)\n"
+    + "School Fund ..... 400.]"
+  raised = funds.replace("250", "950")
+  expect trial(funds, ["B {raised}", "A {raised}"]) == ["copied 250>950", "altered 250>950"]
+  expect trial(funds, ["A {funds.replace("\n", " ")}"]) == ["kept"]
+}
+
+test "so is one in mid-sentence that neither starts nor continues a list" {
+  notice = "[Each hauler shall give the Department (10) Business Days of notice before a sale.]"
+  expect trial(notice, ["A {notice.replace("10", "30")}"]) == ["altered 10>30"]
 }
