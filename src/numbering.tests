@@ -1,4 +1,5 @@
 import random
+import ./drafts { pick }
 import ./histories { trial }
 
 fn texts(found: [Token]) -> Text { found.map(token => token.text).join(" ") }
@@ -345,4 +346,35 @@ test "a bracketed number after a row of dots is an amount" {
 test "so is one in mid-sentence that neither starts nor continues a list" {
   notice = "[Each hauler shall give the Department (10) Business Days of notice before a sale.]"
   expect trial(notice, ["A {notice.replace("10", "30")}"]) == ["altered 10>30"]
+}
+
+// Each # is an amount, whatever its number, and whichever labels are around it. The others are
+// where the next item could begin, so they're amounts for being out of sequence.
+const with_bracketed_amounts = [
+  "General Fund ..... (#)",
+  "Misc. ..... (#) (125)",
+  "General Fund . . . . (#) All Other Funds . . . . (#).",
+  "General Fund (250) All Other Funds (125).",
+  "General Fund: (250) Highway Fund: (125).",
+  "Each hauler shall give the Department (#) Business Days of notice.",
+  "Each hauler shall give the clerk (#) copies of it.",
+  "Each hauler shall give the Department (#) Copies that are signed.",
+  "A hauler who gives the Department (30) Certified Copies shall be exempt.",
+  "Each hauler shall file a report, and (30) Calendar Days later pay a fee.",
+  "Notice Period (#) Working Days.",
+]
+
+test "a bill's wording has each of its bracketed amounts, and none of its labels" (seed: u32) {
+  var rng = random.new(seed), numbered = "SEC. 1. These apply:", plain = "These apply:"
+  (form, first) =
+    (pick(edit rng, ["(#)", "(#)", "(@)", "@.", "•"]), 1 + rng.below(2) * rng.below(9))
+  for number in first..first + 1 + rng.below(5) {
+    amount = [1, number, number + 1, 30, 250][rng.below(5)]
+    item = pick(edit rng, with_bracketed_amounts).replace("#", "{amount}")
+    label = form.replace("#", "{number}").replace("@", "{Char(u8('a') + u8(number - 1))}")
+    numbered += " {label} {item}"
+    plain += " {item}"
+  }
+
+  reads_as(rewrapped("{numbered} SEC. 2. Dogs sit.", edit rng), "{plain} Dogs sit.")
 }
