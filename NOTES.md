@@ -35,7 +35,9 @@
 - After a name, in a sentence that has "shall", "may", "must" or "means", or in the section's labelled items after one, a heading is numbering only if it's the next one, or is in capitals where the words before it aren't. So "Medicare Part B." and "40 CFR Part 60." are wording there. In any other sentence they're taken for a heading after a title, and so is "SECTION 5" among capitals, unless a word such as "THIS" is before it, or one such as "OF" or "IS" is after it.
 - A changed cross-reference, as "subsection (c)" for "subsection (b)", is a change, even if a renumbering caused it. That goes for every part of one, as in "subsection (a)(1) or (c)" and "s. 20.435 (1) (b)". A bare "(b)" is known for one only after "in" or "under", as in "in (b) of this section".
 - A figure that could be numbering or an amount counts as an amount, so renumbering it is reported. That's so for a bare "4." after a title with no period or straight after a colon, and for "(1.5)". Two different letters, as in "(am)", are wording too.
-- But where an item could begin, a bracketed number of up to three digits is numbering, unless a unit or a closing mark follows it. So is "(1)" or the next such number in the middle of a sentence, unless it follows a number in words. So is a bare "4." that begins a sentence, and a "2.1" that's in sequence with another and comes before a capital.
+- But where an item could begin, a bracketed number of up to three digits is numbering, unless a unit or a closing mark follows it. So is a bare "4." that begins a sentence, and a "2.1" that's in sequence with another and comes before a capital.
+- A bracketed number after a row of dots is an amount, unless the dots stand for up to 20 items of a numbered list. They do after a semicolon, or after a sentence that doesn't end in a name.
+- So is one in mid-sentence that neither starts nor continues a list. It starts one if the next number follows as a label. It continues one if it's the section's next number, and isn't in the midst of an item that has its own "shall". One between a title with no period and a sentence is a label. So is one after a colon, a dash or ", and", unless it's out of sequence and has a unit after it or a name on each side.
 - After an abbreviation such as "Hwy." or "Pub. L.", a bare "4." is numbering only if it's "1." or the next in its list. After a month's or a part's, as in "Apr. 1.", it never is.
 - A text has line numbers if at least three of its lines, and most of them, begin with numbers in sequence, all written one way. But not if the first is a year, or if those lines have nothing but figures. Line numbers are ignored, along with page numbers and running headers, as README.md says.
 - A change just outside a passage counts if it's the rest of an amount that the passage begins or ends in, with a unit that src/vocabulary.stet lists. So does a negation in the passage's clause, or in the clause that opens its unlabelled list, within 300 words and the same sentence. For a labelled list there's no such limit. The period of an abbreviation doesn't end that sentence, unless it's at the passage's very edge and neither a comma nor a small letter follows it. A negation before the passage also counts if it moves to other words, or they move past it. src/vocabulary.stet lists the negations, which include "unless", "except" and words that begin with "non", such as "nonprofit".

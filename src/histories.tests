@@ -137,7 +137,8 @@ pub fn updates(first: Str, versions: [Str]) -> List<Text> {
 // Like `updates`, where each text is the first of two sections, and has to give just one update.
 pub fn trial(first: Str, versions: [Str]) -> List<Text> {
   last = "\nSEC. 2. A dog in a state park must be kept on a leash."
-  (opening, bills) = ("SEC. 1. {first}{last}", versions.map(it => "{it[..2]}SEC. 1. {it[2..]}{last}"))
+  (opening, bills) =
+    ("SEC. 1. {first}{last}", versions.map(it => "{it[..2]}SEC. 1. {it[2..]}{last}"))
   var follower = Follower(opening)
   for bill in bills {
     expect follower.read(bill.replace("[", "").replace("]", "")).count(it => it is not none) == 1

@@ -2,6 +2,7 @@
 // cross-references that look like it. Where a token could be either, it stays.
 //
 // Nothing here may look at where lines break, or rewrapping a passage could change its wording.
+import ./brackets
 import ./lists
 import ./margins
 import ./numerals
@@ -159,6 +160,9 @@ type Reader {
   is_operative: Bool = false,  // whether the sentence so far says too much for a title
   // whether a label has come after such a sentence in the section
   has_operative_list: Bool = false,
+  has_clause: Bool = false,  // whether the sentence so far has any verb, or a word such as "who"
+  has_numbered_list: Bool = false,  // whether the section has had a label such as "(2)"
+  amount_end: Size? = none,  // the size of the wording after its latest bracketed amount
   last_dash: DashScope? = none,
   next_heading: Int = 1,
   last_in_series: Map<Text, Int> = Map(),  // as in a Serial
@@ -174,7 +178,7 @@ fn Reader.is_at_list_start(self) -> Bool { @wording.last()?.text is some(":" | "
 
 // Whether an item of a list could begin here.
 fn Reader.is_at_break(self) -> Bool {
-  if @follows is not none or @is_at_list_start() { return true }
+  if @follows is not none or @is_at_list_start() or @amount_end == @wording.size { return true }
   match @wording.last_items(2) {
     [word, last] if last.text == "," => word.lower() is "and" | "or"
     [mark, last] if last.lower() is "and" | "or" => mark.text is ";" | ","
@@ -200,7 +204,7 @@ fn Reader.is_next_item(self, kind: LabelKind, rest: [Token], size: Size) -> Bool
 // Whether the bracket that `rest` begins with is part of a cross-reference, such as "section 5(a)"
 // or "paragraphs (1), (2), and (3)".
 fn Reader.is_in_reference(self, rest: [Token], size: Size) -> Bool {
-  if @follows is not none { return false }
+  if @follows is not none or @amount_end == without_joint(@wording).size { return false }
   last = @wording.last() else return false
   if @wording.last_items(2).map(it => it.lower()) is ["short", "title"] | ["this", "section"] {
     return not rest[0].is_spaced
@@ -259,6 +263,74 @@ fn goes_on_citing(tokens: [Token], style: Style?) -> Bool {
   }
 
   false
+}
+
+// How many of a list's items a row of dots may stand for.
+const max_omitted = 20
+
+// Whether the dots that the wording ends in stand for the items before a `number`, and so don't
+// lead to an amount. The period after a name, as in "Misc.", is more likely a row's.
+fn Reader.omits_items_before(self, number: Int) -> Bool {
+  item = without_joint(@wording[..@wording.size - 1])
+  [.., word, stop] = item else return false
+  has_ended =
+    stop.text == ";" or (ends_sentence(item) and @has_clause and not word.is_capitalized())
+  has_ended and @has_numbered_list and 0 <= number - @next_bracketed <= max_omitted
+}
+
+// Whether these tokens end in a word, or in a mark that an amount could follow.
+fn ends_in_mid_sentence(tokens: [Token]) -> Bool {
+  last = tokens.last_items(4).last_where(it => it.lower() is not "and" | "or" | "," | ")")
+    else return false
+  last.shape is not :mark or last.text is ":" | "—" | "-" | "%"
+}
+
+// Whether the label that would follow a `number` comes in the tokens `after` it. If an open list is
+// waiting for that label, it's more likely that list's.
+fn Reader.starts_list(self, number: Int, after: [Token]) -> Bool {
+  later = brackets.labels_after(number, after)
+  next = later.first() else return false
+  is_awaited = @has_numbered_list and next.number == @next_bracketed
+  next.number == number + 1
+    and (not is_awaited or later.size > 1 or (next.is_in_sentence and @is_operative))
+}
+
+// Whether `rest` begins with a bracketed number that follows a row of dots, or that's in
+// mid-sentence and neither starts nor continues a list.
+fn Reader.is_at_bracketed_amount(self, rest: [Token]) -> Bool {
+  number = brackets.leading_number(rest) else return false
+  previous = @wording.last() else return false
+  if @follows is not none or @is_in_reference(rest, brackets.size) { return false }
+  if previous.text == "…" { return not @omits_items_before(number) }
+  if not ends_in_mid_sentence(@wording) { return false }
+
+  after = rest[brackets.size..]
+  is_next = @has_numbered_list and number == @next_bracketed
+  could_begin_item = @is_at_break() and @amount_end != @wording.size
+  if could_begin_item and (number == 1 or is_next) { return false }
+  if brackets.begins_with_unit(after) { return true }
+  if @starts_list(number, after) or (bracket_size(after) is not none and not after[0].is_spaced) {
+    return false
+  }
+
+  // "General Fund: (250) Highway Fund: (125)"
+  if could_begin_item {
+    return @wording is [.., name, _]
+      and name.is_capitalized()
+      and not name.is_upper_case()
+      and brackets.begins_with_name(after)
+  }
+
+  // A title or an item may have no period.
+  if not @has_clause and brackets.begins_provision(after) { return false }
+  is_in_phrase = previous.shape is :letters and previous.lower() is not "and" | "or"
+  if (is_next or not is_in_phrase or after.first()?.is_in(vocabulary.sentence_openers) == true)
+      and brackets.begins_sentence(after) {
+    return false
+  }
+
+  if not is_next { return true }
+  is_in_phrase and (@is_operative or brackets.labels_after(number, after).first()?.number == number)
 }
 
 // Returns the size of a leading "(b)" or "(2)", unless it's wording, as in "thirty (30) days".
@@ -482,14 +554,20 @@ fn Reader.read_label(edit self, rest: [Token], has_numeral: Bool) -> Size? {
 
   if @heading(rest) is some((size, number)) {
     (@follows, @is_operative, @has_operative_list) = (some(:heading), false, false)
+    @has_numbered_list = false
     if number is some(n) and n < Int.max_value() { @next_heading = n + 1 }
     if serial_of(rest[..size]) is some(serial) { @last_in_series[serial.series] = serial.number }
     return size
   }
 
+  if @is_at_bracketed_amount(rest) {
+    @amount_end = @wording.size + brackets.size
+    return none
+  }
+
   if @bracketed_size(rest) is some(size) {
     @follows = :bracketed
-    if rest[1].text.to_int() is some(n) { @next_bracketed = n + 1 }
+    if rest[1].text.to_int() is some(n) { (@next_bracketed, @has_numbered_list) = (n + 1, true) }
     return size
   }
 
@@ -504,11 +582,12 @@ fn Reader.keep(edit self, take token: Token) {
   could_open = token.is_spaced and token.is_capitalized()
   opens_sentence = could_open and ends_sentence(@wording) and not ends_in_short_name(@wording)
   if @follows is not none and @is_operative { @has_operative_list = true }
-  if opens_sentence or @follows is not none { @is_operative = false }
+  if opens_sentence or @follows is not none { (@is_operative, @has_clause) = (false, false) }
   if opens_sentence and @follows is none and @last_dash is not none { @last_dash = :in_section }
 
   // "May" is a month.
   if token.is_in(vocabulary.operative_words) and token.text != "May" { @is_operative = true }
+  if not @has_clause { @has_clause = token.is_in(vocabulary.clause_words) }
   @wording.push(token)
   @follows = none
 }

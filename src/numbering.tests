@@ -378,3 +378,21 @@ test "a bill's wording has each of its bracketed amounts, and none of its labels
 
   reads_as(rewrapped("{numbered} SEC. 2. Dogs sit.", edit rng), "{plain} Dogs sit.")
 }
+
+test "a bracketed number is still a label in a list, after a title, or after items left out" {
+  text = each(
+    "The fee is the sum of (1) the base plus (2) the levy.",
+    "Firms must (1) pay a fee; but (2) not dig.",
+    "Firms must (1) Dig. {"Dogs bark. ".repeat(300)}(2) Sell.",
+    "Fees: (1) Trucks $5 (3) Business licenses $6 (4) Vans $7",
+    "Permit fees (1) Definitions. A hauler is a firm.",
+    "Permit Fees (4) Haulers shall pay.",
+    "Firms must pay (see below.) (4) Brokers file reports.",
+    "(1) Firms must pay. * * * (4) Brokers file reports.",
+    "(1) Firms must pay. . . . . (4) Brokers file reports.",
+  )
+
+  var plain: Text = text
+  for number in 1..=4 { plain = plain.replace("({number}) ", "") }
+  reads_as(text, plain)
+}

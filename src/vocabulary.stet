@@ -85,6 +85,13 @@ pub const referring_words = set_of("""
 // A title has none of these, and nearly every provision has one.
 pub const operative_words = set_of("shall may must means")
 
+pub const verbs = operative_words.union(set_of("is are was were has have will applies apply"))
+
+pub const clause_openers = set_of("who which that if when where unless")
+
+// A phrase that has one of these is more than a name.
+pub const clause_words = verbs.union(clause_openers)
+
 // A clause that has one of these and ends in a colon introduces the text of a law.
 pub const enacting_words = set_of("enacted enacts amended read insert inserting adding")
 
