@@ -396,3 +396,16 @@ test "a bracketed number is still a label in a list, after a title, or after ite
   for number in 1..=4 { plain = plain.replace("({number}) ", "") }
   reads_as(text, plain)
 }
+
+test "a long or hyphenated number between two sentences is numbering, unless it could be a year" {
+  text = "[Each hauler shall pay a permit fee of $500 for each truck.\n# The department shall "
+    + "publish a yearly report.]"
+  (was, now, told) = each(
+    ("42041.", "42051.", "kept"),
+    ("3-a.", "4-a.", "kept"),
+    ("2027.", "2028.", "altered 2027>2028"),
+    ("(1.5)", "(2.5)", "altered 1.5>2.5"),
+  )
+
+  expect trial(text.replace("#", was), ["A {text.replace("#", now)}"]) == [told]
+}
