@@ -409,3 +409,16 @@ test "a long or hyphenated number between two sentences is numbering, unless it 
 
   expect trial(text.replace("#", was), ["A {text.replace("#", now)}"]) == [told]
 }
+
+test "a section's number of any size is left out between sentences, and nowhere else" (seed: u32) {
+  var rng = random.new(seed)
+  number = 1 + rng.below([9, 999, 3_000, 999_999][rng.below(4)])
+  name = "{number}{pick(edit rng, ["", "", "a", "-a", "-B", "-\nc"])}"
+  first = pick(edit rng, ["It is due.", "It is $500.", "Pay the Department.", "(a) It is due."])
+  next = pick(edit rng, ["The fee", "Haulers pay", "$500 is due", "(b) The fee"])
+  label = if name.to_int() is some(1900..=2200) { "{name}." } else { "" }
+  reads_as("{first} {name}. {next}", "{first} {label} {next}".replace("(a)", "").replace("(b)", ""))
+
+  lead = each("It is", "It is:", "It is in zones 1000;", "See Pub. L.", "Send it to Troy, N.Y.")
+  if number > 999 { reads_as("{lead} {name}. The fee", "{lead} {name}. The fee") }
+}
