@@ -38,6 +38,7 @@
 - But where an item could begin, a bracketed number of up to three digits is numbering, unless a unit or a closing mark follows it. So is a bare "4." that begins a sentence, and a "2.1" that's in sequence with another and comes before a capital.
 - A bracketed number after a row of dots is an amount, unless the dots stand for up to 20 items of a numbered list. They do after a semicolon, or after a sentence that doesn't end in a name.
 - So is one in mid-sentence that neither starts nor continues a list. It starts one if the next number follows as a label. It continues one if it's the section's next number, and isn't in the midst of an item that has its own "shall". One between a title with no period and a sentence is a label. So is one after a colon, a dash or ", and", unless it's out of sequence and has a unit after it or a name on each side.
+- Between two sentences, a number such as "42041." or "3-a." is numbering too, unless it could be a year, from 1900 to 2200.
 - After an abbreviation such as "Hwy." or "Pub. L.", a bare "4." is numbering only if it's "1." or the next in its list. After a month's or a part's, as in "Apr. 1.", it never is.
 - A text has line numbers if at least three of its lines, and most of them, begin with numbers in sequence, all written one way. But not if the first is a year, or if those lines have nothing but figures. Line numbers are ignored, along with page numbers and running headers, as README.md says.
 - A change just outside a passage counts if it's the rest of an amount that the passage begins or ends in, with a unit that src/vocabulary.stet lists. So does a negation in the passage's clause, or in the clause that opens its unlabelled list, within 300 words and the same sentence. For a labelled list there's no such limit. The period of an abbreviation doesn't end that sentence, unless it's at the passage's very edge and neither a comma nor a small letter follows it. A negation before the passage also counts if it moves to other words, or they move past it. src/vocabulary.stet lists the negations, which include "unless", "except" and words that begin with "non", such as "nonprofit".

@@ -3,6 +3,7 @@
 import ./pages
 import ./span { Span }
 import ./tokens { Token }
+import ./vocabulary
 
 // A margin reads "14", "2.14", "2-14" or "line 14", which is `size` tokens.
 table Style  | size: Size {
@@ -200,7 +201,7 @@ fn find_furniture(tokens: [Token], lines: [Line], numbered: [Numbered]) -> List<
 fn margin_style(tokens: [Token]) -> Style? {
   Layout { lines, style, numbered, furniture } = Layout(tokens)
   if numbered.size < 3 or 2 * numbered.size <= lines.size - furniture.size { return none }
-  starts_with_year = 1900 <= numbered[0].number.line <= 2200
+  starts_with_year = vocabulary.could_be_year(numbered[0].number.line)
   has_only_figures =
     numbered.all(it => is_row_of_figures(lines[it.at].within(tokens)[style.size..]))
   if starts_with_year or has_only_figures { none } else { style }

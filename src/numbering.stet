@@ -41,11 +41,12 @@ fn is_last_part(tokens: [Token], figure: Token) -> Bool {
   first.shape is :number or (mark.text == "." and first.is_upper_case() and not begins_label)
 }
 
-// Whether a name is joined to these tokens by a hyphen, as in "ages 0-1". A line may break there.
+// Whether a name is joined to these tokens by a hyphen, as in "ages 0-1" and "Form 10-K". A line
+// may break there, unless the name could be a list's first letter.
 fn is_end_of_range(tokens: [Token], name: Token) -> Bool {
   [.., first, hyphen] = tokens else return false
-  is_between_figures = first.shape is :number and name.shape is :number and not hyphen.is_spaced
-  hyphen.text == "-" and (is_between_figures or not name.is_spaced)
+  follows_figure = first.shape is :number and not hyphen.is_spaced and name.lower() is not "a" | "i"
+  hyphen.text == "-" and (follows_figure or not name.is_spaced)
 }
 
 // Whether a name carries on the series that these tokens end in, as in "class A, B, or C". If it
@@ -132,8 +133,9 @@ pub type LabelKind = heading | bracketed | bare
 pub data Label { kind: LabelKind, name: Text, form: Text, position: Size }
 
 fn Label.new(kind: LabelKind, written: [Token], position: Size) -> Label {
-  if kind is :bare and written is [numeral, _, letter, _] {
-    return Label { kind, name: "{numeral.text}.{letter.text}", form: ".", position }
+  if kind is :bare and written is [number, mark, letter, _] {
+    name = "{number.text}{mark.text.trim_prefix("-")}{letter.text}"
+    return Label { kind, name, form: ".", position }
   }
 
   first = written[0].lower()
@@ -424,6 +426,34 @@ fn Reader.bare_size(self, rest: [Token]) -> Size? {
   if is_label { 2 } else { none }
 }
 
+// Returns the size of a leading "42041." or "3-a.", if it's between two sentences and isn't a year.
+fn Reader.section_number_size(self, rest: [Token]) -> Size? {
+  [number, next, ..] = rest else return none
+  if number.shape is not :number or not number.is_spaced or @follows is some(:bracketed | :bare) {
+    return none
+  }
+
+  has_letter = next.text == "-" and not next.is_spaced and is_letter(try rest.get(2))
+  size = if has_letter { 4 } else { 2 }
+  [stop, first] = rest.slice(size - 1, size + 1) else return none
+  if stop.text != "." or stop.is_spaced or not first.is_spaced { return none }
+
+  suffix = number.text.trim_chars(ascii_digits)
+  is_name = suffix.size <= 1
+    and suffix.bytes.all(it => it.is_letter())
+    and (has_letter or not vocabulary.could_be_year(number.text.to_int()))
+  follows_sentence = @follows is not none
+    or (@is_at_sentence_start()
+      and @wording.last()?.text != ";"
+      and not ends_in_short_name(@wording))
+  could_open = first.shape is not :letters or first.is_capitalized()
+  if is_name and follows_sentence and could_open and @heading(rest[size..]) is none {
+    size
+  } else {
+    none
+  }
+}
+
 // Whether these tokens begin with a dash that stands alone before a word, and so isn't a minus
 // sign.
 fn begins_with_dash(tokens: [Token]) -> Bool {
@@ -571,10 +601,15 @@ fn Reader.read_label(edit self, rest: [Token], has_numeral: Bool) -> Size? {
     return size
   }
 
-  size = try if rest[0].text == "•" or @is_dash_label(rest) { some(1) } else { @bare_size(rest) }
+  size = try if rest[0].text == "•" or @is_dash_label(rest) {
+    some(1)
+  } else {
+    @bare_size(rest) else @section_number_size(rest)
+  }
+
   @follows = :bare
   @last_outline = margins.dotted_number(rest[0].text) else @last_outline
-  if rest[0].text.to_int() is some(n) { @next_bare = n + 1 }
+  if rest[0].text.to_int() is some(n) and n < Int.max_value() { @next_bare = n + 1 }
   size
 }
 

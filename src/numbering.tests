@@ -422,3 +422,8 @@ test "a section's number of any size is left out between sentences, and nowhere 
   lead = each("It is", "It is:", "It is in zones 1000;", "See Pub. L.", "Send it to Troy, N.Y.")
   if number > 999 { reads_as("{lead} {name}. The fee", "{lead} {name}. The fee") }
 }
+
+test "a line may break between a figure and its letter" {
+  text = "File Form 10-\nK. The fee"
+  reads_as(text, text)
+}

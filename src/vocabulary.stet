@@ -29,6 +29,8 @@ fn spell_numbers() -> Set<Text> {
 
 pub const number_words = spell_numbers()
 
+pub fn could_be_year(number: Int?) -> Bool { number is some(1900..=2200) }
+
 pub const currency_signs = set_of("$ € £ ¥ ¢")
 
 pub const units = set_of("""
