@@ -4,6 +4,8 @@
 import ./changes
 import ./span { Span }
 import ./wording { Word }
+import ./edits
+import ./neighbors
 
 // A label that's out of sequence or place is read as wording, but after a semicolon it can't be
 // anything else.
@@ -72,20 +74,40 @@ fn ends_sentence_or_item(words: [Word], end: Size) -> Bool {
     and end_of_continuation(words, end) is none
 }
 
+// Where the passage's own words end in its match, which may run on to the end of their clause.
+fn end_of_own_words(passage: [Word], later: [Word], to: Span) -> Size {
+  found = later[to.start..to.end]
+  if changes.has_same_keys(passage, found) { return to.end }
+  own = passage[..(passage.find_last_where(it => not it.is_joint()) else return to.end) + 1]
+  for step in reverse edits.between(own, found, wording.dated_hash) {
+    if step is :same(_, at) { return to.start + at + 1 }
+  }
+
+  to.end
+}
+
+// Where the item before `next` ends, without the joint between them.
+fn end_of_item_before(words: [Word], next: Size) -> Size {
+  last = words[..next].find_last_where(it => it.key is not "." | "," | "and" | "or" | "/")
+  last.map(it => it + 1) else next
+}
+
 // Extends the match `to` of the passage `from` over whatever its sentence has gained at its end.
 pub fn extended(earlier: [Word], from: Span, later: [Word], to: Span) -> Span {
   if not ends_sentence_or_item(earlier, from.end) { return to }
-  end = end_of_continuation(later, to.end) else return to
 
   // A passage that opened a list didn't end its sentence.
-  if earlier[from.end - 1].kind is :list_opener and later[to.end - 1].kind is :list_opener {
-    return to
+  last = earlier[from.end - 1]
+  if last.kind is :list_opener and later[to.end - 1].kind is :list_opener { return to }
+
+  own_end = end_of_own_words(earlier[from.start..from.end], later, to)
+  var end = end_of_continuation(later, to.end) else to.end
+  if neighbors.find(earlier, from.end, later, Span { start: own_end, end }) is some(next) {
+    end = max(end_of_item_before(later, next), own_end)
+    has_mark = last.is_joint() or end > to.end
+    if has_mark and end < next and later[end].is_mark() { end += 1 }
+    if next >= to.end { end = max(end, to.end) }
   }
 
-  // The rest of a list that has only lost its labels isn't new.
-  gained = later[to.end..end]
-  was_there = closing_mark(earlier, from.end) is not none
-    and changes.has_same_keys(gained, earlier[from.end..].first_items(gained.size))
-
-  if was_there { to } else { Span { start: to.start, end } }
+  Span { start: to.start, end }
 }

@@ -33,6 +33,7 @@ pub data Word {
   is_capitalized: Bool,
   has_small_letters: Bool,
   has_opening_capital: Bool,
+  is_year: Bool,
   is_labelled: Bool = false,  // whether a label or a heading's number comes just before it
   opener: Size? = none,  // the last word of the clause that opens the innermost list that it's in
   closes: List<Span> = [],  // the items of each list whose closing words it's among
@@ -49,6 +50,25 @@ pub fn Word.is_joint(self) -> Bool { @is_mark() or @key is "and" | "or" }
 // Leaves out what an amount is, so that a provision whose figures have all changed is still found.
 pub fn outline_hash(word: Word) -> u64 {
   if word.kind is :amount { 1 } else { word.hash }
+}
+
+// The same, but for years, which tell the items of a list apart.
+pub fn dated_hash(word: Word) -> u64 {
+  if word.is_year { word.hash } else { outline_hash(word) }
+}
+
+// "$2000" and "2000 tons" aren't years, and nor is what a row of dots leads to.
+fn is_year(found: [Token], at: Size) -> Bool {
+  if found[at].shape is not :number or not vocabulary.could_be_year(found[at].text.to_int()) {
+    return false
+  }
+
+  has_sign =
+    found[..at].last() is some(sign) and (sign.text == "…" or sign.is_in(vocabulary.currency_signs))
+  has_unit = found.get(at + 1) is some(unit)
+    and unit.is_in(vocabulary.units)
+    and unit.lower() is not "calendar" | "year"
+  not has_sign and not has_unit
 }
 
 // Whether capitals say which unit this is, as in "5 Mg" and "5 kW", but not in "2 OR 3".
@@ -142,6 +162,7 @@ pub fn words_of(text: Str, has_line_numbers: Bool) -> List<Word> {
       is_capitalized: found[position].is_capitalized(),
       has_small_letters: found[position].text.bytes.any(byte => byte is 'a'..='z'),
       has_opening_capital: has_opening_capital(found, position),
+      is_year: is_year(found, position),
     }
   })
 
