@@ -64,3 +64,17 @@ test "a new clause is added, though it's like the next one or comes just before 
     each("[{own}; {new}.] {next}.", "[{own}; {new};] {next.lower_ascii()}.", "[{own}; {new}.]")
   expect trial("[{own}.] {next}.", ["A {later}"])[0].starts_with("altered >{new}")
 }
+
+const fine = "A person who dumps waste shall pay a fine of $500"
+
+test "a highlight that left out its period gains the words before that" {
+  (first, range) = ("[{fine}].", "[{fine} to $5,000].")
+  expect trial(first, ["B {range}", "A {range}", "A {range.replace("5,000", "9,000")}"])
+    == ["copied >to $5,000", "altered >to $5,000", "altered 5,000>9,000"]
+  expect trial(first, ["A [{fine}, plus $900 for each truck]."])
+    == ["altered >, plus $900 for each truck"]
+  expect trial(first, ["A {first} The county shall post a notice at each park."]) == ["kept"]
+
+  fee = "The fee for each permit shall be five dollars"
+  expect trial("[{fee}].", ["A [{fee} and fifty cents]."]) == ["altered >and fifty cents"]
+}
