@@ -78,3 +78,46 @@ test "a highlight that left out its period gains the words before that" {
   fee = "The fee for each permit shall be five dollars"
   expect trial("[{fee}].", ["A [{fee} and fifty cents]."]) == ["altered >and fifty cents"]
 }
+
+// A sentence or a labelled item stands at each #.
+const settings = [
+  "#.",
+  "#",
+  "#. Dogs must sit.",
+  "(a) #. (b) Dogs must sit.",
+  "Rules: (1) #; and (2) dogs must sit.",
+  "Rules: (1) #, or (2) dogs must sit.",
+  "Rules: (1) # and (2) dogs must sit.",
+  "Rules:\n• #\n• Dogs must sit",
+  "Rules: (1) dogs must sit; and (2) #.",
+  "If (1) dogs sit; or (2) #, the park shall close.",
+]
+
+const additions = [
+  " to $5,000",
+  " and fifty cents",
+  " or $900",
+  ", plus $900 for each truck",
+  " (or $900 in St. Paul)",
+  " a day",
+  "—or $900 at night",
+]
+
+test "whatever a sentence or an item gains after its last word is added and followed" {
+  (setting, more) = (each(settings), each(additions))
+  later = setting.replace("#", "[{fine}{more}]")
+  expect trial(setting.replace("#", "[{fine}]"), ["B {later}", "A {later}", "A {later}"])
+    == ["copied >{more.trim()}", "altered >{more.trim()}", "kept"]
+}
+
+test "no joint or label after its last word is new" {
+  [was, now] =
+    [each(settings), each(settings[..9])].map(it => it.replace("#", "[{fine}]")) else return
+  expect trial(was, ["A {now}"]) == ["kept"]
+}
+
+test "a highlight that ends in mid-sentence gains nothing" {
+  rest =
+    each(" for each load.", ", if caught.", "; but vans pay half.", " (1) by day; or (2) by night.")
+  expect trial("[{fine}]{rest}", ["A [{fine}] to $5,000{rest}"]) == ["kept"]
+}
