@@ -1,3 +1,6 @@
+// If a passage ended its sentence or its labelled item, whatever that has gained at its end is
+// added to the passage.
+//
 // A semicolon counts as a period, since a list's items trade them. But one that's followed by
 // anything except another labelled item carries its sentence on, as in "; except that". So does a
 // colon that doesn't open a labelled list, as in ": Provided, That".
@@ -6,6 +9,8 @@ import ./span { Span }
 import ./wording { Word }
 import ./edits
 import ./neighbors
+import ./edges
+import ./openings
 
 // A label that's out of sequence or place is read as wording, but after a semicolon it can't be
 // anything else.
@@ -74,6 +79,41 @@ fn ends_sentence_or_item(words: [Word], end: Size) -> Bool {
     and end_of_continuation(words, end) is none
 }
 
+// Whether the words before `end` are all of their sentence or labelled item but its closing mark.
+fn ends_at_last_word(words: [Word], end: Size) -> Bool {
+  last = words[end - 1]
+  if last.kind.ends_clause { return false }
+  next = words[end..].first_where(it => it.is_labelled or not it.is_joint()) else return true
+  next.sentence != last.sentence
+    or (next.list_start is some(start) and start < end)
+    or (neighbors.closes_list_of(last, next) and not neighbors.closes_list_of(last, last))
+    or (words[end].key == "."
+      and ends_sentence_or_item(words, end)
+      and not edges.goes_on(words, end, is_at_edge: true))
+}
+
+// Where the words end that come before the next closing mark or label.
+fn end_of_further_words(earlier: [Word], from: Span, later: [Word], to: Span) -> Size {
+  is_own_end = earlier[from.end - 1].key == later[to.end - 1].key
+  var end = to.end
+  while edges.goes_on(later, end - 1, is_at_edge: is_own_end and end - 1 <= to.end)
+      and not later[end].is_labelled {
+    end += 1
+  }
+
+  // In a table with no period, the last row doesn't end a sentence unless it's followed with all of
+  // it.
+  gained = later[to.end..end]
+  is_next_row = [gained, earlier[from.start..from.end]].all(it => it.any(word => word.key == "…"))
+    and earlier.get(from.end)?.key != "."
+    and not openings.began_provision(earlier, from)
+  if is_next_row or gained.all(it => it.is_joint()) {
+    to.end
+  } else {
+    end_of_item_before(later, end)
+  }
+}
+
 // Where the passage's own words end in its match, which may run on to the end of their clause.
 fn end_of_own_words(passage: [Word], later: [Word], to: Span) -> Size {
   found = later[to.start..to.end]
@@ -88,23 +128,25 @@ fn end_of_own_words(passage: [Word], later: [Word], to: Span) -> Size {
 
 // Where the item before `next` ends, without the joint between them.
 fn end_of_item_before(words: [Word], next: Size) -> Size {
-  last = words[..next].find_last_where(it => it.key is not "." | "," | "and" | "or" | "/")
+  last = words[..next].find_last_where(it => not it.is_joint() or it.key == ")")
   last.map(it => it + 1) else next
 }
 
 // Extends the match `to` of the passage `from` over whatever its sentence has gained at its end.
 pub fn extended(earlier: [Word], from: Span, later: [Word], to: Span) -> Span {
-  if not ends_sentence_or_item(earlier, from.end) { return to }
+  lacks_mark = ends_at_last_word(earlier, from.end)
+  if not lacks_mark and not ends_sentence_or_item(earlier, from.end) { return to }
 
   // A passage that opened a list didn't end its sentence.
   last = earlier[from.end - 1]
   if last.kind is :list_opener and later[to.end - 1].kind is :list_opener { return to }
 
   own_end = end_of_own_words(earlier[from.start..from.end], later, to)
-  var end = end_of_continuation(later, to.end) else to.end
+  var end = if lacks_mark { end_of_further_words(earlier, from, later, to) } else { to.end }
+  end = end_of_continuation(later, end) else end
   if neighbors.find(earlier, from.end, later, Span { start: own_end, end }) is some(next) {
     end = max(end_of_item_before(later, next), own_end)
-    has_mark = last.is_joint() or end > to.end
+    has_mark = last.key is "." | "," or later[own_end..end].any(may_carry_on)
     if has_mark and end < next and later[end].is_mark() { end += 1 }
     if next >= to.end { end = max(end, to.end) }
   }

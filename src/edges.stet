@@ -59,7 +59,7 @@ pub fn ends_in_abbreviation(words: [Word]) -> Bool {
 }
 
 // Whether a word's clause goes on after it. src/continuations looks past a semicolon or a colon.
-fn goes_on(words: [Word], at: Size, is_at_edge: Bool) -> Bool {
+pub fn goes_on(words: [Word], at: Size, is_at_edge: Bool) -> Bool {
   [word, next, ..] = words[at..] else return false
   if next.sentence != word.sentence { return false }
   if word.key != "." {

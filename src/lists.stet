@@ -188,7 +188,8 @@ fn close_item(edit item: [Word], levels: [Level], depth: Size) {
   set_openers(edit item[size..], open)
 }
 
-// Sets each word's `opener` and `closes`. Its `is_labelled` and `sentence` have to be set already.
+// Sets each word's `list_start`, `opener` and `closes`. Its `is_labelled` and `sentence` have to be
+// set already.
 pub fn mark_items(edit words: [Word], labels: [Label]) {
   proved require wording.are_in_place(words)
   claim wording.are_in_place(words)
@@ -232,4 +233,18 @@ pub fn mark_items(edit words: [Word], labels: [Label]) {
 
   close_item(edit words[start..], levels, 0)
   closings.mark(edit words, items)
+  set_list_starts(edit words, items)
+}
+
+// A word that has two labels, as after "(b)(1)", goes by the outer one.
+fn set_list_starts(edit words: [Word], items: [Item]) {
+  proved require wording.are_in_place(words)
+  claim wording.are_in_place(words)
+
+  var starts = List<Size>()
+  for Item { position, depth, is_first } in items {
+    starts.truncate(depth - Int(is_first))
+    starts.grow_to(depth, position)
+    words[position].list_start = words[position].list_start else starts[depth - 1]
+  }
 }

@@ -489,16 +489,16 @@ test "an \"unless\" that joins a list because a period went is a change, and its
   with_server(() => {
     list = "Any person who (1) donates food to a charity in good faith; or (2) delivers donated "
       + "food to a shelter, shall be liable for any injury"
-    quote = each(
-      "donates food to a charity in good faith",
-      "delivers donated food to a shelter",
-      "shall be liable for any injury",
+    (quote, added) = each(
+      ("donates food to a charity in good faith", "unless"),
+      ("delivers donated food to a shelter", "unless"),
+      ("shall be liable for any injury", "unless the food was inspected"),
     )
 
     first = "{list}. Unless the food was inspected, a court shall award costs."
     second = "{list} unless the food was inspected. A court shall award costs."
     third = second.replace("(1) ", "").replace("(2) ", "")
-    expect reports(follower_of(quote, [first, second, third])) == ["altered >unless", "kept"]
+    expect reports(follower_of(quote, [first, second, third])) == ["altered >{added}", "kept"]
   })
 }
 

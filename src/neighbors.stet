@@ -7,7 +7,7 @@ import ./wording { Word, dated_hash }
 const context_size = 100
 
 // The words after a passage, from the first that isn't a joint. `size` counts those of that clause.
-data Neighbor { words: [Word], size: Size, follows_joint: Bool, follows_sentence: Bool }
+data Neighbor { words: [Word], size: Size, needs_joint: Bool, follows_sentence: Bool }
 
 fn neighbor_at(earlier: [Word], end: Size) -> Neighbor? {
   start = end + (try earlier[end..].find_where(it => not it.is_joint()))
@@ -18,7 +18,7 @@ fn neighbor_at(earlier: [Word], end: Size) -> Neighbor? {
   Neighbor {
     words,
     size: clause.count(it => not it.is_joint()),
-    follows_joint: earlier[start - 1].is_joint(),
+    needs_joint: earlier[start - 1].is_joint() and words[0].closes.is_empty(),
     follows_sentence: words[0].sentence != earlier[end - 1].sentence and words[0].opener is none,
   }
 }
@@ -50,20 +50,42 @@ fn Neighbor.could_follow(self, before: [Word]) -> Bool {
   if @follows_sentence {
     joint.any(it => it.key == ".")
   } else {
-    not (@follows_joint and joint.is_empty())
+    not (@needs_joint and joint.is_empty())
   }
 }
 
-// Returns where the words `gained` have the clause that came after `end` in the earlier text,
-// unless that still comes after them.
-pub fn find(earlier: [Word], end: Size, later: [Word], gained: Span) -> Size? {
-  neighbor = try neighbor_at(earlier, end)
-  var found: Size? = none, most = neighbor.size - 1
+// Returns where the words `gained` have it, unless it still comes after them.
+fn Neighbor.find(self, later: [Word], gained: Span) -> Size? {
+  var found: Size? = none, most = @size - 1
   for at in gained.start..gained.end {
-    if later[at].is_joint() or not neighbor.could_follow(later[..at]) { continue }
-    count = neighbor.count_in(later[at..])
+    if later[at].is_joint() or not @could_follow(later[..at]) { continue }
+    count = @count_in(later[at..])
     if count > most { (found, most) = (some(at), count) }
   }
 
-  if neighbor.count_in(later[gained.end..]) >= most { none } else { found }
+  if @count_in(later[gained.end..]) >= most { none } else { found }
+}
+
+// Whether a word is among those that close the list which an `item` is in.
+pub fn closes_list_of(item: Word, word: Word) -> Bool {
+  word.closes.any(it => it.start <= item.position < it.end)
+}
+
+// Returns where the words `gained` have what came after `end` in the earlier text, which is the
+// next clause or the words that closed its list.
+pub fn find(earlier: [Word], end: Size, later: [Word], gained: Span) -> Size? {
+  if later[gained.start..gained.end].all(it => it.is_joint()) { return none }
+  (last, next) = (earlier[end - 1], try neighbor_at(earlier, end))
+  if next.find(later, gained) is some(at) { return at }
+
+  // Closing words that have been amended still begin after the first pause.
+  if closes_list_of(last, next.words[0]) {
+    pause = later[gained.start..gained.end].first_where(it => it.key == "," or it.kind.ends_clause)
+    return (try pause).position + 1
+  }
+
+  closing =
+    try earlier[end..].first_where(it => it.sentence != last.sentence or closes_list_of(last, it))
+  if closing.sentence != last.sentence { return none }
+  (try neighbor_at(earlier, closing.position)).find(later, gained)
 }

@@ -76,7 +76,7 @@ fn start_of_provision(words: [Word], passage: Span) -> Size {
 
 // A title in capitals may come first. Some bills print new words that way, so this is asked only of
 // the earlier text.
-fn began_provision(words: [Word], passage: Span) -> Bool {
+pub fn began_provision(words: [Word], passage: Span) -> Bool {
   (lead, own) =
     (words[start_of_provision(words, passage)..passage.start], words[passage.start..passage.end])
   lead.is_empty()

@@ -345,7 +345,7 @@ test "a stored highlight of a running header is dropped, and doesn't stop the fe
 
 test "a passage that keeps repeating itself loses no words to an insertion" {
   (first, half) = ("[{"fee ".repeat(90)}]", "{"fee ".repeat(40)}x ")
-  expect history(first, ["A {half.repeat(4)}"]) == "altered 2"
+  expect history(first, ["A {half.repeat(4)}"]) == "altered 3"
   expect findings(first, ["A {half.repeat(4)}"])[0]?.outcome is some(:altered(_, all))
     and all.all(it => it.removed is none)
 }

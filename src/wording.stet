@@ -35,6 +35,8 @@ pub data Word {
   has_opening_capital: Bool,
   is_year: Bool,
   is_labelled: Bool = false,  // whether a label or a heading's number comes just before it
+  // if it begins a labelled item, the first word of that list's first item
+  list_start: Size? = none,
   opener: Size? = none,  // the last word of the clause that opens the innermost list that it's in
   closes: List<Span> = [],  // the items of each list whose closing words it's among
   sentence: Int = 0,  // counts sentences, and skips a number at each section's heading
