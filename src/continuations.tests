@@ -121,3 +121,46 @@ test "a highlight that ends in mid-sentence gains nothing" {
     each(" for each load.", ", if caught.", "; but vans pay half.", " (1) by day; or (2) by night.")
   expect trial("[{fine}]{rest}", ["A [{fine}] to $5,000{rest}"]) == ["kept"]
 }
+
+const permit = "Each hauler shall pay a permit fee of"
+
+test "a sentence that becomes a list has all of its items quoted and followed" {
+  first = "[{permit} $500 for each truck.]"
+  both = "[{permit} (1) $500 for each truck; and (2) $900 for each trailer.]"
+  added = ">and (2) $900 for each trailer."
+  expect trial(first, ["B {both}", "A {both}", "A {both.replace("900", "950")}"])
+    == ["copied {added}", "altered {added}", "altered 900>950"]
+
+  exempt =
+    first.replace(".", ", unless: (1) it has under 5 trucks; or (2) it hauls under 100 tons.")
+  expect trial(first, ["A {exempt}", "A {exempt.replace("100", "200")}"])[1] == "altered 100>200"
+
+  greater = "[{permit} the greater of: (1) 2 percent of its receipts; or (2) $500.]"
+  expect trial("[{permit} $500.]", ["A {greater}", "A {greater.replace("500", "5,000")}"])
+    == ["altered >the greater of: (1) 2 percent of its receipts; or", "altered 500>5,000"]
+}
+
+test "a whole list gains a new or moved item, and one of its items doesn't" {
+  (opening, records) = (
+    "Each hauler shall: (1) file a yearly report with the county clerk;",
+    "keep records of all loads for three years",
+  )
+
+  (start, surcharge) = ("{opening} (2) pay a fee of $500;", "and (4) pay a surcharge of $900.")
+  (first, longer) = ("[{start} and (3) {records}.]", "[{start} (3) {records}; {surcharge}]")
+  expect trial(first, ["B {longer}", "A {longer}"])
+    == ["copied and>|>{surcharge}", "altered and>|>{surcharge}"]
+
+  traded = "[{opening} (2) {records}; and (3) pay a fee of $500.]"
+  expect trial(first, ["A {traded}", "A {traded.replace("500", "900")}"])[1] == "altered 500>900"
+
+  (was, now) = each(("[{records}.]", "[{records};]"), ("[{records}].", "[{records}];"))
+  expect trial("{start} and (3) {was}", ["A {start} (3) {now} {surcharge}"]) == ["kept"]
+}
+
+test "a sum that began the sentence is followed when it becomes an item" {
+  rest = "is appropriated to the city of Elgin for road repair."
+  lesser = "[The lesser of (1) $500,000; or (2) half of the cost {rest}]"
+  expect trial("[$500,000 {rest}]", ["A {lesser}", "A {lesser.replace("500", "100")}"])
+    == ["altered >The lesser of|>; or (2) half of the cost", "altered 500,000>100,000"]
+}
