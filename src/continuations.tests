@@ -164,3 +164,63 @@ test "a sum that began the sentence is followed when it becomes an item" {
   expect trial("[$500,000 {rest}]", ["A {lesser}", "A {lesser.replace("500", "100")}"])
     == ["altered >The lesser of|>; or (2) half of the cost", "altered 500,000>100,000"]
 }
+
+const charges = [
+  "pay a fee of $100 for each truck",
+  "pay a fee of $200 for each trailer",
+  "post a bond of $300 with the county clerk",
+  "carry insurance, if asked, of $400",
+  "give $600 to Acme Inc. yearly",
+]
+
+// One sentence that has these items. A lone one has no label.
+fn sentence_of(items: [Text], edit rng: random.Rng) -> Text {
+  opening = "Each licensed waste hauler shall"
+  if items is [only] { return "{opening} {only}" }
+  labels = pick(edit rng, ["(1) (2) (3) (4) (5)", "(A) (B) (C) (D) (E)", "(i) (ii) (iii) (iv) (v)"])
+  mark = pick(edit rng, [";", ";", ","])
+  var text = "{opening}{pick(edit rng, ["", ":", "—"])}"
+  for at, label in labels.words().list()[..items.size] {
+    if at > 0 {
+      text += if at + 1 == items.size { "{mark} and" } else { mark }
+    }
+
+    text += "{pick(edit rng, [" ", "\n"])}{label} {items[at]}"
+  }
+
+  text
+}
+
+test "a whole sentence has every sum quoted and followed, wherever it gains items" (seed: u32) {
+  var rng = random.new(seed), all = charges.map(it => "{it}")
+  rng.shuffle(edit all)
+  var items = copy all[..1 + rng.below(3)]
+  (before, after) = [
+    ("", ""),
+    ("Dogs must sit. ", " Cows must moo."),
+    ("(a) ", " (b) Cows must moo."),
+  ][rng.below(3)]
+  setting = "{before}{pick(edit rng, ["[#.]", "[#]."])}{after}"
+  first = setting.replace("#", sentence_of(items, edit rng))
+  for new in all[items.size..items.size + 1 + rng.below(2)] {
+    items.insert(rng.below(items.size + 1), new)
+  }
+
+  later = "{each("A", "B")} {setting.replace("#", sentence_of(items, edit rng))}"
+  told = trial(first, [later, later.replace("00", "50")])
+  expect told[0].contains(">")
+  expect told[1].count("00>") == items.size
+}
+
+test "an item takes in a list that opens inside it, and no item of its own list" {
+  mark = each(";", ",")
+  rest = "and (b) pay a fee of $900 for each trailer."
+  inner = "{charges[2]} (1) for each truck; or (2) for $50 a day{mark}"
+  (was, now) = each(
+    ("Haulers shall: (a) [{charges[2]}{mark}]", "Haulers shall: (a) [{inner}]"),
+    ("[Haulers shall: (a) {charges[2]}{mark}]", "[Haulers shall: (a) {inner}]"),
+  )
+
+  expect trial("{was} and (b) dig wells.", ["A {now} {rest}"])[0].starts_with("altered >")
+  expect trial("{was} and (b) dig wells.", ["A {was} {rest}"]) == ["kept"]
+}
