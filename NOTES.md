@@ -22,7 +22,8 @@
 ## What counts as a change
 - Spacing, line breaks, capitals, quotation marks, hyphens inside words and the length of a row of dots aren't wording. A unit's capitals are, as in "5 mW" and "5 Mg". So is a mark for feet or inches, unless it could close the quotation that it's in.
 - Other punctuation is wording, but a semicolon and a period count as the same mark, since a list's items trade them when it's renumbered. So do the two together, as in "U.S.;".
-- If a passage ended its sentence or its labelled item, with or without the closing mark, then whatever now follows it after a semicolon or a colon is added to it, up to the end of that sentence or item, in a copy too. Another labelled item, after ";", "; and" or "; or", isn't, and nor is a labelled list that the colon opens. A passage that already stopped at a colon gains nothing. Inside a passage, "and" and "or" are wording.
+- If a passage ended its sentence or its labelled item, with or without the closing mark, then whatever now follows it after a semicolon or a colon is added to it, up to the end of that sentence or item, in a copy too. Another labelled item, after ";", "; and" or "; or", isn't, except by the next rule. A passage that already stopped at a colon gains nothing. Inside a passage, "and" and "or" are wording.
+- If a passage ran to its sentence's end, and a labelled list now opens within it or within words added to it, every item in that sentence is added to it, in a copy too. So are the later items of a list that's new there, if they end in periods. A passage that's just one item gains none of the others, and one that stopped partway through a list gains no more of it. But each gains a list that opens within its last item.
 - The clause that already came after a passage isn't added to it when a label goes or a period becomes a semicolon, and nor is anything beyond that clause. It has to have the same words, though a labelled item may have new amounts.
 - If a passage ended its sentence or its labelled item, with or without the closing mark, any words that now come before that mark are added to it, however many, in a copy too. An "and" or "or" that only leads to the next label isn't, and nor are its list's closing words. The quote goes on leaving out a mark that it left out. Rows that end a table with no period gain no further rows, unless the passage has the table's start.
 - If a passage began its sentence or its labelled item, any words that now come before it in that sentence or item are added to it, in a copy too. So are any in its clause, if it began one and has lost its capital.
@@ -69,7 +70,7 @@
 ## Places
 - A passage may have several places in a bill. The highlight is place 1, and new ones count on from there, in text order within a version. A version's updates for a passage come in order of place.
 - Places that were stored before they had numbers are numbered in the order that they were found, and so are their updates.
-- A match is a stretch that passes the rules for a copy, and overlaps no place. In a bill that has never had a place, every match is a new place, and is reported as copied.
+- A match is a stretch that passes the rules for a copy, and overlaps no place. An item that a closer match takes in isn't one. In a bill that has never had a place, every match is a new place, and is reported as copied.
 - In any other bill, so is each match that a version brings in, unless it restores a dropped place. That includes text that was too far from the passage to be a match, and is amended into one.
 - A match that the previous version had doesn't become a place by being moved or amended, unless it newly has all of the highlight's words, amounts aside. It also does if it newly has them with none between, or newly has the highlight's amounts as well. So a look-alike that isn't a place, or was rejected, is a new place once it's amended into the highlight's very wording.
 - One version gives a passage at most five new places: the closest to the highlight, exact ones first, and the earliest on a tie. The rest are then matches that the bill already had.

@@ -4,13 +4,12 @@
 // A semicolon counts as a period, since a list's items trade them. But one that's followed by
 // anything except another labelled item carries its sentence on, as in "; except that". So does a
 // colon that doesn't open a labelled list, as in ": Provided, That".
-import ./changes
 import ./span { Span }
 import ./wording { Word }
-import ./edits
 import ./neighbors
 import ./edges
 import ./openings
+import ./items
 
 // A label that's out of sequence or place is read as wording, but after a semicolon it can't be
 // anything else.
@@ -114,42 +113,63 @@ fn end_of_further_words(earlier: [Word], from: Span, later: [Word], to: Span) ->
   }
 }
 
-// Where the passage's own words end in its match, which may run on to the end of their clause.
-fn end_of_own_words(passage: [Word], later: [Word], to: Span) -> Size {
-  found = later[to.start..to.end]
-  if changes.has_same_keys(passage, found) { return to.end }
-  own = passage[..(passage.find_last_where(it => not it.is_joint()) else return to.end) + 1]
-  for step in reverse edits.between(own, found, wording.dated_hash) {
-    if step is :same(_, at) { return to.start + at + 1 }
-  }
-
-  to.end
-}
-
 // Where the item before `next` ends, without the joint between them.
 fn end_of_item_before(words: [Word], next: Size) -> Size {
   last = words[..next].find_last_where(it => not it.is_joint() or it.key == ")")
   last.map(it => it + 1) else next
 }
 
-// Extends the match `to` of the passage `from` over whatever its sentence has gained at its end.
+// The same, with as much of that joint as the passage had. `last` was its last word.
+fn end_with_joint(words: [Word], next: Size, last: Word, needs_mark: Bool) -> Size {
+  end = end_of_item_before(words, next)
+  if last.key is "and" | "or" { return next }
+  end + Int((needs_mark or last.key is "." | ",") and end < next and words[end].is_mark())
+}
+
+fn count_labels(words: [Word]) -> Size { words[1..].count(it => it.is_labelled) }
+
+// Where the passage's own items end, if that isn't where its match `to` does. The match may have
+// run on from `own_end` into another's.
+fn end_of_items(passage: [Word], later: [Word], to: Span, own_end: Size, scope: Size) -> Size? {
+  labels = count_labels(passage)
+  for word in later[own_end..to.end] {
+    if items.begins_other_item(word, scope)
+        and count_labels(later[to.start..=word.position]) > labels {
+      return word.position
+    }
+  }
+
+  end = items.end_of_lists(later, to, scope)
+  whole = Span { start: to.start, end: end else to.end }
+  if count_labels(later[whole.start..whole.end]) <= labels { return end }
+  items.end_of_opened_list(later, whole) else end
+}
+
+// Extends the match `to` of the passage `from` over whatever its sentence has gained at its end,
+// and stops it short of any neighbor.
 pub fn extended(earlier: [Word], from: Span, later: [Word], to: Span) -> Span {
   lacks_mark = ends_at_last_word(earlier, from.end)
   if not lacks_mark and not ends_sentence_or_item(earlier, from.end) { return to }
 
   // A passage that opened a list didn't end its sentence.
-  last = earlier[from.end - 1]
+  (passage, last) = (earlier[from.start..from.end], earlier[from.end - 1])
   if last.kind is :list_opener and later[to.end - 1].kind is :list_opener { return to }
 
-  own_end = end_of_own_words(earlier[from.start..from.end], later, to)
   var end = if lacks_mark { end_of_further_words(earlier, from, later, to) } else { to.end }
-  end = end_of_continuation(later, end) else end
-  if neighbors.find(earlier, from.end, later, Span { start: own_end, end }) is some(next) {
-    end = max(end_of_item_before(later, next), own_end)
-    has_mark = last.key is "." | "," or later[own_end..end].any(may_carry_on)
-    if has_mark and end < next and later[end].is_mark() { end += 1 }
-    if next >= to.end { end = max(end, to.end) }
-  }
+  continuation = end_of_continuation(later, end)
+  end = continuation else end
 
-  Span { start: to.start, end }
+  // The match itself may have run past the passage's own words, to the end of their clause.
+  own = items.standing(passage, later[to.start..to.end])
+  own_end = own.last().map(it => it.to + 1) else to.end
+  scope = items.scope_of(earlier, from, later[to.start..own_end], own)
+  next = scope.map(it => end_of_items(passage, later, Span { start: to.start, end }, own_end, it))
+    else none
+  neighbor = neighbors.find(earlier, from.end, later, Span { start: own_end, end: next else end })
+  stop = neighbor else next else end
+  if stop >= to.end and later[to.end..stop].all(it => it.is_joint()) { return to }
+  if neighbor is none and next is none { return Span { start: to.start, end } }
+  has_proviso = continuation is not none
+    and later[own_end..max(end_of_item_before(later, stop), own_end)].any(may_carry_on)
+  Span { start: to.start, end: end_with_joint(later, stop, last, needs_mark: has_proviso) }
 }

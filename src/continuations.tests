@@ -224,3 +224,15 @@ test "an item takes in a list that opens inside it, and no item of its own list"
   expect trial("{was} and (b) dig wells.", ["A {now} {rest}"])[0].starts_with("altered >")
   expect trial("{was} and (b) dig wells.", ["A {was} {rest}"]) == ["kept"]
 }
+
+test "a new list is followed whole, with periods, with the outer list's labels, or up front" {
+  own = "The permit fee is $500 for each truck."
+  later = each(
+    "The permit fee is (A) $500 for each truck. (B) $900 for each trailer.",
+    "The permit fee is (1) $500 for each truck; and (2) $900 for each trailer.",
+    "If (A) it earns $900; or (B) it digs, t{own[1..]}",
+  )
+
+  versions = [later, later.replace("900", "950")].map(it => "A (1) [{it}] (2) Cows must moo.")
+  expect trial("(1) [{own}] (2) Dogs must sit.", versions.map(it => it[..]))[1] == "altered 900>950"
+}

@@ -95,6 +95,31 @@ fn count_changes(source: Source, text: Document, at: Span) -> Size {
   if comparison is :altered(all) { all.size } else { 0 }
 }
 
+// Leaves out each match that's an item of a closer one.
+pub fn without_parts(
+  found: [Span],
+  wordings: [Source],
+  highlight: Source,
+  text: Document,
+) -> List<Span> {
+  claim result.size <= found.size
+
+  if found.size < 2 { return found }
+  ranked =
+    found.sorted_by(it => -tracing.closeness(highlight.words(), text.words[it.start..it.end]))
+  var parts = Set<Span>()
+  for rank, at in ranked {
+    if parts.has(at) { continue }
+    whole = closest(wordings, text, at)[0].counterpart(text, at, highlight: none, previous: none)
+    for other in ranked[rank + 1..].filter(it => whole.joined(it) == whole) {
+      gap = text.words[min(at.end, other.end)..=max(at.start, other.start)]
+      if gap.any(it => it.is_labelled) { parts.add(other) }
+    }
+  }
+
+  found.filter(it => not parts.has(it))
+}
+
 // A new place, and the wording that it's closest to.
 pub data NewPlace { earlier: passage.Sighting, at: Span }
 

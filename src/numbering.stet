@@ -294,7 +294,7 @@ fn Reader.starts_list(self, number: Int, after: [Token]) -> Bool {
   next = later.first() else return false
   is_awaited = @has_numbered_list and next.number == @next_bracketed
   next.number == number + 1
-    and (not is_awaited or later.size > 1 or (next.is_in_sentence and @is_operative))
+    and (not is_awaited or later.size > 1 or (next.is_in_sentence and @has_clause))
 }
 
 // Whether `rest` begins with a bracketed number that follows a row of dots, or that's in

@@ -5,6 +5,7 @@ import ./excerpts
 import ./span { Span }
 import ./vocabulary
 import ./wording { Word }
+import ./items
 
 // Whether a clause, or the text, ends just before a word, or before its "and" or "or".
 fn follows_clause(words: [Word], at: Size) -> Bool {
@@ -33,9 +34,12 @@ fn is_final_period(words: [Word], at: Size) -> Bool {
 }
 
 // Whether a word plainly begins a sentence or a labelled item.
-fn begins(words: [Word], at: Size) -> Bool {
+fn begins(words: [Word], at: Size) -> Bool { words[at].is_labelled or would_begin(words, at) }
+
+// Whether it would even without a label.
+fn would_begin(words: [Word], at: Size) -> Bool {
   last = words[..at].last() else return true
-  if words[at].is_labelled or words[at].sentence != last.sentence { return true }
+  if words[at].sentence != last.sentence { return true }
   if last.kind is not :list_opener {
     return is_final_period(words, at - 1) or ends_in_label(words[..at])
   }
@@ -122,9 +126,25 @@ fn start_of_new_words(before: [Word], later: [Word], gained: Span) -> Size {
   start
 }
 
+// Where the new words begin that come before `to` in its sentence or item.
+fn start_of_gain(before: [Word], later: [Word], to: Span) -> Size {
+  start_of_new_words(before, later, Span { start: start_of_provision(later, to), end: to.start })
+}
+
 // Extends the match `to` of the passage `from` over whatever its sentence has gained at its start.
 pub fn extended(earlier: [Word], from: Span, later: [Word], to: Span) -> Span {
   if not began_provision(earlier, from) { return to }
-  gained = Span { start: start_of_provision(later, to), end: to.start }
-  Span { start: start_of_new_words(earlier[..from.start], later, gained), end: to.end }
+  before = earlier[..from.start]
+  whole = Span { start: start_of_gain(before, later, to), end: to.end }
+  list = items.start_of_list(earlier, from, later, whole) else return whole
+
+  // The words that open the list are in the sentence too.
+  has_opening = not would_begin(later, list)
+  start = if has_opening {
+    start_of_provision(later, Span { start: list - 1, end: to.end })
+  } else {
+    list
+  }
+
+  Span { start: start_of_new_words(before, later, Span { start, end: whole.start }), end: to.end }
 }

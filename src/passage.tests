@@ -297,9 +297,10 @@ test "a proviso doesn't carry the passage on to a later sentence that ends like 
   expect changes_between("[{rule}]", later, each("A", "B")) == [">{proviso}"]
 }
 
-test "a colon that opens a labelled list adds nothing more" {
-  list = each("(1) vans; and (2) cars.", "1. Vans. 2. Cars.", "• Vans. • Cars.", "— (a) Vans.")
-  expect changes_between("[{rule}]", "[{rule.replace(".", ":")}] {list}", each("A", "B")) == [".>:"]
+test "a colon that opens a labelled list adds its items" {
+  list = each("(1) vans; and (2) cars", "1. Vans. 2. Cars", "• Vans. • Cars", "— (a) Vans")
+  later = "[{rule.replace(".", ":")} {list}.] {hearing}"
+  expect changes_between("[{rule}]", later, each("A", "B")) == [">: {list}"]
 }
 
 test "a passage that stopped short of a colon gains nothing from it" {

@@ -32,7 +32,7 @@ pub fn lay_out(
     found = arrivals.brought_in(found, wordings, highlight, was, now)
   }
 
-  found = copies.best(found, highlight, later)
+  found = copies.without_parts(copies.best(found, highlight, later), wordings, highlight, later)
   new = copies.as_places(found, wordings, highlight, later, now.followed)
 
   // A rejected place gives way to a new one, and may have gone elsewhere.
