@@ -100,7 +100,7 @@ fn drawn_words(edit rng: random.Rng, count: Int, has_stops: Bool = true) -> List
   })
 }
 
-test "up to 1,000 inserted words are added, and leave all of the passage followed" (seed: u32) {
+fn follows_insertions(seed: u32) {
   var rng = random.new(seed)
   words = drawn_words(edit rng, [7, 12, 40, 120][rng.below(4)]) + ["yearly."]
   (places, total) = (1 + rng.below(4), [4, 40, 400, 1_000][rng.below(4)])
@@ -150,8 +150,28 @@ test "up to 1,000 inserted words are added, and leave all of the passage followe
     return
   }
 
+  // The inserted words may make each end a copy alone, and two copies aren't joined.
+  was = marked(earlier)
+  ends = Document(now.words)
+    .find(was.words[was.at.start..was.at.end], 70, :absent)
+    .filter(it => it.overlaps(now.at))
+  if bill == "B" and ends.size > 1 {
+    quotes = by_place(earlier, ["B {now.text}"])[0].filter_map(it => it?.outcome.bytes())
+    expect quotes.any(it => it.start == now.bytes.start)
+      and quotes.any(it => it.end == now.bytes.end)
+    return
+  }
+
   changed = changes_between(earlier, later, bill)
   expect not changed.is_empty() and changed.all(it => it.starts_with(">"))
+}
+
+test "up to 1,000 inserted words are added, and leave all of the passage followed" (seed: u32) {
+  follows_insertions(seed)
+}
+
+test "a passage whose ends are each a copy is followed at both" {
+  follows_insertions(3_958_293_471)
 }
 
 test "an item that's inserted among its look-alikes is the one shown as added" {
