@@ -24,7 +24,7 @@
 - Other punctuation is wording, but a semicolon and a period count as the same mark, since a list's items trade them when it's renumbered. So do the two together, as in "U.S.;".
 - If a passage ended its sentence or its labelled item, with or without the closing mark, then whatever now follows it after a semicolon or a colon is added to it, up to the end of that sentence or item, in a copy too. Another labelled item, after ";", "; and" or "; or", isn't, except by the next rule. A passage that already stopped at a colon gains nothing. Inside a passage, "and" and "or" are wording.
 - If a passage ran to its sentence's end, and a labelled list now opens within it or within words added to it, every item in that sentence is added to it, in a copy too. So are the later items of a list that's new there, if they end in periods. A passage that's just one item gains none of the others, and one that stopped partway through a list gains no more of it. But each gains a list that opens within its last item.
-- The clause that already came after a passage isn't added to it when a label goes or a period becomes a semicolon, and nor is anything beyond that clause. It has to have the same words, though a labelled item may have new amounts.
+- The clause that already came after a passage isn't added to it when a label goes or a period becomes a semicolon, and nor is anything beyond that clause. It has to have the same words, though a labelled one may have new amounts, and 70% will do for the next item of a list.
 - If a passage ended its sentence or its labelled item, with or without the closing mark, any words that now come before that mark are added to it, however many, in a copy too. An "and" or "or" that only leads to the next label isn't, and nor are its list's closing words. The quote goes on leaving out a mark that it left out. Rows that end a table with no period gain no further rows, unless the passage has the table's start.
 - If a passage began its sentence or its labelled item, any words that now come before it in that sentence or item are added to it, in a copy too. So are any in its clause, if it began one and has lost its capital.
 - A colon or a dash between figures, as in "5:00", doesn't end a clause. A figure that's joined to a citation, as in "16B.97" or "Table A.5", is wording.

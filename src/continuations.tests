@@ -236,3 +236,10 @@ test "a new list is followed whole, with periods, with the outer list's labels, 
   versions = [later, later.replace("900", "950")].map(it => "A (1) [{it}] (2) Cows must moo.")
   expect trial("(1) [{own}] (2) Dogs must sit.", versions.map(it => it[..]))[1] == "altered 900>950"
 }
+
+test "an item doesn't gain the others even if they're amended as the labels go" {
+  own = "[keep a written record of every load]"
+  first = "A hauler shall: (1) Pay a fee of $500. (2) {own}. (3) Show that record to an inspector."
+  later = "A hauler shall: pay a fee of $900; {own}; and show that record to any state inspector."
+  expect trial(first, ["A {later}"]) == ["kept"]
+}

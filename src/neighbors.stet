@@ -2,6 +2,8 @@
 // its sentence or item. This tells them from new ones.
 import ./span { Span }
 import ./wording { Word, dated_hash }
+import ./search
+import ./tracing
 
 // How many words are compared.
 const context_size = 100
@@ -9,12 +11,19 @@ const context_size = 100
 // The words after a passage, from the first that isn't a joint. `size` counts those of that clause.
 data Neighbor { words: [Word], size: Size, needs_joint: Bool, follows_sentence: Bool }
 
-fn neighbor_at(earlier: [Word], end: Size) -> Neighbor? {
-  start = end + (try earlier[end..].find_where(it => not it.is_joint()))
-  words = earlier[start..].first_items(context_size)
-  clause = words[
-    ..1 + (words[1..].find_where(it => it.kind.ends_clause or it.is_labelled) else (words.size - 1))
+fn first_clause(text: [Word]) -> [Word] {
+  start = text.find_where(it => not it.is_joint()) else return text[..0]
+  words = text[start..].first_items(context_size)
+  words[
+    ..words[1..].find_where(it => it.kind.ends_clause or it.is_labelled).map(it => it + 1)
+      else words.size
   ]
+}
+
+fn neighbor_at(earlier: [Word], end: Size) -> Neighbor? {
+  clause = first_clause(earlier[end..])
+  start = (try clause.first()).position
+  words = earlier[start..].first_items(context_size)
   Neighbor {
     words,
     size: clause.count(it => not it.is_joint()),
@@ -66,6 +75,22 @@ fn Neighbor.find(self, later: [Word], gained: Span) -> Size? {
   if @count_in(later[gained.end..]) >= most { none } else { found }
 }
 
+fn Neighbor.is_like(self, text: [Word]) -> Bool {
+  (was, now) = (first_clause(@words), first_clause(text))
+  not now.is_empty()
+    and min(search.likeness(was, now), search.likeness(now, was)) >= tracing.to_arrive
+}
+
+// The same for the next item of a list, which may have been amended as it lost its label.
+fn Neighbor.find_amended(self, later: [Word], gained: Span) -> Size? {
+  is_item = @words[0].is_labelled and @words[0].opener is not none
+  if not is_item or @is_like(later[gained.end..]) { return none }
+  mark = later[gained.start..gained.end].last_where(
+    it => it.kind is :semicolon and @is_like(later[it.position..])
+  )
+  (try mark).position + 1
+}
+
 // Whether a word is among those that close the list which an `item` is in.
 pub fn closes_list_of(item: Word, word: Word) -> Bool {
   word.closes.any(it => it.start <= item.position < it.end)
@@ -76,7 +101,7 @@ pub fn closes_list_of(item: Word, word: Word) -> Bool {
 pub fn find(earlier: [Word], end: Size, later: [Word], gained: Span) -> Size? {
   if later[gained.start..gained.end].all(it => it.is_joint()) { return none }
   (last, next) = (earlier[end - 1], try neighbor_at(earlier, end))
-  if next.find(later, gained) is some(at) { return at }
+  if (next.find(later, gained) else next.find_amended(later, gained)) is some(at) { return at }
 
   // Closing words that have been amended still begin after the first pause.
   if closes_list_of(last, next.words[0]) {

@@ -95,26 +95,35 @@ const context_size = 12
 const min_context = 3
 
 // The last few of these words, nearest first, without the marks and joints that a list may trade.
-fn context(words: [Word]) -> List<u64> {
+fn context(words: [Word], sets_sums_aside: Bool) -> List<u64> {
   var found = List<u64>()
   for word in reverse words {
     if found.size == context_size { break }
-    if not word.is_joint() { found.push(word.hash) }
+    if not word.is_joint() {
+      found.push(if sets_sums_aside { wording.dated_hash(word) } else { word.hash })
+    }
   }
 
   found
 }
 
-// If a label is taken out, or a period becomes a semicolon, the words `before` the passage are now
-// in its sentence, but they aren't new. Returns where the rest of the words `gained` begin.
-fn start_of_new_words(before: [Word], later: [Word], gained: Span) -> Size {
+// If a label is taken out, or a period becomes a semicolon, the words before the passage `from` are
+// now in its sentence, but they aren't new. Returns where the rest of the words `gained` begin.
+fn start_of_new_words(earlier: [Word], from: Size, later: [Word], gained: Span) -> Size {
+  before = earlier[..from]
   last = before.last() else return gained.start
+
+  // A list's other items may get new amounts as it loses its labels.
+  has_left_list = earlier[from].is_labelled
+    and earlier[from].opener is not none
+    and later[gained.end].opener is none
   old_sentence = before[before.partition_point(it => it.sentence < last.sentence)..]
-  (was, enough) = (context(before), min(context(old_sentence).size, min_context))
+  (was, enough) =
+    (context(before, has_left_list), min(context(old_sentence, false).size, min_context))
   var start = gained.start, best = (0, false)
   for at in gained.start..=gained.end {
     if at > gained.start and last.kind is :full_stop and later[at - 1].key != "." { continue }
-    now = context(later[..at])
+    now = context(later[..at], has_left_list)
     var shared = 0
     while shared < min(was.size, now.size) and was[shared] == now[shared] { shared += 1 }
     if shared >= max(enough, 1) and (shared, was == now) >= best {
@@ -126,16 +135,11 @@ fn start_of_new_words(before: [Word], later: [Word], gained: Span) -> Size {
   start
 }
 
-// Where the new words begin that come before `to` in its sentence or item.
-fn start_of_gain(before: [Word], later: [Word], to: Span) -> Size {
-  start_of_new_words(before, later, Span { start: start_of_provision(later, to), end: to.start })
-}
-
 // Extends the match `to` of the passage `from` over whatever its sentence has gained at its start.
 pub fn extended(earlier: [Word], from: Span, later: [Word], to: Span) -> Span {
   if not began_provision(earlier, from) { return to }
-  before = earlier[..from.start]
-  whole = Span { start: start_of_gain(before, later, to), end: to.end }
+  gained = Span { start: start_of_provision(later, to), end: to.start }
+  whole = Span { start: start_of_new_words(earlier, from.start, later, gained), end: to.end }
   list = items.start_of_list(earlier, from, later, whole) else return whole
 
   // The words that open the list are in the sentence too.
@@ -146,5 +150,8 @@ pub fn extended(earlier: [Word], from: Span, later: [Word], to: Span) -> Span {
     list
   }
 
-  Span { start: start_of_new_words(before, later, Span { start, end: whole.start }), end: to.end }
+  Span {
+    start: start_of_new_words(earlier, from.start, later, Span { start, end: whole.start }),
+    end: to.end,
+  }
 }
