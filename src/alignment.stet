@@ -13,6 +13,9 @@ const skipped_full_stop = 4
 
 fn reward(word: Word) -> Int { 2 * word.kind.weight + 1 }
 
+// A year says more than a sum about which of a list's items this is.
+const same_year = 7
+
 // The best path that ends at some pair of words, and where it began.
 data Path { score: Int = 0, text_start: Size = 0, passage_start: Size = 0 }
 
@@ -25,7 +28,9 @@ inline fn better(a: Path, b: Path) -> Path {
 // Returns the best alignment from each word of the region at which a passable one starts.
 fn best_by_start(passage: [Word], text: [Word], region: Span) -> List<Alignment> {
   passable = passage.sum(reward) / 4
-  wanted = passage.map(word => (word.hash, reward(word), word.kind is :amount))
+  wanted = passage.map(
+    word => (word.hash, if word.is_year { same_year } else { reward(word) }, word.kind is :amount)
+  )
   var found = Map<Int, Alignment>()
   var best = List.filled(passage.size, Path {}), skipping_text = List.filled(passage.size, Path {})
   for at in region.start..region.end {

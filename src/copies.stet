@@ -7,6 +7,7 @@ import ./search { Document }
 import ./span { Span }
 import ./tracing
 import ./wording { outline_hash }
+import ./years
 
 // Of wordings that are the same, or are in one version and differ only in amounts, one will do.
 fn worth_searching(wordings: [Source]) -> List<Source> {
@@ -68,14 +69,19 @@ const max_new_places = 5
 const max_finalists = 64
 
 // Keeps the matches that are closest to the highlight, exact ones first and the earliest on a tie.
+// One that differs only in its sums is closer than another year's.
 pub fn best(found: [Span], highlight: Source, text: Document) -> List<Span> {
   claim result.size == min(found.size, 5)
 
   if found.size <= max_new_places { return found }
   own = highlight.words()
-  ranked = found.map(at => (tracing.closeness(own, text.words[at.start..at.end]), at))
+  ranked = found.map(at => {
+    words = text.words[at.start..at.end]
+    ((not years.are_same_item(own, words), -tracing.closeness(own, words)), at)
+  })
+
   ranked
-    .sorted_by(it => -it.0)
+    .sorted_by(it => it.0)
     .first_items(max_finalists)
     .map(((_, at)) => (is_exact(highlight, text, at), at))
     .sorted_by(it => not it.0)

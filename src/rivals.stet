@@ -9,6 +9,7 @@ import ./search { Document, Presence }
 import ./span { Span }
 import ./tracing
 import ./wording { Word }
+import ./years
 
 // `index` is the place's position in its passage, and `source` is where it was last seen.
 // `previous` is its bill's last version, and `were_followed` is the words that its places had
@@ -104,8 +105,20 @@ fn Rival.is_under_caption(self, later: Document, at: Span) -> Bool {
     and tracing.subject(@source.words()) == tracing.subject(later.words[at.start..at.end])
 }
 
+fn Rival.has_years_of(self, later: Document, at: Span) -> Bool {
+  own = years.of(@source.document.words, @source.positions())
+  not own.is_empty() and own == years.of(later.words, at)
+}
+
 // If such text went to a place from under another caption, its change would be reported as kept.
+// Nor may a place from another year have it.
 fn Rival.holds_against(self, other: Rival, later: Document, at: Span) -> Bool {
+  if @has_years_of(later, at)
+      and not other.has_years_of(later, at)
+      and years.are_parallel(@source.words(), other.source.words()) {
+    return true
+  }
+
   @is_under_caption(later, at) and not other.caption().is_empty() and other.caption() != @caption()
 }
 

@@ -6,6 +6,7 @@ import ./scraps
 import ./search { Document, Presence }
 import ./span { Span }
 import ./wording { Kind, Word, outline_hash }
+import ./years { Schedule }
 
 // The percentage of a passage that has to be left for it to count as the same one. Unrelated bills
 // share many stock phrases, so it takes more to arrive in a bill, or return to one, than to stay.
@@ -288,10 +289,13 @@ fn best_successor(
     return to
   }
 
-  in_pieces = later.find_in_pieces(words, percent, presence, found, walls, (run, from) => {
+  // A chain could borrow the passage's old sum from another year's item.
+  dated = found.filter(to => years.are_same_item(words, later.words[to.start..to.end]))
+  var in_pieces = later.find_in_pieces(words, percent, presence, found, walls, (run, from) => {
     not is_look_alike(earlier, at, from, later, run)
   })
 
+  in_pieces.retain(to => not dated.any(it => it.overlaps(to)))
   if in_pieces.all(it => likeliest == it) { return likeliest }
   own_match(earlier, at, later, words, merged(found, in_pieces), in_pieces, walls)
 }
@@ -341,7 +345,11 @@ fn own_match(
   passage = family.first_where(it => it.at == at) else panic("the passage is in its own family")
   all_siblings = family.filter(it => it.at != at)
   siblings = best_of(affinities(earlier, passage, earlier, all_siblings, []), max_siblings)
-  ranked = affinities(earlier, passage, later, found, in_pieces)
+  (listed, relisted) =
+    (Schedule(earlier.words, others + [at]), Schedule(later.words, matches + taken))
+  allowed =
+    found.filter(to => taken.has(to.at) or listed.verdict(at, relisted, to.at) is not :ruled_out)
+  ranked = affinities(earlier, passage, later, allowed, in_pieces)
   free = ranked.filter(it => not taken.has(it.1.at))
   var candidates = best_of(free, max_candidates)
   if not taken.is_empty() {
@@ -366,6 +374,7 @@ fn own_match(
     ) {
       is_taken = taken.has(to.at)
       if from.at == at and is_taken { continue }
+      if from.at != at and listed.verdict(from.at, relisted, to.at) is not :allowed { continue }
 
       // Once its surroundings have led to another place's text, the wording counts for more.
       (was, now) = (earlier.words[from.at.start..from.at.end], later.words[to.at.start..to.at.end])

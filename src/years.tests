@@ -44,7 +44,9 @@ test "a passage stays with its year, whatever becomes of the sums and their orde
   (style, count) = (Style.drawn(edit rng), 2 + rng.below([4, 20][rng.below(2)]))
   year = 2027 + rng.below(count)
   var items = drawn_items(count, edit rng)
-  if rng.chance(0.3) { rng.shuffle(edit items) }
+
+  // With no labels, the last item would gain whatever came to follow it.
+  if rng.chance(0.3) and style.label != "" { rng.shuffle(edit items) }
   cut = items.map(it => Item { ..it, sum: if it.year == year { 1 } else { it.sum } })
   [first, second, third] =
     [drawn_items(count, edit rng), items, cut].map(it => style.printed(it, year, year)) else return
