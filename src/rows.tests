@@ -1,4 +1,6 @@
-import ./histories { trial }
+import random
+import ./drafts { pick }
+import ./histories { trial, updates }
 
 const fees = "[The permit fees are as follows:\n2027 ..... $100\n2028 ..... $500\n2030 ..... $900]"
 
@@ -34,4 +36,63 @@ test "nor does a labelled item, though the last gets a new sum" {
     "A {longer}",
     "A {longer.replace("920", "50")}",
   ]) == ["altered >$500 for fiscal year 2028.|900>920", "altered 920>50"]
+}
+
+// How a row is written, where # is its sum, and @ or % is the year or the name that it goes by.
+const layouts = [
+  "@ ..... $#",
+  "@ ..... (#)",
+  "@ ..... $# per truck",
+  "Fiscal year @ $#",
+  "% County ..... $#",
+  "$# for fiscal year @,",
+  "(*) $# for fiscal year @;",
+  "(*) $# for fiscal year @.",
+  "(*) For fiscal year @, $#.",
+  "(*) $# for %.",
+]
+
+const names =
+  "Adams Brown Clark Dodge Essex Floyd Grant Hardy Irwin Jones Kern Lewis".words().list()
+
+data Row { rank: Size, sum: Int }
+
+// The rows of the ranks from `first` to `last` are marked.
+fn printed(layout: Str, rows: [Row], first: Int, last: Int) -> Text {
+  var text = "SEC. 1. {if first < 0 { "[" } else { "" }}The permit fees are as follows:"
+  for at, Row { rank, sum } in rows {
+    text += if layout.has('*') { "\n({at + 1}) " } else { "\n" }
+    if rank == first { text += "[" }
+    text += layout.trim_prefix("(*) ")
+      .replace("#", "{sum}")
+      .replace("@", "{2027 + rank}")
+      .replace("%", names[rank])
+    if rank == last { text += "]" }
+  }
+
+  "{text}\nSEC. 2. Dogs must sit."
+}
+
+test "a passage keeps its first and last rows when others are inserted and sums change" (
+  seed: u32,
+) {
+  var rng = random.new(seed)
+  layout = pick(edit rng, layouts)
+  all = List.filled_by(names.size, rank => Row { rank, sum: 100 * (1 + rng.below(6)) })
+  first = [-1, 0, 3][rng.below(3)]
+  last = max(first, 0) + 3 * (1 + rng.below(2))
+  var rows = all.filter(it => it.rank % 3 == 0 or (first < it.rank < last and rng.chance(0.5)))
+  for edit row in rows {
+    if rng.chance(0.3) { row.sum = 100 * (1 + rng.below(6)) }
+  }
+
+  cut = rows.map(it => Row {
+    ..it,
+    sum: if it.rank == max(first, 0) or it.rank == last { 77 } else { it.sum },
+  })
+
+  [earlier, later, latest] = [all.filter(it => it.rank % 3 == 0), rows, cut].map(
+    it => printed(layout, it, first, last)
+  ) else return
+  expect updates(earlier, ["A {later}", "A {latest}"])[1].count(">77") == 2
 }
