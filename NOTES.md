@@ -54,6 +54,7 @@
 - But a passage isn't dropped while 70% of its original highlight stands, however it has been amended since.
 - Inserting or cutting words in a passage doesn't end it early, within the limits in README.md. Its match runs from its first word that stands to its last, and all of that is followed, even past 2,000 words.
 - However near the passage's edge an insertion is, the words beyond it stay in the passage if they're still in the same sentence or item.
+- A row, a labelled item or a year that's inserted in a passage is added to it, and doesn't push out its first or last one, even if that gets a new sum. That's looked for within 1,000 words and marks, in the same section, unless it's a section itself.
 - If a passage's first or last sentence is cut, the one that stood beside it doesn't take its place. Nor does a new rule that has none of its telling words or amounts.
 - A sentence or item of the highlight is missing once less than half of it is followed. If a version puts 70% of it right next to the followed text, on its old side, it's added and followed, in a copy too. Several may return together.
 - A look-alike that the bill already had isn't such a return, even if it's moved there or amended, unless it comes to have all of the sentence's words. The sentence itself is, if it was moved away word for word and is moved back.
@@ -71,7 +72,7 @@
 ## Places
 - A passage may have several places in a bill. The highlight is place 1, and new ones count on from there, in text order within a version. A version's updates for a passage come in order of place.
 - Places that were stored before they had numbers are numbered in the order that they were found, and so are their updates.
-- A match is a stretch that passes the rules for a copy, and overlaps no place. An item that a closer match takes in isn't one. In a bill that has never had a place, every match is a new place, and is reported as copied.
+- A match is a stretch that passes the rules for a copy, and overlaps no place. A row or an item that a closer match takes in isn't one. In a bill that has never had a place, every match is a new place, and is reported as copied.
 - In any other bill, so is each match that a version brings in, unless it restores a dropped place. That includes text that was too far from the passage to be a match, and is amended into one.
 - A match that the previous version had doesn't become a place by being moved or amended, unless it newly has all of the highlight's words, amounts aside. It also does if it newly has them with none between, or newly has the highlight's amounts as well. So a look-alike that isn't a place, or was rejected, is a new place once it's amended into the highlight's very wording.
 - One version gives a passage at most five new places: the closest to the highlight, exact ones first, then those with its years and other sums, and the earliest on a tie. The rest are then matches that the bill already had.

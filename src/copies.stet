@@ -8,6 +8,7 @@ import ./span { Span }
 import ./tracing
 import ./wording { outline_hash }
 import ./years
+import ./rows
 
 // Of wordings that are the same, or are in one version and differ only in amounts, one will do.
 fn worth_searching(wordings: [Source]) -> List<Source> {
@@ -101,7 +102,7 @@ fn count_changes(source: Source, text: Document, at: Span) -> Size {
   if comparison is :altered(all) { all.size } else { 0 }
 }
 
-// Leaves out each match that's an item of a closer one.
+// Leaves out each match that's a row or an item of a closer one.
 pub fn without_parts(
   found: [Span],
   wordings: [Source],
@@ -116,10 +117,13 @@ pub fn without_parts(
   var parts = Set<Span>()
   for rank, at in ranked {
     if parts.has(at) { continue }
-    whole = closest(wordings, text, at)[0].counterpart(text, at, highlight: none, previous: none)
-    for other in ranked[rank + 1..].filter(it => whole.joined(it) == whole) {
+    source = closest(wordings, text, at)[0]
+    own_rows = rows.settled(source.document.words, source.positions(), text.words, at)
+    whole = source.counterpart(text, at, highlight: none, previous: none)
+    for other in ranked[rank + 1..].filter(it => it.overlaps(whole)) {
       gap = text.words[min(at.end, other.end)..=max(at.start, other.start)]
-      if gap.any(it => it.is_labelled) { parts.add(other) }
+      is_item = whole.joined(other) == whole and gap.any(it => it.is_labelled)
+      if is_item or other.overlaps(own_rows) { parts.add(other) }
     }
   }
 

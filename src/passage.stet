@@ -12,6 +12,7 @@ import ./rewording
 import ./search { Document }
 import ./span { Span }
 import ./wording { Word }
+import ./rows
 
 // Versions are numbered from 1 in the order that they were posted, across all bills.
 pub type VersionId = Int
@@ -205,7 +206,7 @@ pub fn Source.excerpt(self) -> Excerpt { excerpts.excerpt(@document.words, @posi
 
 // Returns the match `at` of the words `from`, with all that their sentences have gained.
 pub fn extent(earlier: [Word], from: Span, later: [Word], at: Span) -> Span {
-  settled = edges.settled(earlier, from, later, at)
+  settled = edges.settled(earlier, from, later, rows.settled(earlier, from, later, at))
   continuations.extended(earlier, from, later, openings.extended(earlier, from, later, settled))
 }
 

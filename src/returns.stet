@@ -9,11 +9,12 @@ import ./span { Span }
 import ./tracing
 import ./vocabulary
 import ./wording { Word }
+import ./years
 
-type Side = before | after
+pub type Side = before | after
 
 // The parts of a stretch, starting with the one at this side.
-fn Side.parts(self, words: [Word], at: Span, split: fn([Word]) -> List<Span>) -> List<Span> {
+pub fn Side.parts(self, words: [Word], at: Span, split: fn([Word]) -> List<Span>) -> List<Span> {
   all = split(words[at.start..at.end])
     .map(it => Span { start: at.start + it.start, end: at.start + it.end })
   if self is :before { all } else { all.reversed() }
@@ -29,11 +30,11 @@ fn without_joint(words: [Word], at: Span) -> Span? {
 
 // Which of the highlight's provisions some words stand for. Of two, it's the later.
 fn original_of(found: [Word], words: [Word], provisions: [Span]) -> Size? {
-  var ranked = List<(Int, Size)>()
+  var ranked = List<((Bool, Int), Size)>()
   for index, at in provisions {
     own = words[at.start..at.end]
     if search.likeness(own, found) >= tracing.to_stay {
-      ranked.push((tracing.closeness(own, found), index))
+      ranked.push(((years.are_same_item(own, found), tracing.closeness(own, found)), index))
     }
   }
 

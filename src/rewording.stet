@@ -55,9 +55,18 @@ pub fn changed_words(earlier: [Word], later: [Word]) -> List<Change> {
   })
 }
 
+// If rows are inserted as a sum changes, the old sum is best shown beside its own row's new one.
+fn steps_by_row(earlier: [Word], later: [Word]) -> List<ItemChange> {
+  plain = edits.between(earlier, later, word => word.key)
+  if later.size <= earlier.size or earlier.count(it => it.is_sum) < 2 { return plain }
+  by_row = edits.between(earlier, later, wording.row_hash)
+  standing = by_row.count(it => it is :same(from, to) and earlier[from].key == later[to].key)
+  if standing >= plain.count(it => it is :same(_, _)) { by_row } else { plain }
+}
+
 // A proviso may have periods and semicolons of its own, but the passage's is still the last.
 fn steps_between(earlier: [Word], later: [Word]) -> List<ItemChange> {
-  steps = edits.between(earlier, later, word => word.key)
+  steps = steps_by_row(earlier, later)
   [:same(_, previous), :same(own, stop)] =
     steps.filter(it => it is :same(_, _)).last_items(2) else return steps
   is_in_proviso = own + 1 == earlier.size

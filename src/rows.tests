@@ -96,3 +96,20 @@ test "a passage keeps its first and last rows when others are inserted and sums 
   ) else return
   expect updates(earlier, ["A {later}", "A {latest}"])[1].count(">77") == 2
 }
+
+test "a copy's rows are one place, though others are inserted between them" {
+  layout = each(layouts)
+  rows = List.filled_by(4, rank => Row { rank, sum: 100 * (rank + 1) })
+  expect updates(printed(layout, [rows[0], rows[3]], 0, 3), ["B {printed(layout, rows, 0, 3)}"])[0]
+    .starts_with("copied >")
+}
+
+test "the next row doesn't take the place of a last row that's cut" {
+  (first, cut, next) = (
+    "Lodi County ..... $200\nKern County ..... $250",
+    "Albany County ..... $300",
+    "Boston County ..... $900",
+  )
+  expect trial("Sums:\n[{first}\n{cut}]\n{next}", ["A Sums:\n[{first}]\n{next}"])
+    == ["altered {cut}>"]
+}

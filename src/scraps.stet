@@ -27,6 +27,13 @@ pub fn provisions(passage: [Word]) -> List<Span> {
   split(passage, (before, word) => word.is_labelled or word.sentence != before.sentence)
 }
 
+// The same, split again after each semicolon.
+pub fn items(passage: [Word]) -> List<Span> {
+  split(passage, (before, word) => {
+    word.is_labelled or word.sentence != before.sentence or before.kind is :semicolon
+  })
+}
+
 // The same, split again after each semicolon or colon.
 pub fn clauses(passage: [Word]) -> List<Span> {
   split(passage, (before, word) => {

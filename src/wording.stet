@@ -33,6 +33,7 @@ pub data Word {
   is_capitalized: Bool,
   has_small_letters: Bool,
   has_opening_capital: Bool,
+  is_sum: Bool,
   is_year: Bool,
   is_labelled: Bool = false,  // whether a label or a heading's number comes just before it
   // if it begins a labelled item, the first word of that list's first item
@@ -59,18 +60,28 @@ pub fn dated_hash(word: Word) -> u64 {
   if word.is_year { word.hash } else { outline_hash(word) }
 }
 
-// "$2000" and "2000 tons" aren't years, and nor is what a row of dots leads to.
+// Leaves out only what a sum is, since a row of a table may go by any other figure.
+pub fn row_hash(word: Word) -> u64 {
+  if word.is_sum { 1 } else { word.hash }
+}
+
+// A figure after a currency sign, or one that a row of dots leads to.
+fn is_sum(found: [Token], at: Size) -> Bool {
+  found[at].shape is :number
+    and found[..at].last_items(2).last_where(it => it.text is not "(" | "-") is some(sign)
+    and (sign.text == "…" or sign.is_in(vocabulary.currency_signs))
+}
+
+// "$2000" and "2000 tons" aren't years.
 fn is_year(found: [Token], at: Size) -> Bool {
   if found[at].shape is not :number or not vocabulary.could_be_year(found[at].text.to_int()) {
     return false
   }
 
-  has_sign =
-    found[..at].last() is some(sign) and (sign.text == "…" or sign.is_in(vocabulary.currency_signs))
   has_unit = found.get(at + 1) is some(unit)
     and unit.is_in(vocabulary.units)
     and unit.lower() is not "calendar" | "year"
-  not has_sign and not has_unit
+  not has_unit and not is_sum(found, at)
 }
 
 // Whether capitals say which unit this is, as in "5 Mg" and "5 kW", but not in "2 OR 3".
@@ -164,6 +175,7 @@ pub fn words_of(text: Str, has_line_numbers: Bool) -> List<Word> {
       is_capitalized: found[position].is_capitalized(),
       has_small_letters: found[position].text.bytes.any(byte => byte is 'a'..='z'),
       has_opening_capital: has_opening_capital(found, position),
+      is_sum: is_sum(found, position),
       is_year: is_year(found, position),
     }
   })

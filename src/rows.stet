@@ -1,0 +1,157 @@
+// Any amount matches any other, so a row that's inserted in a passage can pass for its first or
+// last one. This finds the passage's own beyond that, by all that it has besides its sums.
+import diff
+import ./edges
+import ./edits
+import ./pieces
+import ./returns { Side }
+import ./scraps
+import ./sentences
+import ./span { Span }
+import ./wording { Word, dated_hash, row_hash }
+import ./years
+
+fn hashes(words: [Word], hash: fn(Word) -> u64) -> List<u64> {
+  words.filter_map(it => if it.is_joint() { none } else { some(hash(it)) })
+}
+
+fn names_row(word: Word) -> Bool { word.kind is :content | :amount and not word.is_sum }
+
+// Whether a sentence or an item may have several rows, or a series of years.
+fn is_table(words: [Word]) -> Bool {
+  words.count(it => it.is_sum) > 1 or words.count(it => it.is_year) > 1
+}
+
+// Where a text has some of a passage's rows, the words that name them, and those that name the rows
+// around them.
+data Rows { at: Span, names: List<Size>, neighbors: List<Size> }
+
+// Looks for a passage's `rows` in the sentence or item around `found`.
+fn find_in_table(earlier: [Word], rows: Span, later: [Word], found: Span) -> Rows? {
+  (was, now) = (edges.with_surroundings(earlier, rows), edges.with_surroundings(later, found))
+  var own = List<Size>(), neighbors = List<Size>()
+  for step in edits.between(earlier[was.start..was.end], later[now.start..now.end], row_hash) {
+    :same(i, j) = step else continue
+    word = later[now.start + j]
+    if rows.start <= was.start + i < rows.end {
+      if not word.kind.ends_clause { own.push(word.position) }
+    } else if names_row(word) {
+      neighbors.push(word.position)
+    }
+  }
+
+  // Rows may begin alike, so the first words are taken from as late as they can be.
+  end = (try own.last()) + 1
+  var start = end
+  for at in reverse own {
+    start = later[..start].find_last_where(it => row_hash(it) == row_hash(later[at]))
+      else panic("the word stands")
+  }
+
+  Rows { at: Span { start, end }, names: own.filter(at => names_row(later[at])), neighbors }
+}
+
+// Moves one edge of a match to that of `rows`.
+fn with_edge(to: Span, rows: Span, side: Side) -> Span {
+  both = to.joined(rows)
+  if side is :before { Span { ..both, start: rows.start } } else { Span { ..both, end: rows.end } }
+}
+
+// The sentences and items beside a stretch, going outward.
+fn items_beside(words: [Word], at: Span, side: Side, crosses_sections: Bool) -> List<Span> {
+  (region, near_side): (Span, Side) = match side {
+    :before => (Span { start: max(at.start - pieces.max_inserted, 0), end: at.start }, :after)
+    :after => (Span { start: at.end, end: min(at.end + pieces.max_inserted, words.size) }, :before)
+  }
+
+  var all = near_side.parts(words, region, scraps.items)
+  other_section =
+    all.find_where(it => begins_section(words, if side is :after { it.start } else { it.end }))
+  if other_section is some(count) and not crosses_sections { all.truncate(count) }
+  all
+}
+
+fn begins_section(words: [Word], at: Size) -> Bool {
+  not sentences.are_near(words[at - 1], words[at])
+}
+
+// How many of an item's words another has, sums aside. It's 0 unless the other has all of them
+// apart from amounts, with the same years, and isn't far longer.
+fn fit(item: [Word], whole_size: Size, other: [Word]) -> Int {
+  if other.size > 3 * whole_size
+      or not edits.only_adds(hashes(item, dated_hash), hashes(other, dated_hash)) {
+    return 0
+  }
+
+  diff.items(hashes(item, row_hash), hashes(other, row_hash)).count(it => it is :same(_, _))
+}
+
+// Where the passage's outermost item `own` is, if that's beyond the one `found` in its match.
+fn find_in_list(earlier: [Word], own: Span, later: [Word], found: Span, side: Side) -> Span? {
+  item = earlier[own.start..own.end]
+  if not item.any(names_row) { return none }
+  size = edges.with_surroundings(earlier, own).size()
+  is_section = begins_section(earlier, if side is :after { own.start } else { own.end })
+  beyond = items_beside(later, found, side, is_section)
+  fits = beyond.map(at => fit(item, size, later[at.start..at.end]))
+  best = try fits.max()
+  if best <= fit(item, max(size, found.size()), later[found.start..found.end]) { return none }
+
+  // A look-alike that was already there isn't the item.
+  had = items_beside(earlier, own, side, is_section)
+    .count(at => fit(item, size, earlier[at.start..at.end]) >= best)
+  if fits.count(it => it == best) <= had { return none }
+  find_in_table(earlier, own, later, beyond[try fits.find(best)])?.at
+}
+
+// A stretch's sentences and items, starting with the one at this side.
+fn items_from(words: [Word], at: Span, side: Side) -> List<Span> {
+  side.parts(words, at, scraps.items)
+    .filter(it => not words[it.start..it.end].all(word => word.is_joint()))
+}
+
+// A match may borrow the old sum of the passage's item `own` from another year's beside it. If so,
+// returns which of the items `found` in it is the passage's.
+fn find_past_neighbor(
+  earlier: [Word],
+  own: Span,
+  later: [Word],
+  found: [Span],
+  side: Side,
+) -> Span? {
+  (item, outermost) = (earlier[own.start..own.end], later[found[0].start..found[0].end])
+  if years.among(outermost).is_empty() or years.are_same_item(item, outermost) { return none }
+  was_beside = items_beside(earlier, own, side, crosses_sections: true)
+    .any(at => years.are_same_item(earlier[at.start..at.end], outermost))
+  if not was_beside { return none }
+  found.first_where(at => years.are_same_item(item, later[at.start..at.end]))
+}
+
+// Settles one edge of the match `to`.
+fn settled_at(side: Side, earlier: [Word], from: Span, later: [Word], to: Span) -> Span {
+  (own, found) = (items_from(earlier, from, side), items_from(later, to, side))
+  if own.is_empty() or found.is_empty() { return to }
+  if own.size > 1 {
+    if find_past_neighbor(earlier, own[0], later, found, side) is some(at) {
+      return with_edge(to, at, side)
+    }
+
+    if find_in_list(earlier, own[0], later, found[0], side) is some(at) { return to.joined(at) }
+  }
+
+  if not is_table(earlier[own[0].start..own[0].end]) { return to }
+  rows = find_in_table(earlier, own[0], later, found[0]) else return to
+  has_neighbor =
+    rows.neighbors.any(at => to.start <= at < to.end and (at < rows.at.start) == (side is :before))
+  if has_neighbor { return with_edge(to, rows.at, side) }
+  if rows.names.all(at => to.start <= at < to.end) { to } else { to.joined(rows.at) }
+}
+
+// Returns the match `to` of the passage `from`, with all of its rows and none that stood beside it.
+pub fn settled(earlier: [Word], from: Span, later: [Word], to: Span) -> Span {
+  if hashes(earlier[from.start..from.end], row_hash) == hashes(later[to.start..to.end], row_hash) {
+    return to
+  }
+
+  settled_at(:after, earlier, from, later, settled_at(:before, earlier, from, later, to))
+}
