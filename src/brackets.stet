@@ -50,6 +50,13 @@ pub fn begins_provision(tokens: [Token]) -> Bool {
     and (next.text == "—" or begins_sentence(rest[1..]))
 }
 
+// Whether these tokens read as another item, though the word `previous` has no mark after it.
+pub fn begins_item(previous: Token, tokens: [Token]) -> Bool {
+  first = tokens.first() else return false
+  (first.is_capitalized() and not previous.is_capitalized())
+    or first.is_in(vocabulary.sentence_openers)
+}
+
 // Whether these tokens begin with just a name, as the next row of a table does.
 pub fn begins_with_name(tokens: [Token]) -> Bool {
   phrase = first_phrase(tokens)

@@ -145,6 +145,19 @@ fn end_of_items(passage: [Word], later: [Word], to: Span, own_end: Size, scope: 
   items.end_of_opened_list(later, whole) else end
 }
 
+// Whether the words `gained` are just a joint, or the next item's label that's now read as wording.
+// `rest` is what came after the passage before.
+fn only_leads_on(rest: [Word], later: [Word], gained: Span) -> Bool {
+  had_label = rest.first_where(it => not it.is_joint())?.is_labelled == true
+  lacks_label = later[gained.end..].first_where(it => not it.is_joint())?.is_labelled == false
+  match later[gained.start..gained.end].filter(it => not it.is_joint()) {
+    [] => true
+    [name] =>
+      had_label and lacks_label and name.key.size <= 3 and later[name.position + 1].key is "." | ")"
+    else => false
+  }
+}
+
 // Extends the match `to` of the passage `from` over whatever its sentence has gained at its end,
 // and stops it short of any neighbor.
 pub fn extended(earlier: [Word], from: Span, later: [Word], to: Span) -> Span {
@@ -167,7 +180,11 @@ pub fn extended(earlier: [Word], from: Span, later: [Word], to: Span) -> Span {
     else none
   neighbor = neighbors.find(earlier, from.end, later, Span { start: own_end, end: next else end })
   stop = neighbor else next else end
-  if stop >= to.end and later[to.end..stop].all(it => it.is_joint()) { return to }
+  if stop >= to.end
+      and only_leads_on(earlier[from.end..], later, Span { start: to.end, end: stop }) {
+    return to
+  }
+
   if neighbor is none and next is none { return Span { start: to.start, end } }
   has_proviso = continuation is not none
     and later[own_end..max(end_of_item_before(later, stop), own_end)].any(may_carry_on)

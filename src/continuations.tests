@@ -243,3 +243,9 @@ test "an item doesn't gain the others even if they're amended as the labels go" 
   later = "A hauler shall: pay a fee of $900; {own}; and show that record to any state inspector."
   expect trial(first, ["A {later}"]) == ["kept"]
 }
+
+test "the next item's label isn't new, even if it's read as wording" {
+  next = each(", and (1.5) dogs sit.", ", B. Dogs sit.", "\n2. Dogs sit.")
+  expect trial("Rules: (a) [{fine} daily], (b) dogs sit.", ["A Rules: 1. [{fine} daily]{next}"])
+    == ["kept"]
+}

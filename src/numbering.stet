@@ -332,6 +332,7 @@ fn Reader.is_at_bracketed_amount(self, rest: [Token]) -> Bool {
   }
 
   if not is_next { return true }
+  if brackets.begins_item(previous, after) { return false }
   is_in_phrase and (@is_operative or brackets.labels_after(number, after).first()?.number == number)
 }
 

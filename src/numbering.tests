@@ -385,6 +385,8 @@ test "a bracketed number is still a label in a list, after a title, or after ite
     "Firms must (1) pay a fee; but (2) not dig.",
     "Firms must (1) Dig. {"Dogs bark. ".repeat(300)}(2) Sell.",
     "Fees: (1) Trucks $5 (3) Business licenses $6 (4) Vans $7",
+    "Rules: (1) Each hauler shall pay a fee (2) Dogs sit",
+    "Rules: (1) each hauler shall pay a fee (2) each dog shall sit",
     "Permit fees (1) Definitions. A hauler is a firm.",
     "Permit Fees (4) Haulers shall pay.",
     "Firms must pay (see below.) (4) Brokers file reports.",
