@@ -60,7 +60,7 @@
 - A look-alike that the bill already had isn't such a return, even if it's moved there or amended, unless it comes to have all of the sentence's words. The sentence itself is, if it was moved away word for word and is moved back.
 - In a bill that never had a passage, or has dropped it, each of its sentences has to stand in one sentence, or in two neighboring ones of a section. Parts that can't be joined are each judged alone, by the shares above.
 - Between parallel clauses, one word is taken to have changed. If "Each hauler must file a yearly report with the clerk" becomes "Each hauler must file a yearly bond. Each hauler must file a monthly report with the clerk", then "yearly" became "monthly", and only that sentence is followed.
-- Among a list's items that differ only in sums and years, a place stays with the one that still has its year, whatever the sums, even if the highlight left the year out. If none has it, the place has another old item's year only if the list is as long as before.
+- Among a list's items that differ only in sums and years, a place stays with the one that still has its year, whatever the sums, even if the highlight left the year out. Another list's item for that year doesn't take it. If none has it, the place has another old item's year only if the list is as long as before.
 - A look-alike that was already in the bill never stands in for it, and nor do scraps that were.
 - A drop is reported once, and a match that the previous version had doesn't restore it by being moved or by a new amount or negation, unless that gives it the place's last wording or more of the highlight. If 70% of the passage's last wording in that bill returns, or 70% of its original highlight, it's kept or altered, with `is_restored`.
 - A copy is looked for by the original highlight and the latest wordings from up to 16 bills, including those that dropped it. If fewer bills have had it, places that were dropped earlier count too, up to 16 versions in all. A rejected place's wording isn't used. A copy's changes are from whichever is closest.

@@ -1,6 +1,8 @@
 // Among items that differ only in sums and years, a passage stays with the one that has its year.
+import fnv
 import ./span { Span }
 import ./wording { Word }
+import ./sentences
 
 // How many words of an item are looked at on each side of a stretch.
 const reach = 30
@@ -53,43 +55,60 @@ fn are_listed_together(words: [Word], first: Span, second: Span) -> Bool {
     return false
   }
 
+  if words[a.end..b.start].all(it => it.is_joint()) { return true }
   (one, other) = (words[a.start], words[b.start])
-  words[a.end..b.start].all(it => it.is_joint())
-    or (one.is_labelled
-      and other.is_labelled
-      and one.opener is not none
-      and one.opener == other.opener)
+  one.list_start is not none
+    and one.list_start == other.list_start
+    and (one.opener is not none
+      or are_parallel(up_to_label(words[a.start..]), up_to_label(words[b.start..])))
+}
+
+fn up_to_label(item: [Word]) -> [Word] {
+  item[..item[1..].find_where(it => it.is_labelled).map(it => it + 1) else item.size]
+}
+
+// What a list is known by: a hash of the words before its first match in that section, from `start`
+// on.
+fn opening(words: [Word], start: Size, first: Span) -> u64 {
+  var at = first.start
+  while at > max(first.start - reach, start) and sentences.are_near(words[at - 1], words[at]) {
+    at -= 1
+  }
+
+  fnv.hash_64(pattern(words[at..first.start]).flat_map(it => it.le_bytes()))
 }
 
 // A `series` is the matches in one list that have one pattern.
 data Entry { series: Size, years: List<u64> }
 
-// Those of a text's matches that have years.
+data Series { opening: u64, size: Int = 0 }
+
+// Those of a text's matches that have years. `openings` pairs each one's opening with its years.
 pub type Schedule {
   entries: Map<Span, Entry> = Map(),
   all: Set<Entry> = Set(),
-  sizes: Map<Size, Int> = Map(),
+  series: List<Series> = [],
+  openings: Set<(u64, List<u64>)> = Set(),
 }
 
 pub fn Schedule.new(words: [Word], matches: [Span]) -> Schedule {
-  var schedule = Schedule {}
-  var known = Map<(Size, List<u64>), Size>()
-  var list = 0
-  var previous: Span? = none
+  var schedule = Schedule {}, previous: Span? = none
+  var in_list = Map<List<u64>, Size>(), list_opening = u64(0)
   for at in matches.sorted_by(it => it.start) {
     years = of(words, at)
     if years.is_empty() { continue }
-    if not (previous is some(last) and are_listed_together(words, last, at)) { list = at.start }
-    previous = at
-
-    entry = Entry {
-      series: known.get_or_insert((list, pattern(words[at.start..at.end])), at.start),
-      years,
+    if not (previous is some(last) and are_listed_together(words, last, at)) {
+      in_list.clear()
+      list_opening = opening(words, previous?.end else 0, at)
     }
 
-    schedule.sizes.increment(entry.series)
-    schedule.all.add(entry)
-    schedule.entries[at] = entry
+    series = in_list.get_or_insert(pattern(words[at.start..at.end]), schedule.series.size)
+    schedule.series.grow_to(series + 1, Series { opening: list_opening })
+    schedule.series[series].size += 1
+    schedule.openings.add((list_opening, years))
+    schedule.all.add(Entry { series, years })
+    schedule.entries[at] = Entry { series, years }
+    previous = at
   }
 
   schedule
@@ -102,8 +121,18 @@ pub type Verdict = allowed | doubtful | ruled_out
 pub fn Schedule.verdict(self, from: Span, later: Schedule, to: Span) -> Verdict {
   was = @entries.get(from) else return :allowed
   now = later.entries.get(to) else return :allowed
+  (own, other) = (@series[was.series], later.series[now.series])
+
+  // Another list may have the same years.
+  if min(own.size, other.size) > 1
+      and own.opening != other.opening
+      and (later.openings.has((own.opening, was.years))
+        or @openings.has((other.opening, now.years))) {
+    return :ruled_out
+  }
+
   if was.years == now.years { return :allowed }
   if later.all.has(Entry { series: now.series, years: was.years }) { return :ruled_out }
   if not @all.has(Entry { series: was.series, years: now.years }) { return :allowed }
-  if @sizes.get(was.series) == later.sizes.get(now.series) { :doubtful } else { :ruled_out }
+  if own.size == other.size { :doubtful } else { :ruled_out }
 }

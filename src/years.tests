@@ -106,3 +106,18 @@ test "a provision that differs in more than that doesn't take the passage by hav
     [2028, 2029].map(it => text.replace("#1", "{it}").replace("#2", "{it - 1}")) else return
   expect trial(was, ["A {now}"]) == ["altered 2028>2029"]
 }
+
+test "another list's item doesn't take the passage by having its year and its old sum" {
+  [was, now] = [(10, 5), (30, 10)].map(((own, other)) => {
+    roads = by_year.printed(rising(2027, own, 3), 2028, 2028)
+    "ROADS. {roads}\nSEC. 2. SCHOOLS. {unmarked(rising(2027, other, 3))}"
+  }) else return
+
+  expect updates(was, ["A {now}"]) == ["altered 20,000>40,000"]
+}
+
+test "whole sections may be the items" {
+  text = "SEC. 1. The fee for 2027 is $10. Pay it. SEC. 2. [The fee for 2028 is $20.] Pay it."
+  later = "SEC. 1. [The fee for 2028 is $10.] Pay it. SEC. 2. The fee for 2029 is $20. Pay it."
+  expect updates(text, ["A {later}"]) == ["altered 20>10"]
+}
