@@ -17,8 +17,7 @@ fn hashes(words: [Word], hash: fn(Word) -> u64) -> List<u64> {
 
 fn names_row(word: Word) -> Bool { word.kind is :content | :amount and not word.is_sum }
 
-// Whether a sentence or an item may have several rows, or a series of years.
-fn is_table(words: [Word]) -> Bool {
+fn has_several_rows(words: [Word]) -> Bool {
   words.count(it => it.is_sum) > 1 or words.count(it => it.is_year) > 1
 }
 
@@ -39,6 +38,12 @@ fn find_in_table(earlier: [Word], rows: Span, later: [Word], found: Span) -> Row
       neighbors.push(word.position)
     }
   }
+
+  // Rows that have been moved past others can't be aligned along with those.
+  aligned = Set.of(own.map(at => later[at].hash))
+  lost =
+    Set.of(earlier[rows.start..rows.end].filter(names_row).map(it => it.hash)).difference(aligned)
+  if later[found.start..found.end].any(it => lost.has(it.hash)) { return none }
 
   // Rows may begin alike, so the first words are taken from as late as they can be.
   end = (try own.last()) + 1
@@ -139,11 +144,13 @@ fn settled_at(side: Side, earlier: [Word], from: Span, later: [Word], to: Span) 
     if find_in_list(earlier, own[0], later, found[0], side) is some(at) { return to.joined(at) }
   }
 
-  if not is_table(earlier[own[0].start..own[0].end]) { return to }
+  // A row or a series has at least two amounts, or dots that lead to one.
+  item = earlier[own[0].start..own[0].end]
+  if item.count(it => it.kind is :amount or it.key == "…") < 2 { return to }
   rows = find_in_table(earlier, own[0], later, found[0]) else return to
   has_neighbor =
     rows.neighbors.any(at => to.start <= at < to.end and (at < rows.at.start) == (side is :before))
-  if has_neighbor { return with_edge(to, rows.at, side) }
+  if has_neighbor and has_several_rows(item) { return with_edge(to, rows.at, side) }
   if rows.names.all(at => to.start <= at < to.end) { to } else { to.joined(rows.at) }
 }
 

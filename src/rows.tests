@@ -113,3 +113,21 @@ test "the next row doesn't take the place of a last row that's cut" {
   expect trial("Sums:\n[{first}\n{cut}]\n{next}", ["A Sums:\n[{first}]\n{next}"])
     == ["altered {cut}>"]
 }
+
+test "a lone row or figure isn't pushed out either" {
+  (text, inserted) = each(
+    ("[The fees are as follows:# 2030 ..... $900] Total ..... $1", " 2028 ..... $4 2029 ..... $5"),
+    ("Pay [$500 for fiscal year# 2029] to us.", " 2027, 2028 or"),
+    ("Pay [$500 for each of grades 3# and 6] to us.", ", 4"),
+  )
+
+  expect trial(text.replace("#", ""), ["A {text.replace("#", inserted)}"])
+    == ["altered >{inserted.trim()}"]
+}
+
+test "a row that's moved and amended takes in none of those that it passed" {
+  others = "Lodi County ..... $1 Yolo County ..... $2 Napa County ..... $3"
+  expect trial("Sums: [Kern County ..... $5] {others} Total", [
+    "A Sums: {others} [Kern River County ..... $5] Total",
+  ]) == ["altered >River"]
+}
