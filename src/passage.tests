@@ -174,6 +174,10 @@ test "a passage whose ends are each a copy is followed at both" {
   follows_insertions(3_958_293_471)
 }
 
+test "two matches that overlap aren't two copies, so they don't keep its ends apart" {
+  follows_insertions(1_001)
+}
+
 test "an item that's inserted among its look-alikes is the one shown as added" {
   items = each(
     ["hauler", "dealer", "broker", "driver", "packer", "shipper", "carrier"].map(

@@ -77,7 +77,8 @@ pub fn find_copies(passage: [Word], bill: Document, walls: [Span] = []) -> List<
   twins = found.filter(at => subject(bill.words[at.start..at.end]) == subject(passage))
   chains = bill.find_in_pieces(passage, to_arrive, :absent, found, walls + exact, (_, _) => true)
   merged(found, chains.filter(at => {
-    (not twins.any(it => it.overlaps(at)) and found.count(it => it.overlaps(at)) < 2)
+    parts = found.filter(it => it.overlaps(at))
+    (not twins.any(it => it.overlaps(at)) and parts.all(it => it.overlaps(parts[0])))
       or has_whole_provisions(passage, bill.words[at.start..at.end])
   }))
 }
