@@ -83,6 +83,7 @@ fn ends_at_last_word(words: [Word], end: Size) -> Bool {
   last = words[end - 1]
   if last.kind.ends_clause { return false }
   next = words[end..].first_where(it => it.is_labelled or not it.is_joint()) else return true
+  if may_carry_on(next) { return false }
   next.sentence != last.sentence
     or (next.list_start is some(start) and start < end)
     or (neighbors.closes_list_of(last, next) and not neighbors.closes_list_of(last, last))

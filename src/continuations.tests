@@ -249,3 +249,8 @@ test "the next item's label isn't new, even if it's read as wording" {
   expect trial("Rules: (a) [{fine} daily], (b) dogs sit.", ["A Rules: 1. [{fine} daily]{next}"])
     == ["kept"]
 }
+
+test "a colon after the next heading adds nothing to a text that's posted again" {
+  text = "[{fine}]\nSEC. 7. (b) : vans pay $5."
+  expect trial(text, ["A {text}"]) == ["kept"]
+}
