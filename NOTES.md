@@ -1,10 +1,11 @@
 # Notes
 
 ## Open questions
-- **Should a quiet passage's feed show that a dropped place has come back unchanged?** That update is "kept", with `is_restored`, and a quiet passage's "kept" updates are left out, since they tell me nothing new. But this one is news, and rule 9 says that I'm told of it. Without it, my feed's last word on that place would be "dropped". So it's shown.
+- **Does a new list belong to my sentence if its items end in periods?** In "a fee of (1) $500 for each truck. (2) $900 for each trailer.", the second item is a sentence of its own, but leaving it out would report a new charge as kept. So it's added when the list is new. An item that's later put after such a list's last period is a new sentence, and isn't.
+- **Is "(5)" an amount after dots that stand for omitted items?** The ticket makes any bracketed number after a row of dots an amount, but renumbering that one would then be a change, against rule 1. So it stays a label, as said below.
 
 ## Rules that must always hold
-1. Renumbering or rewrapping my passage is never reported as a change.
+1. Renumbering or rewrapping my passage is never reported as a change, and never adds a neighbor's old words to it.
 2. A changed amount or an added negation in my passage, or a negation added to the words that open or close its list, is never reported as kept.
 3. Every quote is an exact stretch of the text that staff posted, and a posted text never changes.
 4. A passage found in two bills is followed in both, and what happens in one doesn't end that in the other.
@@ -18,6 +19,8 @@
 12. A passage's places never overlap, and no place's number is used again.
 13. Making a passage quiet loses nothing. When I make it ordinary again, my feed is just as if it had never been quiet.
 14. Paging gives me each shown update once, in order, however many hidden ones lie between.
+15. A sum that's added to or changed in a whole sentence that I follow is never reported as kept, whether or not I highlighted its period.
+16. My row or item stays mine when others are inserted beside it or their sums change, and I hear of its later changes.
 
 ## What counts as a change
 - Spacing, line breaks, capitals, quotation marks, hyphens inside words and the length of a row of dots aren't wording. A unit's capitals are, as in "5 mW" and "5 Mg". So is a mark for feet or inches, unless it could close the quotation that it's in.
@@ -25,7 +28,7 @@
 - If a passage ended its sentence or its labelled item, with or without the closing mark, then whatever now follows it after a semicolon or a colon is added to it, up to the end of that sentence or item, in a copy too. Another labelled item, after ";", "; and" or "; or", isn't, except by the next rule. A passage that already stopped at a colon gains nothing. Inside a passage, "and" and "or" are wording.
 - If a passage ran to its sentence's end, and a labelled list now opens within it or within words added to it, every item in that sentence is added to it, in a copy too. So are the later items of a list that's new there, if they end in periods. A passage that's just one item gains none of the others, and one that stopped partway through a list gains no more of it. But each gains a list that opens within its last item.
 - The clause that already came after a passage isn't added to it when a label goes or a period becomes a semicolon, and nor is anything beyond that clause. It has to have the same words, though a labelled one may have new amounts, and 70% will do for the next item of a list.
-- If a passage ended its sentence or its labelled item, with or without the closing mark, any words that now come before that mark are added to it, however many, in a copy too. An "and" or "or" that only leads to the next label isn't, and nor are its list's closing words. The quote goes on leaving out a mark that it left out. Rows that end a table with no period gain no further rows, unless the passage has the table's start.
+- If a passage ended its sentence or its labelled item, with or without the closing mark, any words that now come before that mark are added to it, however many, in a copy too. An "and" or "or" that only leads to the next label isn't, and nor are its list's closing words. The quote still leaves out a mark that it left out, unless it gains a proviso. Rows that end a table with no period gain no further rows, unless the passage has the table's start.
 - If a passage began its sentence or its labelled item, any words that now come before it in that sentence or item are added to it, in a copy too. So are any in its clause, if it began one and has lost its capital.
 - A colon or a dash between figures, as in "5:00", doesn't end a clause. A figure that's joined to a citation, as in "16B.97" or "Table A.5", is wording.
 - An amount that's written another way, as "1000" for "1,000", is a change.
@@ -76,7 +79,7 @@
 - In any other bill, so is each match that a version brings in, unless it restores a dropped place. That includes text that was too far from the passage to be a match, and is amended into one.
 - A match that the previous version had doesn't become a place by being moved or amended, unless it newly has all of the highlight's words, amounts aside. It also does if it newly has them with none between, or newly has the highlight's amounts as well. So a look-alike that isn't a place, or was rejected, is a new place once it's amended into the highlight's very wording.
 - One version gives a passage at most five new places: the closest to the highlight, exact ones first, then those with its years and other sums, and the earliest on a tie. The rest are then matches that the bill already had.
-- If two places could have the same text, the one whose last wording is closer has it. README.md has the rule for a tie.
+- If two places could have the same text, the one whose last wording is closer has it, unless they differ only in sums and years and the text has the other's year. README.md has the rule for a tie.
 - But a place whose amounts or negations change under its own caption, or after the same words of its sentence, doesn't lose that text to one that stood under another. Otherwise a changed amount would be reported as kept, against rule 2.
 - A place that runs on into another stops short of it. One that comes to have part of the highlight's wording, where the rest stands too, takes all of it.
 - Any place may be rejected. It leaves `places`, its updates stay, and so do places that were found by its wording. Its bill still counts as having had a place.
@@ -84,7 +87,7 @@
 
 ## Quiet passages
 - A passage is ordinary until its member makes it quiet.
-- While it's quiet, the feed hides its "kept" updates, unless they have `is_restored`. That goes for all of its places, for earlier updates, and for those with comments.
+- While it's quiet, the feed hides its "kept" updates, unless they have `is_restored`, so it shows that a dropped place has come back unchanged. That goes for all of its places, for earlier updates, and for those with comments.
 - Every update has the number that it would have had, so a feed's numbers may have gaps. `limit` and `has_more` count only the updates that are shown, and `after` may be a hidden one's number.
 
 ## Posting

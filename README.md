@@ -66,7 +66,7 @@ NOTES.md says exactly what counts as a change, and gives the other limits.
 - Two unrelated sentences that are neighbors in a section can still pass for a copy. And a single scrap passes if it has 70% of the passage by itself. A dropped passage that returns with less is missed.
 - If one version both drops a sentence and brings in new scraps of it, that's read as an amendment with insertions.
 
-**Places with the same wording.** If two places could have the same text, the one whose last wording is closer has it. On a tie, as between identical wordings, one that stands comes before one that's dropped, then the one whose surroundings match, and then the lower number. So identical places that are moved, or that stand side by side, may trade numbers. If one is cut, the other may be the one that's reported as dropped, even if the one that was cut had been rejected. Places that differ only in their amounts, and trade those, are kept as having moved, unless each has a caption of its own.
+**Places with the same wording.** If two places could have the same text, the one whose last wording is closer has it, unless the text has the other's year. On a tie, as between identical wordings, one that stands comes before one that's dropped, then the one whose surroundings match, and then the lower number. So identical places that are moved, or that stand side by side, may trade numbers. If one is cut, the other may be the one that's reported as dropped, even if the one that was cut had been rejected. Places that differ only in their amounts, and trade those, are kept as having moved, unless each has a caption or a year of its own.
 
 **Look-alikes.** A match that goes in the version which brings in another is read as having been moved and amended, so the other is a new place only if it newly has the highlight's words. A match that a bill already has isn't reported later, even if it was a sixth in one version, or was there before bills could have several places. Highlight it to follow it. Renumbering can join scraps into a match, which may be a new place if that version also changes the text near it. If dozens of alike places are all moved and amended at once, some may be dropped.
 
@@ -80,7 +80,15 @@ NOTES.md says exactly what counts as a change, and gives the other limits.
 
 **Openings.** If a passage began its sentence or labelled item, new words before it there are added to it and followed, as in "Up to $500,000". A sentence also begins after a caption's ".—", and after a clause that introduces a law's text, such as "is amended to read:". A label isn't new words, and nor is the text that was already before the passage, when only a label or a period has gone from between them. A title with no period is part of the sentence after it, unless that begins with a word such as "The" or "Each". So such a title may be shown as added, and a passage that was highlighted after one gains nothing.
 
-**Provisos.** If a passage ended its sentence or item, and that now goes on after a semicolon or a colon, as in ": Provided, That", the new words are added to it and followed. A colon that opens a labelled list adds nothing.
+**Provisos.** If a passage ended its sentence or item, and that now goes on after a semicolon or a colon, as in ": Provided, That", the new words are added to it and followed. The clause that already followed the passage isn't new, when only a label has gone or a period has become a semicolon.
+
+**Endings.** If a passage ended at the last word of its sentence or labelled item, new words before the closing mark are added to it and followed, as in "$500 to $5,000", whether or not that mark was highlighted. A highlight that ends in mid-sentence gains nothing.
+
+**New items.** If a passage ran to its sentence's end, and a labelled list now opens within it or within words added to it, every item in that sentence is quoted and followed. A passage that's just one item gains none of the others.
+
+**Rows and years.** A row, a labelled item or a year that's inserted in a passage is added, and the old first and last ones are still followed. Among items that differ only in sums and years, a passage stays with the one that still has its year, whatever the sums. That holds even if the years were what moved: when each sum is put off by a year, a follower of 2028's item is told that 2028's sum has changed. A year is a figure from 1900 to 2200 that isn't a sum.
+
+**Brackets.** A bracketed number is an amount after a row of dots, and in mid-sentence if it neither starts nor continues a list. So a lone "(1)" in mid-sentence is wording, and an amount that happens to be its list's next number may be taken for a label. Square brackets aren't read as striking text out: a passage that's struck only by square brackets around it and its neighbors is reported as kept.
 
 **Lists.** A negation that's added to or taken from the clause that opens a list alters every labelled item in it, at any depth. That clause is the one just before the first label. If it ends in a period, it has to say "following", "follows" or "below". A list runs until the next heading, the next label of an outer list, or a sentence that opens a new list with the same kind of label. So an unlabelled paragraph after the last item is taken to be part of it, which can be a false alarm. Only a list that's written as one sentence, as in "(1) dig; or (2) sell.", ends at its period.
 
@@ -119,7 +127,8 @@ Checked on every write: no place has two updates for one version, and the limits
 Only tested, in more detail:
 - That renumbering, rewrapping, line numbers and running headers leave the wording the same, and that no other word is taken for them. Bills full of citations, dates and names are drawn, printed in many ways and amended, and the member's update is checked. These go by English drafting conventions, and NOTES.md and the section above give the cases that they can't tell apart.
 - Where a passage went, including across insertions, at its edges, past a semicolon or a colon and among look-alike provisions. That takes in the new words before it, the sentences that return beside it, and the share that restores it.
-- Which matches are new places, which five are chosen, that places never overlap, and that no look-alike hides the highlight's wording, also in drawn bills of look-alikes that are added, cut, amended, moved and rejected.
+- That a whole sentence gains every sum that's added to it, that an item gains none of its neighbors, and that a passage keeps its rows and its year, also in drawn lists and tables.
+ which five are chosen, that places never overlap, and that no look-alike hides the highlight's wording, also in drawn bills of look-alikes that are added, cut, amended, moved and rejected.
 - That a check which was under way when a place was rejected isn't saved.
 - Where a sentence ends, and that one isn't gathered from scraps, also in bills that are drawn from real stock phrases.
 - That each version is reported once and in order, against a plain model and through crashes, disk faults and races.
@@ -128,4 +137,4 @@ Only tested, in more detail:
 - The largest bill, passage and insertion, on the built server, by test/largest.stet, and the largest bill of look-alikes by test/twins.stet. slow/many_bills.stet, which the gate doesn't run, tries more large bills than fit in memory.
 
 ## The code
-A text becomes words in src/tokens, margins, pages, numbering, numerals, lists, closings, sentences and wording. src/alignment, pieces, scraps, search, landmarks, tracing, edges, openings, continuations and returns find where a place went. src/placing lays out all of a bill's places: src/rivals keeps them apart, and src/copies, arrivals and fidelity find new ones. src/excerpts gathers the words that bear on each, src/changes, joints, negations, rewording and edits compare it, and src/passage keeps them. src/checking runs that for each member. The other modules are the routes and the stored data.
+A text becomes words in src/tokens, margins, pages, numbering, brackets, numerals, lists, closings, sentences and wording. src/alignment, pieces, scraps, search, landmarks, tracing, years, rows, edges, openings, continuations, items, neighbors and returns find where a place went. src/placing lays out all of a bill's places: src/rivals keeps them apart, and src/copies, arrivals and fidelity find new ones. src/excerpts gathers the words that bear on each, src/changes, joints, negations, rewording and edits compare it, and src/passage keeps them. src/checking runs that for each member. The other modules are the routes and the stored data.

@@ -973,6 +973,20 @@ test "a quiet passage's member is told when a dropped place comes back unchanged
   })
 }
 
+test "a quiet passage's member hears of a new charge, but not of square brackets around it" {
+  with_server(() => {
+    own = "Each hauler shall pay a permit fee of $500 for each truck"
+    listed = "{own.replace("$", "(1) $")}; and (2) $900 for each trailer"
+    texts = [own, listed, "{listed}, plus $5"].map(it => "Dogs must sit. {it}. {leash}")
+    ann = follower_of(own, [texts[0], texts[1], texts[2], "[{texts[2]}]"])
+    expect reports(ann)
+      == ["altered >; and (2) $900 for each trailer", "altered >, plus $5", "kept"]
+    expect ann.put("/passages/{ann.get("/passages").text_at("passages.0.id")}/quiet", "").status()
+      == 204
+    expect page_of(ann) == "1 altered, 2 altered"
+  })
+}
+
 test "making a passage quiet while it's being checked changes no update or number" {
   set_time_limit(5m)
   with_server(() => {
