@@ -1,9 +1,5 @@
 # Notes
 
-## Open questions
-- **Does a new list belong to my sentence if its items end in periods?** In "a fee of (1) $500 for each truck. (2) $900 for each trailer.", the second item is a sentence of its own, but leaving it out would report a new charge as kept. So it's added when the list is new. An item that's later put after such a list's last period is a new sentence, and isn't.
-- **Is "(5)" an amount after dots that stand for omitted items?** The ticket makes any bracketed number after a row of dots an amount, but renumbering that one would then be a change, against rule 1. So it stays a label, as said below.
-
 ## Rules that must always hold
 1. Renumbering or rewrapping my passage is never reported as a change, and never adds a neighbor's old words to it.
 2. A changed amount or an added negation in my passage, or a negation added to the words that open or close its list, is never reported as kept.
@@ -26,7 +22,7 @@
 - Spacing, line breaks, capitals, quotation marks, hyphens inside words and the length of a row of dots aren't wording. A unit's capitals are, as in "5 mW" and "5 Mg". So is a mark for feet or inches, unless it could close the quotation that it's in.
 - Other punctuation is wording, but a semicolon and a period count as the same mark, since a list's items trade them when it's renumbered. So do the two together, as in "U.S.;".
 - If a passage ended its sentence or its labelled item, with or without the closing mark, then whatever now follows it after a semicolon or a colon is added to it, up to the end of that sentence or item, in a copy too. Another labelled item, after ";", "; and" or "; or", isn't, except by the next rule. A passage that already stopped at a colon gains nothing. Inside a passage, "and" and "or" are wording.
-- If a passage ran to its sentence's end, and a labelled list now opens within it or within words added to it, every item in that sentence is added to it, in a copy too. So are the later items of a list that's new there, if they end in periods. A passage that's just one item gains none of the others, and one that stopped partway through a list gains no more of it. But each gains a list that opens within its last item.
+- If a passage ran to its sentence's end, and a labelled list now opens within it or within words added to it, every item in that sentence is added to it, in a copy too. So are the later items of a list that's new there, even if they end in periods. An item that a later version puts after that list's last period is a new sentence, and isn't added. A passage that's just one item gains none of the others, and one that stopped partway through a list gains no more of it. But each gains a list that opens within its last item.
 - The clause that already came after a passage isn't added to it when a label goes or a period becomes a semicolon, and nor is anything beyond that clause. It has to have the same words, though a labelled one may have new amounts, and 70% will do for the next item of a list.
 - If a passage ended its sentence or its labelled item, with or without the closing mark, any words that now come before that mark are added to it, however many, in a copy too. An "and" or "or" that only leads to the next label isn't, and nor are its list's closing words. The quote still leaves out a mark that it left out, unless it gains a proviso. Rows that end a table with no period gain no further rows, unless the passage has the table's start.
 - If a passage began its sentence or its labelled item, any words that now come before it in that sentence or item are added to it, in a copy too. So are any in its clause, if it began one and has lost its capital.
@@ -41,7 +37,7 @@
 - A changed cross-reference, as "subsection (c)" for "subsection (b)", is a change, even if a renumbering caused it. That goes for every part of one, as in "subsection (a)(1) or (c)" and "s. 20.435 (1) (b)". A bare "(b)" is known for one only after "in" or "under", as in "in (b) of this section".
 - A figure that could be numbering or an amount counts as an amount, so renumbering it is reported. That's so for a bare "4." after a title with no period or straight after a colon, and for "(1.5)". Two different letters, as in "(am)", are wording too.
 - But where an item could begin, a bracketed number of up to three digits is numbering, unless a unit or a closing mark follows it. So is a bare "4." that begins a sentence, and a "2.1" that's in sequence with another and comes before a capital.
-- A bracketed number after a row of dots is an amount, unless the dots stand for up to 20 items of a numbered list. They do after a semicolon, or after a sentence that doesn't end in a name.
+- A bracketed number after a row of dots is an amount, unless the dots stand for up to 20 items of a numbered list. They do after a semicolon, or after a sentence that doesn't end in a name. It's then a label if a capital follows it, or if it's the list's next number. So after "(1) file a report; .....", renumbering "(5) Pay" is no change, but renumbering "(5) pay" is one.
 - So is one in mid-sentence that neither starts nor continues a list. It starts one if the next number follows as a label. It continues one if it's the section's next number, and isn't in the midst of an item that has its own "shall". One between a title with no period and a sentence is a label. So is one after a colon, a dash or ", and", unless it's out of sequence and has a unit after it or a name on each side.
 - Between two sentences, a number such as "42041." or "3-a." is numbering too, unless it could be a year, from 1900 to 2200.
 - After an abbreviation such as "Hwy." or "Pub. L.", a bare "4." is numbering only if it's "1." or the next in its list. After a month's or a part's, as in "Apr. 1.", it never is.
