@@ -5,26 +5,22 @@ import tasks
 import server/access_test { Customer }
 import server/request_search
 import server/scenarios {
-  Reply, TestClient, becomes_true, kill, start, anonymous, as_user, day, wait,
+  Reply, TestClient, anonymous, as_user, becomes_true, day, kill, start, wait,
 }
 import server/two_worlds
 import ./drafts { Draft }
 import ./marked { marked, stretch }
+import ./readers { feed_of, page_at, reports, story, told_of }
 import ./samples { sections, sentence }
+import ./scenes {
+  add_bill, comment_on, follow, follower_in, follower_of, log_in, places_of, post_bill,
+  post_version, sign_up,
+}
 
 with scenarios
 
-fn with_server(scenario: fn()) {
+pub fn with_server(scenario: fn()) {
   scenarios.run(main, settings: ["ADMIN_NAME=boss", "ADMIN_PASSWORD=boss password"], scenario)
-}
-
-fn sign_up(name: Str) -> TestClient {
-  as_user(name).with_login(anonymous().post("/join", "name={name}&password={name}+password", :form))
-}
-
-fn log_in(name: Str) -> TestClient {
-  as_user(name)
-    .with_login(anonymous().post("/login", "name={name}&password={name}+password", :form))
 }
 
 test "only staff add a bill" {
@@ -35,15 +31,6 @@ test "only staff add a bill" {
     expect log_in("boss").post("/bills", bill).text_at("name") == "HB 1"
     expect log_in("boss").post("/bills", `{"name":" "}`).status() == 400
   })
-}
-
-fn add_bill(staff: TestClient, name: Str) -> Text {
-  staff.post("/bills", json.object().put("name", name).finish()).text_at("id")
-}
-
-fn post_version(staff: TestClient, bill: Str, text: Str) -> Reply {
-  body = json.object().put("label", "Draft").put("text", text).finish()
-  staff.post("/bills/{bill}/versions", body)
 }
 
 test "members read a version exactly as staff posted it, even after a crash" {
@@ -89,10 +76,6 @@ test "staff comment on a version as they post it, or later" {
 
 const rule = "Each hauler must pay the county clerk $500 for a permit."
 
-fn follow(member: TestClient, version: Int, quote: Str) -> Reply {
-  member.post("/passages", json.object().put("version", version).put("quote", quote).finish())
-}
-
 test "a member follows a passage, which nobody else can see or remove" {
   with_server(() => {
     (boss, ann) = (log_in("boss"), sign_up("ann"))
@@ -112,22 +95,6 @@ test "a member follows a passage, which nobody else can see or remove" {
 }
 
 const raised = "Each hauler must pay the county clerk $750 for a permit."
-
-// Waits until all of a member's passages have been checked.
-fn read_feed(member: TestClient) -> Reply {
-  expect becomes_true(15m, () => member.get("/feed").json_at("is_checking") == "false")
-  member.get("/feed?limit=200")
-}
-
-// A member's feed, as in "kept in HB 1, copied in SB 2".
-fn story(member: TestClient) -> Text {
-  reply = read_feed(member)
-  List
-    .filled_by(reply.int_at("updates.size"), at => {
-      "{reply.text_at("updates.{at}.status")} in {reply.text_at("updates.{at}.bill_name")}"
-    })
-    .join(", ")
-}
 
 test "a feed tells a passage's story across two bills" {
   with_server(() => {
@@ -149,7 +116,7 @@ test "a feed tells a passage's story across two bills" {
     expect story(ann)
       == "kept in HB 1, altered in HB 1, copied in SB 2, dropped in HB 1, altered in SB 2"
 
-    reply = read_feed(ann)
+    reply = ann.get("/feed")
     expect reply.text_at("updates.0.after.text") == rewrapped
     expect reply.text_at("updates.1.changes.0.removed.text") == "500"
     expect reply.text_at("updates.1.changes.0.added.text") == "750"
@@ -158,7 +125,7 @@ test "a feed tells a passage's story across two bills" {
     expect reply.json_at("updates.3.after") == "null"
     expect reply.text_at("updates.4.changes.0.removed.text") == "not"
 
-    expect List.filled_by(5, at => reply.int_at("updates.{at}.place")) == [1, 1, 2, 1, 2]
+    expect feed_of(ann).map(it => it.place) == [1, 1, 2, 1, 2]
 
     places = ann.get("/passages/{id}")
     expect places.int_at("places.0.place") == 1 and places.int_at("places.1.place") == 2
@@ -186,34 +153,8 @@ test "a late follower catches up, and one who stops hears no more" {
 
     // A client that has read up to number 2 mustn't miss this one.
     _ = follow(ann, 5, raised)
-    expect read_feed(ann).int_at("updates.0.number") == 3
+    expect feed_of(ann)[0].number == 3
   })
-}
-
-// A member's updates, with each change as "removed>added", as in "altered 500>750|>not".
-fn reports(member: TestClient) -> List<Text> {
-  reply = read_feed(member)
-  List.filled_by(reply.int_at("updates.size"), at => {
-    changes = List.filled_by(reply.int_at("updates.{at}.changes.size"), n => {
-      ["removed", "added"].map(side => quoted(reply, "updates.{at}.changes.{n}.{side}")).join(">")
-    })
-
-    "{"{reply.text_at("updates.{at}.status")} {changes.join("|")}".trim()}"
-  })
-}
-
-fn quoted(reply: Reply, path: Str) -> Text {
-  if reply.json_at(path) == "null" { "" } else { reply.text_at("{path}.text") }
-}
-
-// Posts the versions of a first bill, and returns a member who has followed the quote throughout.
-fn follower_of(quote: Str, versions: [Str]) -> TestClient {
-  (boss, ann) = (log_in("boss"), sign_up("ann"))
-  bill = add_bill(boss, "HB 1")
-  _ = post_version(boss, bill, versions[0])
-  expect follow(ann, 1, quote).status() == 201
-  for text in versions[1..] { expect post_version(boss, bill, text).status() == 201 }
-  ann
 }
 
 const hauler = "Each hauler that collects household waste in this state shall pay a permit fee of "
@@ -232,7 +173,7 @@ test "an inserted subsection is added to the passage, and all of it is followed"
   with_server(() => {
     ann = follower_of(two_subsections, [two_subsections, three_subsections, more_insurance])
     expect reports(ann) == ["altered >{commissioner}", "altered 1,000,000>5,000,000"]
-    expect quoted(read_feed(ann), "updates.0.after") == three_subsections[4..]
+    expect feed_of(ann)[0].after?.text == three_subsections[4..]
   })
 }
 
@@ -243,13 +184,6 @@ test "a copy with an inserted subsection is found whole" {
     for text in [three_subsections, more_insurance] { _ = post_version(boss, senate, text) }
     expect reports(ann) == ["copied >{commissioner}", "altered 1,000,000>5,000,000"]
   })
-}
-
-// Posts the versions of a new bill.
-fn post_bill(versions: [Str]) {
-  boss = log_in("boss")
-  bill = add_bill(boss, "SB 2")
-  for text in versions { expect post_version(boss, bill, text).status() == 201 }
 }
 
 const ambulances =
@@ -273,7 +207,7 @@ test "scraps in unrelated sections aren't a copy, and don't hide the real one" {
     ])
 
     expect reports(ann) == ["copied", "altered >not"]
-    expect quoted(read_feed(ann), "updates.0.after") == ambulances
+    expect feed_of(ann)[0].after?.text == ambulances
   })
 }
 
@@ -304,7 +238,7 @@ test "stock phrases don't hide a changed date in a copy" {
     postponed = "{other_reports}\nSec. 4. {lead_report.replace("2028", "2031")}"
     post_bill([other_reports, all_reports, postponed])
     expect reports(ann) == ["copied", "altered 2028>2031"]
-    expect quoted(read_feed(ann), "updates.0.after") == lead_report
+    expect feed_of(ann)[0].after?.text == lead_report
   })
 }
 
@@ -312,8 +246,8 @@ test "stock phrases don't restore a dropped passage" {
   with_server(() => {
     ann = follower_of(lead_report, [lead_report, "Sec. 1. {leash}", other_reports, all_reports])
     expect reports(ann) == ["dropped", "kept"]
-    expect read_feed(ann).json_at("updates.1.is_restored") == "true"
-    expect quoted(read_feed(ann), "updates.1.after") == lead_report
+    expect feed_of(ann)[1].is_restored
+    expect feed_of(ann)[1].after?.text == lead_report
   })
 }
 
@@ -324,8 +258,8 @@ test "one scrap doesn't restore a dropped passage, or hide its return" {
     negated = "{scrap}\nSEC. 3. {ambulances.replace("shall", "shall not")}"
     ann = follower_of(ambulances, ["SEC. 1. {ambulances}", cut, scrap, back, negated])
     expect reports(ann) == ["dropped", "kept", "altered >not"]
-    expect read_feed(ann).json_at("updates.1.is_restored") == "true"
-    expect quoted(read_feed(ann), "updates.1.after") == ambulances
+    expect feed_of(ann)[1].is_restored
+    expect feed_of(ann)[1].after?.text == ambulances
   })
 }
 
@@ -334,7 +268,7 @@ test "a dropped passage may return amended" {
     back = "SEC. 1. {leash}\nSEC. 2. {ambulances.replace("ambulances", "vans")}"
     ann = follower_of(ambulances, ["SEC. 1. {ambulances}", "SEC. 1. {leash}", back])
     expect reports(ann) == ["dropped", "altered ambulances>vans"]
-    expect read_feed(ann).json_at("updates.1.is_restored") == "true"
+    expect feed_of(ann)[1].is_restored
   })
 }
 
@@ -360,7 +294,7 @@ test "an unrelated sentence in its spot adds nothing" {
   with_server(() => {
     ann = follower_of("{fee} {record}", ["{fee} {record}", record, "{leash} {record}"])
     expect reports(ann) == ["altered {fee}>", "kept"]
-    expect quoted(read_feed(ann), "updates.1.after") == record
+    expect feed_of(ann)[1].after?.text == record
   })
 }
 
@@ -381,7 +315,7 @@ test "a copy is found across citations and abbreviations" {
     cited = ambulances.replace("grants", "grants{added}")
     post_bill([cited])
     expect reports(ann) == ["copied >{added}"]
-    expect quoted(read_feed(ann), "updates.0.after") == cited
+    expect feed_of(ann)[0].after?.text == cited
   })
 }
 
@@ -399,7 +333,7 @@ test "a copy may be split between two neighboring sentences, or the items of a l
     post_bill([listed])
     expect story(ann) == "copied in SB 2, altered in SB 2, copied in SB 2"
     expect reports(ann)[1] == "altered three>five"
-    expect quoted(read_feed(ann), "updates.2.after") == listed
+    expect feed_of(ann)[2].after?.text == listed
   })
 }
 
@@ -513,7 +447,7 @@ test "an exception after a semicolon is added to the passage" {
     later = text.replace(".", "; {added}")
     ann = follower_of(text, [text, later])
     expect reports(ann) == ["altered >{added}"]
-    expect quoted(read_feed(ann), "updates.0.after") == later
+    expect feed_of(ann)[0].after?.text == later
   })
 }
 
@@ -530,7 +464,7 @@ test "a proviso after a colon is added to the passage and followed, in a copy to
     )
     if status == "copied" { post_bill(versions) }
     expect reports(ann) == ["{status} >{proviso}", "altered 100>400"]
-    expect quoted(read_feed(ann), "updates.0.after") == later
+    expect feed_of(ann)[0].after?.text == later
   })
 }
 
@@ -602,7 +536,7 @@ test "a running header isn't wording, and an unnumbered row beside it is" {
     fourth = third.replace("120", "150")
     ann = follower_of(first[2..], [first, second, third, fourth])
     expect reports(ann) == ["kept", "altered >Broker permit ..... 120", "altered 120>150"]
-    expect quoted(read_feed(ann), "updates.0.after") == second[2..]
+    expect feed_of(ann)[0].after?.text == second[2..]
   })
 }
 
@@ -626,40 +560,14 @@ test "a feed keeps a drawn bill's passage through reprintings, and not through a
     expect ann.post("/passages", highlight.finish()).status() == 201
 
     // The other bill may have look-alikes, which are copies too.
-    (reply, all) = (read_feed(ann), reports(ann))
-    own = List.filled_by(all.size, at => at).filter(at => {
-      reply.int_at("updates.{at}.version") != 3
-        or reply.int_at("updates.{at}.after.start") == printings[2].bytes.start
-    })
-
-    expect own.map(at => all[at]) is ["kept", "copied", amended] and amended.starts_with("altered ")
+    own = feed_of(ann).filter(it => it.version != 3 or it.after?.start == printings[2].bytes.start)
+    expect own.map(it => it.report()) is ["kept", "copied", amended]
+      and amended.starts_with("altered ")
     for at, it in printings[1..] {
-      expect quoted(reply, "updates.{own[at]}.after") == stretch(it.text, it.bytes)
-      expect reply.int_at("updates.{own[at]}.after.start") == it.bytes.start
+      expect own[at].after?.text == stretch(it.text, it.bytes)
+      expect own[at].after?.start == it.bytes.start
     }
   })
-}
-
-// A member who follows the first of these sentences, in a bill that has them all.
-fn follower_in(names: Str) -> TestClient {
-  follower_of(sentence(names.cut(' ').0), [sections(names)])
-}
-
-// Posts a version that has these sentences, and returns its updates, as in "3 altered 500>750
-// F750". Each ends with the name of the sentence that it quotes.
-fn told_of(member: TestClient, bill: Str, names: Str) -> Text {
-  version = post_version(log_in("boss"), bill, sections(names)).int_at("id")
-  (reply, all) = (read_feed(member), reports(member))
-  var told = List<Text>()
-  for at, report in all {
-    if reply.int_at("updates.{at}.version") != version { continue }
-    back = if reply.json_at("updates.{at}.is_restored") == "true" { "back " } else { "" }
-    quote = quoted(reply, "updates.{at}.after")
-    name = names.words().first_where(it => sentence(it) == quote) else quote
-    told.push("{reply.int_at("updates.{at}.place")} {back}{report} {name}".trim())
-  }
-
-  told.join(", ")
 }
 
 test "each place in a bill is kept, altered, dropped and restored on its own" {
@@ -704,11 +612,6 @@ fn place_path(member: TestClient, place: Int) -> Text {
   "/passages/{member.get("/passages").text_at("passages.0.id")}/places/{place}"
 }
 
-fn places_of(member: TestClient) -> List<Int> {
-  (reply, path) = (member.get("/passages"), "passages.0.places")
-  List.filled_by(reply.int_at("{path}.size"), at => reply.int_at("{path}.{at}.place"))
-}
-
 // Returns a bill in which a follower of P has G as place 2.
 fn bill_with_gravel(member: TestClient) -> Text {
   senate = add_bill(log_in("boss"), "SB 2")
@@ -740,7 +643,7 @@ test "a rejected wording finds no more copies, and is a new place once it has th
     is_rejected = each(true, false)
     if not is_rejected {
       expect told_of(ann, third, "T D").starts_with("3 copied")
-      expect quoted(read_feed(ann), "updates.1.before") == sentence("G")
+      expect feed_of(ann)[1].before.text == sentence("G")
       return
     }
 
@@ -795,20 +698,13 @@ test "once a rejection is answered, no check that was under way tells of that pl
     }))[1]
 
     expect told_of(ann, senate, "G D P") == "3 kept P" and places_of(ann) == [1, 3]
-    reply = read_feed(ann)
-    places = List.filled_by(reply.int_at("updates.size"), at => reply.int_at("updates.{at}.place"))
+    places = feed_of(ann).map(it => it.place)
     expect not places[seen..].has(2) and places.count(it => it == 3) == 3
   })
 }
 
-fn comment_on(staff: TestClient, version: Int, quote: Str, text: Str) -> Text {
-  body = json.object().put("quote", quote).put("text", text).finish()
-  staff.post("/versions/{version}/comments", body).text_at("id")
-}
-
 fn comments_in(member: TestClient, update: Int) -> Text {
-  (reply, path) = (read_feed(member), "updates.{update}.comments")
-  List.filled_by(reply.int_at("{path}.size"), at => reply.text_at("{path}.{at}.text")).join(", ")
+  feed_of(member)[update].comments.map(it => it.text).join(", ")
 }
 
 test "an update shows the comments that overlap it, and no others" {
@@ -864,13 +760,9 @@ fn amend(versions: [Str]) {
 
 // A page of a member's feed, as in "2 altered, 4 dropped, more".
 fn page_of(member: TestClient, query: Str = "") -> Text {
-  _ = read_feed(member)
-  reply = member.get("/feed?{query}")
-  var told = List.filled_by(reply.int_at("updates.size"), at => {
-    "{reply.int_at("updates.{at}.number")} {reply.text_at("updates.{at}.status")}"
-  })
-
-  if reply.json_at("has_more") == "true" { told.push("more") }
+  page = page_at(member, query)
+  var told = page.updates.map(it => "{it.number} {it.status}")
+  if page.has_more { told.push("more") }
   told.join(", ")
 }
 
@@ -959,7 +851,7 @@ test "a comment doesn't show a quiet passage's update, and other passages' are s
     make_quiet(ann)
     amend(["H D F"])
     _ = comment_on(log_in("boss"), 2, "$500", "Too much.")
-    expect reports(ann) == ["kept"] and read_feed(ann).text_at("updates.0.passage") == grants
+    expect reports(ann) == ["kept"] and feed_of(ann)[0].passage == grants
   })
 }
 
@@ -969,7 +861,7 @@ test "a quiet passage's member is told when a dropped place comes back unchanged
     make_quiet(ann)
     amend(["D", "D F", "F D", "F900 D"])
     expect page_of(ann) == "1 dropped, 2 kept, 4 altered"
-    expect read_feed(ann).json_at("updates.1.is_restored") == "true"
+    expect feed_of(ann)[1].is_restored
   })
 }
 
@@ -1132,35 +1024,12 @@ fn Followed.expected(self, posted: [(Chamber, Wording)]) -> List<Text> {
 
 // All of a member's updates, by passage.
 fn news_for(member: TestClient) -> Map<Text, List<Text>> {
-  var news = Map<Text, List<Text>>(), page = read_feed(member)
-  loop {
-    size = page.int_at("updates.size")
-    for at in 0..size {
-      update = "{page.int_at("updates.{at}.version")} {page.text_at("updates.{at}.status")}"
-      news.get_or_insert(page.text_at("updates.{at}.passage"), []).push(update)
-    }
-
-    if page.json_at("has_more") == "false" { return news }
-    page = member.get("/feed?limit=200&after={page.int_at("updates.{size - 1}.number")}")
+  var news = Map<Text, List<Text>>()
+  for it in feed_of(member) {
+    news.get_or_insert(it.passage, []).push("{it.version} {it.status}")
   }
-}
 
-// Reads a feed in pages, and returns each update's JSON.
-fn paged(member: TestClient, limit: Int) -> List<Text> {
-  var all = List<Text>(), after = 0
-  loop {
-    page = member.get("/feed?limit={limit}&after={after}")
-    size = page.int_at("updates.size")
-    expect size <= limit and (size > 0 or all.is_empty())
-    for at in 0..size {
-      expect page.int_at("updates.{at}.number") > after
-      after = page.int_at("updates.{at}.number")
-      all.push(page.json_at("updates.{at}"))
-    }
-
-    if page.json_at("has_more") == "false" { return all }
-    expect size == limit
-  }
+  news
 }
 
 fn expect_feed(member: TestClient, own: [Followed], posted: [(Chamber, Wording)]) {
@@ -1210,8 +1079,8 @@ test "feeds agree with a plain model of posts, follows, quiet passages and crash
     for reader in Reader.all {
       (member, own) = (readers[Int(reader)], model.filter(it => it.reader == reader))
       expect_feed(member, own, posted)
-      shown = paged(member, 200)
-      for limit in [1, 2] { expect paged(member, limit) == shown }
+      shown = feed_of(member)
+      for limit in [1, 2] { expect feed_of(member, limit) == shown }
 
       // Nothing is lost, and what was shown is as it was.
       for it in own {
@@ -1219,7 +1088,7 @@ test "feeds agree with a plain model of posts, follows, quiet passages and crash
       }
 
       expect_feed(member, own.map(it => Followed { ..it, is_quiet: false }), posted)
-      expect paged(member, 200).filter(it => shown.has(it)) == shown
+      expect feed_of(member).filter(it => shown.has(it)) == shown
     }
   })
 }
@@ -1279,7 +1148,7 @@ fn with_bill(scenario: fn()) {
 fn set_up_customer(name: Str) -> Customer {
   (boss, owner, spare) = (log_in("boss"), sign_up(name), log_in(name))
   _ = follow(owner, 1, rule)
-  _ = read_feed(owner)
+  _ = feed_of(owner)
   Customer {
     people: [owner],
     staff: [boss],

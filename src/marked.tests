@@ -1,4 +1,5 @@
-// Lets a test mark a passage in a text with square brackets, as in "The [fee is $5] now."
+// Lets a test mark a passage in a text with square brackets, as in "The [fee is $5] now.", and say
+// what it expects of that in few words.
 import ./span { Span }
 import ./wording { Word }
 
@@ -17,3 +18,9 @@ pub fn stretch(text: Str, bytes: Span?) -> Text {
   span = bytes else return ""
   text.slice(span.start, span.end) else panic("a span cuts a character")
 }
+
+// How tests write a change, as in "500>750", or ">not" for words that were only added.
+pub fn show_change(removed: Str, added: Str) -> Text { "{removed}>{added}" }
+
+// How they write an update, as in "altered 500>750|>not".
+pub fn show_update(status: Str, changes: [Text]) -> Text { "{status} {changes.join("|")}".trim() }
