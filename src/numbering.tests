@@ -1,6 +1,6 @@
 import random
 import ./drafts { pick }
-import ./histories { trial }
+import ./histories { trial, updates }
 
 fn texts(found: [Token]) -> Text { found.map(token => token.text).join(" ") }
 
@@ -397,6 +397,12 @@ test "a bracketed number is still a label in a list, after a title, or after ite
   var plain: Text = text
   for number in 1..=4 { plain = plain.replace("({number}) ", "") }
   reads_as(text, plain)
+}
+
+test "after items left out, it's wording if a small letter follows it" {
+  (verb, expected) = each(("Pay", "kept"), ("pay", "altered 5>6"))
+  text = "[Each hauler shall: (1) file a yearly report; ..... (5) {verb} a permit fee of $500.]"
+  expect updates(text, ["A {text.replace("(5)", "(6)")}"]) == [expected]
 }
 
 test "a long or hyphenated number between two sentences is numbering, unless it could be a year" {

@@ -114,6 +114,16 @@ test "the next row doesn't take the place of a last row that's cut" {
     == ["altered {cut}>"]
 }
 
+test "nor does the row above take the place of a first row that's cut" {
+  above = "SEC. 1. The following sums are appropriated:\nCamden County ..... $100,000\n"
+  (cut, rest) =
+    ("Lodi County ..... $200,000", "Albany County ..... $300,000]\nBoston County ..... $900,000")
+  second = "A {above}[{rest}"
+  third = second.replace("100,000", "150,000")
+  expect updates("{above}[{cut}\n{rest}", [second, third, third.replace("300,000", "350,000")])
+    == ["altered {cut}>", "kept", "altered 300,000>350,000"]
+}
+
 test "a lone row or figure isn't pushed out either" {
   (text, inserted) = each(
     ("[The fees are as follows:# 2030 ..... $900] Total ..... $1", " 2028 ..... $4 2029 ..... $5"),
