@@ -36,7 +36,7 @@ pub fn begins_sentence(tokens: [Token]) -> Bool {
   if first.is_in(vocabulary.sentence_openers) and not second.is_capitalized() { return true }
   verb = phrase.find_where(it => it.is_in(vocabulary.verbs)) else return false
   verb > 0
-    and phrase[verb - 1].lower() is not "and" | "or"
+    and not phrase[verb - 1].is_conjunction()
     and not phrase[1..verb].any(it => it.is_in(vocabulary.clause_openers))
 }
 
@@ -86,7 +86,7 @@ pub fn labels_after(number: Int, tokens: [Token]) -> List<LaterLabel> {
       or previous.is_in(vocabulary.number_words)
       or (previous.shape is not :mark and not tokens[at].is_spaced)
     follows_joint = previous.shape is :mark
-      or previous.lower() is "and" | "or"
+      or previous.is_conjunction()
       or tokens[..at].last_items(3).any(it => it.text is "," | ";")
     if is_wording or not (is_in_clause or follows_joint) { continue }
     if later == 1 and not is_in_sentence { break }

@@ -1,6 +1,6 @@
 // Decides whether a passage's wording has changed, and lists the words that did.
 import ./excerpts { Excerpt }
-import ./joints { has_lost_period, is_drawn_from }
+import ./regrouping { has_lost_period, is_drawn_from }
 import ./negations
 import ./rewording { account_for, changed_words }
 import ./span { Span }
@@ -41,8 +41,8 @@ fn is_only_regrouped(earlier: Excerpt, later: Excerpt) -> Bool {
   }
 
   not (earlier.closing.is_empty() and later.closing.is_empty())
-    and joints.goes_on_with(later.words, later.rest, earlier.words, earlier.sequel())
-    and joints.goes_on_with(earlier.words, earlier.rest, later.words, later.sequel())
+    and regrouping.goes_on_with(later.words, later.rest, earlier.words, earlier.sequel())
+    and regrouping.goes_on_with(earlier.words, earlier.rest, later.words, later.sequel())
 }
 
 // A passage that has joined a list, or left one, had no closing words for a negation to move in.

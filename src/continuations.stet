@@ -4,12 +4,13 @@
 // A semicolon counts as a period, since a list's items trade them. But one that's followed by
 // anything except another labelled item carries its sentence on, as in "; except that". So does a
 // colon that doesn't open a labelled list, as in ": Provided, That".
+import ./edges
+import ./items
+import ./joints
+import ./neighbors
+import ./openings
 import ./span { Span }
 import ./wording { Word }
-import ./neighbors
-import ./edges
-import ./openings
-import ./items
 
 // A label that's out of sequence or place is read as wording, but after a semicolon it can't be
 // anything else.
@@ -29,7 +30,7 @@ fn item_after(words: [Word], mark: Size) -> Size? {
   for at in mark + 1..words.size {
     if words[at].is_labelled { return at }
     if words[mark].kind is :semicolon and starts_with_label(words[at..]) { return at }
-    if words[at].key is not "and" | "or" | "/" | "," | "—" | "-" { break }
+    if not joints.may_lead_to_label(words[at].key) { break }
   }
 
   none
@@ -82,7 +83,7 @@ fn ends_sentence_or_item(words: [Word], end: Size) -> Bool {
 fn ends_at_last_word(words: [Word], end: Size) -> Bool {
   last = words[end - 1]
   if last.kind.ends_clause { return false }
-  next = words[end..].first_where(it => it.is_labelled or not it.is_joint()) else return true
+  next = joints.word_after(words[end..]) else return true
   if may_carry_on(next) { return false }
   next.sentence != last.sentence
     or (next.list_start is some(start) and start < end)
@@ -107,11 +108,7 @@ fn end_of_further_words(earlier: [Word], from: Span, later: [Word], to: Span) ->
   is_next_row = [gained, earlier[from.start..from.end]].all(it => it.any(word => word.key == "…"))
     and earlier.get(from.end)?.key != "."
     and not openings.began_provision(earlier, from)
-  if is_next_row or gained.all(it => it.is_joint()) {
-    to.end
-  } else {
-    end_of_item_before(later, end)
-  }
+  if is_next_row or joints.is_only_joint(gained) { to.end } else { end_of_item_before(later, end) }
 }
 
 // Where the item before `next` ends, without the joint between them.
@@ -123,7 +120,7 @@ fn end_of_item_before(words: [Word], next: Size) -> Size {
 // The same, with as much of that joint as the passage had. `last` was its last word.
 fn end_with_joint(words: [Word], next: Size, last: Word, needs_mark: Bool) -> Size {
   end = end_of_item_before(words, next)
-  if last.key is "and" | "or" { return next }
+  if joints.is_conjunction(last.key) { return next }
   end + Int((needs_mark or last.key is "." | ",") and end < next and words[end].is_mark())
 }
 

@@ -3,6 +3,7 @@
 import ./changes
 import ./edits
 import ./excerpts
+import ./joints
 import ./pieces
 import ./sentences
 import ./span { Span }
@@ -107,7 +108,7 @@ fn start_of_sentence(earlier: [Word], from: Span, later: [Word], to: Span) -> Si
     start -= 1
   }
 
-  while start < to.start and later[start].key is "and" | "or" | "," | ")" { start += 1 }
+  while start < to.start and joints.may_trail_clause(later[start].key) { start += 1 }
   start
 }
 
@@ -138,7 +139,8 @@ fn start_after_neighbors(earlier: [Word], from: Span, later: [Word], to: Span) -
     size = taken.size + context_size
     were_there = changes.has_same_keys(later[..end].last_items(size), before.last_items(size))
     if were_there or is_unrelated(later[start..end], passage) {
-      start = end + (later[end..to.end].find_where(it => it.key is not "and" | "or") else break)
+      start =
+        end + (later[end..to.end].find_where(it => not joints.is_conjunction(it.key)) else break)
     }
   }
 

@@ -3,6 +3,7 @@
 // position at which a list of its own can start.
 import ./changes
 import ./edits
+import ./joints
 import ./span { Span }
 import ./wording { Word, dated_hash }
 
@@ -18,7 +19,8 @@ pub fn standing(passage: [Word], found: [Word]) -> List<Standing> {
     })
   }
 
-  own = passage[..(passage.find_last_where(it => not it.is_joint()) else return []) + 1]
+  own = joints.trim_end(passage)
+  if own.is_empty() { return [] }
   edits.between(own, found, dated_hash).filter_map(step => {
     :same(i, j) = step else return none
     Standing { from: own[i].position, to: found[j].position }
@@ -33,7 +35,7 @@ pub fn begins_other_item(word: Word, scope: Size) -> Bool {
 // or where another list's item begins.
 pub fn end_of_lists(words: [Word], passage: Span, scope: Size) -> Size? {
   sentence = words[passage.end - 1].sentence
-  next = try words[passage.end..].first_where(it => it.is_labelled or not it.is_joint())
+  next = try joints.word_after(words[passage.end..])
   if next.sentence != sentence or begins_other_item(next, scope) { return none }
 
   // After a semicolon comes another item, even if it's labelled like a new list.

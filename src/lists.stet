@@ -3,6 +3,7 @@
 //
 // Nothing here may look at where lines break, or rewrapping a passage could move it out of a list.
 import ./closings { Item }
+import ./joints
 import ./numbering { Label }
 import ./numerals
 import ./wording { Word }
@@ -139,7 +140,7 @@ fn opens_list(item: [Word], label: Label) -> Bool {
 fn is_inline(item: [Word], next: Word) -> Bool {
   last = item.last() else return false
   if last.kind.ends_clause or next.is_capitalized { return false }
-  next.key == "of" or last.key is not "." | "," | "-" | "and" | "or"
+  next.key == "of" or not (last.key == "-" or joints.is_traded_in_renumbering(last.key))
 }
 
 // Unless it comes straight after a colon or a label, "(i)" is a numeral only if "(ii)" is next,
@@ -158,7 +159,7 @@ fn settled_readings(label: Label, later: [Label], item: [Word], levels: [Level])
 // Whether the next label comes in the same sentence as this item's, as after "; or".
 fn runs_on(item: [Word]) -> Bool {
   last = item.last() else return false
-  (last.kind is :semicolon or last.key is "," | "and" | "or")
+  (last.kind is :semicolon or joints.is_comma_or_conjunction(last.key))
     and wording.sentence_size(item) == item.size
 }
 

@@ -1,5 +1,6 @@
 // Finds the line numbers that many legislatures print down a bill's margin. They look just like an
 // amount that begins a line, so it's their sequence that gives them away.
+import ./joints
 import ./pages
 import ./span { Span }
 import ./tokens { Token }
@@ -158,7 +159,8 @@ fn lone_last_line(tokens: [Token], lines: [Line], numbered: [Numbered], style: S
 // Whether "2.1", "2.2" and so on come after a colon, and each begins a sentence or an item.
 fn are_items(tokens: [Token], lines: [Line], numbered: [Numbered]) -> Bool {
   marks = numbered.map(it => tokens.get(lines[it.at].items.start - 1)?.text else "")
-  marks is [":" | "—", ..] and marks.all(it => it is ":" | "—" | "." | ";" | "and" | "or")
+  marks is [":" | "—", ..]
+    and marks.all(it => it is ":" | "—" | "." | ";" or joints.is_conjunction(it))
 }
 
 // A text's lines, those that are numbered, and the tokens of its page numbers and running headers.

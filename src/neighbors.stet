@@ -1,9 +1,10 @@
 // If a label is taken out, or a period becomes a semicolon, the words after a passage are now in
 // its sentence or item. This tells them from new ones.
-import ./span { Span }
-import ./wording { Word, dated_hash }
+import ./joints
 import ./search
+import ./span { Span }
 import ./tracing
+import ./wording { Word, dated_hash }
 
 // How many words are compared.
 const context_size = 100
@@ -55,7 +56,7 @@ fn Neighbor.count_in(self, text: [Word]) -> Size {
 // Items that lose their labels still have something between them, and a sentence's end can only be
 // traded for a semicolon.
 fn Neighbor.could_follow(self, before: [Word]) -> Bool {
-  joint = before[before.find_last_where(it => not it.is_joint()).map(it => it + 1) else 0..]
+  joint = before[joints.trim_end(before).size..]
   if @follows_sentence {
     joint.any(it => it.key == ".")
   } else {
@@ -99,7 +100,7 @@ pub fn closes_list_of(item: Word, word: Word) -> Bool {
 // Returns where the words `gained` have what came after `end` in the earlier text, which is the
 // next clause or the words that closed its list.
 pub fn find(earlier: [Word], end: Size, later: [Word], gained: Span) -> Size? {
-  if later[gained.start..gained.end].all(it => it.is_joint()) { return none }
+  if joints.is_only_joint(later[gained.start..gained.end]) { return none }
   (last, next) = (earlier[end - 1], try neighbor_at(earlier, end))
   if (next.find(later, gained) else next.find_amended(later, gained)) is some(at) { return at }
 

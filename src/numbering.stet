@@ -3,6 +3,7 @@
 //
 // Nothing here may look at where lines break, or rewrapping a passage could change its wording.
 import ./brackets
+import ./joints
 import ./lists
 import ./margins
 import ./numerals
@@ -182,8 +183,8 @@ fn Reader.is_at_list_start(self) -> Bool { @wording.last()?.text is some(":" | "
 fn Reader.is_at_break(self) -> Bool {
   if @follows is not none or @is_at_list_start() or @amount_end == @wording.size { return true }
   match @wording.last_items(2) {
-    [word, last] if last.text == "," => word.lower() is "and" | "or"
-    [mark, last] if last.lower() is "and" | "or" => mark.text is ";" | ","
+    [word, last] if last.text == "," => word.is_conjunction()
+    [mark, last] if last.is_conjunction() => mark.text is ";" | ","
     [word, last] if word.lower() == "seq" => last.text is "." | ";"
     else => @wording.is_empty() or may_end_sentence(@wording)
   }
@@ -282,8 +283,8 @@ fn Reader.omits_items_before(self, number: Int) -> Bool {
 
 // Whether these tokens end in a word, or in a mark that an amount could follow.
 fn ends_in_mid_sentence(tokens: [Token]) -> Bool {
-  last = tokens.last_items(4).last_where(it => it.lower() is not "and" | "or" | "," | ")")
-    else return false
+  last =
+    tokens.last_items(4).last_where(it => not joints.may_trail_clause(it.lower())) else return false
   last.shape is not :mark or last.text is ":" | "—" | "-" | "%"
 }
 
@@ -325,7 +326,7 @@ fn Reader.is_at_bracketed_amount(self, rest: [Token]) -> Bool {
 
   // A title or an item may have no period.
   if not @has_clause and brackets.begins_provision(after) { return false }
-  is_in_phrase = previous.shape is :letters and previous.lower() is not "and" | "or"
+  is_in_phrase = previous.shape is :letters and not previous.is_conjunction()
   if (is_next or not is_in_phrase or after.first()?.is_in(vocabulary.sentence_openers) == true)
       and brackets.begins_sentence(after) {
     return false
@@ -468,7 +469,7 @@ fn leads_to_dash(tokens: [Token]) -> Bool {
   for at, token in tokens {
     rest = tokens[at + 1..]
     if token.text == ";" {
-      return begins_with_dash(rest[Int(rest.first()?.lower() is some("and" | "or"))..])
+      return begins_with_dash(rest[Int(rest.first()?.is_conjunction() == true)..])
     }
 
     is_final = ends_sentence(tokens[..at + 1]) and not ends_in_abbreviation(tokens[..at + 1])
@@ -560,7 +561,7 @@ fn Reader.could_precede_heading(self, heading: [Token], number: Int?) -> Bool {
     return @wording[@wording.size - 2].lower() == "seq" or @is_next_heading(heading)
   }
 
-  if @is_at_break() { return last.lower() is not "and" | "or" }
+  if @is_at_break() { return not last.is_conjunction() }
   if last.is_in(vocabulary.referring_words) { return false }
 
   // A provision may end in a name, such as "Medicare Part B" or "Chapter 5 Section 4".

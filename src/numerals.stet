@@ -48,7 +48,7 @@ fn start_of(before: [Token], numeral: Token) -> Start? {
   last = before.last() else return :after_break
   if last.text is ":" | "—" { return :after_break }
   if not numeral.is_spaced { return none }
-  item = before[..before.size - Int(last.lower() is "and" | "or")]
+  item = before[..before.size - Int(last.is_conjunction())]
   match item.last_items(2).map(it => it.lower()) {
     [.., ";" | "-"] | ["seq", "."] => :after_break
     [.., "."] if item.size == before.size and numbering.may_end_sentence(item) => :after_break

@@ -2,14 +2,15 @@
 // to it. An amount or an item has no capital to lose, so src/edges can't tell.
 import ./edges
 import ./excerpts
+import ./items
+import ./joints
 import ./span { Span }
 import ./vocabulary
 import ./wording { Word }
-import ./items
 
 // Whether a clause, or the text, ends just before a word, or before its "and" or "or".
 fn follows_clause(words: [Word], at: Size) -> Bool {
-  words[..at].last_where(it => it.key is not "and" | "or")?.kind.ends_clause else true
+  words[..at].last_where(it => not joints.is_conjunction(it.key))?.kind.ends_clause else true
 }
 
 // Whether these words end in a label that was read as wording, such as "(1.5)", "(am)" or "7)".

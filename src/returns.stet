@@ -1,6 +1,7 @@
 // A bill's next version is searched for the passage's last wording, which may have lost some of the
 // highlight's sentences or items. This takes in those that come back beside it.
 import ./changes
+import ./joints
 import ./passage { Source }
 import ./pieces
 import ./scraps
@@ -24,7 +25,7 @@ pub fn Side.parts(self, words: [Word], at: Span, split: fn([Word]) -> List<Span>
 fn without_joint(words: [Word], at: Span) -> Span? {
   own = words[at.start..at.end]
   if own.all(it => it.kind is :common or it.is_mark()) { return none }
-  last = try own.find_last_where(it => it.key is not "and" | "or" | ",")
+  last = try own.find_last_where(it => not joints.is_comma_or_conjunction(it.key))
   Span { start: at.start, end: at.start + last + 1 }
 }
 

@@ -3,6 +3,7 @@
 import diff
 import ./edges
 import ./edits
+import ./joints
 import ./pieces
 import ./returns { Side }
 import ./scraps
@@ -112,7 +113,7 @@ fn find_in_list(earlier: [Word], own: Span, later: [Word], found: Span, side: Si
 // A stretch's sentences and items, starting with the one at this side.
 fn items_from(words: [Word], at: Span, side: Side) -> List<Span> {
   side.parts(words, at, scraps.items)
-    .filter(it => not words[it.start..it.end].all(word => word.is_joint()))
+    .filter(it => not joints.is_only_joint(words[it.start..it.end]))
 }
 
 // A match may borrow the old sum of the passage's item `own` from another year's beside it. If so,

@@ -2,6 +2,7 @@
 import diff
 import ./alignment { Alignment }
 import ./edits
+import ./joints
 import ./landmarks { Landmarks }
 import ./pieces
 import ./scraps
@@ -141,7 +142,7 @@ fn start_of_match(passage: [Word], text: [Word], found: Alignment) -> Size {
   earlier = text[..start].last_items(unmatched + clause_reach)
   var clause =
     earlier[earlier.find_last_where(it => it.kind.ends_clause).map(it => it + 1) else 0..]
-  while clause is [first, ..] and first.key is "and" | "or" | "," | ")" { clause = clause[1..] }
+  while clause is [first, ..] and joints.may_trail_clause(first.key) { clause = clause[1..] }
 
   lost_its_opening = passage[0].has_opening_capital and not text[start].is_capitalized
   start

@@ -1,5 +1,6 @@
 // Splits a text into words, numbers and marks, each of which remembers where it was written.
 import unicode
+import ./joints
 import ./span { Span }
 
 pub type Shape = letters | number | mark
@@ -18,6 +19,8 @@ pub fn Token.is_capitalized(self) -> Bool { @text.first_chars(1).chars.any(unico
 pub fn Token.lower(self) -> Text { @text.lower_ascii() }
 
 pub fn Token.is_in(self, words: Set<Text>) -> Bool { words.has(@lower()) }
+
+pub fn Token.is_conjunction(self) -> Bool { joints.is_conjunction(@lower()) }
 
 pub fn Token.is_upper_case(self) -> Bool { @shape is :letters and @text == @text.upper_ascii() }
 

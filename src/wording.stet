@@ -1,6 +1,7 @@
 // A text's wording is what's left of it without its layout and its numbering.
 import fnv
 import unicode
+import ./joints
 import ./lists
 import ./margins
 import ./numbering { Label, Unnumbered }
@@ -48,7 +49,7 @@ pub fn Word.is_quantity(self) -> Bool { @kind is :amount | :unit }
 pub fn Word.is_mark(self) -> Bool { @kind is :punctuation or @kind.ends_clause }
 
 // Whether this could be part of what joins two items, as in "; and".
-pub fn Word.is_joint(self) -> Bool { @is_mark() or @key is "and" | "or" }
+pub fn Word.is_joint(self) -> Bool { @is_mark() or joints.is_conjunction(@key) }
 
 // Leaves out what an amount is, so that a provision whose figures have all changed is still found.
 pub fn outline_hash(word: Word) -> u64 {

@@ -1,8 +1,9 @@
 // Among items that differ only in sums and years, a passage stays with the one that has its year.
 import fnv
+import ./joints
+import ./sentences
 import ./span { Span }
 import ./wording { Word }
-import ./sentences
 
 // How many words of an item are looked at on each side of a stretch.
 const reach = 30
@@ -49,13 +50,13 @@ pub fn are_same_item(passage: [Word], other: [Word]) -> Bool {
 
 // Whether two matches, one after the other, are items of one list.
 fn are_listed_together(words: [Word], first: Span, second: Span) -> Bool {
-  if words[min(first.end, second.start)..second.start].all(it => it.is_joint()) { return true }
+  if joints.is_only_joint(words[min(first.end, second.start)..second.start]) { return true }
   (a, b) = (item_at(words, first), item_at(words, second))
   if b.start < a.end or pattern(words[a.start..a.end]) != pattern(words[b.start..b.end]) {
     return false
   }
 
-  if words[a.end..b.start].all(it => it.is_joint()) { return true }
+  if joints.is_only_joint(words[a.end..b.start]) { return true }
   (one, other) = (words[a.start], words[b.start])
   one.list_start is not none
     and one.list_start == other.list_start
