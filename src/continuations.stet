@@ -4,11 +4,11 @@
 // A semicolon counts as a period, since a list's items trade them. But one that's followed by
 // anything except another labelled item carries its sentence on, as in "; except that". So does a
 // colon that doesn't open a labelled list, as in ": Provided, That".
-import ./edges
 import ./items
 import ./joints
 import ./neighbors
 import ./openings
+import ./sentences
 import ./span { Span }
 import ./wording { Word }
 
@@ -90,14 +90,14 @@ fn ends_at_last_word(words: [Word], end: Size) -> Bool {
     or (neighbors.closes_list_of(last, next) and not neighbors.closes_list_of(last, last))
     or (words[end].key == "."
       and ends_sentence_or_item(words, end)
-      and not edges.goes_on(words, end, is_at_edge: true))
+      and not sentences.clause_goes_on(words, end, is_at_edge: true))
 }
 
 // Where the words end that come before the next closing mark or label.
 fn end_of_further_words(earlier: [Word], from: Span, later: [Word], to: Span) -> Size {
   is_own_end = earlier[from.end - 1].key == later[to.end - 1].key
   var end = to.end
-  while edges.goes_on(later, end - 1, is_at_edge: is_own_end and end - 1 <= to.end)
+  while sentences.clause_goes_on(later, end - 1, is_at_edge: is_own_end and end - 1 <= to.end)
       and not later[end].is_labelled {
     end += 1
   }

@@ -2,17 +2,16 @@
 // word that was replaced from one that an insertion pushed along. The words around it can.
 import ./changes
 import ./edits
-import ./excerpts
 import ./joints
 import ./pieces
-import ./sentences
+import ./sentences { clause_goes_on }
 import ./span { Span }
 import ./vocabulary
 import ./wording { Word, outline_hash }
 
 // Whether a word is the mark that ends its sentence, or its item of a list.
 fn is_closing(words: [Word], at: Size) -> Bool {
-  words[at].kind is :semicolon | :full_stop and not goes_on(words, at, is_at_edge: false)
+  words[at].kind is :semicolon | :full_stop and not clause_goes_on(words, at, is_at_edge: false)
 }
 
 // A stretch, with the rest of the sentences or items that it begins and ends in.
@@ -55,47 +54,27 @@ fn with_standing_words(earlier: [Word], from: Span, later: [Word], to: Span) -> 
   }
 }
 
-pub fn ends_in_abbreviation(words: [Word]) -> Bool {
-  sentences.ends_in_short_form(words) or words.last()?.key == "etc"
-}
-
-// Whether a word's clause goes on after it. src/continuations looks past a semicolon or a colon.
-pub fn goes_on(words: [Word], at: Size, is_at_edge: Bool) -> Bool {
-  [word, next, ..] = words[at..] else return false
-  if next.sentence != word.sentence { return false }
-  if word.key != "." {
-    return not word.kind.ends_clause or (word.key == "—" and not next.is_labelled)
-  }
-
-  // After a caption's period and dash comes a capital or a label.
-  if next.key == "—" and words.get(at + 2) is some(first) {
-    return not first.is_capitalized and not first.is_labelled and not first.is_quantity()
-  }
-
-  if word.kind is :punctuation { return not is_at_edge }
-  ends_in_abbreviation(words[..at]) and excerpts.is_inner_period(words, at, is_at_edge)
-}
-
 // If the passage ran to the end of its sentence or item, so does its match.
 fn end_of_sentence(earlier: [Word], from: Span, later: [Word], to: Span) -> Size {
   last = from.end - 1
-  has_ended =
-    earlier[last].kind is :semicolon | :full_stop and not goes_on(earlier, last, is_at_edge: true)
+  has_ended = earlier[last].kind is :semicolon | :full_stop
+    and not clause_goes_on(earlier, last, is_at_edge: true)
   if not has_ended or later.get(to.end)?.is_labelled == true { return to.end }
 
   // The match may have stopped at the period of an abbreviation that's new.
   is_own_end =
     changes.has_same_keys(earlier[..from.end].last_items(2), later[..to.end].last_items(2))
   var end = to.end
-  while goes_on(later, end - 1, is_at_edge: is_own_end and end == to.end) { end += 1 }
+  while clause_goes_on(later, end - 1, is_at_edge: is_own_end and end == to.end) { end += 1 }
   end
 }
 
 // If the passage's first word began its sentence, and no longer does, the words before it are new.
 fn start_of_sentence(earlier: [Word], from: Span, later: [Word], to: Span) -> Size {
   (was, now) = (earlier[from.start], later[to.start])
-  began =
-    from.start == 0 or was.is_labelled or not goes_on(earlier, from.start - 1, is_at_edge: true)
+  began = from.start == 0
+    or was.is_labelled
+    or not clause_goes_on(earlier, from.start - 1, is_at_edge: true)
   follows_period = later[..to.start].last()?.key == "."
   still_begins = now.is_capitalized and (now.key == was.key or not follows_period)
   if not began or not was.is_capitalized or still_begins { return to.start }
@@ -104,7 +83,7 @@ fn start_of_sentence(earlier: [Word], from: Span, later: [Word], to: Span) -> Si
   while start > 0
       and not later[start].is_labelled
       and later[start - 1].kind is not :list_opener
-      and goes_on(later, start - 1, is_at_edge: false) {
+      and clause_goes_on(later, start - 1, is_at_edge: false) {
     start -= 1
   }
 

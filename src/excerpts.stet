@@ -1,6 +1,6 @@
 // Gathers the words around a passage that bear on its meaning.
 import ./bearing
-import ./sentences
+import ./sentences { is_inner_period, may_be_inner_period }
 import ./span { Span }
 import ./wording { Word }
 
@@ -87,16 +87,6 @@ fn governing_words(words: [Word], at: Span) -> List<Word> {
   positions.map(it => words[it])
 }
 
-// A period at the passage's edge most likely ends a sentence, even after "Inc", unless what's next
-// couldn't begin one.
-pub fn is_inner_period(words: [Word], at: Size, is_at_edge: Bool) -> Bool {
-  if not sentences.goes_on_after(words, at) { return false }
-  next = words[at + 1]
-  not is_at_edge
-    or next.key == ","
-    or not (next.is_capitalized or next.is_mark() or next.is_quantity())
-}
-
 // The start of a word's own clause, and any clause of its sentence that opens a list with no
 // labels. The list's other items don't apply to it.
 fn own_clauses(words: [Word], at: Size) -> List<Size> {
@@ -170,7 +160,7 @@ fn clause_start(words: [Word], last: Size) -> Size {
 
   var start = last
   while start > 0
-      and (not words[start - 1].kind.ends_clause or wording.is_abbreviating(words, start - 1)) {
+      and (not words[start - 1].kind.ends_clause or may_be_inner_period(words, start - 1)) {
     start -= 1
   }
 

@@ -77,8 +77,7 @@ fn ends_in_short_name(tokens: [Token]) -> Bool {
   [.., word, stop] = tokens else return false
   if stop.text != "." or not word.is_capitalized() { return false }
   before = tokens[..tokens.size - 2]
-  word.is_in(vocabulary.name_abbreviations)
-    or word.is_in(vocabulary.citing_words)
+  vocabulary.is_short_name(word.lower())
     or (is_letter(word) and before.last()?.text == "." and not ends_sentence(before))
 }
 

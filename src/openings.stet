@@ -1,9 +1,8 @@
 // If a passage began its sentence or its labelled item, whatever now comes before it there is added
 // to it. An amount or an item has no capital to lose, so src/edges can't tell.
-import ./edges
-import ./excerpts
 import ./items
 import ./joints
+import ./sentences
 import ./span { Span }
 import ./vocabulary
 import ./wording { Word }
@@ -30,10 +29,6 @@ fn introduces_law(clause: [Word]) -> Bool {
   false
 }
 
-fn is_final_period(words: [Word], at: Size) -> Bool {
-  words[at].kind is :full_stop and not edges.ends_in_abbreviation(words[..at])
-}
-
 // Whether a word plainly begins a sentence or a labelled item.
 fn begins(words: [Word], at: Size) -> Bool { words[at].is_labelled or would_begin(words, at) }
 
@@ -42,10 +37,10 @@ fn would_begin(words: [Word], at: Size) -> Bool {
   last = words[..at].last() else return true
   if words[at].sentence != last.sentence { return true }
   if last.kind is not :list_opener {
-    return is_final_period(words, at - 1) or ends_in_label(words[..at])
+    return sentences.is_plain_period(words, at - 1) or ends_in_label(words[..at])
   }
 
-  follows_caption = at > 1 and is_final_period(words, at - 2)
+  follows_caption = at > 1 and sentences.is_plain_period(words, at - 2)
   follows_caption or introduces_law(words[wording.clause_at(words, at - 1).start..at])
 }
 
@@ -60,7 +55,7 @@ fn stand_apart(words: [Word], start: Size, passage: Span) -> Bool {
   }
 
   if last.kind is :full_stop {
-    return not excerpts.is_inner_period(words, last.position, is_at_edge: true)
+    return not sentences.is_inner_period(words, last.position, is_at_edge: true)
       and words[start..passage.start].any(it => vocabulary.operative_words.has(it.key))
   }
 

@@ -121,6 +121,8 @@ pub const citing_words = set_of("""
   dep't comm comm'n bd natl nat'l intl int'l
   """)
 
+pub fn is_short_name(word: Str) -> Bool { name_abbreviations.has(word) or citing_words.has(word) }
+
 // An initial may follow one of these, as in "Ph.D.".
 pub const degree_stems = set_of("ph ed ll sc psy pharm")
 

@@ -193,17 +193,10 @@ pub fn words_of(text: Str, has_line_numbers: Bool) -> List<Word> {
   words
 }
 
-// Whether a word is a period that the sentence may go on after, as in "etc. may" or "St. Louis".
-pub fn is_abbreviating(words: [Word], at: Size) -> Bool {
-  next = words.get(at + 1) else return false
-  if words[at].kind is not :full_stop or next.is_labelled { return false }
-  not next.is_capitalized or next.sentence == words[at].sentence
-}
-
 // The number of words in the first sentence, with its period.
 pub fn sentence_size(words: [Word]) -> Size {
   for at, word in words {
-    if word.kind is :full_stop and not is_abbreviating(words, at) { return at + 1 }
+    if word.kind is :full_stop and not sentences.may_be_inner_period(words, at) { return at + 1 }
   }
 
   words.size
