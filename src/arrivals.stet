@@ -3,8 +3,8 @@
 import ./copies
 import ./fidelity { Fidelity }
 import ./passage { Source }
-import ./scraps
 import ./search { Document }
+import ./segments
 import ./span { Span }
 import ./tracing
 import ./wording { Word }
@@ -46,7 +46,7 @@ const surroundings = [(20, 20), (20, 0), (0, 20), (3, 0)]
 fn hashes(words: [Word]) -> List<u64> { words.map(it => it.hash) }
 
 fn LookAlike.setting(self, left: Size, right: Size) -> List<u64> {
-  scraps.caption(@text, @at)
+  segments.caption(@text, @at)
     + hashes(@text[..@at.start].last_items(left))
     + hashes(@text[@at.end..].first_items(right))
 }

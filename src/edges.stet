@@ -4,34 +4,16 @@ import ./changes
 import ./edits
 import ./joints
 import ./pieces
+import ./segments
 import ./sentences { clause_goes_on }
 import ./span { Span }
 import ./vocabulary
 import ./wording { Word, outline_hash }
 
-// Whether a word is the mark that ends its sentence, or its item of a list.
-fn is_closing(words: [Word], at: Size) -> Bool {
-  words[at].kind is :semicolon | :full_stop and not clause_goes_on(words, at, is_at_edge: false)
-}
-
-// A stretch, with the rest of the sentences or items that it begins and ends in.
-pub fn with_surroundings(words: [Word], at: Span) -> Span {
-  var start = at.start, end = at.end
-  while start > max(at.start - pieces.max_inserted, 0) and not is_closing(words, start - 1) {
-    start -= 1
-  }
-
-  while end < min(at.end + pieces.max_inserted, words.size) and not is_closing(words, end - 1) {
-    end += 1
-  }
-
-  Span { start, end }
-}
-
 // The positions in `later` of the passage's words that still stand in or around its match. A common
 // word may be there by chance, so it counts only if it's the passage's first or last.
 fn standing(earlier: [Word], from: Span, later: [Word], to: Span) -> List<Size> {
-  [was, now] = [with_surroundings(earlier, from), with_surroundings(later, to)]
+  [was, now] = [segments.whole_items(earlier, from), segments.whole_items(later, to)]
   steps = edits.between(earlier[was.start..was.end], later[now.start..now.end], outline_hash)
   steps.filter_map(step => {
     :same(i, j) = step else return none
@@ -108,11 +90,11 @@ fn is_unrelated(words: [Word], passage: [Word]) -> Bool {
 fn start_after_neighbors(earlier: [Word], from: Span, later: [Word], to: Span) -> Size {
   passage = earlier[from.start..from.end]
   before = earlier[
-    ..if passage[0].is_labelled { from.start } else { with_surroundings(earlier, from).start }
+    ..if passage[0].is_labelled { from.start } else { segments.whole_items(earlier, from).start }
   ]
-  var start = with_surroundings(later, to).start
+  var start = segments.whole_items(later, to).start
   for end in to.start + 1..min(to.end, to.start + pieces.max_inserted) {
-    if not is_closing(later, end - 1) and not later[end].is_labelled { continue }
+    if not segments.closes_item(later, end - 1) and not later[end].is_labelled { continue }
     taken = later[to.start..end]
     if changes.has_same_keys(taken, passage.first_items(taken.size)) { break }
     size = taken.size + context_size
@@ -129,9 +111,9 @@ fn start_after_neighbors(earlier: [Word], from: Span, later: [Word], to: Span) -
 // Likewise, a look-alike that stood just after the passage isn't its last sentence.
 fn end_before_neighbors(earlier: [Word], from: Span, later: [Word], to: Span) -> Size {
   (passage, after) =
-    (earlier[from.start..from.end], earlier[with_surroundings(earlier, from).end..])
+    (earlier[from.start..from.end], earlier[segments.whole_items(earlier, from).end..])
   for start in reverse max(to.start + 1, to.end - pieces.max_inserted)..to.end {
-    if not is_closing(later, start - 1) { continue }
+    if not segments.closes_item(later, start - 1) { continue }
     taken = later[start..to.end]
     size = taken.size + context_size
     if changes.has_same_keys(taken, passage.last_items(taken.size)) { break }

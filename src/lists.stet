@@ -6,6 +6,7 @@ import ./closings { Item }
 import ./joints
 import ./numbering { Label }
 import ./numerals
+import ./segments
 import ./wording { Word }
 
 type Alphabet =
@@ -107,7 +108,7 @@ fn step_for(levels: [Level], readings: [Reading], item: [Word]) -> Step {
   same_style = depth_of(levels, readings, (level, it) => level.has_style(it))
   if is_announced {
     // A later sentence that opens a list of the same style ends the list before it.
-    is_successor = same_style == levels.size and wording.sentence_size(item) < item.size
+    is_successor = same_style == levels.size and segments.first_sentence_size(item) < item.size
     return Step { depth: levels.size - Int(is_successor), starts_list: true }
   }
 
@@ -129,7 +130,7 @@ fn opens_list(item: [Word], label: Label) -> Bool {
     _ if label.kind is :heading => false
     :semicolon => false
     :full_stop => {
-      clause = item[wording.clause_at(item, item.size - 1).start..]
+      clause = item[segments.clause_at(item, item.size - 1).start..]
       clause.any(it => it.key is "following" | "follows" | "below")
     }
     else => true
@@ -160,7 +161,7 @@ fn settled_readings(label: Label, later: [Label], item: [Word], levels: [Level])
 fn runs_on(item: [Word]) -> Bool {
   last = item.last() else return false
   (last.kind is :semicolon or joints.is_comma_or_conjunction(last.key))
-    and wording.sentence_size(item) == item.size
+    and segments.first_sentence_size(item) == item.size
 }
 
 // Whether each word is where it was, and has one of these lists' openers or none.
@@ -184,7 +185,7 @@ fn close_item(edit item: [Word], levels: [Level], depth: Size) {
 
   var open = levels
   while open.size > depth and open[open.size - 1].is_run_on == true { open = open[..open.size - 1] }
-  size = wording.sentence_size(item)
+  size = segments.first_sentence_size(item)
   set_openers(edit item[..size], levels)
   set_openers(edit item[size..], open)
 }
@@ -220,7 +221,7 @@ pub fn mark_items(edit words: [Word], labels: [Label]) {
       level.readings = readings.filter(it => level.has_style(it))
       level.is_run_on = level.is_run_on != false and runs_on(item)
     } else if opens_list(item, label) {
-      clause = wording.clause_at(item, item.size - 1)
+      clause = segments.clause_at(item, item.size - 1)
       set_openers(edit item[clause.start..], levels)
       levels.push(Level { readings, opener: end - 1 })
     } else {

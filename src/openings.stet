@@ -2,6 +2,7 @@
 // to it. An amount or an item has no capital to lose, so src/edges can't tell.
 import ./items
 import ./joints
+import ./segments
 import ./sentences
 import ./span { Span }
 import ./vocabulary
@@ -41,7 +42,7 @@ fn would_begin(words: [Word], at: Size) -> Bool {
   }
 
   follows_caption = at > 1 and sentences.is_plain_period(words, at - 2)
-  follows_caption or introduces_law(words[wording.clause_at(words, at - 1).start..at])
+  follows_caption or introduces_law(words[segments.clause_at(words, at - 1).start..at])
 }
 
 fn has_small_letters(words: [Word]) -> Bool { words.any(it => it.has_small_letters) }

@@ -3,6 +3,7 @@
 import diff
 import ./alignment { Alignment }
 import ./edits
+import ./segments
 import ./span { Span }
 import ./wording { Word }
 
@@ -211,8 +212,8 @@ fn pieces_of(links: [Link], last: Link) -> List<Run> {
 fn is_convincing(passage: [Word], text: [Word], piece: Run, missing: Span) -> Bool {
   own = piece.in_passage
   (first, last) = (max(own.start, missing.start), min(own.end, missing.end) - 1)
-  start = max(wording.clause_at(passage, first).start, min(own.start, missing.start))
-  end = min(wording.clause_at(passage, last).end, max(own.end, missing.end))
+  start = max(segments.clause_at(passage, first).start, min(own.start, missing.start))
+  end = min(segments.clause_at(passage, last).end, max(own.end, missing.end))
   if start >= end { return false }
   nearby = text[..min(piece.in_text.end + max(end - own.end, 0) + small_edit, text.size)][
     max(piece.in_text.start - max(own.start - start, 0) - small_edit, 0)..

@@ -4,22 +4,13 @@ import ./changes
 import ./joints
 import ./passage { Source }
 import ./pieces
-import ./scraps
 import ./search { Document }
-import ./span { Span }
+import ./segments
+import ./span { Side, Span }
 import ./tracing
 import ./vocabulary
 import ./wording { Word }
 import ./years
-
-pub type Side = before | after
-
-// The parts of a stretch, starting with the one at this side.
-pub fn Side.parts(self, words: [Word], at: Span, split: fn([Word]) -> List<Span>) -> List<Span> {
-  all = split(words[at.start..at.end])
-    .map(it => Span { start: at.start + it.start, end: at.start + it.end })
-  if self is :before { all } else { all.reversed() }
-}
 
 // Leaves off the "and" of "; and". It's none for an edge of the highlight that says nothing.
 fn without_joint(words: [Word], at: Span) -> Span? {
@@ -51,9 +42,10 @@ fn parts_beyond(
   split: fn([Word]) -> List<Span>,
 ) -> List<Span> {
   words = highlight.document.words[..]
-  all = side.parts(words, highlight.positions(), split).filter_map(it => without_joint(words, it))
+  all = segments.from_side(side, words, highlight.positions(), split)
+    .filter_map(it => without_joint(words, it))
   if all.size < 2 { return [] }
-  for at in side.parts(later, to, split) {
+  for at in segments.from_side(side, later, to, split) {
     if original_of(later[at.start..at.end], words, all) is some(index) {
       return all[..index].reversed()
     }
@@ -64,8 +56,8 @@ fn parts_beyond(
 
 // The missing sentences and labelled items, after any unlabelled items of one that stands.
 fn missing(highlight: Source, later: [Word], to: Span, side: Side) -> List<Span> {
-  whole = parts_beyond(highlight, later, to, side, scraps.provisions)
-  unlabelled = parts_beyond(highlight, later, to, side, scraps.clauses)
+  whole = parts_beyond(highlight, later, to, side, segments.provisions_in)
+  unlabelled = parts_beyond(highlight, later, to, side, segments.clauses_in)
   unlabelled.filter(item => not whole.any(it => it.overlaps(item))) + whole
 }
 
@@ -75,7 +67,7 @@ const longest_titles = 40
 // Whether there's nothing but labels and headings between two stretches' sentences or items.
 fn are_adjacent(words: [Word], first: Span, second: Span) -> Bool {
   gap = words[first.end - 1..second.start + 1]
-  between = scraps.provisions(gap).filter(it => it.start > 0 and it.end < gap.size)
+  between = segments.provisions_in(gap).filter(it => it.start > 0 and it.end < gap.size)
   between.sum(it => it.size()) <= longest_titles
     and between.all(it => is_title(gap[it.start..it.end]))
 }

@@ -1,11 +1,10 @@
 // Shares out a new version's text among a passage's places in that bill. Each is traced on its own,
 // and then any text that was found goes to the place whose last wording is closest to it.
 import ./changes
-import ./edges
 import ./fidelity { Fidelity }
 import ./passage { Place, Source }
-import ./scraps
 import ./search { Document, Presence }
+import ./segments
 import ./span { Span }
 import ./tracing
 import ./wording { Word }
@@ -73,16 +72,16 @@ fn Rival.fitted(self, highlight: Source, later: Document, taken: [Span], found: 
   had_own = Fidelity(own, was).is_own_wording()
 
   // A wording that's several parallel items can be read in any run of them.
-  if had_own and scraps.clauses(own).size > 1 { return found }
+  if had_own and segments.clauses_in(own).size > 1 { return found }
   instances = later.find(own, tracing.to_arrive, :present, taken)
     .filter(at => Fidelity(own, later.words[at.start..at.end]).is_own_wording())
   fences = instances
-    .map(at => edges.with_surroundings(later.words, at))
+    .map(at => segments.whole_items(later.words, at))
     .flat_map(at => [at.start, at.end].map(edge => Span { start: edge, end: edge }))
 
   var to = found
-  is_reworded =
-    Fidelity(own, now).is_own_wording() and scraps.clauses(now).size <= scraps.clauses(was).size
+  is_reworded = Fidelity(own, now).is_own_wording()
+    and segments.clauses_in(now).size <= segments.clauses_in(was).size
   if not had_own and not is_reworded and fences.any(it => to.start < it.start < to.end) {
     to = try @search(highlight, later, taken + fences)
   }
@@ -92,16 +91,18 @@ fn Rival.fitted(self, highlight: Source, later: Document, taken: [Span], found: 
 }
 
 fn sentences_at(words: [Word], at: Span) -> [Word] {
-  whole = edges.with_surroundings(words, at)
+  whole = segments.whole_items(words, at)
   words[whole.start..whole.end]
 }
 
-fn Rival.caption(self) -> List<u64> { scraps.caption(@source.document.words, @source.positions()) }
+fn Rival.caption(self) -> List<u64> {
+  segments.caption(@source.document.words, @source.positions())
+}
 
 // Whether the text is this place under its own caption, with at most new amounts or negations.
 fn Rival.is_under_caption(self, later: Document, at: Span) -> Bool {
   not @caption().is_empty()
-    and @caption() == scraps.caption(later.words, at)
+    and @caption() == segments.caption(later.words, at)
     and tracing.subject(@source.words()) == tracing.subject(later.words[at.start..at.end])
 }
 

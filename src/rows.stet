@@ -1,14 +1,12 @@
 // Any amount matches any other, so a row that's inserted in a passage can pass for its first or
 // last one. This finds the passage's own beyond that, by all that it has besides its sums.
 import diff
-import ./edges
 import ./edits
 import ./joints
 import ./pieces
-import ./returns { Side }
-import ./scraps
+import ./segments
 import ./sentences
-import ./span { Span }
+import ./span { Side, Span }
 import ./wording { Word, dated_hash, row_hash }
 import ./years
 
@@ -28,7 +26,7 @@ data Rows { at: Span, names: List<Size>, neighbors: List<Size> }
 
 // Looks for a passage's `rows` in the sentence or item around `found`.
 fn find_in_table(earlier: [Word], rows: Span, later: [Word], found: Span) -> Rows? {
-  (was, now) = (edges.with_surroundings(earlier, rows), edges.with_surroundings(later, found))
+  (was, now) = (segments.whole_items(earlier, rows), segments.whole_items(later, found))
   var own = List<Size>(), neighbors = List<Size>()
   for step in edits.between(earlier[was.start..was.end], later[now.start..now.end], row_hash) {
     :same(i, j) = step else continue
@@ -70,15 +68,12 @@ fn items_beside(words: [Word], at: Span, side: Side, crosses_sections: Bool) -> 
     :after => (Span { start: at.end, end: min(at.end + pieces.max_inserted, words.size) }, :before)
   }
 
-  var all = near_side.parts(words, region, scraps.items)
-  other_section =
-    all.find_where(it => begins_section(words, if side is :after { it.start } else { it.end }))
+  var all = segments.from_side(near_side, words, region, segments.items_in)
+  other_section = all.find_where(
+    it => sentences.begins_section(words, if side is :after { it.start } else { it.end })
+  )
   if other_section is some(count) and not crosses_sections { all.truncate(count) }
   all
-}
-
-fn begins_section(words: [Word], at: Size) -> Bool {
-  not sentences.are_near(words[at - 1], words[at])
 }
 
 // How many of an item's words another has, sums aside. It's 0 unless the other has all of them
@@ -96,8 +91,8 @@ fn fit(item: [Word], whole_size: Size, other: [Word]) -> Int {
 fn find_in_list(earlier: [Word], own: Span, later: [Word], found: Span, side: Side) -> Span? {
   item = earlier[own.start..own.end]
   if not item.any(names_row) { return none }
-  size = edges.with_surroundings(earlier, own).size()
-  is_section = begins_section(earlier, if side is :after { own.start } else { own.end })
+  size = segments.whole_items(earlier, own).size()
+  is_section = sentences.begins_section(earlier, if side is :after { own.start } else { own.end })
   beyond = items_beside(later, found, side, is_section)
   fits = beyond.map(at => fit(item, size, later[at.start..at.end]))
   best = try fits.max()
@@ -112,7 +107,7 @@ fn find_in_list(earlier: [Word], own: Span, later: [Word], found: Span, side: Si
 
 // A stretch's sentences and items, starting with the one at this side.
 fn items_from(words: [Word], at: Span, side: Side) -> List<Span> {
-  side.parts(words, at, scraps.items)
+  segments.from_side(side, words, at, segments.items_in)
     .filter(it => not joints.is_only_joint(words[it.start..it.end]))
 }
 

@@ -3,72 +3,14 @@
 // one sentence, or in two neighboring ones. Anything may come between its own sentences and items.
 import ./changes
 import ./edits
+import ./segments
 import ./sentences
 import ./span { Span }
-import ./vocabulary
 import ./wording { Word, outline_hash }
-
-// Splits words wherever `begins` is true of one, given the one before it.
-fn split(words: [Word], begins: fn(Word, Word) -> Bool) -> List<Span> {
-  var all = List<Span>()
-  for at, word in words {
-    if edit all.last() is some(last) and not begins(words[at - 1], word) {
-      last.end = at + 1
-    } else {
-      all.push(Span { start: at, end: at + 1 })
-    }
-  }
-
-  all
-}
-
-// A passage's sentences and labelled items.
-pub fn provisions(passage: [Word]) -> List<Span> {
-  split(passage, (before, word) => word.is_labelled or word.sentence != before.sentence)
-}
-
-// The same, split again after each semicolon.
-pub fn items(passage: [Word]) -> List<Span> {
-  split(passage, (before, word) => {
-    word.is_labelled or word.sentence != before.sentence or before.kind is :semicolon
-  })
-}
-
-// The same, split again after each semicolon or colon.
-pub fn clauses(passage: [Word]) -> List<Span> {
-  split(passage, (before, word) => {
-    word.is_labelled or word.sentence != before.sentence or before.kind is :semicolon | :list_opener
-  })
-}
-
-const longest_caption = 30
-
-// The telling words that say what a stretch is about: those before it in its sentence or item, or
-// else a title just before that. An item of a list isn't the title of the next.
-pub fn caption(words: [Word], at: Span) -> List<u64> {
-  near = words[..at.start + 1].last_items(longest_caption + 1)
-  last = provisions(near[..near.size - 1]).last() else return []
-  (lead, first) = (near[last.start..last.end], words[at.start])
-  end = lead[lead.size - 1]
-  is_own = end.sentence == first.sentence and not first.is_labelled
-  begins_section = last.start == 0 or not sentences.are_near(near[last.start - 1], lead[0])
-  is_title = sentences.are_near(end, first)
-    and (not first.is_labelled or begins_section or end.kind is :list_opener)
-    and not lead.any(it => vocabulary.operative_words.has(it.key))
-
-  if not is_own and not is_title { return [] }
-  lead.filter(it => it.kind is :content | :amount).map(it => it.hash)
-}
-
-fn sentences_in(words: [Word]) -> List<Span> {
-  split(words, (before, word) => word.sentence != before.sentence)
-}
 
 // Each sentence of a stretch, together with the next if that's its neighbor.
 fn windows(text: [Word], within: Span) -> List<Span> {
-  all = sentences_in(text[within.start..within.end])
-    .map(it => Span { start: within.start + it.start, end: within.start + it.end })
-
+  all = segments.from_side(:before, text, within, segments.sentences_in)
   List.filled_by(all.size, at => {
     next = all.get(at + 1) else return all[at]
     is_near = sentences.are_near(text[all[at].start], text[next.start])
@@ -86,7 +28,7 @@ fn traces(passage: [Word], text: [Word]) -> List<Trace> {
     if step is :same(from, to) { places[from] = to }
   }
 
-  var all = provisions(passage).filter_map(provision => {
+  var all = segments.provisions_in(passage).filter_map(provision => {
     var telling = List<Size>(), weight = 0
     for from in provision.start..provision.end {
       to = places[from] else continue
@@ -194,7 +136,7 @@ pub fn were_there(
   found = later[to.start..to.end]
   (first, last) = (found[0], found[found.size - 1])
   if sentences.are_near(first, last) or changes.has_same_keys(passage, found) { return false }
-  others = sentences_in(earlier).filter(it => not it.overlaps(from))
+  others = segments.sentences_in(earlier).filter(it => not it.overlaps(from))
   has_old_edge = [first, last].any(edge => {
     start = later.partition_point(it => it.sentence < edge.sentence)
     end = later.partition_point(it => it.sentence <= edge.sentence)

@@ -6,6 +6,7 @@ import ./joints
 import ./landmarks { Landmarks }
 import ./pieces
 import ./scraps
+import ./segments
 import ./span { Span }
 import ./wording { Word, outline_hash }
 
@@ -280,7 +281,7 @@ fn Document.chained(
   is_usable: fn([Word], Size) -> Bool,
 ) -> List<Span> {
   // Only the best few chains are returned, so those of scraps could crowd out a real one.
-  stays_near = presence is :absent and scraps.provisions(passage).size == 1
+  stays_near = presence is :absent and segments.provisions_in(passage).size == 1
   text = @words[region.start..region.end]
   chains = pieces.join(passage, text, max_comparisons, stays_near, run => {
     is_usable(text[run.in_text.start..run.in_text.end], run.in_passage.start)

@@ -48,7 +48,7 @@ fn is_break(words: [Word], rest: [Word]) -> Bool {
 }
 
 // A subdivision is written as a heading, but it's part of a section.
-fn begins_section(label: Label) -> Bool {
+fn heads_section(label: Label) -> Bool {
   label.kind is :heading and label.form is not "subd" | "subdivision"
 }
 
@@ -56,7 +56,7 @@ fn begins_section(label: Label) -> Bool {
 pub fn number(edit words: [Word], labels: [Label]) {
   claim if wording.are_in_place(old words) { wording.are_in_place(words) }
 
-  sections = Set.of(labels.filter(begins_section).map(it => it.position))
+  sections = Set.of(labels.filter(heads_section).map(it => it.position))
   for at in 1..words.size {
     step = if words[at].is_labelled and sections.has(at) {
       2
@@ -70,6 +70,8 @@ pub fn number(edit words: [Word], labels: [Label]) {
 
 // Whether a word and a later one are in one sentence, or in neighboring ones of the same section.
 pub fn are_near(first: Word, last: Word) -> Bool { last.sentence - first.sentence <= 1 }
+
+pub fn begins_section(words: [Word], at: Size) -> Bool { not are_near(words[at - 1], words[at]) }
 
 // Whether a word is a period in the middle of its sentence, and not one that ends a caption.
 fn is_mid_sentence(words: [Word], at: Size) -> Bool {

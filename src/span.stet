@@ -1,6 +1,8 @@
 // A half-open stretch of a text's bytes, or of a list's items.
 pub data Span { start: Size, end: Size } where start <= end
 
+pub type Side = before | after
+
 pub fn Span.size(self) -> Size { @end - @start }
 
 // Both spans, and whatever lies between them.

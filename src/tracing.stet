@@ -4,6 +4,7 @@ import ./changes
 import ./edits
 import ./scraps
 import ./search { Document, Presence }
+import ./segments
 import ./span { Span }
 import ./wording { Kind, Word, outline_hash }
 import ./years { Schedule }
@@ -53,7 +54,7 @@ fn merged(found: [Span], in_pieces: [Span]) -> List<Span> {
 // Whether a text has each of a passage's sentences and items unbroken, and in order.
 fn has_whole_provisions(passage: [Word], text: [Word]) -> Bool {
   var rest = text
-  for Span { start, end } in scraps.provisions(passage) {
+  for Span { start, end } in segments.provisions_in(passage) {
     while not changes.has_same_keys(passage[start..end], rest.first_items(end - start)) {
       if rest.is_empty() { return false }
       rest = rest[1..]

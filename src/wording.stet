@@ -193,27 +193,10 @@ pub fn words_of(text: Str, has_line_numbers: Bool) -> List<Word> {
   words
 }
 
-// The number of words in the first sentence, with its period.
-pub fn sentence_size(words: [Word]) -> Size {
-  for at, word in words {
-    if word.kind is :full_stop and not sentences.may_be_inner_period(words, at) { return at + 1 }
-  }
-
-  words.size
-}
-
 // The positions of the words that these bytes touch.
 pub fn positions_in(words: [Word], bytes: Span) -> Span {
   start = words.partition_point(word => word.span.end <= bytes.start)
   Span { start, end: start + words[start..].partition_point(word => word.span.start < bytes.end) }
-}
-
-// The positions of the clause that a word is in, with the mark that ends it.
-pub fn clause_at(words: [Word], at: Size) -> Span {
-  Span {
-    start: words[..at].find_last_where(it => it.kind.ends_clause).map(it => it + 1) else 0,
-    end: words[at..].find_where(it => it.kind.ends_clause).map(it => at + it + 1) else words.size,
-  }
 }
 
 // The bytes from the first of these words to the last.

@@ -1,24 +1,10 @@
 // Among items that differ only in sums and years, a passage stays with the one that has its year.
 import fnv
 import ./joints
+import ./segments
 import ./sentences
 import ./span { Span }
 import ./wording { Word }
-
-// How many words of an item are looked at on each side of a stretch.
-const reach = 30
-
-// A stretch, with the rest of the clause or labelled item that it's in.
-fn item_at(words: [Word], at: Span) -> Span {
-  var start = at.start, end = at.end
-  while start > max(at.start - reach, 0) and not begins_item(words, start) { start -= 1 }
-  while end < min(at.end + reach, words.size) and not begins_item(words, end) { end += 1 }
-  Span { start, end }
-}
-
-fn begins_item(words: [Word], at: Size) -> Bool {
-  words[at].is_labelled or (words[..at].last()?.kind.ends_clause else true)
-}
 
 pub fn among(words: [Word]) -> List<u64> {
   words.filter_map(it => if it.is_year { some(it.hash) } else { none })
@@ -28,7 +14,7 @@ pub fn among(words: [Word]) -> List<u64> {
 pub fn of(words: [Word], at: Span) -> List<u64> {
   own = among(words[at.start..at.end])
   if not own.is_empty() { return own }
-  item = item_at(words, at)
+  item = segments.whole_clauses(words, at)
   among(words[item.start..item.end])
 }
 
@@ -51,7 +37,7 @@ pub fn are_same_item(passage: [Word], other: [Word]) -> Bool {
 // Whether two matches, one after the other, are items of one list.
 fn are_listed_together(words: [Word], first: Span, second: Span) -> Bool {
   if joints.is_only_joint(words[min(first.end, second.start)..second.start]) { return true }
-  (a, b) = (item_at(words, first), item_at(words, second))
+  (a, b) = (segments.whole_clauses(words, first), segments.whole_clauses(words, second))
   if b.start < a.end or pattern(words[a.start..a.end]) != pattern(words[b.start..b.end]) {
     return false
   }
@@ -68,11 +54,14 @@ fn up_to_label(item: [Word]) -> [Word] {
   item[..item[1..].find_where(it => it.is_labelled).map(it => it + 1) else item.size]
 }
 
+// How many words before a list are looked at.
+const opening_reach = 30
+
 // What a list is known by: a hash of the words before its first match in that section, from `start`
 // on.
 fn opening(words: [Word], start: Size, first: Span) -> u64 {
   var at = first.start
-  while at > max(first.start - reach, start) and sentences.are_near(words[at - 1], words[at]) {
+  while at > max(first.start - opening_reach, start) and not sentences.begins_section(words, at) {
     at -= 1
   }
 
