@@ -4,7 +4,7 @@
 // Nothing here may look at where lines break, or rewrapping a passage could move it out of a list.
 import ./closings { Item }
 import ./joints
-import ./numbering { Label }
+import ./labels { Label }
 import ./numerals
 import ./segments
 import ./wording { Word }

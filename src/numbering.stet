@@ -4,41 +4,21 @@
 // Nothing here may look at where lines break, or rewrapping a passage could change its wording.
 import ./brackets
 import ./joints
+import ./labels { Label, LabelKind, Style }
 import ./lists
 import ./margins
 import ./numerals
+import ./periods
 import ./tokens { Token }
 import ./vocabulary
-
-// Returns whether the last of these tokens ends a sentence or an item of a list.
-fn ends_sentence(tokens: [Token]) -> Bool {
-  match tokens.last_items(3) {
-    [.., last] if last.text == ";" => true
-    [.., last] if last.text != "." => false
-    [dot, letter, _] if dot.text == "." and is_letter(letter) and not letter.is_spaced => false
-    [.., word, _] if word.text == "s" => false  // as in "s. 381.004", but not in "Subchapter S."
-    [.., word, _] => not word.is_in(vocabulary.abbreviations)
-    else => true
-  }
-}
-
-fn is_letter(token: Token) -> Bool { token.shape is :letters and token.text.size == 1 }
-
-// Whether a letter carries on the initials that these tokens end in, as the "S" does in "U.S.".
-fn is_further_initial(tokens: [Token], letter: Token) -> Bool {
-  [first, dot] = tokens.last_items(2) else return false
-  if dot.text != "." or not is_letter(letter) or letter.is_spaced { return false }
-  is_letter(first)
-    or first.is_in(vocabulary.degree_stems)
-    or lists.roman_value(first.lower()) is not none
-}
 
 // Whether a figure is the end of what these tokens began, as in "16B.97", "3:1" and "Table A.5".
 fn is_last_part(tokens: [Token], figure: Token) -> Bool {
   [.., first, mark] = tokens else return false
   if figure.shape is not :number or figure.is_spaced or mark.is_spaced { return false }
   before = tokens[..tokens.size - 2]
-  begins_label = before.is_empty() or ends_sentence(before) or before[before.size - 1].text == ":"
+  begins_label =
+    before.is_empty() or periods.ends_item(before) or before[before.size - 1].text == ":"
   first.shape is :number or (mark.text == "." and first.is_upper_case() and not begins_label)
 }
 
@@ -56,99 +36,9 @@ fn is_end_of_range(tokens: [Token], name: Token) -> Bool {
 fn is_in_series(tokens: [Token], name: Token, could_be_item: Bool) -> Bool {
   joined = without_joint(tokens)
   previous = joined.last() else return false
-  if tokens.get(joined.size)?.text != "," or label_style(name.text) is none { return false }
-  label_style(previous.text) == label_style(name.text)
+  if tokens.get(joined.size)?.text != "," or labels.style_of(name.text) is none { return false }
+  labels.style_of(previous.text) == labels.style_of(name.text)
     and (not could_be_item or lists.is_next(Label(:bare, [previous], 0), Label(:bare, [name], 0)))
-}
-
-// A sentence often ends in two initials, as in "U.S." or "p.m.". More than two usually begin a
-// citation.
-pub fn may_end_sentence(tokens: [Token]) -> Bool {
-  if ends_sentence(tokens) { return true }
-  [.., letter, stop] = tokens else return false
-  before = tokens[..tokens.size - 2]
-  stop.text == "."
-    and is_further_initial(before, letter)
-    and (ends_sentence(before) or before[before.size - 2].lower() == "p")
-}
-
-// Whether these tokens end in a period that a figure may follow, as in "Hwy. 61" and "Pub. L. 117".
-fn ends_in_short_name(tokens: [Token]) -> Bool {
-  [.., word, stop] = tokens else return false
-  if stop.text != "." or not word.is_capitalized() { return false }
-  before = tokens[..tokens.size - 2]
-  vocabulary.is_short_name(word.lower())
-    or (is_letter(word) and before.last()?.text == "." and not ends_sentence(before))
-}
-
-// Whether these tokens end in a period that their sentence may well go on after.
-fn ends_in_abbreviation(tokens: [Token]) -> Bool {
-  [.., word, stop] = tokens else return false
-  stop.text == "."
-    and (is_letter(word)
-      or word.lower() == "etc"
-      or ends_in_short_name(tokens)
-      or not ends_sentence(tokens))
-}
-
-type Style = digits | lower_case | upper_case
-
-const ascii_digits = ascii_set("0123456789")
-const roman_digits = ascii_set("ivxl")
-
-// Returns none unless the text could name an item, as "12", "3A", "b", "bb" and "iv" could.
-fn label_style(name: Str) -> Style? {
-  first = try name.get(0)
-  if first.is_digit() {
-    digits = name.bytes.count(byte => byte.is_digit())
-    is_plain = name.bytes.all(byte => byte.is_digit() or byte.is_letter())
-    return if is_plain and digits <= 3 and name.size <= digits + 1 { :digits } else { none }
-  }
-
-  lower = name.lower_ascii()
-  is_repeated = first.is_letter() and name.size <= 3 and name.bytes.all(byte => byte == first)
-  is_roman = lower.bytes.all(byte => roman_digits.has(byte)) and lower != "ill"
-  if not is_repeated and not is_roman { return none }
-  if name == lower { :lower_case } else { :upper_case }
-}
-
-// "(b1)" is inserted after "(b)", and takes its name.
-fn bracketed_name(name: Token) -> Str {
-  if name.shape is :letters { name.text.trim_chars(ascii_digits) } else { name.text }
-}
-
-// Returns the number of tokens in a leading "(b)", "(b1)", "(b-1)" or "(b.5)".
-fn bracket_size(rest: [Token]) -> Size? {
-  [open, name, close, ..] = rest else return none
-  if open.text != "(" or label_style(bracketed_name(name)) is none { return none }
-  if close.text == ")" { return 3 }
-  [_, _, _, number, last, ..] = rest else return none
-  if close.text is "-" | "." and number.shape is :number and last.text == ")" { 5 } else { none }
-}
-
-pub type LabelKind = heading | bracketed | bare
-
-// "(b)" has the name "b" and the form "(", "2." has "2" and ".", and "SEC. 4." has "4" and
-// "section". `position` is that of the word after it.
-pub data Label { kind: LabelKind, name: Text, form: Text, position: Size }
-
-fn Label.new(kind: LabelKind, written: [Token], position: Size) -> Label {
-  if kind is :bare and written is [number, mark, letter, _] {
-    name = "{number.text}{mark.text.trim_prefix("-")}{letter.text}"
-    return Label { kind, name, form: ".", position }
-  }
-
-  first = written[0].lower()
-  (name, form): (Str, Str) = match kind {
-    :heading => (
-      written[if written[1].text == "." { 2 } else { 1 }].text,
-      if first is "sec" | "§" { "section" } else { first },
-    )
-    :bracketed => (bracketed_name(written[1]), first)
-    :bare => (written[0].text, if written.size > 1 { written[1].text } else { "" })
-  }
-
-  Label { kind, name, form, position }
 }
 
 // How near the latest dash that was a label is.
@@ -174,7 +64,7 @@ type Reader {
   last_outline: margins.Number? = none,    // the latest label like "2.1"
 }
 
-fn Reader.is_at_sentence_start(self) -> Bool { @wording.is_empty() or ends_sentence(@wording) }
+fn Reader.is_at_sentence_start(self) -> Bool { @wording.is_empty() or periods.ends_item(@wording) }
 
 fn Reader.is_at_list_start(self) -> Bool { @wording.last()?.text is some(":" | "—" | "-") }
 
@@ -185,7 +75,7 @@ fn Reader.is_at_break(self) -> Bool {
     [word, last] if last.text == "," => word.is_conjunction()
     [mark, last] if last.is_conjunction() => mark.text is ";" | ","
     [word, last] if word.lower() == "seq" => last.text is "." | ";"
-    else => @wording.is_empty() or may_end_sentence(@wording)
+    else => @wording.is_empty() or periods.may_end_item(@wording)
   }
 }
 
@@ -199,7 +89,7 @@ fn Reader.is_next_item(self, kind: LabelKind, rest: [Token], size: Size) -> Bool
   }
 
   label = Label(kind, rest[..size], @wording.size)
-  last = @last_labels.get(label_style(label.name) else return false) else return false
+  last = @last_labels.get(labels.style_of(label.name) else return false) else return false
   lists.is_next(last, label)
 }
 
@@ -221,11 +111,11 @@ fn Reader.is_in_reference(self, rest: [Token], size: Size) -> Bool {
       or (part.is_in(vocabulary.short_part_names) and not begins_provision(rest))
     [part, number] if number.shape is :number => part.is_in(vocabulary.part_names)
       or (part.text == "."
-        and not ends_sentence(@wording[..@wording.size - 1])
+        and not periods.ends_item(@wording[..@wording.size - 1])
         and not begins_provision(rest))
     else => {
       is_third = without_joint(@wording).last_items(4).first()?.text == ","
-      goes_on_citing(@wording, label_style(bracketed_name(rest[1])))
+      goes_on_citing(@wording, labels.style_of(labels.bracketed_name(rest[1])))
         and (is_third or not @is_next_item(:bracketed, rest, size))
     }
   }
@@ -237,7 +127,7 @@ const longest_reference = 20
 // Whether a capital comes after the brackets that these tokens begin with.
 fn begins_provision(tokens: [Token]) -> Bool {
   var rest = tokens.first_items(3 * longest_reference)
-  while bracket_size(rest) is some(size) { rest = rest[size..] }
+  while labels.bracket_size(rest) is some(size) { rest = rest[size..] }
   rest.first() is some(word) and word.is_capitalized()
 }
 
@@ -257,10 +147,10 @@ fn without_joint(tokens: [Token]) -> [Token] {
 // does to "(a)(1), (2) or".
 fn goes_on_citing(tokens: [Token], style: Style?) -> Bool {
   var cited = without_joint(tokens)
-  if cited.size == tokens.size { return bracket_size(cited.last_items(3)) is not none }
+  if cited.size == tokens.size { return labels.bracket_size(cited.last_items(3)) is not none }
   for _ in 0..longest_reference {
-    if bracket_size(cited.last_items(3)) is none { break }
-    if label_style(cited[cited.size - 2].text) == style { return true }
+    if labels.bracket_size(cited.last_items(3)) is none { break }
+    if labels.style_of(cited[cited.size - 2].text) == style { return true }
     cited = without_joint(cited[..cited.size - 3])
   }
 
@@ -276,7 +166,7 @@ fn Reader.omits_items_before(self, number: Int) -> Bool {
   item = without_joint(@wording[..@wording.size - 1])
   [.., word, stop] = item else return false
   has_ended =
-    stop.text == ";" or (ends_sentence(item) and @has_clause and not word.is_capitalized())
+    stop.text == ";" or (periods.ends_item(item) and @has_clause and not word.is_capitalized())
   has_ended and @has_numbered_list and 0 <= number - @next_bracketed <= max_omitted
 }
 
@@ -311,7 +201,8 @@ fn Reader.is_at_bracketed_amount(self, rest: [Token]) -> Bool {
   could_begin_item = @is_at_break() and @amount_end != @wording.size
   if could_begin_item and (number == 1 or is_next) { return false }
   if brackets.begins_with_unit(after) { return true }
-  if @starts_list(number, after) or (bracket_size(after) is not none and not after[0].is_spaced) {
+  if @starts_list(number, after)
+      or (labels.bracket_size(after) is not none and not after[0].is_spaced) {
     return false
   }
 
@@ -338,8 +229,8 @@ fn Reader.is_at_bracketed_amount(self, rest: [Token]) -> Bool {
 
 // Returns the size of a leading "(b)" or "(2)", unless it's wording, as in "thirty (30) days".
 fn Reader.bracketed_size(self, rest: [Token]) -> Size? {
-  size = try bracket_size(rest)
-  style = label_style(rest[1].text)
+  size = try labels.bracket_size(rest)
+  style = labels.style_of(rest[1].text)
   next = try rest.get(size)
   if next.text is "." | "," | ";" | ")" or @is_in_reference(rest, size) { return none }
 
@@ -404,7 +295,7 @@ fn Reader.bare_size(self, rest: [Token]) -> Size? {
   is_run_on = is_closed and @is_next_item(:bare, rest, 2) and not rest[2].is_capitalized()
   if not @is_at_break() and not is_run_on { return none }
   if @follows is none and is_end_of_range(@wording, name) { return none }
-  if is_further_initial(@wording, name) { return none }
+  if periods.is_further_initial(@wording, name) { return none }
   if @follows is none and is_last_part(@wording, name) { return none }
   if @follows is none and is_in_series(@wording, name, is_run_on) { return none }
   if @is_in_outline(rest) { return 1 }
@@ -415,9 +306,9 @@ fn Reader.bare_size(self, rest: [Token]) -> Size? {
   if not is_closed or not (try rest.get(2)).is_spaced { return none }
   if is_outline { return 2 }
 
-  is_label = match try label_style(name.text) {
+  is_label = match try labels.style_of(name.text) {
     :digits if @is_at_list_start() and @follows is none => name.text == "1"
-    :digits if @follows is none and ends_in_short_name(@wording) =>
+    :digits if @follows is none and periods.may_lead_to_figure(@wording) =>
       name.text == "1" or name.text.to_int() == @next_bare
     :digits => opens_sentence or name.text == "1" or name.text.to_int() == @next_bare
     :lower_case => true
@@ -434,19 +325,19 @@ fn Reader.section_number_size(self, rest: [Token]) -> Size? {
     return none
   }
 
-  has_letter = next.text == "-" and not next.is_spaced and is_letter(try rest.get(2))
+  has_letter = next.text == "-" and not next.is_spaced and (try rest.get(2)).is_letter()
   size = if has_letter { 4 } else { 2 }
   [stop, first] = rest.slice(size - 1, size + 1) else return none
   if stop.text != "." or stop.is_spaced or not first.is_spaced { return none }
 
-  suffix = number.text.trim_chars(ascii_digits)
+  suffix = number.text.trim_chars(labels.ascii_digits)
   is_name = suffix.size <= 1
     and suffix.bytes.all(it => it.is_letter())
     and (has_letter or not vocabulary.could_be_year(number.text.to_int()))
   follows_sentence = @follows is not none
     or (@is_at_sentence_start()
       and @wording.last()?.text != ";"
-      and not ends_in_short_name(@wording))
+      and not periods.may_lead_to_figure(@wording))
   could_open = first.shape is not :letters or first.is_capitalized()
   if is_name and follows_sentence and could_open and @heading(rest[size..]) is none {
     size
@@ -471,7 +362,7 @@ fn leads_to_dash(tokens: [Token]) -> Bool {
       return begins_with_dash(rest[Int(rest.first()?.is_conjunction() == true)..])
     }
 
-    is_final = ends_sentence(tokens[..at + 1]) and not ends_in_abbreviation(tokens[..at + 1])
+    is_final = periods.ends_item(tokens[..at + 1]) and not periods.may_go_on(tokens[..at + 1])
     if is_final or token.text is ":" | "—" or begins_with_dash(tokens[at..]) { return false }
   }
 
@@ -481,7 +372,7 @@ fn leads_to_dash(tokens: [Token]) -> Bool {
 // Whether a leading dash is a label. Where a clause could go on after it, that takes other items.
 fn Reader.is_dash_label(self, rest: [Token]) -> Bool {
   if not begins_with_dash(rest) { return false }
-  if @follows is none and ends_in_abbreviation(@wording) {
+  if @follows is none and periods.may_go_on(@wording) {
     return @last_dash is not none and rest[1].is_capitalized()
   }
 
@@ -509,10 +400,10 @@ fn Reader.heading(self, rest: [Token]) -> (Size, Int?)? {
 
   var size = if rest[1].text == "." { 3 } else { 2 }
   name = rest[size - 1]
-  if name.shape is not :number and label_style(name.text) != some(:upper_case) { return none }
+  if name.shape is not :number and labels.style_of(name.text) != some(:upper_case) { return none }
   while rest[size..] is [hyphen, more, ..]
       and hyphen.text == "-"
-      and (more.shape is :number or (is_letter(more) and not hyphen.is_spaced)) {
+      and (more.shape is :number or (more.is_letter() and not hyphen.is_spaced)) {
     size += 2
   }
 
@@ -523,7 +414,7 @@ fn Reader.heading(self, rest: [Token]) -> (Size, Int?)? {
 
   // With no mark after it, "Part B Premiums" is more likely a name than a heading.
   needs_no_mark = part.is_upper_case() or part.text is "Section" | "Sec" | "Article" | "§"
-  first_word = try rest.get(size + (bracket_size(rest[size..]) else 0))
+  first_word = try rest.get(size + (labels.bracket_size(rest[size..]) else 0))
   is_small_word = first_word.is_upper_case()
     and first_word.is_in(vocabulary.common_words)
     and not first_word.is_in(vocabulary.sentence_openers)
@@ -616,7 +507,8 @@ fn Reader.read_label(edit self, rest: [Token], has_numeral: Bool) -> Size? {
 
 fn Reader.keep(edit self, take token: Token) {
   could_open = token.is_spaced and token.is_capitalized()
-  opens_sentence = could_open and ends_sentence(@wording) and not ends_in_short_name(@wording)
+  opens_sentence =
+    could_open and periods.ends_item(@wording) and not periods.may_lead_to_figure(@wording)
   if @follows is not none and @is_operative { @has_operative_list = true }
   if opens_sentence or @follows is not none { (@is_operative, @has_clause) = (false, false) }
   if opens_sentence and @follows is none and @last_dash is not none { @last_dash = :in_section }
@@ -632,17 +524,17 @@ pub data Unnumbered { wording: List<Token>, labels: List<Label> }
 
 pub fn without_numbering(tokens: [Token]) -> Unnumbered {
   with_numerals = numerals.find_labels(tokens)
-  var reader = Reader {}, labels = List<Label>(), at = 0
+  var reader = Reader {}, found = List<Label>(), at = 0
   while at < tokens.size {
     if reader.read_label(tokens[at..], with_numerals.has(at)) is some(size)
         and reader.follows is some(kind) {
       label = Label(kind, tokens[at..at + size], reader.wording.size)
-      if kind is not :heading and label_style(label.name) is some(style) {
+      if kind is not :heading and labels.style_of(label.name) is some(style) {
         reader.last_labels[style] = label
       }
 
       reader.note_dashes(label)
-      labels.push(label)
+      found.push(label)
       at += size
     } else {
       reader.keep(tokens[at])
@@ -650,5 +542,5 @@ pub fn without_numbering(tokens: [Token]) -> Unnumbered {
     }
   }
 
-  Unnumbered { wording: reader.wording, labels }
+  Unnumbered { wording: reader.wording, labels: found }
 }

@@ -3,7 +3,7 @@
 //
 // Nothing here may look at where lines break, or rewrapping a passage could change its wording.
 import ./lists
-import ./numbering
+import ./periods
 import ./tokens { Token }
 import ./vocabulary
 
@@ -51,7 +51,7 @@ fn start_of(before: [Token], numeral: Token) -> Start? {
   item = before[..before.size - Int(last.is_conjunction())]
   match item.last_items(2).map(it => it.lower()) {
     [.., ";" | "-"] | ["seq", "."] => :after_break
-    [.., "."] if item.size == before.size and numbering.may_end_sentence(item) => :after_break
+    [.., "."] if item.size == before.size and periods.may_end_item(item) => :after_break
     [.., "."] | [".", ","] => none  // as in "Sec. I.A." and "I.A., I.B. or I.C."
     [.., ","] => :after_comma
     else => if ends_in_title(before) { :after_title } else { none }

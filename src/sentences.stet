@@ -9,7 +9,7 @@
 //
 // Nothing here may look at where lines break, or rewrapping a bill could change what's found in it.
 import ./bearing
-import ./numbering { Label }
+import ./labels { Label }
 import ./vocabulary
 import ./wording { Word }
 

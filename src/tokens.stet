@@ -22,6 +22,8 @@ pub fn Token.is_in(self, words: Set<Text>) -> Bool { words.has(@lower()) }
 
 pub fn Token.is_conjunction(self) -> Bool { joints.is_conjunction(@lower()) }
 
+pub fn Token.is_letter(self) -> Bool { @shape is :letters and @text.size == 1 }
+
 pub fn Token.is_upper_case(self) -> Bool { @shape is :letters and @text == @text.upper_ascii() }
 
 type CharKind = letter | digit | line_break | space | invisible | quote | mark

@@ -2,9 +2,11 @@
 import fnv
 import unicode
 import ./joints
+import ./labels { Label }
 import ./lists
 import ./margins
-import ./numbering { Label, Unnumbered }
+import ./numbering { Unnumbered }
+import ./periods
 import ./sentences
 import ./span { Span }
 import ./tokens { Token }
@@ -114,7 +116,7 @@ fn key_of(found: [Token], at: Size) -> Text {
 
 fn is_full_stop(found: [Token], at: Size) -> Bool {
   is_in_initials = found.get(at + 1) is some(next) and next.shape is :letters and not next.is_spaced
-  not is_in_initials and numbering.may_end_sentence(found[..at + 1])
+  not is_in_initials and periods.may_end_item(found[..at + 1])
 }
 
 // Whether a mark is inside an amount, as in "5:00" and "2027—2028".
