@@ -1,5 +1,6 @@
 // A joint is what stands between two items, such as "; and". `Word.is_joint` is the widest test: it
 // takes a conjunction or any mark. Those on keys below each take a conjunction and only some marks.
+import ./tokens { Token }
 import ./wording { Word }
 
 pub fn is_conjunction(key: Str) -> Bool { key is "and" | "or" }
@@ -29,3 +30,15 @@ pub fn trim_end(words: [Word]) -> [Word] {
 
 // Whether these words are at most a joint, and so say nothing.
 pub fn is_only_joint(words: [Word]) -> Bool { words.all(it => it.is_joint()) }
+
+// Leaves out the comma, "or" or "through" that would link these tokens to the next of a series.
+pub fn without_link(tokens: [Token]) -> [Token] {
+  size = match tokens.last_items(3).map(it => it.lower()) {
+    ["and", "/", "or"] => 3
+    [.., "and" | "or" | "through" | "to" | "-"] => 1
+    else => 0
+  }
+
+  rest = tokens[..tokens.size - size]
+  rest[..rest.size - Int(rest.last()?.text == ",")]
+}
