@@ -41,6 +41,14 @@ pub fn has_bracket(context: Context, rest: [Token], size: Size) -> Bool {
   }
 }
 
+// Whether a bracket before the word `next` is cited with no part's name, as in "described in (b)
+// of".
+pub fn is_bare(context: Context, next: Token) -> Bool {
+  context.follows is none
+    and context.wording.last()?.lower() is some("in" | "under")
+    and goes_on_with(next)
+}
+
 // How many brackets of one cross-reference are looked at.
 const longest_reference = 20
 
