@@ -6,6 +6,7 @@
 // colon that doesn't open a labelled list, as in ": Provided, That".
 import ./items
 import ./joints
+import ./matching { Match }
 import ./neighbors
 import ./openings
 import ./sentences
@@ -94,7 +95,8 @@ fn ends_at_last_word(words: [Word], end: Size) -> Bool {
 }
 
 // Where the words end that come before the next closing mark or label.
-fn end_of_further_words(earlier: [Word], from: Span, later: [Word], to: Span) -> Size {
+fn end_of_further_words(matched: Match) -> Size {
+  Match { earlier, from, later, to } = matched
   is_own_end = earlier[from.end - 1].key == later[to.end - 1].key
   var end = to.end
   while sentences.clause_goes_on(later, end - 1, is_at_edge: is_own_end and end - 1 <= to.end)
@@ -105,7 +107,7 @@ fn end_of_further_words(earlier: [Word], from: Span, later: [Word], to: Span) ->
   // In a table with no period, the last row doesn't end a sentence unless it's followed with all of
   // it.
   gained = later[to.end..end]
-  is_next_row = [gained, earlier[from.start..from.end]].all(it => it.any(word => word.key == "…"))
+  is_next_row = [gained, matched.passage()].all(it => it.any(word => word.key == "…"))
     and earlier.get(from.end)?.key != "."
     and not openings.began_provision(earlier, from)
   if is_next_row or joints.is_only_joint(gained) { to.end } else { end_of_item_before(later, end) }
@@ -156,22 +158,22 @@ fn only_leads_on(rest: [Word], later: [Word], gained: Span) -> Bool {
   }
 }
 
-// Extends the match `to` of the passage `from` over whatever its sentence has gained at its end,
-// and stops it short of any neighbor.
-pub fn extended(earlier: [Word], from: Span, later: [Word], to: Span) -> Span {
+// Where a match ends, with whatever its sentence has gained there, and short of any neighbor.
+pub fn end_of(matched: Match) -> Size {
+  Match { earlier, from, later, to } = matched
   lacks_mark = ends_at_last_word(earlier, from.end)
-  if not lacks_mark and not ends_sentence_or_item(earlier, from.end) { return to }
+  if not lacks_mark and not ends_sentence_or_item(earlier, from.end) { return to.end }
 
   // A passage that opened a list didn't end its sentence.
-  (passage, last) = (earlier[from.start..from.end], earlier[from.end - 1])
-  if last.kind is :list_opener and later[to.end - 1].kind is :list_opener { return to }
+  (passage, last) = (matched.passage(), earlier[from.end - 1])
+  if last.kind is :list_opener and later[to.end - 1].kind is :list_opener { return to.end }
 
-  var end = if lacks_mark { end_of_further_words(earlier, from, later, to) } else { to.end }
+  var end = if lacks_mark { end_of_further_words(matched) } else { to.end }
   continuation = end_of_continuation(later, end)
   end = continuation else end
 
   // The match itself may have run past the passage's own words, to the end of their clause.
-  own = items.standing(passage, later[to.start..to.end])
+  own = items.standing(passage, matched.found())
   own_end = own.last().map(it => it.to + 1) else to.end
   scope = items.scope_of(earlier, from, later[to.start..own_end], own)
   next = scope.map(it => end_of_items(passage, later, Span { start: to.start, end }, own_end, it))
@@ -180,11 +182,11 @@ pub fn extended(earlier: [Word], from: Span, later: [Word], to: Span) -> Span {
   stop = neighbor else next else end
   if stop >= to.end
       and only_leads_on(earlier[from.end..], later, Span { start: to.end, end: stop }) {
-    return to
+    return to.end
   }
 
-  if neighbor is none and next is none { return Span { start: to.start, end } }
+  if neighbor is none and next is none { return end }
   has_proviso = continuation is not none
     and later[own_end..max(end_of_item_before(later, stop), own_end)].any(may_carry_on)
-  Span { start: to.start, end: end_with_joint(later, stop, last, needs_mark: has_proviso) }
+  end_with_joint(later, stop, last, needs_mark: has_proviso)
 }

@@ -118,7 +118,7 @@ pub fn without_parts(
   for rank, at in ranked {
     if parts.has(at) { continue }
     source = closest(wordings, text, at)[0]
-    own_rows = rows.settled(source.document.words, source.positions(), text.words, at)
+    own_rows = rows.settled(source.matched_with(text, at))
     whole = source.counterpart(text, at, highlight: none, previous: none)
     for other in ranked[rank + 1..].filter(it => it.overlaps(whole)) {
       gap = text.words[min(at.end, other.end)..=max(at.start, other.start)]

@@ -1,8 +1,9 @@
-// Settles where a match begins and ends. The search sees only the passage, so it can't tell a last
+// The search sees only the passage, so it can't tell a last
 // word that was replaced from one that an insertion pushed along. The words around it can.
 import ./changes
 import ./edits
 import ./joints
+import ./matching { Match }
 import ./pieces
 import ./segments
 import ./sentences { clause_goes_on }
@@ -12,7 +13,8 @@ import ./wording { Word, outline_hash }
 
 // The positions in `later` of the passage's words that still stand in or around its match. A common
 // word may be there by chance, so it counts only if it's the passage's first or last.
-fn standing(earlier: [Word], from: Span, later: [Word], to: Span) -> List<Size> {
+fn standing(matched: Match) -> List<Size> {
+  Match { earlier, from, later, to } = matched
   [was, now] = [segments.whole_items(earlier, from), segments.whole_items(later, to)]
   steps = edits.between(earlier[was.start..was.end], later[now.start..now.end], outline_hash)
   steps.filter_map(step => {
@@ -24,12 +26,13 @@ fn standing(earlier: [Word], from: Span, later: [Word], to: Span) -> List<Size> 
   })
 }
 
-// Widens the match `to` of the passage `from`, to take in any of its words that were left outside.
-fn with_standing_words(earlier: [Word], from: Span, later: [Word], to: Span) -> Span {
+// Widens a match, to take in any of its words that were left outside.
+pub fn with_standing_words(matched: Match) -> Span {
+  Match { earlier, from, later, to } = matched
   has_first = outline_hash(earlier[from.start]) == outline_hash(later[to.start])
   has_last = outline_hash(earlier[from.end - 1]) == outline_hash(later[to.end - 1])
   if has_first and has_last { return to }
-  found = standing(earlier, from, later, to)
+  found = standing(matched)
   Span {
     start: if has_first { to.start } else { min(found.first() else return to, to.start) },
     end: if has_last { to.end } else { max((found.last() else return to) + 1, to.end) },
@@ -37,7 +40,8 @@ fn with_standing_words(earlier: [Word], from: Span, later: [Word], to: Span) -> 
 }
 
 // If the passage ran to the end of its sentence or item, so does its match.
-fn end_of_sentence(earlier: [Word], from: Span, later: [Word], to: Span) -> Size {
+fn end_of_sentence(matched: Match) -> Size {
+  Match { earlier, from, later, to } = matched
   last = from.end - 1
   has_ended = earlier[last].kind is :semicolon | :full_stop
     and not clause_goes_on(earlier, last, is_at_edge: true)
@@ -52,7 +56,8 @@ fn end_of_sentence(earlier: [Word], from: Span, later: [Word], to: Span) -> Size
 }
 
 // If the passage's first word began its sentence, and no longer does, the words before it are new.
-fn start_of_sentence(earlier: [Word], from: Span, later: [Word], to: Span) -> Size {
+fn start_of_sentence(matched: Match) -> Size {
+  Match { earlier, from, later, to } = matched
   (was, now) = (earlier[from.start], later[to.start])
   began = from.start == 0
     or was.is_labelled
@@ -87,8 +92,9 @@ fn is_unrelated(words: [Word], passage: [Word]) -> Bool {
 
 // If a passage's first words are cut, its match may take in as many from the sentence or item
 // before it. Those are left out if they were there already, or if they have nothing of it.
-fn start_after_neighbors(earlier: [Word], from: Span, later: [Word], to: Span) -> Size {
-  passage = earlier[from.start..from.end]
+pub fn start_after_neighbors(matched: Match) -> Size {
+  Match { earlier, from, later, to } = matched
+  passage = matched.passage()
   before = earlier[
     ..if passage[0].is_labelled { from.start } else { segments.whole_items(earlier, from).start }
   ]
@@ -109,9 +115,9 @@ fn start_after_neighbors(earlier: [Word], from: Span, later: [Word], to: Span) -
 }
 
 // Likewise, a look-alike that stood just after the passage isn't its last sentence.
-fn end_before_neighbors(earlier: [Word], from: Span, later: [Word], to: Span) -> Size {
-  (passage, after) =
-    (earlier[from.start..from.end], earlier[segments.whole_items(earlier, from).end..])
+pub fn end_before_neighbors(matched: Match) -> Size {
+  Match { earlier, from, later, to } = matched
+  (passage, after) = (matched.passage(), earlier[segments.whole_items(earlier, from).end..])
   for start in reverse max(to.start + 1, to.end - pieces.max_inserted)..to.end {
     if not segments.closes_item(later, start - 1) { continue }
     taken = later[start..to.end]
@@ -125,13 +131,7 @@ fn end_before_neighbors(earlier: [Word], from: Span, later: [Word], to: Span) ->
   to.end
 }
 
-// Returns the match `to` of the passage `from`, with all that belongs to it on either side.
-pub fn settled(earlier: [Word], from: Span, later: [Word], to: Span) -> Span {
-  var own = with_standing_words(earlier, from, later, to)
-  own.start = start_after_neighbors(earlier, from, later, own)
-  own.end = end_before_neighbors(earlier, from, later, own)
-  Span {
-    start: start_of_sentence(earlier, from, later, own),
-    end: end_of_sentence(earlier, from, later, own),
-  }
+// Widens a match to the ends of its sentences, on each side where the passage reached its own.
+pub fn with_whole_sentences(matched: Match) -> Span {
+  Span { start: start_of_sentence(matched), end: end_of_sentence(matched) }
 }

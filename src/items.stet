@@ -4,6 +4,7 @@
 import ./changes
 import ./edits
 import ./joints
+import ./matching { Match }
 import ./span { Span }
 import ./wording { Word, dated_hash }
 
@@ -88,8 +89,9 @@ pub fn scope_of(earlier: [Word], from: Span, found: [Word], own: [Standing]) -> 
 
 // If the passage's first sentence or item is now spread over a list that starts at or before its
 // match `to`, returns where that list starts.
-pub fn start_of_list(earlier: [Word], from: Span, later: [Word], to: Span) -> Size? {
-  (passage, first) = (earlier[from.start..from.end], later[to.start])
+pub fn start_of_list(matched: Match) -> Size? {
+  Match { earlier, from, later, to } = matched
+  (passage, first) = (matched.passage(), later[to.start])
   start = try first.list_start
   if later[start].sentence != first.sentence { return none }
 
@@ -99,7 +101,7 @@ pub fn start_of_list(earlier: [Word], from: Span, later: [Word], to: Span) -> Si
   end = passage[1..].first_where(
     it => it.sentence != passage[0].sentence or begins_other_item(it, scope)
   )?.position else from.end
-  own = standing(passage, later[to.start..to.end])
+  own = standing(passage, matched.found())
     .filter(it => it.from < end and is_telling(earlier[it.from]))
   spread = later[to.start + 1..(try own.last()).to + 1]
   if spread.any(it => it.list_start == start and it.sentence == first.sentence) { return start }

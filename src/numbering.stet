@@ -8,10 +8,9 @@ import ./brackets { Brackets }
 import ./context { Context }
 import ./dashes { Dashes }
 import ./headings { Headings }
-import ./labels { Label, LabelKind, Style }
+import ./labels { Label, LabelKind }
 import ./numerals
 import ./tokens { Token }
-import ./vocabulary
 
 // Each kind of label has a module that knows it, and keeps track of its sequence.
 type Reader {

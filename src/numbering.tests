@@ -1,6 +1,7 @@
 import random
 import ./drafts { pick }
 import ./histories { trial, updates }
+import ./vocabulary
 
 fn texts(found: [Token]) -> Text { found.map(token => token.text).join(" ") }
 

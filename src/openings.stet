@@ -2,6 +2,7 @@
 // to it. An amount or an item has no capital to lose, so src/edges can't tell.
 import ./items
 import ./joints
+import ./matching { Match }
 import ./segments
 import ./sentences
 import ./span { Span }
@@ -104,22 +105,24 @@ fn context(words: [Word], sets_sums_aside: Bool) -> List<u64> {
   found
 }
 
-// If a label is taken out, or a period becomes a semicolon, the words before the passage `from` are
-// now in its sentence, but they aren't new. Returns where the rest of the words `gained` begin.
-fn start_of_new_words(earlier: [Word], from: Size, later: [Word], gained: Span) -> Size {
-  before = earlier[..from]
-  last = before.last() else return gained.start
+// If a label is taken out, or a period becomes a semicolon, the words before a passage are
+// now in its sentence, but they aren't new. Of the words from `furthest` up to the match, returns
+// where the new ones begin.
+fn start_of_new_words(matched: Match, furthest: Size) -> Size {
+  Match { earlier, from, later, to } = matched
+  before = earlier[..from.start]
+  last = before.last() else return furthest
 
   // A list's other items may get new amounts as it loses its labels.
-  has_left_list = earlier[from].is_labelled
-    and earlier[from].opener is not none
-    and later[gained.end].opener is none
+  has_left_list = earlier[from.start].is_labelled
+    and earlier[from.start].opener is not none
+    and later[to.start].opener is none
   old_sentence = before[before.partition_point(it => it.sentence < last.sentence)..]
   (was, enough) =
     (context(before, has_left_list), min(context(old_sentence, false).size, min_context))
-  var start = gained.start, best = (0, false)
-  for at in gained.start..=gained.end {
-    if at > gained.start and last.kind is :full_stop and later[at - 1].key != "." { continue }
+  var start = furthest, best = (0, false)
+  for at in furthest..=to.start {
+    if at > furthest and last.kind is :full_stop and later[at - 1].key != "." { continue }
     now = context(later[..at], has_left_list)
     var shared = 0
     while shared < min(was.size, now.size) and was[shared] == now[shared] { shared += 1 }
@@ -128,27 +131,19 @@ fn start_of_new_words(earlier: [Word], from: Size, later: [Word], gained: Span) 
     }
   }
 
-  while gained.start < start < gained.end and later[start].is_joint() { start += 1 }
+  while furthest < start < to.start and later[start].is_joint() { start += 1 }
   start
 }
 
-// Extends the match `to` of the passage `from` over whatever its sentence has gained at its start.
-pub fn extended(earlier: [Word], from: Span, later: [Word], to: Span) -> Span {
-  if not began_provision(earlier, from) { return to }
-  gained = Span { start: start_of_provision(later, to), end: to.start }
-  whole = Span { start: start_of_new_words(earlier, from.start, later, gained), end: to.end }
-  list = items.start_of_list(earlier, from, later, whole) else return whole
+// Where a match starts, with whatever its sentence has gained there.
+pub fn start_of(matched: Match) -> Size {
+  Match { earlier, from, later, to } = matched
+  if not began_provision(earlier, from) { return to.start }
+  var whole = copy matched
+  whole.to.start = start_of_new_words(matched, start_of_provision(later, to))
+  list = items.start_of_list(whole) else return whole.to.start
 
   // The words that open the list are in the sentence too.
-  has_opening = not would_begin(later, list)
-  start = if has_opening {
-    start_of_provision(later, Span { start: list - 1, end: to.end })
-  } else {
-    list
-  }
-
-  Span {
-    start: start_of_new_words(earlier, from.start, later, Span { start, end: whole.start }),
-    end: to.end,
-  }
+  if would_begin(later, list) { return start_of_new_words(whole, list) }
+  start_of_new_words(whole, start_of_provision(later, Span { start: list - 1, end: to.end }))
 }

@@ -1,18 +1,16 @@
 // A passage that a member follows: where it stands in each bill, and what a new version does to it.
 import server/store
 import ./changes { Change, Comparison }
-import ./continuations
 import ./copies { NewPlace }
-import ./edges
 import ./excerpts { Excerpt }
-import ./openings
+import ./extents
+import ./matching { Match }
 import ./placing
 import ./returns
 import ./rewording
 import ./search { Document }
 import ./span { Span }
 import ./wording { Word }
-import ./rows
 
 // Versions are numbered from 1 in the order that they were posted, across all bills.
 pub type VersionId = Int
@@ -204,10 +202,8 @@ pub fn Source.has_wording(self) -> Bool { @positions().size() > 0 }
 
 pub fn Source.excerpt(self) -> Excerpt { excerpts.excerpt(@document.words, @positions()) }
 
-// Returns the match `at` of the words `from`, with all that their sentences have gained.
-pub fn extent(earlier: [Word], from: Span, later: [Word], at: Span) -> Span {
-  settled = edges.settled(earlier, from, later, rows.settled(earlier, from, later, at))
-  continuations.extended(earlier, from, later, openings.extended(earlier, from, later, settled))
+pub fn Source.matched_with(self, later: Document, at: Span) -> Match {
+  Match { earlier: @document.words, from: @positions(), later: later.words, to: at }
 }
 
 // What the passage has become, given its match in a later text. `previous` is where that bill last
@@ -219,7 +215,7 @@ pub fn Source.counterpart(
   highlight: Source?,
   previous: Source?,
 ) -> Span {
-  to = extent(@document.words, @positions(), later.words, at)
+  to = extents.settled(@matched_with(later, at))
   returns.extended(highlight else return to, previous, later, to)
 }
 

@@ -1,7 +1,9 @@
 // A bill's next version is searched for the passage's last wording, which may have lost some of the
 // highlight's sentences or items. This takes in those that come back beside it.
 import ./changes
+import ./extents
 import ./joints
+import ./matching { Match }
 import ./passage { Source }
 import ./pieces
 import ./search { Document }
@@ -106,7 +108,13 @@ fn returns_beside(highlight: Source, later: Document, to: Span, side: Side) -> L
     provision = highlight.document.words[original.start..original.end]
     next += 1
     found = find_beside(provision, later, so_far, side) else continue
-    wider = passage.extent(highlight.document.words, original, later.words, found)
+    wider = extents.settled(Match {
+      earlier: highlight.document.words,
+      from: original,
+      later: later.words,
+      to: found,
+    })
+
     all.push(Return { original, found, whole: so_far.joined(wider) })
 
     // They most likely return in order, so those that were passed over are tried last.

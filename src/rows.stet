@@ -3,6 +3,7 @@
 import diff
 import ./edits
 import ./joints
+import ./matching { Match }
 import ./pieces
 import ./segments
 import ./sentences
@@ -24,14 +25,15 @@ fn has_several_rows(words: [Word]) -> Bool {
 // around them.
 data Rows { at: Span, names: List<Size>, neighbors: List<Size> }
 
-// Looks for a passage's `rows` in the sentence or item around `found`.
-fn find_in_table(earlier: [Word], rows: Span, later: [Word], found: Span) -> Rows? {
-  (was, now) = (segments.whole_items(earlier, rows), segments.whole_items(later, found))
+// Looks for a passage's rows in the sentence or item around their match.
+fn find_in_table(matched: Match) -> Rows? {
+  Match { earlier, from, later, to } = matched
+  (was, now) = (segments.whole_items(earlier, from), segments.whole_items(later, to))
   var own = List<Size>(), neighbors = List<Size>()
   for step in edits.between(earlier[was.start..was.end], later[now.start..now.end], row_hash) {
     :same(i, j) = step else continue
     word = later[now.start + j]
-    if rows.start <= was.start + i < rows.end {
+    if from.start <= was.start + i < from.end {
       if not word.kind.ends_clause { own.push(word.position) }
     } else if names_row(word) {
       neighbors.push(word.position)
@@ -40,9 +42,8 @@ fn find_in_table(earlier: [Word], rows: Span, later: [Word], found: Span) -> Row
 
   // Rows that have been moved past others can't be aligned along with those.
   aligned = Set.of(own.map(at => later[at].hash))
-  lost =
-    Set.of(earlier[rows.start..rows.end].filter(names_row).map(it => it.hash)).difference(aligned)
-  if later[found.start..found.end].any(it => lost.has(it.hash)) { return none }
+  lost = Set.of(matched.passage().filter(names_row).map(it => it.hash)).difference(aligned)
+  if matched.found().any(it => lost.has(it.hash)) { return none }
 
   // Rows may begin alike, so the first words are taken from as late as they can be.
   end = (try own.last()) + 1
@@ -87,22 +88,23 @@ fn fit(item: [Word], whole_size: Size, other: [Word]) -> Int {
   diff.items(hashes(item, row_hash), hashes(other, row_hash)).count(it => it is :same(_, _))
 }
 
-// Where the passage's outermost item `own` is, if that's beyond the one `found` in its match.
-fn find_in_list(earlier: [Word], own: Span, later: [Word], found: Span, side: Side) -> Span? {
-  item = earlier[own.start..own.end]
+// Where a passage's outermost item is, if that's beyond the one that it was matched with.
+fn find_in_list(matched: Match, side: Side) -> Span? {
+  Match { earlier, from, later, to } = matched
+  item = matched.passage()
   if not item.any(names_row) { return none }
-  size = segments.whole_items(earlier, own).size()
-  is_section = sentences.begins_section(earlier, if side is :after { own.start } else { own.end })
-  beyond = items_beside(later, found, side, is_section)
+  size = segments.whole_items(earlier, from).size()
+  is_section = sentences.begins_section(earlier, if side is :after { from.start } else { from.end })
+  beyond = items_beside(later, to, side, is_section)
   fits = beyond.map(at => fit(item, size, later[at.start..at.end]))
   best = try fits.max()
-  if best <= fit(item, max(size, found.size()), later[found.start..found.end]) { return none }
+  if best <= fit(item, max(size, to.size()), matched.found()) { return none }
 
   // A look-alike that was already there isn't the item.
-  had = items_beside(earlier, own, side, is_section)
+  had = items_beside(earlier, from, side, is_section)
     .count(at => fit(item, size, earlier[at.start..at.end]) >= best)
   if fits.count(it => it == best) <= had { return none }
-  find_in_table(earlier, own, later, beyond[try fits.find(best)])?.at
+  find_in_table(Match { ..matched, to: beyond[try fits.find(best)] })?.at
 }
 
 // A stretch's sentences and items, starting with the one at this side.
@@ -111,50 +113,43 @@ fn items_from(words: [Word], at: Span, side: Side) -> List<Span> {
     .filter(it => not joints.is_only_joint(words[it.start..it.end]))
 }
 
-// A match may borrow the old sum of the passage's item `own` from another year's beside it. If so,
-// returns which of the items `found` in it is the passage's.
-fn find_past_neighbor(
-  earlier: [Word],
-  own: Span,
-  later: [Word],
-  found: [Span],
-  side: Side,
-) -> Span? {
-  (item, outermost) = (earlier[own.start..own.end], later[found[0].start..found[0].end])
+// A match may borrow the old sum of the passage's outermost item from another year's beside it. If
+// so, returns which of the items `found` in it is the passage's.
+fn find_past_neighbor(matched: Match, found: [Span], side: Side) -> Span? {
+  Match { earlier, from, later, .. } = matched
+  (item, outermost) = (matched.passage(), matched.found())
   if years.among(outermost).is_empty() or years.are_same_item(item, outermost) { return none }
-  was_beside = items_beside(earlier, own, side, crosses_sections: true)
+  was_beside = items_beside(earlier, from, side, crosses_sections: true)
     .any(at => years.are_same_item(earlier[at.start..at.end], outermost))
   if not was_beside { return none }
   found.first_where(at => years.are_same_item(item, later[at.start..at.end]))
 }
 
-// Settles one edge of the match `to`.
-fn settled_at(side: Side, earlier: [Word], from: Span, later: [Word], to: Span) -> Span {
+// Settles one edge of a match.
+fn settled_at(side: Side, matched: Match) -> Span {
+  Match { earlier, from, later, to } = matched
   (own, found) = (items_from(earlier, from, side), items_from(later, to, side))
   if own.is_empty() or found.is_empty() { return to }
+  outermost = Match { ..matched, from: own[0], to: found[0] }
   if own.size > 1 {
-    if find_past_neighbor(earlier, own[0], later, found, side) is some(at) {
-      return with_edge(to, at, side)
-    }
+    if find_past_neighbor(outermost, found, side) is some(at) { return with_edge(to, at, side) }
 
-    if find_in_list(earlier, own[0], later, found[0], side) is some(at) { return to.joined(at) }
+    if find_in_list(outermost, side) is some(at) { return to.joined(at) }
   }
 
   // A row or a series has at least two amounts, or dots that lead to one.
-  item = earlier[own[0].start..own[0].end]
+  item = outermost.passage()
   if item.count(it => it.kind is :amount or it.key == "…") < 2 { return to }
-  rows = find_in_table(earlier, own[0], later, found[0]) else return to
+  rows = find_in_table(outermost) else return to
   has_neighbor =
     rows.neighbors.any(at => to.start <= at < to.end and (at < rows.at.start) == (side is :before))
   if has_neighbor and has_several_rows(item) { return with_edge(to, rows.at, side) }
   if rows.names.all(at => to.start <= at < to.end) { to } else { to.joined(rows.at) }
 }
 
-// Returns the match `to` of the passage `from`, with all of its rows and none that stood beside it.
-pub fn settled(earlier: [Word], from: Span, later: [Word], to: Span) -> Span {
-  if hashes(earlier[from.start..from.end], row_hash) == hashes(later[to.start..to.end], row_hash) {
-    return to
-  }
+// Returns a match, with all of its rows and none that stood beside it.
+pub fn settled(matched: Match) -> Span {
+  if hashes(matched.passage(), row_hash) == hashes(matched.found(), row_hash) { return matched.to }
 
-  settled_at(:after, earlier, from, later, settled_at(:before, earlier, from, later, to))
+  settled_at(:after, Match { ..matched, to: settled_at(:before, matched) })
 }
