@@ -71,3 +71,8 @@ pub fn mark(edit words: [Word], items: [Item]) {
     }
   }
 }
+
+// Whether a word is among those that close the list which an `item` is in.
+pub fn closes_list_of(item: Word, word: Word) -> Bool {
+  word.closes.any(it => it.start <= item.position < it.end)
+}

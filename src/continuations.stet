@@ -4,6 +4,7 @@
 // A semicolon counts as a period, since a list's items trade them. But one that's followed by
 // anything except another labelled item carries its sentence on, as in "; except that". So does a
 // colon that doesn't open a labelled list, as in ": Provided, That".
+import ./closings { closes_list_of }
 import ./items
 import ./joints
 import ./matching { Match }
@@ -88,7 +89,7 @@ fn ends_at_last_word(words: [Word], end: Size) -> Bool {
   if may_carry_on(next) { return false }
   next.sentence != last.sentence
     or (next.list_start is some(start) and start < end)
-    or (neighbors.closes_list_of(last, next) and not neighbors.closes_list_of(last, last))
+    or (closes_list_of(last, next) and not closes_list_of(last, last))
     or (words[end].key == "."
       and ends_sentence_or_item(words, end)
       and not sentences.clause_goes_on(words, end, is_at_edge: true))
@@ -178,7 +179,7 @@ pub fn end_of(matched: Match) -> Size {
   scope = items.scope_of(earlier, from, later[to.start..own_end], own)
   next = scope.map(it => end_of_items(passage, later, Span { start: to.start, end }, own_end, it))
     else none
-  neighbor = neighbors.find(earlier, from.end, later, Span { start: own_end, end: next else end })
+  neighbor = neighbors.start_of_old_words(matched, Span { start: own_end, end: next else end })
   stop = neighbor else next else end
   if stop >= to.end
       and only_leads_on(earlier[from.end..], later, Span { start: to.end, end: stop }) {

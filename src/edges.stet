@@ -4,11 +4,9 @@ import ./changes
 import ./edits
 import ./joints
 import ./matching { Match }
-import ./pieces
 import ./segments
 import ./sentences { clause_goes_on }
 import ./span { Span }
-import ./vocabulary
 import ./wording { Word, outline_hash }
 
 // The positions in `later` of the passage's words that still stand in or around its match. A common
@@ -76,59 +74,6 @@ fn start_of_sentence(matched: Match) -> Size {
 
   while start < to.start and joints.may_trail_clause(later[start].key) { start += 1 }
   start
-}
-
-// How many words beyond a sentence show that it's the one that stood there before.
-const context_size = 20
-
-// Whether some words are a rule of their own, and not a passage's caption or item reworded.
-fn is_unrelated(words: [Word], passage: [Word]) -> Bool {
-  telling = Set.of(words.filter(it => it.kind is :content | :amount).map(outline_hash))
-  words.last()?.kind is some(:full_stop)
-    and words.any(it => vocabulary.operative_words.has(it.key))
-    and not passage.any(it => telling.has(outline_hash(it)))
-    and not changes.has_same_keys(words.first_items(4), passage.first_items(4))
-}
-
-// If a passage's first words are cut, its match may take in as many from the sentence or item
-// before it. Those are left out if they were there already, or if they have nothing of it.
-pub fn start_after_neighbors(matched: Match) -> Size {
-  Match { earlier, from, later, to } = matched
-  passage = matched.passage()
-  before = earlier[
-    ..if passage[0].is_labelled { from.start } else { segments.whole_items(earlier, from).start }
-  ]
-  var start = segments.whole_items(later, to).start
-  for end in to.start + 1..min(to.end, to.start + pieces.max_inserted) {
-    if not segments.closes_item(later, end - 1) and not later[end].is_labelled { continue }
-    taken = later[to.start..end]
-    if changes.has_same_keys(taken, passage.first_items(taken.size)) { break }
-    size = taken.size + context_size
-    were_there = changes.has_same_keys(later[..end].last_items(size), before.last_items(size))
-    if were_there or is_unrelated(later[start..end], passage) {
-      start =
-        end + (later[end..to.end].find_where(it => not joints.is_conjunction(it.key)) else break)
-    }
-  }
-
-  max(start, to.start)
-}
-
-// Likewise, a look-alike that stood just after the passage isn't its last sentence.
-pub fn end_before_neighbors(matched: Match) -> Size {
-  Match { earlier, from, later, to } = matched
-  (passage, after) = (matched.passage(), earlier[segments.whole_items(earlier, from).end..])
-  for start in reverse max(to.start + 1, to.end - pieces.max_inserted)..to.end {
-    if not segments.closes_item(later, start - 1) { continue }
-    taken = later[start..to.end]
-    size = taken.size + context_size
-    if changes.has_same_keys(taken, passage.last_items(taken.size)) { break }
-    if changes.has_same_keys(later[start..].first_items(size), after.first_items(size)) {
-      return start
-    }
-  }
-
-  to.end
 }
 
 // Widens a match to the ends of its sentences, on each side where the passage reached its own.

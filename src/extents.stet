@@ -3,6 +3,7 @@
 import ./continuations
 import ./edges
 import ./matching { Match }
+import ./neighbors
 import ./openings
 import ./rows
 import ./span { Span }
@@ -16,8 +17,8 @@ pub fn settled(take matched: Match) -> Span {
 
   // That may have reached into a neighbor, as the search may. It's given back before any sentence
   // is completed, or all of it would be taken in.
-  matched.to.start = edges.start_after_neighbors(matched)
-  matched.to.end = edges.end_before_neighbors(matched)
+  matched.to.start = neighbors.start_past_old_items(matched)
+  matched.to.end = neighbors.end_before_old_items(matched)
   matched.to = edges.with_whole_sentences(matched)
 
   // The start comes first, since it decides which lists are the passage's own, and those decide

@@ -3,6 +3,7 @@
 import ./items
 import ./joints
 import ./matching { Match }
+import ./neighbors
 import ./segments
 import ./sentences
 import ./span { Span }
@@ -88,62 +89,18 @@ pub fn began_provision(words: [Word], passage: Span) -> Bool {
       and (own[0].is_capitalized or not own[0].has_small_letters))
 }
 
-// How many words are compared to tell where the text before a passage ends, and how many will do.
-const context_size = 12
-const min_context = 3
-
-// The last few of these words, nearest first, without the marks and joints that a list may trade.
-fn context(words: [Word], sets_sums_aside: Bool) -> List<u64> {
-  var found = List<u64>()
-  for word in reverse words {
-    if found.size == context_size { break }
-    if not word.is_joint() {
-      found.push(if sets_sums_aside { wording.dated_hash(word) } else { word.hash })
-    }
-  }
-
-  found
-}
-
-// If a label is taken out, or a period becomes a semicolon, the words before a passage are
-// now in its sentence, but they aren't new. Of the words from `furthest` up to the match, returns
-// where the new ones begin.
-fn start_of_new_words(matched: Match, furthest: Size) -> Size {
-  Match { earlier, from, later, to } = matched
-  before = earlier[..from.start]
-  last = before.last() else return furthest
-
-  // A list's other items may get new amounts as it loses its labels.
-  has_left_list = earlier[from.start].is_labelled
-    and earlier[from.start].opener is not none
-    and later[to.start].opener is none
-  old_sentence = before[before.partition_point(it => it.sentence < last.sentence)..]
-  (was, enough) =
-    (context(before, has_left_list), min(context(old_sentence, false).size, min_context))
-  var start = furthest, best = (0, false)
-  for at in furthest..=to.start {
-    if at > furthest and last.kind is :full_stop and later[at - 1].key != "." { continue }
-    now = context(later[..at], has_left_list)
-    var shared = 0
-    while shared < min(was.size, now.size) and was[shared] == now[shared] { shared += 1 }
-    if shared >= max(enough, 1) and (shared, was == now) >= best {
-      (start, best) = (at, (shared, was == now))
-    }
-  }
-
-  while furthest < start < to.start and later[start].is_joint() { start += 1 }
-  start
-}
-
 // Where a match starts, with whatever its sentence has gained there.
 pub fn start_of(matched: Match) -> Size {
   Match { earlier, from, later, to } = matched
   if not began_provision(earlier, from) { return to.start }
   var whole = copy matched
-  whole.to.start = start_of_new_words(matched, start_of_provision(later, to))
+  whole.to.start = neighbors.start_of_new_words(matched, start_of_provision(later, to))
   list = items.start_of_list(whole) else return whole.to.start
 
   // The words that open the list are in the sentence too.
-  if would_begin(later, list) { return start_of_new_words(whole, list) }
-  start_of_new_words(whole, start_of_provision(later, Span { start: list - 1, end: to.end }))
+  if would_begin(later, list) { return neighbors.start_of_new_words(whole, list) }
+  neighbors.start_of_new_words(whole, start_of_provision(later, Span {
+    start: list - 1,
+    end: to.end,
+  }))
 }

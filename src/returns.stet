@@ -4,6 +4,7 @@ import ./changes
 import ./extents
 import ./joints
 import ./matching { Match }
+import ./neighbors
 import ./passage { Source }
 import ./pieces
 import ./search { Document }
@@ -135,14 +136,6 @@ fn resemblance(provision: [Word], other: [Word]) -> Resemblance {
   }
 }
 
-// Whether the words that this adds to the match `to` already stood beside the passage.
-fn Return.was_beside(self, previous: Source, later: [Word], to: Span) -> Bool {
-  (earlier, from) = (previous.document.words[..], previous.positions())
-  (before, after) = (later[@whole.start..to.start], later[to.end..@whole.end])
-  changes.has_same_keys(before, earlier[..from.start].last_items(before.size))
-    and changes.has_same_keys(after, earlier[from.end..].first_items(after.size))
-}
-
 // Whether this is just a look-alike that the bill already had, which may have moved or changed.
 fn Return.is_look_alike(self, highlight: Source, previous: Source, later: Document) -> Bool {
   (first, earlier) = (highlight.document, previous.document)
@@ -167,7 +160,7 @@ pub fn extended(highlight: Source, previous: Source?, later: Document, to: Span)
     var all = returns_beside(highlight, later, to, side)
     if previous is some(source) {
       all.truncate(count_new(all, it => {
-        not it.was_beside(source, later.words, to)
+        not neighbors.stood_around(source.matched_with(later, to), it.whole)
           and not it.is_look_alike(highlight, source, later)
       }))
     }
