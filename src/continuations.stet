@@ -120,19 +120,23 @@ fn end_of_item_before(words: [Word], next: Size) -> Size {
   last.map(it => it + 1) else next
 }
 
-// The same, with as much of that joint as the passage had. `last` was its last word.
-fn end_with_joint(words: [Word], next: Size, last: Word, needs_mark: Bool) -> Size {
-  end = end_of_item_before(words, next)
-  if joints.is_conjunction(last.key) { return next }
-  end + Int((needs_mark or last.key is "." | ",") and end < next and words[end].is_mark())
+// Where a match ends in the `gap` before other words. It takes as much of their joint as the
+// passage had, and the closing mark too if it has gained a proviso.
+fn end_within(matched: Match, gap: Span, reach: Reach) -> Size {
+  (last, later) = (matched.earlier[matched.from.end - 1], matched.later)
+  if joints.is_conjunction(last.key) { return gap.end }
+  end = end_of_item_before(later, gap.end)
+  has_proviso = reach.has_continuation and later[gap.start..max(end, gap.start)].any(may_carry_on)
+  end + Int((has_proviso or last.key is "." | ",") and end < gap.end and later[end].is_mark())
 }
 
 fn count_labels(words: [Word]) -> Size { words[1..].count(it => it.is_labelled) }
 
-// Where the passage's own items end, if that isn't where its match `to` does. The match may have
+// Where the passage's own items end, if that isn't where its match does. The match may have
 // run on from `own_end` into another's.
-fn end_of_items(passage: [Word], later: [Word], to: Span, own_end: Size, scope: Size) -> Size? {
-  labels = count_labels(passage)
+fn end_of_items(matched: Match, own_end: Size, scope: Size) -> Size? {
+  Match { later, to, .. } = matched
+  labels = count_labels(matched.passage())
   for word in later[own_end..to.end] {
     if items.begins_other_item(word, scope)
         and count_labels(later[to.start..=word.position]) > labels {
@@ -146,12 +150,14 @@ fn end_of_items(passage: [Word], later: [Word], to: Span, own_end: Size, scope: 
   items.end_of_opened_list(later, whole) else end
 }
 
-// Whether the words `gained` are just a joint, or the next item's label that's now read as wording.
-// `rest` is what came after the passage before.
-fn only_leads_on(rest: [Word], later: [Word], gained: Span) -> Bool {
-  had_label = rest.first_where(it => not it.is_joint())?.is_labelled == true
-  lacks_label = later[gained.end..].first_where(it => not it.is_joint())?.is_labelled == false
-  match later[gained.start..gained.end].filter(it => not it.is_joint()) {
+// Whether all that a match would gain up to `end` is a joint, or the next item's label that's now
+// read as wording.
+fn only_leads_on(matched: Match, end: Size) -> Bool {
+  Match { earlier, from, later, to } = matched
+  if end < to.end { return false }
+  had_label = earlier[from.end..].first_where(it => not it.is_joint())?.is_labelled == true
+  lacks_label = later[end..].first_where(it => not it.is_joint())?.is_labelled == false
+  match later[to.end..end].filter(it => not it.is_joint()) {
     [] => true
     [name] =>
       had_label and lacks_label and name.key.size <= 3 and later[name.position + 1].key is "." | ")"
@@ -159,35 +165,59 @@ fn only_leads_on(rest: [Word], later: [Word], gained: Span) -> Bool {
   }
 }
 
-// Where a match ends, with whatever its sentence has gained there, and short of any neighbor.
-pub fn end_of(matched: Match) -> Size {
+// Where a passage ended in its sentence or labelled item.
+type Ending = in_mid_sentence | at_last_word | at_closing_mark
+
+fn ending_of(matched: Match) -> Ending {
   Match { earlier, from, later, to } = matched
-  lacks_mark = ends_at_last_word(earlier, from.end)
-  if not lacks_mark and not ends_sentence_or_item(earlier, from.end) { return to.end }
+  if ends_at_last_word(earlier, from.end) { return :at_last_word }
 
   // A passage that opened a list didn't end its sentence.
-  (passage, last) = (matched.passage(), earlier[from.end - 1])
-  if last.kind is :list_opener and later[to.end - 1].kind is :list_opener { return to.end }
+  opens_list = earlier[from.end - 1].kind is :list_opener and later[to.end - 1].kind is :list_opener
+  if ends_sentence_or_item(earlier, from.end) and not opens_list {
+    :at_closing_mark
+  } else {
+    :in_mid_sentence
+  }
+}
 
-  var end = if lacks_mark { end_of_further_words(matched) } else { to.end }
-  continuation = end_of_continuation(later, end)
-  end = continuation else end
+// Where a match's sentence or item now ends, and whether that's past a semicolon or a colon.
+data Reach { end: Size, has_continuation: Bool }
 
-  // The match itself may have run past the passage's own words, to the end of their clause.
-  own = items.standing(passage, matched.found())
-  own_end = own.last().map(it => it.to + 1) else to.end
-  scope = items.scope_of(earlier, from, later[to.start..own_end], own)
-  next = scope.map(it => end_of_items(passage, later, Span { start: to.start, end }, own_end, it))
-    else none
-  neighbor = neighbors.start_of_old_words(matched, Span { start: own_end, end: next else end })
-  stop = neighbor else next else end
-  if stop >= to.end
-      and only_leads_on(earlier[from.end..], later, Span { start: to.end, end: stop }) {
-    return to.end
+fn reach_of(matched: Match) -> Reach? {
+  clause_end = match ending_of(matched) {
+    :in_mid_sentence => return none
+    :at_last_word => end_of_further_words(matched)
+    :at_closing_mark => matched.to.end
   }
 
-  if neighbor is none and next is none { return end }
-  has_proviso = continuation is not none
-    and later[own_end..max(end_of_item_before(later, stop), own_end)].any(may_carry_on)
-  end_with_joint(later, stop, last, needs_mark: has_proviso)
+  continuation = end_of_continuation(matched.later, clause_end)
+  Reach { end: continuation else clause_end, has_continuation: continuation is not none }
+}
+
+// If a match has to stop at other words, returns those that lie between the passage's own and them.
+// They're what stood after the passage before, or else what comes after its own lists.
+fn gap_before_others(matched: Match, reach: Reach) -> Span? {
+  Match { later, to, .. } = matched
+
+  // The match itself may have run past the passage's own words, to the end of their clause.
+  own = items.standing(matched.passage(), matched.found())
+  start = own.last().map(it => it.to + 1) else to.end
+  reached = Match { ..matched, to: Span { start: to.start, end: reach.end } }
+  lists_end = if items.scope_of(matched, later[to.start..start], own) is some(scope) {
+    end_of_items(reached, start, scope)
+  } else {
+    none
+  }
+
+  old_words = neighbors.start_of_old_words(matched, Span { start, end: lists_end else reach.end })
+  Span { start, end: try (old_words else lists_end) }
+}
+
+// Where a match ends, with whatever its sentence has gained there, and short of any neighbor.
+pub fn end_of(matched: Match) -> Size {
+  reach = reach_of(matched) else return matched.to.end
+  gap = gap_before_others(matched, reach)
+  if only_leads_on(matched, gap?.end else reach.end) { return matched.to.end }
+  end_within(matched, gap else return reach.end, reach)
 }

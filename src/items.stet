@@ -77,10 +77,10 @@ fn widest_scope(passage: [Word]) -> Size {
   start + Int(not passage[1..].any(it => it.list_start == start))
 }
 
-// The scope of the words `found` for the passage `from`. A list that the passage stopped partway
+// The scope of the words `found` for a passage. A list that the passage stopped partway
 // through isn't its own.
-pub fn scope_of(earlier: [Word], from: Span, found: [Word], own: [Standing]) -> Size? {
-  passage = earlier[from.start..from.end]
+pub fn scope_of(matched: Match, found: [Word], own: [Standing]) -> Size? {
+  (earlier, from, passage) = (matched.earlier, matched.from, matched.passage())
   if end_of_lists(earlier, from, widest_scope(passage)) is none { return widest_scope(found) }
   last_item = passage.last_where(it => it.is_labelled)?.position else from.start
   if end_of_lists(earlier, from, last_item + 1) is not none { return none }
