@@ -2,6 +2,7 @@
 // been moved or amended. A bill may have thousands, so most are paired off without comparing them.
 import ./copies
 import ./fidelity { Fidelity }
+import ./gists { Gist }
 import ./passage { Source }
 import ./search { Document }
 import ./segments
@@ -124,7 +125,7 @@ fn newcomers(take earlier: List<LookAlike>, take later: List<LookAlike>) -> List
   // as the old ones were amended, and that mustn't be missed.
   pairing.pair_by(it => if it.fidelity is :exact { none } else { hashes(it.words()) })
   for (left, right) in surroundings {
-    pairing.pair_by(it => tracing.subject(it.words()) + it.setting(left, right))
+    pairing.pair_by(it => Gist.subject.hashes(it.words()) + it.setting(left, right))
   }
 
   pairing.pair_by(it => if it.fidelity is :exact { some([]) } else { none })
@@ -132,7 +133,7 @@ fn newcomers(take earlier: List<LookAlike>, take later: List<LookAlike>) -> List
   // Any of the member's own that are left are new, and mustn't make another seem so.
   pairing.new += pairing.later.filter(it => it.is_match and it.fidelity is :exact).map(it => it.at)
   pairing.later.retain(it => it.fidelity is not :exact)
-  pairing.pair_by(it => tracing.subject(it.words()))
+  pairing.pair_by(it => Gist.subject.hashes(it.words()))
   while pairing.pair_reworded() {}
   (pairing.new + pairing.later.filter(it => it.is_match).map(it => it.at)).sorted_by(it => it.start)
 }

@@ -2,6 +2,7 @@
 // and then any text that was found goes to the place whose last wording is closest to it.
 import ./changes
 import ./fidelity { Fidelity }
+import ./gists { Gist }
 import ./passage { Place, Source }
 import ./search { Document, Presence }
 import ./segments
@@ -46,7 +47,7 @@ fn Rival.search(self, highlight: Source, later: Document, walls: [Span]) -> Span
 pub fn Rival.successor(self, highlight: Source, later: Document, taken: [Span]) -> Span? {
   var to = try @search(highlight, later, taken)
   was = sentences_at(@source.document.words, @source.positions())
-  if tracing.subject(was) != tracing.subject(sentences_at(later.words, to)) {
+  if not Gist.subject.is_same(was, sentences_at(later.words, to)) {
     to = try @fitted(highlight, later, taken, to)
   }
 
@@ -60,7 +61,7 @@ fn Rival.was_there(self, highlight: Source, later: Document, at: Span) -> Bool {
   origin = tracing.find_successor(later, at, @previous.value, :absent) else return false
   (was, now) = (@previous.words[origin.start..origin.end], later.words[at.start..at.end])
   not @were_followed.any(it => it.overlaps(origin))
-    and tracing.subject(was) == tracing.subject(now)
+    and Gist.subject.is_same(was, now)
     and (@distance(later, at) > 0 or changes.has_same_keys(was, now))
     and Int(Fidelity(highlight.words(), now)) <= Int(Fidelity(highlight.words(), was))
 }
@@ -103,7 +104,7 @@ fn Rival.caption(self) -> List<u64> {
 fn Rival.is_under_caption(self, later: Document, at: Span) -> Bool {
   not @caption().is_empty()
     and @caption() == segments.caption(later.words, at)
-    and tracing.subject(@source.words()) == tracing.subject(later.words[at.start..at.end])
+    and Gist.subject.is_same(@source.words(), later.words[at.start..at.end])
 }
 
 fn Rival.has_years_of(self, later: Document, at: Span) -> Bool {
@@ -116,7 +117,7 @@ fn Rival.has_years_of(self, later: Document, at: Span) -> Bool {
 fn Rival.holds_against(self, other: Rival, later: Document, at: Span) -> Bool {
   if @has_years_of(later, at)
       and not other.has_years_of(later, at)
-      and years.are_parallel(@source.words(), other.source.words()) {
+      and Gist.pattern.is_same(@source.words(), other.source.words()) {
     return true
   }
 
@@ -194,7 +195,7 @@ pub fn share_out(rivals: [Rival], highlight: Source, later: Document) -> List<Sp
 fn crowded_twins(rivals: [Rival], held: [Span?], later: Document) -> List<Size> {
   var doubtful = List<Size>()
   all = List.filled_by(rivals.size, at => Size(at))
-  for _, twins in all.group_by(at => tracing.subject(rivals[at].source.words())) {
+  for _, twins in all.group_by(at => Gist.subject.hashes(rivals[at].source.words())) {
     if twins.size == 1 { continue }
     drops_one = twins.any(at => held[at] is none and not rivals[at].place.is_dropped)
     doubtful += twins.filter(at => {

@@ -2,18 +2,15 @@
 // last one. This finds the passage's own beyond that, by all that it has besides its sums.
 import diff
 import ./edits
+import ./gists { Gist }
 import ./joints
 import ./matching { Match }
 import ./pieces
 import ./segments
 import ./sentences
 import ./span { Side, Span }
-import ./wording { Word, dated_hash, row_hash }
+import ./wording { Word, row_hash }
 import ./years
-
-fn hashes(words: [Word], hash: fn(Word) -> u64) -> List<u64> {
-  words.filter_map(it => if it.is_joint() { none } else { some(hash(it)) })
-}
 
 fn names_row(word: Word) -> Bool { word.kind is :content | :amount and not word.is_sum }
 
@@ -81,11 +78,11 @@ fn items_beside(words: [Word], at: Span, side: Side, crosses_sections: Bool) -> 
 // apart from amounts, with the same years, and isn't far longer.
 fn fit(item: [Word], whole_size: Size, other: [Word]) -> Int {
   if other.size > 3 * whole_size
-      or not edits.only_adds(hashes(item, dated_hash), hashes(other, dated_hash)) {
+      or not edits.only_adds(Gist.dated_row.hashes(item), Gist.dated_row.hashes(other)) {
     return 0
   }
 
-  diff.items(hashes(item, row_hash), hashes(other, row_hash)).count(it => it is :same(_, _))
+  diff.items(Gist.row.hashes(item), Gist.row.hashes(other)).count(it => it is :same(_, _))
 }
 
 // Where a passage's outermost item is, if that's beyond the one that it was matched with.
@@ -149,7 +146,7 @@ fn settled_at(side: Side, matched: Match) -> Span {
 
 // Returns a match, with all of its rows and none that stood beside it.
 pub fn settled(matched: Match) -> Span {
-  if hashes(matched.passage(), row_hash) == hashes(matched.found(), row_hash) { return matched.to }
+  if Gist.row.is_same(matched.passage(), matched.found()) { return matched.to }
 
   settled_at(:after, Match { ..matched, to: settled_at(:before, matched) })
 }

@@ -2,6 +2,7 @@
 import diff
 import ./changes
 import ./edits
+import ./gists { Gist }
 import ./scraps
 import ./search { Document, Presence }
 import ./segments
@@ -75,7 +76,7 @@ pub fn find_copies(passage: [Word], bill: Document, walls: [Span] = []) -> List<
 
   // A twin has other amounts or negations, and a chain could borrow the old ones from a neighbor.
   // Nor may one join two that are each a copy alone.
-  twins = found.filter(at => subject(bill.words[at.start..at.end]) == subject(passage))
+  twins = found.filter(at => Gist.subject.is_same(bill.words[at.start..at.end], passage))
   chains = bill.find_in_pieces(passage, to_arrive, :absent, found, walls + exact, (_, _) => true)
   merged(found, chains.filter(at => {
     parts = found.filter(it => it.overlaps(at))
@@ -138,13 +139,6 @@ pub fn suitability(earlier: [Word], from: Span, later: [Word], to: Span) -> Int 
     + surroundings(earlier, from, later, to)
 }
 
-// The closing period is left out, since a proviso makes it a colon.
-pub fn subject(words: [Word]) -> List<u64> {
-  words[..words.size - Int(words.last()?.key is some("." | ":"))].filter_map(
-    word => if word.kind is :amount | :negation { none } else { some(word.hash) }
-  )
-}
-
 // How well a match in a later version suits one in an earlier version. The first field counts most,
 // and the last tells apart twins whose surroundings are alike too.
 data Affinity { has_same_subject: Bool, score: Int, nearness: Int }
@@ -168,7 +162,7 @@ fn affinities(
     is_whole =
       in_pieces.has(to.at) and edits.only_adds(was.map(it => it.hash), now.map(it => it.hash))
     affinity = Affinity {
-      has_same_subject: is_whole or subject(was) == subject(now),
+      has_same_subject: is_whole or Gist.subject.is_same(was, now),
       score: overlap(was, now).agreement() + max(around_match, around_block),
       nearness: -expected.error(to.at.start),
     }
@@ -366,7 +360,7 @@ fn own_match(
   for from in siblings + [passage] {
     // A long insertion may have all of a sibling's words by chance, so only a twin's count.
     is_twin = not in_pieces.is_empty()
-      and subject(earlier.words[from.at.start..from.at.end]) == subject(words)
+      and Gist.subject.is_same(earlier.words[from.at.start..from.at.end], words)
     for (affinity, to) in affinities(
       earlier,
       from,

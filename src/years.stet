@@ -1,5 +1,6 @@
 // Among items that differ only in sums and years, a passage stays with the one that has its year.
 import fnv
+import ./gists { Gist }
 import ./joints
 import ./segments
 import ./sentences
@@ -18,27 +19,18 @@ pub fn of(words: [Word], at: Span) -> List<u64> {
   among(words[item.start..item.end])
 }
 
-// What parallel items have in common.
-fn pattern(words: [Word]) -> List<u64> {
-  words.filter_map(it => if it.kind is :amount | :negation or it.is_joint() {
-    none
-  } else {
-    some(it.hash)
-  })
-}
-
-pub fn are_parallel(a: [Word], b: [Word]) -> Bool { pattern(a) == pattern(b) }
-
 // Whether some words are a passage that has years, with at most new sums.
 pub fn are_same_item(passage: [Word], other: [Word]) -> Bool {
-  passage.any(it => it.is_year) and among(passage) == among(other) and are_parallel(passage, other)
+  passage.any(it => it.is_year)
+    and among(passage) == among(other)
+    and Gist.pattern.is_same(passage, other)
 }
 
 // Whether two matches, one after the other, are items of one list.
 fn are_listed_together(words: [Word], first: Span, second: Span) -> Bool {
   if joints.is_only_joint(words[min(first.end, second.start)..second.start]) { return true }
   (a, b) = (segments.whole_clauses(words, first), segments.whole_clauses(words, second))
-  if b.start < a.end or pattern(words[a.start..a.end]) != pattern(words[b.start..b.end]) {
+  if b.start < a.end or not Gist.pattern.is_same(words[a.start..a.end], words[b.start..b.end]) {
     return false
   }
 
@@ -47,7 +39,7 @@ fn are_listed_together(words: [Word], first: Span, second: Span) -> Bool {
   one.list_start is not none
     and one.list_start == other.list_start
     and (one.opener is not none
-      or are_parallel(up_to_label(words[a.start..]), up_to_label(words[b.start..])))
+      or Gist.pattern.is_same(up_to_label(words[a.start..]), up_to_label(words[b.start..])))
 }
 
 fn up_to_label(item: [Word]) -> [Word] {
@@ -65,7 +57,7 @@ fn opening(words: [Word], start: Size, first: Span) -> u64 {
     at -= 1
   }
 
-  fnv.hash_64(pattern(words[at..first.start]).flat_map(it => it.le_bytes()))
+  fnv.hash_64(Gist.pattern.hashes(words[at..first.start]).flat_map(it => it.le_bytes()))
 }
 
 // A `series` is the matches in one list that have one pattern.
@@ -92,7 +84,8 @@ pub fn Schedule.new(words: [Word], matches: [Span]) -> Schedule {
       list_opening = opening(words, previous?.end else 0, at)
     }
 
-    series = in_list.get_or_insert(pattern(words[at.start..at.end]), schedule.series.size)
+    series =
+      in_list.get_or_insert(Gist.pattern.hashes(words[at.start..at.end]), schedule.series.size)
     schedule.series.grow_to(series + 1, Series { opening: list_opening })
     schedule.series[series].size += 1
     schedule.openings.add((list_opening, years))
