@@ -3,6 +3,7 @@
 import ./copies
 import ./fidelity { Fidelity }
 import ./gists { Gist }
+import ./matching { Match }
 import ./passage { Source }
 import ./search { Document }
 import ./segments
@@ -96,7 +97,8 @@ fn Pairing.pair_reworded(edit self) -> Bool {
     middle = to * @earlier.size / @later.size
     for from in max(middle - neighbors, 0)..min(middle + neighbors + 1, @earlier.size) {
       was = @earlier[from]
-      ranked.push((-tracing.suitability(was.text, was.at, now.text, now.at), from, to))
+      matched = Match { earlier: was.text, from: was.at, later: now.text, to: now.at }
+      ranked.push((-tracing.suitability(matched), from, to))
     }
   }
 

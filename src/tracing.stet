@@ -3,10 +3,11 @@ import diff
 import ./changes
 import ./edits
 import ./gists { Gist }
+import ./matching { Match }
 import ./scraps
 import ./search { Document, Presence }
 import ./segments
-import ./span { Span }
+import ./span { Side, Span }
 import ./wording { Kind, Word, outline_hash }
 import ./years { Schedule }
 
@@ -87,9 +88,9 @@ pub fn find_copies(passage: [Word], bill: Document, walls: [Span] = []) -> List<
 
 // A match, and the block of back-to-back matches that it's in, such as a list of one sum for each
 // year. Inside a block, it's an item's own words that identify it, and not its position.
-data Match { at: Span, block: Span }
+data Candidate { at: Span, block: Span }
 
-fn in_blocks(words: [Word], found: [Span]) -> List<Match> {
+fn in_blocks(words: [Word], found: [Span]) -> List<Candidate> {
   var blocks = List<List<Span>>(), reached = 0
   for at in found.sorted_by(it => it.start) {
     gap = words[min(reached, at.start)..at.start]
@@ -100,7 +101,7 @@ fn in_blocks(words: [Word], found: [Span]) -> List<Match> {
 
   blocks.flat_map(items => {
     block = Span { start: items[0].start, end: items[items.size - 1].end }
-    items.map(at => Match { at, block })
+    items.map(at => Candidate { at, block })
   })
 }
 
@@ -108,35 +109,21 @@ fn in_blocks(words: [Word], found: [Span]) -> List<Match> {
 const surroundings_reach = 30
 const telling_words = 2
 
-// Going outward from two stretches, counts the words that match and could be a heading or a
-// subject.
-fn matching_neighbors(a: [Word], b: [Word], is_leftward: Bool) -> Int {
-  var count = 0
-  for step in 0..min(min(a.size, b.size), surroundings_reach) {
-    (i, j) = if is_leftward { (a.size - 1 - step, b.size - 1 - step) } else { (step, step) }
-    if a[i].hash != b[j].hash { return count }
-    if a[i].kind is :content | :amount { count += 1 }
-    if count == telling_words { return count }
-  }
-
-  // The edges of two texts match.
-  if a.size == b.size { telling_words } else { count }
-}
-
 // A score for how alike two stretches' surroundings are.
-fn surroundings(earlier: [Word], from: Span, later: [Word], to: Span) -> Int {
-  left = matching_neighbors(earlier[..from.start], later[..to.start], is_leftward: true)
-  right = matching_neighbors(earlier[from.end..], later[to.end..], is_leftward: false)
+fn surroundings(matched: Match) -> Int {
+  left = matched.count_alike(:before, surroundings_reach, telling_words, could_name)
+  right = matched.count_alike(:after, surroundings_reach, telling_words, could_name)
 
   // One word of a heading outweighs one changed amount. What follows the end of a clause belongs to
   // the next provision, and says less.
-  4 * left + if earlier[from.end - 1].kind.ends_clause { right } else { 4 * right }
+  4 * left + if matched.earlier[matched.from.end - 1].kind.ends_clause { right } else { 4 * right }
 }
 
+fn could_name(word: Word) -> Bool { word.kind is :content | :amount }
+
 // A score for how likely one stretch is to have become another, by their words and surroundings.
-pub fn suitability(earlier: [Word], from: Span, later: [Word], to: Span) -> Int {
-  overlap(earlier[from.start..from.end], later[to.start..to.end]).agreement()
-    + surroundings(earlier, from, later, to)
+pub fn suitability(matched: Match) -> Int {
+  overlap(matched.passage(), matched.found()).agreement() + surroundings(matched)
 }
 
 // How well a match in a later version suits one in an earlier version. The first field counts most,
@@ -148,22 +135,22 @@ Affinity is Ordered
 // keeps its subject if words were only added to it.
 fn affinities(
   earlier: Document,
-  from: Match,
+  from: Candidate,
   later: Document,
-  found: [Match],
+  found: [Candidate],
   in_pieces: [Span],
-) -> List<(Affinity, Match)> {
+) -> List<(Affinity, Candidate)> {
   was = earlier.words[from.at.start..from.at.end]
   expected = earlier.landmarks.estimate(from.at.start, later.landmarks)
   found.map(to => {
     now = later.words[to.at.start..to.at.end]
-    around_match = surroundings(earlier.words, from.at, later.words, to.at)
-    around_block = surroundings(earlier.words, from.block, later.words, to.block)
+    matched = Match { earlier: earlier.words, from: from.at, later: later.words, to: to.at }
+    around_block = surroundings(Match { ..matched, from: from.block, to: to.block })
     is_whole =
       in_pieces.has(to.at) and edits.only_adds(was.map(it => it.hash), now.map(it => it.hash))
     affinity = Affinity {
       has_same_subject: is_whole or Gist.subject.is_same(was, now),
-      score: overlap(was, now).agreement() + max(around_match, around_block),
+      score: overlap(was, now).agreement() + max(surroundings(matched), around_block),
       nearness: -expected.error(to.at.start),
     }
 
@@ -173,7 +160,7 @@ fn affinities(
 
 // Keeps the `count` matches that suit best. It adds the nearest, so that a reworded passage isn't
 // crowded out by its twins.
-fn best_of(ranked: [(Affinity, Match)], count: Size) -> List<Match> {
+fn best_of(ranked: [(Affinity, Candidate)], count: Size) -> List<Candidate> {
   var best = ranked.sorted_by(it => it.0).last_items(count).map(it => it.1)
   for (_, each) in ranked.sorted_by(it => it.0.nearness).last_items(count) {
     best.push_unique(each)
@@ -200,27 +187,18 @@ fn is_look_alike(earlier: Document, at: Span, from: Size, later: Document, run: 
   })
 
   likeliest = (origins + [own]).max_by(origin => {
-    left = alike_outward(earlier.words[..origin], later.words[..start], is_leftward: true)
-    right = alike_outward(
-      earlier.words[origin + run.size..],
-      later.words[start + run.size..],
-      is_leftward: false,
-    )
-    (left + right, guesses.has(origin), origin == own)
+    matched = Match {
+      earlier: earlier.words,
+      from: Span { start: origin, end: origin + run.size },
+      later: later.words,
+      to: Span { start, end: start + run.size },
+    }
+
+    alike = Side.all.sum(side => matched.count_alike(side, origin_reach, origin_reach, _ => true))
+    (alike, guesses.has(origin), origin == own)
   })
 
   likeliest is some(origin) and not at.start <= origin + run.size / 2 < at.end
-}
-
-// Going outward from two stretches, counts the words before the first that differs.
-fn alike_outward(a: [Word], b: [Word], is_leftward: Bool) -> Int {
-  reach = min(min(a.size, b.size), origin_reach)
-  for step in 0..reach {
-    (i, j) = if is_leftward { (a.size - 1 - step, b.size - 1 - step) } else { (step, step) }
-    if a[i].hash != b[j].hash { return step }
-  }
-
-  if a.size == b.size { origin_reach } else { reach }
 }
 
 // Most places stand just where they're expected, with the same words around them, and need no
