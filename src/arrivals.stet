@@ -5,6 +5,7 @@ import ./fidelity { Fidelity }
 import ./gists { Gist }
 import ./matching { Match }
 import ./passage { Source }
+import ./scores
 import ./search { Document }
 import ./segments
 import ./span { Span }
@@ -98,7 +99,7 @@ fn Pairing.pair_reworded(edit self) -> Bool {
     for from in max(middle - neighbors, 0)..min(middle + neighbors + 1, @earlier.size) {
       was = @earlier[from]
       matched = Match { earlier: was.text, from: was.at, later: now.text, to: now.at }
-      ranked.push((-tracing.suitability(matched), from, to))
+      ranked.push((-scores.suitability(matched), from, to))
     }
   }
 

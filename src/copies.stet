@@ -3,12 +3,13 @@ import ./changes
 import ./excerpts
 import ./fidelity { Fidelity }
 import ./passage { Source, VersionId }
+import ./rows
+import ./scores
 import ./search { Document }
 import ./span { Span }
 import ./tracing
 import ./wording { outline_hash }
 import ./years
-import ./rows
 
 // Of wordings that are the same, or are in one version and differ only in amounts, one will do.
 fn worth_searching(wordings: [Source]) -> List<Source> {
@@ -32,7 +33,7 @@ pub fn matches(wordings: [Source], highlight: Source, text: Document, walls: [Sp
     (words, own) = (source.words(), highlight.words())
     for at in tracing.find_copies(words, text, walls) {
       found = text.words[at.start..at.end]
-      rank = (not Fidelity(own, found).is_own_wording(), -tracing.closeness(words, found))
+      rank = (not Fidelity(own, found).is_own_wording(), -scores.closeness(words, found))
       ranked.push((rank, index, at))
     }
   }
@@ -61,7 +62,7 @@ fn longest_free_part(is_taken: [Bool], at: Span) -> Span? {
 
 fn best_within(source: Source, text: Document, region: Span) -> Span? {
   text.find_within(source.words(), tracing.to_arrive, region)
-    .max_by(at => tracing.closeness(source.words(), text.words[at.start..at.end]))
+    .max_by(at => scores.closeness(source.words(), text.words[at.start..at.end]))
 }
 
 const max_new_places = 5
@@ -78,7 +79,7 @@ pub fn best(found: [Span], highlight: Source, text: Document) -> List<Span> {
   own = highlight.words()
   ranked = found.map(at => {
     words = text.words[at.start..at.end]
-    ((not years.are_same_item(own, words), -tracing.closeness(own, words)), at)
+    ((not years.are_same_item(own, words), -scores.closeness(own, words)), at)
   })
 
   ranked
@@ -112,8 +113,7 @@ pub fn without_parts(
   claim result.size <= found.size
 
   if found.size < 2 { return found }
-  ranked =
-    found.sorted_by(it => -tracing.closeness(highlight.words(), text.words[it.start..it.end]))
+  ranked = found.sorted_by(it => -scores.closeness(highlight.words(), text.words[it.start..it.end]))
   var parts = Set<Span>()
   for rank, at in ranked {
     if parts.has(at) { continue }
@@ -159,7 +159,7 @@ pub fn as_places(
 
 // The different wordings that tie for being closest to a match.
 fn closest(wordings: [Source], text: Document, at: Span) -> List<Source> {
-  scores = wordings.map(it => tracing.closeness(it.words(), text.words[at.start..at.end]))
+  scores = wordings.map(it => scores.closeness(it.words(), text.words[at.start..at.end]))
   top = scores.max()
   var tied = List<Source>()
   for index, source in wordings {

@@ -43,7 +43,8 @@ fn leads_to_dash(tokens: [Token]) -> Bool {
       return begins_with_dash(rest[Int(rest.first()?.is_conjunction() == true)..])
     }
 
-    is_final = periods.ends_item(tokens[..at + 1]) and not periods.may_go_on(tokens[..at + 1])
+    is_final =
+      periods.ends_item(tokens[..at + 1]) and not periods.ends_in_any_abbreviation(tokens[..at + 1])
     if is_final or token.text is ":" | "—" or begins_with_dash(tokens[at..]) { return false }
   }
 
@@ -56,7 +57,7 @@ const reach = 500
 // Whether a leading dash is a label. Where a clause could go on after it, that takes other items.
 pub fn Dashes.is_label(self, context: Context, rest: [Token]) -> Bool {
   if not begins_with_dash(rest) { return false }
-  if context.follows is none and periods.may_go_on(context.wording) {
+  if context.follows is none and periods.ends_in_any_abbreviation(context.wording) {
     return @latest is not none and rest[1].is_capitalized()
   }
 

@@ -3,10 +3,10 @@ import ./changes { Change }
 import ./margins
 import ./marked { marked, stretch }
 import ./passage { Finding, Passage, Sighting, Source }
+import ./scores
 import ./search { Document }
 import ./span { Span }
 import ./tokens
-import ./tracing
 import ./wording { Word }
 
 pub fn document_of(text: Str) -> Frozen<Document> {
@@ -82,7 +82,7 @@ pub fn findings(first: Str, versions: [Str]) -> List<Finding?> {
     for index, news in all[at] {
       if followed.has(version[..1]) { break }
       words = words_in(version[2..], news?.outcome.bytes() else continue)
-      ranked.push(((search.likeness(own, words), tracing.closeness(own, words)), index))
+      ranked.push(((search.likeness(own, words), scores.closeness(own, words)), index))
     }
 
     if ranked.max_by(it => it.0) is some((_, index)) { followed[version[..1]] = index }

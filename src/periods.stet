@@ -37,7 +37,7 @@ pub fn may_lead_to_figure(tokens: [Token]) -> Bool {
 }
 
 // Whether these tokens end in a period that their sentence may well go on after.
-pub fn may_go_on(tokens: [Token]) -> Bool {
+pub fn ends_in_any_abbreviation(tokens: [Token]) -> Bool {
   [.., word, stop] = tokens else return false
   stop.text == "."
     and (word.is_letter()

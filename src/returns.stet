@@ -7,6 +7,7 @@ import ./matching { Match }
 import ./neighbors
 import ./passage { Source }
 import ./pieces
+import ./scores
 import ./search { Document }
 import ./segments
 import ./span { Side, Span }
@@ -29,7 +30,7 @@ fn original_of(found: [Word], words: [Word], provisions: [Span]) -> Size? {
   for index, at in provisions {
     own = words[at.start..at.end]
     if search.likeness(own, found) >= tracing.to_stay {
-      ranked.push(((years.are_same_item(own, found), tracing.closeness(own, found)), index))
+      ranked.push(((years.are_same_item(own, found), scores.closeness(own, found)), index))
     }
   }
 

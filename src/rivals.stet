@@ -4,10 +4,11 @@ import ./changes
 import ./fidelity { Fidelity }
 import ./gists { Gist }
 import ./passage { Place, Source }
+import ./scores
 import ./search { Document, Presence }
 import ./segments
 import ./span { Span }
-import ./tracing
+import ./tracing { Trail }
 import ./wording { Word }
 import ./years
 
@@ -40,7 +41,7 @@ fn Rival.search(self, highlight: Source, later: Document, walls: [Span]) -> Span
   (earlier, at) = (@source.document, @source.positions())
   to = tracing.find_successor(earlier.value, at, later, @presence(), walls)
   if to is not none or @place.is_as_highlighted { return to }
-  tracing.find_remnant(earlier.value, at, later, highlight.words(), @presence(), walls)
+  Trail { earlier: earlier.value, at, later, walls }.find_remnant(highlight.words(), @presence())
 }
 
 // Where the place went, apart from the text that's `taken`. Old text restores nothing.
@@ -125,7 +126,7 @@ fn Rival.holds_against(self, other: Rival, later: Document, at: Span) -> Bool {
 }
 
 fn Rival.distance(self, later: Document, at: Span) -> Int {
-  tracing.distance(@source.words(), later.words[at.start..at.end])
+  scores.distance(@source.words(), later.words[at.start..at.end])
 }
 
 fn Rival.could_have(self, later: Document, at: Span) -> Bool {

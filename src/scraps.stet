@@ -3,6 +3,7 @@
 // one sentence, or in two neighboring ones. Anything may come between its own sentences and items.
 import ./changes
 import ./edits
+import ./matching { Match }
 import ./segments
 import ./sentences
 import ./span { Span }
@@ -123,17 +124,11 @@ fn cuts_in(passage: [Word], text: [Word], percent: Int) -> List<Size> {
     + verdicts.flat_map(it => it.strays)
 }
 
-// Whether the match `to` of a passage is gathered from scraps, and begins or ends in a sentence
-// that the earlier version had outside the place `from`.
-pub fn were_there(
-  passage: [Word],
-  earlier: [Word],
-  from: Span,
-  later: [Word],
-  to: Span,
-  percent: Int,
-) -> Bool {
-  found = later[to.start..to.end]
+// Whether a match of some wording is gathered from scraps, and begins or ends in a sentence
+// that the earlier version had outside the passage's place.
+pub fn were_there(passage: [Word], matched: Match, percent: Int) -> Bool {
+  Match { earlier, from, later, .. } = matched
+  found = matched.found()
   (first, last) = (found[0], found[found.size - 1])
   if sentences.are_near(first, last) or changes.has_same_keys(passage, found) { return false }
   others = segments.sentences_in(earlier).filter(it => not it.overlaps(from))
