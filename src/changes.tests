@@ -1,6 +1,6 @@
 import random
 import ./excerpts { excerpt }
-import ./marked { marked, stretch }
+import ./marked { marked, show_change, stretch }
 import ./vocabulary
 
 // Returns "kept", or each change as "removed>added".
@@ -8,7 +8,9 @@ fn outcome(earlier_source: Str, later_source: Str) -> Text {
   (earlier, later) = (marked(earlier_source), marked(later_source))
   comparison = compare(excerpt(earlier.words, earlier.at), excerpt(later.words, later.at))
   :altered(changes) = comparison else return "kept"
-  changes.map(it => "{stretch(earlier.text, it.removed)}>{stretch(later.text, it.added)}").join("|")
+  changes
+    .map(it => show_change(stretch(earlier.text, it.removed), stretch(later.text, it.added)))
+    .join("|")
 }
 
 test "a renumbered and rewrapped passage is kept" {

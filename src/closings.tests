@@ -1,6 +1,6 @@
 import random
 import ./drafts { pick }
-import ./histories { updates }
+import ./histories { History }
 
 const acts = [
   "donates food to a charity",
@@ -52,7 +52,7 @@ test "a negation in a list's closing words alters every item, and one in another
   [was, now] = [0, 1].map(_ => printed(count, followed, is_nested, edit rng)) else return
   (plain, negated) = (with_word(was, "*", ""), with_word(now, "*", word))
   elsewhere = with_word(now, "#{each(rng.below(count), 9)}", word)
-  expect updates(plain, ["B {negated}", "A {negated}", "A {plain}", "A {elsewhere}"])
+  expect History(plain, ["B {negated}", "A {negated}", "A {plain}", "A {elsewhere}"]).reports()
     == ["copied >{word}", "altered >{word}", "altered {word}>", "kept"]
 }
 
@@ -67,8 +67,8 @@ test "closing words may open another list, whose items don't bear on each other"
     it => it.0.replace("*", it.1).replace("#", it.2)
   ) else return
 
-  expect updates(a, ["A {b}"]) == ["altered >not"]
-  expect updates(c, ["A {d}"]) == ["kept"]
+  expect History(a, ["A {b}"]).reports() == ["altered >not"]
+  expect History(c, ["A {d}"]).reports() == ["kept"]
 }
 
 test "a negation counts only in the closing words of a list that the passage is in" {
@@ -79,12 +79,12 @@ test "a negation counts only in the closing words of a list that the passage is 
     "(a) Anyone who (1) [digs a deep well]; or (2) sings, shall pay; and (b) farms shall *dig.",
   )
 
-  expect updates(text.replace("*", ""), ["A {text.replace("*", "not ")}"]) == ["kept"]
+  expect History(text.replace("*", ""), ["A {text.replace("*", "not ")}"]).reports() == ["kept"]
 }
 
 test "a negation that's added to the closing words counts even if another is taken out" {
   list = "Anyone who (1) [digs a deep well]; or (2) sings,"
-  expect updates("{list} shall not pay if poor.", ["A {list} shall pay if not poor."])
+  expect History("{list} shall not pay if poor.", ["A {list} shall pay if not poor."]).reports()
     == ["altered not>|>not"]
 }
 
@@ -112,7 +112,7 @@ test "renumbering isn't a change, though it makes closing words of others, or mo
     ),
   )
 
-  expect updates(one, ["A {other}", "A {one}"]) == ["kept", "kept"]
+  expect History(one, ["A {other}", "A {one}"]).reports() == ["kept", "kept"]
 }
 
 test "a negation that joins the closing words because a period went alters every item" (seed: u32) {
@@ -124,7 +124,7 @@ test "a negation that joins the closing words because a period went alters every
   apart =
     was.replace("liable.", "liable. {pick(edit rng, ["", "(z) ", "SEC. 2. "])}Unless poor, pay.")
   joined = now.replace("liable.", "liable{pick(edit rng, ["", ",", ", and"])} unless poor. Pay.")
-  expect updates(apart, ["B {joined}", "A {joined}", "A {apart}"])
+  expect History(apart, ["B {joined}", "A {joined}", "A {apart}"]).reports()
     == ["copied >unless", "altered >unless", "altered unless>"]
 }
 
@@ -135,7 +135,8 @@ test "so does one that becomes the closing words, or that follows an abbreviatio
     ("{list}, in bags etc. Unless wet, dogs bark.", "{list}, in bags etc. unless wet. Dogs bark."),
   )
 
-  expect updates(apart, ["A {joined}", "A {apart}"]) == ["altered >unless", "altered unless>"]
+  expect History(apart, ["A {joined}", "A {apart}"]).reports()
+    == ["altered >unless", "altered unless>"]
 }
 
 test "no joint between items is a change, and nor is a period that's traded for a semicolon" {
@@ -148,5 +149,5 @@ test "no joint between items is a change, and nor is a period that's traded for 
   ]
 
   (one, other) = (printings[each(0..3)], printings[each(0..5)])
-  expect updates(one, ["A {other}", "A {one}"]) == ["kept", "kept"]
+  expect History(one, ["A {other}", "A {one}"]).reports() == ["kept", "kept"]
 }

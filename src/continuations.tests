@@ -234,7 +234,7 @@ test "a new list is followed whole, with periods, with the outer list's labels, 
   )
 
   versions = [later, later.replace("900", "950")].map(it => "A (1) [{it}] (2) Cows must moo.")
-  expect trial("(1) [{own}] (2) Dogs must sit.", versions.map(it => it[..]))[1] == "altered 900>950"
+  expect trial("(1) [{own}] (2) Dogs must sit.", versions)[1] == "altered 900>950"
 }
 
 test "an item doesn't gain the others even if they're amended as the labels go" {

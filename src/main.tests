@@ -11,7 +11,7 @@ import server/two_worlds
 import ./drafts { Draft }
 import ./marked { marked, stretch }
 import ./readers { feed_of, page_at, reports, story, told_of }
-import ./samples { sections, sentence }
+import ./samples { leash, sections, sentence }
 import ./scenes {
   add_bill, comment_on, follow, follower_in, follower_of, log_in, places_of, post_bill,
   post_version, sign_up,
@@ -192,7 +192,6 @@ const ambulances =
 const dental =
   "The commissioner of health shall award grants to dental schools that train hygienists."
 
-const leash = "A dog in a state park must be kept on a leash."
 const loans = "A county may lend money to rural hospitals for the purchase of ambulances."
 
 test "scraps in unrelated sections aren't a copy, and don't hide the real one" {

@@ -5,10 +5,12 @@ import ./wording { Word }
 
 pub data Marked { text: Text, bytes: Span, words: List<Word>, at: Span }
 
+pub fn without_marks(source: Str) -> Text { source.replace("[", "").replace("]", "") }
+
 pub fn marked(source: Str) -> Marked {
   start = source.find('[') else panic("no passage is marked")
   end = source.find(']') else panic("the passage has no end")
-  text = source.replace("[", "").replace("]", "")
+  text = without_marks(source)
   bytes = Span { start, end: end - 1 }
   words = wording.words_of(text, false)
   Marked { text, bytes, at: wording.positions_in(words, bytes), words }

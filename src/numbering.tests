@@ -1,6 +1,6 @@
 import random
 import ./drafts { pick }
-import ./histories { trial, updates }
+import ./histories { History, trial }
 import ./vocabulary
 
 fn texts(found: [Token]) -> Text { found.map(token => token.text).join(" ") }
@@ -403,7 +403,7 @@ test "a bracketed number is still a label in a list, after a title, or after ite
 test "after items left out, it's wording if a small letter follows it" {
   (verb, expected) = each(("Pay", "kept"), ("pay", "altered 5>6"))
   text = "[Each hauler shall: (1) file a yearly report; ..... (5) {verb} a permit fee of $500.]"
-  expect updates(text, ["A {text.replace("(5)", "(6)")}"]) == [expected]
+  expect History(text, ["A {text.replace("(5)", "(6)")}"]).reports() == [expected]
 }
 
 test "a long or hyphenated number between two sentences is numbering, unless it could be a year" {

@@ -1,6 +1,6 @@
 import random
 import ./drafts { pick }
-import ./histories { updates }
+import ./histories { History }
 
 // Each begins with another kind of word.
 const provisions = [
@@ -41,29 +41,31 @@ test "whatever comes before a passage in the sentence or item that it began is a
   more = pick(edit rng, new_words)
   (bill, status) = each(("A", "altered"), ("B", "copied"))
   later = "{bill} {opening}[{more}{pick(edit rng, [" ", "\n"])}{own}] Cows moo."
-  expect updates("{opening}[{own}] Cows moo.", [later, later]) == ["{status} >{more}", "kept"]
+  expect History("{opening}[{own}] Cows moo.", [later, later]).reports()
+    == ["{status} >{more}", "kept"]
 }
 
 test "a passage that still begins its sentence or item gains nothing" {
   (own, was, now) = (each(provisions), each(openings), each(openings))
-  expect updates("{was}[{own}]", ["A {now}[{own}]", "B {now}[{own}]"]) == ["kept", "copied"]
+  expect History("{was}[{own}]", ["A {now}[{own}]", "B {now}[{own}]"]).reports()
+    == ["kept", "copied"]
 }
 
 test "a passage that didn't begin its sentence or item gains nothing" {
   (own, was, now) = (each(provisions), each(new_words), each(new_words))
-  expect updates("(a) {was} [{own}]", ["A (a) {now} [{own}]"]) == ["kept"]
+  expect History("(a) {was} [{own}]", ["A (a) {now} [{own}]"]).reports() == ["kept"]
 }
 
 test "a label isn't new words, even one that's read as wording" {
   (own, label) = (each(provisions), each("(1.5)", "(am)", "7.", "7)", "*", "◦"))
   opening = each("", "SEC. 2. ", "Dogs must wear collars. ", "Dogs must wear collars; and ")
-  expect updates("{opening}(b) [{own}]", ["A {opening}{label} [{own}]"]) == ["kept"]
+  expect History("{opening}(b) [{own}]", ["A {opening}{label} [{own}]"]).reports() == ["kept"]
 }
 
 test "nor is a figure that takes a label's place" {
   own = provisions[2]
-  expect updates("Rules: (a) [{own}]", ["A Rules: 2.1 [{own}]"]) == ["kept"]
-  expect updates("Rules: (a) [{own}]", ["A Rules: (a) [2.5 {own}]"]) == ["altered >2.5"]
+  expect History("Rules: (a) [{own}]", ["A Rules: 2.1 [{own}]"]).reports() == ["kept"]
+  expect History("Rules: (a) [{own}]", ["A Rules: (a) [2.5 {own}]"]).reports() == ["altered >2.5"]
 }
 
 test "the words before a lost label, or before a period that's now a semicolon, aren't new" {
@@ -76,31 +78,32 @@ test "the words before a lost label, or before a period that's now a semicolon, 
     ("Dogs must wear collars.", "Dogs must wear collars;"),
   )
 
-  expect updates("{was} [{own}]", ["A {now} [{own}]"]) == ["kept"]
+  expect History("{was} [{own}]", ["A {now} [{own}]"]).reports() == ["kept"]
 }
 
 test "a sentence that's joined to the one before it gains that one" {
   own = provisions[0]
-  expect updates("Haulers pay a surcharge. [{own}]", ["A [Haulers pay a surcharge, or {own}]"])
+  expect History("Haulers pay a surcharge. [{own}]", ["A [Haulers pay a surcharge, or {own}]"])
+      .reports()
     == ["altered >Haulers pay a surcharge, or"]
 }
 
 test "a sentence may begin after a title, or after a provision that ends in an abbreviation" {
   own = "Each hauler shall pay the clerk."
-  expect updates("[{own}]", ["B SEC. 2. Permit fees\n[{own}]"]) == ["copied"]
+  expect History("[{own}]", ["B SEC. 2. Permit fees\n[{own}]"]).reports() == ["copied"]
 
   (other, sum) = ("Haulers shall pay Acme Inc.", provisions[0])
-  expect updates("[{sum}]", ["A {other} [{sum}]", "A {other} [Up to {sum}]"])
+  expect History("[{sum}]", ["A {other} [{sum}]", "A {other} [Up to {sum}]"]).reports()
     == ["kept", "altered >Up to"]
 }
 
 test "among capitals, \"THE\" doesn't begin a sentence" {
   own = "THE SUM OF $500 IS GRANTED."
-  expect updates("[{own}]", ["A [ONLY {own}]"]) == ["altered >ONLY"]
+  expect History("[{own}]", ["A [ONLY {own}]"]).reports() == ["altered >ONLY"]
 }
 
 test "a passage that was highlighted after a title in capitals began its sentence" {
   (title, own) = ("SEC. 1. RURAL GRANTS\n", provisions[0])
-  expect updates("{title}[{own}]", ["A {title}[{own}]", "A {title}[Up to {own}]"])
+  expect History("{title}[{own}]", ["A {title}[{own}]", "A {title}[Up to {own}]"]).reports()
     == ["kept", "altered >Up to"]
 }

@@ -1,34 +1,35 @@
 import random
 import ./drafts { Draft }
-import ./histories { by_place, findings, history }
+import ./histories { History, changes_between }
 import ./marked { marked, stretch }
 
 const rule = "Each hauler must pay the county clerk $500 for a permit."
 const raised = "Each hauler must pay the county clerk $750 for a permit."
 
 test "each version is compared with the one before" {
-  expect history("[{rule}]", ["A (b) {rule}", "A {raised}", "A {raised}", "A {rule}"])
+  expect History("[{rule}]", ["A (b) {rule}", "A {raised}", "A {raised}", "A {rule}"]).summary()
     == "kept, altered 1, kept, altered 1"
 }
 
 test "a dropped passage is reported once, and again if it comes back" {
-  expect history("[{rule}]", ["A Cows moo.", "A Bees buzz.", "A {raised}", "A {raised}"])
+  expect History("[{rule}]", ["A Cows moo.", "A Bees buzz.", "A {raised}", "A {raised}"]).summary()
     == "dropped, -, back altered 1, kept"
 }
 
 test "a passage that died in one bill is found in another" {
-  expect history("[{rule}]", ["A Cows moo.", "B Bees buzz.", "B Bees buzz. {raised}"])
+  expect History("[{rule}]", ["A Cows moo.", "B Bees buzz.", "B Bees buzz. {raised}"]).summary()
     == "dropped, -, copied 1 from 1"
 }
 
 test "a passage in two bills is followed in both" {
   versions = ["B {rule}", "A {raised}", "B {rule}", "B Cows moo.", "A {raised}"]
-  expect history("[{rule}]", versions) == "copied 0 from 1, altered 1, kept, dropped, kept"
+  expect History("[{rule}]", versions).summary()
+    == "copied 0 from 1, altered 1, kept, dropped, kept"
 }
 
 test "a copy is compared with whichever wording it's closest to" {
-  expect history("[{rule}]", ["A {raised}", "B {raised}"]) == "altered 1, copied 0 from 2"
-  expect history("[{rule}]", ["A {raised}", "B {rule}"]) == "altered 1, copied 0 from 1"
+  expect History("[{rule}]", ["A {raised}", "B {raised}"]).summary() == "altered 1, copied 0 from 2"
+  expect History("[{rule}]", ["A {raised}", "B {rule}"]).summary() == "altered 1, copied 0 from 1"
 }
 
 test "a new follower hears their own bill's later history, and other bills' current texts" {
@@ -45,13 +46,13 @@ fn prose(choices: [u8]) -> Text { choices.map(choice => pieces[choice % 13]).joi
 
 test "a text that's posted again keeps any passage" (a: List<u8>, b: List<u8>, c: List<u8>) {
   first = "{prose(a)} [permit {prose(b)} fee is due] {prose(c)}"
-  expect history(first, ["A {marked(first).text}"]) == "kept"
+  expect History(first, ["A {marked(first).text}"]).summary() == "kept"
 }
 
 test "an added negation or a new amount is never kept" (a: List<u8>, b: List<u8>, c: List<u8>) {
   (left, middle, right) = (prose(a), prose(b), prose(c))
   later = "A {left} hauler {each("never pays $5", "pays $6")} {middle} fee {right}"
-  expect history("{left} [hauler pays $5 {middle} fee] {right}", [later]) != "kept"
+  expect History("{left} [hauler pays $5 {middle} fee] {right}", [later]).summary() != "kept"
 }
 
 test "a drawn bill keeps its passage, however it's renumbered, rewrapped and paged" (seed: u32) {
@@ -59,7 +60,7 @@ test "a drawn bill keeps its passage, however it's renumbered, rewrapped and pag
   draft = Draft.drawn(edit rng)
   (first, later) = (draft.printed(edit rng), marked(draft.printed(edit rng)))
   (bill, expected) = each(("A", Outcome.kept(later.bytes)), ("B", Outcome.copied(later.bytes, [])))
-  expect findings(first, ["{bill} {later.text}"])[0]?.outcome == expected
+  expect History(first, ["{bill} {later.text}"]).own()[0]?.outcome == expected
 }
 
 test "one changed digit or negation in a drawn bill is shown, however it's printed" (seed: u32) {
@@ -69,20 +70,6 @@ test "one changed digit or negation in a drawn bill is shown, however it's print
   changed = changes_between(first, later, each("A", "B"))
   expect changed is [change]
     and (change is ">not" | "not>" or change.bytes.any(it => it.is_digit()))
-}
-
-// Expects the passage that's marked in `earlier` to be found where it's marked in `later`, a
-// version of `bill`. Returns its changes, each as "removed>added".
-fn changes_between(earlier: Str, later: Str, bill: Str = "A") -> List<Text> {
-  (was, now) = (marked(earlier), marked(later))
-  found = by_place(earlier, ["{bill} {now.text}"])[0].filter_map(it => it?.outcome)
-
-  // In another bill, a look-alike may be a copy too.
-  outcome = found.max_by(it => bill != "A" and it.bytes() == now.bytes) else Outcome.dropped
-  expect stretch(now.text, outcome.bytes()) == stretch(now.text, now.bytes)
-  expect outcome.bytes() == now.bytes
-  :altered(_, all) | :copied(_, all) = outcome else return []
-  all.map(it => "{stretch(was.text, it.removed)}>{stretch(now.text, it.added)}")
 }
 
 const legal_words = """
@@ -136,7 +123,7 @@ fn follows_insertions(seed: u32) {
     .filter_map(at => now.words[..spoken[at].position].find_last_where(it => it.kind is :full_stop))
     .map(stop => now.words[stop + 1].span.start)
   if starts.size > 1 {
-    outcome = findings(earlier, ["{bill} {now.text}"])[0]?.outcome else Outcome.dropped
+    outcome = History(earlier, ["{bill} {now.text}"]).own()[0]?.outcome else Outcome.dropped
     expect outcome.bytes() is some(bytes) and starts.has(bytes.start) and bytes.end == now.bytes.end
 
     // A later start has other words before it, so a "not" from before the passage may be shown
@@ -156,7 +143,7 @@ fn follows_insertions(seed: u32) {
     .find(was.words[was.at.start..was.at.end], 70, :absent)
     .filter(it => it.overlaps(now.at))
   if bill == "B" and ends.size > 1 {
-    quotes = by_place(earlier, ["B {now.text}"])[0].filter_map(it => it?.outcome.bytes())
+    quotes = History(earlier, ["B {now.text}"]).told[0].filter_map(it => it.outcome.bytes())
     expect quotes.any(it => it.start == now.bytes.start)
       and quotes.any(it => it.end == now.bytes.end)
     return
@@ -239,7 +226,7 @@ test "nor does the sentence next to it take its place" {
 
 test "an insertion that's past the limit is still a change" {
   later = "A {rule} {"{hearing} ".repeat(100)}{insured}"
-  expect history("[{rule} {insured}]", [later]) == "altered 1"
+  expect History("[{rule} {insured}]", [later]).summary() == "altered 1"
 }
 
 test "a stock phrase doesn't take the place of the four words before an insertion" {
@@ -252,10 +239,10 @@ test "a passage isn't dropped when a long insertion is taken out again" {
   (short, long) = ("{rule} {insured}", "{rule} {"{hearing} ".repeat(20)}{insured}")
   bill = each("A", "B")
   versions = ["A {long}", "{bill} {long}", "{bill} {short}", "{bill} {raised} {insured}"]
-  expect history("[{short}]", versions).ends_with(", altered 1, altered 1")
+  expect History("[{short}]", versions).summary().ends_with(", altered 1, altered 1")
 
   twin = "Cows moo. Vans. {short}"
-  expect history("Trucks. [{short}] {twin}", ["A Trucks. {long} {twin}", "A {twin}"])
+  expect History("Trucks. [{short}] {twin}", ["A Trucks. {long} {twin}", "A {twin}"]).summary()
     == "altered 1, dropped"
 }
 
@@ -365,14 +352,14 @@ test "provisions numbered like a margin are still provisions" {
 
 test "a stored highlight of a running header is dropped, and doesn't stop the feed" {
   first = "1 Each hauler\n2 shall pay\n\u{c}[H.B. No. 12]\n1 a permit\n2 fee."
-  expect history(first, ["B {rule}", "A {marked(first).text}"]) == "-, dropped"
+  expect History(first, ["B {rule}", "A {marked(first).text}"]).summary() == "-, dropped"
 }
 
 test "a passage that keeps repeating itself loses no words to an insertion" {
   (first, half) = ("[{"fee ".repeat(90)}]", "{"fee ".repeat(40)}x ")
-  expect history(first, ["A {half.repeat(4)}"]) == "altered 3"
-  expect findings(first, ["A {half.repeat(4)}"])[0]?.outcome is some(:altered(_, all))
-    and all.all(it => it.removed is none)
+  history = History(first, ["A {half.repeat(4)}"])
+  expect history.summary() == "altered 3"
+  expect history.own()[0]?.outcome is some(:altered(_, all)) and all.all(it => it.removed is none)
 }
 
 test "a short word in brackets isn't another item" {
@@ -475,15 +462,15 @@ test "a bill that lacks a sentence has only as much of it as two neighboring sen
   real = "Firms {words.join(" ")}."
   bill = each("A", "B")
   versions = ["A Cows moo.", "{bill} {text}.", "{bill} {text}.\nSEC. 9. {real}"]
-  all = findings("[{real}]", versions.map(it => it[..]))
+  all = History("[{real}]", versions).own()
   together =
     parts.map(first => parts.filter(it => 0 <= it.0 - first.0 <= 1).sum(it => it.1)).max() else 0
   if 100 * together >= 30 * 70 {
-    quote = stretch("{text}.", all[1]?.outcome.bytes())
+    quote = all[1]?.quote else ""
     expect quote.count("own") == together and not quote.contains("SEC")
   } else {
     expect all[1] is none
-    expect stretch(versions[2][2..], all[2]?.outcome.bytes()) == real
+    expect all[2]?.quote == real
   }
 }
 
@@ -498,18 +485,19 @@ test "a passage needs half of itself to stay in a bill, and 70% to return to one
   size = 16 + rng.below(14)
   start = rng.below(31 - size)
   (real, part) = (sentence_with(0, 30), sentence_with(start, start + size))
-  expect history("[{real}]", ["A {part}"]).starts_with("altered")
-  expect (findings("[{real}]", ["A Cows moo.", "A {part}"])[1] is not none) == (size >= 21)
+  expect History("[{real}]", ["A {part}"]).summary().starts_with("altered")
+  expect (History("[{real}]", ["A Cows moo.", "A {part}"]).own()[1] is not none) == (size >= 21)
 
   // However it was amended before it was dropped, the member's own wording is enough.
-  expect history("[{real}]", ["A {part}", "A Cows moo.", "A {real}"])
+  expect History("[{real}]", ["A {part}", "A Cows moo.", "A {real}"])
+    .summary()
     .contains("dropped, back altered")
 }
 
 // The quote of the passage's match in a bill that never had it, or in one that dropped it.
 fn arrival(passage: Str, later: Str) -> Text {
-  found = findings("[{passage}]", ["A Cows moo.", "{each("A", "B")} {later}"])[1]
-  stretch(later, found?.outcome.bytes())
+  found = History("[{passage}]", ["A Cows moo.", "{each("A", "B")} {later}"]).own()[1]
+  found?.quote else ""
 }
 
 const grants =
@@ -535,7 +523,7 @@ test "a sentence that has enough of the passage is quoted without the scraps aro
 test "the scraps that a bill already had don't stand in for a sentence that it drops" {
   first = "SEC. 1. {first_scrap.replace("prizes to dental schools", "grants")} {hearing}"
   last = "SEC. 3. {last_scrap.replace("hospitals", "rural hospitals")}"
-  expect history("{first} SEC. 2. [{grants}] {last}", ["A {first} {last}"]) == "dropped"
+  expect History("{first} SEC. 2. [{grants}] {last}", ["A {first} {last}"]).summary() == "dropped"
 }
 
 test "one of several sentences isn't gathered from scraps either" {
@@ -585,7 +573,7 @@ test "initials don't make two provisions of a sentence" {
   (head, tail) =
     ("Each hauler must send its yearly report to the", "Department of Labor before June.")
   later = "{head} county. Dogs bark. Vans go to the U.S. {tail}"
-  expect findings("[{head} U.S. {tail}]", ["B {later}"])[0] is none
+  expect History("[{head} U.S. {tail}]", ["B {later}"]).own()[0] is none
 }
 
 test "a long passage that's all in scraps is judged in one go" {
@@ -600,18 +588,18 @@ test "a long passage that's all in scraps is judged in one go" {
     ),
   )
 
-  expect history("[Firms {passage}.]", ["B {"Firms {later}. ".repeat(3)}"]) == "-"
+  expect History("[Firms {passage}.]", ["B {"Firms {later}. ".repeat(3)}"]).summary() == "-"
 }
 
 test "the last letter of initials is wording" {
   degree = "Each teacher must hold a B.A. degree from a college."
-  expect history("[{degree}]", ["A {degree.replace("B.A.", "B.S.")}"]) == "altered 1"
+  expect History("[{degree}]", ["A {degree.replace("B.A.", "B.S.")}"]).summary() == "altered 1"
 }
 
 test "scraps aren't gathered across a heading that follows an abbreviation" {
   ending = each(" under 42 U.S.C. 201 et seq.", " in the U.S.", " under section 5, C.R.S.")
   first = first_scrap.replace("prizes", "grants").replace(".", ending)
-  expect findings("[{grants}]", ["B SEC. 1. {first}\nSEC. 2. {last_scrap}"])[0] is none
+  expect History("[{grants}]", ["B SEC. 1. {first}\nSEC. 2. {last_scrap}"]).own()[0] is none
 }
 
 test "words that are inserted just inside the passage's edge don't push its amount out" {
@@ -794,7 +782,7 @@ test "dots that stand for the provisions left out aren't the passage's period" {
 test "a copy of the highlight has no changes, though its own bill has since negated it" {
   text = "A firm may sell water to any farm."
   first = text.replace("sell", "[sell") + "]"
-  expect history(first, ["A {text.replace("may", "may not")}", "B {text}"])
+  expect History(first, ["A {text.replace("may", "may not")}", "B {text}"]).summary()
     == "altered 1, copied 0 from 1"
 }
 
@@ -803,8 +791,8 @@ test "a copy of the highlight, or of its latest wording, has no changes" (seed: 
   draft = Draft.drawn(edit rng)
   amended = draft.amended(edit rng)
   [own, other] = [amended, each(draft, amended)].map(it => marked(it.printed(edit rng))) else return
-  expect by_place(draft.printed(edit rng), ["A {own.text}", "B {other.text}"])[1]
-    .any(it => it?.outcome == Outcome.copied(other.bytes, []))
+  expect History(draft.printed(edit rng), ["A {own.text}", "B {other.text}"]).told[1]
+    .any(it => it.outcome == Outcome.copied(other.bytes, []))
 }
 
 test "a list keeps its labels in capitals" {

@@ -1,5 +1,5 @@
 import random
-import ./histories { places }
+import ./histories { History }
 import ./samples { sections, sentence }
 
 // Follows the sentence that's named first in bill A. A version is its bill's letter and its
@@ -8,7 +8,7 @@ fn told(first: Str, versions: [Str]) -> List<Text> {
   own = sentence(first.cut(' ').0)
   texts = versions.map(it => if it[0] == '-' { "{it}" } else { "{it[..2]}{sections(it[2..])}" })
   highlighted = "SEC. 1. [{own}]{sections(first).trim_prefix("SEC. 1. {own}")}"
-  var all = places(highlighted, texts.map(it => it[..]))
+  var all = History(highlighted, texts).places()
   for at, version in versions {
     if version.starts_with("-") { continue }
     for name in version[2..].words() { all[at] = all[at].replace(sentence(name), name) }
@@ -37,18 +37,19 @@ test "a match with a proviso, or under a negation, isn't exact" {
   other = each(fee.replace(".", "; but vans pay half."), "This is not so: (a) {fee}")
   text =
     List.filled_by(6, at => "SEC. {at + 1}. {other}").join(" ") + " SEC. 7. {fee.upper_ascii()}"
-  expect places("[{fee}]", ["B {text}"])[0].ends_with("6 copied {fee.upper_ascii()}")
+  expect History("[{fee}]", ["B {text}"]).places()[0].ends_with("6 copied {fee.upper_ascii()}")
 }
 
 test "a look-alike's wording doesn't join its match to the highlight's" {
   (tarp, fine) = (sentence("T"), sentence("P"))
-  expect places("[{fine}]", ["B {sentence("G")}", "C {tarp} {fine}"])[1]
+  expect History("[{fine}]", ["B {sentence("G")}", "C {tarp} {fine}"]).places()[1]
     == "3 copied {tarp}, 4 copied {fine}"
 }
 
 test "two matches in one sentence are two places" {
   (first, second) = (fee.replace(".", ";"), sentence("K").lower_ascii())
-  expect places("[{fee}]", ["B {first} {second}"]) == ["2 copied {first}, 3 copied {second}"]
+  expect History("[{fee}]", ["B {first} {second}"]).places()
+    == ["2 copied {first}, 3 copied {second}"]
 }
 
 test "a place whose text is cut never takes over another's, even if that moves to its spot" {
@@ -76,13 +77,13 @@ test "amounts that change under their own captions aren't kept" {
   [first, second] = [(low, high), (high, low)].map(
     it => "B " + text.replace("#1", it.0).replace("#2", it.1)
   ) else return
-  expect places("[{fee}]", [first, second])[1] == "2 altered {high}, 3 altered {low}"
+  expect History("[{fee}]", [first, second]).places()[1] == "2 altered {high}, 3 altered {low}"
 }
 
 test "a place that runs on into another stops short of it" {
   (first, second) = (fee.replace(".", "; but vans pay half;"), sentence("K").lower_ascii())
   joined = "B {first} {second}"
-  expect places("[{fee}]", ["B {fee} {sentence("K")}", joined, joined])[1..]
+  expect History("[{fee}]", ["B {fee} {sentence("K")}", joined, joined]).places()[1..]
     == ["2 altered {first}, 3 kept {second}", "2 kept {first}, 3 kept {second}"]
 }
 
@@ -99,7 +100,8 @@ test "a match that's brought in is a place, beside one that the bill already had
 test "of two twins, the new place is the one that's new there" {
   (first, later) = ("[{fee}] Vans. {sentence("K")}", "Buses. {sentence("K").upper_ascii()}")
   text = each("{fee} {later} Vans. {sentence("K")}", "{fee} Vans. {sentence("K")} {later}")
-  expect places(first, ["A {text}"]) == ["1 kept {fee}, 2 copied {sentence("K").upper_ascii()}"]
+  expect History(first, ["A {text}"]).places()
+    == ["1 kept {fee}, 2 copied {sentence("K").upper_ascii()}"]
 }
 
 test "text that's amended into a match is a place" {
@@ -108,9 +110,9 @@ test "text that's amended into a match is a place" {
 
 test "a match that's amended out of being one doesn't account for another that's brought in" {
   (fine, other) = (sentence("P"), sentence("P").replace("fireworks", "sparklers"))
-  expect places("[{fine}] Gravel. {sentence("G")}", [
+  expect History("[{fine}] Gravel. {sentence("G")}", [
     "A {fine} Gravel. {sentence("T")} Toys. {other}",
-  ]) == ["1 kept {fine}, 2 copied {other}"]
+  ]).places() == ["1 kept {fine}, 2 copied {other}"]
 }
 
 test "a twin that isn't followed becomes a place only by coming to have the highlight's amount" {
@@ -118,7 +120,7 @@ test "a twin that isn't followed becomes a place only by coming to have the high
 }
 
 test "a twin that's amended doesn't hide the highlight's wording under another caption" {
-  expect places("[{fee}] Vans. {fee}", ["A {fee} Vans. {sentence("F900")} Buses. {fee}"])
+  expect History("[{fee}] Vans. {fee}", ["A {fee} Vans. {sentence("F900")} Buses. {fee}"]).places()
     == ["1 kept {fee}, 2 copied {fee}"]
 }
 
@@ -134,7 +136,7 @@ test "many look-alikes may all be reordered and reworded at once" {
   subjects = List.filled_by(60, n => "firm{Char(u8('a') + u8(n % 26))}{Char(u8('a') + u8(n / 26))}")
   all = subjects.map(it => fee.replace("hauler", it))
   later = each(all.reversed().join(" "), all.join(" ").replace("shall", "must"))
-  expect places("[{fee}] {all.join(" ")}", ["A {fee} {later} {sentence("L")}"])
+  expect History("[{fee}] {all.join(" ")}", ["A {fee} {later} {sentence("L")}"]).places()
     == ["1 kept {fee}, 2 copied {sentence("L")}"]
 }
 
@@ -151,14 +153,14 @@ test "it's still known once the highlight's wording has taken its spot" {
 
 test "it counts as a match that the bill had, though it's too far from the highlight to be one" {
   nearer = sentence("H").replace("ambulances", "vans")
-  expect places("[{sentence("H")}]", ["A {sentence("S")}", "- 1", "A {nearer}"])[2] == ""
+  expect History("[{sentence("H")}]", ["A {sentence("S")}", "- 1", "A {nearer}"]).places()[2] == ""
 }
 
 test "it's reported anew if it's cut and returns, or is amended into the highlight's very wording" {
   expect told("P D", ["B G", "- 2", "B D", "B G"])[2..] == ["", "3 copied G"]
   expect told("P D", ["B G", "B D", "- 2", "B G"])[3] == "3 copied G"
   other = each(sentence("F900"), fee.replace("shall", "shall not"))
-  expect places("[{fee}]", ["B {other}", "- 2", "B {fee}"])[2] == "3 copied {fee}"
+  expect History("[{fee}]", ["B {other}", "- 2", "B {fee}"]).places()[2] == "3 copied {fee}"
 }
 
 test "places that a rejected wording found stay" {
@@ -173,7 +175,7 @@ test "renumbering doesn't make a place of scraps that the bill already had" {
   own = sentence("H")
   scraps = "(1) {sentence("S")} (2) Dogs must sit. (3) Lend to rural hospitals for the purchase of ambulances."
   joined = scraps.replace(". (", "; (")
-  expect places("[{own}] {scraps}", ["A {own} {joined}", "B {joined}"])
+  expect History("[{own}] {scraps}", ["A {own} {joined}", "B {joined}"]).places()
     == ["1 kept {own}", "2 copied {joined[4..]}"]
 }
 
@@ -186,19 +188,18 @@ test "dozens of places that differ only in their amounts are kept through any re
 
   rng.shuffle(edit names)
   versions.push("B {names.join(" ")}")
-  expect told("F D", versions.map(it => it[..]))[6]
-    == List.filled_by(30, n => "{n + 2} kept F{n + 1}").join(", ")
+  expect told("F D", versions)[6] == List.filled_by(30, n => "{n + 2} kept F{n + 1}").join(", ")
 }
 
 test "a place that had part of the highlight takes all of it, once its sentence has that" {
   part = fee.trim_suffix(" to the department.")
   first = "B Vans aside, {part.lower_ascii()}"
-  expect places("[{fee}]", [first, "B {fee}"])[1] == "2 altered {fee}"
+  expect History("[{fee}]", [first, "B {fee}"]).places()[1] == "2 altered {fee}"
 }
 
 test "two neighbors that have the highlight's words between them are two places" {
   (first, second) = (sentence("L4"), sentence("K2"))
-  expect places("[{fee}]", ["B (1) {first} (2) {second}"])
+  expect History("[{fee}]", ["B (1) {first} (2) {second}"]).places()
     == ["2 copied {first}, 3 copied {second}"]
 }
 

@@ -1,7 +1,8 @@
 import random
 import ./drafts { Draft, pick }
-import ./histories { history, updates }
+import ./histories { History }
 import ./marked { marked }
+import ./samples { leash }
 
 const duties = [
   "pay a permit fee of $500 to the department",
@@ -62,7 +63,7 @@ test "whatever is cut from either end of a passage is followed again when it ret
     }
   }
 
-  told = updates(first, versions.map(it => it[..]))
+  told = History(first, versions).reports()
   for pair in told[cuts..].chunks(2) {
     expect pair[0].strip_prefix("altered ") is some(changed)
       and changed.split('|').all(it => it.starts_with(">"))
@@ -79,7 +80,7 @@ test "whatever a drawn bill has lost, a new printing of it adds nothing" (seed: 
   }
 
   versions = List.filled_by(2, _ => "A {marked(draft.printed(edit rng)).text}")
-  told = history(first, versions.map(it => it[..]))
+  told = History(first, versions).summary()
   expect told.ends_with(", kept") or told == "dropped, -"
 }
 
@@ -87,8 +88,6 @@ const fee = "Each hauler shall pay a permit fee of $500 to the department."
 
 const record = "The operator of a landfill shall keep a written record of every load that it "
   + "accepts, and shall show that record to an inspector on request."
-
-const leash = "A dog in a state park must be kept on a leash."
 
 const look_alikes: List<Text> = [fee.replace("hauler", "broker"), fee.replace("500", "200"), fee]
 
@@ -106,38 +105,38 @@ test "a look-alike that the bill had adds nothing, though it moves next to the p
     "A {amended} [{record}] {leash} {another}",
   ]
 
-  expect updates("[{fee} {record}] {leash} {other}", versions.map(it => it[..]))[1..]
+  expect History("[{fee} {record}] {leash} {other}", versions).reports()[1..]
     == ["kept", "kept", "kept"]
 }
 
 test "nor does it hide the sentence when that returns" {
   (other, back) = (each(look_alikes), fee.replace("500", each("500", "900")))
   versions = ["A [{record}] {leash} {other}", "A [{back} {record}] {leash} {other}"]
-  expect updates("[{fee} {record}] {leash} {other}", versions.map(it => it[..]))[1]
-    == "altered >{back}"
+  expect History("[{fee} {record}] {leash} {other}", versions).reports()[1] == "altered >{back}"
 }
 
 test "a sentence may return as a look-alike goes" {
   other = look_alikes[each(0, 1)]
   versions = ["A [{record}] {leash} {other}", "A [{fee} {record}] {leash}"]
-  expect updates("[{fee} {record}] {leash} {other}", versions.map(it => it[..]))[1]
-    == "altered >{fee}"
+  expect History("[{fee} {record}] {leash} {other}", versions).reports()[1] == "altered >{fee}"
 }
 
 test "a sentence that was moved away is added when it's moved back" {
-  expect updates("[{fee} {record}]", ["A [{record}] {leash} {fee}", "A [{fee} {record}] {leash}"])
+  expect History("[{fee} {record}]", ["A [{record}] {leash} {fee}", "A [{fee} {record}] {leash}"])
+      .reports()
     == ["altered {fee}>", "altered >{fee}"]
 }
 
 test "a sentence isn't added on its other side, or with less than 70% of it" {
   scrap = "Each hauler shall pay a yearly tax of $500 to the county."
   later = each("[{record}] {fee}", "{fee} {leash} [{record}]", "{scrap} [{record}]")
-  expect updates("[{fee} {record}]", ["A [{record}]", "A {later}"])[1] == "kept"
+  expect History("[{fee} {record}]", ["A [{record}]", "A {later}"]).reports()[1] == "kept"
 }
 
 test "a sentence that's only been amended isn't missing" {
   raised = "[{fee.replace("500", "900")} {record}]"
-  expect updates("[{fee} {record}]", ["A {raised}", "A {each(look_alikes)} {raised}"])[1] == "kept"
+  expect History("[{fee} {record}]", ["A {raised}", "A {each(look_alikes)} {raised}"]).reports()[1]
+    == "kept"
 }
 
 test "one of several parallel items is added when it returns" {
@@ -148,15 +147,14 @@ test "one of several parallel items is added when it returns" {
 
   (all, cut) = ("[{items.join(" ")}]", each(0, 2))
   rest = "[{items.filter(it => it != items[cut]).join(" ")}]"
-  expect updates(all, ["A {rest}", "A {all}"])[1] == "altered >{items[cut]}"
+  expect History(all, ["A {rest}", "A {all}"]).reports()[1] == "altered >{items[cut]}"
 }
 
 test "an item with no label is added when it returns" {
   list = "A hauler shall: [#{duties[1]}; and {duties[2]}.]"
   back = "{duties[0].replace("500", "900")};"
   versions = ["A {list.replace("#", "")}", "A {list.replace("#", "{back} ")}"]
-  expect updates(list.replace("#", "{duties[0]}; "), versions.map(it => it[..]))[1]
-    == "altered >{back}"
+  expect History(list.replace("#", "{duties[0]}; "), versions).reports()[1] == "altered >{back}"
 }
 
 test "a sentence returns with all that it has gained" {
@@ -167,20 +165,22 @@ test "a sentence returns with all that it has gained" {
   )
 
   text = each("[# {record}]", "[{record} #]")
-  expect updates(text.replace("#", fee), ["A [{record}]", "A {text.replace("#", back)}"])[1]
+  expect History(text.replace("#", fee), ["A [{record}]", "A {text.replace("#", back)}"])
+      .reports()[1]
     == "altered >{back}"
 }
 
 test "headings may stand between a sentence that returns and the rest" {
   heading = each("SEC. 2. RECORDS.\n(a)", "TITLE II—Landfills\nSEC. 201.", "(b) RECORDS.—")
   (first, last) = each((fee, record), (record, fee))
-  told = updates("[{first} {last}]", ["A [{record}]", "A [{first}\n{heading} {last}]"])[1]
+  told = History("[{first} {last}]", ["A [{record}]", "A [{first}\n{heading} {last}]"]).reports()[1]
   expect told.starts_with("altered >") and told.contains(fee)
 }
 
 test "a sentence that was cut returns with a passage that was then dropped" {
   back = fee.replace("500", "900")
-  expect updates("[{fee} {record}]", ["A [{record}]", "A {leash}", "A [{back} {record}]"])[1..]
+  expect History("[{fee} {record}]", ["A [{record}]", "A {leash}", "A [{back} {record}]"])
+      .reports()[1..]
     == ["dropped", "altered >{back}"]
 }
 
@@ -193,5 +193,5 @@ test "the highlight's wording is found again, however far the passage has been a
     "A [{fee.replace("500", "900")}]",
   ]
 
-  expect updates("[{fee}]", versions.map(it => it[..]))[4] == "altered 500>900"
+  expect History("[{fee}]", versions).reports()[4] == "altered 500>900"
 }

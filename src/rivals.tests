@@ -1,7 +1,7 @@
 // Takes a bill full of look-alikes through drawn amendments, and checks what its follower is told.
 import random
 import ./drafts { pick }
-import ./histories { Follower, by_place }
+import ./histories { Follower, History, show_places }
 import ./marked { stretch }
 import ./passage { Outcome }
 import ./samples { sentence }
@@ -57,7 +57,7 @@ fn keeps_to_own_sentences(seed: u32) {
 
     // A new twin in the spot that a place has just left would be read as that place amended.
     if added is none and rng.chance(0.7) { rng.shuffle(edit bill) }
-    told = follower.hear(printed(bill, edit rng))
+    told = show_places(follower.read(printed(bill, edit rng)))
 
     // A new sentence may restore any dropped place, since they're all alike.
     if added is some(new) {
@@ -106,11 +106,11 @@ fn stays_apart_and_settled(seed: u32) {
   }
 
   if rng.chance(0.3) { versions.insert(0, "- 1") }
-  for pair in by_place(first, versions.map(it => it[..])).last_items(8).chunks(2) {
-    quotes = pair[0].map(it => it?.outcome.bytes())
-    in_order = quotes.filter_map(it => it).sorted_by(it => it.start)
+  for pair in History(first, versions).told.last_items(8).chunks(2) {
+    in_order = pair[0].filter_map(it => it.outcome.bytes()).sorted_by(it => it.start)
     for at in 1..in_order.size { expect in_order[at - 1].end <= in_order[at].start }
-    expect pair[1].map(it => it?.outcome) == quotes.map(it => it.map(bytes => Outcome.kept(bytes)))
+    expect pair[1].map(it => (it.place, it.outcome))
+      == pair[0].filter_map(it => (it.place, Outcome.kept(try it.outcome.bytes())))
   }
 }
 
@@ -126,8 +126,8 @@ fn hides_nothing(seed: u32) {
   own = pick(edit rng, ["F77", "P77", "F77 D", "P F77", "K P77 D"]).words().map(sentence).join(" ")
   var follower = Follower("[{own}]")
   for _ in 0..2 {
-    for index, news in follower.read("B {parts.join("")}") {
-      if news is not none and rng.chance(0.3) { _ = follower.read("- {index + 1}") }
+    for news in follower.read("B {parts.join("")}") {
+      if rng.chance(0.3) { _ = follower.read("- {news.place}") }
     }
 
     for _ in 0..rng.below(3) { parts.remove(rng.below(parts.size)) }
@@ -138,15 +138,14 @@ fn hides_nothing(seed: u32) {
   before = "{parts[..split].join("")}today. {pick(edit rng, ["", "SEC. 9. "])}"
   text = "{before}{own} {parts[split..].join("")}"
   expect follower.read("B {text}").any(it => {
-    it?.outcome is some(:altered(quote, _) | :copied(quote, _))
+    it.outcome is :altered(quote, _) | :copied(quote, _)
       and quote.start <= before.size
       and before.size + own.trim_suffix(".").size <= quote.end
   })
 
   raised = text.replace("77", "88")
   expect follower.read("B {raised}").any(it => {
-    it?.outcome is some(:altered(_, all))
-      and all.any(change => stretch(raised, change.added) == "88")
+    it.outcome is :altered(_, all) and all.any(change => stretch(raised, change.added) == "88")
   })
 }
 

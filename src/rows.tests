@@ -1,6 +1,6 @@
 import random
 import ./drafts { pick }
-import ./histories { trial, updates }
+import ./histories { History, trial }
 
 const fees = "[The permit fees are as follows:\n2027 ..... $100\n2028 ..... $500\n2030 ..... $900]"
 
@@ -94,13 +94,14 @@ test "a passage keeps its first and last rows when others are inserted and sums 
   [earlier, later, latest] = [all.filter(it => it.rank % 3 == 0), rows, cut].map(
     it => printed(layout, it, first, last)
   ) else return
-  expect updates(earlier, ["A {later}", "A {latest}"])[1].count(">77") == 2
+  expect History(earlier, ["A {later}", "A {latest}"]).reports()[1].count(">77") == 2
 }
 
 test "a copy's rows are one place, though others are inserted between them" {
   layout = each(layouts)
   rows = List.filled_by(4, rank => Row { rank, sum: 100 * (rank + 1) })
-  expect updates(printed(layout, [rows[0], rows[3]], 0, 3), ["B {printed(layout, rows, 0, 3)}"])[0]
+  expect History(printed(layout, [rows[0], rows[3]], 0, 3), ["B {printed(layout, rows, 0, 3)}"])
+    .reports()[0]
     .starts_with("copied >")
 }
 
@@ -120,7 +121,8 @@ test "nor does the row above take the place of a first row that's cut" {
     ("Lodi County ..... $200,000", "Albany County ..... $300,000]\nBoston County ..... $900,000")
   second = "A {above}[{rest}"
   third = second.replace("100,000", "150,000")
-  expect updates("{above}[{cut}\n{rest}", [second, third, third.replace("300,000", "350,000")])
+  expect History("{above}[{cut}\n{rest}", [second, third, third.replace("300,000", "350,000")])
+      .reports()
     == ["altered {cut}>", "kept", "altered 300,000>350,000"]
 }
 

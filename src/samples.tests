@@ -1,5 +1,7 @@
 // Sentences that resemble each other, and bills that are made of them.
 
+pub const leash = "A dog in a state park must be kept on a leash."
+
 // A letter names a sentence, and a figure after it replaces its amount, as in "P5000".
 pub fn sentence(name: Str) -> Text {
   figure = name[1..].to_int().map(it => it.with_commas())
@@ -15,7 +17,7 @@ pub fn sentence(name: Str) -> Text {
     "L" => "Each hauler shall pay a license {fee}"
     "H" => "{grants} rural hospitals for the purchase of ambulances."
     "S" => "{grants} dental schools that train hygienists."
-    "D" => "A dog in a state park must be kept on a leash."
+    "D" => leash
     "C" => "Cows may graze beside any county road."
     else => panic("no sentence has that letter")
   }

@@ -1,6 +1,5 @@
 import random
-import ./histories { findings, history }
-import ./marked { stretch }
+import ./histories { History }
 
 // Phrases that unrelated bills really share. A sentence has one from each list. The last of each is
 // over half of most sentences that have it, but under 70%.
@@ -93,12 +92,12 @@ test "stock phrases aren't the sentence, and don't hide its arrival, amendment o
   ]
 
   posted = ["A Cows moo."].map(it => "{it}") + texts.map(it => "{bill} {it}")
-  versions = posted.map(it => it[..])
+  history = History("[{real}]", posted)
   arrival = if bill == "A" { "back kept" } else { "copied 0 from 1" }
-  expect history("[{real}]", versions) == "dropped, -, -, {arrival}, altered 1, dropped"
-  all = findings("[{real}]", versions)
-  expect stretch(texts[2], all[3]?.outcome.bytes()) == real
-  expect stretch(texts[3], all[4]?.outcome.bytes()) == amended
+  expect history.summary() == "dropped, -, -, {arrival}, altered 1, dropped"
+  all = history.own()
+  expect all[3]?.quote == real
+  expect all[4]?.quote == amended
 }
 
 test "old scraps of the highlight don't stand in for a sentence that was amended and then cut" {
@@ -106,5 +105,6 @@ test "old scraps of the highlight don't stand in for a sentence that was amended
   first = [[5, 4, 6], [2, 4, 0], [0, 3, 5]].map(it => stock_sentence(it)).join(" ")
   last = stock_sentence([3, 2, 3])
   amended = as_bill([first, real.replace(".", " at a cost of $900."), last])
-  expect history("[{real}]", ["A {amended}", "A {as_bill([first, last])}"]) == "altered 1, dropped"
+  expect History("[{real}]", ["A {amended}", "A {as_bill([first, last])}"]).summary()
+    == "altered 1, dropped"
 }

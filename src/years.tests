@@ -1,6 +1,6 @@
 import random
 import ./drafts { pick }
-import ./histories { Follower, history, places, trial, updates }
+import ./histories { History, trial }
 
 // A list's items, where # is a sum and @ is a year. The brackets mark what's followed of one.
 const wordings = [
@@ -50,7 +50,7 @@ test "a passage stays with its year, whatever becomes of the sums and their orde
   cut = items.map(it => Item { ..it, sum: if it.year == year { 1 } else { it.sum } })
   [first, second, third] =
     [drawn_items(count, edit rng), items, cut].map(it => style.printed(it, year, year)) else return
-  expect updates(first, ["A {second}", "A {third}"])[1].ends_with(">1,000")
+  expect History(first, ["A {second}", "A {third}"]).reports()[1].ends_with(">1,000")
 }
 
 test "so does a passage of several years" (seed: u32) {
@@ -59,7 +59,7 @@ test "so does a passage of several years" (seed: u32) {
   year = 2027 + rng.below(5)
   last = year + 1 + rng.below(2)
   [was, now] = [0, 1].map(_ => style.printed(drawn_items(7, edit rng), year, last)) else return
-  expect not updates(was, ["A {now}"])[0].contains("20{each(2, 3)}")
+  expect not History(was, ["A {now}"]).reports()[0].contains("20{each(2, 3)}")
 }
 
 const by_year = Style { wording: wordings[0], label: "(#) ", mark: ";" }
@@ -73,18 +73,21 @@ fn unmarked(items: [Item]) -> Text { by_year.printed(items, 0, 0) }
 const for_2028 = by_year.printed(rising(2027, 10, 5), 2028, 2028)
 
 test "it does even if the years were what moved" {
-  expect updates(for_2028, ["A {by_year.printed(rising(2028, 10, 5), 2028, 2028)}"])
+  expect History(for_2028, ["A {by_year.printed(rising(2028, 10, 5), 2028, 2028)}"]).reports()
     == ["altered 20,000>10,000"]
 }
 
 test "another year's item doesn't stand in for one that's cut, though it has the old sum" {
-  expect history(for_2028, ["A {unmarked(rising(2027, 20, 5).filter(it => it.year != 2028))}"])
+  expect History(for_2028, ["A {unmarked(rising(2027, 20, 5).filter(it => it.year != 2028))}"])
+      .summary()
     == "dropped"
 }
 
 test "each of several places stays with its year" {
-  told =
-    places(for_2028, ["B {unmarked(rising(2027, 10, 3))}", "B {unmarked(rising(2027, 20, 3))}"])
+  told = History(for_2028, [
+    "B {unmarked(rising(2027, 10, 3))}",
+    "B {unmarked(rising(2027, 20, 3))}",
+  ]).places()
   expect told[1]
     == List
       .filled_by(3, at => "{at + 2} altered ${20 + 10 * at},000 for fiscal year {2027 + at}")
@@ -93,7 +96,9 @@ test "each of several places stays with its year" {
 
 test "of more than five copies, the one with its year is a place" {
   items = List.filled_by(9, at => Item { year: 2020 + at, sum: if at == 8 { 90 } else { 20 } })
-  expect places(for_2028, ["B {unmarked(items)}"])[0].ends_with("$90,000 for fiscal year 2028")
+  expect History(for_2028, ["B {unmarked(items)}"])
+    .places()[0]
+    .ends_with("$90,000 for fiscal year 2028")
 }
 
 test "a provision that differs in more than that doesn't take the passage by having its year" {
@@ -113,11 +118,11 @@ test "another list's item doesn't take the passage by having its year and its ol
     "ROADS. {roads}\nSEC. 2. SCHOOLS. {unmarked(rising(2027, other, 3))}"
   }) else return
 
-  expect updates(was, ["A {now}"]) == ["altered 20,000>40,000"]
+  expect History(was, ["A {now}"]).reports() == ["altered 20,000>40,000"]
 }
 
 test "whole sections may be the items" {
   text = "SEC. 1. The fee for 2027 is $10. Pay it. SEC. 2. [The fee for 2028 is $20.] Pay it."
   later = "SEC. 1. [The fee for 2028 is $10.] Pay it. SEC. 2. The fee for 2029 is $20. Pay it."
-  expect updates(text, ["A {later}"]) == ["altered 20>10"]
+  expect History(text, ["A {later}"]).reports() == ["altered 20>10"]
 }
