@@ -293,3 +293,27 @@ pub fn Draft.amended(self, edit rng: Rng) -> Draft {
 
   later
 }
+
+const legal_words = """
+  the the the of of to to shall in for each any with hauler broker permit fee board county report
+  waste record load notice rules bond license vehicle state clerk owner file keep pay carry $500 30
+  days 10-year not depot driver annual public hearing insurance
+  """.words()
+  .list()
+
+// Each word has a space after it. If `has_stops`, about one in twelve ends a sentence.
+pub fn drawn_words(edit rng: random.Rng, count: Int, has_stops: Bool = true) -> List<Text> {
+  List.filled_by(count, _ => {
+    word = legal_words[rng.below(legal_words.size)]
+    if has_stops and word != "30" and rng.below(12) == 0 { "{word}. " } else { "{word} " }
+  })
+}
+
+// A word of letters alone, which is different for each number.
+pub fn made_up(stem: Str, number: Int) -> Text {
+  "{stem}{Char(u8('a') + u8(number / 26))}{Char(u8('a') + u8(number % 26))}"
+}
+
+pub fn unrelated_words(edit rng: random.Rng) -> Text {
+  List.filled_by([1, 4, 30, 150][rng.below(4)], _ => made_up("other", rng.below(600))).join(" ")
+}

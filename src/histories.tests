@@ -177,3 +177,8 @@ pub fn changes_between(earlier: Str, later: Str, bill: Str = "A") -> List<Text> 
   news.expect_at_mark(later)
   news.changes
 }
+
+// What a follower of the first text is shown when its # goes from one wording to another.
+pub fn amending(text: Str, was: Str, now: Str) -> List<Text> {
+  changes_between(text.replace("#", was), text.replace("#", now))
+}

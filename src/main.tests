@@ -4,14 +4,12 @@ import random
 import tasks
 import server/access_test { Customer }
 import server/request_search
-import server/scenarios {
-  Reply, TestClient, anonymous, as_user, becomes_true, day, kill, start, wait,
-}
+import server/scenarios { TestClient, anonymous, as_user, day, kill, start, wait }
 import server/two_worlds
 import ./drafts { Draft }
 import ./marked { marked, stretch }
-import ./readers { feed_of, page_at, reports, story, told_of }
-import ./samples { leash, sections, sentence }
+import ./readers { feed_of, news_for, page_at, reports, story, told_of }
+import ./samples { ambulances, fee, leash, raised, record, rule, sections, sentence }
 import ./scenes {
   add_bill, comment_on, follow, follower_in, follower_of, log_in, places_of, post_bill,
   post_version, sign_up,
@@ -74,8 +72,6 @@ test "staff comment on a version as they post it, or later" {
   })
 }
 
-const rule = "Each hauler must pay the county clerk $500 for a permit."
-
 test "a member follows a passage, which nobody else can see or remove" {
   with_server(() => {
     (boss, ann) = (log_in("boss"), sign_up("ann"))
@@ -93,8 +89,6 @@ test "a member follows a passage, which nobody else can see or remove" {
     expect ann.get("/passages/{id}").status() == 404
   })
 }
-
-const raised = "Each hauler must pay the county clerk $750 for a permit."
 
 test "a feed tells a passage's story across two bills" {
   with_server(() => {
@@ -186,11 +180,7 @@ test "a copy with an inserted subsection is found whole" {
   })
 }
 
-const ambulances =
-  "The commissioner of health shall award grants to rural hospitals for the purchase of ambulances."
-
-const dental =
-  "The commissioner of health shall award grants to dental schools that train hygienists."
+const dental = sentence("S")
 
 const loans = "A county may lend money to rural hospitals for the purchase of ambulances."
 
@@ -270,11 +260,6 @@ test "a dropped passage may return amended" {
     expect feed_of(ann)[1].is_restored
   })
 }
-
-const fee = "Each hauler shall pay a permit fee of $500 to the department."
-
-const record = "The operator of a landfill shall keep a written record of every load that it "
-  + "accepts, and shall show that record to an inspector on request."
 
 const tonnage =
   "The department shall publish a yearly report on the tonnage received in each county."
@@ -452,8 +437,7 @@ test "an exception after a semicolon is added to the passage" {
 
 test "a proviso after a colon is added to the passage and followed, in a copy too" {
   with_server(() => {
-    (text, proviso) =
-      ("Each hauler shall {pay}.", ": Provided, That a hauler with one truck shall pay $100")
+    (text, proviso) = (fee, ": Provided, That a hauler with one truck shall pay $100")
     later = text.replace(".", "{proviso}.")
     versions = [later, later.replace("100", "400")].map(it => it[..])
     status = each("altered", "copied")
@@ -1016,16 +1000,6 @@ fn Followed.expected(self, posted: [(Chamber, Wording)]) -> List<Text> {
     if not @is_quiet or status != "kept" or is_back { news.push("{at + 1} {status}") }
     was = last_seen.get(bill)?.0 else wording
     last_seen[bill] = if wording is :absent { (was, true) } else { (wording, false) }
-  }
-
-  news
-}
-
-// All of a member's updates, by passage.
-fn news_for(member: TestClient) -> Map<Text, List<Text>> {
-  var news = Map<Text, List<Text>>()
-  for it in feed_of(member) {
-    news.get_or_insert(it.passage, []).push("{it.version} {it.status}")
   }
 
   news

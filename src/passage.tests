@@ -1,10 +1,9 @@
 import random
-import ./drafts { Draft }
-import ./histories { History, changes_between }
+import ./drafts { Draft, drawn_words, made_up, unrelated_words }
+import ./histories { History, amending, changes_between }
 import ./marked { marked, stretch }
-
-const rule = "Each hauler must pay the county clerk $500 for a permit."
-const raised = "Each hauler must pay the county clerk $750 for a permit."
+import ./passage { Outcome }
+import ./samples { ambulances, hearing, insured, raised, rule }
 
 test "each version is compared with the one before" {
   expect History("[{rule}]", ["A (b) {rule}", "A {raised}", "A {raised}", "A {rule}"]).summary()
@@ -70,21 +69,6 @@ test "one changed digit or negation in a drawn bill is shown, however it's print
   changed = changes_between(first, later, each("A", "B"))
   expect changed is [change]
     and (change is ">not" | "not>" or change.bytes.any(it => it.is_digit()))
-}
-
-const legal_words = """
-  the the the of of to to shall in for each any with hauler broker permit fee board county report
-  waste record load notice rules bond license vehicle state clerk owner file keep pay carry $500 30
-  days 10-year not depot driver annual public hearing insurance
-  """.words()
-  .list()
-
-// Each word has a space after it. If `has_stops`, about one in twelve ends a sentence.
-fn drawn_words(edit rng: random.Rng, count: Int, has_stops: Bool = true) -> List<Text> {
-  List.filled_by(count, _ => {
-    word = legal_words[rng.below(legal_words.size)]
-    if has_stops and word != "30" and rng.below(12) == 0 { "{word}. " } else { "{word} " }
-  })
 }
 
 fn follows_insertions(seed: u32) {
@@ -178,9 +162,6 @@ test "an item that's inserted among its look-alikes is the one shown as added" {
   later = "Fees. [{items[0]} {items[1]} {items[2]}] {rest}"
   expect changes_between(earlier, later, each("A", "B")) == [">{items[1]}"]
 }
-
-const insured = "A broker must carry liability insurance of $1,000."
-const hearing = "The commissioner may adopt rules after notice and a hearing in every county."
 
 test "a passage is followed past an insertion when its far side is amended too" {
   (was, now) = each(("1,000", "5,000"), ("must", "may"), ("liability", "flood"))
@@ -435,15 +416,6 @@ const joints: List<(Text, Int)> = [
   (".\nTITLE II—Firms", 2),
 ]
 
-// A word of letters alone, which is different for each number.
-fn made_up(stem: Str, number: Int) -> Text {
-  "{stem}{Char(u8('a') + u8(number / 26))}{Char(u8('a') + u8(number % 26))}"
-}
-
-fn unrelated_words(edit rng: random.Rng) -> Text {
-  List.filled_by([1, 4, 30, 150][rng.below(4)], _ => made_up("other", rng.below(600))).join(" ")
-}
-
 test "a bill that lacks a sentence has only as much of it as two neighboring sentences have" (
   seed: u32,
 ) {
@@ -500,41 +472,40 @@ fn arrival(passage: Str, later: Str) -> Text {
   found?.quote else ""
 }
 
-const grants =
-  "The commissioner of health shall award grants to rural hospitals for the purchase of ambulances."
-
 const first_scrap = "The commissioner of health shall award prizes to dental schools."
 const last_scrap = "A county may lend money to hospitals for the purchase of ambulances."
 
 test "a sentence that has enough of the passage is quoted without the scraps around it" {
   real = each(
-    grants.replace("health", "commerce"),
-    grants.replace("ambulances", "vans"),
-    grants
+    ambulances.replace("health", "commerce"),
+    ambulances.replace("ambulances", "vans"),
+    ambulances
       .replace("health", "commerce")
       .replace("grants", "grants, {"as the board directs, ".repeat(30)}"),
   )
 
   gap = each(" Dogs bark. ", "\nSEC. 2. ", " {hearing} ")
   scraps = "{first_scrap}{gap}{last_scrap}{gap}".repeat(each(0, 1, 40))
-  expect arrival(grants, "{scraps}{first_scrap}{gap}{real}{gap}{last_scrap}{gap}{scraps}") == real
+  expect arrival(ambulances, "{scraps}{first_scrap}{gap}{real}{gap}{last_scrap}{gap}{scraps}")
+    == real
 }
 
 test "the scraps that a bill already had don't stand in for a sentence that it drops" {
   first = "SEC. 1. {first_scrap.replace("prizes to dental schools", "grants")} {hearing}"
   last = "SEC. 3. {last_scrap.replace("hospitals", "rural hospitals")}"
-  expect History("{first} SEC. 2. [{grants}] {last}", ["A {first} {last}"]).summary() == "dropped"
+  expect History("{first} SEC. 2. [{ambulances}] {last}", ["A {first} {last}"]).summary()
+    == "dropped"
 }
 
 test "one of several sentences isn't gathered from scraps either" {
   (scraps, long) = ("{first_scrap} Dogs bark. {last_scrap}", "{rule} {insured} {hearing}")
-  expect arrival("{long} {grants}", "{long} {scraps}") == "{long} {first_scrap}"
-  expect arrival("{grants} {long}", "{scraps} {long}") == "{last_scrap} {long}"
-  expect arrival("Fees. {grants} Vans.", "Fees. {scraps} Vans.") == ""
+  expect arrival("{long} {ambulances}", "{long} {scraps}") == "{long} {first_scrap}"
+  expect arrival("{ambulances} {long}", "{scraps} {long}") == "{last_scrap} {long}"
+  expect arrival("Fees. {ambulances} Vans.", "Fees. {scraps} Vans.") == ""
 
   // The other sentences are enough, and anything may come between them.
   whole = "{long} {scraps} {long.replace("must", "will")}"
-  expect arrival("{long} {grants} {long.replace("must", "will")}", whole) == whole
+  expect arrival("{long} {ambulances} {long.replace("must", "will")}", whole) == whole
 }
 
 test "clauses that are renumbered as sentences are still the passage" {
@@ -599,7 +570,7 @@ test "the last letter of initials is wording" {
 test "scraps aren't gathered across a heading that follows an abbreviation" {
   ending = each(" under 42 U.S.C. 201 et seq.", " in the U.S.", " under section 5, C.R.S.")
   first = first_scrap.replace("prizes", "grants").replace(".", ending)
-  expect History("[{grants}]", ["B SEC. 1. {first}\nSEC. 2. {last_scrap}"]).own()[0] is none
+  expect History("[{ambulances}]", ["B SEC. 1. {first}\nSEC. 2. {last_scrap}"]).own()[0] is none
 }
 
 test "words that are inserted just inside the passage's edge don't push its amount out" {
@@ -652,11 +623,6 @@ test "whatever a whole sentence gains at either end is added and followed" (seed
   changed = changes_between(earlier, later, each("A", "B"))
   expect changed.all(it => it.starts_with(">")) and changed.any(it => it.contains("$100"))
   expect changes_between(later, later.replace("100", "900")) == ["100>900"]
-}
-
-// What a follower of the first text is shown when its # goes from one wording to another.
-fn amending(text: Str, was: Str, now: Str) -> List<Text> {
-  changes_between(text.replace("#", was), text.replace("#", now))
 }
 
 test "the last of a series is wording, even before a period" {

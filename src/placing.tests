@@ -1,6 +1,6 @@
 import random
 import ./histories { History }
-import ./samples { sections, sentence }
+import ./samples { fee, sections, sentence }
 
 // Follows the sentence that's named first in bill A. A version is its bill's letter and its
 // sentences' names, and is told as in "2 kept G, 3 copied P".
@@ -16,8 +16,6 @@ fn told(first: Str, versions: [Str]) -> List<Text> {
 
   all
 }
-
-const fee = sentence("F")
 
 test "every match in a bill that never had a place is one, and is followed on its own" {
   expect told("P D", ["B G D P", "B G2000 D P", "B G2000 D", "A P D"]) == [

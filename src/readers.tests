@@ -80,3 +80,13 @@ pub fn told_of(member: TestClient, bill: Str, names: Str) -> Text {
 
   told.join(", ")
 }
+
+// All of a member's updates, by passage.
+pub fn news_for(member: TestClient) -> Map<Text, List<Text>> {
+  var news = Map<Text, List<Text>>()
+  for it in feed_of(member) {
+    news.get_or_insert(it.passage, []).push("{it.version} {it.status}")
+  }
+
+  news
+}

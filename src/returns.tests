@@ -2,7 +2,7 @@ import random
 import ./drafts { Draft, pick }
 import ./histories { History }
 import ./marked { marked }
-import ./samples { leash }
+import ./samples { fee, leash, record, sections }
 
 const duties = [
   "pay a permit fee of $500 to the department",
@@ -83,11 +83,6 @@ test "whatever a drawn bill has lost, a new printing of it adds nothing" (seed: 
   told = History(first, versions).summary()
   expect told.ends_with(", kept") or told == "dropped, -"
 }
-
-const fee = "Each hauler shall pay a permit fee of $500 to the department."
-
-const record = "The operator of a landfill shall keep a written record of every load that it "
-  + "accepts, and shall show that record to an inspector on request."
 
 const look_alikes: List<Text> = [fee.replace("hauler", "broker"), fee.replace("500", "200"), fee]
 
