@@ -1,5 +1,5 @@
 import json
-import server/scenarios
+import server/scenarios { anonymous, kill, start }
 import ./main { with_server }
 import ./readers { reports }
 import ./scenes { follow, log_in, post_version, sign_up }
@@ -46,5 +46,34 @@ test "a name, a commentary and a comment are limited by their bytes" {
     }
 
     expect boss.get(path).int_at("versions.size") == 2
+  })
+}
+
+test "only staff add a bill" {
+  with_server(() => {
+    bill = `{"name":"HB 1"}`
+    expect anonymous().post("/bills", bill).status() == 401
+    expect sign_up("ann").post("/bills", bill).status() == 403
+    expect log_in("boss").post("/bills", bill).text_at("name") == "HB 1"
+    expect log_in("boss").post("/bills", `{"name":" "}`).status() == 400
+  })
+}
+
+test "members read a version exactly as staff posted it, even after a crash" {
+  with_server(() => {
+    (boss, ann) = (log_in("boss"), sign_up("ann"))
+    (bill, text) = (scenes.add_bill(boss, "HB 1"), "1 § 1. The “fee”\r\n2\tis $5\n3 a year. ")
+    expect post_version(ann, bill, text).status() == 403
+    expect post_version(boss, "unknown", text).status() == 404
+    expect post_version(boss, bill, " \n").status() == 400
+    id = post_version(boss, bill, text).int_at("id")
+
+    kill()
+    start([])
+    expect ann.get("/bills").text_at("bills.0.id") == bill
+    expect ann.get("/bills/{bill}/versions").json_at("versions.0.line_numbers") == "true"
+    expect ann.get("/versions/{id}").text_at("text") == text
+    expect ann.get("/versions/{id + 1}").status() == 404
+    expect anonymous().get("/versions/{id}").status() == 401
   })
 }

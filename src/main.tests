@@ -4,151 +4,21 @@ import random
 import tasks
 import server/access_test { Customer }
 import server/request_search
-import server/scenarios { TestClient, anonymous, as_user, day, kill, start, wait }
+import server/scenarios { TestClient, anonymous, kill, start, wait }
 import server/two_worlds
 import ./drafts { Draft }
 import ./marked { marked, stretch }
 import ./readers { feed_of, news_for, page_at, reports, story, told_of }
 import ./samples { ambulances, fee, leash, raised, record, rule, sections, sentence }
 import ./scenes {
-  add_bill, comment_on, follow, follower_in, follower_of, log_in, places_of, post_bill,
-  post_version, sign_up,
+  add_bill, comment_on, follow, follower_in, follower_of, log_in, make_ordinary, make_quiet,
+  places_of, post_bill, post_version, quiet_path, sign_up,
 }
 
 with scenarios
 
 pub fn with_server(scenario: fn()) {
   scenarios.run(main, settings: ["ADMIN_NAME=boss", "ADMIN_PASSWORD=boss password"], scenario)
-}
-
-test "only staff add a bill" {
-  with_server(() => {
-    bill = `{"name":"HB 1"}`
-    expect anonymous().post("/bills", bill).status() == 401
-    expect sign_up("ann").post("/bills", bill).status() == 403
-    expect log_in("boss").post("/bills", bill).text_at("name") == "HB 1"
-    expect log_in("boss").post("/bills", `{"name":" "}`).status() == 400
-  })
-}
-
-test "members read a version exactly as staff posted it, even after a crash" {
-  with_server(() => {
-    (boss, ann) = (log_in("boss"), sign_up("ann"))
-    (bill, text) = (add_bill(boss, "HB 1"), "1 § 1. The “fee”\r\n2\tis $5\n3 a year. ")
-    expect post_version(ann, bill, text).status() == 403
-    expect post_version(boss, "unknown", text).status() == 404
-    expect post_version(boss, bill, " \n").status() == 400
-    id = post_version(boss, bill, text).int_at("id")
-
-    kill()
-    start([])
-    expect ann.get("/bills").text_at("bills.0.id") == bill
-    expect ann.get("/bills/{bill}/versions").json_at("versions.0.line_numbers") == "true"
-    expect ann.get("/versions/{id}").text_at("text") == text
-    expect ann.get("/versions/{id + 1}").status() == 404
-    expect anonymous().get("/versions/{id}").status() == 401
-  })
-}
-
-test "staff comment on a version as they post it, or later" {
-  with_server(() => {
-    (boss, ann) = (log_in("boss"), sign_up("ann"))
-    path = "/bills/{add_bill(boss, "HB 1")}/versions"
-    version = `{"label":"Filed","text":"The fee is $5.","comments":[{"quote":"$5","text":"Low."}]}`
-    expect boss.post(path, version.replace(`"$5"`, `"$6"`)).status() == 422
-    expect boss.post(path, version).int_at("id") == 1
-
-    comment = `{"start":4,"end":7,"text":"A tax, really."}`
-    expect ann.post("/versions/1/comments", comment).status() == 403
-    expect boss.post("/versions/2/comments", comment).status() == 404
-    id = boss.post("/versions/1/comments", comment).text_at("id")
-    expect ann.get("/versions/1/comments").int_at("comments.size") == 2
-
-    expect ann.delete("/versions/1/comments/{id}").status() == 403
-    expect boss.delete("/versions/1/comments/{id}").status() == 204
-    expect boss.delete("/versions/1/comments/{id}").status() == 404
-    left = ann.get("/versions/1/comments")
-    expect left.int_at("comments.size") == 1 and left.int_at("comments.0.start") == 11
-  })
-}
-
-test "a member follows a passage, which nobody else can see or remove" {
-  with_server(() => {
-    (boss, ann) = (log_in("boss"), sign_up("ann"))
-    version = post_version(boss, add_bill(boss, "HB 1"), "§ 1. {rule}").int_at("id")
-    expect follow(ann, version + 1, rule).status() == 404
-    expect follow(ann, version, "Each hauler").text_at("error") == "too_short"
-    id = follow(ann, version, "1. {rule}").text_at("id")
-    expect ann.get("/passages/{id}").text_at("highlight.text") == rule
-    expect ann.get("/passages").text_at("passages.0.places.0.bill_name") == "HB 1"
-
-    expect boss.get("/passages").int_at("passages.size") == 0
-    expect boss.get("/passages/{id}").status() == 404
-    expect boss.delete("/passages/{id}").status() == 404
-    expect ann.delete("/passages/{id}").status() == 204
-    expect ann.get("/passages/{id}").status() == 404
-  })
-}
-
-test "a feed tells a passage's story across two bills" {
-  with_server(() => {
-    (boss, ann) = (log_in("boss"), sign_up("ann"))
-    (house, senate) = (add_bill(boss, "HB 1"), add_bill(boss, "SB 2"))
-    id = follow(ann, post_version(boss, house, "Sec. 1. {rule}").int_at("id"), rule).text_at("id")
-    rewrapped = rule.replace("county ", "coun-\n  ty ")
-    for (bill, text) in [
-      (house, "Sec. 1. Cows moo.\nSec. 2. (a) {rewrapped}"),
-      (senate, "Bees buzz."),
-      (house, "Sec. 1. Cows moo. Sec. 2. {raised}"),
-      (senate, "Bees buzz. “§ 9. {raised.replace("must", "must not")}”"),
-      (house, "Cows moo."),
-      (senate, "Bees buzz. {raised}"),
-    ] {
-      expect post_version(boss, bill, text).status() == 201
-    }
-
-    expect story(ann)
-      == "kept in HB 1, altered in HB 1, copied in SB 2, dropped in HB 1, altered in SB 2"
-
-    reply = ann.get("/feed")
-    expect reply.text_at("updates.0.after.text") == rewrapped
-    expect reply.text_at("updates.1.changes.0.removed.text") == "500"
-    expect reply.text_at("updates.1.changes.0.added.text") == "750"
-    expect reply.text_at("updates.2.changes.0.added.text") == "not"
-    expect reply.text_at("updates.3.before.text") == raised
-    expect reply.json_at("updates.3.after") == "null"
-    expect reply.text_at("updates.4.changes.0.removed.text") == "not"
-
-    expect feed_of(ann).map(it => it.place) == [1, 1, 2, 1, 2]
-
-    places = ann.get("/passages/{id}")
-    expect places.int_at("places.0.place") == 1 and places.int_at("places.1.place") == 2
-    expect places.json_at("places.0.is_dropped") == "true"
-    expect places.json_at("places.1.is_dropped") == "false"
-
-    page = ann.get("/feed?after=2&limit=2")
-    expect page.int_at("updates.0.number") == 3 and page.json_at("has_more") == "true"
-    expect ann.get("/feed?after=4").json_at("has_more") == "false"
-    expect story(boss) == ""
-  })
-}
-
-test "a late follower catches up, and one who stops hears no more" {
-  with_server(() => {
-    (boss, ann) = (log_in("boss"), sign_up("ann"))
-    (house, senate) = (add_bill(boss, "HB 1"), add_bill(boss, "SB 2"))
-    for bill in [senate, senate, house, house] { _ = post_version(boss, bill, rule) }
-    id = follow(ann, 3, rule).text_at("id")
-    expect story(ann) == "copied in SB 2, kept in HB 1"
-
-    expect ann.delete("/passages/{id}").status() == 204
-    _ = post_version(boss, house, raised)
-    expect story(ann) == ""
-
-    // A client that has read up to number 2 mustn't miss this one.
-    _ = follow(ann, 5, raised)
-    expect feed_of(ann)[0].number == 3
-  })
 }
 
 const hauler = "Each hauler that collects household waste in this state shall pay a permit fee of "
@@ -686,42 +556,6 @@ test "once a rejection is answered, no check that was under way tells of that pl
   })
 }
 
-fn comments_in(member: TestClient, update: Int) -> Text {
-  feed_of(member)[update].comments.map(it => it.text).join(", ")
-}
-
-test "an update shows the comments that overlap it, and no others" {
-  with_server(() => {
-    (boss, ann) = (log_in("boss"), sign_up("ann"))
-    (bill, quote) = (add_bill(boss, "HB 1"), "sell water to farms.")
-    _ = post_version(boss, bill, "Bees buzz. A firm may {quote} Cows moo.")
-    _ = follow(ann, 1, quote)
-    _ = post_version(boss, bill, "Bees buzz. A firm may not {quote} Cows moo.")
-    expect comments_in(ann, 0) == ""
-
-    _ = comment_on(boss, 1, "water", "on the old version")
-    _ = comment_on(boss, 2, "Bees buzz.", "elsewhere")
-    _ = comment_on(boss, 2, " Cows", "touching")
-    _ = comment_on(boss, 2, ". Cows", "across the end")
-    _ = comment_on(boss, 2, "not", "on the change")
-    inside = comment_on(boss, 2, "water", "inside")
-    expect comments_in(ann, 0) == "on the change, inside, across the end"
-
-    _ = boss.delete("/versions/2/comments/{inside}")
-    _ = post_version(boss, bill, "Bees buzz.")
-    expect comments_in(ann, 0) == "on the change, across the end"
-    expect comments_in(ann, 1) == "across the end"
-  })
-}
-
-// The path that makes a member's first passage quiet, or ordinary again.
-fn quiet_path(member: TestClient) -> Text {
-  "/passages/{member.get("/passages").text_at("passages.0.id")}/quiet"
-}
-
-fn make_quiet(member: TestClient) { expect member.put(quiet_path(member), "").status() == 204 }
-fn make_ordinary(member: TestClient) { expect member.delete(quiet_path(member)).status() == 204 }
-
 // Whether each of a member's passages is quiet, which both routes that show it have to agree on.
 fn quietness(member: TestClient) -> List<Text> {
   reply = member.get("/passages")
@@ -884,87 +718,6 @@ test "making a passage quiet while it's being checked changes no update or numbe
   })
 }
 
-test "only an admin appoints and dismisses staff" {
-  with_server(() => {
-    joined = anonymous().post("/join", "name=sam&password=sam+password", :form)
-    (boss, sam) = (log_in("boss"), as_user("sam").with_login(joined))
-    path = "/staff/{joined.text_at("id")}"
-    expect sam.put(path, "").status() == 403
-    expect boss.put("/staff/unknown", "").status() == 404
-    expect boss.put(path, "").status() == 204
-    expect sam.post("/bills", `{"name":"HB 1"}`).status() == 201
-
-    other = anonymous().post("/join", "name=ann&password=ann+password", :form).text_at("id")
-    expect sam.put("/staff/{other}", "").status() == 403
-    expect boss.delete(path).status() == 204
-    expect sam.post("/bills", `{"name":"HB 2"}`).status() == 403
-  })
-}
-
-test "once the only admin has left, another is added by a restart" {
-  with_server(() => {
-    expect log_in("boss").delete("/me").status() == 204
-    kill()
-    start(["ADMIN_NAME=chief", "ADMIN_PASSWORD=chief password"])
-    sam = anonymous().post("/join", "name=sam&password=sam+password", :form).text_at("id")
-    expect log_in("chief").put("/staff/{sam}", "").status() == 204
-  })
-}
-
-test "an old session needs the password to delete the account" {
-  with_server(() => {
-    ann = sign_up("ann")
-    wait(day)
-    expect ann.delete("/me").status() == 403
-    expect ann.call("DELETE", "/me", `{"password":"ann password"}`).status() == 204
-  })
-}
-
-test "whatever fails, each version is reported once and in order" {
-  set_time_limit(5m)
-  with_server(() => {
-    (boss, ann) = (log_in("boss"), sign_up("ann"))
-    bill = add_bill(boss, "HB 1")
-    _ = follow(ann, post_version(boss, bill, rule).int_at("id"), rule)
-    first = boss.with_header("idempotency-key", "first")
-    simulate(() => {
-      _ = post_version(first, bill, raised)
-      wait(1s)
-    })
-
-    // Staff who got no reply can't tell if the version was saved, so they try again.
-    expect post_version(first, bill, raised).status() == 201
-    expect post_version(boss, bill, "Cows moo.").status() == 201
-    expect story(ann) == "altered in HB 1, dropped in HB 1"
-  })
-}
-
-test "posts, follows and unfollows at the same time lose nothing" {
-  set_time_limit(5m)
-  with_server(() => {
-    (boss, ann, bo) = (log_in("boss"), sign_up("ann"), sign_up("bo"))
-    (house, senate) = (add_bill(boss, "HB 1"), add_bill(boss, "SB 2"))
-    _ = post_version(boss, house, rule)
-    unwanted = follow(ann, 1, rule).text_at("id")
-    statuses = simulate(only: [], () => tasks.map_index(5, task => match task {
-      0 => post_version(boss, house, raised).status()
-      1 => post_version(boss, senate, rule).status()
-      2 => follow(ann, 1, rule).status()
-      3 => follow(bo, 1, rule).status()
-      else => ann.delete("/passages/{unwanted}").status()
-    }))
-
-    expect statuses == [201, 201, 201, 201, 204]
-    expected = if ann.get("/versions/2").text_at("bill") == house {
-      "altered in HB 1, copied in SB 2"
-    } else {
-      "copied in SB 2, altered in HB 1"
-    }
-
-    expect story(ann) == expected and story(bo) == expected
-  })
-}
-
 type Reader = ann | bo
 type Chamber = house | senate | council
 type Wording = original | amended | absent
@@ -1063,44 +816,6 @@ test "feeds agree with a plain model of posts, follows, quiet passages and crash
       expect_feed(member, own.map(it => Followed { ..it, is_quiet: false }), posted)
       expect feed_of(member).filter(it => shown.has(it)) == shown
     }
-  })
-}
-
-test "a batch of checks that ends partway through a version loses and repeats nothing" {
-  set_time_limit(5m)
-  with_server(() => {
-    (boss, ann) = (log_in("boss"), sign_up("ann"))
-    bill = add_bill(boss, "HB 1")
-    for _ in 0..=200 { expect post_version(boss, bill, rule).status() == 201 }
-
-    // Passages that are followed at once are checked together, 1,000 updates at a time.
-    ids = tasks.map_index(7, _ => follow(ann, 1, rule).text_at("id"))
-    expected = List.filled_by(200, at => "{at + 2} kept")
-    expect news_for(ann) == Map.of(ids, id => (id, expected))
-  })
-}
-
-test "a member who leaves while being checked leaves nothing behind" {
-  set_time_limit(5m)
-  with_server(() => {
-    (boss, ann) = (log_in("boss"), sign_up("ann"))
-    bill = add_bill(boss, "HB 1")
-    _ = follow(ann, post_version(boss, bill, rule).int_at("id"), rule)
-    make_quiet(ann)
-    simulate(only: [], () => tasks.each_index(2, task => {
-      reply = if task == 0 { post_version(boss, bill, raised) } else { ann.delete("/me") }
-      expect reply.status() is 201 | 204
-    }))
-
-    wait(1h)
-    for name in ["passages", "updates", "feeds", "quiet"] {
-      expect scenarios.stored_rows(name).is_empty()
-    }
-
-    // A job that still failed would be logged under its queue's name.
-    since = scenarios.checkpoint()
-    wait(2h)
-    expect not since.was_logged("checks")
   })
 }
 

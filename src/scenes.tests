@@ -56,3 +56,14 @@ pub fn places_of(member: TestClient) -> List<Int> {
   (reply, path) = (member.get("/passages"), "passages.0.places")
   List.filled_by(reply.int_at("{path}.size"), at => reply.int_at("{path}.{at}.place"))
 }
+
+// The path that makes a member's first passage quiet, or ordinary again.
+pub fn quiet_path(member: TestClient) -> Text {
+  "/passages/{member.get("/passages").text_at("passages.0.id")}/quiet"
+}
+
+pub fn make_quiet(member: TestClient) { expect member.put(quiet_path(member), "").status() == 204 }
+
+pub fn make_ordinary(member: TestClient) {
+  expect member.delete(quiet_path(member)).status() == 204
+}
