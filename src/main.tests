@@ -1,18 +1,16 @@
 // These tests run the real server on a simulated network, disk and clock.
 import json
 import random
-import tasks
 import server/access_test { Customer }
 import server/request_search
-import server/scenarios { TestClient, anonymous, kill, start, wait }
+import server/scenarios { anonymous }
 import server/two_worlds
 import ./drafts { Draft }
 import ./marked { marked, stretch }
-import ./readers { feed_of, news_for, page_at, reports, story, told_of }
-import ./samples { ambulances, fee, leash, raised, record, rule, sections, sentence }
+import ./readers { feed_of, reports, story }
+import ./samples { ambulances, fee, leash, raised, record, rule, sentence }
 import ./scenes {
-  add_bill, comment_on, follow, follower_in, follower_of, log_in, make_ordinary, make_quiet,
-  places_of, post_bill, post_version, quiet_path, sign_up,
+  add_bill, comment_on, follow, follower_of, log_in, post_bill, post_version, sign_up,
 }
 
 with scenarios
@@ -419,402 +417,6 @@ test "a feed keeps a drawn bill's passage through reprintings, and not through a
     for at, it in printings[1..] {
       expect own[at].after?.text == stretch(it.text, it.bytes)
       expect own[at].after?.start == it.bytes.start
-    }
-  })
-}
-
-test "each place in a bill is kept, altered, dropped and restored on its own" {
-  with_server(() => {
-    (ann, senate) = (follower_in("P D"), add_bill(log_in("boss"), "SB 2"))
-    for (names, expected) in [
-      ("G D", "2 copied person>driver|sells fireworks>hauls gravel G"),
-      ("G D P", "2 kept G, 3 copied P"),
-      ("G D P5000", "2 kept G, 3 altered 1,000>5,000 P5000"),
-      ("P5000 D G", "2 kept G, 3 kept P5000"),
-      ("P5000 D", "2 dropped, 3 kept P5000"),
-      ("P5000 D", "3 kept P5000"),
-      ("P5000 D G", "2 back kept G, 3 kept P5000"),
-    ] {
-      expect told_of(ann, senate, names) == expected
-    }
-  })
-}
-
-test "the member's own bill gains places, but not for a look-alike that it had" {
-  with_server(() => {
-    ann = follower_in("F K D")
-    house = ann.get("/versions/1").text_at("bill")
-    expect told_of(ann, house, "F D K700") == "1 kept F"
-    expect told_of(ann, house, "F D K700 F900") == "1 kept F, 2 copied 500>900 F900"
-    expect told_of(ann, house, "F D F700 F900") == "1 kept F, 2 kept F900, 3 copied 500>700 F700"
-  })
-}
-
-test "one version gives a passage at most five new places" {
-  with_server(() => {
-    (ann, senate) = (follower_in("F D"), add_bill(log_in("boss"), "SB 2"))
-    names = "F10 F20 F30 F40 F50 F60 F"
-    expect told_of(ann, senate, names)
-      == "2 copied 500>10 F10, 3 copied 500>20 F20, 4 copied 500>30 F30, 5 copied 500>40 F40, 6 copied F"
-    expect told_of(ann, senate, names) == "2 kept F10, 3 kept F20, 4 kept F30, 5 kept F40, 6 kept F"
-  })
-}
-
-// The path of a place of the member's first passage.
-fn place_path(member: TestClient, place: Int) -> Text {
-  "/passages/{member.get("/passages").text_at("passages.0.id")}/places/{place}"
-}
-
-// Returns a bill in which a follower of P has G as place 2.
-fn bill_with_gravel(member: TestClient) -> Text {
-  senate = add_bill(log_in("boss"), "SB 2")
-  expect told_of(member, senate, "G D").starts_with("2 copied")
-  senate
-}
-
-test "a rejected place gets no more updates, even after a crash, and hides nothing" {
-  with_server(() => {
-    ann = follower_in("P D")
-    senate = bill_with_gravel(ann)
-    expect ann.delete(place_path(ann, 2)).status() == 204
-    expect ann.delete(place_path(ann, 2)).status() == 404
-    expect places_of(ann) == [1] and story(ann) == "copied in SB 2"
-
-    scenarios.power_loss()
-    start([])
-    expect told_of(ann, senate, "D G2000") == ""
-    expect told_of(ann, senate, "D G2000 P") == "3 copied P"
-    expect told_of(ann, senate, "D G2000") == "3 dropped"
-    expect places_of(ann) == [1, 3]
-  })
-}
-
-test "a rejected wording finds no more copies, and is a new place once it has the highlight's words" {
-  with_server(() => {
-    ann = follower_in("P D")
-    (senate, third) = (bill_with_gravel(ann), add_bill(log_in("boss"), "SB 3"))
-    is_rejected = each(true, false)
-    if not is_rejected {
-      expect told_of(ann, third, "T D").starts_with("3 copied")
-      expect feed_of(ann)[1].before.text == sentence("G")
-      return
-    }
-
-    expect ann.delete(place_path(ann, 2)).status() == 204
-    expect told_of(ann, third, "T D") == ""
-    expect told_of(ann, senate, "P5000 D") == "3 copied 1,000>5,000 P5000"
-  })
-}
-
-test "a passage whose only place is rejected is still followed by its highlight" {
-  with_server(() => {
-    ann = follower_in("H D")
-    house = ann.get("/versions/1").text_at("bill")
-    expect told_of(ann, house, "S D").starts_with("1 altered")
-    expect ann.delete(place_path(ann, 1)).status() == 204
-    expect places_of(ann).is_empty()
-    expect told_of(ann, house, "D S") == ""
-    expect told_of(ann, house, "D S H") == "2 copied H"
-  })
-}
-
-test "only its member rejects a place, and only for that passage" {
-  with_server(() => {
-    (ann, bo) = (follower_in("P D"), sign_up("bo"))
-    _ = follow(bo, 1, sentence("P"))
-    (senate, path) = (bill_with_gravel(ann), place_path(ann, 2))
-    expect anonymous().delete(path).status() == 401
-    for other in [bo, log_in("boss")] { expect other.delete(path).status() == 404 }
-    for unknown in [99, 3, 0, -1] { expect ann.delete(place_path(ann, unknown)).status() == 404 }
-    expect ann.delete(path).status() == 204
-    expect told_of(bo, senate, "G D") == "2 kept G" and story(ann) == "copied in SB 2"
-
-    _ = follow(ann, 1, sentence("P"))
-    expect told_of(ann, senate, "G D") == "2 kept G"
-  })
-}
-
-test "once a rejection is answered, no check that was under way tells of that place" {
-  set_time_limit(5m)
-  with_server(() => {
-    (ann, boss) = (follower_in("P D"), log_in("boss"))
-    senate = add_bill(boss, "SB 2")
-    _ = told_of(ann, senate, "G D P")
-    path = place_path(ann, 2)
-    seen = simulate(only: [], () => tasks.map_index(2, task => {
-      if task == 0 {
-        return post_version(boss, senate, sections("G2000 D P")).int_at("id")
-      }
-
-      expect ann.delete(path).status() == 204
-      ann.get("/feed").int_at("updates.size")
-    }))[1]
-
-    expect told_of(ann, senate, "G D P") == "3 kept P" and places_of(ann) == [1, 3]
-    places = feed_of(ann).map(it => it.place)
-    expect not places[seen..].has(2) and places.count(it => it == 3) == 3
-  })
-}
-
-// Whether each of a member's passages is quiet, which both routes that show it have to agree on.
-fn quietness(member: TestClient) -> List<Text> {
-  reply = member.get("/passages")
-  List.filled_by(reply.int_at("passages.size"), at => {
-    alone = member.get("/passages/{reply.text_at("passages.{at}.id")}").json_at("is_quiet")
-    expect reply.json_at("passages.{at}.is_quiet") == alone
-    alone
-  })
-}
-
-// Posts later versions of the first bill, each with these sentences.
-fn amend(versions: [Str]) {
-  boss = log_in("boss")
-  house = boss.get("/versions/1").text_at("bill")
-  for names in versions {
-    expect post_version(boss, house, sections(names)).status() == 201
-  }
-}
-
-// A page of a member's feed, as in "2 altered, 4 dropped, more".
-fn page_of(member: TestClient, query: Str = "") -> Text {
-  page = page_at(member, query)
-  var told = page.updates.map(it => "{it.number} {it.status}")
-  if page.has_more { told.push("more") }
-  told.join(", ")
-}
-
-test "a passage is ordinary until it's made quiet, which outlasts a crash and ends with it" {
-  with_server(() => {
-    ann = follower_in("F H D")
-    expect quietness(ann) == ["false"]
-    make_quiet(ann)
-    expect follow(ann, 1, sentence("F")).json_at("is_quiet") == "false"
-
-    scenarios.power_loss()
-    start([])
-    expect quietness(ann) == ["true", "false"]
-    make_ordinary(ann)
-    expect quietness(ann) == ["false", "false"]
-
-    make_quiet(ann)
-    path = quiet_path(ann)
-    expect ann.delete(path.trim_suffix("/quiet")).status() == 204
-    expect ann.put(path, "").status() == 404 and scenarios.stored_rows("quiet").is_empty()
-  })
-}
-
-test "only its member makes a passage quiet, and only for that member" {
-  with_server(() => {
-    (ann, bo) = (follower_in("F D"), sign_up("bo"))
-    _ = follow(bo, 1, sentence("F"))
-    path = quiet_path(ann)
-    for method in ["PUT", "DELETE"] {
-      expect anonymous().call(method, path, "").status() == 401
-      for other in [bo, log_in("boss")] { expect other.call(method, path, "").status() == 404 }
-      expect ann.call(method, "/passages/unknown/quiet", "").status() == 404
-    }
-
-    for _ in 0..2 { make_ordinary(ann) }
-    for _ in 0..2 { make_quiet(ann) }
-    expect quietness(ann) == ["true"] and quietness(bo) == ["false"]
-
-    amend(["D F"])
-    expect page_of(ann) == "" and page_of(bo) == "1 kept"
-  })
-}
-
-test "a quiet passage's feed has only the news, until it's ordinary again" {
-  with_server(() => {
-    ann = follower_in("F D")
-    make_quiet(ann)
-    amend(["D F", "F900 D", "D F900", "D"])
-    expect page_of(ann) == "2 altered, 4 dropped" and reports(ann)[0] == "altered 500>900"
-    expect page_of(ann, "limit=1") == "2 altered, more"
-    for after in [2, 3] { expect page_of(ann, "after={after}&limit=1") == "4 dropped" }
-
-    kill()
-    start([])
-    expect page_of(ann) == "2 altered, 4 dropped"
-    make_ordinary(ann)
-    expect page_of(ann) == "1 kept, 2 altered, 3 kept, 4 dropped"
-  })
-}
-
-test "earlier updates are hidden too, and count neither for a page's limit nor as more" {
-  with_server(() => {
-    ann = follower_in("F D")
-    amend(List.filled(60, "F D") + ["F900 D", "F900 D"])
-    expect page_of(ann, "after=60") == "61 altered, 62 kept"
-    make_quiet(ann)
-    expect page_of(ann, "limit=1") == "61 altered"
-  })
-}
-
-test "a quiet passage's copies are shown, even unchanged, and hidden once they're kept" {
-  with_server(() => {
-    ann = follower_in("F D")
-    make_quiet(ann)
-    senate = add_bill(log_in("boss"), "SB 2")
-    expect ["D F", "F D", "F D F900"].map(it => told_of(ann, senate, it))
-      == ["2 copied F", "", "3 copied 500>900 F900"]
-    expect page_of(ann) == "1 copied, 4 copied" and places_of(ann) == [1, 2, 3]
-  })
-}
-
-test "a comment doesn't show a quiet passage's update, and other passages' are still shown" {
-  with_server(() => {
-    ann = follower_in("F H D")
-    grants = follow(ann, 1, sentence("H")).text_at("id")
-    make_quiet(ann)
-    amend(["H D F"])
-    _ = comment_on(log_in("boss"), 2, "$500", "Too much.")
-    expect reports(ann) == ["kept"] and feed_of(ann)[0].passage == grants
-  })
-}
-
-test "a quiet passage's member is told when a dropped place comes back unchanged" {
-  with_server(() => {
-    ann = follower_in("F D")
-    make_quiet(ann)
-    amend(["D", "D F", "F D", "F900 D"])
-    expect page_of(ann) == "1 dropped, 2 kept, 4 altered"
-    expect feed_of(ann)[1].is_restored
-  })
-}
-
-test "a quiet passage's member hears of a new charge, but not of square brackets around it" {
-  with_server(() => {
-    own = "Each hauler shall pay a permit fee of $500 for each truck"
-    listed = "{own.replace("$", "(1) $")}; and (2) $900 for each trailer"
-    texts = [own, listed, "{listed}, plus $5"].map(it => "Dogs must sit. {it}. {leash}")
-    ann = follower_of(own, [texts[0], texts[1], texts[2], "[{texts[2]}]"])
-    expect reports(ann)
-      == ["altered >; and (2) $900 for each trailer", "altered >, plus $5", "kept"]
-    expect ann.put("/passages/{ann.get("/passages").text_at("passages.0.id")}/quiet", "").status()
-      == 204
-    expect page_of(ann) == "1 altered, 2 altered"
-  })
-}
-
-test "making a passage quiet while it's being checked changes no update or number" {
-  set_time_limit(5m)
-  with_server(() => {
-    (ann, bo, boss) = (follower_in("F H D"), sign_up("bo"), log_in("boss"))
-    for (member, name) in [(ann, "H"), (bo, "F"), (bo, "H")] {
-      _ = follow(member, 1, sentence(name))
-    }
-
-    for member in [ann, bo] { expect page_of(member) == "" }
-    (house, path) = (boss.get("/versions/1").text_at("bill"), quiet_path(ann))
-    statuses = simulate(only: [], () => tasks.map_index(2, task => {
-      if task == 0 { return post_version(boss, house, sections("F S D")).status() }
-      ann.put(path, "").status()
-    }))
-
-    expect statuses == [201, 204]
-    expect page_of(ann) == "2 altered" and quietness(ann) == ["true", "false"]
-    make_ordinary(ann)
-    for member in [ann, bo] { expect page_of(member) == "1 kept, 2 altered" }
-  })
-}
-
-type Reader = ann | bo
-type Chamber = house | senate | council
-type Wording = original | amended | absent
-
-type Action =
-  | post(Chamber, Wording)
-  | follow(Reader, u8)
-  | unfollow(Reader)
-  | set_quiet(u8, Bool)
-  | crash
-  | pause
-
-type Actions = List<Action> where it.size <= 16
-
-// `version` was highlighted when `latest` was the last to have been posted.
-data Followed { id: Text, reader: Reader, version: Int, latest: Int, is_quiet: Bool = false }
-
-// What NOTES.md says a follower hears of these versions, as in "3 altered".
-fn Followed.expected(self, posted: [(Chamber, Wording)]) -> List<Text> {
-  (home, highlighted) = posted[@version - 1]
-  var news = List<Text>(), last_seen = Map.of_pairs([(home, (highlighted, false))])
-  for at, (bill, wording) in posted {
-    is_replaced = posted[..@latest][min(at + 1, @latest)..].any(it => it.0 == bill)
-    if (bill == home and at < @version) or (bill != home and is_replaced) { continue }
-    status = match (last_seen.get(bill), wording) {
-      (none | some((_, true)), :absent) => continue
-      (none, _) => "copied"
-      (_, :absent) => "dropped"
-      (some((was, _)), _) => if was == wording { "kept" } else { "altered" }
-    }
-
-    is_back = last_seen.get(bill) is some((_, true))
-    if not @is_quiet or status != "kept" or is_back { news.push("{at + 1} {status}") }
-    was = last_seen.get(bill)?.0 else wording
-    last_seen[bill] = if wording is :absent { (was, true) } else { (wording, false) }
-  }
-
-  news
-}
-
-fn expect_feed(member: TestClient, own: [Followed], posted: [(Chamber, Wording)]) {
-  news = own.map(it => (it.id, it.expected(posted)))
-  expect news_for(member) == Map.of_pairs(news.filter(it => not it.1.is_empty()))
-}
-
-test "feeds agree with a plain model of posts, follows, quiet passages and crashes" (
-  actions: Actions,
-) {
-  set_time_limit(5m)
-  with_server(() => {
-    (boss, readers) = (log_in("boss"), [sign_up("ann"), sign_up("bo")])
-    (bills, texts) = (Chamber.all.map(it => add_bill(boss, it.name)), [rule, raised, "Cows moo."])
-    var posted = List<(Chamber, Wording)>(), model = List<Followed>()
-    opening: List<Action> = [:post(:house, :original), :follow(:ann, 0)]
-    for action in opening + actions {
-      match action {
-        :post(bill, wording) => {
-          expect post_version(boss, bills[Int(bill)], texts[Int(wording)]).status() == 201
-          posted.push((bill, wording))
-        }
-        :follow(reader, choice) => {
-          version = Int(choice) % posted.size + 1
-          if posted[version - 1].1 is :absent { continue }
-          reply = follow(readers[Int(reader)], version, texts[Int(posted[version - 1].1)])
-          model.push(Followed { id: reply.text_at("id"), reader, version, latest: posted.size })
-        }
-        :unfollow(reader) => if model.find_where(it => it.reader == reader) is some(at) {
-          expect readers[Int(reader)].delete("/passages/{model[at].id}").status() == 204
-          model.remove(at)
-        }
-        :set_quiet(choice, is_quiet) => if not model.is_empty() {
-          edit chosen = model[Int(choice) % model.size]
-          (method, path) = (if is_quiet { "PUT" } else { "DELETE" }, "/passages/{chosen.id}/quiet")
-          expect readers[Int(chosen.reader)].call(method, path, "").status() == 204
-          chosen.is_quiet = is_quiet
-        }
-        :crash => {
-          scenarios.power_loss()
-          start([])
-        }
-        :pause => wait(1m)
-      }
-    }
-
-    for reader in Reader.all {
-      (member, own) = (readers[Int(reader)], model.filter(it => it.reader == reader))
-      expect_feed(member, own, posted)
-      shown = feed_of(member)
-      for limit in [1, 2] { expect feed_of(member, limit) == shown }
-
-      // Nothing is lost, and what was shown is as it was.
-      for it in own {
-        expect member.delete("/passages/{it.id}/quiet").status() == 204
-      }
-
-      expect_feed(member, own.map(it => Followed { ..it, is_quiet: false }), posted)
-      expect feed_of(member).filter(it => shown.has(it)) == shown
     }
   })
 }

@@ -1,6 +1,10 @@
 import random
+import server/scenarios
 import ./histories { History }
+import ./main { with_server }
+import ./readers { told_of }
 import ./samples { fee, sections, sentence }
+import ./scenes { add_bill, follower_in, log_in }
 
 // Follows the sentence that's named first in bill A. A version is its bill's letter and its
 // sentences' names, and is told as in "2 kept G, 3 copied P".
@@ -217,4 +221,41 @@ test "the highlight's wording is a new place where a rejected one stood, or move
   expect told("H D", ["A S D", "- 1", "A H D"])[2] == "2 copied H"
   expect told("P D", ["B G D P", "- 2", "B P D", "B P5000 D"])[2..]
     == ["3 kept P", "3 altered P5000"]
+}
+
+test "each place in a bill is kept, altered, dropped and restored on its own" with scenarios {
+  with_server(() => {
+    (ann, senate) = (follower_in("P D"), add_bill(log_in("boss"), "SB 2"))
+    for (names, expected) in [
+      ("G D", "2 copied person>driver|sells fireworks>hauls gravel G"),
+      ("G D P", "2 kept G, 3 copied P"),
+      ("G D P5000", "2 kept G, 3 altered 1,000>5,000 P5000"),
+      ("P5000 D G", "2 kept G, 3 kept P5000"),
+      ("P5000 D", "2 dropped, 3 kept P5000"),
+      ("P5000 D", "3 kept P5000"),
+      ("P5000 D G", "2 back kept G, 3 kept P5000"),
+    ] {
+      expect told_of(ann, senate, names) == expected
+    }
+  })
+}
+
+test "the member's own bill gains places, but not for a look-alike that it had" with scenarios {
+  with_server(() => {
+    ann = follower_in("F K D")
+    house = ann.get("/versions/1").text_at("bill")
+    expect told_of(ann, house, "F D K700") == "1 kept F"
+    expect told_of(ann, house, "F D K700 F900") == "1 kept F, 2 copied 500>900 F900"
+    expect told_of(ann, house, "F D F700 F900") == "1 kept F, 2 kept F900, 3 copied 500>700 F700"
+  })
+}
+
+test "one version gives a passage at most five new places" with scenarios {
+  with_server(() => {
+    (ann, senate) = (follower_in("F D"), add_bill(log_in("boss"), "SB 2"))
+    names = "F10 F20 F30 F40 F50 F60 F"
+    expect told_of(ann, senate, names)
+      == "2 copied 500>10 F10, 3 copied 500>20 F20, 4 copied 500>30 F30, 5 copied 500>40 F40, 6 copied F"
+    expect told_of(ann, senate, names) == "2 kept F10, 3 kept F20, 4 kept F30, 5 kept F40, 6 kept F"
+  })
 }
