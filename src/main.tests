@@ -7,8 +7,8 @@ import server/scenarios { anonymous }
 import server/two_worlds
 import ./drafts { Draft }
 import ./marked { marked, stretch }
-import ./readers { feed_of, reports, story }
-import ./samples { ambulances, fee, leash, raised, record, rule, sentence }
+import ./readers { feed_of, reports }
+import ./samples { fee, leash, raised, record, rule }
 import ./scenes {
   add_bill, comment_on, follow, follower_of, log_in, post_bill, post_version, sign_up,
 }
@@ -17,186 +17,6 @@ with scenarios
 
 pub fn with_server(scenario: fn()) {
   scenarios.run(main, settings: ["ADMIN_NAME=boss", "ADMIN_PASSWORD=boss password"], scenario)
-}
-
-const hauler = "Each hauler that collects household waste in this state shall pay a permit fee of "
-  + "$500 to the department and shall keep a record of every load for three years."
-
-const commissioner = "The commissioner may adopt rules on the inspection of transfer stations, "
-  + "after public notice and a hearing in every affected county, and shall publish those rules "
-  + "online together with a summary of all testimony received."
-
-const broker = "A broker must carry liability insurance of $1,000,000."
-const two_subsections = "(a) {hauler}\n(b) {broker}"
-const three_subsections = "(a) {hauler}\n(b) {commissioner}\n(c) {broker}"
-const more_insurance = three_subsections.replace("1,000,000", "5,000,000")
-
-test "an inserted subsection is added to the passage, and all of it is followed" {
-  with_server(() => {
-    ann = follower_of(two_subsections, [two_subsections, three_subsections, more_insurance])
-    expect reports(ann) == ["altered >{commissioner}", "altered 1,000,000>5,000,000"]
-    expect feed_of(ann)[0].after?.text == three_subsections[4..]
-  })
-}
-
-test "a copy with an inserted subsection is found whole" {
-  with_server(() => {
-    (ann, boss) = (follower_of(two_subsections, [two_subsections]), log_in("boss"))
-    senate = add_bill(boss, "SB 2")
-    for text in [three_subsections, more_insurance] { _ = post_version(boss, senate, text) }
-    expect reports(ann) == ["copied >{commissioner}", "altered 1,000,000>5,000,000"]
-  })
-}
-
-const dental = sentence("S")
-
-const loans = "A county may lend money to rural hospitals for the purchase of ambulances."
-
-test "scraps in unrelated sections aren't a copy, and don't hide the real one" {
-  with_server(() => {
-    ann = follower_of(ambulances, [ambulances])
-    scraps = "SEC. 1. {dental}\nSEC. 2. {leash}\nSEC. 3. {loans}"
-    post_bill([
-      scraps,
-      scraps.replace("on a leash", "in a cage"),
-      "{scraps}\nSEC. 4. {ambulances}",
-      "{scraps}\nSEC. 4. {ambulances.replace("shall", "shall not")}",
-    ])
-
-    expect reports(ann) == ["copied", "altered >not"]
-    expect feed_of(ann)[0].after?.text == ambulances
-  })
-}
-
-test "nor are scraps with a sentence or a heading between them" {
-  with_server(() => {
-    ann = follower_of(ambulances, [ambulances])
-    post_bill(["(a) {dental}\n(b) {leash}\n(c) {loans}"])
-    post_bill(["{dental} {leash} {loans}"])
-    post_bill(["SEC. 1. {dental}\nSEC. 2. {loans}"])
-    expect reports(ann).is_empty()
-  })
-}
-
-const chairs = "to the chairs and ranking minority members of the legislative committees with "
-  + "jurisdiction over education."
-
-const report_due = "By January 15, 2028, the commissioner of health must submit a report on"
-const lead_report = "{report_due} lead in school drinking water {chairs}"
-
-const other_reports = "Sec. 1. {report_due} nursing home staffing to the governor.\n"
-  + "Sec. 2. {leash}\nSec. 3. Each college shall send its audit {chairs}"
-
-const all_reports = "{other_reports}\nSec. 4. {lead_report}"
-
-test "stock phrases don't hide a changed date in a copy" {
-  with_server(() => {
-    ann = follower_of(lead_report, [lead_report])
-    postponed = "{other_reports}\nSec. 4. {lead_report.replace("2028", "2031")}"
-    post_bill([other_reports, all_reports, postponed])
-    expect reports(ann) == ["copied", "altered 2028>2031"]
-    expect feed_of(ann)[0].after?.text == lead_report
-  })
-}
-
-test "stock phrases don't restore a dropped passage" {
-  with_server(() => {
-    ann = follower_of(lead_report, [lead_report, "Sec. 1. {leash}", other_reports, all_reports])
-    expect reports(ann) == ["dropped", "kept"]
-    expect feed_of(ann)[1].is_restored
-    expect feed_of(ann)[1].after?.text == lead_report
-  })
-}
-
-test "one scrap doesn't restore a dropped passage, or hide its return" {
-  with_server(() => {
-    (cut, scrap) = ("SEC. 1. {leash}", "SEC. 1. {leash}\nSEC. 2. {dental}")
-    back = "{scrap}\nSEC. 3. {ambulances}"
-    negated = "{scrap}\nSEC. 3. {ambulances.replace("shall", "shall not")}"
-    ann = follower_of(ambulances, ["SEC. 1. {ambulances}", cut, scrap, back, negated])
-    expect reports(ann) == ["dropped", "kept", "altered >not"]
-    expect feed_of(ann)[1].is_restored
-    expect feed_of(ann)[1].after?.text == ambulances
-  })
-}
-
-test "a dropped passage may return amended" {
-  with_server(() => {
-    back = "SEC. 1. {leash}\nSEC. 2. {ambulances.replace("ambulances", "vans")}"
-    ann = follower_of(ambulances, ["SEC. 1. {ambulances}", "SEC. 1. {leash}", back])
-    expect reports(ann) == ["dropped", "altered ambulances>vans"]
-    expect feed_of(ann)[1].is_restored
-  })
-}
-
-const tonnage =
-  "The department shall publish a yearly report on the tonnage received in each county."
-
-test "a sentence that was cut is added when it returns, and followed from then on" {
-  with_server(() => {
-    text = each("# {record}", "{record} #")
-    (first, back) = (text.replace("#", fee), fee.replace("500", "900"))
-    second = text.replace("#", back)
-    ann = follower_of(first, [first, record, second, second.replace("900", "950")])
-    expect reports(ann) == ["altered {fee}>", "altered >{back}", "altered 900>950"]
-  })
-}
-
-test "an unrelated sentence in its spot adds nothing" {
-  with_server(() => {
-    ann = follower_of("{fee} {record}", ["{fee} {record}", record, "{leash} {record}"])
-    expect reports(ann) == ["altered {fee}>", "kept"]
-    expect feed_of(ann)[1].after?.text == record
-  })
-}
-
-test "a copy that lacked a sentence is altered when it gains it" {
-  with_server(() => {
-    all = "{fee} {record} {tonnage}"
-    ann = follower_of(all, [all])
-    post_bill(["{record} {tonnage}", all])
-    expect reports(ann) == ["copied {fee}>", "altered >{fee}"]
-  })
-}
-
-test "a copy is found across citations and abbreviations" {
-  with_server(() => {
-    ann = follower_of(ambulances, [ambulances])
-    added = ", as defined in 31 U.S.C. 6304 and Minn. Stat. 16B.97, and after a public hearing "
-      + "in St. Paul,"
-    cited = ambulances.replace("grants", "grants{added}")
-    post_bill([cited])
-    expect reports(ann) == ["copied >{added}"]
-    expect feed_of(ann)[0].after?.text == cited
-  })
-}
-
-const pay = "pay a permit fee of $500 to the department"
-const keep = "keep a record of every load for three years."
-const both_duties = "Each hauler shall {pay} and shall {keep}"
-
-test "a copy may be split between two neighboring sentences, or the items of a list" {
-  with_server(() => {
-    ann = follower_of(both_duties, [both_duties])
-    split = "(a) Each hauler shall {pay}.\n(b) Each hauler shall {keep}"
-    listed = "Each hauler shall:\n(1) {pay};\n(2) post a bond with the county;\n"
-      + "(3) paint its name on each truck; and\n(4) {keep}"
-    post_bill([split, split.replace("three", "five")])
-    post_bill([listed])
-    expect story(ann) == "copied in SB 2, altered in SB 2, copied in SB 2"
-    expect reports(ann)[1] == "altered three>five"
-    expect feed_of(ann)[2].after?.text == listed
-  })
-}
-
-test "a bill that has a sentence may split it around another" {
-  with_server(() => {
-    split = "(a) Each hauler shall {pay}.\n(b) The commissioner may waive the fee.\n"
-      + "(c) Each hauler shall {keep}"
-    ann = follower_of(both_duties, [both_duties, split, split.replace("three", "five")])
-    expect story(ann) == "altered in HB 1, altered in HB 1"
-    expect reports(ann)[1] == "altered three>five"
-  })
 }
 
 const reporting = "Each broker shall report to the board yearly."

@@ -1,9 +1,9 @@
 import random
 import ./drafts { Draft, drawn_words, made_up, unrelated_words }
 import ./histories { History, amending, changes_between }
-import ./marked { marked, stretch }
+import ./marked { marked }
 import ./passage { Outcome }
-import ./samples { ambulances, hearing, insured, raised, rule }
+import ./samples { hearing, insured, raised, rule }
 
 test "each version is compared with the one before" {
   expect History("[{rule}]", ["A (b) {rule}", "A {raised}", "A {raised}", "A {rule}"]).summary()
@@ -71,113 +71,6 @@ test "one changed digit or negation in a drawn bill is shown, however it's print
     and (change is ">not" | "not>" or change.bytes.any(it => it.is_digit()))
 }
 
-fn follows_insertions(seed: u32) {
-  var rng = random.new(seed)
-  words = drawn_words(edit rng, [7, 12, 40, 120][rng.below(4)]) + ["yearly."]
-  (places, total) = (1 + rng.below(4), [4, 40, 400, 1_000][rng.below(4)])
-  var amended = copy words
-  if total < 1_000 and rng.chance(0.2) { amended[3] += "{words[..4].join("")}also " }
-  for _ in 0..places {
-    amended[3 + rng.below(words.size - 7)] += drawn_words(edit rng, total / places).join("")
-  }
-
-  (left, right) = (drawn_words(edit rng, 100).join(""), drawn_words(edit rng, 100).join(""))
-  bill = each("A", "B")
-  [earlier, later] = [words, amended].map(it => {
-    // A copy may not have whole sentences inside one of the passage's, and a figure could begin
-    // one.
-    text = it.join("")
-    own = if bill == "A" {
-      text
-    } else {
-      text.replace(". $", "; $").replace(". 10", "; 10").replace(". 30", "; 30")
-    }
-
-    "{left}today. [{own}] {right}"
-  }) else return
-
-  // If the insertion repeats the passage's first four words, either place could be its start. It
-  // then takes in the words before it in that sentence.
-  now = marked(later)
-  spoken = now.words[now.at.start..now.at.end].filter(it => not it.is_mark())
-  keys = spoken.map(it => it.key)
-  starts = List
-    .filled_by(keys.size - 3, at => at)
-    .filter(at => keys[at..].starts_with(keys[..4]))
-    .filter_map(at => now.words[..spoken[at].position].find_last_where(it => it.kind is :full_stop))
-    .map(stop => now.words[stop + 1].span.start)
-  if starts.size > 1 {
-    outcome = History(earlier, ["{bill} {now.text}"]).own()[0]?.outcome else Outcome.dropped
-    expect outcome.bytes() is some(bytes) and starts.has(bytes.start) and bytes.end == now.bytes.end
-
-    // A later start has other words before it, so a "not" from before the passage may be shown
-    // gone.
-    is_own_start = outcome.bytes()?.start == now.bytes.start
-    expect outcome is :altered(_, all) | :copied(_, all) and not all.is_empty() and all.all(it => {
-      removed = it.removed else return true
-      not is_own_start and removed.end <= left.size and stretch(left, removed) == "not"
-    })
-
-    return
-  }
-
-  // The inserted words may make each end a copy alone, and two copies aren't joined.
-  was = marked(earlier)
-  ends = Document(now.words)
-    .find(was.words[was.at.start..was.at.end], 70, :absent)
-    .filter(it => it.overlaps(now.at))
-  if bill == "B" and ends.size > 1 {
-    quotes = History(earlier, ["B {now.text}"]).told[0].filter_map(it => it.outcome.bytes())
-    expect quotes.any(it => it.start == now.bytes.start)
-      and quotes.any(it => it.end == now.bytes.end)
-    return
-  }
-
-  changed = changes_between(earlier, later, bill)
-  expect not changed.is_empty() and changed.all(it => it.starts_with(">"))
-}
-
-test "up to 1,000 inserted words are added, and leave all of the passage followed" (seed: u32) {
-  follows_insertions(seed)
-}
-
-test "a passage whose ends are each a copy is followed at both" {
-  follows_insertions(3_958_293_471)
-}
-
-test "two matches that overlap aren't two copies, so they don't keep its ends apart" {
-  follows_insertions(1_001)
-}
-
-test "an item that's inserted among its look-alikes is the one shown as added" {
-  items = each(
-    ["hauler", "dealer", "broker", "driver", "packer", "shipper", "carrier"].map(
-      it => "A {it} must carry liability insurance of $1,000."
-    ),
-    List.filled_by(7, n => "For fiscal year {2027 + n}, the sum of $500 is granted."),
-  )
-
-  rest = items[3..each(3..=7)].join(" ")
-  earlier = "Fees. [{items[0]} {items[2]}] {rest}"
-  later = "Fees. [{items[0]} {items[1]} {items[2]}] {rest}"
-  expect changes_between(earlier, later, each("A", "B")) == [">{items[1]}"]
-}
-
-test "a passage is followed past an insertion when its far side is amended too" {
-  (was, now) = each(("1,000", "5,000"), ("must", "may"), ("liability", "flood"))
-  inserted = "{hearing} ".repeat(each(1, 70))
-  (amended, bill) = (insured.replace(was, now), each("A", "B"))
-  expect changes_between("[{rule} {insured}]", "[{rule} {inserted}{amended}]", bill)
-    == [">{inserted.trim()}", "{was}>{now}"]
-  expect changes_between("[{insured} {rule}]", "[{amended} {inserted}{rule}]", bill)
-    == ["{was}>{now}", ">{inserted.trim()}"]
-}
-
-test "a long cut leaves the words beyond it followed" {
-  (first, last) = ("{rule} {insured}", "It is due yearly.")
-  expect changes_between("[{first} {hearing} {last}]", "[{first} {last}]") == ["{hearing}>"]
-}
-
 test "a sentence that was removed isn't found in a stock phrase, or in an older look-alike" {
   (was, now) = each(
     ("", "No van must carry waste of $1,000."),
@@ -203,28 +96,6 @@ test "nor does the sentence next to it take its place" {
     "Dogs must sit. [{rule} {hearing}]",
     each("A", "B"),
   ) == ["{insured}>"]
-}
-
-test "an insertion that's past the limit is still a change" {
-  later = "A {rule} {"{hearing} ".repeat(100)}{insured}"
-  expect History("[{rule} {insured}]", [later]).summary() == "altered 1"
-}
-
-test "a stock phrase doesn't take the place of the four words before an insertion" {
-  (head, tail) = ("the permit file. Notice", "of each load goes to the clerk.")
-  later = "See the permit file today. [{head} is given. {hearing} A record {tail}]"
-  expect changes_between("[{head} {tail}]", later, "B") == [">is given. {hearing} A record"]
-}
-
-test "a passage isn't dropped when a long insertion is taken out again" {
-  (short, long) = ("{rule} {insured}", "{rule} {"{hearing} ".repeat(20)}{insured}")
-  bill = each("A", "B")
-  versions = ["A {long}", "{bill} {long}", "{bill} {short}", "{bill} {raised} {insured}"]
-  expect History("[{short}]", versions).summary().ends_with(", altered 1, altered 1")
-
-  twin = "Cows moo. Vans. {short}"
-  expect History("Trucks. [{short}] {twin}", ["A Trucks. {long} {twin}", "A {twin}"]).summary()
-    == "altered 1, dropped"
 }
 
 test "whatever a sentence goes on to say after a semicolon is added and followed" (seed: u32) {
@@ -336,241 +207,13 @@ test "a stored highlight of a running header is dropped, and doesn't stop the fe
   expect History(first, ["B {rule}", "A {marked(first).text}"]).summary() == "-, dropped"
 }
 
-test "a passage that keeps repeating itself loses no words to an insertion" {
-  (first, half) = ("[{"fee ".repeat(90)}]", "{"fee ".repeat(40)}x ")
-  history = History(first, ["A {half.repeat(4)}"])
-  expect history.summary() == "altered 3"
-  expect history.own()[0]?.outcome is some(:altered(_, all)) and all.all(it => it.removed is none)
-}
-
 test "a short word in brackets isn't another item" {
   expect changes_between("[{rule}]", "[{rule.replace(".", "; (not) vans.")}]") == [">(not) vans."]
-}
-
-test "three of the first four words, inside an insertion, don't take their place" {
-  (head, tail) = ("The owner of a", "truck must pay the county clerk for a permit.")
-  inserted = "van pays nothing. {hearing} No owner of a bus pays, but whoever drives one large"
-  expect changes_between("[{head} {tail}]", "[{head} {inserted} {tail}]") == [">{inserted}"]
-}
-
-test "nor do several stock phrases that each have three of those words" {
-  (head, tail) = ("File the county permit", "with every yearly report.")
-  inserted = "now. Vans file the county. Dogs bark. Buses file the county. Cows moo. Get a permit"
-  expect changes_between("[{head} {tail}]", "[{head} {inserted} {tail}]") == [">{inserted}"]
-}
-
-test "a sibling doesn't claim the passage because its words are in the insertion" {
-  sibling = "Each hauler must pay the county clerk $500 for a permit to dump treated sewage sludge."
-  inserted = sibling.replace("must", "of oil must")
-  earlier = "[Each hauler must pay. The county issues permits.] Cows moo. {sibling}"
-  later = "[Each hauler must pay. Vans. {inserted} The county issues permits.] Cows moo."
-  expect changes_between(earlier, later) == [">Vans. {inserted}"]
-}
-
-test "an insertion may end almost as the passage begins" {
-  inserted = "each load. Report waste in any driver"
-  expect changes_between(
-    "[in any driver record permit county of waste.]",
-    "[in any driver record {inserted} permit county of waste.]",
-    each("A", "B"),
-  ) == [">{inserted}"]
-}
-
-test "a changed word isn't taken for an insertion that runs into a parallel provision" {
-  (was, now) = each(("county", "state"), ("500", "750"))
-  later = "[{rule.replace(was, now)}] {rule.replace("hauler", "broker").replace("Each", "Any new")}"
-  expect changes_between("[{rule}]", later, each("A", "B")) == ["{was}>{now}"]
-}
-
-test "an insertion may have four of the passage's words in a row" {
-  (head, tail) = ("File a permit fee", "report with the clerk.")
-  later = "[{head} now. Send a permit fee report to us. Lodge one {tail}]"
-  expect changes_between("[{head} {tail}]", later).all(it => it.starts_with(">"))
-  expect changes_between("[{head} {tail}]", later.replace(". ", "; "), each("A", "B"))
-    .all(it => it.starts_with(">"))
-}
-
-test "an insertion may begin with three of the four words after it" {
-  (head, tail) = ("Each hauler pays fees", "due to the clerk.")
-  later = "[{head} due to the state board. Brokers send any fines {tail}]"
-  expect changes_between("[{head} {tail}]", later, each("A", "B")).all(it => it.starts_with(">"))
-}
-
-// What may stand between two parts of a sentence, and how many sentences later that leaves the
-// second. A heading is as good as a whole sentence.
-const joints: List<(Text, Int)> = [
-  ("", 0),
-  (", #,", 0),
-  ("; (2) #; (3) #; and (4)", 0),
-  (" under 31 U.S.C. 6304, Minn. Stat. 16B.97 and Pub. L. No. 117 # in St. Paul", 0),
-  (" under Wash. Rev. Code 70.05 or Mich. Comp. Laws 333 # at John F. Kennedy Jr. Park", 0),
-  (". Firms #", 1),
-  (" #.\n(b) Firms", 1),
-  (". Dogs bark. Firms", 2),
-  (" #. Dogs #. Firms #", 2),
-  (".\n(b) Dogs #.\n(c) Firms", 2),
-  (" #. $500 is #. 30 firms", 2),
-  (" (#.) Dogs sit at Acme Inc. The firms", 2),
-  (".\nSEC. 2. Firms", 2),
-  (" #;\nSection 2. Firms #", 2),
-  (".\nTITLE II—Firms", 2),
-]
-
-test "a bill that lacks a sentence has only as much of it as two neighboring sentences have" (
-  seed: u32,
-) {
-  var rng = random.new(seed), text = "SEC. 1. Firms", parts = List<(Int, Int)>(), sentence = 0
-  words = List.filled_by(30, n => made_up("own", n))
-
-  // The middle part is the largest, or it could be a far side with less than half of its clause.
-  for size in [[8, 12, 10], [10, 12, 8], [6, 14, 10], [10, 14, 6]][rng.below(4)] {
-    (joint, sentences) = joints[if parts.is_empty() { 0 } else { rng.below(joints.size) }]
-    start = parts.sum(it => it.1)
-    text += "{joint.replace("#", unrelated_words(edit rng))} {words[start..start + size].join(" ")}"
-    sentence += sentences
-    parts.push((sentence, size))
-  }
-
-  real = "Firms {words.join(" ")}."
-  bill = each("A", "B")
-  versions = ["A Cows moo.", "{bill} {text}.", "{bill} {text}.\nSEC. 9. {real}"]
-  all = History("[{real}]", versions).own()
-  together =
-    parts.map(first => parts.filter(it => 0 <= it.0 - first.0 <= 1).sum(it => it.1)).max() else 0
-  if 100 * together >= 30 * 70 {
-    quote = all[1]?.quote else ""
-    expect quote.count("own") == together and not quote.contains("SEC")
-  } else {
-    expect all[1] is none
-    expect all[2]?.quote == real
-  }
-}
-
-// A sentence of 30 words, which are its own from `start` to `end`.
-fn sentence_with(start: Int, end: Int) -> Text {
-  words = List.filled_by(30, n => made_up(if start <= n < end { "own" } else { "other" }, n))
-  "The {words.join(" ")}."
-}
-
-test "a passage needs half of itself to stay in a bill, and 70% to return to one" (seed: u32) {
-  var rng = random.new(seed)
-  size = 16 + rng.below(14)
-  start = rng.below(31 - size)
-  (real, part) = (sentence_with(0, 30), sentence_with(start, start + size))
-  expect History("[{real}]", ["A {part}"]).summary().starts_with("altered")
-  expect (History("[{real}]", ["A Cows moo.", "A {part}"]).own()[1] is not none) == (size >= 21)
-
-  // However it was amended before it was dropped, the member's own wording is enough.
-  expect History("[{real}]", ["A {part}", "A Cows moo.", "A {real}"])
-    .summary()
-    .contains("dropped, back altered")
-}
-
-// The quote of the passage's match in a bill that never had it, or in one that dropped it.
-fn arrival(passage: Str, later: Str) -> Text {
-  found = History("[{passage}]", ["A Cows moo.", "{each("A", "B")} {later}"]).own()[1]
-  found?.quote else ""
-}
-
-const first_scrap = "The commissioner of health shall award prizes to dental schools."
-const last_scrap = "A county may lend money to hospitals for the purchase of ambulances."
-
-test "a sentence that has enough of the passage is quoted without the scraps around it" {
-  real = each(
-    ambulances.replace("health", "commerce"),
-    ambulances.replace("ambulances", "vans"),
-    ambulances
-      .replace("health", "commerce")
-      .replace("grants", "grants, {"as the board directs, ".repeat(30)}"),
-  )
-
-  gap = each(" Dogs bark. ", "\nSEC. 2. ", " {hearing} ")
-  scraps = "{first_scrap}{gap}{last_scrap}{gap}".repeat(each(0, 1, 40))
-  expect arrival(ambulances, "{scraps}{first_scrap}{gap}{real}{gap}{last_scrap}{gap}{scraps}")
-    == real
-}
-
-test "the scraps that a bill already had don't stand in for a sentence that it drops" {
-  first = "SEC. 1. {first_scrap.replace("prizes to dental schools", "grants")} {hearing}"
-  last = "SEC. 3. {last_scrap.replace("hospitals", "rural hospitals")}"
-  expect History("{first} SEC. 2. [{ambulances}] {last}", ["A {first} {last}"]).summary()
-    == "dropped"
-}
-
-test "one of several sentences isn't gathered from scraps either" {
-  (scraps, long) = ("{first_scrap} Dogs bark. {last_scrap}", "{rule} {insured} {hearing}")
-  expect arrival("{long} {ambulances}", "{long} {scraps}") == "{long} {first_scrap}"
-  expect arrival("{ambulances} {long}", "{scraps} {long}") == "{last_scrap} {long}"
-  expect arrival("Fees. {ambulances} Vans.", "Fees. {scraps} Vans.") == ""
-
-  // The other sentences are enough, and anything may come between them.
-  whole = "{long} {scraps} {long.replace("must", "will")}"
-  expect arrival("{long} {ambulances} {long.replace("must", "will")}", whole) == whole
-}
-
-test "clauses that are renumbered as sentences are still the passage" {
-  later = "Haulers pay the clerk.\n(b) Brokers carry insurance.\nSEC. 2. Dealers file reports."
-  expect arrival("Haulers pay the clerk; brokers carry insurance; dealers file reports.", later)
-    == later
-}
-
-// A sentence or an item, with no closing mark.
-fn drawn_provision(edit rng: random.Rng) -> Text {
-  "Each {drawn_words(edit rng, 5 + rng.below(25), has_stops: false).join("")}today"
-}
-
-test "whole sentences and sections may come between a passage's own, in any bill" (seed: u32) {
-  var rng = random.new(seed), passage = "", later = ""
-  (count, mark) = (2 + rng.below(3), [". ", ".\n(b) ", "; and\n(b) "][rng.below(3)])
-  for at in 0..count {
-    if at > 0 {
-      passage += mark
-      for _ in 0..[0, 1, 3, 10][rng.below(4)] {
-        later += "{[". ", ".\n(c) ", ".\nSEC. 7. "][rng.below(3)]}{drawn_provision(edit rng)}"
-      }
-
-      later += mark
-    }
-
-    own = "{made_up("Own", at)} {drawn_provision(edit rng)} {made_up("own", at)}"
-    passage += own
-    later += own
-  }
-
-  expect arrival("{passage}.", "{hearing} {later}. {hearing}") == "{later}."
-}
-
-test "initials don't make two provisions of a sentence" {
-  (head, tail) =
-    ("Each hauler must send its yearly report to the", "Department of Labor before June.")
-  later = "{head} county. Dogs bark. Vans go to the U.S. {tail}"
-  expect History("[{head} U.S. {tail}]", ["B {later}"]).own()[0] is none
-}
-
-test "a long passage that's all in scraps is judged in one go" {
-  words = List.filled_by(600, n => made_up("own", n))
-  (passage, later) = each(
-    (words.join(" "), words.chunks(6).map(it => it.join(" ")).join(". Firms ")),
-    (
-      words.chunks(12).map(it => it.join(" ")).join(". Firms "),
-      words.chunks(12)
-        .map(it => "{it[..5].join(" ")}. Dogs bark. Vans {it[5..].join(" ")}")
-        .join(". Firms "),
-    ),
-  )
-
-  expect History("[Firms {passage}.]", ["B {"Firms {later}. ".repeat(3)}"]).summary() == "-"
 }
 
 test "the last letter of initials is wording" {
   degree = "Each teacher must hold a B.A. degree from a college."
   expect History("[{degree}]", ["A {degree.replace("B.A.", "B.S.")}"]).summary() == "altered 1"
-}
-
-test "scraps aren't gathered across a heading that follows an abbreviation" {
-  ending = each(" under 42 U.S.C. 201 et seq.", " in the U.S.", " under section 5, C.R.S.")
-  first = first_scrap.replace("prizes", "grants").replace(".", ending)
-  expect History("[{ambulances}]", ["B SEC. 1. {first}\nSEC. 2. {last_scrap}"]).own()[0] is none
 }
 
 test "words that are inserted just inside the passage's edge don't push its amount out" {

@@ -1,8 +1,12 @@
 import random
+import server/scenarios
 import ./drafts { Draft, pick }
 import ./histories { History }
+import ./main { with_server }
 import ./marked { marked }
+import ./readers { feed_of, reports }
 import ./samples { fee, leash, record, sections }
+import ./scenes { follower_of, post_bill }
 
 const duties = [
   "pay a permit fee of $500 to the department",
@@ -189,4 +193,34 @@ test "the highlight's wording is found again, however far the passage has been a
   ]
 
   expect History("[{fee}]", versions).reports()[4] == "altered 500>900"
+}
+
+test "a sentence that was cut is added when it returns, and followed from then on" with scenarios {
+  with_server(() => {
+    text = each("# {record}", "{record} #")
+    (first, back) = (text.replace("#", fee), fee.replace("500", "900"))
+    second = text.replace("#", back)
+    ann = follower_of(first, [first, record, second, second.replace("900", "950")])
+    expect reports(ann) == ["altered {fee}>", "altered >{back}", "altered 900>950"]
+  })
+}
+
+test "an unrelated sentence in its spot adds nothing" with scenarios {
+  with_server(() => {
+    ann = follower_of("{fee} {record}", ["{fee} {record}", record, "{leash} {record}"])
+    expect reports(ann) == ["altered {fee}>", "kept"]
+    expect feed_of(ann)[1].after?.text == record
+  })
+}
+
+const tonnage =
+  "The department shall publish a yearly report on the tonnage received in each county."
+
+test "a copy that lacked a sentence is altered when it gains it" with scenarios {
+  with_server(() => {
+    all = "{fee} {record} {tonnage}"
+    ann = follower_of(all, [all])
+    post_bill(["{record} {tonnage}", all])
+    expect reports(ann) == ["copied {fee}>", "altered >{fee}"]
+  })
 }
