@@ -1,6 +1,11 @@
 import random
-import ./drafts { pick }
-import ./histories { trial }
+import server/scenarios
+import ./drafts { drawn_words, pick }
+import ./histories { changes_between, trial }
+import ./main { with_server }
+import ./readers { feed_of, reports }
+import ./samples { fee, hearing, rule }
+import ./scenes { follower_of, post_bill }
 
 test "an item gains none of the others when its list loses its labels" {
   labelled =
@@ -75,8 +80,8 @@ test "a highlight that left out its period gains the words before that" {
     == ["altered >, plus $900 for each truck"]
   expect trial(first, ["A {first} The county shall post a notice at each park."]) == ["kept"]
 
-  fee = "The fee for each permit shall be five dollars"
-  expect trial("[{fee}].", ["A [{fee} and fifty cents]."]) == ["altered >and fifty cents"]
+  spelled = "The fee for each permit shall be five dollars"
+  expect trial("[{spelled}].", ["A [{spelled} and fifty cents]."]) == ["altered >and fifty cents"]
 }
 
 // A sentence or a labelled item stands at each #.
@@ -253,4 +258,146 @@ test "the next item's label isn't new, even if it's read as wording" {
 test "a colon after the next heading adds nothing to a text that's posted again" {
   text = "[{fine}]\nSEC. 7. (b) : vans pay $5."
   expect trial(text, ["A {text}"]) == ["kept"]
+}
+
+test "whatever a sentence goes on to say after a semicolon is added and followed" (seed: u32) {
+  var rng = random.new(seed)
+  more = drawn_words(edit rng, [0, 5, 60, 400][rng.below(4)]).join("").replace(".", ";") + "today"
+  (sentence, bill) = (rule.trim_suffix("."), ["A", "B"][rng.below(2)])
+  (stop, rest) =
+    [(".", ""), (".", " {hearing}"), (".", " (b) {hearing}"), (";", " or (b) dig.")][rng.below(4)]
+  earlier = if rng.chance(0.5) {
+    "(a) [{sentence}{stop}]{rest}"
+  } else {
+    "(a) [{sentence}]{stop}{rest}"
+  }
+
+  later = "(a) [{sentence}; {more}{stop}]{rest}"
+  expect changes_between(earlier, later, bill) is [change]
+    and change.starts_with(">")
+    and change.contains(more)
+  expect changes_between(later, later).is_empty()
+}
+
+// What a proviso may have in it without ending.
+const asides = [
+  "",
+  "a fee: Provided further, That",
+  "a fee; and",
+  "by 5:00 p.m. Monday the U.S. Army",
+  "under Pub. L. No. 117 or Wash. Rev. Code 70.05 in St. Paul",
+  "a hauler may: (1) dig; or (2)",
+]
+
+test "whatever a sentence goes on to say after a colon is added, to its last amount" (seed: u32) {
+  var rng = random.new(seed)
+  words = drawn_words(edit rng, [0, 5, 60, 400][rng.below(4)], has_stops: false).join("")
+  more = "{["Provided, That", "except that", "25"][rng.below(3)]} {asides[rng.below(asides.size)]} {words}pay $100"
+  (sentence, bill) = (rule.trim_suffix("."), ["A", "B"][rng.below(2)])
+  (stop, rest) = [
+    (".", ""),
+    (".", " {hearing}"),
+    (".", " (b) {hearing}"),
+    (";", " or (b) dig."),
+    (".", " $9 is due from a broker."),
+    (".", " A broker owes $500 for a permit."),
+  ][rng.below(6)]
+
+  earlier = if rng.chance(0.5) {
+    "(a) [{sentence}{stop}]{rest}"
+  } else {
+    "(a) [{sentence}]{stop}{rest}"
+  }
+
+  later = "(a) [{sentence}: {more}{stop}]{rest}"
+  changed = changes_between(earlier, later, bill)
+  expect changed.all(it => it.starts_with(">")) and changed.any(it => it.contains(more))
+  expect changes_between(later, later.replace("$100", "$400")) == ["100>400"]
+  expect changes_between(later, later).is_empty()
+}
+
+test "a proviso doesn't carry the passage on to a later sentence that ends like it" {
+  proviso = ": Provided, That vans pay $100"
+  later = "[{rule.replace(".", "{proviso}.")}] {each("", hearing)} A broker owes $500 for a permit."
+  expect changes_between("[{rule}]", later, each("A", "B")) == [">{proviso}"]
+}
+
+test "a colon that opens a labelled list adds its items" {
+  list = each("(1) vans; and (2) cars", "1. Vans. 2. Cars", "• Vans. • Cars", "— (a) Vans")
+  later = "[{rule.replace(".", ":")} {list}.] {hearing}"
+  expect changes_between("[{rule}]", later, each("A", "B")) == [">: {list}"]
+}
+
+test "a passage that stopped short of a colon gains nothing from it" {
+  sentence = rule.trim_suffix(".")
+  first =
+    each("[{sentence}]: Provided, That vans pay $5.", "[{sentence}:] Provided, That vans pay $5.")
+  expect changes_between(first, first.replace("$5.", "$6.")).is_empty()
+  expect changes_between("[{sentence}:] (1) vans; (2) cars.", "[{sentence}:] vans; buses.")
+    .is_empty()
+}
+
+test "no mark before another labelled item is a change" {
+  (sentence, mark) = (rule.trim_suffix("."), each("", " and", " or", " and/or"))
+  next = "{mark} {each("(2)", "(b)", "2.", "7.", "iv)", "•")} never dig."
+  expect changes_between("(1) [{rule}]", "(1) [{sentence};]{next}").is_empty()
+  expect changes_between("(1) [{sentence}].", "(1) [{sentence}];{next}").is_empty()
+}
+
+test "an exception takes in a list that it opens, and not the next item" {
+  more = "except in: (1) Cook County; or (2) Lake County. (3) Pine County."
+  later = "(a) [{rule.replace(".", "; {more}")}] (b) {hearing}"
+  expect changes_between("(a) [{rule}] (b) {hearing}", later) == [">{more}"]
+}
+
+test "a short word in brackets isn't another item" {
+  expect changes_between("[{rule}]", "[{rule.replace(".", "; (not) vans.")}]") == [">(not) vans."]
+}
+
+test "dots that stand for the provisions left out aren't the passage's period" {
+  dots = each("…", "...", ". . . .")
+  expect changes_between("(a) [{rule}] (b) Cows moo.", "(a) [{rule}]\n{dots}\n(c) Bees buzz.")
+    .is_empty()
+}
+
+test "an exception after a semicolon is added to the passage" with scenarios {
+  with_server(() => {
+    text = "Each hauler shall pay a permit fee of $500 to the department."
+    added = each(
+      "except that this does not apply in a rural county.",
+      "provided that the hauler owns three trucks.",
+    )
+
+    later = text.replace(".", "; {added}")
+    ann = follower_of(text, [text, later])
+    expect reports(ann) == ["altered >{added}"]
+    expect feed_of(ann)[0].after?.text == later
+  })
+}
+
+test "a proviso after a colon is added to the passage and followed, in a copy too" with scenarios {
+  with_server(() => {
+    (text, proviso) = (fee, ": Provided, That a hauler with one truck shall pay $100")
+    later = text.replace(".", "{proviso}.")
+    versions = [later, later.replace("100", "400")].map(it => it[..])
+    status = each("altered", "copied")
+    ann = follower_of(
+      text,
+      if status == "altered" { [text, versions[0], versions[1]] } else { [text] },
+    )
+    if status == "copied" { post_bill(versions) }
+    expect reports(ann) == ["{status} >{proviso}", "altered 100>400"]
+    expect feed_of(ann)[0].after?.text == later
+  })
+}
+
+test "a semicolon before a new labelled item is no change" with scenarios {
+  with_server(() => {
+    ann = follower_of("pay a permit fee of $500.", [
+      "A hauler shall:\n(1) keep a record of every load; and\n(2) pay a permit fee of $500.",
+      "A hauler shall:\n(1) keep a record of every load;\n(2) pay a permit fee of $500; and\n(3) not collect waste on Sundays.",
+    ])
+
+    expect reports(ann) == ["kept"]
+  })
 }

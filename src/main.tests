@@ -8,10 +8,8 @@ import server/two_worlds
 import ./drafts { Draft }
 import ./marked { marked, stretch }
 import ./readers { feed_of, reports }
-import ./samples { fee, leash, raised, record, rule }
-import ./scenes {
-  add_bill, comment_on, follow, follower_of, log_in, post_bill, post_version, sign_up,
-}
+import ./samples { fee, raised, record, rule }
+import ./scenes { add_bill, comment_on, follow, follower_of, log_in, post_version, sign_up }
 
 with scenarios
 
@@ -105,63 +103,6 @@ test "an \"unless\" that joins a list because a period went is a change, and its
     second = "{list} unless the food was inspected. A court shall award costs."
     third = second.replace("(1) ", "").replace("(2) ", "")
     expect reports(follower_of(quote, [first, second, third])) == ["altered >{added}", "kept"]
-  })
-}
-
-test "an exception after a semicolon is added to the passage" {
-  with_server(() => {
-    text = "Each hauler shall pay a permit fee of $500 to the department."
-    added = each(
-      "except that this does not apply in a rural county.",
-      "provided that the hauler owns three trucks.",
-    )
-
-    later = text.replace(".", "; {added}")
-    ann = follower_of(text, [text, later])
-    expect reports(ann) == ["altered >{added}"]
-    expect feed_of(ann)[0].after?.text == later
-  })
-}
-
-test "a proviso after a colon is added to the passage and followed, in a copy too" {
-  with_server(() => {
-    (text, proviso) = (fee, ": Provided, That a hauler with one truck shall pay $100")
-    later = text.replace(".", "{proviso}.")
-    versions = [later, later.replace("100", "400")].map(it => it[..])
-    status = each("altered", "copied")
-    ann = follower_of(
-      text,
-      if status == "altered" { [text, versions[0], versions[1]] } else { [text] },
-    )
-    if status == "copied" { post_bill(versions) }
-    expect reports(ann) == ["{status} >{proviso}", "altered 100>400"]
-    expect feed_of(ann)[0].after?.text == later
-  })
-}
-
-const sum = "$500,000 is appropriated from the general fund for rural ambulance grants."
-
-test "new words before a sentence that begins with an amount are added and followed" {
-  with_server(() => {
-    ann = follower_of(sum, ["(a) {sum}", "(a) 10 percent of {sum}", "(a) 20 percent of {sum}"])
-    expect reports(ann) == ["altered >10 percent of", "altered 10>20"]
-  })
-}
-
-test "a new sentence before it isn't" {
-  with_server(() => {
-    expect reports(follower_of(sum, ["(a) {sum}", "(a) {leash} {sum}"])) == ["kept"]
-  })
-}
-
-test "a semicolon before a new labelled item is no change" {
-  with_server(() => {
-    ann = follower_of("pay a permit fee of $500.", [
-      "A hauler shall:\n(1) keep a record of every load; and\n(2) pay a permit fee of $500.",
-      "A hauler shall:\n(1) keep a record of every load;\n(2) pay a permit fee of $500; and\n(3) not collect waste on Sundays.",
-    ])
-
-    expect reports(ann) == ["kept"]
   })
 }
 

@@ -1,6 +1,11 @@
 import random
+import server/scenarios
 import ./drafts { pick }
 import ./histories { History }
+import ./main { with_server }
+import ./readers { reports }
+import ./samples { leash }
+import ./scenes { follower_of }
 
 // Each begins with another kind of word.
 const provisions = [
@@ -92,8 +97,8 @@ test "a sentence may begin after a title, or after a provision that ends in an a
   own = "Each hauler shall pay the clerk."
   expect History("[{own}]", ["B SEC. 2. Permit fees\n[{own}]"]).reports() == ["copied"]
 
-  (other, sum) = ("Haulers shall pay Acme Inc.", provisions[0])
-  expect History("[{sum}]", ["A {other} [{sum}]", "A {other} [Up to {sum}]"]).reports()
+  (other, grant) = ("Haulers shall pay Acme Inc.", provisions[0])
+  expect History("[{grant}]", ["A {other} [{grant}]", "A {other} [Up to {grant}]"]).reports()
     == ["kept", "altered >Up to"]
 }
 
@@ -106,4 +111,20 @@ test "a passage that was highlighted after a title in capitals began its sentenc
   (title, own) = ("SEC. 1. RURAL GRANTS\n", provisions[0])
   expect History("{title}[{own}]", ["A {title}[{own}]", "A {title}[Up to {own}]"]).reports()
     == ["kept", "altered >Up to"]
+}
+
+const sum = "$500,000 is appropriated from the general fund for rural ambulance grants."
+
+test "new words before a sentence that begins with an amount are added and followed"
+    with scenarios {
+  with_server(() => {
+    ann = follower_of(sum, ["(a) {sum}", "(a) 10 percent of {sum}", "(a) 20 percent of {sum}"])
+    expect reports(ann) == ["altered >10 percent of", "altered 10>20"]
+  })
+}
+
+test "a new sentence before it isn't" with scenarios {
+  with_server(() => {
+    expect reports(follower_of(sum, ["(a) {sum}", "(a) {leash} {sum}"])) == ["kept"]
+  })
 }

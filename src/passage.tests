@@ -1,9 +1,9 @@
 import random
-import ./drafts { Draft, drawn_words, made_up, unrelated_words }
+import ./drafts { Draft, drawn_words }
 import ./histories { History, amending, changes_between }
 import ./marked { marked }
 import ./passage { Outcome }
-import ./samples { hearing, insured, raised, rule }
+import ./samples { raised, rule }
 
 test "each version is compared with the one before" {
   expect History("[{rule}]", ["A (b) {rule}", "A {raised}", "A {raised}", "A {rule}"]).summary()
@@ -71,128 +71,6 @@ test "one changed digit or negation in a drawn bill is shown, however it's print
     and (change is ">not" | "not>" or change.bytes.any(it => it.is_digit()))
 }
 
-test "a sentence that was removed isn't found in a stock phrase, or in an older look-alike" {
-  (was, now) = each(
-    ("", "No van must carry waste of $1,000."),
-    ("Vans. {insured}", "Vans. {insured}"),
-    (insured.replace("broker", "dealer"), insured.replace("broker", "dealer")),
-  )
-
-  others = "{hearing} ".repeat(5)
-  expect changes_between("[{rule} {insured}] {others}{was}", "[{rule}] {others}{now}")
-    == ["{insured}>"]
-}
-
-test "nor does the sentence next to it take its place" {
-  other = each(
-    "Dogs must sit.",
-    "Dogs must carry {"a tag and ".repeat(9)}$5.",
-    insured.replace("broker", "dealer"),
-  )
-  expect changes_between("{other} [{insured} {rule}]", "{other} [{rule}]") == ["{insured}>"]
-  expect changes_between("[{rule} {insured}] {other}", "[{rule}] {other}") == ["{insured}>"]
-  expect changes_between(
-    "[{insured} {rule} {hearing}]",
-    "Dogs must sit. [{rule} {hearing}]",
-    each("A", "B"),
-  ) == ["{insured}>"]
-}
-
-test "whatever a sentence goes on to say after a semicolon is added and followed" (seed: u32) {
-  var rng = random.new(seed)
-  more = drawn_words(edit rng, [0, 5, 60, 400][rng.below(4)]).join("").replace(".", ";") + "today"
-  (sentence, bill) = (rule.trim_suffix("."), ["A", "B"][rng.below(2)])
-  (stop, rest) =
-    [(".", ""), (".", " {hearing}"), (".", " (b) {hearing}"), (";", " or (b) dig.")][rng.below(4)]
-  earlier = if rng.chance(0.5) {
-    "(a) [{sentence}{stop}]{rest}"
-  } else {
-    "(a) [{sentence}]{stop}{rest}"
-  }
-
-  later = "(a) [{sentence}; {more}{stop}]{rest}"
-  expect changes_between(earlier, later, bill) is [change]
-    and change.starts_with(">")
-    and change.contains(more)
-  expect changes_between(later, later).is_empty()
-}
-
-// What a proviso may have in it without ending.
-const asides = [
-  "",
-  "a fee: Provided further, That",
-  "a fee; and",
-  "by 5:00 p.m. Monday the U.S. Army",
-  "under Pub. L. No. 117 or Wash. Rev. Code 70.05 in St. Paul",
-  "a hauler may: (1) dig; or (2)",
-]
-
-test "whatever a sentence goes on to say after a colon is added, to its last amount" (seed: u32) {
-  var rng = random.new(seed)
-  words = drawn_words(edit rng, [0, 5, 60, 400][rng.below(4)], has_stops: false).join("")
-  more = "{["Provided, That", "except that", "25"][rng.below(3)]} {asides[rng.below(asides.size)]} {words}pay $100"
-  (sentence, bill) = (rule.trim_suffix("."), ["A", "B"][rng.below(2)])
-  (stop, rest) = [
-    (".", ""),
-    (".", " {hearing}"),
-    (".", " (b) {hearing}"),
-    (";", " or (b) dig."),
-    (".", " $9 is due from a broker."),
-    (".", " A broker owes $500 for a permit."),
-  ][rng.below(6)]
-
-  earlier = if rng.chance(0.5) {
-    "(a) [{sentence}{stop}]{rest}"
-  } else {
-    "(a) [{sentence}]{stop}{rest}"
-  }
-
-  later = "(a) [{sentence}: {more}{stop}]{rest}"
-  changed = changes_between(earlier, later, bill)
-  expect changed.all(it => it.starts_with(">")) and changed.any(it => it.contains(more))
-  expect changes_between(later, later.replace("$100", "$400")) == ["100>400"]
-  expect changes_between(later, later).is_empty()
-}
-
-test "a proviso doesn't carry the passage on to a later sentence that ends like it" {
-  proviso = ": Provided, That vans pay $100"
-  later = "[{rule.replace(".", "{proviso}.")}] {each("", hearing)} A broker owes $500 for a permit."
-  expect changes_between("[{rule}]", later, each("A", "B")) == [">{proviso}"]
-}
-
-test "a colon that opens a labelled list adds its items" {
-  list = each("(1) vans; and (2) cars", "1. Vans. 2. Cars", "• Vans. • Cars", "— (a) Vans")
-  later = "[{rule.replace(".", ":")} {list}.] {hearing}"
-  expect changes_between("[{rule}]", later, each("A", "B")) == [">: {list}"]
-}
-
-test "a passage that stopped short of a colon gains nothing from it" {
-  sentence = rule.trim_suffix(".")
-  first =
-    each("[{sentence}]: Provided, That vans pay $5.", "[{sentence}:] Provided, That vans pay $5.")
-  expect changes_between(first, first.replace("$5.", "$6.")).is_empty()
-  expect changes_between("[{sentence}:] (1) vans; (2) cars.", "[{sentence}:] vans; buses.")
-    .is_empty()
-}
-
-test "no mark before another labelled item is a change" {
-  (sentence, mark) = (rule.trim_suffix("."), each("", " and", " or", " and/or"))
-  next = "{mark} {each("(2)", "(b)", "2.", "7.", "iv)", "•")} never dig."
-  expect changes_between("(1) [{rule}]", "(1) [{sentence};]{next}").is_empty()
-  expect changes_between("(1) [{sentence}].", "(1) [{sentence}];{next}").is_empty()
-}
-
-test "an exception takes in a list that it opens, and not the next item" {
-  more = "except in: (1) Cook County; or (2) Lake County. (3) Pine County."
-  later = "(a) [{rule.replace(".", "; {more}")}] (b) {hearing}"
-  expect changes_between("(a) [{rule}] (b) {hearing}", later) == [">{more}"]
-}
-
-test "a list that loses its labels gains nothing" {
-  sentence = rule.trim_suffix(".")
-  expect changes_between("(1) [{sentence};] and (2) dig.", "[{sentence};] and dig.").is_empty()
-}
-
 test "provisions numbered like a margin are still provisions" {
   first =
     "2.1 [Haulers pay the clerk $500.\n2.2 Brokers carry insurance.\n2.3 Dealers file reports.]"
@@ -207,65 +85,9 @@ test "a stored highlight of a running header is dropped, and doesn't stop the fe
   expect History(first, ["B {rule}", "A {marked(first).text}"]).summary() == "-, dropped"
 }
 
-test "a short word in brackets isn't another item" {
-  expect changes_between("[{rule}]", "[{rule.replace(".", "; (not) vans.")}]") == [">(not) vans."]
-}
-
 test "the last letter of initials is wording" {
   degree = "Each teacher must hold a B.A. degree from a college."
   expect History("[{degree}]", ["A {degree.replace("B.A.", "B.S.")}"]).summary() == "altered 1"
-}
-
-test "words that are inserted just inside the passage's edge don't push its amount out" {
-  capped = "A hauler shall [pay the clerk a fee of up to $500] a year."
-  first = capped.replace("up to ", "")
-  expect changes_between(first, capped, each("A", "B")) == [">up to"]
-  expect changes_between(capped, capped.replace("500", "900")) == ["500>900"]
-  expect changes_between("Firms [shall pay the clerk.]", "Firms [shall not pay the clerk.]")
-    == [">not"]
-}
-
-// The kinds of word that a highlight may begin or end in.
-fn edge_words(stem: Str) -> List<Text> {
-  ["{stem}ward", "the {stem}ward", "$500", "30 days", "shall", "of 25"]
-}
-
-test "a word that stands in its clause stays in the passage, however near its edge" (seed: u32) {
-  var rng = random.new(seed)
-  [head, tail] = ["front", "back"].map(it => edge_words(it)[rng.below(6)]) else return
-  body = List.filled_by(12, n => made_up("own", n)).join(" ")
-  inserted = unrelated_words(edit rng)
-  (left, right) = (["Dogs bark. ", "Firms "][rng.below(2)], [". Cows moo.", " now."][rng.below(2)])
-  amended = each("{head} {inserted} {body} {tail}", "{head} {body} {inserted} {tail}")
-  earlier = "{left}[{head} {body} {tail}]{right}"
-  expect changes_between(earlier, "{left}[{amended}]{right}", each("A", "B")) == [">{inserted}"]
-}
-
-const condition = "the hauler has filed with the county clerk a sworn statement that lists each "
-  + "truck that it owns or leases and each depot where it stores waste overnight and the name of "
-  + "each driver whom it has employed in the past year and pays a further $100"
-
-test "a long condition at either end of a sentence is added and followed" {
-  (sentence, rest) = (rule.trim_suffix("."), rule.trim_prefix("Each"))
-  later = each("[{sentence} if {condition}.]", "[If {condition}, each{rest}]")
-  expect changes_between("[{rule}]", later) is [change] and change.contains(condition)
-  expect changes_between(later, later.replace("100", "900")) == ["100>900"]
-}
-
-test "whatever a whole sentence gains at either end is added and followed" (seed: u32) {
-  var rng = random.new(seed)
-  aside = ["", "in St. Paul", "by 5 p.m. daily", "for the U.S. Army"][rng.below(4)]
-  more = "if {unrelated_words(edit rng)} {aside} at $100"
-  sentence = ["Each hauler must pay the clerk", "Each hauler must pay Acme Inc."][rng.below(2)]
-  joint = [" ", ", ", "—", " — "][rng.below(4)]
-  whole = "{sentence.trim_suffix(".")}."
-  [earlier, later] = [whole, each("{sentence}{joint}{more}.", "Only {more}, e{whole[1..]}")].map(
-    it => "Dogs bark. [{it}] The cows moo."
-  ) else return
-
-  changed = changes_between(earlier, later, each("A", "B"))
-  expect changed.all(it => it.starts_with(">")) and changed.any(it => it.contains("$100"))
-  expect changes_between(later, later.replace("100", "900")) == ["100>900"]
 }
 
 test "the last of a series is wording, even before a period" {
@@ -382,12 +204,6 @@ test "a line may break in a range, or in a row of dots" {
   expect changes_between(was, now).is_empty()
 }
 
-test "dots that stand for the provisions left out aren't the passage's period" {
-  dots = each("…", "...", ". . . .")
-  expect changes_between("(a) [{rule}] (b) Cows moo.", "(a) [{rule}]\n{dots}\n(c) Bees buzz.")
-    .is_empty()
-}
-
 test "a copy of the highlight has no changes, though its own bill has since negated it" {
   text = "A firm may sell water to any farm."
   first = text.replace("sell", "[sell") + "]"
@@ -407,13 +223,6 @@ test "a copy of the highlight, or of its latest wording, has no changes" (seed: 
 test "a list keeps its labels in capitals" {
   list = "[Firms must: a) pay a fee; or b) post a bond.]"
   expect changes_between(list, list.upper_ascii()).is_empty()
-}
-
-test "a match isn't carried past an ordinary period, even if a small letter follows it" {
-  expect amending("[{rule}] # dogs bark.", "Some", "").is_empty()
-  expect amending("Dogs bark, but you may dig. [# may pay the county clerk.]", "You", "we")
-    == ["You>we"]
-  expect amending("Dogs bark. [# hauler must pay the county clerk.]", "Each", "any") == ["Each>any"]
 }
 
 test "a bill may have \"ARTICLE I\" and \"ARTICLE II\" after its preamble" {

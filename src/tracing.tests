@@ -1,4 +1,3 @@
-import ./histories { trial }
 import ./marked { marked }
 
 // Expects the passage that's marked in one version to lead to the one that's marked in the next.
@@ -152,24 +151,4 @@ test "an exact copy doesn't hide one with a long insertion, and a wall hides onl
   expect find_copies(passage.words, bill) == [passage.at, later.at]
   expect find_copies(passage.words, bill, [passage.at]) == [later.at]
   expect find_copies(passage.words, bill, [Span { start: 50, end: 50 }]) == [passage.at]
-}
-
-// A list of these thousands of dollars from 2027 on, where 2028's is marked.
-fn appropriations(sums: [Int]) -> Text {
-  var text = "There is appropriated:"
-  for at, thousands in sums {
-    item = "${thousands},000 for fiscal year {2027 + at}"
-    joint = if at == 0 { "" } else if at + 1 < sums.size { ";" } else { "; and" }
-    text += "{joint} ({at + 1}) {if at == 1 { "[{item}]" } else { item }}"
-  }
-
-  text + "."
-}
-
-test "a passage stays with its year when every sum in its list changes" {
-  first = appropriations([10, 20, 30, 40, 50])
-  (doubled, cut) = (appropriations([20, 40, 60, 80, 100]), appropriations([20, 1, 60, 80, 100]))
-  expect trial(first, ["A {doubled}", "A {cut}"])
-    == ["altered 20,000>40,000", "altered 40,000>1,000"]
-  expect trial(first, ["A {appropriations([20, 30, 40, 50, 60])}"]) == ["altered 20,000>30,000"]
 }

@@ -126,3 +126,23 @@ test "whole sections may be the items" {
   later = "SEC. 1. [The fee for 2028 is $10.] Pay it. SEC. 2. The fee for 2029 is $20. Pay it."
   expect History(text, ["A {later}"]).reports() == ["altered 20>10"]
 }
+
+// A list of these thousands of dollars from 2027 on, where 2028's is marked.
+fn appropriations(sums: [Int]) -> Text {
+  var text = "There is appropriated:"
+  for at, thousands in sums {
+    item = "${thousands},000 for fiscal year {2027 + at}"
+    joint = if at == 0 { "" } else if at + 1 < sums.size { ";" } else { "; and" }
+    text += "{joint} ({at + 1}) {if at == 1 { "[{item}]" } else { item }}"
+  }
+
+  text + "."
+}
+
+test "a passage stays with its year when every sum in its list changes" {
+  first = appropriations([10, 20, 30, 40, 50])
+  (doubled, cut) = (appropriations([20, 40, 60, 80, 100]), appropriations([20, 1, 60, 80, 100]))
+  expect trial(first, ["A {doubled}", "A {cut}"])
+    == ["altered 20,000>40,000", "altered 40,000>1,000"]
+  expect trial(first, ["A {appropriations([20, 30, 40, 50, 60])}"]) == ["altered 20,000>30,000"]
+}
