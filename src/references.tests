@@ -1,0 +1,48 @@
+import random
+import ./numbering { reads_as }
+
+test "a cross-reference stays" {
+  text = each(
+    "under subsection (b) The",
+    "section 501(c)(3) of",
+    "section 5 (a) of",
+    "paragraphs (1), (2), and (3) of",
+    "clauses (i) through (iv) of",
+    "under subd. (b) or para. (2) hereof",
+    "described in (b) of this subsection",
+    "under (1) or (2) of this section",
+    "Section 4 of the Act is repealed.",
+    "as in Section 4. The",
+    "Penal Code Section 4. The",
+    "42 U.S.C. § 1983. The",
+    "Part B Premiums are",
+  )
+
+  reads_as(text, text)
+}
+
+// A provision's address from one level down to another, such as "(b)(2)(A)".
+fn drawn_address(edit rng: random.Rng, from: Int, to: Int, gap: Str) -> Text {
+  var address = List<Text>()
+  for level in ["abcd", "1234", "ABCD"][from..to + 1] {
+    address.push("({Char(level[rng.below(4)])})")
+  }
+
+  address.join(gap)
+}
+
+test "a cross-reference stays whole, whatever it's made of" (seed: u32) {
+  var rng = random.new(seed), depth = rng.below(3)
+  parts = ["subsection ", "section 5", "§ 5 ", "s. 20.435 ", "sub. ", "pars. ", "9 U.S.C. 12a "]
+  (gap, count) = (["", " "][rng.below(2)], rng.below(4))
+  var cited = "{parts[rng.below(parts.size)]}{drawn_address(edit rng, 0, depth, gap)}"
+  for at in 1..=count {
+    joint = if at < count { ", " } else { [" or ", " and/or ", " through "][rng.below(3)] }
+    from = rng.below(depth + 1)
+    depth = from + rng.below(3 - from)
+    cited += "{joint}{drawn_address(edit rng, from, depth, gap)}"
+  }
+
+  text = "Firms that {cited} {each("covers", "of this act covers")} must pay"
+  reads_as("{["", "(a) ", "(1) ", "(b)(2) "][rng.below(4)]}{text}", text)
+}
