@@ -1,6 +1,6 @@
 import random
 import ./drafts { pick }
-import ./histories { trial }
+import ./histories { History, amending, trial }
 import ./numbering { drawn_names, reads_as }
 
 test "initials stay whole, whatever their letters and wherever they stand" (seed: u32) {
@@ -72,4 +72,16 @@ test "a section's number of any size is left out between sentences, and nowhere 
 test "a line may break between a figure and its letter" {
   text = "File Form 10-\nK. The fee"
   reads_as(text, text)
+}
+
+test "the last letter of initials is wording" {
+  degree = "Each teacher must hold a B.A. degree from a college."
+  expect History("[{degree}]", ["A {degree.replace("B.A.", "B.S.")}"]).summary() == "altered 1"
+}
+
+test "the last of a series is wording, even before a period" {
+  expect amending("[Nobody may sell a drug in Schedule I, II, or #.] Cows moo.", "III", "IV")
+    == ["III>IV"]
+  expect amending("1. Cows moo. 2. [Aid is paid for grades 1, 2, and #.] 3. Bees buzz.", "3", "4")
+    == ["3>4"]
 }

@@ -1,5 +1,6 @@
 import random
 import ./excerpts { excerpt }
+import ./histories { amending }
 import ./marked { marked, show_change, stretch }
 import ./vocabulary
 
@@ -322,4 +323,16 @@ test "wherever a highlight stops in an amount, a change to its last part counts"
 test "a line may break after a dash that's just past the passage" {
   text = "It [is due in 2027]{each("-", "–", "—")}#2028."
   expect outcome(text.replace("#", ""), text.replace("#", "\n")) == "kept"
+}
+
+test "a negation counts when a hyphen or a dash is joined to it" {
+  list = "# may do these: (a) Dig wells. (b) [Sell water to any farm.]"
+  expect amending(list, "Residents", "Non-residents") == [">Non-residents"]
+  expect amending("Firms #–\na) dig; or\nb) [sell water to farms.]", "may", "may not") == [">not"]
+}
+
+test "the rest of an amount counts, if it's a metric unit, minutes or inches" {
+  expect amending("[The daily limit is 5] # a head.", "mg", "kg") == ["mg>kg"]
+  expect amending("[Polls must close at 5]# daily.", ":00", ":30") == ["00>30"]
+  expect amending("[A well must be 5]# deep.", "'", `"`) == [`'>"`]
 }

@@ -1,6 +1,10 @@
 import random
+import server/scenarios
 import ./drafts { pick }
 import ./histories { History }
+import ./main { with_server }
+import ./readers { reports }
+import ./scenes { follower_of }
 
 const acts = [
   "donates food to a charity",
@@ -150,4 +154,41 @@ test "no joint between items is a change, and nor is a period that's traded for 
 
   (one, other) = (printings[each(0..3)], printings[each(0..5)])
   expect History(one, ["A {other}", "A {one}"]).reports() == ["kept", "kept"]
+}
+
+test "a negation after a list alters its first item, and one in the other item doesn't"
+    with scenarios {
+  with_server(() => {
+    text = (
+      "Any person who#(1) donates food to a charity in good faith; or#(2) delivers donated "
+        + "food to a shelter,#shall be liable for any injury that results."
+    ).replace("#", each(" ", "\n"))
+    (was, now, there, back) = each(
+      ("shall", "shall not", "altered >not", "altered not>"),
+      ("(1)", "(1) knowingly", "altered >knowingly", "altered knowingly>"),
+      ("delivers", "does not deliver", "kept", "kept"),
+    )
+
+    later = text.replace(was, now)
+    ann = follower_of("donates food to a charity in good faith", [text, later, text])
+    expect reports(ann) == [there, back]
+  })
+}
+
+test "an \"unless\" that joins a list because a period went is a change, and its labels aren't"
+    with scenarios {
+  with_server(() => {
+    list = "Any person who (1) donates food to a charity in good faith; or (2) delivers donated "
+      + "food to a shelter, shall be liable for any injury"
+    (quote, added) = each(
+      ("donates food to a charity in good faith", "unless"),
+      ("delivers donated food to a shelter", "unless"),
+      ("shall be liable for any injury", "unless the food was inspected"),
+    )
+
+    first = "{list}. Unless the food was inspected, a court shall award costs."
+    second = "{list} unless the food was inspected. A court shall award costs."
+    third = second.replace("(1) ", "").replace("(2) ", "")
+    expect reports(follower_of(quote, [first, second, third])) == ["altered >{added}", "kept"]
+  })
 }

@@ -1,5 +1,9 @@
 import random
+import server/scenarios
+import ./main { with_server }
 import ./numbering { reads_as, rewrapped }
+import ./readers { reports }
+import ./scenes { follower_of }
 
 test "a dash before a word is a label wherever a bullet would begin an item" (seed: u32) {
   var rng = random.new(seed)
@@ -39,4 +43,32 @@ test "a minus sign or a dash inside a clause stays, in a list or out of one" (se
 
   reads_as(rewrapped(text, edit rng), text)
   reads_as(rewrapped("Do so: - Dig. - {text} - Sell.", edit rng), "Do so: Dig. {text} Sell.")
+}
+
+const collect = "Collect yard waste on a public holiday."
+const store = "Store loaded trucks overnight on a public street."
+
+test "a negation before a list of dashes alters its later items" with scenarios {
+  with_server(() => {
+    dash = each("-", "–")
+    list = "A hauler may do the following:\n{dash} {collect}\n{dash} {store}"
+    expect reports(follower_of(store, [list, list.replace("may", "may not")])) == ["altered >not"]
+  })
+}
+
+test "numbering a list of dashes, or joining its lines, is no change" with scenarios {
+  with_server(() => {
+    dash = each("-", "–")
+    list = "A hauler may do the following:\n{dash} {collect}\n{dash} {store}"
+    numbered = "A hauler may do the following:\n(1) {collect}\n(2) {store}"
+    ann = follower_of(list, [list, list.replace("\n", " "), numbered])
+    expect reports(ann) == ["kept", "kept"]
+  })
+}
+
+test "a minus sign isn't a label" with scenarios {
+  with_server(() => {
+    text = "The adjustment for each hauler is: -$500 per year."
+    expect reports(follower_of(text, [text, text.replace("-", "")])) == ["altered ->"]
+  })
 }

@@ -1,4 +1,5 @@
 import random
+import ./histories { amending }
 import ./numbering { reads_as }
 
 test "a heading's number is left out" {
@@ -57,4 +58,17 @@ test "a citation stays in a provision or in its items, whatever the capitals" (s
   for label in ["SEC. 1. ", "SEC. 2. ", "(1) ", "(2) ", "(A) "] { plain = plain.replace(label, "") }
   reads_as(text, plain)
   reads_as(text.upper_ascii(), plain.upper_ascii())
+}
+
+test "a citation isn't a heading, in an item of a list or in capitals" {
+  list = "A clinic #: (1) Bill Medicare Part B. (2) Dig. (3) [Sell records to any insurer.]"
+  expect amending(each("{list}", list.upper_ascii()), "MAY", "MAY NOT") == [">NOT"]
+
+  cited = each(
+    "[A PERSON WHO BREAKS SECTION # IS GUILTY OF A FELONY.]",
+    "[A PERSON SHALL PAY THE FEE THAT THIS ARTICLE # SETS.]",
+    "[Fees are due. Section #-A applies to each hauler.]",
+  )
+
+  expect amending(cited, "12", "13") is ["12>13"]
 }

@@ -1,4 +1,11 @@
 import random
+import server/scenarios
+import ./histories { History, changes_between }
+import ./main { with_server }
+import ./marked { marked }
+import ./readers { feed_of, reports }
+import ./samples { rule }
+import ./scenes { follower_of }
 
 fn body(text: Str) -> Text {
   without_line_numbers(tokens.scan(text)).map(token => token.text).join(" ")
@@ -80,4 +87,52 @@ test "a table of years or of figures isn't a margin, however much of the text it
   var printed = ""
   for at, line in text.lines() { printed += "{at + 1} {line}\n" }
   expect has_margin(printed)
+}
+
+test "provisions numbered like a margin are still provisions" {
+  first =
+    "2.1 [Haulers pay the clerk $500.\n2.2 Brokers carry insurance.\n2.3 Dealers file reports.]"
+  expect changes_between(first, first.replace("s ", "s\n")).is_empty()
+
+  list = "A hauler may:\n2.1 Collect waste.\n2.2 [Store bins at a depot.]\n2.3 Sell compost."
+  expect changes_between(list, list.replace("may", "may not")) == [">not"]
+}
+
+test "a stored highlight of a running header is dropped, and doesn't stop the feed" {
+  first = "1 Each hauler\n2 shall pay\n\u{c}[H.B. No. 12]\n1 a permit\n2 fee."
+  expect History(first, ["B {rule}", "A {marked(first).text}"]).summary() == "-, dropped"
+}
+
+test "a table that's most of a bill isn't its margin" {
+  sums = "[These sums are for wells:\n2027 $500\n2028 $600\n2029 $700]"
+  later = "[These sums are for wells:\n2028 $500\n2029 $600\n2030 $700]"
+  expect changes_between(sums, later) == ["2027>2028", "2028>2029", "2029>2030"]
+  expect changes_between(sums, sums.replace(" are ", "\nare\n")).is_empty()
+}
+
+test "margins that give a page or say \"line\" are line numbers" with scenarios {
+  with_server(() => {
+    margin = each("1.", "1-", "line ")
+    first = "#1 Each hauler shall pay\n#2 a permit fee of\n#3 2.5 percent of its receipts\n#4 to the department."
+    second = "#1 Each hauler shall pay a permit\n#2 fee of 2.5 percent of its\n#3 receipts to the department."
+    texts = [first, second, first.replace("2.5", "3.5")].map(it => it.replace("#", margin))
+    ann = follower_of(texts[0].trim_prefix("{margin}1 "), texts.map(it => it[..]))
+    expect reports(ann) == ["kept", "altered 2.5>3.5"]
+    for id in 1..=3 {
+      expect ann.get("/versions/{id}").json_at("line_numbers") == "true"
+    }
+  })
+}
+
+test "a running header isn't wording, and an unnumbered row beside it is" with scenarios {
+  with_server(() => {
+    turn = "- 1 -\n\u{c}H.B. No. 12\n"
+    first = "1 Each hauler shall\n2 pay a permit\n3 fee of $500\n{turn}1 to the department\n2 before it collects\n3 any waste."
+    second = "1 Each hauler shall pay\n2 a permit fee of\n3 $500 to the department\n{turn}1 before it\n2 collects any\n3 waste."
+    third = second.replace(turn, "Broker permit ..... 120\n{turn}")
+    fourth = third.replace("120", "150")
+    ann = follower_of(first[2..], [first, second, third, fourth])
+    expect reports(ann) == ["kept", "altered >Broker permit ..... 120", "altered 120>150"]
+    expect feed_of(ann)[0].after?.text == second[2..]
+  })
 }

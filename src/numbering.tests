@@ -1,4 +1,5 @@
 import random
+import ./histories { changes_between }
 
 fn texts(found: [Token]) -> Text { found.map(token => token.text).join(" ") }
 
@@ -100,4 +101,22 @@ test "a label that was inserted between two others is left out" {
 // Breaks a line at some of the spaces.
 pub fn rewrapped(text: Str, edit rng: random.Rng) -> Text {
   text.words().map(word => "{word}{if rng.chance(0.3) { "\n" } else { " " }}").join("")
+}
+
+test "renumbering isn't a change after a comma or a title, or for a label such as \"(a1)\"" {
+  (was, now) = each(
+    (
+      "Firms must: (1) [pay as in paragraph (7), and (2) post a bond.]",
+      "Firms must: (1) dig, (2) [pay as in paragraph (7), and (3) post a bond.]",
+    ),
+    (
+      "[Firms must: (1) pay a fee, (2) post a bond, and (3) sign it.]",
+      "[Firms must: 1. pay a fee, 2. post a bond, and 3. sign it.]",
+    ),
+    ("(a) [Firms pay fees. (a1) Farms post bonds.]", "(a) [Firms pay fees. (b) Farms post bonds.]"),
+    ("(a) [Firms pay fees. (a.5) Farms dig.]", "(a) [Firms pay fees. (b) Farms dig.]"),
+    ("[Short title (a) This is the Fee Act.]", "[Short title (1) This is the Fee Act.]"),
+  )
+
+  expect changes_between(was, now).is_empty()
 }

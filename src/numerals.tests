@@ -1,5 +1,10 @@
 import random
+import server/scenarios
+import ./main { with_server }
 import ./numbering { reads_as, rewrapped }
+import ./readers { reports }
+import ./samples { fee, record }
+import ./scenes { follower_of }
 
 const romans = "I II III IV V VI VII VIII IX X XI XII XIII XIV".words().list()
 
@@ -41,4 +46,23 @@ test "so they are in a list that's one sentence" {
 test "a numeral and a letter that are in no sequence stay" {
   text = each("I.A. The fee", "I.A. The fee. I.D. cards are free.", "I.V. bags. V.A. clinics pay.")
   reads_as(text, text)
+}
+
+test "renumbering \"I.A.\" as \"I.B.\" is no change" with scenarios {
+  with_server(() => {
+    (first, later) = ("I.A. {record}\nI.B. {fee}", "I.B. {record}\nI.C. {fee}")
+    expect reports(follower_of("{record}\nI.B. {fee}", [first, later])) == ["kept"]
+  })
+}
+
+test "other initials are wording" with scenarios {
+  with_server(() => {
+    (text, was, now) = each(
+      ("A teacher must hold a B.#. degree from a college in the state.", "A", "S"),
+      ("{fee} N.#. residents shall pay half of that fee.", "Y", "J"),
+    )
+
+    (first, later) = (text.replace("#", was), text.replace("#", now))
+    expect reports(follower_of(first, [first, later])) == ["altered {was}>{now}"]
+  })
 }

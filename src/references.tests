@@ -1,4 +1,5 @@
 import random
+import ./histories { amending }
 import ./numbering { reads_as }
 
 test "a cross-reference stays" {
@@ -45,4 +46,24 @@ test "a cross-reference stays whole, whatever it's made of" (seed: u32) {
 
   text = "Firms that {cited} {each("covers", "of this act covers")} must pay"
   reads_as("{["", "(a) ", "(1) ", "(b)(2) "][rng.below(4)]}{text}", text)
+}
+
+test "a changed cross-reference is shown, however it's cited" {
+  cited = each(
+    "subsection (a)(1) or (#)",
+    "subsection (a) and/or (#)",
+    "par. (#)",
+    "s. 20.435 (1) (#)",
+    "42 U.S.C. 1396a (#)",
+  )
+
+  expect amending("[A hauler that {cited} covers must pay.]", "b", "c") == ["b>c"]
+  expect amending("[A hauler must pay under s. #.] The fee is due.", "381.004", "381.005")
+    == ["381.004>381.005"]
+}
+
+test "a cross-reference in one item doesn't hide a \"not\" from the next" {
+  list =
+    "(b) A firm #: (1) Dig wells that subsection (a)(2) or (c) covers. (2) [Sell water to farms.]"
+  expect amending(list, "may", "may not") == [">not"]
 }
