@@ -10,7 +10,28 @@ import ./samples { hearing, insured, raised, rule }
 import ./scenes { add_bill, follower_of, log_in, post_version }
 import ./search { Document }
 
+// A drawn passage, marked in an `earlier` text and, with its insertions, in a `later` one of
+// `bill`.
+data Insertion { earlier: Text, later: Text, bill: Text }
+
+fn Insertion.expect_only_additions(self) {
+  changed = changes_between(@earlier, @later, @bill)
+  expect not changed.is_empty() and changed.all(it => it.starts_with(">"))
+}
+
+// A few draws meet one of the two limits on insertions that README.md gives.
 fn follows_insertions(seed: u32) {
+  insertion = Insertion.drawn(seed, each("A", "B"))
+  if insertion.possible_starts().size > 1 {
+    insertion.expect_additions_from_some_start()
+  } else if insertion.makes_two_copies() {
+    insertion.expect_both_ends_followed()
+  } else {
+    insertion.expect_only_additions()
+  }
+}
+
+fn Insertion.drawn(seed: u32, bill: Str) -> Insertion {
   var rng = random.new(seed)
   words = drawn_words(edit rng, [7, 12, 40, 120][rng.below(4)]) + ["yearly."]
   (places, total) = (1 + rng.below(4), [4, 40, 400, 1_000][rng.below(4)])
@@ -21,7 +42,6 @@ fn follows_insertions(seed: u32) {
   }
 
   (left, right) = (drawn_words(edit rng, 100).join(""), drawn_words(edit rng, 100).join(""))
-  bill = each("A", "B")
   [earlier, later] = [words, amended].map(it => {
     // A copy may not have whole sentences inside one of the passage's, and a figure could begin
     // one.
@@ -33,47 +53,50 @@ fn follows_insertions(seed: u32) {
     }
 
     "{left}today. [{own}] {right}"
-  }) else return
+  }) else panic("two wordings make two texts")
 
-  // If the insertion repeats the passage's first four words, either place could be its start. It
-  // then takes in the words before it in that sentence.
-  now = marked(later)
+  Insertion { earlier, later, bill }
+}
+
+// If the insertion repeats the passage's first four words, either place could be its start. It then
+// takes in the words before it in that sentence.
+fn Insertion.possible_starts(self) -> List<Size> {
+  now = marked(@later)
   spoken = now.words[now.at.start..now.at.end].filter(it => not it.is_mark())
   keys = spoken.map(it => it.key)
-  starts = List
+  List
     .filled_by(keys.size - 3, at => at)
     .filter(at => keys[at..].starts_with(keys[..4]))
     .filter_map(at => now.words[..spoken[at].position].find_last_where(it => it.kind is :full_stop))
     .map(stop => now.words[stop + 1].span.start)
-  if starts.size > 1 {
-    outcome = History(earlier, ["{bill} {now.text}"]).own()[0]?.outcome else Outcome.dropped
-    expect outcome.bytes() is some(bytes) and starts.has(bytes.start) and bytes.end == now.bytes.end
+}
 
-    // A later start has other words before it, so a "not" from before the passage may be shown
-    // gone.
-    is_own_start = outcome.bytes()?.start == now.bytes.start
-    expect outcome is :altered(_, all) | :copied(_, all) and not all.is_empty() and all.all(it => {
-      removed = it.removed else return true
-      not is_own_start and removed.end <= left.size and stretch(left, removed) == "not"
-    })
+fn Insertion.expect_additions_from_some_start(self) {
+  (was, now) = (marked(@earlier), marked(@later))
+  outcome = History(@earlier, ["{@bill} {@later}"]).own()[0]?.outcome else Outcome.dropped
+  expect outcome.bytes() is some(bytes)
+    and @possible_starts().has(bytes.start)
+    and bytes.end == now.bytes.end
 
-    return
-  }
+  // A later start has other words before it, so a "not" from before the passage may be shown gone.
+  is_own_start = outcome.bytes()?.start == now.bytes.start
+  expect outcome is :altered(_, all) | :copied(_, all) and not all.is_empty() and all.all(it => {
+    removed = it.removed else return true
+    not is_own_start and removed.end <= was.bytes.start and stretch(was.text, removed) == "not"
+  })
+}
 
-  // The inserted words may make each end a copy alone, and two copies aren't joined.
-  was = marked(earlier)
-  ends = Document(now.words)
-    .find(was.words[was.at.start..was.at.end], 70, :absent)
-    .filter(it => it.overlaps(now.at))
-  if bill == "B" and ends.size > 1 {
-    quotes = History(earlier, ["B {now.text}"]).told[0].filter_map(it => it.outcome.bytes())
-    expect quotes.any(it => it.start == now.bytes.start)
-      and quotes.any(it => it.end == now.bytes.end)
-    return
-  }
+// The inserted words may make each end a copy alone, and two copies aren't joined.
+fn Insertion.makes_two_copies(self) -> Bool {
+  (was, now) = (marked(@earlier), marked(@later))
+  copies = Document(now.words).find(was.words[was.at.start..was.at.end], 70, :absent)
+  @bill == "B" and copies.count(it => it.overlaps(now.at)) > 1
+}
 
-  changed = changes_between(earlier, later, bill)
-  expect not changed.is_empty() and changed.all(it => it.starts_with(">"))
+fn Insertion.expect_both_ends_followed(self) {
+  whole = marked(@later).bytes
+  quotes = History(@earlier, ["{@bill} {@later}"]).told[0].filter_map(it => it.outcome.bytes())
+  expect quotes.any(it => it.start == whole.start) and quotes.any(it => it.end == whole.end)
 }
 
 test "up to 1,000 inserted words are added, and leave all of the passage followed" (seed: u32) {
