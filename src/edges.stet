@@ -7,7 +7,7 @@ import ./matching { Match }
 import ./segments
 import ./sentences { clause_goes_on }
 import ./span { Span }
-import ./wording { Word, outline_hash }
+import ./wording { outline_hash }
 
 // The positions in `later` of the passage's words that still stand in or around its match. A common
 // word may be there by chance, so it counts only if it's the passage's first or last.

@@ -1,6 +1,7 @@
 import random
-import ./histories { amending }
+import ./histories { amending, changes_between }
 import ./numbering { reads_as }
+import ./samples { rule }
 
 test "a heading's number is left out" {
   before = each("", "It is due. ", "is amended to read: ", "A BILL ", "HB 12 ")
@@ -71,4 +72,9 @@ test "a citation isn't a heading, in an item of a list or in capitals" {
   )
 
   expect amending(cited, "12", "13") is ["12>13"]
+}
+
+test "a bill may have \"ARTICLE I\" and \"ARTICLE II\" after its preamble" {
+  later = "Dogs bark. ARTICLE I. [{rule}] ARTICLE II. Cows moo."
+  expect changes_between("[{rule}]", later).is_empty()
 }

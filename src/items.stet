@@ -88,7 +88,7 @@ pub fn scope_of(matched: Match, found: [Word], own: [Standing]) -> Size? {
 }
 
 // If the passage's first sentence or item is now spread over a list that starts at or before its
-// match `to`, returns where that list starts.
+// match, returns where that list starts.
 pub fn start_of_list(matched: Match) -> Size? {
   Match { earlier, from, later, to } = matched
   (passage, first) = (matched.passage(), later[to.start])

@@ -1,6 +1,5 @@
-import ./histories { History, changes_between }
+import ./histories { History }
 import ./marked { marked }
-import ./passage { Outcome }
 import ./samples { raised, rule }
 
 test "each version is compared with the one before" {
@@ -57,11 +56,6 @@ test "a copy of the highlight has no changes, though its own bill has since nega
   first = text.replace("sell", "[sell") + "]"
   expect History(first, ["A {text.replace("may", "may not")}", "B {text}"]).summary()
     == "altered 1, copied 0 from 1"
-}
-
-test "a bill may have \"ARTICLE I\" and \"ARTICLE II\" after its preamble" {
-  later = "Dogs bark. ARTICLE I. [{rule}] ARTICLE II. Cows moo."
-  expect changes_between("[{rule}]", later).is_empty()
 }
 
 test "places that were stored by bill are numbered in the order that they were found" {

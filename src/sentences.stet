@@ -5,7 +5,7 @@
 // - `is_plain_period`: it surely ends its sentence, since no abbreviation is before it.
 // - `is_inner_period`: its sentence goes on, and at a passage's edge that has to be plain to see.
 // - `may_be_inner_period`: its sentence goes on, or at least no capital or label comes next.
-// - `clause_goes_on`: asked of any word. A plain period stops a clause, whatever word is next.
+// - `clause_goes_on`: asked of any word. A plain period stops it, even before a small letter.
 //
 // Nothing here may look at where lines break, or rewrapping a bill could change what's found in it.
 import ./bearing
